@@ -1,0 +1,42 @@
+// Turns a survey's bytes into bits, with vector compares. From here on, cells are handled in
+// words: bit k of word w stands for the cell in column 64 * w + k.
+import masks
+
+// What one survey saw of a word's cells. A cell that's in neither mask was hidden.
+pub data Sighting { intact: u64 = 0, cleared: u64 = 0 }
+
+// How to read one survey's vegetation values.
+pub data Legend {
+  intact_from: u8,  // Lower values are cleared ground.
+  no_data: u8?,
+}
+
+pub fn words_for(cells: Size) -> Size { cells.ceil_div(64) }
+
+inline fn sight_word(vegetation: [u8], cloud: [u8], legend: Legend) -> Sighting {
+  require vegetation.size == 64, cloud.size == 64
+
+  var seen = masks.bitmask_x64(k => cloud[k] == 0)
+  if legend.no_data is some(gap) { seen &= masks.bitmask_x64(k => vegetation[k] != gap) }
+  green = masks.bitmask_x64(k => vegetation[k] >= legend.intact_from)
+  Sighting { intact: seen & green, cleared: seen & ~green }
+}
+
+// Reads one row of a survey. The bits past the end of the row are hidden.
+pub simd fn sight_row(vegetation: [u8], cloud: [u8], legend: Legend, edit row: [Sighting]) {
+  require cloud.size == vegetation.size, row.size == words_for(vegetation.size)
+
+  full_words = vegetation.size / 64
+  for word in 0..full_words {
+    at = word * 64
+    row[word] = sight_word(vegetation[at..at + 64], cloud[at..at + 64], legend)
+  }
+
+  rest = vegetation.size % 64
+  if rest > 0 {
+    var last_vegetation = [u8(0); 64], last_cloud = [u8(1); 64]
+    last_vegetation[..rest].copy_from(vegetation[full_words * 64..])
+    last_cloud[..rest].copy_from(cloud[full_words * 64..])
+    row[full_words] = sight_word(last_vegetation, last_cloud, legend)
+  }
+}
