@@ -1,0 +1,67 @@
+// Sets of cells, kept as runs along the rows. Row 0 is the northernmost, and column 0 the
+// westernmost.
+
+// The cells of one row from column `start` up to, but not including, `end`.
+pub data Span { row: Size, start: Size, end: Size } where start < end
+
+// The spans are in reading order, and don't touch each other.
+pub type Region { pub readonly spans: List<Span> }
+
+// The spans may overlap, and be in any order.
+pub fn Region.of(take pieces: List<Span>) -> Region {
+  pieces.sort_by(span => (span.row, span.start))
+  var spans = List<Span>()
+  for piece in pieces {
+    if spans.last() is some(last) and last.row == piece.row and piece.start <= last.end {
+      spans[spans.size - 1] = Span { ..last, end: max(last.end, piece.end) }
+    } else {
+      spans.push(piece)
+    }
+  }
+
+  Region { spans }
+}
+
+pub fn Region.size(self) -> Int { @spans.sum(span => span.end - span.start) }
+
+pub fn Region.in_rows(self, first: Int, end: Int) -> [Span] {
+  rest = @spans[@spans.partition_point(span => span.row < first)..]
+  rest[..rest.partition_point(span => span.row < end)]
+}
+
+pub fn Span.first_word(self) -> Size { @start / 64 }
+
+pub fn Span.last_word(self) -> Size { (@end - 1) / 64 }
+
+// The span's cells that are in this word of its row.
+pub inline fn Span.mask(self, word: Size) -> u64 {
+  require @first_word() <= word <= @last_word()
+
+  all = u64.max_value()
+  from_start = if word == @first_word() { all <<% (@start % 64) } else { all }
+  to_end = if word == @last_word() { all >> (63 - (@end - 1) % 64) } else { all }
+  from_start & to_end
+}
+
+test "overlapping and touching spans are merged" {
+  region = Region.of([
+    Span { row: 1, start: 4, end: 6 },
+    Span { row: 0, start: 8, end: 9 },
+    Span { row: 1, start: 0, end: 4 },
+    Span { row: 1, start: 1, end: 2 },
+  ])
+
+  expect region.size() == 7
+  expect region.in_rows(0, 1) == [Span { row: 0, start: 8, end: 9 }]
+  expect region.in_rows(1, 5) == [Span { row: 1, start: 0, end: 6 }]
+  expect region.in_rows(2, 5).is_empty()
+}
+
+test "a span's masks have just its cells" (start: u8, extra: u8) {
+  span = Span { row: 0, start, end: Int(start) + extra + 1 }
+  for word in span.first_word()..=span.last_word() {
+    for k in 0..64 {
+      expect ((span.mask(word) >> k) & 1 == 1) == (span.start <= word * 64 + k < span.end)
+    }
+  }
+}
