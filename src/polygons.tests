@@ -1,0 +1,75 @@
+import sim
+import ./plain_geometry { any_polygon, box, small_grid }
+
+fn Region.has(self, row: Int, column: Int) -> Bool {
+  @spans.any(span => span.row == row and span.start <= column < span.end)
+}
+
+fn picture(region: Region, grid: Grid) -> Text {
+  List
+    .filled_by(grid.rows, row => {
+      List
+        .filled_by(grid.columns, column => if region.has(row, column) { "#" } else { "." })
+        .join("")
+    })
+    .join(" ")
+}
+
+const tens = Grid {
+  corner: Point { east: 0, north: 30 },
+  cell_width: 10,
+  cell_height: 10,
+  columns: 4,
+  rows: 3,
+}
+
+test "a box along the cells' borders cuts none of them" {
+  polygon = box(Point { east: 10, north: 30 }, Point { east: 30, north: 10 })
+  expect picture(polygon.centre_cells(tens), tens) == ".##. .##. ...."
+  expect picture(polygon.cut_cells(tens), tens) == ".... .... ...."
+}
+
+test "a sliver that holds no centre still cuts its cells" {
+  polygon = box(Point { east: 11, north: 29 }, Point { east: 12, north: 19 })
+  expect picture(polygon.centre_cells(tens), tens) == ".... .... ...."
+  expect picture(polygon.cut_cells(tens), tens) == ".#.. .#.. ...."
+}
+
+test "an inner ring is a hole" {
+  outer = box(Point { east: 0, north: 30 }, Point { east: 30, north: 0 })
+  inner = box(Point { east: 10, north: 20 }, Point { east: 20, north: 10 })
+  polygon = Polygon { rings: outer.rings + inner.rings }
+  expect picture(polygon.centre_cells(tens), tens) == "###. #.#. ###."
+}
+
+test "neighbours never share the centres on the line between them" {
+  (a, b) = (Point { east: 0, north: 30 }, Point { east: 30, north: 0 })
+  upper = Polygon { rings: [[a, b, Point { east: 30, north: 30 }]] }
+  lower = Polygon { rings: [[a, b, Point { east: 0, north: 0 }]] }
+  expect picture(upper.centre_cells(tens), tens) == "###. .##. ..#."
+  expect picture(lower.centre_cells(tens), tens) == ".... #... ##.."
+}
+
+test "the furthest coordinates don't overflow" {
+  far = 100_000_000_000_000
+  corners = [
+    Point { east: -far, north: -far },
+    Point { east: far, north: far },
+    Point { east: far, north: -far },
+  ]
+  polygon = Polygon { rings: [corners] }
+  expect picture(polygon.centre_cells(tens), tens) == "..## .### ####"
+  expect picture(polygon.cut_cells(tens), tens) == "..#. .#.. #..."
+}
+
+test "any polygon covers and cuts the cells that the plain version says" (_seed: u64) {
+  cells = small_grid(1 + Sim.below(9), 1 + Sim.below(7))
+  polygon = any_polygon(cells)
+  (centres, cut) = (polygon.centre_cells(cells), polygon.cut_cells(cells))
+  for row in 0..cells.rows {
+    for column in 0..cells.columns {
+      expect centres.has(row, column) == plain_geometry.has_centre(polygon, cells, row, column)
+      expect cut.has(row, column) == plain_geometry.cuts(polygon, cells, row, column)
+    }
+  }
+}
