@@ -1,0 +1,55 @@
+// Makes up cases for the tests.
+import sim
+import time
+import ./cases { Case, Permit, Zone }
+import ./permits { Period }
+import ./plain { Survey }
+import ./plain_geometry { any_polygon, small_grid }
+
+// The days are few, so that permits often begin or end on a survey's day, or follow each other.
+pub fn any_case() -> Case {
+  grid = small_grid(sim.one_of([1, 5, 12, 63, 64, 65, 140]), 1 + Sim.below(7))
+  var day = Sim.below(3)
+  dates = List.filled_by(2 + Sim.below(6), _ => {
+    day += 1 + Sim.below(3)
+    time.Date.from_day_number(day)
+  })
+
+  zones = List.filled_by(1 + Sim.below(3), at => {
+    Zone { name: "zone {at}", parts: List.filled_by(1 + Sim.below(2), _ => any_polygon(grid)) }
+  })
+
+  permits = List.filled_by(Sim.below(7), at => {
+    first = Sim.below(day + 2)
+    Permit {
+      id: "P{at}",
+      period: Period { first, last: first + Sim.below(12) },
+      area: any_polygon(grid),
+    }
+  })
+
+  Case { grid, dates, zones, permits }
+}
+
+// A cell usually copies a neighbour, so that patches have some size and shape.
+fn any_cells(case: Case, values: [u8]) -> List<u8> {
+  var cells = List<u8>()
+  odds = sim.one_of([1, 3, 10, 100])
+  for at in 0..case.grid.rows * case.grid.columns {
+    neighbour = cells.get(at - sim.one_of([1, case.grid.columns]))
+    cells.push(
+      if Sim.below(odds) > 0 and neighbour is some(value) { value } else { sim.one_of(values) }
+    )
+  }
+
+  cells
+}
+
+pub fn any_surveys(case: Case) -> List<Survey> {
+  case.dates.map(_ => Survey {
+    vegetation: any_cells(case, [0, 49, 49, 50, 50, 200, 255]),
+    cloud: any_cells(case, [0, 0, 0, 0, 0, 0, 1, 128]),
+    intact_from: 50,
+    no_data: if Sim.below(3) == 0 { none } else { sim.one_of([u8(0), 255]) },
+  })
+}
