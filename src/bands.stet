@@ -1,12 +1,15 @@
 // Scans a band of the grid's rows through all the surveys. Bands don't depend on each other, so
 // several can be scanned at once, and only those need to be in memory.
+import masks
 import ./cases { Case }
-import ./categories { category_count }
+import ./categories { Category, category_count }
 import ./history { Loss }
 import ./layout { Layout }
+import ./patches { Kind, Patch }
 import ./permits { Cover, Verdicts }
+import ./regions { Span }
 import ./sightings { Sighting }
-import ./tallies { Tally }
+import ./tallies { Bounds, Tally }
 
 // The rows from `first` up to, but not including, `end`.
 pub data Band { first: Size, end: Size } where first < end
@@ -20,7 +23,14 @@ pub fn divide(rows: Size, band_rows: Size) -> List<Band> {
 }
 
 // What one band holds of one zone.
-pub data Share { zone: Size, tallies: [Tally; category_count] = [Tally {}; category_count] }
+pub data Share {
+  zone: Size,
+  tallies: [Tally; category_count] = [Tally {}; category_count],
+  runs: List<Patch> = [],
+}
+
+// The cells of one word that had one kind of loss.
+data Change { word: Size, kind: Kind, cells: u64, regrown: u64 }
 
 // The working space for one row, which the band's next row uses again.
 type Row {
@@ -28,14 +38,26 @@ type Row {
   planes: List<List<u64>>,    // For each category, its cells in each word.
   history: List<Sighting>,
   losses: List<Loss> = [],
+  changes: List<Change> = [],  // From west to east.
 }
 
+fn add_change(edit changes: List<Change>, word: Size, loss: Loss, category: Category, cells: u64) {
+  if cells == 0 { return }
+  Loss { last_intact, first_cleared, is_repeat, regrown, .. } = loss
+  kind = Kind { first_cleared, last_intact, is_repeat, category }
+  changes.push(Change { word, kind, cells, regrown })
+}
+
+// Records each loss in the word, and returns the verdicts on the cells' first losses.
 fn Row.judge_losses(edit self, case: Case, word: Size) -> Verdicts {
   var firsts = Verdicts {}
   history.find_losses(@history, edit @losses)
   for loss in @losses {
     window = case.window(loss.last_intact, loss.first_cleared)
     verdicts = permits.judge(loss.cells, window, @covers[word])
+    add_change(edit @changes, word, loss, :unpermitted, verdicts.unpermitted)
+    add_change(edit @changes, word, loss, :uncertain, verdicts.uncertain)
+    add_change(edit @changes, word, loss, :permitted, verdicts.permitted)
     if not loss.is_repeat {
       firsts.unpermitted |= verdicts.unpermitted
       firsts.uncertain |= verdicts.uncertain
@@ -48,6 +70,7 @@ fn Row.judge_losses(edit self, case: Case, word: Size) -> Verdicts {
 
 // The row's words start at `offset` in each survey.
 fn Row.categorise(edit self, case: Case, surveys: [List<Sighting>], offset: Size) {
+  @changes.clear()
   for word in 0..@covers.size {
     for at, survey in surveys { @history[at] = survey[offset + word] }
     outline = history.outline(@history)
@@ -56,6 +79,48 @@ fn Row.categorise(edit self, case: Case, surveys: [List<Sighting>], offset: Size
       @planes[category][word] = cells
     }
   }
+}
+
+// Adds each unbroken run of changed cells in the span. A run stops at the end of a word.
+fn Row.add_runs(self, case: Case, span: Span, edit runs: List<Patch>) {
+  for change in @changes[@changes.partition_point(it => it.word < span.first_word())..] {
+    if change.word > span.last_word() { break }
+    window = case.window(change.kind.last_intact, change.kind.first_cleared)
+    var rest = change.cells & span.mask(change.word)
+    while rest != 0 {
+      run = lowest_run(rest)
+      rest &= ~run
+      start = change.word * 64 + masks.first_set_bit(run)
+      var permits = List<Size>()
+      for cover in @covers[change.word] {
+        if cover.touched(window) & run != 0 { permits.push(cover.permit) }
+      }
+
+      runs.push(Patch {
+        kind: change.kind,
+        cells: run.count_ones(),
+        bounds: Bounds.of(Span { row: span.row, start, end: start + run.count_ones() }),
+        regrown: (run & change.regrown).count_ones(),
+        permits,
+      })
+    }
+  }
+}
+
+// Adding the lowest set bit carries through its run, and so clears it.
+fn lowest_run(bits: u64) -> u64 { bits & ~(bits +% (bits & (0 -% bits))) }
+
+expect lowest_run(0b1101_1100) == 0b0001_1100
+expect lowest_run(u64.max_value()) == u64.max_value()
+
+fn Share.add_row(edit self, case: Case, row: Row, spans: [Span]) {
+  var runs = List<Patch>()
+  for span in spans {
+    for category, plane in row.planes { @tallies[category].add(tallies.tally_span(plane, span)) }
+    row.add_runs(case, span, edit runs)
+  }
+
+  patches.append_row(edit @runs, runs)
 }
 
 // `surveys` has the band's rows from each survey, one row after another.
@@ -86,11 +151,7 @@ pub fn scan(case: Case, layout: Layout, band: Band, surveys: [List<Sighting>]) -
 
     row.categorise(case, surveys, (number - band.first) * words)
     for edit share in shares {
-      for span in layout.zones[share.zone].in_rows(number, number + 1) {
-        for category, plane in row.planes {
-          share.tallies[category].add(tallies.tally_span(plane, span))
-        }
-      }
+      share.add_row(case, row, layout.zones[share.zone].in_rows(number, number + 1))
     }
   }
 

@@ -3,6 +3,7 @@
 import ./cases { Case, Permit, Zone }
 import ./categories { Category }
 import ./findings { Finding }
+import ./patches { Kind, Patch }
 import ./plain_geometry { cuts, has_centre }
 import ./tallies { Bounds, Tally }
 
@@ -11,7 +12,7 @@ pub data Survey { vegetation: List<u8>, cloud: List<u8>, intact_from: u8, no_dat
 
 data Cell { row: Size, column: Size }
 data Look { survey: Size, is_intact: Bool }
-data CellLoss { last_intact: Size, first_cleared: Size, category: Category }
+data CellLoss { kind: Kind, permits: List<Size>, has_regrown: Bool }
 
 fn clear_looks(case: Case, surveys: [Survey], cell: Cell) -> List<Look> {
   at = cell.row * case.grid.columns + cell.column
@@ -28,13 +29,14 @@ fn is_in_force(permit: Permit, day: Int) -> Bool {
   permit.period.first <= day <= permit.period.last
 }
 
-fn loss_between(case: Case, cell: Cell, last_intact: Size, first_cleared: Size) -> CellLoss {
+// Also returns the permits that touched the cell between the two surveys.
+fn judge(case: Case, cell: Cell, last_intact: Size, first_cleared: Size) -> (Category, List<Size>) {
   days = case.dates[last_intact].through(case.dates[first_cleared]).map(date => date.day_number())
-  var touching = List<Permit>(), whole = List<Permit>()
-  for permit in case.permits {
+  var touching = List<Size>(), whole = List<Permit>()
+  for number, permit in case.permits {
     is_cut = cuts(permit.area, case.grid, cell.row, cell.column)
     is_inside = has_centre(permit.area, case.grid, cell.row, cell.column)
-    if (is_cut or is_inside) and days.any(day => is_in_force(permit, day)) { touching.push(permit) }
+    if (is_cut or is_inside) and days.any(day => is_in_force(permit, day)) { touching.push(number) }
     if is_inside and not is_cut { whole.push(permit) }
   }
 
@@ -46,14 +48,17 @@ fn loss_between(case: Case, cell: Cell, last_intact: Size, first_cleared: Size) 
     :uncertain
   }
 
-  CellLoss { last_intact, first_cleared, category }
+  (category, touching)
 }
 
 fn losses(case: Case, cell: Cell, looks: [Look]) -> List<CellLoss> {
   var found = List<CellLoss>()
   for at in 1..looks.size {
     if looks[at - 1].is_intact and not looks[at].is_intact {
-      found.push(loss_between(case, cell, looks[at - 1].survey, looks[at].survey))
+      (last_intact, first_cleared) = (looks[at - 1].survey, looks[at].survey)
+      (category, permits) = judge(case, cell, last_intact, first_cleared)
+      kind = Kind { first_cleared, last_intact, is_repeat: not found.is_empty(), category }
+      found.push(CellLoss { kind, permits, has_regrown: looks[at..].any(look => look.is_intact) })
     }
   }
 
@@ -62,7 +67,7 @@ fn losses(case: Case, cell: Cell, looks: [Look]) -> List<CellLoss> {
 
 fn category_of(case: Case, surveys: [Survey], cell: Cell) -> Category {
   looks = clear_looks(case, surveys, cell)
-  if losses(case, cell, looks).first() is some(loss) { return loss.category }
+  if losses(case, cell, looks).first() is some(loss) { return loss.kind.category }
   last = looks.last() else return :never_seen
   if last.is_intact {
     if last.survey == surveys.size - 1 { :intact } else { :hidden_after_intact }
@@ -100,6 +105,41 @@ fn cells_of(case: Case, zone: Zone) -> List<Cell> {
   cells
 }
 
+// Floods outward from the start, and removes each loss that it reaches from `left`.
+fn flood(edit left: Map<(Kind, Int, Int), CellLoss>, kind: Kind, start: Cell) -> Patch {
+  var members = List<Cell>(), permits = Set<Size>(), regrown = 0
+  var waiting: List<(Int, Int)> = [(start.row, start.column)]
+  while waiting.pop() is some((row, column)) {
+    loss = left.swap_remove((kind, row, column)) else continue
+    members.push(Cell { row, column })
+    permits.extend(loss.permits)
+    if loss.has_regrown { regrown += 1 }
+    for down in -1..=1 {
+      for across in -1..=1 { waiting.push((row + down, column + across)) }
+    }
+  }
+
+  bounds = tally_of(members).bounds else panic("the start is a member")
+  Patch { kind, cells: members.size, bounds, regrown, permits: permits.keys().sorted() }
+}
+
+fn patches_of(case: Case, surveys: [Survey], cells: [Cell]) -> List<Patch> {
+  var left = Map<(Kind, Int, Int), CellLoss>(), patches = List<Patch>()
+  for cell in cells {
+    for loss in losses(case, cell, clear_looks(case, surveys, cell)) {
+      left[(loss.kind, cell.row, cell.column)] = loss
+    }
+  }
+
+  for (kind, row, column) in left.keys() {
+    if left.has((kind, row, column)) { patches.push(flood(edit left, kind, Cell { row, column })) }
+  }
+
+  patches.sorted_by(
+    it => (it.kind.first_cleared, it.kind.last_intact, it.kind.is_repeat, Int(it.kind.category))
+  )
+}
+
 pub fn findings_of(case: Case, surveys: [Survey]) -> List<Finding> {
   case.zones.map(zone => {
     cells = cells_of(case, zone)
@@ -109,6 +149,6 @@ pub fn findings_of(case: Case, surveys: [Survey]) -> List<Finding> {
     }
 
     for at, members in by_category { tallies[at] = tally_of(members) }
-    Finding { cells: cells.size, tallies }
+    Finding { cells: cells.size, tallies, patches: patches_of(case, surveys, cells) }
   })
 }
