@@ -1,0 +1,62 @@
+// This is laid out as GDAL's EHdr driver writes it.
+const sample = """
+  BYTEORDER      I
+  LAYOUT         BIL
+  NROWS          3
+  NCOLS          4
+  NBANDS         1
+  NBITS          8
+  BANDROWBYTES   4
+  TOTALROWBYTES  4
+  PIXELTYPE      UNSIGNEDINT
+  ULXMAP         500005
+  ULYMAP         7999987.5
+  XDIM           10
+  YDIM           25
+  NODATA         255
+  """
+
+fn refusal(from: Str, to: Str) -> Text {
+  _ = parse(sample.replace(from, to)) catch e { return e.reason }
+  "accepted"
+}
+
+test "a header places the grid by its first cell's centre" {
+  corner = Point { east: 500_000_000_000, north: 8_000_000_000_000 }
+  expected = Header {
+    grid: Grid { corner, cell_width: 10_000_000, cell_height: 25_000_000, columns: 4, rows: 3 },
+    no_data: 255,
+  }
+
+  expect parse(sample) == expected
+  expect parse(sample.lower_ascii().replace("\n", "\r\n\r\n")) == expected
+  expect parse(sample.replace("NODATA         255", "")).no_data is none
+}
+
+test refusal {
+  "NROWS          3", ""                  => "NROWS is missing"
+  "NROWS          3", "NROWS 0"           => "NROWS has to be a whole number above 0"
+  "NROWS          3", "NROWS 3 4"         => "line 3 isn't a name and a value"
+  "NROWS          3", "NROWS 99999999999" => "the grid is off the map"
+  "NBANDS", "NROWS"                       => "NROWS is given twice"
+  "NBANDS", "SCALE"                       => "SCALE isn't understood"
+  "500005", "east"                        => "ULXMAP has to be a number"
+  "500005", "1e300"                       => "the grid is off the map"
+  "255", "-9999"                          => "NODATA has to be a whole number from 0 to 255"
+  "255", "0.5"                            => "NODATA has to be a whole number from 0 to 255"
+  "NBITS          8", "NBITS 16"          => "NBITS has to be 8: a grid is one unsigned byte for each cell"
+}
+
+test "signed cells, padded rows and degrees are refused" {
+  expect refusal("UNSIGNEDINT", "SIGNEDINT").starts_with("PIXELTYPE has to be UNSIGNEDINT")
+  expect refusal("TOTALROWBYTES  4", "TOTALROWBYTES 8").starts_with("TOTALROWBYTES has to be 4")
+  expect refusal("XDIM           10", "XDIM 0.00025").ends_with("in metres, not degrees")
+}
+
+test "no value makes it panic" (line: u8, number: F64, count: Int, is_count: Bool) {
+  var lines = sample.lines().map(it => "{it}")
+  at = Int(line) % lines.size
+  lines[at] = lines[at].first_bytes(15) + if is_count { "{count}" } else { "{number}" }
+  header = parse(lines.join("\n")) catch _ { return }
+  expect header.grid.cell_width >= 10_000
+}
