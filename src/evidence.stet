@@ -1,0 +1,161 @@
+// Reads a case's folder. This is the only module that touches files.
+import cores
+import io
+import json
+import time
+import ./bands { Band }
+import ./cases { Case }
+import ./findings { Finding, Gatherer }
+import ./grid { Grid }
+import ./headers { Header }
+import ./layout { Layout }
+import ./sightings { Legend, Sighting }
+import ./geojson
+
+// Evidence that can't be used as it is.
+pub data Refusal { file: Text, reason: Text }
+
+// A .bil file, as it was when its size was checked.
+type Raster { name: Text, path: Path, header: Header, stat: io.Stat }
+type Survey { vegetation: Raster, cloud: Raster, legend: Legend }
+
+pub type Evidence { pub readonly case: Case, layout: Layout, surveys: List<Survey> }
+
+data Listed { date: time.Date, vegetation: Text, cloud: Text }
+data Listing { intact_from: u8, surveys: List<Listed> }
+
+fn read_listing(source: [u8]) -> Listing {
+  document = json.parse(source)
+  document.deny_unknown_names(["intact_from", "surveys"])
+  var dates = Set<time.Date>()
+  surveys = document.at("surveys").list(min_items: 2, f: survey => {
+    survey.deny_unknown_names(["date", "vegetation", "cloud"])
+    date = geojson.read_date(survey.at("date"))
+    if dates.has(date) {
+      fail survey.at("date").error("is the date of another survey too")
+    }
+
+    dates.add(date)
+    Listed { date, vegetation: survey.at("vegetation").text(), cloud: survey.at("cloud").text() }
+  })
+
+  Listing {
+    intact_from: u8(document.at("intact_from").int(1, 255)),
+    surveys: surveys.sorted_by(survey => survey.date),
+  }
+}
+
+fn path_in(folder: Path, name: Str) -> Path {
+  folder.inside(name)
+    else fail Refusal { file: name, reason: "isn't a path inside the case's folder" }
+}
+
+fn read_json<T: Owned>(folder: Path, name: Str, parse: fn([u8]) -> T fails json.Error) -> T {
+  source = io.read(path_in(folder, name))
+  parse(source) catch e {
+    fail Refusal {
+      file: name,
+      reason: if e.path.is_empty() { "{e.reason}" } else { "{e.path} {e.reason}" },
+    }
+  }
+}
+
+fn check_raster(folder: Path, name: Str) -> Raster {
+  stem = name.strip_suffix(".bil") else fail Refusal { file: name, reason: "isn't a .bil file" }
+  path = path_in(folder, name)
+  stat = io.open(path).stat()
+  text = io.read_text(path_in(folder, "{stem}.hdr"))
+  header = headers.parse(text) catch e { fail Refusal { file: "{stem}.hdr", reason: e.reason } }
+  Grid { columns, rows, .. } = header.grid
+  if columns.checked_mul(rows) != stat.size {
+    fail Refusal {
+      file: name,
+      reason: "has {stat.size} bytes, but should have {columns} by {rows}",
+    }
+  }
+
+  Raster { name, path, header, stat }
+}
+
+fn check_survey(folder: Path, listed: Listed, intact_from: u8) -> Survey {
+  vegetation = check_raster(folder, listed.vegetation)
+  cloud = check_raster(folder, listed.cloud)
+  if cloud.header.no_data == 0 {
+    fail Refusal { file: cloud.name, reason: "has NODATA 0, but in a cloud mask 0 means clear sky" }
+  }
+
+  legend = Legend { intact_from, no_data: vegetation.header.no_data }
+  Survey { vegetation, cloud, legend }
+}
+
+fn shared_grid(surveys: [Survey]) -> Grid {
+  first = surveys[0].vegetation
+  for survey in surveys {
+    for raster in [survey.vegetation, survey.cloud] {
+      if raster.header.grid != first.header.grid {
+        fail Refusal { file: raster.name, reason: "doesn't line up with {first.name}" }
+      }
+    }
+  }
+
+  first.header.grid
+}
+
+pub fn load(folder: Path) -> Evidence {
+  listing = read_json(folder, "case.json", read_listing)
+  surveys = listing.surveys.map(listed => check_survey(folder, listed, listing.intact_from))
+  case = Case {
+    grid: shared_grid(surveys),
+    dates: listing.surveys.map(listed => listed.date),
+    zones: read_json(folder, "zones.geojson", geojson.read_zones),
+    permits: read_json(folder, "permits.geojson", geojson.read_permits),
+  }
+
+  Evidence { layout: Layout.of(case), case, surveys }
+}
+
+// The file is opened for each band, since a case may have more files than a program may keep open.
+fn Raster.read(self, at: Int, edit into: [u8]) {
+  file = io.open(@path)
+  if file.read_at(at, edit into) != into.size or file.stat() != @stat { fail file.error(:changed) }
+}
+
+fn Evidence.sight(self, band: Band) -> List<List<Sighting>> {
+  (columns, rows) = (@case.grid.columns, band.end - band.first)
+  words = sightings.words_for(columns)
+  var vegetation = List.filled(rows * columns, u8(0)), cloud = List.filled(rows * columns, u8(0))
+  var all = List<List<Sighting>>()
+  for survey in @surveys {
+    survey.vegetation.read(band.first * columns, edit vegetation)
+    survey.cloud.read(band.first * columns, edit cloud)
+    var sighted = List.filled(rows * words, Sighting {})
+    for row in 0..rows {
+      (start, end) = (row * columns, (row + 1) * columns)
+      edit out = sighted[row * words..(row + 1) * words]
+      sightings.sight_row(vegetation[start..end], cloud[start..end], survey.legend, edit out)
+    }
+
+    all.push(sighted)
+  }
+
+  all
+}
+
+// A band of about this many cells is worth a read, and still fits in a core's cache.
+const band_cells = 1 << 18
+
+pub fn Evidence.examine(self) -> List<Finding> {
+  wanted = bands.divide(@case.grid.rows, band_cells.ceil_div(@case.grid.columns)).filter(band => {
+    @layout.zones.any(cells => not cells.in_rows(band.first, band.end).is_empty())
+  })
+
+  gatherer = cores.fold(
+    wanted,
+    :in_order,
+    Gatherer.new(@layout),
+    band => bands.scan(@case, @layout, band, @sight(band)),
+    (edit gatherer, take shares) => gatherer.add(shares),
+  )
+
+  gatherer.finish()
+}

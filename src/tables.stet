@@ -1,0 +1,125 @@
+// Writes the findings out, as a report to read or as CSV.
+import csv
+import unicode
+import ./cases { Case }
+import ./categories { Category }
+import ./findings { Finding }
+import ./grid { Grid, per_metre }
+import ./patches { Patch }
+import ./tallies { Bounds }
+
+type Metres = Decimal(6)
+
+fn metres(micrometres: Int) -> Text { Metres.units(micrometres).text().without_trailing_zeros() }
+
+// Rounded to the nearest square metre.
+fn hectares(grid: Grid, cells: Size) -> Text {
+  square_metre = i128(per_metre) * per_metre
+  area = Int((i128(cells) * grid.cell_width * grid.cell_height + square_metre / 2) / square_metre)
+  "{area / 10_000}.{(area % 10_000).zero_pad(4)}"
+}
+
+const edge_names: List<Text> = ["west", "south", "east", "north"]
+
+fn edges(grid: Grid, bounds: Bounds?) -> List<Text> {
+  box = bounds else return ["", "", "", ""]
+  [
+    metres(grid.corner.east + box.left * grid.cell_width),
+    metres(grid.corner.north - box.bottom * grid.cell_height),
+    metres(grid.corner.east + box.right * grid.cell_width),
+    metres(grid.corner.north - box.top * grid.cell_height),
+  ]
+}
+
+const category_columns: List<Text> = ["category", "cells", "hectares"] + edge_names
+
+fn category_rows(grid: Grid, finding: Finding) -> List<List<Text>> {
+  var rows = Category.all.map(category => {
+    tally = finding.tallies[Int(category)]
+    var row: List<Text> = [category.name, "{tally.cells}", hectares(grid, tally.cells)]
+    row + edges(grid, tally.bounds)
+  })
+
+  rows.push(["total", "{finding.cells}", hectares(grid, finding.cells), "", "", "", ""])
+  rows
+}
+
+const patch_columns: List<Text> = [
+  "patch", "category", "loss", "last_intact", "first_cleared", "permits", "cells", "hectares",
+  "regrown_cells",
+] + edge_names
+
+fn patch_row(case: Case, number: Int, patch: Patch) -> List<Text> {
+  var row: List<Text> = [
+    "{number}",
+    patch.kind.category.name,
+    if patch.kind.is_repeat { "repeat" } else { "first" },
+    "{case.dates[patch.kind.last_intact]}",
+    "{case.dates[patch.kind.first_cleared]}",
+    Set.of(patch.permits.map(permit => case.permits[permit].id)).keys().join(", "),
+    "{patch.cells}",
+    hectares(case.grid, patch.cells),
+    "{patch.regrown}",
+  ]
+
+  row + edges(case.grid, patch.bounds)
+}
+
+// The files are for spreadsheets, so a name that one would run or convert is marked as text.
+fn csv_writer(columns: [Text]) -> csv.Writer {
+  names = ["zone"] + columns
+  formats =
+    names.map(name => if name is "zone" | "permits" { csv.ColumnFormat.words } else { :general })
+  var writer = csv.Writer.for_people(',', formats, line_ending: :lf)
+  writer.write_row(names)
+  writer
+}
+
+fn csv_line(edit writer: csv.Writer, zone: Str, row: [Text]) -> Text {
+  writer.write_cell(zone)
+  for cell in row { writer.write_cell(cell) }
+  writer.take_text()
+}
+
+pub fn write_zones_csv<E>(case: Case, findings: [Finding], add: fn([u8]) fails E) {
+  var writer = csv_writer(category_columns)
+  add(writer.take_text())
+  for zone, finding in findings {
+    for row in category_rows(case.grid, finding) {
+      add(csv_line(edit writer, case.zones[zone].name, row))
+    }
+  }
+}
+
+pub fn write_patches_csv<E>(case: Case, findings: [Finding], add: fn([u8]) fails E) {
+  var writer = csv_writer(patch_columns)
+  add(writer.take_text())
+  for zone, finding in findings {
+    for at, patch in finding.patches {
+      add(csv_line(edit writer, case.zones[zone].name, patch_row(case, at + 1, patch)))
+    }
+  }
+}
+
+// The first columns are words, and the rest are numbers.
+fn aligned(rows: [List<Text>], word_columns: Size) -> Text {
+  sides =
+    List.filled_by(rows[0].size, at => if at < word_columns { unicode.Align.left } else { :right })
+  unicode.format_table(rows, sides)
+}
+
+pub fn write_report<E>(case: Case, findings: [Finding], add: fn([u8]) fails E) {
+  Case { grid, dates, .. } = case
+  add("Surveys: {dates.size}, from {dates[0]} to {dates[dates.size - 1]}\n")
+  add("Cells: {metres(grid.cell_width)} m by {metres(grid.cell_height)} m\n")
+  for zone, finding in findings {
+    add("\n" + aligned([["Zone: {case.zones[zone].name}"]], 1) + "\n")
+    add(aligned([copy category_columns] + category_rows(grid, finding), 1) + "\n")
+    var rows: List<List<Text>> = [patch_columns]
+    for at, patch in finding.patches { rows.push(patch_row(case, at + 1, patch)) }
+    add(if finding.patches.is_empty() { "No clearing was seen.\n" } else { aligned(rows, 6) })
+  }
+
+  add("\n" + aligned(Category.all.map(category => [category.name, category.meaning]), 2))
+  add("\nHidden ground is not counted as clearing. Each cell is counted once, by its first loss.\n")
+}

@@ -1,0 +1,86 @@
+import time
+import ./cases { Permit, Zone }
+import ./grid { Point }
+import ./patches { Kind }
+import ./permits { Period }
+import ./polygons { Polygon }
+import ./tallies { Tally }
+
+const cells = Grid {
+  corner: Point { east: -20 * per_metre, north: 1000 * per_metre },
+  cell_width: 12_500_000,
+  cell_height: 10 * per_metre,
+  columns: 4,
+  rows: 4,
+}
+
+fn sample(zone_name: Str) -> (Case, List<Finding>) {
+  permits = ["007", "B", "007"].map(id => {
+    Permit { id, period: Period { first: 0, last: 1 }, area: Polygon { rings: [] } }
+  })
+
+  dates = [0, 31].map(day => time.Date.from_day_number(day))
+  bounds = Bounds { left: 1, top: 2, right: 3, bottom: 3 }
+  kind = Kind { first_cleared: 1, last_intact: 0, is_repeat: false, category: :uncertain }
+  var tallies = [Tally {}; 8]
+  tallies[1] = Tally { cells: 2, bounds }
+  (
+    Case { grid: cells, dates, zones: [Zone { name: zone_name, parts: [] }], permits },
+    [
+      Finding {
+        cells: 2,
+        tallies,
+        patches: [Patch { kind, cells: 2, bounds, regrown: 1, permits: [0, 1, 2] }],
+      },
+    ],
+  )
+}
+
+// For safety in a spreadsheet, the csv library quotes the rest of a row after a minus sign.
+test "a patch's row has its dates, its area, its edges and each permit once" {
+  (case, found) = sample("Ridge, north")
+  var out = List<u8>()
+  write_patches_csv(case, found, piece => out.extend(piece))
+  expect out.utf8_lossy().lines()[1..] == [
+    `"Ridge, north",1,uncertain,first,1970-01-01,1970-02-01,"007, B",2,0.0250,1,"-7.5","970","17.5","980"`,
+  ]
+}
+
+test "a zone has a row for each category, and one for its size" {
+  (case, found) = sample("Ridge")
+  var out = List<u8>()
+  write_zones_csv(case, found, piece => out.extend(piece))
+  expect out.utf8_lossy() == """
+    zone,category,cells,hectares,west,south,east,north
+    Ridge,unpermitted,0,0.0000,,,,
+    Ridge,uncertain,2,0.0250,"-7.5","970","17.5","980"
+    Ridge,permitted,0,0.0000,,,,
+    Ridge,hidden_after_intact,0,0.0000,,,,
+    Ridge,hidden_before_cleared,0,0.0000,,,,
+    Ridge,never_seen,0,0.0000,,,,
+    Ridge,intact,0,0.0000,,,,
+    Ridge,already_cleared,0,0.0000,,,,
+    Ridge,total,2,0.0250,,,,
+
+    """
+}
+
+test "a zone's name can't run as a formula" {
+  (case, found) = sample("=1+1")
+  var out = List<u8>()
+  write_zones_csv(case, found, piece => out.extend(piece))
+  expect csv.rows(out.utf8_lossy(), ',')[1][0] == "'=1+1"
+}
+
+test "a zone's name can't forge a line of the report" {
+  (case, found) = sample("A\nunpermitted 9")
+  var out = List<u8>()
+  write_report(case, found, piece => out.extend(piece))
+  expect out.contains("\nZone: A\u{fffd}unpermitted 9\n")
+}
+
+test "areas are rounded to a square metre" {
+  drone = Grid { ..cells, cell_width: 100_000, cell_height: 100_000 }
+  expect [49, 50, 1_000_000].map(count => hectares(drone, count)) == ["0.0000", "0.0001", "1.0000"]
+  expect hectares(cells, 10_000_000_000) == "125000000.0000"
+}
