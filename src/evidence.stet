@@ -101,6 +101,36 @@ fn shared_grid(surveys: [Survey]) -> Grid {
   first.header.grid
 }
 
+// Part of a zone would be left out of its size if the grids didn't cover it.
+fn check_zones(case: Case) {
+  for zone in case.zones {
+    points = zone.parts.flat_map(part => part.rings.flat_map(ring => ring))
+    if not points.all(point => case.grid.reaches(point)) {
+      fail Refusal { file: "zones.geojson", reason: "{zone.name} runs off the grids. {same_map}" }
+    }
+  }
+}
+
+const same_map = "Are its coordinates metres on the grids' map?"
+
+// The ids of the permits that have no cell on the grids. A misplaced permit would make lawful
+// clearing look unpermitted, so the user has to hear of these.
+pub fn Evidence.stray_permits(self) -> List<Text> {
+  var placed = Set<Text>()
+  for at, cells in @layout.permits {
+    if cells.reaches_rows(0, @case.grid.rows) { placed.add(@case.permits[at].id) }
+  }
+
+  Set.of(@case.permits.map(permit => permit.id)).difference(placed).keys()
+}
+
+fn check_permits(case: Case, layout: Layout) {
+  if layout.permits.any(cells => cells.reaches_rows(0, case.grid.rows)) { return }
+  if not case.permits.is_empty() {
+    fail Refusal { file: "permits.geojson", reason: "no permit is on the grids. {same_map}" }
+  }
+}
+
 pub fn load(folder: Path) -> Evidence {
   listing = read_json(folder, "case.json", read_listing)
   surveys = listing.surveys.map(listed => check_survey(folder, listed, listing.intact_from))
@@ -111,7 +141,10 @@ pub fn load(folder: Path) -> Evidence {
     permits: read_json(folder, "permits.geojson", geojson.read_permits),
   }
 
-  Evidence { layout: Layout.of(case), case, surveys }
+  check_zones(case)
+  layout = Layout.of(case)
+  check_permits(case, layout)
+  Evidence { case, layout, surveys }
 }
 
 // The file is opened for each band, since a case may have more files than a program may keep open.

@@ -16,6 +16,29 @@ pub data Grid {
   rows: Size,
 } where columns > 0, rows > 0
 
+// A point may be a little outside, as when the grid was cropped to a boundary, but never so far
+// that a shape through it could take in the centre of a cell that the grid lacks.
+pub fn Grid.reaches(self, point: Point) -> Bool {
+  (x, y) = (point.east - @corner.east, @corner.north - point.north)
+  -@cell_width < 2 * x < (2 * @columns + 1) * @cell_width
+    and -@cell_height < 2 * y < (2 * @rows + 1) * @cell_height
+}
+
+test "a grid reaches to just short of the next cells' centres" {
+  grid = Grid {
+    corner: Point { east: 0, north: 0 },
+    cell_width: 10,
+    cell_height: 4,
+    columns: 2,
+    rows: 3,
+  }
+
+  expect [-5, -4, 24, 25].map(east => grid.reaches(Point { east, north: 0 }))
+    == [false, true, true, false]
+  expect [2, 1, -13, -14].map(north => grid.reaches(Point { east: 0, north }))
+    == [false, true, true, false]
+}
+
 // Rounds to the nearest micrometre, which also drops the noise in a mapping program's last digits.
 pub fn from_metres(metres: F64) -> Coordinate? {
   Coordinate.of(try (metres * F64(per_metre)).round().to_int())

@@ -26,6 +26,10 @@ fn main() -> u8 {
   options = cli.read<Options>("clearing") catch e { return cli.report(e) }
   (case, findings) = {
     loaded = evidence.load(options.case.path())
+    for id in loaded.stray_permits() {
+      Log.line("clearing: warning: permit {id} is wholly off the grids")
+    }
+
     (loaded.case, loaded.examine())
   } catch e {
     return match e {

@@ -108,3 +108,32 @@ test "damaged or mismatched evidence gives no figures" with scenarios {
     expect after_edit("case.json", "z.bil", "y.bil") == "2 c/y.bil: no such file or folder"
   })
 }
+
+test "a zone off the grids, or permits on another map, give no figures" with scenarios {
+  with_case(() => {
+    expect after_edit("zones.geojson", "1050", "1055")
+      == "1 zones.geojson: Ridge runs off the grids. Are its coordinates metres on the grids' map?"
+    expect after_edit("permits.geojson", "[10", "[1")
+      == "1 permits.geojson: no permit is on the grids. Are its coordinates metres on the grids' map?"
+  })
+}
+
+test "one permit off the grids is named in a warning" with scenarios {
+  with_case(() => {
+    before = run_command("c").stdout
+    near = one_feature(permit, 1000, 1020).trim_suffix("]}")
+    far = one_feature(permit.replace("P1", "P2"), 1050, 1090).trim_prefix(`{"features":[`)
+    write_file("c/permits.geojson", "{near},{far}")
+    expect run_command("c") == CommandResult {
+      stdout: before,
+      stderr: "clearing: warning: permit P2 is wholly off the grids\n",
+    }
+  })
+}
+
+test "with no permits at all, every loss is unpermitted" with scenarios {
+  with_case(() => {
+    write_file("c/permits.geojson", `{"features":[]}`)
+    expect run_command("c --csv zones").stdout.contains("Ridge,unpermitted,5,")
+  })
+}
