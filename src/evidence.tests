@@ -1,0 +1,40 @@
+import system { FakeDisk }
+
+fn disk_with_case() -> FakeDisk {
+  header = "NCOLS 2\nNROWS 1\nULXMAP 5\nULYMAP 5\nXDIM 10\nYDIM 10\n"
+  listing = `
+    {"intact_from":1,"surveys":[
+      {"date":"2020-01-01","vegetation":"a.bil","cloud":"clear.bil"},
+      {"date":"2021-01-01","vegetation":"b.bil","cloud":"clear.bil"}]}
+    `
+  zones = `
+    {"features":[{"properties":{"name":"Z"},
+      "geometry":{"type":"Polygon","coordinates":[[[0,0],[20,0],[20,10],[0,10],[0,0]]]}}]}
+    `
+  var disk = FakeDisk.new()
+  disk.files["c/case.json"] = copy listing.bytes
+  disk.files["c/zones.geojson"] = copy zones.bytes
+  disk.files["c/permits.geojson"] = copy `{"features":[]}`.bytes
+  for name in ["a", "b", "clear"] { disk.files["c/{name}.hdr"] = copy header.bytes }
+  disk.files["c/a.bil"] = [1, 1]
+  disk.files["c/b.bil"] = [1, 0]
+  disk.files["c/clear.bil"] = [0, 0]
+  disk
+}
+
+with Fs, Disk, FileInfo, FileControl = disk_with_case()
+
+test "a grid that's cut short or replaced after it was checked gives no figures" {
+  loaded = load("c")
+  expect loaded.examine()[0].tallies[0].cells == 1
+  io.save("c/b.bil", [u8(0), 0][..each(1, 2)])
+  expect loaded.examine() fails io.Error { reason: :changed, .. }
+}
+
+test "a failing disk gives the right figures or none" {
+  expected = load("c").examine()
+  simulate(() => {
+    found = load("c").examine() catch io.Error(_) { return }
+    expect found == expected
+  })
+}
