@@ -1,0 +1,93 @@
+#!/usr/bin/env python3
+"""Runs the built program on grids as wide as a Sentinel-2 tile, which it reads in many bands on
+several cores, and compares every figure with what the pattern must give. The number of rows may be
+given as an argument."""
+import csv
+import io
+import json
+import os
+import subprocess
+import sys
+
+COLUMNS, ROWS = 10_980, int(sys.argv[1]) if len(sys.argv) > 1 else 1_500
+assert ROWS % 3 == 0
+DATES = ["2020-06-01", "2021-06-01", "2022-06-01"]
+
+# Each stripe of 30 columns has these histories, from west to east: T is trees, x is bare ground and
+# ? is cloud. The last is in every third row only, and the rest of its column is trees throughout.
+STRIPE = ["Txx"] * 5 + ["T?x"] * 3 + ["TT?"] * 4 + ["???"] * 2 + ["?xx", "xxx"] + ["TTT"] * 12
+SPECKS = ["TTx", "TTT"]
+STRIPES = COLUMNS // 30
+
+
+def write_grid(name, survey, values):
+    def row(histories):
+        return bytes(values[history[survey]] for history in histories) * STRIPES
+
+    with open(f"{name}.bil", "wb") as file:
+        three_rows = row(STRIPE + SPECKS) + 2 * row(STRIPE + ["TTT", "TTT"])
+        for _ in range(ROWS // 3):
+            file.write(three_rows)
+    with open(f"{name}.hdr", "w") as file:
+        file.write(f"NCOLS {COLUMNS}\nNROWS {ROWS}\nXDIM 10\nYDIM 10\n")
+        file.write(f"ULXMAP 5\nULYMAP {ROWS * 10 - 5}\n")
+
+
+def write_box(name, columns, properties):
+    ring = [[0, 0], [columns * 10, 0], [columns * 10, ROWS * 10], [0, ROWS * 10], [0, 0]]
+    geometry = {"type": "Polygon", "coordinates": [ring]}
+    with open(name, "w") as file:
+        json.dump({"features": [{"properties": properties, "geometry": geometry}]}, file)
+
+
+def table(name):
+    out = subprocess.check_output([os.environ["PROGRAM"], ".", "--csv", name], text=True)
+    return list(csv.DictReader(io.StringIO(out)))
+
+
+for survey in range(3):
+    write_grid(f"v{survey}", survey, {"T": 1, "x": 0, "?": 0})
+    write_grid(f"c{survey}", survey, {"T": 0, "x": 0, "?": 1})
+surveys = [{"date": d, "vegetation": f"v{n}.bil", "cloud": f"c{n}.bil"} for n, d in enumerate(DATES)]
+with open("case.json", "w") as file:
+    json.dump({"intact_from": 1, "surveys": surveys}, file)
+write_box("zones.geojson", COLUMNS, {"name": "All"})
+
+# The permit covers the first 100 stripes, and ends on the day of the second survey.
+write_box("permits.geojson", 100 * 30, {"id": "P", "from": DATES[0], "to": DATES[1]})
+
+specks = ROWS // 3
+assert {row["category"]: int(row["cells"]) for row in table("zones")} == {
+    "unpermitted": (STRIPES - 100) * (8 * ROWS + specks),
+    "uncertain": 100 * (3 * ROWS + specks),
+    "permitted": 100 * 5 * ROWS,
+    "hidden_after_intact": STRIPES * 4 * ROWS,
+    "hidden_before_cleared": STRIPES * ROWS,
+    "never_seen": STRIPES * 2 * ROWS,
+    "intact": STRIPES * (14 * ROWS - specks),
+    "already_cleared": STRIPES * ROWS,
+    "total": COLUMNS * ROWS,
+}
+
+expected = []
+for stripe in range(STRIPES):
+    early, late = ("permitted", "uncertain") if stripe < 100 else ("unpermitted", "unpermitted")
+    west, top = stripe * 300, ROWS * 10
+    expected.append((early, DATES[0], DATES[1], 5 * ROWS, west, 0, west + 50, top))
+    expected.append((late, DATES[0], DATES[2], 3 * ROWS, west + 50, 0, west + 80, top))
+    for north in range(top, 0, -30):
+        expected.append((late, DATES[1], DATES[2], 1, west + 280, north - 10, west + 290, north))
+
+patches = table("patches")
+found = [
+    (row["category"], row["last_intact"], row["first_cleared"])
+    + tuple(int(row[name]) for name in ["cells", "west", "south", "east", "north"])
+    for row in patches
+]
+assert sorted(found) == sorted(expected)
+assert [int(row["patch"]) for row in patches] == list(range(1, len(expected) + 1))
+
+# The report lists the same patches.
+report = subprocess.check_output([os.environ["PROGRAM"], "."], text=True)
+listed = [line.split() for line in report.splitlines() if line[:1].isdigit()]
+assert listed == [[cell for cell in row.values() if cell][1:] for row in patches]
