@@ -5,7 +5,11 @@
 pub data Span { row: Size, start: Size, end: Size } where start < end
 
 // The spans are in reading order, and don't touch each other.
-pub type Region { pub readonly spans: List<Span> }
+pub type Region {
+  pub readonly spans: List<Span>,
+  top: Size,           // The first row that has a span.
+  starts: List<Size>,  // Where each row's spans start, from `top` to just after the last row.
+}
 
 // The spans may overlap, and be in any order.
 pub fn Region.of(take pieces: List<Span>) -> Region {
@@ -19,15 +23,20 @@ pub fn Region.of(take pieces: List<Span>) -> Region {
     }
   }
 
-  Region { spans }
+  top = spans.first()?.row else 0
+  var starts = List<Size>()
+  for at, span in spans { starts.grow_to(span.row - top + 1, at) }
+  starts.push(spans.size)
+  Region { spans, top, starts }
 }
 
 pub fn Region.size(self) -> Int { @spans.sum(span => span.end - span.start) }
 
 pub fn Region.in_rows(self, first: Int, end: Int) -> [Span] {
-  rest = @spans[@spans.partition_point(span => span.row < first)..]
-  rest[..rest.partition_point(span => span.row < end)]
+  @spans[@spans_above(first)..@spans_above(end)]
 }
+
+fn Region.spans_above(self, row: Int) -> Size { @starts[(row - @top).clamp(0, @starts.size - 1)] }
 
 pub fn Span.first_word(self) -> Size { @start / 64 }
 
