@@ -1,5 +1,6 @@
 // Writes the findings out, as a report to read or as CSV.
 import csv
+import parallel
 import unicode
 import ./cases { Case }
 import ./categories { Category }
@@ -65,39 +66,55 @@ fn patch_row(case: Case, number: Int, patch: Patch) -> List<Text> {
   row + edges(case.grid, patch.bounds)
 }
 
-// The files are for spreadsheets, so a name that one would run or convert is marked as text.
-fn csv_writer(columns: [Text]) -> csv.Writer {
-  names = ["zone"] + columns
-  formats =
-    names.map(name => if name is "zone" | "permits" { csv.ColumnFormat.words } else { :general })
-  var writer = csv.Writer.for_people(',', formats, line_ending: :lf)
-  writer.write_row(names)
-  writer
+const page_rows = 1000
+const pages_at_once = 64
+
+// Noisy grids can give millions of patches, so their rows are made a page at a time, on all cores.
+fn write_patch_pages<E>(
+  case: Case,
+  patches: [Patch],
+  format: pure fn(List<List<Text>>) -> Text,
+  add: fn([u8]) fails E,
+) {
+  starts = List.filled_by(patches.size.ceil_div(page_rows), page => page * page_rows)
+  for batch in starts.chunks(pages_at_once) {
+    pages = parallel.map(batch, start => {
+      page = patches[start..].first_items(page_rows)
+      format(List.filled_by(page.size, at => patch_row(case, start + at + 1, page[at])))
+    })
+
+    for page in pages { add(page) }
+  }
 }
 
-fn csv_line(edit writer: csv.Writer, zone: Str, row: [Text]) -> Text {
-  writer.write_cell(zone)
-  for cell in row { writer.write_cell(cell) }
+// The files are for spreadsheets, so a name that one would run or convert is marked as text.
+fn csv_lines(columns: [Text], zone: Str, rows: [List<Text>]) -> Text {
+  formats = (["zone"] + columns).map(name => {
+    if name is "zone" | "permits" { csv.ColumnFormat.words } else { :general }
+  })
+
+  var writer = csv.Writer.for_people(',', formats, line_ending: :lf)
+  for row in rows {
+    writer.write_cell(zone)
+    for cell in row { writer.write_cell(cell) }
+    writer.end_row()
+  }
+
   writer.take_text()
 }
 
 pub fn write_zones_csv<E>(case: Case, findings: [Finding], add: fn([u8]) fails E) {
-  var writer = csv_writer(category_columns)
-  add(writer.take_text())
+  add("zone,{category_columns.join(",")}\n")
   for zone, finding in findings {
-    for row in category_rows(case.grid, finding) {
-      add(csv_line(edit writer, case.zones[zone].name, row))
-    }
+    add(csv_lines(category_columns, case.zones[zone].name, category_rows(case.grid, finding)))
   }
 }
 
 pub fn write_patches_csv<E>(case: Case, findings: [Finding], add: fn([u8]) fails E) {
-  var writer = csv_writer(patch_columns)
-  add(writer.take_text())
+  add("zone,{patch_columns.join(",")}\n")
   for zone, finding in findings {
-    for at, patch in finding.patches {
-      add(csv_line(edit writer, case.zones[zone].name, patch_row(case, at + 1, patch)))
-    }
+    name = case.zones[zone].name
+    write_patch_pages(case, finding.patches, rows => csv_lines(patch_columns, name, rows), add)
   }
 }
 
@@ -114,10 +131,14 @@ pub fn write_report<E>(case: Case, findings: [Finding], add: fn([u8]) fails E) {
   add("Cells: {metres(grid.cell_width)} m by {metres(grid.cell_height)} m\n")
   for zone, finding in findings {
     add("\n" + aligned([["Zone: {case.zones[zone].name}"]], 1) + "\n")
-    add(aligned([copy category_columns] + category_rows(grid, finding), 1) + "\n")
-    var rows: List<List<Text>> = [patch_columns]
-    for at, patch in finding.patches { rows.push(patch_row(case, at + 1, patch)) }
-    add(if finding.patches.is_empty() { "No clearing was seen.\n" } else { aligned(rows, 6) })
+    add(aligned([copy category_columns] + category_rows(grid, finding), 1))
+    if finding.patches.is_empty() { add("\nNo clearing was seen.\n") }
+    write_patch_pages(
+      case,
+      finding.patches,
+      rows => "\n" + aligned([copy patch_columns] + rows, 6),
+      add,
+    )
   }
 
   add("\n" + aligned(Category.all.map(category => [category.name, category.meaning]), 2))
