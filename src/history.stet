@@ -49,6 +49,32 @@ fn seen_intact(surveys: [Sighting], cells: u64) -> u64 {
   cells & ~unseen
 }
 
+spec fn is_hidden(history: [Sighting], cell: Int, from: Int, end: Int) -> Bool {
+  every at in from..end {
+    0 <= at < history.size
+      and not has_bit(history[at].intact, cell)
+      and not has_bit(history[at].cleared, cell)
+  }
+}
+
+// Each cell was seen intact and seen cleared by the loss's two surveys, and not seen in between.
+spec fn is_witnessed(history: [Sighting], loss: Loss) -> Bool {
+  loss.last_intact < loss.first_cleared < history.size and every cell in 0..64 {
+    if has_bit(loss.cells, cell) {
+      has_bit(history[loss.last_intact].intact, cell)
+        and has_bit(history[loss.first_cleared].cleared, cell)
+        and is_hidden(history, cell, loss.last_intact + 1, loss.first_cleared)
+    }
+  }
+}
+
+// The cell was intact when it was last seen before this survey.
+spec fn is_standing(history: [Sighting], cell: Int, survey: Int) -> Bool {
+  0 < survey <= history.size
+    and not has_bit(history[survey - 1].cleared, cell)
+    and (has_bit(history[survey - 1].intact, cell) or is_standing(history, cell, survey - 1))
+}
+
 // Splits cells that were found cleared by the survey that last saw each of them intact.
 fn add_losses(
   history: [Sighting],
@@ -58,9 +84,26 @@ fn add_losses(
   edit losses: List<Loss>,
 ) {
   require first_cleared < history.size
+  proved require every cell in 0..64 {
+    if has_bit(fallen, cell) {
+      has_bit(history[first_cleared].cleared, cell) and is_standing(history, cell, first_cleared)
+    }
+  }
+
+  proved require every loss in losses { is_witnessed(history, loss) }
+  claim every loss in losses { is_witnessed(history, loss) }
 
   var undated = fallen
   for last_intact in reverse 0..first_cleared {
+    invariant every loss in losses { is_witnessed(history, loss) }
+    invariant every cell in 0..64 {
+      if has_bit(undated, cell) {
+        has_bit(fallen, cell)
+          and is_standing(history, cell, last_intact)
+          and is_hidden(history, cell, last_intact, first_cleared)
+      }
+    }
+
     if undated == 0 { break }
     cells = undated & history[last_intact].intact
     if cells == 0 { continue }
@@ -72,9 +115,16 @@ fn add_losses(
 
 // Replaces the contents of `losses`, so that one list can serve every word.
 pub fn find_losses(history: [Sighting], edit losses: List<Loss>) {
+  claim every loss in losses { is_witnessed(history, loss) }
+
   losses.clear()
   var standing: u64 = 0, lost: u64 = 0  // A cell is standing if it was intact when last seen.
   for survey, sighting in history {
+    invariant every loss in losses { is_witnessed(history, loss) }
+    invariant every cell in 0..64 {
+      has_bit(standing, cell) == is_standing(history, cell, survey)
+    }
+
     fallen = standing & sighting.cleared
     if fallen != 0 {
       add_losses(history, survey, fallen & ~lost, false, edit losses)

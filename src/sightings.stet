@@ -13,8 +13,19 @@ pub data Legend {
 
 pub fn words_for(cells: Size) -> Size { cells.ceil_div(64) }
 
+spec fn is_seen(value: u8, cloud: u8, legend: Legend) -> Bool {
+  cloud == 0 and legend.no_data != value
+}
+
+spec fn shows(sighting: Sighting, bit: Int, value: u8, cloud: u8, legend: Legend) -> Bool {
+  has_bit(sighting.intact, bit) == (is_seen(value, cloud, legend) and value >= legend.intact_from)
+    and has_bit(sighting.cleared, bit)
+      == (is_seen(value, cloud, legend) and value < legend.intact_from)
+}
+
 inline fn sight_word(vegetation: [u8], cloud: [u8], legend: Legend) -> Sighting {
   require vegetation.size == 64, cloud.size == 64
+  claim every k in 0..64 { shows(result, k, vegetation[k], cloud[k], legend) }
 
   var seen = masks.bitmask_x64(k => cloud[k] == 0)
   if legend.no_data is some(gap) { seen &= masks.bitmask_x64(k => vegetation[k] != gap) }
@@ -26,8 +37,17 @@ inline fn sight_word(vegetation: [u8], cloud: [u8], legend: Legend) -> Sighting 
 pub simd fn sight_row(vegetation: [u8], cloud: [u8], legend: Legend, edit row: [Sighting]) {
   require cloud.size == vegetation.size, row.size == words_for(vegetation.size)
 
+  // The vector code reads every cell as a plain test would, so a cell under cloud is never cleared.
+  claim every at in 0..vegetation.size {
+    shows(row[at / 64], at % 64, vegetation[at], cloud[at], legend)
+  }
+
   full_words = vegetation.size / 64
   for word in 0..full_words {
+    invariant every i in 0..word * 64 {
+      shows(row[i / 64], i % 64, vegetation[i], cloud[i], legend)
+    }
+
     at = word * 64
     row[word] = sight_word(vegetation[at..at + 64], cloud[at..at + 64], legend)
   }
