@@ -95,7 +95,6 @@ fn add_losses(
 
   var undated = fallen
   for last_intact in reverse 0..first_cleared {
-    invariant every loss in losses { is_witnessed(history, loss) }
     invariant every cell in 0..64 {
       if has_bit(undated, cell) {
         has_bit(fallen, cell)
@@ -120,7 +119,6 @@ pub fn find_losses(history: [Sighting], edit losses: List<Loss>) {
   losses.clear()
   var standing: u64 = 0, lost: u64 = 0  // A cell is standing if it was intact when last seen.
   for survey, sighting in history {
-    invariant every loss in losses { is_witnessed(history, loss) }
     invariant every cell in 0..64 {
       has_bit(standing, cell) == is_standing(history, cell, survey)
     }

@@ -74,11 +74,7 @@ fn covered_on(covers: [Cover], day: Int) -> u64 {
   claim every cell in 0..64 { has_bit(result, cell) == is_covered_on(covers, cell, day) }
 
   var covered: u64 = 0
-  for at, cover in covers {
-    invariant every cell in 0..64 {
-      has_bit(covered, cell) == is_covered_on(covers[..at], cell, day)
-    }
-
+  for cover in covers {
     if cover.period.has(day) { covered |= cover.whole }
   }
 

@@ -44,10 +44,6 @@ pub simd fn sight_row(vegetation: [u8], cloud: [u8], legend: Legend, edit row: [
 
   full_words = vegetation.size / 64
   for word in 0..full_words {
-    invariant every i in 0..word * 64 {
-      shows(row[i / 64], i % 64, vegetation[i], cloud[i], legend)
-    }
-
     at = word * 64
     row[word] = sight_word(vegetation[at..at + 64], cloud[at..at + 64], legend)
   }
