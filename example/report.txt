@@ -1,5 +1,6 @@
 Surveys: 3, from 2023-07-01 to 2025-07-01
 Cells: 30 m by 30 m
+Intact: a vegetation value of 30 or more
 
 Zone: River flats
 

@@ -11,6 +11,7 @@ pub data Permit { id: Text, period: Period, area: Polygon }
 
 pub data Case {
   grid: Grid,
+  intact_from: u8,         // The lowest vegetation value that counts as intact.
   dates: List<time.Date>,  // One for each survey, earliest first.
   zones: List<Zone>,
   permits: List<Permit>,

@@ -17,7 +17,7 @@ pub data Refusal { file: Text, reason: Text }
 
 // A .bil file, as it was when its size was checked.
 type Raster { name: Text, path: Path, header: Header, stat: io.Stat }
-type Survey { vegetation: Raster, cloud: Raster, legend: Legend }
+type Survey { vegetation: Raster, cloud: Raster }
 
 pub type Evidence { pub readonly case: Case, layout: Layout, surveys: List<Survey> }
 
@@ -77,15 +77,14 @@ fn check_raster(folder: Path, name: Str) -> Raster {
   Raster { name, path, header, stat }
 }
 
-fn check_survey(folder: Path, listed: Listed, intact_from: u8) -> Survey {
+fn check_survey(folder: Path, listed: Listed) -> Survey {
   vegetation = check_raster(folder, listed.vegetation)
   cloud = check_raster(folder, listed.cloud)
   if cloud.header.no_data == 0 {
     fail Refusal { file: cloud.name, reason: "has NODATA 0, but in a cloud mask 0 means clear sky" }
   }
 
-  legend = Legend { intact_from, no_data: vegetation.header.no_data }
-  Survey { vegetation, cloud, legend }
+  Survey { vegetation, cloud }
 }
 
 fn shared_grid(surveys: [Survey]) -> Grid {
@@ -133,9 +132,10 @@ fn check_permits(case: Case, layout: Layout) {
 
 pub fn load(folder: Path) -> Evidence {
   listing = read_json(folder, "case.json", read_listing)
-  surveys = listing.surveys.map(listed => check_survey(folder, listed, listing.intact_from))
+  surveys = listing.surveys.map(listed => check_survey(folder, listed))
   case = Case {
     grid: shared_grid(surveys),
+    intact_from: listing.intact_from,
     dates: listing.surveys.map(listed => listed.date),
     zones: read_json(folder, "zones.geojson", geojson.read_zones),
     permits: read_json(folder, "permits.geojson", geojson.read_permits),
@@ -161,11 +161,12 @@ fn Evidence.sight(self, band: Band) -> List<List<Sighting>> {
   for survey in @surveys {
     survey.vegetation.read(band.first * columns, edit vegetation)
     survey.cloud.read(band.first * columns, edit cloud)
+    legend = Legend { intact_from: @case.intact_from, no_data: survey.vegetation.header.no_data }
     var sighted = List.filled(rows * words, Sighting {})
     for row in 0..rows {
       (start, end) = (row * columns, (row + 1) * columns)
       edit out = sighted[row * words..(row + 1) * words]
-      sightings.sight_row(vegetation[start..end], cloud[start..end], survey.legend, edit out)
+      sightings.sight_row(vegetation[start..end], cloud[start..end], legend, edit out)
     }
 
     all.push(sighted)

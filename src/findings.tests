@@ -4,8 +4,9 @@ import ./made_up { any_case, any_surveys }
 import ./plain { Survey }
 import ./sightings { Legend, Sighting }
 
-fn sighted(survey: Survey, columns: Size, band: bands.Band) -> List<Sighting> {
-  legend = Legend { intact_from: survey.intact_from, no_data: survey.no_data }
+fn sighted(case: Case, survey: Survey, band: bands.Band) -> List<Sighting> {
+  columns = case.grid.columns
+  legend = Legend { intact_from: case.intact_from, no_data: survey.no_data }
   var all = List<Sighting>(), row = List.filled(sightings.words_for(columns), Sighting {})
   for at in band.first * columns..band.end * columns by columns {
     (vegetation, cloud) = (survey.vegetation[at..at + columns], survey.cloud[at..at + columns])
@@ -20,7 +21,7 @@ fn scanned(case: Case, surveys: [Survey], band_rows: Size) -> List<Finding> {
   cells = Layout.of(case)
   var gatherer = Gatherer.new(cells)
   for band in bands.divide(case.grid.rows, band_rows) {
-    rows = surveys.map(survey => sighted(survey, case.grid.columns, band))
+    rows = surveys.map(survey => sighted(case, survey, band))
     gatherer.add(bands.scan(case, cells, band, rows))
   }
 

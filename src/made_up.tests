@@ -28,7 +28,7 @@ pub fn any_case() -> Case {
     }
   })
 
-  Case { grid, dates, zones, permits }
+  Case { grid, intact_from: 50, dates, zones, permits }
 }
 
 // A cell usually copies a neighbour, so that patches have some size and shape.
@@ -49,7 +49,6 @@ pub fn any_surveys(case: Case) -> List<Survey> {
   case.dates.map(_ => Survey {
     vegetation: any_cells(case, [0, 49, 49, 50, 50, 200, 255]),
     cloud: any_cells(case, [0, 0, 0, 0, 0, 0, 1, 128]),
-    intact_from: 50,
     no_data: if Sim.below(3) == 0 { none } else { sim.one_of([u8(0), 255]) },
   })
 }

@@ -8,7 +8,7 @@ import ./plain_geometry { cuts, has_centre }
 import ./tallies { Bounds, Tally }
 
 // One survey's files, with a byte for each cell.
-pub data Survey { vegetation: List<u8>, cloud: List<u8>, intact_from: u8, no_data: u8? }
+pub data Survey { vegetation: List<u8>, cloud: List<u8>, no_data: u8? }
 
 data Cell { row: Size, column: Size }
 data Look { survey: Size, is_intact: Bool }
@@ -19,7 +19,7 @@ fn clear_looks(case: Case, surveys: [Survey], cell: Cell) -> List<Look> {
   var looks = List<Look>()
   for number, survey in surveys {
     if survey.cloud[at] != 0 or survey.no_data == survey.vegetation[at] { continue }
-    looks.push(Look { survey: number, is_intact: survey.vegetation[at] >= survey.intact_from })
+    looks.push(Look { survey: number, is_intact: survey.vegetation[at] >= case.intact_from })
   }
 
   looks

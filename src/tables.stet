@@ -129,6 +129,7 @@ pub fn write_report<E>(case: Case, findings: [Finding], add: fn([u8]) fails E) {
   Case { grid, dates, .. } = case
   add("Surveys: {dates.size}, from {dates[0]} to {dates[dates.size - 1]}\n")
   add("Cells: {metres(grid.cell_width)} m by {metres(grid.cell_height)} m\n")
+  add("Intact: a vegetation value of {case.intact_from} or more\n")
   for zone, finding in findings {
     add("\n" + aligned([["Zone: {case.zones[zone].name}"]], 1) + "\n")
     add(aligned([copy category_columns] + category_rows(grid, finding), 1))

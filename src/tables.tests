@@ -25,7 +25,13 @@ fn sample(zone_name: Str) -> (Case, List<Finding>) {
   var tallies = [Tally {}; 8]
   tallies[1] = Tally { cells: 2, bounds }
   (
-    Case { grid: cells, dates, zones: [Zone { name: zone_name, parts: [] }], permits },
+    Case {
+      grid: cells,
+      intact_from: 1,
+      dates,
+      zones: [Zone { name: zone_name, parts: [] }],
+      permits,
+    },
     [
       Finding {
         cells: 2,
