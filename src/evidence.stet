@@ -112,15 +112,15 @@ fn check_zones(case: Case) {
 
 const same_map = "Are its coordinates metres on the grids' map?"
 
-// The ids of the permits that have no cell on the grids. A misplaced permit would make lawful
-// clearing look unpermitted, so the user has to hear of these.
+// The ids of the permits with an area that has no cell on the grids. A misplaced permit would make
+// lawful clearing look unpermitted, so the user has to hear of these.
 pub fn Evidence.stray_permits(self) -> List<Text> {
-  var placed = Set<Text>()
+  var strays = List<Text>()
   for at, cells in @layout.permits {
-    if cells.reaches_rows(0, @case.grid.rows) { placed.add(@case.permits[at].id) }
+    if not cells.reaches_rows(0, @case.grid.rows) { strays.push_unique(@case.permits[at].id) }
   }
 
-  Set.of(@case.permits.map(permit => permit.id)).difference(placed).keys()
+  strays
 }
 
 fn check_permits(case: Case, layout: Layout) {

@@ -27,7 +27,7 @@ fn main() -> u8 {
   (case, findings) = {
     loaded = evidence.load(options.case.path())
     for id in loaded.stray_permits() {
-      Log.line("clearing: warning: permit {id} is wholly off the grids")
+      Log.line("clearing: warning: permit {id} has an area that is wholly off the grids")
     }
 
     (loaded.case, loaded.examine())

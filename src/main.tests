@@ -118,15 +118,16 @@ test "a zone off the grids, or permits on another map, give no figures" with sce
   })
 }
 
-test "one permit off the grids is named in a warning" with scenarios {
+test "an area off the grids gets a warning, even if its permit has another" with scenarios {
+  id = each("P1", "P2")
   with_case(() => {
     before = run_command("c").stdout
     near = one_feature(permit, 1000, 1020).trim_suffix("]}")
-    far = one_feature(permit.replace("P1", "P2"), 1050, 1090).trim_prefix(`{"features":[`)
+    far = one_feature(permit.replace("P1", id), 1050, 1090).trim_prefix(`{"features":[`)
     write_file("c/permits.geojson", "{near},{far}")
     expect run_command("c") == CommandResult {
       stdout: before,
-      stderr: "clearing: warning: permit P2 is wholly off the grids\n",
+      stderr: "clearing: warning: permit {id} has an area that is wholly off the grids\n",
     }
   })
 }
