@@ -16,3 +16,19 @@ SPEC.md leaves these open. Each is settled for now in the way that claims less a
 5. The counts are exactly those that a plain count, one cell at a time, would give.
 6. A patch's dates are the last on which each of its cells was seen intact, and the first on which it was then seen cleared.
 7. We get no figures from evidence that is damaged, or from grids that don't line up.
+
+## Other rules
+- Zones may overlap. Each is counted by itself, and there's no total across zones. A patch that crosses a boundary is listed in each zone, with that zone's cells.
+- A cell whose centre is exactly on a boundary belongs to the zone east of it, or south of it if the boundary runs due east. So neighbouring zones never share a cell.
+- A point is in a polygon if it's inside an odd number of its rings. A MultiPolygon is all of its polygons together.
+- A permit whose outline only runs along a cell's border doesn't touch that cell. A cell that two adjoining permits cover half each is uncertain.
+- Permits that follow each other with no day between count as unbroken cover.
+- Several features may share a permit's id, but not a zone's name. A permit has to have both dates, so give one that never ends the date 9999-12-31.
+- Surveys may be listed in any order, but no two may share a date.
+- Coordinates and cell sizes are rounded to a micrometre. Hectares are rounded to a square metre in each row, so it's the cell counts that add up exactly.
+- A zone is refused if it goes half a cell or more beyond the grids. Pad them with NODATA to have that ground counted as never seen.
+- A permit's area that's wholly off the grids gets a warning. If there are permits and all are off the grids, the case is refused, since they're probably on another map.
+- A grid is refused if its cells are under 0.01 across (it's probably in degrees), its header has a line that isn't understood, its NODATA isn't a byte, or its size isn't what the header says. So is a cloud mask with NODATA 0.
+- A grid that changes while it's being read ends the run with no figures.
+- Patches are numbered within each zone by the date first seen cleared, the date last seen intact, first losses before repeats, category, and then from north to south.
+- The report repeats the patches' heading every 1,000 rows. In CSV, a name that a spreadsheet would run or convert gets a leading apostrophe.
