@@ -3,6 +3,7 @@ import cores
 import io
 import json
 import time
+import unix { Process }
 import ./bands { Band }
 import ./cases { Case }
 import ./findings { Finding, Gatherer }
@@ -15,8 +16,8 @@ import ./geojson
 // Evidence that can't be used as it is.
 pub data Refusal { file: Text, reason: Text }
 
-// A .bil file, as it was when its size was checked.
-type Raster { name: Text, path: Path, header: Header, stat: io.Stat }
+// A .bil file, as it was when its size was checked. It's kept open if the system allows that many.
+type Raster { name: Text, path: Path, header: Header, stat: io.Stat, file: io.File? }
 type Survey { vegetation: Raster, cloud: Raster }
 
 pub type Evidence { pub readonly case: Case, layout: Layout, surveys: List<Survey> }
@@ -60,10 +61,11 @@ fn read_json<T: Owned>(folder: Path, name: Str, parse: fn([u8]) -> T fails json.
   }
 }
 
-fn check_raster(folder: Path, name: Str) -> Raster {
+fn check_raster(folder: Path, name: Str, keeps_open: Bool) -> Raster {
   stem = name.strip_suffix(".bil") else fail Refusal { file: name, reason: "isn't a .bil file" }
   path = path_in(folder, name)
-  stat = io.open(path).stat()
+  file = io.open(path)
+  stat = file.stat()
   text = io.read_text(path_in(folder, "{stem}.hdr"))
   header = headers.parse(text) catch e { fail Refusal { file: "{stem}.hdr", reason: e.reason } }
   Grid { columns, rows, .. } = header.grid
@@ -74,12 +76,12 @@ fn check_raster(folder: Path, name: Str) -> Raster {
     }
   }
 
-  Raster { name, path, header, stat }
+  Raster { name, path, header, stat, file: if keeps_open { file } else { none } }
 }
 
-fn check_survey(folder: Path, listed: Listed) -> Survey {
-  vegetation = check_raster(folder, listed.vegetation)
-  cloud = check_raster(folder, listed.cloud)
+fn check_survey(folder: Path, listed: Listed, keeps_open: Bool) -> Survey {
+  vegetation = check_raster(folder, listed.vegetation, keeps_open)
+  cloud = check_raster(folder, listed.cloud, keeps_open)
   if cloud.header.no_data == 0 {
     fail Refusal { file: cloud.name, reason: "has NODATA 0, but in a cloud mask 0 means clear sky" }
   }
@@ -87,14 +89,17 @@ fn check_survey(folder: Path, listed: Listed) -> Survey {
   Survey { vegetation, cloud }
 }
 
+fn Raster.check_lines_up(self, first: Raster) {
+  if @header.grid != first.header.grid {
+    fail Refusal { file: @name, reason: "doesn't line up with {first.name}" }
+  }
+}
+
 fn shared_grid(surveys: [Survey]) -> Grid {
   first = surveys[0].vegetation
   for survey in surveys {
-    for raster in [survey.vegetation, survey.cloud] {
-      if raster.header.grid != first.header.grid {
-        fail Refusal { file: raster.name, reason: "doesn't line up with {first.name}" }
-      }
-    }
+    survey.vegetation.check_lines_up(first)
+    survey.cloud.check_lines_up(first)
   }
 
   first.header.grid
@@ -130,9 +135,15 @@ fn check_permits(case: Case, layout: Layout) {
   }
 }
 
-pub fn load(folder: Path) -> Evidence {
+// How many grids may be kept open. The rest of the system's limit is left for the cores.
+pub fn spare_files() -> Int {
+  if Process.resource_limit(:files) is :ok(limit, _) { limit / 4 } else { 0 }
+}
+
+pub fn load(folder: Path, max_open: Int) -> Evidence {
   listing = read_json(folder, "case.json", read_listing)
-  surveys = listing.surveys.map(listed => check_survey(folder, listed))
+  keeps_open = 2 * listing.surveys.size <= max_open
+  surveys = listing.surveys.map(listed => check_survey(folder, listed, keeps_open))
   case = Case {
     grid: shared_grid(surveys),
     intact_from: listing.intact_from,
@@ -147,10 +158,21 @@ pub fn load(folder: Path) -> Evidence {
   Evidence { case, layout, surveys }
 }
 
-// The file is opened for each band, since a case may have more files than a program may keep open.
+fn read_whole(file: io.File, at: Int, edit into: [u8]) {
+  if file.read_at(at, edit into) != into.size { fail file.error(:changed) }
+}
+
 fn Raster.read(self, at: Int, edit into: [u8]) {
+  if @file is some(file) { return read_whole(file, at, edit into) }
   file = io.open(@path)
-  if file.read_at(at, edit into) != into.size or file.stat() != @stat { fail file.error(:changed) }
+  read_whole(file, at, edit into)
+  if file.stat() != @stat { fail file.error(:changed) }
+}
+
+// This goes by the file's name, so it also notices if another file has taken its place.
+fn Raster.check_unchanged(self) {
+  file = io.open(@path)
+  if file.stat() != @stat { fail file.error(:changed) }
 }
 
 fn Evidence.sight(self, band: Band) -> List<List<Sighting>> {
@@ -190,6 +212,11 @@ pub fn Evidence.examine(self) -> List<Finding> {
     band => bands.scan(@case, @layout, band, @sight(band)),
     (edit gatherer, take shares) => gatherer.add(shares),
   )
+
+  for survey in @surveys {
+    survey.vegetation.check_unchanged()
+    survey.cloud.check_unchanged()
+  }
 
   gatherer.finish()
 }

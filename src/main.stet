@@ -25,7 +25,7 @@ fn report_error(exit_code: u8, message: Str) -> u8 {
 fn main() -> u8 {
   options = cli.read<Options>("clearing") catch e { return cli.report(e) }
   (case, findings) = {
-    loaded = evidence.load(options.case.path())
+    loaded = evidence.load(options.case.path(), evidence.spare_files())
     for id in loaded.stray_permits() {
       Log.line("clearing: warning: permit {id} has an area that is wholly off the grids")
     }

@@ -16,6 +16,10 @@ python3 "$here/../example/make.py" demo
 expect_exit 0 demo
 diff "$here/../example/report.txt" out
 
+# A case may have more grids than the program may keep open.
+(ulimit -n 20; expect_exit 0 demo)
+diff "$here/../example/report.txt" out
+
 expect_exit 0 --help
 grep -q usage out
 
