@@ -1,159 +1,58 @@
-// Scans a band of the grid's rows through all the surveys. Bands don't depend on each other, so
-// several can be scanned at once, and only those need to be in memory.
-import masks
-import ./cases { Case }
-import ./categories { Category, category_count }
-import ./history { Loss }
-import ./layout { Layout }
-import ./patches { Kind, Patch }
-import ./permits { Cover, Verdicts }
-import ./regions { Span }
-import ./sightings { Sighting }
-import ./tallies { Bounds, Tally }
+// Reads a band of a survey: a few rows, from the zones' first word in them to their last.
+import ./regions { Rows }
+import ./sightings { Legend, Sighting }
 
-// The rows from `first` up to, but not including, `end`.
-pub data Band { first: Size, end: Size } where first < end
+// A band's words are numbered in reading order, from 0.
+pub data Band { rows: Rows, first_word: Size, words: Size } where words > 0
 
-pub fn divide(rows: Size, band_rows: Size) -> List<Band> {
-  require band_rows > 0
+pub fn Band.size(self) -> Size { @rows.size() * @words }
 
-  List.filled_by(rows.ceil_div(band_rows), at => {
-    Band { first: at * band_rows, end: min((at + 1) * band_rows, rows) }
-  })
+// A band of about this many cells is worth a read, and still fits in a core's cache.
+const band_cells = 1 << 17
+
+pub fn rows_for(columns: Size) -> Size {
+  require columns > 0
+
+  band_cells.ceil_div(columns.round_up(64))
 }
 
-// What one band holds of one zone.
-pub data Share {
-  zone: Size,
-  tallies: [Tally; category_count] = [Tally {}; category_count],
-  runs: List<Patch> = [],
+// One of the grids, by its survey's position.
+pub type Source = vegetation(Size) | cloud(Size)
+
+// A read costs about as much as copying this many bytes.
+const read_cost = 4096
+
+// Each buffer is laid out like the file, from the band's first cell.
+pub type Reader { columns: Size, vegetation: List<u8>, cloud: List<u8> }
+
+pub fn Reader.new(columns: Size, rows: Size) -> Reader {
+  size = rows * columns + 64  // The last row's last word may run past the row's end.
+  Reader { columns, vegetation: List.filled(size, u8(0)), cloud: List.filled(size, u8(0)) }
 }
 
-// The cells of one word that had one kind of loss.
-data Change { word: Size, kind: Kind, cells: u64, regrown: u64 }
+// The bits past the end of a row come from whatever follows it. They're in no zone.
+pub fn Reader.sight<E>(
+  edit self,
+  band: Band,
+  survey: Size,
+  legend: Legend,
+  read: fn(Source, Size, edit [u8]) fails E,
+  edit sighted: [Sighting],
+) {
+  require sighted.size == band.size()
 
-// The working space for one row, which the band's next row uses again.
-type Row {
-  covers: List<List<Cover>>,  // For each word.
-  planes: List<List<u64>>,    // For each category, its cells in each word.
-  history: List<Sighting>,
-  losses: List<Loss> = [],
-  changes: List<Change> = [],  // From west to east.
-}
-
-fn add_change(edit changes: List<Change>, word: Size, loss: Loss, category: Category, cells: u64) {
-  if cells == 0 { return }
-  Loss { last_intact, first_cleared, is_repeat, regrown, .. } = loss
-  kind = Kind { first_cleared, last_intact, is_repeat, category }
-  changes.push(Change { word, kind, cells, regrown })
-}
-
-// Records each loss in the word, and returns the verdicts on the cells' first losses.
-fn Row.judge_losses(edit self, case: Case, word: Size) -> Verdicts {
-  var firsts = Verdicts {}
-  history.find_losses(@history, edit @losses)
-  for loss in @losses {
-    window = case.window(loss.last_intact, loss.first_cleared)
-    verdicts = permits.judge(loss.cells, window, @covers[word])
-    add_change(edit @changes, word, loss, :unpermitted, verdicts.unpermitted)
-    add_change(edit @changes, word, loss, :uncertain, verdicts.uncertain)
-    add_change(edit @changes, word, loss, :permitted, verdicts.permitted)
-    if not loss.is_repeat {
-      firsts.unpermitted |= verdicts.unpermitted
-      firsts.uncertain |= verdicts.uncertain
-      firsts.permitted |= verdicts.permitted
+  left = band.first_word * 64
+  width = min(band.words * 64, @columns - left)
+  rows_at_once = if @columns - width > read_cost { 1 } else { band.rows.size() }
+  for first in 0..band.rows.size() by rows_at_once {
+    at = (band.rows.first + first) * @columns + left
+    size = (rows_at_once - 1) * @columns + width
+    read(:vegetation(survey), at, edit @vegetation[..size])
+    read(:cloud(survey), at, edit @cloud[..size])
+    for row in 0..rows_at_once {
+      (start, end) = (row * @columns, row * @columns + band.words * 64)
+      edit out = sighted.chunk(first + row, band.words)
+      sightings.sight_row(@vegetation[start..end], @cloud[start..end], legend, edit out)
     }
   }
-
-  firsts
-}
-
-// The row's words start at `offset` in each survey.
-fn Row.categorise(edit self, case: Case, surveys: [List<Sighting>], offset: Size) {
-  @changes.clear()
-  for word in 0..@covers.size {
-    for at, survey in surveys { @history[at] = survey[offset + word] }
-    outline = history.outline(@history)
-    verdicts = if outline.lost == 0 { Verdicts {} } else { @judge_losses(case, word) }
-    for category, cells in categories.categorise(outline, verdicts) {
-      @planes[category][word] = cells
-    }
-  }
-}
-
-// Adds each unbroken run of changed cells in the span. A run stops at the end of a word.
-fn Row.add_runs(self, case: Case, span: Span, edit runs: List<Patch>) {
-  for change in @changes[@changes.partition_point(it => it.word < span.first_word())..] {
-    if change.word > span.last_word() { break }
-    window = case.window(change.kind.last_intact, change.kind.first_cleared)
-    var rest = change.cells & span.mask(change.word)
-    while rest != 0 {
-      run = lowest_run(rest)
-      rest &= ~run
-      start = change.word * 64 + masks.first_set_bit(run)
-      var permits = List<Size>()
-      for cover in @covers[change.word] {
-        if cover.touched(window) & run != 0 { permits.push(cover.permit) }
-      }
-
-      runs.push(Patch {
-        kind: change.kind,
-        cells: run.count_ones(),
-        bounds: Bounds.of(Span { row: span.row, start, end: start + run.count_ones() }),
-        regrown: (run & change.regrown).count_ones(),
-        permits,
-      })
-    }
-  }
-}
-
-// Adding the lowest set bit carries through its run, and so clears it.
-fn lowest_run(bits: u64) -> u64 { bits & ~(bits +% (bits & (0 -% bits))) }
-
-expect lowest_run(0b1101_1100) == 0b0001_1100
-expect lowest_run(u64.max_value()) == u64.max_value()
-
-fn Share.add_row(edit self, case: Case, row: Row, spans: [Span]) {
-  var runs = List<Patch>()
-  for span in spans {
-    for category, plane in row.planes { @tallies[category].add(tallies.tally_span(plane, span)) }
-    row.add_runs(case, span, edit runs)
-  }
-
-  patches.append_row(edit @runs, runs)
-}
-
-// `surveys` has the band's rows from each survey, one row after another.
-pub fn scan(case: Case, layout: Layout, band: Band, surveys: [List<Sighting>]) -> List<Share> {
-  require surveys.size == case.dates.size
-
-  var shares = List<Share>(), nearby_permits = List<Size>()
-  for zone, cells in layout.zones {
-    if not cells.in_rows(band.first, band.end).is_empty() { shares.push(Share { zone }) }
-  }
-
-  for permit, cells in layout.permits {
-    if cells.reaches_rows(band.first, band.end) { nearby_permits.push(permit) }
-  }
-
-  words = sightings.words_for(case.grid.columns)
-  var row = Row {
-    covers: List.filled(words, List<Cover>()),
-    planes: List.filled(category_count, List.filled(words, u64(0))),
-    history: List.filled(surveys.size, Sighting {}),
-  }
-
-  for number in band.first..band.end {
-    for edit covers in row.covers { covers.clear() }
-    for permit in nearby_permits {
-      layout.permits[permit].add_covers(permit, number, edit row.covers)
-    }
-
-    row.categorise(case, surveys, (number - band.first) * words)
-    for edit share in shares {
-      share.add_row(case, row, layout.zones[share.zone].in_rows(number, number + 1))
-    }
-  }
-
-  shares
 }

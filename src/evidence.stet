@@ -4,13 +4,15 @@ import io
 import json
 import time
 import unix { Process }
-import ./bands { Band }
+import ./bands { Source }
 import ./cases { Case }
 import ./findings { Finding, Gatherer }
 import ./grid { Grid }
 import ./headers { Header }
 import ./layout { Layout }
-import ./sightings { Legend, Sighting }
+import ./regions { Rows }
+import ./sightings { Legend }
+import ./stripes
 import ./geojson
 
 // Evidence that can't be used as it is.
@@ -175,41 +177,26 @@ fn Raster.check_unchanged(self) {
   if file.stat() != @stat { fail file.error(:changed) }
 }
 
-fn Evidence.sight(self, band: Band) -> List<List<Sighting>> {
-  (columns, rows) = (@case.grid.columns, band.end - band.first)
-  words = sightings.words_for(columns)
-  var vegetation = List.filled(rows * columns, u8(0)), cloud = List.filled(rows * columns, u8(0))
-  var all = List<List<Sighting>>()
-  for survey in @surveys {
-    survey.vegetation.read(band.first * columns, edit vegetation)
-    survey.cloud.read(band.first * columns, edit cloud)
-    legend = Legend { intact_from: @case.intact_from, no_data: survey.vegetation.header.no_data }
-    var sighted = List.filled(rows * words, Sighting {})
-    for row in 0..rows {
-      (start, end) = (row * columns, (row + 1) * columns)
-      edit out = sighted[row * words..(row + 1) * words]
-      sightings.sight_row(vegetation[start..end], cloud[start..end], legend, edit out)
-    }
-
-    all.push(sighted)
+fn Evidence.read(self, source: Source, at: Size, edit into: [u8]) {
+  match source {
+    :vegetation(survey) => @surveys[survey].vegetation.read(at, edit into)
+    :cloud(survey) => @surveys[survey].cloud.read(at, edit into)
   }
-
-  all
 }
 
-// A band of about this many cells is worth a read, and still fits in a core's cache.
-const band_cells = 1 << 18
-
 pub fn Evidence.examine(self) -> List<Finding> {
-  wanted = bands.divide(@case.grid.rows, band_cells.ceil_div(@case.grid.columns)).filter(band => {
-    @layout.zones.any(cells => not cells.in_rows(band.first, band.end).is_empty())
+  legends = @surveys.map(survey => {
+    Legend { intact_from: @case.intact_from, no_data: survey.vegetation.header.no_data }
   })
 
+  band_rows = bands.rows_for(@case.grid.columns)
   gatherer = cores.fold(
-    wanted,
+    stripes.divide(Rows { first: 0, end: @case.grid.rows }, band_rows, cores.count()),
     :in_order,
     Gatherer.new(@layout),
-    band => bands.scan(@case, @layout, band, @sight(band)),
+    stripe => stripes.scan(@case, @layout, legends, stripe, band_rows, (source, at, edit into) => {
+      @read(source, at, edit into)
+    }),
     (edit gatherer, take shares) => gatherer.add(shares),
   )
 

@@ -1,8 +1,8 @@
-// Gathers the bands' results into the findings for each zone.
-import ./bands { Share }
+// Gathers the stripes' results into the findings for each zone.
 import ./categories { Category, category_count }
 import ./layout { Layout }
 import ./patches { Linker, Patch }
+import ./stripes { Share }
 import ./tallies { Tally }
 
 pub data Finding { cells: Size, tallies: [Tally; category_count], patches: List<Patch> }
@@ -30,7 +30,7 @@ pub fn Gatherer.new(layout: Layout) -> Gatherer {
   }
 }
 
-// Bands have to be added from north to south.
+// Stripes have to be added from north to south.
 pub fn Gatherer.add(edit self, take shares: List<Share>) {
   for share in shares {
     edit zone = @zones[share.zone]

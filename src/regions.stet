@@ -1,6 +1,11 @@
 // Sets of cells, kept as runs along the rows. Row 0 is the northernmost, and column 0 the
 // westernmost.
 
+// The rows from `first` up to, but not including, `end`.
+pub data Rows { first: Size, end: Size } where first <= end
+
+pub fn Rows.size(self) -> Size { @end - @first }
+
 // The cells of one row from column `start` up to, but not including, `end`.
 pub data Span { row: Size, start: Size, end: Size } where start < end
 
