@@ -1,12 +1,23 @@
 import sim
 import ./cases { Case }
 import ./made_up { any_case, any_surveys }
+import ./patches { Cursor, Patch }
 import ./plain { Survey }
 import ./regions { Rows }
 import ./sightings { Legend }
 
+fn Finding.unpacked(self) -> plain.Finding {
+  var patches = List<(Kind, Patch)>(), cursor = Cursor {}
+  count = 1 + Sim.below(9)
+  for _ in 0..@groups.sum(group => group.size()) by count {
+    cursor.advance(@groups, count, (kind, take patch) => patches.push((kind, patch)))
+  }
+
+  plain.Finding { cells: @cells, tallies: @tallies, patches }
+}
+
 // The stripes and their bands are cut anywhere.
-fn scanned(case: Case, surveys: [Survey]) -> List<Finding> {
+fn scanned(case: Case, surveys: [Survey]) -> List<plain.Finding> {
   cells = Layout.of(case)
   legends = surveys.map(survey => Legend { intact_from: case.intact_from, no_data: survey.no_data })
   var gatherer = Gatherer.new(cells), first = 0
@@ -30,7 +41,7 @@ fn scanned(case: Case, surveys: [Survey]) -> List<Finding> {
     first = stripe.end
   }
 
-  gatherer.finish()
+  gatherer.finish().map(finding => finding.unpacked())
 }
 
 test "the findings are the plain version's, wherever the rows are divided" (_seed: u64) {

@@ -1,24 +1,39 @@
-// Joins runs of lost cells into patches. Two cells are in one patch if they meet at a side or a
-// corner, and their losses are of the same Kind.
-import graph
+// A zone's patches. Two cells are in one patch if they meet at a side or a corner, and their losses
+// are of the same Kind.
 import ./categories { Category }
+import ./regions { Span }
+import ./specks { Position, Speck, Specks }
 import ./tallies { Bounds }
 
 pub data Kind { first_cleared: Size, last_intact: Size, is_repeat: Bool, category: Category }
 
-fn Kind.order(self) -> (Int, Int, Bool, Int) {
+pub fn Kind.order(self) -> (Int, Int, Bool, Int) {
   (@first_cleared, @last_intact, @is_repeat, Int(@category))
 }
 
 pub data Patch {
-  kind: Kind,
+  first_column: Size,  // That of its westernmost cell in its top row.
   cells: Size,
   bounds: Bounds,
   regrown: Size,        // How many of the cells were seen intact again later.
   permits: List<Size>,  // Those that covered any of it between the two sightings, in order.
 }
 
-fn Patch.absorb(edit self, other: Patch) {
+pub inline fn Patch.of_run(span: Span, regrown: Size, take permits: List<Size>) -> Patch {
+  cells = span.end - span.start
+  Patch { first_column: span.start, cells, bounds: Bounds.of(span), regrown, permits }
+}
+
+pub inline fn Patch.of_speck(speck: Speck) -> Patch {
+  span = Span { row: speck.row, start: speck.column, end: speck.column + 1 }
+  permits: List<Size> = if speck.permit is some(permit) { [permit] } else { [] }
+  Patch.of_run(span, Int(speck.has_regrown), permits)
+}
+
+pub fn Patch.first_cell(self) -> (Size, Size) { (@bounds.top, @first_column) }
+
+pub fn Patch.absorb(edit self, other: Patch) {
+  if other.first_cell() < @first_cell() { @first_column = other.first_column }
   @cells += other.cells
   @bounds = @bounds.join(other.bounds)
   @regrown += other.regrown
@@ -28,77 +43,35 @@ fn Patch.absorb(edit self, other: Patch) {
   }
 }
 
-// A run is a patch that's one row high. This puts a row's runs in the order that a Linker needs,
-// and joins those that were only split by the end of a word.
-pub fn append_row(edit runs: List<Patch>, take row: List<Patch>) {
-  row.sort_by(run => run.kind.order())  // The sort is stable, so each kind stays west to east.
-  row_start = runs.size
-  for run in take row {
-    if runs.size > row_start
-        and runs.last() is some(last)
-        and last.kind == run.kind
-        and last.bounds.right == run.bounds.left {
-      runs[runs.size - 1].absorb(run)
+// The patches of one kind. Both lists are in the reading order of the patches' first cells.
+pub data Group { kind: Kind, specks: Specks, others: List<Patch> }
+
+pub fn Group.size(self) -> Size { @specks.size + @others.size }
+
+pub fn Group.cells(self) -> Size { @specks.size + @others.sum(patch => patch.cells) }
+
+// Where a reader has got to in a zone's groups.
+pub data Cursor { group: Size = 0, speck: Position = Position {}, other: Size = 0 }
+
+// Visits the next `count` patches, or as many as are left.
+pub fn Cursor.advance(edit self, groups: [Group], count: Size, visit: fn(Kind, take Patch)) {
+  var left = count
+  while left > 0 and groups.get(@group) is some(group) {
+    var after = @speck
+    speck = group.specks.next(edit after)
+    other = group.others.get(@other)
+    if speck is some(next)
+        and (other is not some(rival) or (next.row, next.column) < rival.first_cell()) {
+      visit(group.kind, Patch.of_speck(next))
+      @speck = after
+    } else if other is some(next) {
+      visit(group.kind, next)
+      @other += 1
     } else {
-      runs.push(run)
-    }
-  }
-}
-
-// A run, and the piece that it was added to.
-data Placed { kind: Kind, bounds: Bounds, piece: Size }
-
-// Takes one zone's runs, a row at a time from north to south. A run that touches nothing above it
-// starts a piece, and pieces that turn out to meet further down are joined at the end.
-pub type Linker {
-  pieces: List<Patch> = [],
-  joined: graph.UnionFind = graph.UnionFind.new(),
-  above: List<Placed> = [],
-}
-
-pub fn Linker.new() -> Linker { Linker {} }
-
-fn Placed.comes_before(self, run: Patch) -> Bool {
-  if @kind == run.kind { @bounds.right < run.bounds.left } else { @kind.order() < run.kind.order() }
-}
-
-fn Linker.add_row(edit self, runs: [Patch]) {
-  var placed = List<Placed>(), first = 0
-  if @above.first()?.bounds.bottom != runs[0].bounds.top { @above.clear() }
-  for run in runs {
-    while first < @above.size and @above[first].comes_before(run) { first += 1 }
-
-    var piece: Size? = none
-    for neighbour in @above[first..] {
-      if neighbour.kind != run.kind or neighbour.bounds.left > run.bounds.right { break }
-      if piece is some(own) {
-        _ = @joined.union(own, neighbour.piece)
-      } else {
-        piece = neighbour.piece
-      }
+      self = Cursor { group: @group + 1 }
+      continue
     }
 
-    placed.push(Placed { kind: run.kind, bounds: run.bounds, piece: piece else @pieces.size })
-    if piece is some(own) { @pieces[own].absorb(run) } else { @pieces.push(run) }
+    left -= 1
   }
-
-  @above = placed
-}
-
-// The runs are whole rows, from `append_row`.
-pub fn Linker.add(edit self, runs: [Patch]) {
-  for row in runs.chunks_by(run => run.bounds.top) { @add_row(row) }
-}
-
-// Returns the patches by kind, and then in the reading order of their first cells.
-pub fn Linker.finish(take self) -> List<Patch> {
-  var patches = List<Patch>(), positions = List<Size>()
-  for at, piece in take @pieces {
-    root = @joined.find(at)  // This is the earliest piece of the patch.
-    positions.push(patches.size)
-    if root == at { patches.push(piece) } else { patches[positions[root]].absorb(piece) }
-  }
-
-  patches.sort_by(patch => patch.kind.order())
-  patches
 }

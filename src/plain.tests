@@ -2,13 +2,14 @@
 // time, and calls none of the program's code. Keep it that way.
 import ./cases { Case, Permit, Zone }
 import ./categories { Category }
-import ./findings { Finding }
 import ./patches { Kind, Patch }
 import ./plain_geometry { cuts, has_centre }
 import ./tallies { Bounds, Tally }
 
 // One survey's files, with a byte for each cell.
 pub data Survey { vegetation: List<u8>, cloud: List<u8>, no_data: u8? }
+
+pub data Finding { cells: Size, tallies: [Tally; 8], patches: List<(Kind, Patch)> }
 
 data Cell { row: Size, column: Size }
 data Look { survey: Size, is_intact: Bool }
@@ -120,11 +121,17 @@ fn flood(edit left: Map<(Kind, Int, Int), CellLoss>, kind: Kind, start: Cell) ->
   }
 
   bounds = tally_of(members).bounds else panic("the start is a member")
-  Patch { kind, cells: members.size, bounds, regrown, permits: permits.keys().sorted() }
+  Patch {
+    first_column: start.column,
+    cells: members.size,
+    bounds,
+    regrown,
+    permits: permits.keys().sorted(),
+  }
 }
 
-fn patches_of(case: Case, surveys: [Survey], cells: [Cell]) -> List<Patch> {
-  var left = Map<(Kind, Int, Int), CellLoss>(), patches = List<Patch>()
+fn patches_of(case: Case, surveys: [Survey], cells: [Cell]) -> List<(Kind, Patch)> {
+  var left = Map<(Kind, Int, Int), CellLoss>(), patches = List<(Kind, Patch)>()
   for cell in cells {
     for loss in losses(case, cell, clear_looks(case, surveys, cell)) {
       left[(loss.kind, cell.row, cell.column)] = loss
@@ -132,11 +139,13 @@ fn patches_of(case: Case, surveys: [Survey], cells: [Cell]) -> List<Patch> {
   }
 
   for (kind, row, column) in left.keys() {
-    if left.has((kind, row, column)) { patches.push(flood(edit left, kind, Cell { row, column })) }
+    if left.has((kind, row, column)) {
+      patches.push((kind, flood(edit left, kind, Cell { row, column })))
+    }
   }
 
   patches.sorted_by(
-    it => (it.kind.first_cleared, it.kind.last_intact, it.kind.is_repeat, Int(it.kind.category))
+    ((kind, _)) => (kind.first_cleared, kind.last_intact, kind.is_repeat, Int(kind.category))
   )
 }
 

@@ -6,11 +6,12 @@ import ./cases { Case }
 import ./categories { Category, category_count }
 import ./history { Loss }
 import ./layout { Layout }
-import ./patches { Kind, Patch }
+import ./linker { Linker }
+import ./patches { Kind }
 import ./permits { Cover, Verdicts }
 import ./regions { Rows, Span }
 import ./sightings { Legend, Sighting }
-import ./tallies { Bounds, Tally }
+import ./tallies { Tally }
 
 // Stripes get shorter toward the end, so that the cores finish together.
 pub fn divide(rows: Rows, band_rows: Size, cores: Size) -> List<Rows> {
@@ -30,8 +31,9 @@ pub fn divide(rows: Rows, band_rows: Size, cores: Size) -> List<Rows> {
 // What one stripe holds of one zone.
 pub data Share {
   zone: Size,
+  top_row: Size,
   tallies: [Tally; category_count] = [Tally {}; category_count],
-  runs: List<Patch> = [],
+  linkers: Map<Kind, Linker> = Map(),
 }
 
 // The cells of one word that had one kind of loss.
@@ -89,7 +91,7 @@ fn Row.categorise(edit self, case: Case, surveys: [List<Sighting>], offset: Size
 }
 
 // Adds each unbroken run of changed cells in the span. A run stops at the end of a word.
-fn Row.add_runs(self, case: Case, span: Span, edit runs: List<Patch>) {
+fn Row.add_runs(self, case: Case, span: Span, edit share: Share) {
   for change in @changes[@changes.partition_point(it => it.word < span.first_word())..] {
     if change.word > span.last_word() { break }
     window = case.window(change.kind.last_intact, change.kind.first_cleared)
@@ -103,13 +105,14 @@ fn Row.add_runs(self, case: Case, span: Span, edit runs: List<Patch>) {
         if cover.touched(window) & run != 0 { permits.push(cover.permit) }
       }
 
-      runs.push(Patch {
-        kind: change.kind,
-        cells: run.count_ones(),
-        bounds: Bounds.of(Span { row: span.row, start, end: start + run.count_ones() }),
-        regrown: (run & change.regrown).count_ones(),
-        permits,
-      })
+      top_row = share.top_row
+      share.linkers
+        .get_or_insert_by(change.kind, () => Linker.for_stripe(top_row))
+        .add(
+          Span { row: span.row, start, end: start + run.count_ones() },
+          (run & change.regrown).count_ones(),
+          permits,
+        )
     }
   }
 }
@@ -121,13 +124,10 @@ expect lowest_run(0b1101_1100) == 0b0001_1100
 expect lowest_run(u64.max_value()) == u64.max_value()
 
 fn Share.add_row(edit self, case: Case, row: Row, spans: [Span]) {
-  var runs = List<Patch>()
   for span in spans {
     for category, plane in row.planes { @tallies[category].add(tallies.tally_span(plane, span)) }
-    row.add_runs(case, span, edit runs)
+    row.add_runs(case, span, edit self)
   }
-
-  patches.append_row(edit @runs, runs)
 }
 
 // The smallest band that has all the zones' cells in these rows.
@@ -156,7 +156,9 @@ pub fn scan<E>(
 
   var shares = List<Share>(), nearby_permits = List<Size>()
   for zone, cells in layout.zones {
-    if not cells.in_rows(stripe.first, stripe.end).is_empty() { shares.push(Share { zone }) }
+    if not cells.in_rows(stripe.first, stripe.end).is_empty() {
+      shares.push(Share { zone, top_row: stripe.first })
+    }
   }
 
   for permit, cells in layout.permits {

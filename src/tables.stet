@@ -6,7 +6,7 @@ import ./cases { Case }
 import ./categories { Category }
 import ./findings { Finding }
 import ./grid { Grid, per_metre }
-import ./patches { Patch }
+import ./patches { Cursor, Group, Kind, Patch }
 import ./tallies { Bounds }
 
 type Metres = Decimal(6)
@@ -50,13 +50,13 @@ const patch_columns: List<Text> = [
   "regrown_cells",
 ] + edge_names
 
-fn patch_row(case: Case, number: Int, patch: Patch) -> List<Text> {
+fn patch_row(case: Case, number: Int, kind: Kind, patch: Patch) -> List<Text> {
   var row: List<Text> = [
     "{number}",
-    patch.kind.category.name,
-    if patch.kind.is_repeat { "repeat" } else { "first" },
-    "{case.dates[patch.kind.last_intact]}",
-    "{case.dates[patch.kind.first_cleared]}",
+    kind.category.name,
+    if kind.is_repeat { "repeat" } else { "first" },
+    "{case.dates[kind.last_intact]}",
+    "{case.dates[kind.first_cleared]}",
     Set.of(patch.permits.map(permit => case.permits[permit].id)).keys().join(", "),
     "{patch.cells}",
     hectares(case.grid, patch.cells),
@@ -72,15 +72,27 @@ const pages_at_once = 64
 // Noisy grids can give millions of patches, so their rows are made a page at a time, on all cores.
 fn write_patch_pages<E>(
   case: Case,
-  patches: [Patch],
+  groups: [Group],
   format: pure fn(List<List<Text>>) -> Text,
   add: fn([u8]) fails E,
 ) {
-  starts = List.filled_by(patches.size.ceil_div(page_rows), page => page * page_rows)
-  for batch in starts.chunks(pages_at_once) {
-    pages = parallel.map(batch, start => {
+  var cursor = Cursor {}, patches = List<(Kind, Patch)>()
+  for first in 0..groups.sum(group => group.size()) by page_rows * pages_at_once {
+    patches.clear()
+    cursor.advance(
+      groups,
+      page_rows * pages_at_once,
+      (kind, take patch) => patches.push((kind, patch)),
+    )
+    pages = parallel.filled_by(patches.size.ceil_div(page_rows), number => {
+      start = number * page_rows
       page = patches[start..].first_items(page_rows)
-      format(List.filled_by(page.size, at => patch_row(case, start + at + 1, page[at])))
+      format(
+        List.filled_by(
+          page.size,
+          at => patch_row(case, first + start + at + 1, page[at].0, page[at].1),
+        )
+      )
     })
 
     for page in pages { add(page) }
@@ -114,7 +126,7 @@ pub fn write_patches_csv<E>(case: Case, findings: [Finding], add: fn([u8]) fails
   add("zone,{patch_columns.join(",")}\n")
   for zone, finding in findings {
     name = case.zones[zone].name
-    write_patch_pages(case, finding.patches, rows => csv_lines(patch_columns, name, rows), add)
+    write_patch_pages(case, finding.groups, rows => csv_lines(patch_columns, name, rows), add)
   }
 }
 
@@ -133,10 +145,10 @@ pub fn write_report<E>(case: Case, findings: [Finding], add: fn([u8]) fails E) {
   for zone, finding in findings {
     add("\n" + aligned([["Zone: {case.zones[zone].name}"]], 1) + "\n")
     add(aligned([copy category_columns] + category_rows(grid, finding), 1))
-    if finding.patches.is_empty() { add("\nNo clearing was seen.\n") }
+    if finding.groups.is_empty() { add("\nNo clearing was seen.\n") }
     write_patch_pages(
       case,
-      finding.patches,
+      finding.groups,
       rows => "\n" + aligned([copy patch_columns] + rows, 6),
       add,
     )

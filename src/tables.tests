@@ -1,9 +1,9 @@
 import time
 import ./cases { Permit, Zone }
 import ./grid { Point }
-import ./patches { Kind }
 import ./permits { Period }
 import ./polygons { Polygon }
+import ./specks { Specks }
 import ./tallies { Tally }
 
 const cells = Grid {
@@ -22,6 +22,7 @@ fn sample(zone_name: Str) -> (Case, List<Finding>) {
   dates = [0, 31].map(day => time.Date.from_day_number(day))
   bounds = Bounds { left: 1, top: 2, right: 3, bottom: 3 }
   kind = Kind { first_cleared: 1, last_intact: 0, is_repeat: false, category: :uncertain }
+  patch = Patch { first_column: 1, cells: 2, bounds, regrown: 1, permits: [0, 1, 2] }
   var tallies = [Tally {}; 8]
   tallies[1] = Tally { cells: 2, bounds }
   (
@@ -36,7 +37,7 @@ fn sample(zone_name: Str) -> (Case, List<Finding>) {
       Finding {
         cells: 2,
         tallies,
-        patches: [Patch { kind, cells: 2, bounds, regrown: 1, permits: [0, 1, 2] }],
+        groups: [Group { kind, specks: Specks.new(), others: [patch] }],
       },
     ],
   )
