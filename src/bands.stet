@@ -1,11 +1,23 @@
 // Reads a band of a survey: a few rows, from the zones' first word in them to their last.
 import ./regions { Rows }
-import ./sightings { Legend, Sighting }
+import ./sightings { Legend, Sighted }
 
 // A band's words are numbered in reading order, from 0.
 pub data Band { rows: Rows, first_word: Size, words: Size } where words > 0
 
 pub fn Band.size(self) -> Size { @rows.size() * @words }
+
+pub fn Band.end_word(self) -> Size { @first_word + @words }
+
+// The band's number for a word of one of the grid's rows.
+pub inline fn Band.word_at(self, row: Size, word: Size) -> Size {
+  (row - @rows.first) * @words + word - @first_word
+}
+
+// The row and column of a word's first cell.
+pub inline fn Band.first_cell(self, word: Size) -> (Size, Size) {
+  (@rows.first + word / @words, (@first_word + word % @words) * 64)
+}
 
 // A band of about this many cells is worth a read, and still fits in a core's cache.
 const band_cells = 1 << 17
@@ -20,7 +32,7 @@ pub fn rows_for(columns: Size) -> Size {
 pub type Source = vegetation(Size) | cloud(Size)
 
 // A read costs about as much as copying this many bytes.
-const read_cost = 4096
+const read_cost = 6000
 
 // Each buffer is laid out like the file, from the band's first cell.
 pub type Reader { columns: Size, vegetation: List<u8>, cloud: List<u8> }
@@ -30,6 +42,11 @@ pub fn Reader.new(columns: Size, rows: Size) -> Reader {
   Reader { columns, vegetation: List.filled(size, u8(0)), cloud: List.filled(size, u8(0)) }
 }
 
+fn resize(edit plane: List<u64>, size: Size) {
+  plane.truncate(size)
+  plane.grow_to(size, 0)
+}
+
 // The bits past the end of a row come from whatever follows it. They're in no zone.
 pub fn Reader.sight<E>(
   edit self,
@@ -37,10 +54,10 @@ pub fn Reader.sight<E>(
   survey: Size,
   legend: Legend,
   read: fn(Source, Size, edit [u8]) fails E,
-  edit sighted: [Sighting],
+  edit sighted: Sighted,
 ) {
-  require sighted.size == band.size()
-
+  resize(edit sighted.intact, band.size())
+  resize(edit sighted.cleared, band.size())
   left = band.first_word * 64
   width = min(band.words * 64, @columns - left)
   rows_at_once = if @columns - width > read_cost { 1 } else { band.rows.size() }
@@ -51,8 +68,13 @@ pub fn Reader.sight<E>(
     read(:cloud(survey), at, edit @cloud[..size])
     for row in 0..rows_at_once {
       (start, end) = (row * @columns, row * @columns + band.words * 64)
-      edit out = sighted.chunk(first + row, band.words)
-      sightings.sight_row(@vegetation[start..end], @cloud[start..end], legend, edit out)
+      sightings.sight_words(
+        @vegetation[start..end],
+        @cloud[start..end],
+        legend,
+        edit sighted.intact.chunk(first + row, band.words),
+        edit sighted.cleared.chunk(first + row, band.words),
+      )
     }
   }
 }

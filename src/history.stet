@@ -1,17 +1,18 @@
-// Follows a word of 64 cells through the surveys. A history has one Sighting for each survey, in
-// the order of their dates.
-import ./sightings { Sighting }
+// Follows a band's cells through the surveys, in the order of their dates.
+import masks
+import ./sightings { Plane, Sighted }
 
-// Cells that one survey saw intact, and that were cleared when they were next seen.
+// Cells of one word that a survey saw intact, and that were cleared when they were next seen.
 pub data Loss {
-  last_intact: Size,  // These two are positions in the history.
+  word: Size,
+  last_intact: Size,  // These two are positions among the surveys.
   first_cleared: Size,
   is_repeat: Bool,  // The cells had been lost before, and had grown back.
   cells: u64,
-  regrown: u64,  // Those of the cells that a later survey saw intact again.
+  regrown: u64 = 0,  // Those of the cells that a later survey saw intact again.
 }
 
-// What the whole history shows of each cell.
+// What the whole history shows of each cell of a word.
 pub data Outline {
   lost: u64,
   ever_intact: u64,
@@ -20,116 +21,117 @@ pub data Outline {
   intact_at_end: u64,
 }
 
-pub fn outline(history: [Sighting]) -> Outline {
-  require history.size > 0
-
-  var lost: u64 = 0, ever_intact: u64 = 0, ever_cleared: u64 = 0
-  for sighting in history {
-    lost |= ever_intact & sighting.cleared
-    ever_intact |= sighting.intact
-    ever_cleared |= sighting.cleared
-  }
-
-  Outline {
-    lost,
-    ever_intact,
-    ever_cleared,
-    cleared_at_start: history[0].cleared,
-    intact_at_end: history[history.size - 1].intact,
-  }
+pub fn reset<T: Plain>(edit items: List<T>, size: Size, value: T) {
+  items.clear()
+  items.grow_to(size, value)
 }
 
-fn seen_intact(surveys: [Sighting], cells: u64) -> u64 {
-  var unseen = cells
-  for sighting in surveys {
-    unseen &= ~sighting.intact
-    if unseen == 0 { break }
-  }
-
-  cells & ~unseen
+pub type History {
+  surveys: Size = 0,         // How many have been added.
+  intact: List<Plane> = [],  // For each of them.
+  standing: Plane = [],      // The cells that were intact when they were last seen.
+  lost: Plane = [],
+  ever_cleared: Plane = [],
+  cleared_at_start: Plane = [],
+  pub readonly losses: List<Loss> = [],  // By their later survey, and then by word.
 }
 
-spec fn is_hidden(history: [Sighting], cell: Int, from: Int, end: Int) -> Bool {
-  every at in from..end {
-    0 <= at < history.size
-      and not has_bit(history[at].intact, cell)
-      and not has_bit(history[at].cleared, cell)
-  }
+pub fn History.new() -> History { History {} }
+
+// Starts on a new band, in the last one's memory.
+pub fn History.start(edit self, size: Size) {
+  @surveys = 0
+  @losses.clear()
+  reset(edit @standing, size, 0)
+  reset(edit @lost, size, 0)
+  reset(edit @ever_cleared, size, 0)
 }
 
-// Each cell was seen intact and seen cleared by the loss's two surveys, and not seen in between.
-spec fn is_witnessed(history: [Sighting], loss: Loss) -> Bool {
-  loss.last_intact < loss.first_cleared < history.size and every cell in 0..64 {
-    if has_bit(loss.cells, cell) {
-      has_bit(history[loss.last_intact].intact, cell)
-        and has_bit(history[loss.first_cleared].cleared, cell)
-        and is_hidden(history, cell, loss.last_intact + 1, loss.first_cleared)
-    }
-  }
-}
-
-// The cell was intact when it was last seen before this survey.
-spec fn is_standing(history: [Sighting], cell: Int, survey: Int) -> Bool {
-  0 < survey <= history.size
-    and not has_bit(history[survey - 1].cleared, cell)
-    and (has_bit(history[survey - 1].intact, cell) or is_standing(history, cell, survey - 1))
-}
-
-// Splits cells that were found cleared by the survey that last saw each of them intact.
-fn add_losses(
-  history: [Sighting],
-  first_cleared: Size,
+// Splits cells that have just been found cleared by the survey that last saw each of them intact.
+inline fn add_losses(
+  intact: [Plane],
+  word: Size,
   fallen: u64,
   is_repeat: Bool,
   edit losses: List<Loss>,
 ) {
-  require first_cleared < history.size
-  proved require every cell in 0..64 {
-    if has_bit(fallen, cell) {
-      has_bit(history[first_cleared].cleared, cell) and is_standing(history, cell, first_cleared)
-    }
-  }
-
-  proved require every loss in losses { is_witnessed(history, loss) }
-  claim every loss in losses { is_witnessed(history, loss) }
-
-  var undated = fallen
-  for last_intact in reverse 0..first_cleared {
-    invariant every cell in 0..64 {
-      if has_bit(undated, cell) {
-        has_bit(fallen, cell)
-          and is_standing(history, cell, last_intact)
-          and is_hidden(history, cell, last_intact, first_cleared)
-      }
-    }
-
-    if undated == 0 { break }
-    cells = undated & history[last_intact].intact
+  var undated = fallen, last_intact = intact.size
+  while undated != 0 {
+    last_intact -= 1
+    cells = undated & intact[last_intact][word]
     if cells == 0 { continue }
-    regrown = seen_intact(history[first_cleared + 1..], cells)
-    losses.push(Loss { last_intact, first_cleared, is_repeat, cells, regrown })
+    losses.push(Loss { word, last_intact, first_cleared: intact.size, is_repeat, cells })
     undated &= ~cells
   }
 }
 
-// Replaces the contents of `losses`, so that one list can serve every word.
-pub fn find_losses(history: [Sighting], edit losses: List<Loss>) {
-  claim every loss in losses { is_witnessed(history, loss) }
+// Has a bit for each of the next 64 words that may have a cell in both planes.
+inline fn may_overlap(a: [u64], b: [u64]) -> u64 {
+  require a.size == b.size
 
-  losses.clear()
-  var standing: u64 = 0, lost: u64 = 0  // A cell is standing if it was intact when last seen.
-  for survey, sighting in history {
-    invariant every cell in 0..64 {
-      has_bit(standing, cell) == is_standing(history, cell, survey)
+  if a.size < 64 { return (u64(1) << a.size) - 1 }
+  masks.bitmask_x64(k => a[k] & b[k] != 0)
+}
+
+simd fn History.find_losses(edit self, cleared: [u64], wanted: [u64]) {
+  for first in 0..cleared.size by 64 {
+    var words = may_overlap(@standing[first..], cleared[first..])
+    while words != 0 {
+      word = first + masks.first_set_bit(words)
+      words = masks.clear_first_set_bit(words)
+      (fallen, lost) = (@standing[word] & cleared[word], @lost[word])
+      @lost[word] = lost | fallen
+      add_losses(@intact[..@surveys], word, fallen & wanted[word] & ~lost, false, edit @losses)
+      add_losses(@intact[..@surveys], word, fallen & wanted[word] & lost, true, edit @losses)
     }
+  }
+}
 
-    fallen = standing & sighting.cleared
-    if fallen != 0 {
-      add_losses(history, survey, fallen & ~lost, false, edit losses)
-      add_losses(history, survey, fallen & lost, true, edit losses)
-      lost |= fallen
-    }
+simd fn follow(intact: [u64], cleared: [u64], edit standing: [u64], edit ever_cleared: [u64]) {
+  require cleared.size == intact.size,
+    standing.size == intact.size,
+    ever_cleared.size == intact.size
 
-    standing = (standing | sighting.intact) & ~sighting.cleared
+  for word in 0..intact.size {
+    standing[word] = (standing[word] | intact[word]) & ~cleared[word]
+    ever_cleared[word] |= cleared[word]
+  }
+}
+
+// Adds the next survey. Only the losses of the `wanted` cells are dated and listed. The survey's
+// `intact` is kept, and is swapped for a plane that's free to be used again.
+pub fn History.add(edit self, edit survey: Sighted, wanted: [u64]) {
+  @find_losses(survey.cleared, wanted)
+  follow(survey.intact, survey.cleared, edit @standing, edit @ever_cleared)
+  if @surveys == 0 { @cleared_at_start = survey.cleared }
+  @intact.grow_to(@surveys + 1, [])
+  swap(edit @intact[@surveys], edit survey.intact)
+  @surveys += 1
+}
+
+// Works out which losses grew back, once all the surveys have been added. A cell was seen intact
+// again if it's still standing, or if it was lost again.
+pub fn History.find_regrowth(edit self) {
+  var seen_later = copy @standing
+  for edit loss in reverse @losses {
+    loss.regrown = loss.cells & seen_later[loss.word]
+    seen_later[loss.word] |= loss.cells
+  }
+}
+
+// Passes on the outline of each of `count` words, with its position among them.
+pub inline fn History.each_outline(self, first: Size, count: Size, visit: fn(Size, Outline)) {
+  (lost, standing) = (@lost[first..][..count], @standing[first..][..count])
+  ever_cleared = @ever_cleared[first..][..count]
+  cleared_at_start = @cleared_at_start[first..][..count]
+  intact_at_end = @intact[@surveys - 1][first..][..count]
+  for at in 0..count {
+    visit(at, Outline {
+      lost: lost[at],
+      ever_intact: standing[at] | lost[at],
+      ever_cleared: ever_cleared[at],
+      cleared_at_start: cleared_at_start[at],
+      intact_at_end: intact_at_end[at],
+    })
   }
 }

@@ -1,5 +1,6 @@
 // A case's zones and permits, laid out on its grid.
 import parallel
+import ./bands { Band }
 import ./cases { Case }
 import ./permits { Cover, Period }
 import ./regions { Region }
@@ -26,15 +27,18 @@ pub fn PermitCells.reaches_rows(self, first: Int, end: Int) -> Bool {
   not @centres.in_rows(first, end).is_empty() or not @cut.in_rows(first, end).is_empty()
 }
 
-// Adds this permit to the covers of each word of the row that it reaches.
-pub fn PermitCells.add_covers(self, permit: Size, row: Size, edit covers: [List<Cover>]) {
+// Adds this permit to the covers of each word of the band that it reaches.
+pub fn PermitCells.add_covers(self, permit: Size, band: Band, edit covers: [List<Cover>]) {
   for (region, is_cut) in [
-    (@centres.in_rows(row, row + 1), false),
-    (@cut.in_rows(row, row + 1), true),
+    (@centres.in_rows(band.rows.first, band.rows.end), false),
+    (@cut.in_rows(band.rows.first, band.rows.end), true),
   ] {
     for span in region {
-      for word in span.first_word()..=span.last_word() {
-        edit here = covers[word]
+      for word in max(span.first_word(), band.first_word)..min(
+        span.last_word() + 1,
+        band.end_word(),
+      ) {
+        edit here = covers[band.word_at(span.row, word)]
         if here.last()?.permit != permit {
           here.push(Cover { permit, period: @period, whole: 0, partial: 0 })
         }

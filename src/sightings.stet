@@ -3,7 +3,13 @@
 import masks
 
 // What one survey saw of a word's cells. A cell that's in neither mask was hidden.
-pub data Sighting { intact: u64 = 0, cleared: u64 = 0 }
+data Sighting { intact: u64 = 0, cleared: u64 = 0 }
+
+// A word for each word of a band.
+pub type Plane = List<u64>
+
+// What one survey saw of a band.
+pub data Sighted { intact: Plane = [], cleared: Plane = [] }
 
 // How to read one survey's vegetation values.
 pub data Legend {
@@ -33,26 +39,32 @@ inline fn sight_word(vegetation: [u8], cloud: [u8], legend: Legend) -> Sighting 
   Sighting { intact: seen & green, cleared: seen & ~green }
 }
 
-// Reads one row of a survey. The bits past the end of the row are hidden.
-pub simd fn sight_row(vegetation: [u8], cloud: [u8], legend: Legend, edit row: [Sighting]) {
-  require cloud.size == vegetation.size, row.size == words_for(vegetation.size)
+// Reads whole words of a survey.
+pub simd fn sight_words(
+  vegetation: [u8],
+  cloud: [u8],
+  legend: Legend,
+  edit intact: [u64],
+  edit cleared: [u64],
+) {
+  require vegetation.size == 64 * intact.size,
+    cloud.size == vegetation.size,
+    cleared.size == intact.size
 
   // The vector code reads every cell as a plain test would, so a cell under cloud is never cleared.
   claim every at in 0..vegetation.size {
-    shows(row[at / 64], at % 64, vegetation[at], cloud[at], legend)
+    shows(
+      Sighting { intact: intact[at / 64], cleared: cleared[at / 64] },
+      at % 64,
+      vegetation[at],
+      cloud[at],
+      legend,
+    )
   }
 
-  full_words = vegetation.size / 64
-  for word in 0..full_words {
+  for word in 0..intact.size {
     at = word * 64
-    row[word] = sight_word(vegetation[at..at + 64], cloud[at..at + 64], legend)
-  }
-
-  rest = vegetation.size % 64
-  if rest > 0 {
-    var last_vegetation = [u8(0); 64], last_cloud = [u8(1); 64]
-    last_vegetation[..rest].copy_from(vegetation[full_words * 64..])
-    last_cloud[..rest].copy_from(cloud[full_words * 64..])
-    row[full_words] = sight_word(last_vegetation, last_cloud, legend)
+    sighting = sight_word(vegetation[at..at + 64], cloud[at..at + 64], legend)
+    (intact[word], cleared[word]) = (sighting.intact, sighting.cleared)
   }
 }

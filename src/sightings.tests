@@ -1,9 +1,13 @@
 import sim
 
-fn sighted(vegetation: [u8], cloud: [u8], legend: Legend) -> List<Sighting> {
-  var row = List.filled(words_for(vegetation.size), Sighting { intact: 5, cleared: 5 })
-  sight_row(vegetation, cloud, legend, edit row)
-  row
+// The cells are padded to whole words with cloud.
+fn sighted(take vegetation: List<u8>, take cloud: List<u8>, legend: Legend) -> List<Sighting> {
+  words = words_for(vegetation.size)
+  vegetation.grow_to(64 * words, 0)
+  cloud.grow_to(64 * words, 1)
+  var intact = List.filled(words, u64(5)), cleared = List.filled(words, u64(5))
+  sight_words(vegetation, cloud, legend, edit intact, edit cleared)
+  List.filled_by(words, word => Sighting { intact: intact[word], cleared: cleared[word] })
 }
 
 test "a value at the threshold is intact, and cloud or no data hides a cell" {

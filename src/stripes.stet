@@ -4,13 +4,13 @@ import masks
 import ./bands { Band, Source }
 import ./cases { Case }
 import ./categories { Category, category_count }
-import ./history { Loss }
+import ./history { History, Loss, reset }
 import ./layout { Layout }
 import ./linker { Linker }
 import ./patches { Kind }
-import ./permits { Cover, Verdicts }
+import ./permits { Cover, Period, Verdicts }
 import ./regions { Rows, Span }
-import ./sightings { Legend, Sighting }
+import ./sightings { Legend, Plane, Sighted }
 import ./tallies { Tally }
 
 // Stripes get shorter toward the end, so that the cores finish together.
@@ -36,83 +36,49 @@ pub data Share {
   linkers: Map<Kind, Linker> = Map(),
 }
 
-// The cells of one word that had one kind of loss.
-data Change { word: Size, kind: Kind, cells: u64, regrown: u64 }
+// All of a zone's cells in one word of a band. A word's members are a linked list.
+data Member { share: u32, next: u32, cells: u64 }
 
-// The working space for one row, which the band's next row uses again.
-type Row {
-  first_word: Size = 0,
-  end_word: Size = 0,
-  covers: List<List<Cover>>,  // For each word.
-  planes: List<List<u64>>,    // For each category, its cells in each word.
-  history: List<Sighting>,
-  losses: List<Loss> = [],
-  changes: List<Change> = [],  // From west to east.
+const no_member = u32.max_value()
+
+// The working space for one band, which the stripe's next band uses again. Apart from `row`, a
+// list of words has one for each word of the band.
+type Scanner {
+  band: Band,
+  history: History = History.new(),
+  wanted: Plane = [],  // The cells whose losses have to be dated.
+  covers: List<List<Cover>> = [],
+  first_member: List<u32> = [],
+  members: List<Member> = [],
+  permitted: Plane = [],  // These two are verdicts on first losses.
+  uncertain: Plane = [],
+  row: List<List<u64>>,  // For each category, its cells in each word of one whole row.
 }
 
-fn add_change(edit changes: List<Change>, word: Size, loss: Loss, category: Category, cells: u64) {
-  if cells == 0 { return }
-  Loss { last_intact, first_cleared, is_repeat, regrown, .. } = loss
-  kind = Kind { first_cleared, last_intact, is_repeat, category }
-  changes.push(Change { word, kind, cells, regrown })
+fn Scanner.start(edit self, band: Band) {
+  @band = band
+  @history.start(band.size())
+  for edit covers in @covers { covers.clear() }
+  @covers.grow_to(band.size(), [])
+  reset(edit @wanted, band.size(), 0)
+  reset(edit @first_member, band.size(), no_member)
+  @members.clear()
+  reset(edit @permitted, band.size(), 0)
+  reset(edit @uncertain, band.size(), 0)
 }
 
-// Records each loss in the word, and returns the verdicts on the cells' first losses.
-fn Row.judge_losses(edit self, case: Case, word: Size) -> Verdicts {
-  var firsts = Verdicts {}
-  history.find_losses(@history, edit @losses)
-  for loss in @losses {
-    window = case.window(loss.last_intact, loss.first_cleared)
-    verdicts = permits.judge(loss.cells, window, @covers[word])
-    add_change(edit @changes, word, loss, :unpermitted, verdicts.unpermitted)
-    add_change(edit @changes, word, loss, :uncertain, verdicts.uncertain)
-    add_change(edit @changes, word, loss, :permitted, verdicts.permitted)
-    if not loss.is_repeat {
-      firsts.unpermitted |= verdicts.unpermitted
-      firsts.uncertain |= verdicts.uncertain
-      firsts.permitted |= verdicts.permitted
-    }
-  }
-
-  firsts
-}
-
-// The row's words start at `offset` in each survey.
-fn Row.categorise(edit self, case: Case, surveys: [List<Sighting>], offset: Size) {
-  @changes.clear()
-  for word in @first_word..@end_word {
-    for at, survey in surveys { @history[at] = survey[offset + word - @first_word] }
-    outline = history.outline(@history)
-    verdicts = if outline.lost == 0 { Verdicts {} } else { @judge_losses(case, word) }
-    for category, cells in categories.categorise(outline, verdicts) {
-      @planes[category][word] = cells
-    }
-  }
-}
-
-// Adds each unbroken run of changed cells in the span. A run stops at the end of a word.
-fn Row.add_runs(self, case: Case, span: Span, edit share: Share) {
-  for change in @changes[@changes.partition_point(it => it.word < span.first_word())..] {
-    if change.word > span.last_word() { break }
-    window = case.window(change.kind.last_intact, change.kind.first_cleared)
-    var rest = change.cells & span.mask(change.word)
-    while rest != 0 {
-      run = lowest_run(rest)
-      rest &= ~run
-      start = change.word * 64 + masks.first_set_bit(run)
-      var permits = List<Size>()
-      for cover in @covers[change.word] {
-        if cover.touched(window) & run != 0 { permits.push(cover.permit) }
+fn Scanner.add_members(edit self, share: Size, spans: [Span]) {
+  for span in spans {
+    for column_word in span.first_word()..=span.last_word() {
+      (word, cells) = (@band.word_at(span.row, column_word), span.mask(column_word))
+      @wanted[word] |= cells
+      next = @first_member[word]
+      if next != no_member and @members[next].share == share {
+        @members[next].cells |= cells
+      } else {
+        @first_member[word] = u32(@members.size)
+        @members.push(Member { share: u32(share), next, cells })
       }
-
-      top_row = share.top_row
-      share.linkers
-        .get_or_insert_by(change.kind, () => Linker.for_stripe(top_row))
-        .add(
-          Span { row: span.row, start, end: start + run.count_ones() },
-          (run & change.regrown).count_ones(),
-          permits,
-        )
     }
   }
 }
@@ -123,11 +89,78 @@ fn lowest_run(bits: u64) -> u64 { bits & ~(bits +% (bits & (0 -% bits))) }
 expect lowest_run(0b1101_1100) == 0b0001_1100
 expect lowest_run(u64.max_value()) == u64.max_value()
 
-fn Share.add_row(edit self, case: Case, row: Row, spans: [Span]) {
-  for span in spans {
-    for category, plane in row.planes { @tallies[category].add(tallies.tally_span(plane, span)) }
-    row.add_runs(case, span, edit self)
+// Gives each zone its unbroken runs of the cells. A run stops at the end of a word.
+fn Scanner.link(
+  self,
+  loss: Loss,
+  window: Period,
+  category: Category,
+  cells: u64,
+  edit shares: [Share],
+) {
+  Loss { last_intact, first_cleared, is_repeat, .. } = loss
+  kind = Kind { first_cleared, last_intact, is_repeat, category }
+  (row, left) = @band.first_cell(loss.word)
+  var next = @first_member[loss.word]
+  while next != no_member {
+    member = @members[next]
+    next = member.next
+    var rest = cells & member.cells
+    if rest == 0 { continue }
+    edit share = shares[member.share]
+    top_row = share.top_row
+    edit linker = share.linkers.get_or_insert_by(kind, () => Linker.for_stripe(top_row))
+    while rest != 0 {
+      run = lowest_run(rest)
+      rest &= ~run
+      start = left + masks.first_set_bit(run)
+      permits = @covers[loss.word].filter_map(cover => {
+        if cover.touched(window) & run != 0 { cover.permit } else { none }
+      })
+
+      regrown = (run & loss.regrown).count_ones()
+      linker.add(Span { row, start, end: start + run.count_ones() }, regrown, permits)
+    }
   }
+}
+
+fn Scanner.judge_losses(edit self, case: Case, edit shares: [Share]) {
+  for loss in @history.losses {
+    window = case.window(loss.last_intact, loss.first_cleared)
+    verdicts = permits.judge(loss.cells, window, @covers[loss.word])
+    if not loss.is_repeat {
+      @uncertain[loss.word] |= verdicts.uncertain
+      @permitted[loss.word] |= verdicts.permitted
+    }
+
+    if verdicts.unpermitted != 0 {
+      @link(loss, window, :unpermitted, verdicts.unpermitted, edit shares)
+    }
+
+    if verdicts.uncertain != 0 {
+      @link(loss, window, :uncertain, verdicts.uncertain, edit shares)
+    }
+
+    if verdicts.permitted != 0 {
+      @link(loss, window, :permitted, verdicts.permitted, edit shares)
+    }
+  }
+}
+
+simd fn Scanner.categorise(edit self, row: Size) {
+  first = @band.word_at(row, @band.first_word)
+  @history.each_outline(first, @band.words, (at, outline) => {
+    (uncertain, permitted) = (@uncertain[first + at], @permitted[first + at])
+    verdicts = Verdicts {
+      unpermitted: outline.lost & ~(uncertain | permitted),
+      uncertain,
+      permitted,
+    }
+
+    for category, cells in categories.categorise(outline, verdicts) {
+      @row[category][@band.first_word + at] = cells
+    }
+  })
 }
 
 // The smallest band that has all the zones' cells in these rows.
@@ -167,31 +200,39 @@ pub fn scan<E>(
 
   words = sightings.words_for(case.grid.columns)
   var reader = bands.Reader.new(case.grid.columns, min(band_rows, stripe.size()))
-  var surveys = List.filled(case.dates.size, List<Sighting>())
-  var row = Row {
-    covers: List.filled(words, List<Cover>()),
-    planes: List.filled(category_count, List.filled(words, u64(0))),
-    history: List.filled(surveys.size, Sighting {}),
+  var sighted = Sighted {}
+  var scanner = Scanner {
+    band: Band { rows: stripe, first_word: 0, words },
+    row: List.filled(category_count, List.filled(words, u64(0))),
   }
 
   for first in stripe.first..stripe.end by band_rows {
     rows = Rows { first, end: min(first + band_rows, stripe.end) }
     band = band_around(layout, shares, rows) else continue
-    for survey, edit sighted in surveys {
-      sighted.grow_to(band.size(), Sighting {})
-      reader.sight(band, survey, legends[survey], read, edit sighted[..band.size()])
+    scanner.start(band)
+    for at, share in shares {
+      scanner.add_members(at, layout.zones[share.zone].in_rows(rows.first, rows.end))
     }
 
-    (row.first_word, row.end_word) = (band.first_word, band.first_word + band.words)
-    for number in rows.first..rows.end {
-      for edit covers in row.covers { covers.clear() }
-      for permit in nearby_permits {
-        layout.permits[permit].add_covers(permit, number, edit row.covers)
-      }
+    for permit in nearby_permits {
+      layout.permits[permit].add_covers(permit, band, edit scanner.covers)
+    }
 
-      row.categorise(case, surveys, (number - rows.first) * band.words)
+    for survey, legend in legends {
+      reader.sight(band, survey, legend, read, edit sighted)
+      scanner.history.add(edit sighted, scanner.wanted)
+    }
+
+    scanner.history.find_regrowth()
+    scanner.judge_losses(case, edit shares)
+    for row in rows.first..rows.end {
+      scanner.categorise(row)
       for edit share in shares {
-        share.add_row(case, row, layout.zones[share.zone].in_rows(number, number + 1))
+        for span in layout.zones[share.zone].in_rows(row, row + 1) {
+          for category, cells in scanner.row {
+            share.tallies[category].add(tallies.tally_span(cells, span))
+          }
+        }
       }
     }
   }
