@@ -8,9 +8,10 @@ import ./sightings { Legend }
 
 fn Finding.unpacked(self) -> plain.Finding {
   var patches = List<(Kind, Patch)>(), cursor = Cursor {}
-  count = 1 + Sim.below(9)
-  for _ in 0..@groups.sum(group => group.size()) by count {
-    cursor.advance(@groups, count, (kind, take patch) => patches.push((kind, patch)))
+  while not cursor.is_at_end(@groups) {
+    for section in cursor.advance(@groups, 1 + Sim.below(9)) {
+      for patch in section.patches { patches.push((section.kind, patch)) }
+    }
   }
 
   plain.Finding { cells: @cells, tallies: @tallies, patches }

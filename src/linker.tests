@@ -25,9 +25,11 @@ fn patches_in_stripes(picture: [Str], stripe_rows: Size) -> Text {
   })
 
   var found = List<Text>(), cursor = Cursor {}
-  cursor.advance(groups, 100, (kind, take it) => {
-    found.push("{kind.first_cleared}:{it.cells}@{it.bounds.left},{it.bounds.top}")
-  })
+  for section in cursor.advance(groups, 100) {
+    for it in section.patches {
+      found.push("{section.kind.first_cleared}:{it.cells}@{it.bounds.left},{it.bounds.top}")
+    }
+  }
 
   found.join(" ")
 }

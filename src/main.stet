@@ -22,6 +22,8 @@ fn report_error(exit_code: u8, message: Str) -> u8 {
   io.report(exit_code, "clearing: {system.unquoted_line(message)}")
 }
 
+fn print(edit _out: (), text: [u8]) { io.with_stdout(add => add(text)) }
+
 fn main() -> u8 {
   options = cli.read<Options>("clearing") catch e { return cli.report(e) }
   (case, findings) = {
@@ -38,11 +40,11 @@ fn main() -> u8 {
     }
   }
 
-  io.with_stdout(add => match options.csv {
-    none => tables.write_report(case, findings, add)
-    some(:zones) => tables.write_zones_csv(case, findings, add)
-    some(:patches) => tables.write_patches_csv(case, findings, add)
-  }) catch e {
+  match options.csv {
+    none => tables.write_report(case, findings, (), print)
+    some(:zones) => tables.write_zones_csv(case, findings, (), print)
+    some(:patches) => tables.write_patches_csv(case, findings, (), print)
+  } catch e {
     return report_error(3, "the output is incomplete: {e.unquoted()}")
   }
 

@@ -50,28 +50,39 @@ pub fn Group.size(self) -> Size { @specks.size + @others.size }
 
 pub fn Group.cells(self) -> Size { @specks.size + @others.sum(patch => patch.cells) }
 
-// Where a reader has got to in a zone's groups.
-pub data Cursor { group: Size = 0, speck: Position = Position {}, other: Size = 0 }
+// Some of a group's patches, unpacked.
+pub data Section { kind: Kind, patches: List<Patch> }
 
-// Visits the next `count` patches, or as many as are left.
-pub fn Cursor.advance(edit self, groups: [Group], count: Size, visit: fn(Kind, take Patch)) {
-  var left = count
-  while left > 0 and groups.get(@group) is some(group) {
+// Where a reader has got to in a zone's groups.
+pub data Cursor { group: Size = 0, done: Size = 0, speck: Position = Position {}, other: Size = 0 }
+
+fn Cursor.unpack(edit self, group: Group, count: Size) -> List<Patch> {
+  List.filled_by(count, _ => {
     var after = @speck
-    speck = group.specks.next(edit after)
-    other = group.others.get(@other)
-    if speck is some(next)
-        and (other is not some(rival) or (next.row, next.column) < rival.first_cell()) {
-      visit(group.kind, Patch.of_speck(next))
+    if group.specks.next(edit after) is some(speck)
+        and (group.others.get(@other) is not some(rival)
+          or (speck.row, speck.column) < rival.first_cell()) {
       @speck = after
-    } else if other is some(next) {
-      visit(group.kind, next)
-      @other += 1
-    } else {
-      self = Cursor { group: @group + 1 }
-      continue
+      return Patch.of_speck(speck)
     }
 
-    left -= 1
-  }
+    @other += 1
+    group.others[@other - 1]
+  })
 }
+
+// Returns the next `count` patches, or as many as are left.
+pub fn Cursor.advance(edit self, groups: [Group], count: Size) -> List<Section> {
+  var sections = List<Section>(), left = count
+  while left > 0 and groups.get(@group) is some(group) {
+    size = min(left, group.size() - @done)
+    sections.push(Section { kind: group.kind, patches: @unpack(group, size) })
+    left -= size
+    @done += size
+    if @done == group.size() { self = Cursor { group: @group + 1 } }
+  }
+
+  sections
+}
+
+pub fn Cursor.is_at_end(self, groups: [Group]) -> Bool { @group == groups.size }

@@ -1,6 +1,7 @@
 import time
 import ./cases { Permit, Zone }
-import ./grid { Point }
+import ./grid { Point, per_metre }
+import ./patches { Group, Kind, Patch }
 import ./permits { Period }
 import ./polygons { Polygon }
 import ./specks { Specks }
@@ -13,6 +14,8 @@ const cells = Grid {
   columns: 4,
   rows: 4,
 }
+
+fn collect(edit out: List<u8>, piece: [u8]) { out.extend(piece) }
 
 fn sample(zone_name: Str) -> (Case, List<Finding>) {
   permits = ["007", "B", "007"].map(id => {
@@ -46,8 +49,7 @@ fn sample(zone_name: Str) -> (Case, List<Finding>) {
 // For safety in a spreadsheet, the csv library quotes the rest of a row after a minus sign.
 test "a patch's row has its dates, its area, its edges and each permit once" {
   (case, found) = sample("Ridge, north")
-  var out = List<u8>()
-  write_patches_csv(case, found, piece => out.extend(piece))
+  out = write_patches_csv(case, found, List<u8>(), collect)
   expect out.utf8_lossy().lines()[1..] == [
     `"Ridge, north",1,uncertain,first,1970-01-01,1970-02-01,"007, B",2,0.0250,1,"-7.5","970","17.5","980"`,
   ]
@@ -55,8 +57,7 @@ test "a patch's row has its dates, its area, its edges and each permit once" {
 
 test "a zone has a row for each category, and one for its size" {
   (case, found) = sample("Ridge")
-  var out = List<u8>()
-  write_zones_csv(case, found, piece => out.extend(piece))
+  out = write_zones_csv(case, found, List<u8>(), collect)
   expect out.utf8_lossy() == """
     zone,category,cells,hectares,west,south,east,north
     Ridge,unpermitted,0,0.0000,,,,
@@ -74,15 +75,13 @@ test "a zone has a row for each category, and one for its size" {
 
 test "a zone's name can't run as a formula" {
   (case, found) = sample("=1+1")
-  var out = List<u8>()
-  write_zones_csv(case, found, piece => out.extend(piece))
+  out = write_zones_csv(case, found, List<u8>(), collect)
   expect csv.rows(out.utf8_lossy(), ',')[1][0] == "'=1+1"
 }
 
 test "a zone's name can't forge a line of the report" {
   (case, found) = sample("A\nunpermitted 9")
-  var out = List<u8>()
-  write_report(case, found, piece => out.extend(piece))
+  out = write_report(case, found, List<u8>(), collect)
   expect out.contains("\nZone: A\u{fffd}unpermitted 9\n")
 }
 
@@ -90,4 +89,22 @@ test "areas are rounded to a square metre" {
   drone = Grid { ..cells, cell_width: 100_000, cell_height: 100_000 }
   expect [49, 50, 1_000_000].map(count => hectares(drone, count)) == ["0.0000", "0.0001", "1.0000"]
   expect hectares(cells, 10_000_000_000) == "125000000.0000"
+}
+
+test "a zone's patches are numbered through all its pages, and each page has a heading" {
+  (case, found) = sample("Ridge")
+  count = each(0, 1000, 1001)
+  group = found[0].groups[0]
+  groups = [count / 3, count - count / 3]
+    .filter(size => size > 0)
+    .map(size => Group { ..group, others: List.filled(size, group.others[0]) })
+  twice = Case { ..case, zones: case.zones + case.zones }
+  findings = [Finding { ..found[0], groups }, found[0]]
+  numbers = List.filled_by(count, at => "{at + 1}") + ["1"]
+
+  lines = write_patches_csv(twice, findings, List<u8>(), collect).utf8_lossy()
+  expect lines.lines()[1..].map(line => "{line.split(',').get(1) else ""}") == numbers
+  report = write_report(twice, findings, List<u8>(), collect).utf8_lossy()
+  expect report.count("\nZone: ") == 2 and report.count("\npatch ") == count.ceil_div(1000) + 1
+  expect report.count("\n\nNo clearing was seen.\n") == Int(count == 0)
 }
