@@ -1,8 +1,8 @@
 // Gathers the stripes' results into the findings for each zone.
 import ./categories { Category, category_count }
 import ./layout { Layout }
-import ./linker { Linker }
-import ./patches { Group, Kind }
+import ./linker { Linkers }
+import ./patches { Group }
 import ./stripes { Share }
 import ./tallies { Tally }
 
@@ -20,14 +20,18 @@ pub fn Finding.adds_up(self) -> Bool {
     })
 }
 
-type ZoneSoFar { cells: Size, tallies: [Tally; category_count], linkers: Map<Kind, Linker> }
+type ZoneSoFar { cells: Size, tallies: [Tally; category_count], linkers: Linkers }
 
 pub type Gatherer { zones: List<ZoneSoFar> }
 
 pub fn Gatherer.new(layout: Layout) -> Gatherer {
   Gatherer {
     zones: layout.zones.map(cells => {
-      ZoneSoFar { cells: cells.size(), tallies: [Tally {}; category_count], linkers: Map() }
+      ZoneSoFar {
+        cells: cells.size(),
+        tallies: [Tally {}; category_count],
+        linkers: Linkers.new(0),
+      }
     }),
   }
 }
@@ -37,9 +41,7 @@ pub fn Gatherer.add(edit self, take shares: List<Share>) {
   for share in take shares {
     edit zone = @zones[share.zone]
     for category, tally in share.tallies { zone.tallies[category].add(tally) }
-    for kind, linker in take share.linkers {
-      zone.linkers.get_or_insert_by(kind, Linker.new).append(linker)
-    }
+    zone.linkers.append(share.linkers)
   }
 }
 
@@ -47,9 +49,7 @@ pub fn Gatherer.add(edit self, take shares: List<Share>) {
 pub fn Gatherer.finish(take self) -> List<Finding> {
   var findings = List<Finding>()
   for zone in take @zones {
-    var groups = List<Group>()
-    for kind, linker in take zone.linkers { groups.push(linker.finish(kind)) }
-    groups.sort_by(group => group.kind.order())
+    groups = zone.linkers.finish()
     finding = Finding { cells: zone.cells, tallies: zone.tallies, groups }
     if not finding.adds_up() { panic("a zone's figures don't add up") }
     findings.push(finding)

@@ -1,7 +1,7 @@
 import sim
 import ./cases { Case }
 import ./made_up { any_case, any_surveys }
-import ./patches { Cursor, Patch }
+import ./patches { Cursor, Kind, Patch }
 import ./plain { Survey }
 import ./regions { Rows }
 import ./sightings { Legend }

@@ -4,9 +4,9 @@ import ./patches { Cursor }
 // a run of its own. Returns each patch as "survey:cells@left,top".
 fn patches_in_stripes(picture: [Str], stripe_rows: Size) -> Text {
   groups = [1, 2].map(survey => {
-    var linker = Linker.new()
+    var linker = Linker.new(0)
     for first in 0..picture.size by stripe_rows {
-      var stripe = Linker.for_stripe(first)
+      var stripe = Linker.new(first)
       for row in first..min(first + stripe_rows, picture.size) {
         for start, mark in picture[row].bytes {
           if mark.to_digit(10) == survey { stripe.add(Span { row, start, end: start + 1 }, 0, []) }

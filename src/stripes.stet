@@ -1,14 +1,15 @@
 // Scans a stripe of the grid's rows through all the surveys, a band at a time. Stripes don't depend
 // on each other, so several can be scanned at once, and each has only one band in memory.
+import hint
 import masks
 import ./bands { Band, Source }
 import ./cases { Case }
 import ./categories { Category, category_count }
 import ./history { History, Loss, reset }
 import ./layout { Layout }
-import ./linker { Linker }
+import ./linker { Linkers }
 import ./patches { Kind }
-import ./permits { Cover, Period, Verdicts }
+import ./permits { Cover, Verdicts }
 import ./regions { Rows, Span }
 import ./sightings { Legend, Plane, Sighted }
 import ./tallies { Tally }
@@ -31,9 +32,8 @@ pub fn divide(rows: Rows, band_rows: Size, cores: Size) -> List<Rows> {
 // What one stripe holds of one zone.
 pub data Share {
   zone: Size,
-  top_row: Size,
   tallies: [Tally; category_count] = [Tally {}; category_count],
-  linkers: Map<Kind, Linker> = Map(),
+  linkers: Linkers,
 }
 
 // All of a zone's cells in one word of a band. A word's members are a linked list.
@@ -90,13 +90,13 @@ expect lowest_run(0b1101_1100) == 0b0001_1100
 expect lowest_run(u64.max_value()) == u64.max_value()
 
 // Gives each zone its unbroken runs of the cells. A run stops at the end of a word.
-fn Scanner.link(
+inline fn Scanner.link(
   self,
   loss: Loss,
-  window: Period,
   category: Category,
   cells: u64,
   edit shares: [Share],
+  permits_of: fn(u64) -> List<Size>,
 ) {
   Loss { last_intact, first_cleared, is_repeat, .. } = loss
   kind = Kind { first_cleared, last_intact, is_repeat, category }
@@ -107,42 +107,47 @@ fn Scanner.link(
     next = member.next
     var rest = cells & member.cells
     if rest == 0 { continue }
-    edit share = shares[member.share]
-    top_row = share.top_row
-    edit linker = share.linkers.get_or_insert_by(kind, () => Linker.for_stripe(top_row))
+    edit linker = shares[member.share].linkers.of(kind)
     while rest != 0 {
       run = lowest_run(rest)
       rest &= ~run
       start = left + masks.first_set_bit(run)
-      permits = @covers[loss.word].filter_map(cover => {
-        if cover.touched(window) & run != 0 { cover.permit } else { none }
-      })
-
       regrown = (run & loss.regrown).count_ones()
-      linker.add(Span { row, start, end: start + run.count_ones() }, regrown, permits)
+      linker.add(Span { row, start, end: start + run.count_ones() }, regrown, permits_of(run))
     }
   }
 }
 
-fn Scanner.judge_losses(edit self, case: Case, edit shares: [Share]) {
+fn Scanner.judge(self, case: Case, loss: Loss, edit shares: [Share]) -> Verdicts {
+  hint.no_inline()
+  (covers, window) = (@covers[loss.word], case.window(loss.last_intact, loss.first_cleared))
+  verdicts = permits.judge(loss.cells, window, covers)
+  for (category, cells) in [
+    (Category.unpermitted, verdicts.unpermitted),
+    (Category.uncertain, verdicts.uncertain),
+    (Category.permitted, verdicts.permitted),
+  ] {
+    if cells == 0 { continue }
+    @link(loss, category, cells, edit shares, run => covers.filter_map(cover => {
+      if cover.touched(window) & run != 0 { cover.permit } else { none }
+    }))
+  }
+
+  verdicts
+}
+
+// Most losses are nowhere near a permit.
+simd fn Scanner.judge_losses(edit self, case: Case, edit shares: [Share]) {
   for loss in @history.losses {
-    window = case.window(loss.last_intact, loss.first_cleared)
-    verdicts = permits.judge(loss.cells, window, @covers[loss.word])
+    if @covers[loss.word].is_empty() {
+      @link(loss, :unpermitted, loss.cells, edit shares, _ => [])
+      continue
+    }
+
+    verdicts = @judge(case, loss, edit shares)
     if not loss.is_repeat {
       @uncertain[loss.word] |= verdicts.uncertain
       @permitted[loss.word] |= verdicts.permitted
-    }
-
-    if verdicts.unpermitted != 0 {
-      @link(loss, window, :unpermitted, verdicts.unpermitted, edit shares)
-    }
-
-    if verdicts.uncertain != 0 {
-      @link(loss, window, :uncertain, verdicts.uncertain, edit shares)
-    }
-
-    if verdicts.permitted != 0 {
-      @link(loss, window, :permitted, verdicts.permitted, edit shares)
     }
   }
 }
@@ -190,7 +195,7 @@ pub fn scan<E>(
   var shares = List<Share>(), nearby_permits = List<Size>()
   for zone, cells in layout.zones {
     if not cells.in_rows(stripe.first, stripe.end).is_empty() {
-      shares.push(Share { zone, top_row: stripe.first })
+      shares.push(Share { zone, linkers: Linkers.new(stripe.first) })
     }
   }
 

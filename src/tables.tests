@@ -40,7 +40,7 @@ fn sample(zone_name: Str) -> (Case, List<Finding>) {
       Finding {
         cells: 2,
         tallies,
-        groups: [Group { kind, specks: Specks.new(), others: [patch] }],
+        groups: [Group { kind, specks: Specks.new(0), others: [patch] }],
       },
     ],
   )
