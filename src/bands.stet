@@ -1,5 +1,5 @@
 // Reads a band of a survey: a few rows, from the zones' first word in them to their last.
-import ./regions { Rows }
+import ./regions { Rows, Span }
 import ./sightings { Legend, Sighted }
 
 // A band's words are numbered in reading order, from 0.
@@ -7,11 +7,22 @@ pub data Band { rows: Rows, first_word: Size, words: Size } where words > 0
 
 pub fn Band.size(self) -> Size { @rows.size() * @words }
 
-pub fn Band.end_word(self) -> Size { @first_word + @words }
-
 // The band's number for a word of one of the grid's rows.
 pub inline fn Band.word_at(self, row: Size, word: Size) -> Size {
   (row - @rows.first) * @words + word - @first_word
+}
+
+// Visits each of the band's words that a span reaches, with the span's cells in it.
+pub inline fn Band.each_word(self, spans: [Span], visit: fn(Size, u64)) {
+  for span in spans {
+    (first, last) =
+      (max(span.first_word(), @first_word), min(span.last_word(), @first_word + @words - 1))
+    if first > last { continue }
+    start = @word_at(span.row, first)
+    visit(start, span.mask(first))
+    for word in start + 1..start + last - first { visit(word, u64.max_value()) }
+    if last > first { visit(start + last - first, span.mask(last)) }
+  }
 }
 
 // The row and column of a word's first cell.

@@ -12,7 +12,7 @@ import ./headers { Header }
 import ./layout { Layout }
 import ./regions { Rows }
 import ./sightings { Legend }
-import ./stripes
+import ./stripes { Detail }
 import ./geojson
 
 // Evidence that can't be used as it is.
@@ -184,7 +184,7 @@ fn Evidence.read(self, source: Source, at: Size, edit into: [u8]) {
   }
 }
 
-pub fn Evidence.examine(self) -> List<Finding> {
+pub fn Evidence.examine(self, detail: Detail) -> List<Finding> {
   legends = @surveys.map(survey => {
     Legend { intact_from: @case.intact_from, no_data: survey.vegetation.header.no_data }
   })
@@ -194,9 +194,15 @@ pub fn Evidence.examine(self) -> List<Finding> {
     stripes.divide(Rows { first: 0, end: @case.grid.rows }, band_rows, cores.count()),
     :in_order,
     Gatherer.new(@layout),
-    stripe => stripes.scan(@case, @layout, legends, stripe, band_rows, (source, at, edit into) => {
-      @read(source, at, edit into)
-    }),
+    stripe => stripes.scan(
+      @case,
+      @layout,
+      legends,
+      detail,
+      stripe,
+      band_rows,
+      (source, at, edit into) => { @read(source, at, edit into) },
+    ),
     (edit gatherer, take shares) => gatherer.add(shares),
   )
 
@@ -205,5 +211,5 @@ pub fn Evidence.examine(self) -> List<Finding> {
     survey.cloud.check_unchanged()
   }
 
-  gatherer.finish()
+  gatherer.finish(detail)
 }

@@ -27,23 +27,23 @@ with Fs, Disk, FileInfo, FileControl = disk_with_case()
 
 test "a grid that's cut short or replaced after it was checked gives no figures" {
   loaded = load("c", max_open: each(0, 4))
-  expect loaded.examine()[0].tallies[0].cells == 1
+  expect loaded.examine(:patches)[0].tallies[0].cells == 1
   io.save("c/b.bil", [u8(0), 0][..each(1, 2)])
-  expect loaded.examine() fails io.Error { reason: :changed, .. }
+  expect loaded.examine(:patches) fails io.Error { reason: :changed, .. }
 }
 
 test "a grid that's edited in place after it was checked gives no figures" {
   loaded = load("c", max_open: each(0, 4))
   expect tasks.sleep(1s) == :woke
   io.open_to_write("c/clear.bil").write_at(1, [1])
-  expect loaded.examine() fails io.Error { reason: :changed, .. }
+  expect loaded.examine(:patches) fails io.Error { reason: :changed, .. }
 }
 
 test "a failing disk gives the right figures or none" {
   max_open = each(0, 4)
-  expected = load("c", max_open).examine()
+  expected = load("c", max_open).examine(:patches)
   simulate(() => {
-    found = load("c", max_open).examine() catch io.Error(_) { return }
+    found = load("c", max_open).examine(:patches) catch io.Error(_) { return }
     expect found == expected
   })
 }

@@ -3,21 +3,21 @@ import ./categories { Category, category_count }
 import ./layout { Layout }
 import ./linker { Linkers }
 import ./patches { Group }
-import ./stripes { Share }
+import ./stripes { Detail, Share }
 import ./tallies { Tally }
 
-// The groups are in the order of their kinds.
+// The groups are in the order of their kinds. There are none if only totals were wanted.
 pub data Finding { cells: Size, tallies: [Tally; category_count], groups: List<Group> }
 
 // The zone's size, its tallies and its patches are each counted in their own way, so each is a
 // check on the others.
-pub fn Finding.adds_up(self) -> Bool {
-  @tallies.sum(tally => tally.cells) == @cells
-    and [Category.unpermitted, :uncertain, :permitted].all(category => {
-      @tallies[Int(category)].cells == @groups.sum(group => {
-        if group.kind.category == category and not group.kind.is_repeat { group.cells() } else { 0 }
-      })
+fn Finding.adds_up(self, detail: Detail) -> Bool {
+  if @tallies.sum(tally => tally.cells) != @cells { return false }
+  detail is :totals or [Category.unpermitted, :uncertain, :permitted].all(category => {
+    @tallies[Int(category)].cells == @groups.sum(group => {
+      if group.kind.category == category and not group.kind.is_repeat { group.cells() } else { 0 }
     })
+  })
 }
 
 type ZoneSoFar { cells: Size, tallies: [Tally; category_count], linkers: Linkers }
@@ -46,12 +46,12 @@ pub fn Gatherer.add(edit self, take shares: List<Share>) {
 }
 
 // Returns a Finding for each of the case's zones.
-pub fn Gatherer.finish(take self) -> List<Finding> {
+pub fn Gatherer.finish(take self, detail: Detail) -> List<Finding> {
   var findings = List<Finding>()
   for zone in take @zones {
     groups = zone.linkers.finish()
     finding = Finding { cells: zone.cells, tallies: zone.tallies, groups }
-    if not finding.adds_up() { panic("a zone's figures don't add up") }
+    if not finding.adds_up(detail) { panic("a zone's figures don't add up") }
     findings.push(finding)
   }
 

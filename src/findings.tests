@@ -18,7 +18,7 @@ fn Finding.unpacked(self) -> plain.Finding {
 }
 
 // The stripes and their bands are cut anywhere.
-fn scanned(case: Case, surveys: [Survey]) -> List<plain.Finding> {
+fn scanned(case: Case, surveys: [Survey], detail: Detail = :patches) -> List<plain.Finding> {
   cells = Layout.of(case)
   legends = surveys.map(survey => Legend { intact_from: case.intact_from, no_data: survey.no_data })
   var gatherer = Gatherer.new(cells), first = 0
@@ -28,6 +28,7 @@ fn scanned(case: Case, surveys: [Survey]) -> List<plain.Finding> {
       case,
       cells,
       legends,
+      detail,
       stripe,
       1 + Sim.below(7),
       (source, at, edit into) => {
@@ -42,13 +43,15 @@ fn scanned(case: Case, surveys: [Survey]) -> List<plain.Finding> {
     first = stripe.end
   }
 
-  gatherer.finish().map(finding => finding.unpacked())
+  gatherer.finish(detail).map(finding => finding.unpacked())
 }
 
 test "the findings are the plain version's, wherever the rows are divided" (_seed: u64) {
   case = any_case()
   surveys = any_surveys(case)
-  expect scanned(case, surveys) == plain.findings_of(case, surveys)
+  expected = plain.findings_of(case, surveys)
+  expect scanned(case, surveys) == expected
+  expect scanned(case, surveys, :totals) == expected.map(it => plain.Finding { ..it, patches: [] })
 }
 
 test "whatever is under the cloud makes no difference" (_seed: u64) {

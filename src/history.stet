@@ -30,7 +30,7 @@ pub type History {
   surveys: Size = 0,         // How many have been added.
   intact: List<Plane> = [],  // For each of them.
   standing: Plane = [],      // The cells that were intact when they were last seen.
-  lost: Plane = [],
+  pub readonly lost: Plane = [],
   ever_cleared: Plane = [],
   cleared_at_start: Plane = [],
   pub readonly losses: List<Loss> = [],  // By their later survey, and then by word.

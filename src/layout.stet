@@ -3,7 +3,7 @@ import parallel
 import ./bands { Band }
 import ./cases { Case }
 import ./permits { Cover, Period }
-import ./regions { Region }
+import ./regions { Region, Rows }
 
 pub data PermitCells { period: Period, centres: Region, cut: Region }
 
@@ -27,26 +27,30 @@ pub fn PermitCells.reaches_rows(self, first: Int, end: Int) -> Bool {
   not @centres.in_rows(first, end).is_empty() or not @cut.in_rows(first, end).is_empty()
 }
 
-// Adds this permit to the covers of each word of the band that it reaches.
-pub fn PermitCells.add_covers(self, permit: Size, band: Band, edit covers: [List<Cover>]) {
-  for (region, is_cut) in [
-    (@centres.in_rows(band.rows.first, band.rows.end), false),
-    (@cut.in_rows(band.rows.first, band.rows.end), true),
-  ] {
-    for span in region {
-      for word in max(span.first_word(), band.first_word)..min(
-        span.last_word() + 1,
-        band.end_word(),
-      ) {
-        edit here = covers[band.word_at(span.row, word)]
-        if here.last()?.permit != permit {
-          here.push(Cover { permit, period: @period, whole: 0, partial: 0 })
-        }
+// Visits the band's words that the permit reaches, with its cells there and whether they're cut.
+pub inline fn PermitCells.each_word(self, band: Band, visit: fn(Size, u64, Bool)) {
+  Rows { first, end } = band.rows
+  band.each_word(@centres.in_rows(first, end), (word, cells) => visit(word, cells, false))
+  band.each_word(@cut.in_rows(first, end), (word, cells) => visit(word, cells, true))
+}
 
-        edit cover = here[here.size - 1]
-        if is_cut { cover.partial |= span.mask(word) } else { cover.whole |= span.mask(word) }
-        cover.whole &= ~cover.partial
-      }
+// Adds this permit to the covers of each word in which it reaches a lost cell.
+pub fn PermitCells.add_covers(
+  self,
+  permit: Size,
+  band: Band,
+  lost: [u64],
+  edit covers: [List<Cover>],
+) {
+  @each_word(band, (word, cells, is_cut) => {
+    if cells & lost[word] == 0 { return }
+    edit here = covers[word]
+    if here.last()?.permit != permit {
+      here.push(Cover { permit, period: @period, whole: 0, partial: 0 })
     }
-  }
+
+    edit cover = here[here.size - 1]
+    if is_cut { cover.partial |= cells } else { cover.whole |= cells }
+    cover.whole &= ~cover.partial
+  })
 }

@@ -32,7 +32,7 @@ fn main() -> u8 {
       Log.line("clearing: warning: permit {id} has an area that is wholly off the grids")
     }
 
-    (loaded.case, loaded.examine())
+    (loaded.case, loaded.examine(if options.csv == :zones { :totals } else { :patches }))
   } catch e {
     return match e {
       Refusal(refusal) => report_error(1, "{refusal.file}: {refusal.reason}")

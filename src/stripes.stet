@@ -29,6 +29,9 @@ pub fn divide(rows: Rows, band_rows: Size, cores: Size) -> List<Rows> {
   stripes
 }
 
+// Whether only the zones' totals are wanted, or their patches too.
+pub type Detail = totals | patches
+
 // What one stripe holds of one zone.
 pub data Share {
   zone: Size,
@@ -55,31 +58,63 @@ type Scanner {
   row: List<List<u64>>,  // For each category, its cells in each word of one whole row.
 }
 
-fn Scanner.start(edit self, band: Band) {
+// A loss has to be dated if it will be in a patch, or if a permit may have covered it.
+fn Scanner.start(
+  edit self,
+  band: Band,
+  layout: Layout,
+  shares: [Share],
+  nearby_permits: [Size],
+  detail: Detail,
+) {
   @band = band
   @history.start(band.size())
-  for edit covers in @covers { covers.clear() }
-  @covers.grow_to(band.size(), [])
   reset(edit @wanted, band.size(), 0)
-  reset(edit @first_member, band.size(), no_member)
-  @members.clear()
-  reset(edit @permitted, band.size(), 0)
-  reset(edit @uncertain, band.size(), 0)
+  edit wanted = @wanted[..]
+  match detail {
+    :totals => for permit in nearby_permits {
+      layout.permits[permit].each_word(band, (word, cells, _) => { wanted[word] |= cells })
+    }
+    :patches => for share in shares {
+      spans = layout.zones[share.zone].in_rows(band.rows.first, band.rows.end)
+      band.each_word(spans, (word, cells) => { wanted[word] |= cells })
+    }
+  }
 }
 
+// Finds the zones of the lost cells.
 fn Scanner.add_members(edit self, share: Size, spans: [Span]) {
-  for span in spans {
-    for column_word in span.first_word()..=span.last_word() {
-      (word, cells) = (@band.word_at(span.row, column_word), span.mask(column_word))
-      @wanted[word] |= cells
-      next = @first_member[word]
-      if next != no_member and @members[next].share == share {
-        @members[next].cells |= cells
-      } else {
-        @first_member[word] = u32(@members.size)
-        @members.push(Member { share: u32(share), next, cells })
-      }
+  @band.each_word(spans, (word, cells) => {
+    if cells & @history.lost[word] == 0 { return }
+    next = @first_member[word]
+    if next != no_member and @members[next].share == share {
+      @members[next].cells |= cells
+    } else {
+      @first_member[word] = u32(@members.size)
+      @members.push(Member { share: u32(share), next, cells })
     }
+  })
+}
+
+// Finds the permits of the lost cells, and their zones if they're to be in patches.
+fn Scanner.locate_losses(
+  edit self,
+  layout: Layout,
+  shares: [Share],
+  nearby_permits: [Size],
+  detail: Detail,
+) {
+  for edit covers in @covers { covers.clear() }
+  @covers.grow_to(@band.size(), [])
+  for permit in nearby_permits {
+    layout.permits[permit].add_covers(permit, @band, @history.lost, edit @covers)
+  }
+
+  reset(edit @first_member, @band.size(), no_member)
+  @members.clear()
+  if detail is :totals { return }
+  for at, share in shares {
+    @add_members(at, layout.zones[share.zone].in_rows(@band.rows.first, @band.rows.end))
   }
 }
 
@@ -138,6 +173,8 @@ fn Scanner.judge(self, case: Case, loss: Loss, edit shares: [Share]) -> Verdicts
 
 // Most losses are nowhere near a permit.
 simd fn Scanner.judge_losses(edit self, case: Case, edit shares: [Share]) {
+  reset(edit @permitted, @band.size(), 0)
+  reset(edit @uncertain, @band.size(), 0)
   for loss in @history.losses {
     if @covers[loss.word].is_empty() {
       @link(loss, :unpermitted, loss.cells, edit shares, _ => [])
@@ -186,6 +223,7 @@ pub fn scan<E>(
   case: Case,
   layout: Layout,
   legends: [Legend],
+  detail: Detail,
   stripe: Rows,
   band_rows: Size,
   read: fn(Source, Size, edit [u8]) fails E,
@@ -214,21 +252,14 @@ pub fn scan<E>(
   for first in stripe.first..stripe.end by band_rows {
     rows = Rows { first, end: min(first + band_rows, stripe.end) }
     band = band_around(layout, shares, rows) else continue
-    scanner.start(band)
-    for at, share in shares {
-      scanner.add_members(at, layout.zones[share.zone].in_rows(rows.first, rows.end))
-    }
-
-    for permit in nearby_permits {
-      layout.permits[permit].add_covers(permit, band, edit scanner.covers)
-    }
-
+    scanner.start(band, layout, shares, nearby_permits, detail)
     for survey, legend in legends {
       reader.sight(band, survey, legend, read, edit sighted)
       scanner.history.add(edit sighted, scanner.wanted)
     }
 
     scanner.history.find_regrowth()
+    scanner.locate_losses(layout, shares, nearby_permits, detail)
     scanner.judge_losses(case, edit shares)
     for row in rows.first..rows.end {
       scanner.categorise(row)
