@@ -9,7 +9,7 @@ import ./cases { Case }
 import ./findings { Finding, Gatherer }
 import ./grid { Grid }
 import ./headers { Header }
-import ./layout { Layout }
+import ./layout { Extents }
 import ./regions { Rows }
 import ./sightings { Legend }
 import ./stripes { Detail }
@@ -22,7 +22,14 @@ pub data Refusal { file: Text, reason: Text }
 type Raster { name: Text, path: Path, header: Header, stat: io.Stat, file: io.File? }
 type Survey { vegetation: Raster, cloud: Raster }
 
-pub type Evidence { pub readonly case: Case, layout: Layout, surveys: List<Survey> }
+pub type Evidence {
+  pub readonly case: Case,
+  surveys: List<Survey>,
+
+  // The ids of the permits with an area that has no cell on the grids. A misplaced permit would
+  // make lawful clearing look unpermitted, so the user has to hear of these.
+  pub readonly stray_permits: List<Text>,
+}
 
 data Listed { date: time.Date, vegetation: Text, cloud: Text }
 data Listing { intact_from: u8, surveys: List<Listed> }
@@ -110,8 +117,9 @@ fn shared_grid(surveys: [Survey]) -> Grid {
 // Part of a zone would be left out of its size if the grids didn't cover it.
 fn check_zones(case: Case) {
   for zone in case.zones {
-    points = zone.parts.flat_map(part => part.rings.flat_map(ring => ring))
-    if not points.all(point => case.grid.reaches(point)) {
+    if not zone.parts.all(
+      part => part.rings.all(ring => ring.all(point => case.grid.reaches(point)))
+    ) {
       fail Refusal { file: "zones.geojson", reason: "{zone.name} runs off the grids. {same_map}" }
     }
   }
@@ -119,22 +127,18 @@ fn check_zones(case: Case) {
 
 const same_map = "Are its coordinates metres on the grids' map?"
 
-// The ids of the permits with an area that has no cell on the grids. A misplaced permit would make
-// lawful clearing look unpermitted, so the user has to hear of these.
-pub fn Evidence.stray_permits(self) -> List<Text> {
-  var strays = List<Text>()
-  for at, cells in @layout.permits {
-    if not cells.reaches_rows(0, @case.grid.rows) { strays.push_unique(@case.permits[at].id) }
-  }
+fn stray_permits(case: Case) -> List<Text> {
+  strays = case.permits.filter_map(permit => if permit.area.is_on(case.grid) {
+    none
+  } else {
+    copy permit.id
+  })
 
-  strays
-}
-
-fn check_permits(case: Case, layout: Layout) {
-  if layout.permits.any(cells => cells.reaches_rows(0, case.grid.rows)) { return }
-  if not case.permits.is_empty() {
+  if not strays.is_empty() and strays.size == case.permits.size {
     fail Refusal { file: "permits.geojson", reason: "no permit is on the grids. {same_map}" }
   }
+
+  Set.of(strays).keys()
 }
 
 // How many grids may be kept open. The rest of the system's limit is left for the cores.
@@ -155,9 +159,7 @@ pub fn load(folder: Path, max_open: Int) -> Evidence {
   }
 
   check_zones(case)
-  layout = Layout.of(case)
-  check_permits(case, layout)
-  Evidence { case, layout, surveys }
+  Evidence { stray_permits: stray_permits(case), case, surveys }
 }
 
 fn read_whole(file: io.File, at: Int, edit into: [u8]) {
@@ -189,14 +191,15 @@ pub fn Evidence.examine(self, detail: Detail) -> List<Finding> {
     Legend { intact_from: @case.intact_from, no_data: survey.vegetation.header.no_data }
   })
 
+  extents = Extents.of(@case)
   band_rows = bands.rows_for(@case.grid.columns)
   gatherer = cores.fold(
-    stripes.divide(Rows { first: 0, end: @case.grid.rows }, band_rows, cores.count()),
+    stripes.divide(Rows.around(extents.zones), band_rows, cores.count()),
     :in_order,
-    Gatherer.new(@layout),
+    Gatherer.new(@case.zones.size),
     stripe => stripes.scan(
       @case,
-      @layout,
+      extents,
       legends,
       detail,
       stripe,

@@ -1,6 +1,5 @@
 // Gathers the stripes' results into the findings for each zone.
 import ./categories { Category, category_count }
-import ./layout { Layout }
 import ./linker { Linkers }
 import ./patches { Group }
 import ./stripes { Detail, Share }
@@ -24,14 +23,10 @@ type ZoneSoFar { cells: Size, tallies: [Tally; category_count], linkers: Linkers
 
 pub type Gatherer { zones: List<ZoneSoFar> }
 
-pub fn Gatherer.new(layout: Layout) -> Gatherer {
+pub fn Gatherer.new(zones: Size) -> Gatherer {
   Gatherer {
-    zones: layout.zones.map(cells => {
-      ZoneSoFar {
-        cells: cells.size(),
-        tallies: [Tally {}; category_count],
-        linkers: Linkers.new(0),
-      }
+    zones: List.filled_by(zones, _ => {
+      ZoneSoFar { cells: 0, tallies: [Tally {}; category_count], linkers: Linkers.new(0) }
     }),
   }
 }
@@ -40,6 +35,7 @@ pub fn Gatherer.new(layout: Layout) -> Gatherer {
 pub fn Gatherer.add(edit self, take shares: List<Share>) {
   for share in take shares {
     edit zone = @zones[share.zone]
+    zone.cells += share.cells
     for category, tally in share.tallies { zone.tallies[category].add(tally) }
     zone.linkers.append(share.linkers)
   }

@@ -1,5 +1,6 @@
 import sim
 import ./cases { Case }
+import ./layout { Extents }
 import ./made_up { any_case, any_surveys }
 import ./patches { Cursor, Kind, Patch }
 import ./plain { Survey }
@@ -19,14 +20,14 @@ fn Finding.unpacked(self) -> plain.Finding {
 
 // The stripes and their bands are cut anywhere.
 fn scanned(case: Case, surveys: [Survey], detail: Detail = :patches) -> List<plain.Finding> {
-  cells = Layout.of(case)
+  extents = Extents.of(case)
   legends = surveys.map(survey => Legend { intact_from: case.intact_from, no_data: survey.no_data })
-  var gatherer = Gatherer.new(cells), first = 0
+  var gatherer = Gatherer.new(case.zones.size), first = 0
   while first < case.grid.rows {
     stripe = Rows { first, end: min(first + 1 + Sim.below(7), case.grid.rows) }
     shares = stripes.scan(
       case,
-      cells,
+      extents,
       legends,
       detail,
       stripe,

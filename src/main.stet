@@ -28,7 +28,7 @@ fn main() -> u8 {
   options = cli.read<Options>("clearing") catch e { return cli.report(e) }
   (case, findings) = {
     loaded = evidence.load(options.case.path(), evidence.spare_files())
-    for id in loaded.stray_permits() {
+    for id in loaded.stray_permits {
       Log.line("clearing: warning: permit {id} has an area that is wholly off the grids")
     }
 

@@ -6,6 +6,17 @@ pub data Rows { first: Size, end: Size } where first <= end
 
 pub fn Rows.size(self) -> Size { @end - @first }
 
+pub fn Rows.overlaps(self, other: Rows) -> Bool { max(@first, other.first) < min(@end, other.end) }
+
+// The fewest rows that take in all of these.
+pub fn Rows.around(all: [Rows]) -> Rows {
+  some_rows = all.filter(rows => rows.size() > 0)
+  Rows {
+    first: some_rows.map(rows => rows.first).min() else 0,
+    end: some_rows.map(rows => rows.end).max() else 0,
+  }
+}
+
 // The cells of one row from column `start` up to, but not including, `end`.
 pub data Span { row: Size, start: Size, end: Size } where start < end
 
@@ -16,10 +27,40 @@ pub type Region {
   starts: List<Size>,  // Where each row's spans start, from `top` to just after the last row.
 }
 
+// Sorts by row and then column. Most rows have only a few items, so they're first dealt into rows.
+pub inline fn in_reading_order<T: Plain>(items: [T], cell_of: fn(T) -> (Size, Size)) -> List<T> {
+  var top = Int.max_value(), bottom = 0, sorted = copy items
+  for item in items {
+    (top, bottom) = (min(top, cell_of(item).0), max(bottom, cell_of(item).0 + 1))
+  }
+
+  var ends = List.filled(max(bottom - top, 0) + 1, 0)
+  for item in items { ends[cell_of(item).0 - top + 1] += 1 }
+  for row in 1..ends.size { ends[row] += ends[row - 1] }
+  for item in items {
+    edit end = ends[cell_of(item).0 - top]
+    sorted[end] = item
+    end += 1
+  }
+
+  var start = 0
+  for end in ends {
+    sorted[start..end].sort_by(item => cell_of(item).1)
+    start = end
+  }
+
+  sorted
+}
+
 // The spans may overlap, and be in any order.
-pub fn Region.of(take pieces: List<Span>) -> Region {
-  pieces.sort_by(span => (span.row, span.start))
+pub fn Region.of(pieces: [Span]) -> Region {
+  Region.of_ordered(in_reading_order(pieces, span => (span.row, span.start)))
+}
+
+// The spans may overlap, but are in reading order.
+pub fn Region.of_ordered(pieces: [Span]) -> Region {
   var spans = List<Span>()
+  spans.reserve(pieces.size)
   for piece in pieces {
     if spans.last() is some(last) and last.row == piece.row and piece.start <= last.end {
       spans[spans.size - 1] = Span { ..last, end: max(last.end, piece.end) }
@@ -37,8 +78,8 @@ pub fn Region.of(take pieces: List<Span>) -> Region {
 
 pub fn Region.size(self) -> Int { @spans.sum(span => span.end - span.start) }
 
-pub fn Region.in_rows(self, first: Int, end: Int) -> [Span] {
-  @spans[@spans_above(first)..@spans_above(end)]
+pub fn Region.in_rows(self, rows: Rows) -> [Span] {
+  @spans[@spans_above(rows.first)..@spans_above(rows.end)]
 }
 
 fn Region.spans_above(self, row: Int) -> Size { @starts[(row - @top).clamp(0, @starts.size - 1)] }
@@ -66,9 +107,9 @@ test "overlapping and touching spans are merged" {
   ])
 
   expect region.size() == 7
-  expect region.in_rows(0, 1) == [Span { row: 0, start: 8, end: 9 }]
-  expect region.in_rows(1, 5) == [Span { row: 1, start: 0, end: 6 }]
-  expect region.in_rows(2, 5).is_empty()
+  expect region.in_rows(Rows { first: 0, end: 1 }) == [Span { row: 0, start: 8, end: 9 }]
+  expect region.in_rows(Rows { first: 1, end: 5 }) == [Span { row: 1, start: 0, end: 6 }]
+  expect region.in_rows(Rows { first: 2, end: 5 }).is_empty()
 }
 
 test "a span's masks have just its cells" (start: u8, extra: u8) {

@@ -6,7 +6,7 @@ import ./bands { Band, Source }
 import ./cases { Case }
 import ./categories { Category, category_count }
 import ./history { History, Loss, reset }
-import ./layout { Layout }
+import ./layout { Extents, Layout }
 import ./linker { Linkers }
 import ./patches { Kind }
 import ./permits { Cover, Verdicts }
@@ -35,6 +35,7 @@ pub type Detail = totals | patches
 // What one stripe holds of one zone.
 pub data Share {
   zone: Size,
+  cells: Size,
   tallies: [Tally; category_count] = [Tally {}; category_count],
   linkers: Linkers,
 }
@@ -59,25 +60,17 @@ type Scanner {
 }
 
 // A loss has to be dated if it will be in a patch, or if a permit may have covered it.
-fn Scanner.start(
-  edit self,
-  band: Band,
-  layout: Layout,
-  shares: [Share],
-  nearby_permits: [Size],
-  detail: Detail,
-) {
+fn Scanner.start(edit self, band: Band, layout: Layout, detail: Detail) {
   @band = band
   @history.start(band.size())
   reset(edit @wanted, band.size(), 0)
   edit wanted = @wanted[..]
   match detail {
-    :totals => for permit in nearby_permits {
-      layout.permits[permit].each_word(band, (word, cells, _) => { wanted[word] |= cells })
+    :totals => for permit in layout.permits {
+      permit.each_word(band, (word, cells, _) => { wanted[word] |= cells })
     }
-    :patches => for share in shares {
-      spans = layout.zones[share.zone].in_rows(band.rows.first, band.rows.end)
-      band.each_word(spans, (word, cells) => { wanted[word] |= cells })
+    :patches => for zone in layout.zones {
+      band.each_word(zone.cells.in_rows(band.rows), (word, cells) => { wanted[word] |= cells })
     }
   }
 }
@@ -97,25 +90,15 @@ fn Scanner.add_members(edit self, share: Size, spans: [Span]) {
 }
 
 // Finds the permits of the lost cells, and their zones if they're to be in patches.
-fn Scanner.locate_losses(
-  edit self,
-  layout: Layout,
-  shares: [Share],
-  nearby_permits: [Size],
-  detail: Detail,
-) {
+fn Scanner.locate_losses(edit self, layout: Layout, detail: Detail) {
   for edit covers in @covers { covers.clear() }
   @covers.grow_to(@band.size(), [])
-  for permit in nearby_permits {
-    layout.permits[permit].add_covers(permit, @band, @history.lost, edit @covers)
-  }
+  for permit in layout.permits { permit.add_covers(@band, @history.lost, edit @covers) }
 
   reset(edit @first_member, @band.size(), no_member)
   @members.clear()
   if detail is :totals { return }
-  for at, share in shares {
-    @add_members(at, layout.zones[share.zone].in_rows(@band.rows.first, @band.rows.end))
-  }
+  for share, zone in layout.zones { @add_members(share, zone.cells.in_rows(@band.rows)) }
 }
 
 // Adding the lowest set bit carries through its run, and so clears it.
@@ -205,23 +188,10 @@ simd fn Scanner.categorise(edit self, row: Size) {
   })
 }
 
-// The smallest band that has all the zones' cells in these rows.
-fn band_around(layout: Layout, shares: [Share], rows: Rows) -> Band? {
-  var first_word = Int.max_value(), end_word = 0
-  for share in shares {
-    for span in layout.zones[share.zone].in_rows(rows.first, rows.end) {
-      first_word = min(first_word, span.first_word())
-      end_word = max(end_word, span.last_word() + 1)
-    }
-  }
-
-  if first_word < end_word { Band { rows, first_word, words: end_word - first_word } } else { none }
-}
-
 // There's a legend for each survey, and `read` fills a buffer from a position in one of the grids.
 pub fn scan<E>(
   case: Case,
-  layout: Layout,
+  extents: Extents,
   legends: [Legend],
   detail: Detail,
   stripe: Rows,
@@ -230,16 +200,13 @@ pub fn scan<E>(
 ) -> List<Share> {
   require band_rows > 0
 
-  var shares = List<Share>(), nearby_permits = List<Size>()
-  for zone, cells in layout.zones {
-    if not cells.in_rows(stripe.first, stripe.end).is_empty() {
-      shares.push(Share { zone, linkers: Linkers.new(stripe.first) })
-    }
-  }
-
-  for permit, cells in layout.permits {
-    if cells.reaches_rows(stripe.first, stripe.end) { nearby_permits.push(permit) }
-  }
+  layout = Layout.of(case, extents, stripe)
+  if layout.zones.is_empty() { return [] }
+  var shares = layout.zones.map(it => Share {
+    zone: it.zone,
+    cells: it.cells.size(),
+    linkers: Linkers.new(stripe.first),
+  })
 
   words = sightings.words_for(case.grid.columns)
   var reader = bands.Reader.new(case.grid.columns, min(band_rows, stripe.size()))
@@ -251,20 +218,20 @@ pub fn scan<E>(
 
   for first in stripe.first..stripe.end by band_rows {
     rows = Rows { first, end: min(first + band_rows, stripe.end) }
-    band = band_around(layout, shares, rows) else continue
-    scanner.start(band, layout, shares, nearby_permits, detail)
+    band = layout.band(rows) else continue
+    scanner.start(band, layout, detail)
     for survey, legend in legends {
       reader.sight(band, survey, legend, read, edit sighted)
       scanner.history.add(edit sighted, scanner.wanted)
     }
 
     scanner.history.find_regrowth()
-    scanner.locate_losses(layout, shares, nearby_permits, detail)
+    scanner.locate_losses(layout, detail)
     scanner.judge_losses(case, edit shares)
     for row in rows.first..rows.end {
       scanner.categorise(row)
-      for edit share in shares {
-        for span in layout.zones[share.zone].in_rows(row, row + 1) {
+      for at, edit share in shares {
+        for span in layout.zones[at].cells.in_rows(Rows { first: row, end: row + 1 }) {
           for category, cells in scanner.row {
             share.tallies[category].add(tallies.tally_span(cells, span))
           }
