@@ -2,10 +2,11 @@
 import cores
 import io
 import json
+import parallel
 import time
 import unix { Process }
 import ./bands { Source }
-import ./cases { Case }
+import ./cases { Case, Permit, Zone }
 import ./findings { Finding, Gatherer }
 import ./grid { Grid }
 import ./headers { Header }
@@ -60,14 +61,31 @@ fn path_in(folder: Path, name: Str) -> Path {
     else fail Refusal { file: name, reason: "isn't a path inside the case's folder" }
 }
 
-fn read_json<T: Owned>(folder: Path, name: Str, parse: fn([u8]) -> T fails json.Error) -> T {
-  source = io.read(path_in(folder, name))
+fn parse_json<T: Owned>(name: Str, source: [u8], parse: fn([u8]) -> T fails json.Error) -> T {
   parse(source) catch e {
     fail Refusal {
       file: name,
       reason: if e.path.is_empty() { "{e.reason}" } else { "{e.path} {e.reason}" },
     }
   }
+}
+
+fn parse_zones(source: [u8]) -> List<Zone> {
+  parse_json("zones.geojson", source, geojson.read_zones)
+}
+
+// The two files are parsed side by side. If both are at fault, the zones are reported.
+fn read_shapes(folder: Path) -> (List<Zone>, List<Permit>) {
+  zones = io.read(path_in(folder, "zones.geojson"))
+  permits = io.read(path_in(folder, "permits.geojson")) catch e {
+    _ = parse_zones(zones)
+    fail e
+  }
+
+  parallel.both_complete(
+    () => parse_zones(zones),
+    () => parse_json("permits.geojson", permits, geojson.read_permits),
+  )
 }
 
 fn check_raster(folder: Path, name: Str, keeps_open: Bool) -> Raster {
@@ -147,15 +165,17 @@ pub fn spare_files() -> Int {
 }
 
 pub fn load(folder: Path, max_open: Int) -> Evidence {
-  listing = read_json(folder, "case.json", read_listing)
+  listing = parse_json("case.json", io.read(path_in(folder, "case.json")), read_listing)
   keeps_open = 2 * listing.surveys.size <= max_open
   surveys = listing.surveys.map(listed => check_survey(folder, listed, keeps_open))
+  cells = shared_grid(surveys)
+  (zones, permits) = read_shapes(folder)
   case = Case {
-    grid: shared_grid(surveys),
+    grid: cells,
     intact_from: listing.intact_from,
     dates: listing.surveys.map(listed => listed.date),
-    zones: read_json(folder, "zones.geojson", geojson.read_zones),
-    permits: read_json(folder, "permits.geojson", geojson.read_permits),
+    zones,
+    permits,
   }
 
   check_zones(case)

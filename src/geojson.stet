@@ -2,6 +2,7 @@
 import json { Node }
 import time
 import ./cases { Permit, Zone }
+import ./coordinates
 import ./grid { Coordinate, Point }
 import ./permits { Period }
 import ./polygons { Polygon }
@@ -21,8 +22,21 @@ fn read_ring(node: Node) -> List<Point> {
 
 fn read_polygon(node: Node) -> Polygon { Polygon { rings: node.list(min_items: 1, f: read_ring) } }
 
+// Returns none unless the coordinates were left unparsed, and there's nothing unusual about them.
+fn scan_parts(geometry: Node) -> List<Polygon>? {
+  node = geometry.at("coordinates")
+  if node.value() is not :raw { return none }
+  raw = node.raw()
+  match try geometry.at("type").as_text() {
+    "Polygon" => [try coordinates.polygon(raw.text())]
+    "MultiPolygon" => coordinates.multi_polygon(raw.text())
+    else => none
+  }
+}
+
 fn read_parts(feature: Node) -> List<Polygon> {
   geometry = feature.at("geometry")
+  if scan_parts(geometry) is some(parts) { return parts }
   match geometry.at("type").text() {
     "Polygon" => [read_polygon(geometry.at("coordinates"))]
     "MultiPolygon" => geometry.at("coordinates").list(min_items: 1, f: read_polygon)
@@ -42,9 +56,8 @@ pub fn read_date(node: Node) -> time.Date {
   time.Date.parse(node.text()) else fail node.error("must be a date, such as 2024-03-31")
 }
 
-pub fn read_zones(source: [u8]) -> List<Zone> {
+fn zones_in(document: json.Doc) -> List<Zone> {
   var names = Set<Text>()
-  document = json.parse(source)
   document.at("features").list(min_items: 1, f: feature => {
     label = feature.at("properties").at("name")
     name = read_label(label)
@@ -54,9 +67,8 @@ pub fn read_zones(source: [u8]) -> List<Zone> {
   })
 }
 
-pub fn read_permits(source: [u8]) -> List<Permit> {
+fn permits_in(document: json.Doc) -> List<Permit> {
   var all = List<Permit>()
-  document = json.parse(source)
   for feature in document.at("features").items() {
     properties = feature.at("properties")
     id = read_label(properties.at("id"))
@@ -70,4 +82,34 @@ pub fn read_permits(source: [u8]) -> List<Permit> {
   }
 
   all
+}
+
+// An unparsed object hasn't been checked for repeated names.
+fn has_unparsed_object(node: Node) -> Bool {
+  match node.value() {
+    :raw => node.raw().text().has('{')
+    :list(items) => items.any(item => has_unparsed_object(item))
+    :object(members) => members.list().any(member => has_unparsed_object(member.value))
+    else => false
+  }
+}
+
+// A node for every number takes most of the time and memory, so this stops at a feature's
+// coordinates, which are then scanned directly. It returns none if anything is unusual or wrong.
+fn read_quickly<T: Owned>(source: [u8], read: fn(json.Doc) -> T fails json.Error) -> T? {
+  {
+    document = json.parse_with(source, json.Options { max_depth: 4, keep_deeper_raw: true })
+    if has_unparsed_object(document.root()) { return none }
+    read(document)
+  } catch _ {
+    return none
+  }
+}
+
+pub fn read_zones(source: [u8]) -> List<Zone> {
+  read_quickly(source, zones_in) else zones_in(json.parse(source))
+}
+
+pub fn read_permits(source: [u8]) -> List<Permit> {
+  read_quickly(source, permits_in) else permits_in(json.parse(source))
 }

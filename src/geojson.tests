@@ -1,3 +1,5 @@
+import sim
+
 const ring = "[[0,0],[1.5,0,99],[0,2],[0,0]]"
 const properties = `{"name":"Ridge","id":17,"from":"1970-01-02","to":"1970-01-31"}`
 
@@ -56,4 +58,45 @@ test "a permit with two last days is refused" {
     cause: :duplicate_name,
     ..,
   }
+}
+
+test "an ordinary file is read the quick way" {
+  layout = each(",", " ,\r\n\t")
+  multi = sample.replace(`"Polygon"`, `"MultiPolygon"`).replace("[{ring}]", "[[{ring}],[{ring}]]")
+  source = each(sample, multi).replace(",", layout)
+  expect read_quickly(source, zones_in) == zones_in(json.parse(source))
+  expect read_quickly(source, permits_in) == permits_in(json.parse(source))
+}
+
+const oddities: List<Str> = `-0 1e2 1E+2 -2.5e-7 0.0000005 499999.9999999999 1e9 1e999 100000000 01 1. "1" null [] [0] [0,0] [[0,0]] {} {"a":1,"a":2} ] [ ,`.split(
+  ' '
+).list()
+
+// A file's zones and permits, or why each was refused.
+fn outcome<T: Owned + Equal>(read: fn() -> T fails json.Error) -> (T?, Text) {
+  (read() catch e { return (none, "{e.path} {e.reason}") }, "")
+}
+
+test "the quick way accepts and refuses what a full parse does" (_seed: u64) {
+  var source = copy sim.one_of([
+    sample,
+    sample.replace(`"Polygon"`, `"MultiPolygon"`).replace("[{ring}]", "[[{ring}],[{ring}]]"),
+  ])
+  for _ in 0..1 + Sim.below(2) {
+    odd = sim.one_of(oddities)
+    (from, to) = sim.one_of<(Text, Text)>([
+      ("1.5", odd),
+      ("99", odd),
+      ("[0,2]", odd),
+      (ring, odd),
+      ("[0,0]", "[0,{odd}]"),
+      ("17", odd),
+      ("17", "17,\"note\":{odd}"),
+      ("17", "17,\"note\":[{odd}]"),
+    ])
+    source = source.replace(from, to)
+  }
+
+  expect outcome(() => read_zones(source)) == outcome(() => zones_in(json.parse(source)))
+  expect outcome(() => read_permits(source)) == outcome(() => permits_in(json.parse(source)))
 }

@@ -118,6 +118,14 @@ test "a zone off the grids, or permits on another map, give no figures" with sce
   })
 }
 
+test "if the zones and the permits are both at fault, the zones are reported" with scenarios {
+  with_case(() => {
+    write_file("c/permits.geojson", "[")
+    expect after_edit("zones.geojson", "Ridge", " ")
+      == "1 zones.geojson: features[0].properties.name can't be blank"
+  })
+}
+
 test "an area off the grids gets a warning, even if its permit has another" with scenarios {
   id = each("P1", "P2")
   with_case(() => {
