@@ -22,7 +22,23 @@ fn report_error(exit_code: u8, message: Str) -> u8 {
   io.report(exit_code, "clearing: {system.unquoted_line(message)}")
 }
 
-fn print(edit _out: (), text: [u8]) { io.with_stdout(add => add(text)) }
+fn print(text: [u8]) { io.with_stdout(add => add(text)) }
+
+// A file system takes whole, aligned blocks faster than odd pieces.
+const block_size = 1 << 18
+
+fn print_in_blocks(edit block: List<u8>, text: [u8]) {
+  var rest = text
+  while block.size + rest.size >= block_size {
+    room = block_size - block.size
+    block.extend(rest[..room])
+    print(block)
+    block.clear()
+    rest = rest[room..]
+  }
+
+  block.extend(rest)
+}
 
 fn main() -> u8 {
   options = cli.read<Options>("clearing") catch e { return cli.report(e) }
@@ -40,11 +56,12 @@ fn main() -> u8 {
     }
   }
 
-  match options.csv {
-    none => tables.write_report(case, findings, (), print)
-    some(:zones) => tables.write_zones_csv(case, findings, (), print)
-    some(:patches) => tables.write_patches_csv(case, findings, (), print)
-  } catch e {
+  block = List<u8>()
+  print(match options.csv {
+    none => tables.write_report(case, findings, block, print_in_blocks)
+    some(:zones) => tables.write_zones_csv(case, findings, block, print_in_blocks)
+    some(:patches) => tables.write_patches_csv(case, findings, block, print_in_blocks)
+  }) catch e {
     return report_error(3, "the output is incomplete: {e.unquoted()}")
   }
 

@@ -146,3 +146,13 @@ test "with no permits at all, every loss is unpermitted" with scenarios {
     expect run_command("c --csv zones").stdout.contains("Ridge,unpermitted,5,")
   })
 }
+
+test "output that fills several blocks is printed whole and in order"
+    with Stdout = system.FakeStdout.new() {
+  text = List.filled_by(2 * block_size + 5, at => u8(at % 251))
+  cut = each(0, 7, block_size, 2 * block_size + 1)
+  var block = List<u8>()
+  print_in_blocks(edit block, text[..cut])
+  print_in_blocks(edit block, text[cut..])
+  expect Stdout.write.calls.flat_map(call => call.args.data) + block == text
+}
