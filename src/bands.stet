@@ -1,6 +1,6 @@
 // Reads a band of a survey: a few rows, from the zones' first word in them to their last.
 import ./regions { Rows, Span }
-import ./sightings { Legend, Sighted }
+import ./sightings { Legend, Plane, Sighted }
 
 // A band's words are numbered in reading order, from 0.
 pub data Band { rows: Rows, first_word: Size, words: Size } where words > 0
@@ -46,14 +46,21 @@ pub type Source = vegetation(Size) | cloud(Size)
 const read_cost = 6000
 
 // Each buffer is laid out like the file, from the band's first cell.
-pub type Reader { columns: Size, vegetation: List<u8>, cloud: List<u8> }
+pub type Reader { columns: Size, most_words: Size, vegetation: List<u8>, cloud: List<u8> }
 
 pub fn Reader.new(columns: Size, rows: Size) -> Reader {
   size = rows * columns + 64  // The last row's last word may run past the row's end.
-  Reader { columns, vegetation: List.filled(size, u8(0)), cloud: List.filled(size, u8(0)) }
+  Reader {
+    columns,
+    most_words: rows * sightings.words_for(columns),
+    vegetation: List.filled(size, u8(0)),
+    cloud: List.filled(size, u8(0)),
+  }
 }
 
-fn resize(edit plane: List<u64>, size: Size) {
+// A plane gets room for the largest band at once, since growing would leave it twice that.
+fn Reader.resize(self, edit plane: Plane, size: Size) {
+  plane.reserve_exact(@most_words - plane.size)
   plane.truncate(size)
   plane.grow_to(size, 0)
 }
@@ -67,8 +74,8 @@ pub fn Reader.sight<E>(
   read: fn(Source, Size, edit [u8]) fails E,
   edit sighted: Sighted,
 ) {
-  resize(edit sighted.intact, band.size())
-  resize(edit sighted.cleared, band.size())
+  @resize(edit sighted.intact, band.size())
+  @resize(edit sighted.cleared, band.size())
   left = band.first_word * 64
   width = min(band.words * 64, @columns - left)
   rows_at_once = if @columns - width > read_cost { 1 } else { band.rows.size() }

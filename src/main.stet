@@ -48,7 +48,8 @@ fn main() -> u8 {
       Log.line("clearing: warning: permit {id} has an area that is wholly off the grids")
     }
 
-    (loaded.case, loaded.examine(if options.csv == :zones { :totals } else { :patches }))
+    found = loaded.examine(if options.csv == :zones { :totals } else { :patches })
+    (loaded.case, found)
   } catch e {
     return match e {
       Refusal(refusal) => report_error(1, "{refusal.file}: {refusal.reason}")

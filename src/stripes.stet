@@ -20,7 +20,7 @@ pub fn divide(rows: Rows, band_rows: Size, cores: Size) -> List<Rows> {
 
   var stripes = List<Rows>(), first = rows.first
   while first < rows.end {
-    height = max((rows.end - first) / (4 * cores), 1).round_up(band_rows)
+    height = max(min(rows.end - first, rows.size() / 2) / (4 * cores), 1).round_up(band_rows)
     end = min(first + height, rows.end)
     stripes.push(Rows { first, end })
     first = end
