@@ -26,20 +26,81 @@ pub fn reset<T: Plain>(edit items: List<T>, size: Size, value: T) {
   items.grow_to(size, value)
 }
 
+spec fn has_cell(plane: [u64], word: Int, cell: Int) -> Bool {
+  0 <= word < plane.size and has_bit(plane[word], cell)
+}
+
+spec fn was_intact(seen: [Sighted], survey: Int, word: Int, cell: Int) -> Bool {
+  0 <= survey < seen.size and has_cell(seen[survey].intact, word, cell)
+}
+
+spec fn was_cleared(seen: [Sighted], survey: Int, word: Int, cell: Int) -> Bool {
+  0 <= survey < seen.size and has_cell(seen[survey].cleared, word, cell)
+}
+
+// Each cell was seen intact and seen cleared by the loss's two surveys, and not seen in between.
+spec fn is_witnessed(seen: [Sighted], loss: Loss) -> Bool {
+  loss.last_intact < loss.first_cleared < seen.size and every cell in 0..64 {
+    if has_bit(loss.cells, cell) {
+      was_intact(seen, loss.last_intact, loss.word, cell)
+        and was_cleared(seen, loss.first_cleared, loss.word, cell)
+        and every between in loss.last_intact + 1..loss.first_cleared {
+          not was_intact(seen, between, loss.word, cell)
+            and not was_cleared(seen, between, loss.word, cell)
+        }
+    }
+  }
+}
+
+// The cell was intact when it was last seen before this survey.
+spec fn is_standing(seen: [Sighted], survey: Int, word: Int, cell: Int) -> Bool {
+  0 < survey
+    and not was_cleared(seen, survey - 1, word, cell)
+    and (was_intact(seen, survey - 1, word, cell) or is_standing(seen, survey - 1, word, cell))
+}
+
+spec fn are_standing(seen: [Sighted], survey: Int, standing: [u64]) -> Bool {
+  every word in 0..standing.size {
+    every cell in 0..64 {
+      if has_bit(standing[word], cell) { is_standing(seen, survey, word, cell) }
+    }
+  }
+}
+
+spec fn are_kept(seen: [Sighted], surveys: Int, intact: [Plane]) -> Bool {
+  surveys <= intact.size
+    and surveys <= seen.size
+    and every survey in 0..surveys { intact[survey] == seen[survey].intact }
+}
+
+proof fn keeps_standing(seen: [Sighted], next: Sighted, survey: Int, word: Int, cell: Int) {
+  require survey <= seen.size
+  claim is_standing(seen + [next], survey, word, cell) == is_standing(seen, survey, word, cell)
+
+  if survey > 0 { keeps_standing(seen, next, survey - 1, word, cell) }
+}
+
 pub type History {
-  surveys: Size = 0,         // How many have been added.
+  seen: ProofOnly<List<Sighted>> = proof_only([]),  // Every survey that has been added.
+  surveys: Size = 0,  // How many have been added.
   intact: List<Plane> = [],  // For each of them.
-  standing: Plane = [],      // The cells that were intact when they were last seen.
+  standing: Plane = [],  // The cells that were intact when they were last seen.
   pub readonly lost: Plane = [],
   ever_cleared: Plane = [],
   cleared_at_start: Plane = [],
   pub readonly losses: List<Loss> = [],  // By their later survey, and then by word.
 }
+  claim every loss in @losses { is_witnessed(@seen, loss) }
+  claim @seen.size == @surveys and are_kept(@seen, @surveys, @intact)
+  claim are_standing(@seen, @surveys, @standing)
 
 pub fn History.new() -> History { History {} }
 
 // Starts on a new band, in the last one's memory.
 pub fn History.start(edit self, size: Size) {
+  claim @seen.size == 0
+
+  @seen = proof_only([])
   @surveys = 0
   @losses.clear()
   reset(edit @standing, size, 0)
@@ -49,14 +110,37 @@ pub fn History.start(edit self, size: Size) {
 
 // Splits cells that have just been found cleared by the survey that last saw each of them intact.
 inline fn add_losses(
+  seen: ProofOnly<List<Sighted>>,
   intact: [Plane],
   word: Size,
   fallen: u64,
   is_repeat: Bool,
   edit losses: List<Loss>,
 ) {
+  proved require are_kept(seen, intact.size, intact) and intact.size < seen.size
+  proved require every cell in 0..64 {
+    if has_bit(fallen, cell) {
+      was_cleared(seen, intact.size, word, cell) and is_standing(seen, intact.size, word, cell)
+    }
+  }
+
+  proved require every loss in losses { is_witnessed(seen, loss) }
+  claim every loss in losses { is_witnessed(seen, loss) }
+
   var undated = fallen, last_intact = intact.size
   while undated != 0 {
+    invariant 0 <= last_intact <= intact.size
+    invariant every loss in losses { is_witnessed(seen, loss) }
+    invariant every cell in 0..64 {
+      if has_bit(undated, cell) {
+        has_bit(fallen, cell)
+          and is_standing(seen, last_intact, word, cell)
+          and every between in last_intact..intact.size {
+            not was_intact(seen, between, word, cell) and not was_cleared(seen, between, word, cell)
+          }
+      }
+    }
+
     last_intact -= 1
     cells = undated & intact[last_intact][word]
     if cells == 0 { continue }
@@ -73,16 +157,34 @@ inline fn may_overlap(a: [u64], b: [u64]) -> u64 {
   masks.bitmask_x64(k => a[k] & b[k] != 0)
 }
 
-simd fn History.find_losses(edit self, cleared: [u64], wanted: [u64]) {
+// `intact` has the earlier surveys' planes, and `cleared` is the next one's.
+simd fn find_losses(
+  seen: ProofOnly<List<Sighted>>,
+  intact: [Plane],
+  cleared: [u64],
+  standing: [u64],
+  wanted: [u64],
+  edit lost: [u64],
+  edit losses: List<Loss>,
+) {
+  proved require are_kept(seen, intact.size, intact) and are_standing(seen, intact.size, standing)
+  proved require intact.size < seen.size and cleared == seen[intact.size].cleared
+  proved require every loss in losses { is_witnessed(seen, loss) }
+  claim every loss in losses { is_witnessed(seen, loss) }
+
   for first in 0..cleared.size by 64 {
-    var words = may_overlap(@standing[first..], cleared[first..])
+    invariant every loss in losses { is_witnessed(seen, loss) }
+
+    var words = may_overlap(standing[first..], cleared[first..])
     while words != 0 {
+      invariant every loss in losses { is_witnessed(seen, loss) }
+
       word = first + masks.first_set_bit(words)
       words = masks.clear_first_set_bit(words)
-      (fallen, lost) = (@standing[word] & cleared[word], @lost[word])
-      @lost[word] = lost | fallen
-      add_losses(@intact[..@surveys], word, fallen & wanted[word] & ~lost, false, edit @losses)
-      add_losses(@intact[..@surveys], word, fallen & wanted[word] & lost, true, edit @losses)
+      (fallen, before) = (standing[word] & cleared[word], lost[word])
+      lost[word] = before | fallen
+      add_losses(seen, intact, word, fallen & wanted[word] & ~before, false, edit losses)
+      add_losses(seen, intact, word, fallen & wanted[word] & before, true, edit losses)
     }
   }
 }
@@ -91,6 +193,9 @@ simd fn follow(intact: [u64], cleared: [u64], edit standing: [u64], edit ever_cl
   require cleared.size == intact.size,
     standing.size == intact.size,
     ever_cleared.size == intact.size
+  claim every word in 0..intact.size {
+    standing[word] == ((old standing)[word] | intact[word]) & ~cleared[word]
+  }
 
   for word in 0..intact.size {
     standing[word] = (standing[word] | intact[word]) & ~cleared[word]
@@ -101,7 +206,27 @@ simd fn follow(intact: [u64], cleared: [u64], edit standing: [u64], edit ever_cl
 // Adds the next survey. Only the losses of the `wanted` cells are dated and listed. The survey's
 // `intact` is kept, and is swapped for a plane that's free to be used again.
 pub fn History.add(edit self, edit survey: Sighted, wanted: [u64]) {
-  @find_losses(survey.cleared, wanted)
+  claim @seen == old @seen + [old survey]
+
+  prove every word in 0..@standing.size {
+    every cell in 0..64 {
+      is_standing(@seen + [survey], @surveys, word, cell)
+        == is_standing(@seen, @surveys, word, cell)
+    }
+  } by {
+    keeps_standing(@seen, survey, @surveys, word, cell)
+  }
+
+  @seen = proof_only(@seen + [survey])
+  find_losses(
+    @seen,
+    @intact[..@surveys],
+    survey.cleared,
+    @standing,
+    wanted,
+    edit @lost,
+    edit @losses,
+  )
   follow(survey.intact, survey.cleared, edit @standing, edit @ever_cleared)
   if @surveys == 0 { @cleared_at_start = survey.cleared }
   @intact.grow_to(@surveys + 1, [])
