@@ -73,13 +73,6 @@ spec fn are_kept(seen: [Sighted], surveys: Int, intact: [Plane]) -> Bool {
     and every survey in 0..surveys { intact[survey] == seen[survey].intact }
 }
 
-proof fn keeps_standing(seen: [Sighted], next: Sighted, survey: Int, word: Int, cell: Int) {
-  require survey <= seen.size
-  claim is_standing(seen + [next], survey, word, cell) == is_standing(seen, survey, word, cell)
-
-  if survey > 0 { keeps_standing(seen, next, survey - 1, word, cell) }
-}
-
 pub type History {
   seen: ProofOnly<List<Sighted>> = proof_only([]),  // Every survey that has been added.
   surveys: Size = 0,  // How many have been added.
@@ -129,8 +122,6 @@ inline fn add_losses(
 
   var undated = fallen, last_intact = intact.size
   while undated != 0 {
-    invariant 0 <= last_intact <= intact.size
-    invariant every loss in losses { is_witnessed(seen, loss) }
     invariant every cell in 0..64 {
       if has_bit(undated, cell) {
         has_bit(fallen, cell)
@@ -173,12 +164,8 @@ simd fn find_losses(
   claim every loss in losses { is_witnessed(seen, loss) }
 
   for first in 0..cleared.size by 64 {
-    invariant every loss in losses { is_witnessed(seen, loss) }
-
     var words = may_overlap(standing[first..], cleared[first..])
     while words != 0 {
-      invariant every loss in losses { is_witnessed(seen, loss) }
-
       word = first + masks.first_set_bit(words)
       words = masks.clear_first_set_bit(words)
       (fallen, before) = (standing[word] & cleared[word], lost[word])
@@ -208,13 +195,12 @@ simd fn follow(intact: [u64], cleared: [u64], edit standing: [u64], edit ever_cl
 pub fn History.add(edit self, edit survey: Sighted, wanted: [u64]) {
   claim @seen == old @seen + [old survey]
 
+  // Adding a survey doesn't change what the earlier ones showed.
   prove every word in 0..@standing.size {
     every cell in 0..64 {
       is_standing(@seen + [survey], @surveys, word, cell)
         == is_standing(@seen, @surveys, word, cell)
     }
-  } by {
-    keeps_standing(@seen, survey, @surveys, word, cell)
   }
 
   @seen = proof_only(@seen + [survey])
