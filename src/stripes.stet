@@ -1,6 +1,5 @@
 // Scans a stripe of the grid's rows through all the surveys, a band at a time. Stripes don't depend
 // on each other, so several can be scanned at once, and each has only one band in memory.
-import hint
 import masks
 import ./bands { Band, Source }
 import ./cases { Case }
@@ -137,7 +136,6 @@ inline fn Scanner.link(
 }
 
 fn Scanner.judge(self, case: Case, loss: Loss, edit shares: [Share]) -> Verdicts {
-  hint.no_inline()
   (covers, window) = (@covers[loss.word], case.window(loss.last_intact, loss.first_cleared))
   verdicts = permits.judge(loss.cells, window, covers)
   for (category, cells) in [
