@@ -1,5 +1,6 @@
 // Reads zones and permits from GeoJSON, whose coordinates are metres on the same map as the grids.
 import json { Node }
+import parallel
 import time
 import ./cases { Permit, Zone }
 import ./coordinates
@@ -23,10 +24,11 @@ fn read_ring(node: Node) -> List<Point> {
 fn read_polygon(node: Node) -> Polygon { Polygon { rings: node.list(min_items: 1, f: read_ring) } }
 
 // Returns none unless the coordinates were left unparsed, and there's nothing unusual about them.
-fn scan_parts(geometry: Node) -> List<Polygon>? {
+fn scan_parts(feature: Node) -> List<Polygon>? {
+  geometry = feature.at("geometry")
   node = geometry.at("coordinates")
   if node.value() is not :raw { return none }
-  raw = node.raw()
+  raw = node.raw() catch _ { return none }
   match try geometry.at("type").as_text() {
     "Polygon" => [try coordinates.polygon(raw.text())]
     "MultiPolygon" => coordinates.multi_polygon(raw.text())
@@ -34,9 +36,13 @@ fn scan_parts(geometry: Node) -> List<Polygon>? {
   }
 }
 
+// This runs on all cores and reports nothing, so that faults are still found in order afterward.
+fn scan_all_parts(features: Node) -> List<List<Polygon>?> {
+  parallel.map((features.as_list() else json.no_items).list(), scan_parts)
+}
+
 fn read_parts(feature: Node) -> List<Polygon> {
   geometry = feature.at("geometry")
-  if scan_parts(geometry) is some(parts) { return parts }
   match geometry.at("type").text() {
     "Polygon" => [read_polygon(geometry.at("coordinates"))]
     "MultiPolygon" => geometry.at("coordinates").list(min_items: 1, f: read_polygon)
@@ -57,19 +63,20 @@ pub fn read_date(node: Node) -> time.Date {
 }
 
 fn zones_in(document: json.Doc) -> List<Zone> {
-  var names = Set<Text>()
+  var names = Set<Text>(), scanned = scan_all_parts(document.at("features"))
   document.at("features").list(min_items: 1, f: feature => {
     label = feature.at("properties").at("name")
     name = read_label(label)
     if names.has(name) { fail label.error("is the name of another zone too") }
+    parts = scanned[names.size].take() else read_parts(feature)
     names.add(name)
-    Zone { name, parts: read_parts(feature) }
+    Zone { name, parts }
   })
 }
 
 fn permits_in(document: json.Doc) -> List<Permit> {
-  var all = List<Permit>()
-  for feature in document.at("features").items() {
+  var all = List<Permit>(), scanned = scan_all_parts(document.at("features"))
+  for at, feature in document.at("features").items().list() {
     properties = feature.at("properties")
     id = read_label(properties.at("id"))
     (from, to) = (read_date(properties.at("from")), read_date(properties.at("to")))
@@ -78,7 +85,8 @@ fn permits_in(document: json.Doc) -> List<Permit> {
     }
 
     period = Period { first: from.day_number(), last: to.day_number() }
-    for area in read_parts(feature) { all.push(Permit { id, period, area }) }
+    parts = scanned[at].take() else read_parts(feature)
+    for area in take parts { all.push(Permit { id, period, area }) }
   }
 
   all
