@@ -64,23 +64,38 @@ dates, and `regrown_cells` is how many of its cells were seen intact again later
 ## What's proved, and what isn't
 
 Proved, for every input:
-- The vector code reads each cell of a row as intact, cleared or hidden by the rule above, so a cell
-  under cloud is never read as cleared.
-- Each loss that's found in those readings was intact in its earlier survey, cleared in its later
+- The vector code reads each cell that it's given as intact, cleared or hidden by the rule above, so
+  a cell under cloud is never read as cleared.
+- Each loss that's dated from those readings was intact in its earlier survey, cleared in its later
   one, and hidden in any between. That no loss is missed is only tested.
-- Given the cells that each permit covers, a loss is judged unpermitted, permitted or uncertain
-  exactly as the table says. Finding those cells from the permit's outline is only tested.
+- Given the cells that each permit covers, a loss near a permit is judged unpermitted, permitted or
+  uncertain exactly as the table says. Finding those cells from the permit's outline is only tested,
+  and so is the shortcut that counts a loss as unpermitted when no permit reaches it at any date.
 
-Checked on every run, before anything is printed: each zone's categories add up to its size, and its
-first-loss patches add up to its three kinds of loss.
+Checked on every run, before anything is printed: each zone's categories add up to its size. Its
+first-loss patches are also checked to add up to its three kinds of loss, except with `--csv zones`,
+which finds no patches.
 
 Only tested: the code that joins those steps, the geometry, the counts, the boxes and the patches,
-which all have to match a plain, cell-by-cell version (src/plain.tests) on generated cases. Reading
-the files and writing the tables are tested on examples. All the test data is made up.
+which all have to match a plain, cell-by-cell version (src/plain.tests) on generated cases. The
+patches' rows have to match a plain version too (src/plain_tables.tests), and the quick reading of
+GeoJSON has to match a full parse. The rest of reading the files and writing the tables is tested on
+examples. All the test data is made up.
 
 ## Speed
 
-On four cores, with the files in the disk cache, twelve surveys of 10,980 by 10,980 cells (2.9 GB)
-with 41 zones, 1,000 permits and 22,000 patches took 0.5 s and 80 MB. The grids are read a band at a
-time, but the patches are kept in memory: the same grids with 8 million specks of noise took 8 s and
-1.4 GB.
+These are for a whole tile over six years: 24 surveys of 10,980 by 10,980 cells (5.8 GB, in the disk
+cache), with 41 zones and 1,000 permits. They're on four cores, with the output written to a file.
+
+| | 6,500 patches | 2.2 million patches, from specks of noise |
+|-|-|-|
+| The report, or `--csv patches` | 0.3 s and 22 MB | 0.45 s and 39 MB |
+| `--csv zones` | 0.3 s and 21 MB | 0.3 s and 21 MB |
+
+Most of that time is the system copying the grids out of its cache. They're read a band at a time,
+and only as far across as the zones reach. The patches are kept in memory, in about 3 bytes for one
+of a single cell, and 100 or more for any other. To repeat these timings:
+
+    python3 bench/make.py tmp/noisy 1000
+    python3 bench/make.py tmp/clean 0
+    python3 bench/time.py tmp/clearing tmp/noisy tmp/clean
