@@ -91,6 +91,7 @@ pub fn Span.last_word(self) -> Size { (@end - 1) / 64 }
 // The span's cells that are in this word of its row.
 pub inline fn Span.mask(self, word: Size) -> u64 {
   require @first_word() <= word <= @last_word()
+  claim every k in 0..64 { has_bit(result, k) == (@start <= 64 * word + k < @end) }
 
   all = u64.max_value()
   from_start = if word == @first_word() { all <<% (@start % 64) } else { all }
