@@ -60,9 +60,16 @@ pub fn Reader.new(columns: Size, rows: Size) -> Reader {
 
 // A plane gets room for the largest band at once, since growing would leave it twice that.
 fn Reader.resize(self, edit plane: Plane, size: Size) {
+  claim plane.size == size
+
   plane.reserve_exact(@most_words - plane.size)
   plane.truncate(size)
   plane.grow_to(size, 0)
+}
+
+spec fn are_apart(sighted: Sighted, words: Int) -> Bool {
+  words <= sighted.intact.size == sighted.cleared.size
+    and every word in 0..words { sighted.intact[word] & sighted.cleared[word] == 0 }
 }
 
 // The bits past the end of a row come from whatever follows it. They're in no zone.
@@ -74,17 +81,24 @@ pub fn Reader.sight<E>(
   read: fn(Source, Size, edit [u8]) fails E,
   edit sighted: Sighted,
 ) {
+  claim if succeeds { sighted.is_sound(band.size()) }
+
   @resize(edit sighted.intact, band.size())
   @resize(edit sighted.cleared, band.size())
   left = band.first_word * 64
   width = min(band.words * 64, @columns - left)
   rows_at_once = if @columns - width > read_cost { 1 } else { band.rows.size() }
+  spec var done = 0
   for first in 0..band.rows.size() by rows_at_once {
+    invariant done == first * band.words and are_apart(sighted, done)
+
     at = (band.rows.first + first) * @columns + left
     size = (rows_at_once - 1) * @columns + width
     read(:vegetation(survey), at, edit @vegetation[..size])
     read(:cloud(survey), at, edit @cloud[..size])
     for row in 0..rows_at_once {
+      invariant done == (first + row) * band.words and are_apart(sighted, done)
+
       (start, end) = (row * @columns, row * @columns + band.words * 64)
       sightings.sight_words(
         @vegetation[start..end],
@@ -93,6 +107,7 @@ pub fn Reader.sight<E>(
         edit sighted.intact.chunk(first + row, band.words),
         edit sighted.cleared.chunk(first + row, band.words),
       )
+      spec done += band.words
     }
   }
 }

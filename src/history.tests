@@ -15,10 +15,10 @@ fn history_of(stories: [Str]) -> List<Sighting> {
 
 fn followed(sightings: [Sighting]) -> History {
   var history = History.new()
-  history.start(1)
+  history.start([u64.max_value()])
   for sighting in sightings {
     var survey = Sighted { intact: [sighting.intact], cleared: [sighting.cleared] }
-    history.add(edit survey, [u64.max_value()])
+    history.add(edit survey)
   }
 
   history.find_regrowth()
@@ -87,9 +87,9 @@ test "a loss is found in any word of a band" {
   all = List.filled(size, u64.max_value())
   var before = Sighted { intact: all, cleared: List.filled(size, 0) }, after = copy before
   (after.intact[word], after.cleared[word]) = (~u64(4), 4)
-  history.start(size)
-  history.add(edit before, all)
-  history.add(edit after, all)
+  history.start(all)
+  history.add(edit before)
+  history.add(edit after)
   expect history.losses
     == [Loss { word, last_intact: 0, first_cleared: 1, is_repeat: false, cells: 4 }]
 }

@@ -1,6 +1,7 @@
 // Turns a survey's bytes into bits, with vector compares. From here on, cells are handled in
 // words: bit k of word w stands for the cell in column 64 * w + k.
 import masks
+import ./stories { Look }
 
 // What one survey saw of a word's cells. A cell that's in neither mask was hidden.
 data Sighting { intact: u64 = 0, cleared: u64 = 0 }
@@ -10,6 +11,24 @@ pub type Plane = List<u64>
 
 // What one survey saw of a band.
 pub data Sighted { intact: Plane = [], cleared: Plane = [] }
+
+pub spec fn has_cell(plane: [u64], word: Int, cell: Int) -> Bool {
+  0 <= word < plane.size and has_bit(plane[word], cell)
+}
+
+pub spec fn Sighted.look(self, word: Int, cell: Int) -> Look {
+  if has_cell(@cleared, word, cell) { return :cleared }
+  if has_cell(@intact, word, cell) { :intact } else { :hidden }
+}
+
+// Both planes have this many words, and no cell is in both.
+pub spec fn Sighted.is_sound(self, size: Int) -> Bool {
+  @intact.size == size and @cleared.size == size and every word in 0..size {
+    every cell in 0..64 {
+      not (has_bit(@intact[word], cell) and has_bit(@cleared[word], cell))
+    }
+  }
+}
 
 // How to read one survey's vegetation values.
 pub data Legend {
@@ -32,6 +51,7 @@ spec fn shows(sighting: Sighting, bit: Int, value: u8, cloud: u8, legend: Legend
 inline fn sight_word(vegetation: [u8], cloud: [u8], legend: Legend) -> Sighting {
   require vegetation.size == 64, cloud.size == 64
   claim every k in 0..64 { shows(result, k, vegetation[k], cloud[k], legend) }
+  claim result.intact & result.cleared == 0
 
   var seen = masks.bitmask_x64(k => cloud[k] == 0)
   if legend.no_data is some(gap) { seen &= masks.bitmask_x64(k => vegetation[k] != gap) }
@@ -61,6 +81,8 @@ pub simd fn sight_words(
       legend,
     )
   }
+
+  claim every word in 0..intact.size { intact[word] & cleared[word] == 0 }
 
   for word in 0..intact.size {
     at = word * 64

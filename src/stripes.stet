@@ -60,8 +60,9 @@ type Scanner {
 
 // A loss has to be dated if it will be in a patch, or if a permit may have covered it.
 fn Scanner.start(edit self, band: Band, layout: Layout, detail: Detail) {
+  claim @history.wanted.size == band.size()
+
   @band = band
-  @history.start(band.size())
   reset(edit @wanted, band.size(), 0)
   edit wanted = @wanted[..]
   match detail {
@@ -72,6 +73,8 @@ fn Scanner.start(edit self, band: Band, layout: Layout, detail: Detail) {
       band.each_word(zone.cells.in_rows(band.rows), (word, cells) => { wanted[word] |= cells })
     }
   }
+
+  @history.start(@wanted)
 }
 
 // Finds the zones of the lost cells.
@@ -220,7 +223,7 @@ pub fn scan<E>(
     scanner.start(band, layout, detail)
     for survey, legend in legends {
       reader.sight(band, survey, legend, read, edit sighted)
-      scanner.history.add(edit sighted, scanner.wanted)
+      scanner.history.add(edit sighted)
     }
 
     scanner.history.find_regrowth()

@@ -1,0 +1,64 @@
+// What a cell's sightings mean, in the words of README.md. Only claims use these. A cell's story
+// has its look in each survey, earliest first.
+
+pub spec type Look = intact | cleared | hidden
+
+// The cell was seen intact in one of the first `surveys`, and seen cleared in a later one of them.
+pub spec fn is_lost_by(story: [Look], surveys: Int) -> Bool {
+  opaque
+  any later in 0..min(surveys, story.size) {
+    story[later] is :cleared and any earlier in 0..later { story[earlier] is :intact }
+  }
+}
+
+pub spec fn is_lost(story: [Look]) -> Bool { is_lost_by(story, story.size) }
+
+// The cell was seen intact and seen cleared by these two surveys, and not seen in between.
+pub spec fn is_loss(story: [Look], last_intact: Int, first_cleared: Int) -> Bool {
+  0 <= last_intact < first_cleared < story.size
+    and story[last_intact] is :intact
+    and story[first_cleared] is :cleared
+    and every between in last_intact + 1..first_cleared { story[between] is :hidden }
+}
+
+// The cell was intact when it was last seen before this survey.
+pub spec fn is_standing(story: [Look], survey: Int) -> Bool {
+  0 < survey <= story.size
+    and story[survey - 1] is not :cleared
+    and (story[survey - 1] is :intact or is_standing(story, survey - 1))
+}
+
+pub proof fn intact_is_standing_or_lost(story: [Look], surveys: Int) {
+  require 0 <= surveys <= story.size
+  claim (is_standing(story, surveys) or is_lost_by(story, surveys))
+    == any survey in 0..surveys { story[survey] is :intact }
+}
+
+pub proof fn loss_needs_standing(story: [Look], survey: Int) {
+  require 0 <= survey < story.size
+  claim is_lost_by(story, survey + 1)
+    == (is_lost_by(story, survey) or is_standing(story, survey) and story[survey] is :cleared)
+  claim every earlier in 0..survey {
+    if is_loss(story, earlier, survey) { is_standing(story, survey) }
+  }
+
+  intact_is_standing_or_lost(story, survey)
+}
+
+// A later survey changes nothing that the earlier ones showed.
+pub proof fn past_is_kept(story: [Look], look: Look) {
+  claim is_standing(story + [look], story.size) == is_standing(story, story.size)
+  claim every survey in 0..=story.size {
+    is_lost_by(story + [look], survey) == is_lost_by(story, survey)
+  }
+
+  claim every later in 0..story.size {
+    every earlier in 0..later {
+      is_loss(story + [look], earlier, later) == is_loss(story, earlier, later)
+    }
+  }
+
+  prove every survey in 0..=story.size {
+    is_standing(story + [look], survey) == is_standing(story, survey)
+  }
+}
