@@ -1,7 +1,7 @@
 // Follows a band's cells through the surveys, in the order of their dates.
 import masks
 import ./sightings { Plane, Sighted, has_cell }
-import ./stories { Look, is_loss, is_lost_by, is_standing }
+import ./stories { Look, is_loss, is_lost, is_lost_by, is_standing, was_ever }
 
 part proofs/history
 
@@ -22,6 +22,15 @@ pub data Outline {
   ever_cleared: u64,
   cleared_at_start: u64,
   intact_at_end: u64,
+}
+
+pub spec fn Outline.shows(self, cell: Int, story: [Look]) -> Bool {
+  story.size > 0
+    and has_bit(@lost, cell) == is_lost(story)
+    and has_bit(@ever_intact, cell) == was_ever(story, :intact)
+    and has_bit(@ever_cleared, cell) == was_ever(story, :cleared)
+    and has_bit(@cleared_at_start, cell) == (story[0] is :cleared)
+    and has_bit(@intact_at_end, cell) == (story[story.size - 1] is :intact)
 }
 
 pub fn reset<T: Plain>(edit items: List<T>, size: Size, value: T) {
@@ -356,19 +365,16 @@ pub fn History.find_regrowth(edit self) {
   proof regrowth_changes_nothing(@seen, @wanted, old @losses, @losses)
 }
 
-// Passes on the outline of each of `count` words, with its position among them.
-pub inline fn History.each_outline(self, first: Size, count: Size, visit: fn(Size, Outline)) {
-  (lost, standing) = (@lost[first..][..count], @standing[first..][..count])
-  ever_cleared = @ever_cleared[first..][..count]
-  cleared_at_start = @cleared_at_start[first..][..count]
-  intact_at_end = @intact[@surveys - 1][first..][..count]
-  for at in 0..count {
-    visit(at, Outline {
-      lost: lost[at],
-      ever_intact: standing[at] | lost[at],
-      ever_cleared: ever_cleared[at],
-      cleared_at_start: cleared_at_start[at],
-      intact_at_end: intact_at_end[at],
-    })
+pub inline fn History.outline(self, word: Size) -> Outline {
+  claim every cell in 0..64 { result.shows(cell, story_of(@seen, word, cell)) } by {
+    stories.intact_is_standing_or_lost(story_of(@seen, word, cell), @seen.size)
+  }
+
+  Outline {
+    lost: @lost[word],
+    ever_intact: @standing[word] | @lost[word],
+    ever_cleared: @ever_cleared[word],
+    cleared_at_start: @cleared_at_start[word],
+    intact_at_end: @intact[@surveys - 1][word],
   }
 }

@@ -25,6 +25,14 @@ pub fn Cover.touched(self, window: Period) -> u64 {
 
 pub data Verdicts { unpermitted: u64 = 0, uncertain: u64 = 0, permitted: u64 = 0 }
 
+// Each of the cells has one verdict, and no other cell has any.
+pub spec fn Verdicts.divide(self, cells: u64) -> Bool {
+  @unpermitted | @uncertain | @permitted == cells
+    and @unpermitted & @uncertain == 0
+    and @unpermitted & @permitted == 0
+    and @uncertain & @permitted == 0
+}
+
 spec fn is_in_force(cover: Cover, day: Int) -> Bool {
   cover.period.first <= day <= cover.period.last
 }

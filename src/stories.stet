@@ -3,6 +3,10 @@
 
 pub spec type Look = intact | cleared | hidden
 
+pub spec fn was_ever(story: [Look], look: Look) -> Bool {
+  any survey in 0..story.size { story[survey] == look }
+}
+
 // The cell was seen intact in one of the first `surveys`, and seen cleared in a later one of them.
 pub spec fn is_lost_by(story: [Look], surveys: Int) -> Bool {
   opaque

@@ -175,7 +175,8 @@ simd fn Scanner.judge_losses(edit self, case: Case, edit shares: [Share]) {
 
 simd fn Scanner.categorise(edit self, row: Size) {
   first = @band.word_at(row, @band.first_word)
-  @history.each_outline(first, @band.words, (at, outline) => {
+  for at in 0..@band.words {
+    outline = @history.outline(first + at)
     (uncertain, permitted) = (@uncertain[first + at], @permitted[first + at])
     verdicts = Verdicts {
       unpermitted: outline.lost & ~(uncertain | permitted),
@@ -186,7 +187,7 @@ simd fn Scanner.categorise(edit self, row: Size) {
     for category, cells in categories.categorise(outline, verdicts) {
       @row[category][@band.first_word + at] = cells
     }
-  })
+  }
 }
 
 // There's a legend for each survey, and `read` fills a buffer from a position in one of the grids.
