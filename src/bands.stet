@@ -1,6 +1,9 @@
 // Reads a band of a survey: a few rows, from the zones' first word in them to their last.
 import ./regions { Rows, Span }
 import ./sightings { Legend, Plane, Sighted }
+import ./stories { Look }
+
+part proofs/bands
 
 // A band's words are numbered in reading order, from 0.
 pub data Band { rows: Rows, first_word: Size, words: Size } where words > 0
@@ -10,6 +13,11 @@ pub fn Band.size(self) -> Size { @rows.size() * @words }
 // The band's number for a word of one of the grid's rows.
 pub inline fn Band.word_at(self, row: Size, word: Size) -> Size {
   (row - @rows.first) * @words + word - @first_word
+}
+
+// The word that has a cell of the band. The cell's bit is `column % 64`.
+pub spec fn Band.word_of(self, row: Int, column: Int) -> Int {
+  (row - @rows.first) * @words + column / 64 - @first_word
 }
 
 // Visits each of the band's words that a span reaches, with the span's cells in it.
@@ -46,7 +54,12 @@ pub type Source = vegetation(Size) | cloud(Size)
 const read_cost = 6000
 
 // Each buffer is laid out like the file, from the band's first cell.
-pub type Reader { columns: Size, most_words: Size, vegetation: List<u8>, cloud: List<u8> }
+pub type Reader {
+  pub readonly columns: Size,
+  most_words: Size,
+  vegetation: List<u8>,
+  cloud: List<u8>,
+}
 
 pub fn Reader.new(columns: Size, rows: Size) -> Reader {
   size = rows * columns + 64  // The last row's last word may run past the row's end.
@@ -67,9 +80,102 @@ fn Reader.resize(self, edit plane: Plane, size: Size) {
   plane.grow_to(size, 0)
 }
 
+// The bytes of each survey's two grids.
+pub spec data Files { vegetation: List<List<u8>>, cloud: List<List<u8>> }
+
+pub spec fn Files.bytes(self, source: Source) -> [u8] {
+  match source {
+    :vegetation(survey) => @vegetation.get(survey) else []
+    :cloud(survey) => @cloud.get(survey) else []
+  }
+}
+
+// What a survey saw of the cell that's at this position in its files.
+pub spec fn Files.look(self, survey: Size, legend: Legend, at: Int) -> Look {
+  legend.look(@bytes(:vegetation(survey)).get(at) else 0, @bytes(:cloud(survey)).get(at) else 1)
+}
+
+// Every read goes through here, so that claims can name the bytes that it gave.
+inline fn fetch<E>(
+  source: Source,
+  at: Size,
+  edit into: [u8],
+  read: fn(Source, Size, edit [u8]) fails E,
+) {
+  read(source, at, edit into)
+}
+
+// Each read so far gave what these files have there.
+pub spec fn reads_match(files: Files) -> Bool {
+  every fetch(source, at, into) returned _ { appears_at(files.bytes(source), into, at) }
+}
+
+// In each of the band's rows above `end`, each cell's bits say what its own bytes do.
+pub spec fn Band.shows(
+  self,
+  sighted: Sighted,
+  end: Int,
+  columns: Int,
+  files: Files,
+  survey: Size,
+  legend: Legend,
+) -> Bool {
+  every row in @rows.first..end {
+    every column in 64 * @first_word..min(64 * (@first_word + @words), columns) {
+      sighted.look(@word_of(row, column), column % 64)
+        == files.look(survey, legend, row * columns + column)
+    }
+  }
+}
+
 spec fn are_apart(sighted: Sighted, words: Int) -> Bool {
   words <= sighted.intact.size == sighted.cleared.size
     and every word in 0..words { sighted.intact[word] & sighted.cleared[word] == 0 }
+}
+
+// The cells from this word on say what the bytes do.
+spec fn shows_bytes(
+  sighted: Sighted,
+  word: Int,
+  vegetation: [u8],
+  cloud: [u8],
+  legend: Legend,
+) -> Bool {
+  vegetation.size == cloud.size and every at in 0..vegetation.size {
+    sighted.look(word + at / 64, at % 64) == legend.look(vegetation[at], cloud[at])
+  }
+}
+
+spec fn start_alike(before: Sighted, sighted: Sighted, words: Int) -> Bool {
+  before.intact.size == sighted.intact.size
+    and before.cleared.size == sighted.cleared.size
+    and words <= sighted.intact.size
+    and words <= sighted.cleared.size
+    and every word in 0..words {
+      sighted.intact[word] == before.intact[word] and sighted.cleared[word] == before.cleared[word]
+    }
+}
+
+// Fills `words` words of the planes, from `first` on.
+inline fn sight_row(
+  vegetation: [u8],
+  cloud: [u8],
+  legend: Legend,
+  first: Size,
+  words: Size,
+  edit sighted: Sighted,
+) {
+  proved require are_apart(sighted, first)
+  claim are_apart(sighted, first + words) and start_alike(old sighted, sighted, first)
+  claim shows_bytes(sighted, first, vegetation, cloud, legend)
+
+  sightings.sight_words(
+    vegetation,
+    cloud,
+    legend,
+    edit sighted.intact[first..first + words],
+    edit sighted.cleared[first..first + words],
+  )
 }
 
 // The bits past the end of a row come from whatever follows it. They're in no zone.
@@ -81,33 +187,80 @@ pub fn Reader.sight<E>(
   read: fn(Source, Size, edit [u8]) fails E,
   edit sighted: Sighted,
 ) {
+  claim @columns == old @columns
   claim if succeeds { sighted.is_sound(band.size()) }
+
+  // Each bit of the band comes from its own cell's bytes, up to the last cell of each row.
+  claim every files: Files {
+    if succeeds and reads_match(files) {
+      band.shows(sighted, band.rows.end, @columns, files, survey, legend)
+    }
+  }
 
   @resize(edit sighted.intact, band.size())
   @resize(edit sighted.cleared, band.size())
   left = band.first_word * 64
   width = min(band.words * 64, @columns - left)
   rows_at_once = if @columns - width > read_cost { 1 } else { band.rows.size() }
-  spec var done = 0
-  for first in 0..band.rows.size() by rows_at_once {
-    invariant done == first * band.words and are_apart(sighted, done)
+  var first = 0
+  while first < band.rows.size() {
+    invariant first <= band.rows.size()
+      and (rows_at_once == 1 or first == 0 or first == band.rows.size())
+    invariant are_apart(sighted, first * band.words)
+    invariant every files: Files {
+      if reads_match(files) {
+        band.shows(sighted, band.rows.first + first, @columns, files, survey, legend)
+      }
+    }
 
     at = (band.rows.first + first) * @columns + left
     size = (rows_at_once - 1) * @columns + width
-    read(:vegetation(survey), at, edit @vegetation[..size])
-    read(:cloud(survey), at, edit @cloud[..size])
+    fetch(:vegetation(survey), at, edit @vegetation[..size], read)
+    fetch(:cloud(survey), at, edit @cloud[..size], read)
+    prove every files: Files {
+      if reads_match(files) { files.hold(survey, at, @vegetation[..size], @cloud[..size]) }
+    }
+
     for row in 0..rows_at_once {
-      invariant done == (first + row) * band.words and are_apart(sighted, done)
+      invariant are_apart(sighted, (first + row) * band.words)
+      invariant every files: Files {
+        if reads_match(files) {
+          band.shows(sighted, band.rows.first + first + row, @columns, files, survey, legend)
+        }
+      }
 
       (start, end) = (row * @columns, row * @columns + band.words * 64)
-      sightings.sight_words(
+      spec before = sighted
+      sight_row(
         @vegetation[start..end],
         @cloud[start..end],
         legend,
-        edit sighted.intact.chunk(first + row, band.words),
-        edit sighted.cleared.chunk(first + row, band.words),
+        (first + row) * band.words,
+        band.words,
+        edit sighted,
       )
-      spec done += band.words
+      prove start + width <= size
+      prove every files: Files {
+        if reads_match(files) {
+          band.shows(sighted, band.rows.first + first + row + 1, @columns, files, survey, legend)
+        }
+      } by {
+        part_is_held(files, survey, at, @vegetation, @cloud, size, start, width, band.words * 64)
+        row_is_shown(
+          band,
+          before,
+          sighted,
+          band.rows.first + first + row,
+          @columns,
+          files,
+          survey,
+          legend,
+          @vegetation[start..end],
+          @cloud[start..end],
+        )
+      }
     }
+
+    first += rows_at_once
   }
 }

@@ -42,6 +42,12 @@ spec fn is_seen(value: u8, cloud: u8, legend: Legend) -> Bool {
   cloud == 0 and legend.no_data != value
 }
 
+// README.md's rule for reading one cell.
+pub spec fn Legend.look(self, value: u8, cloud: u8) -> Look {
+  if cloud != 0 or @no_data == value { return :hidden }
+  if value >= @intact_from { :intact } else { :cleared }
+}
+
 spec fn shows(sighting: Sighting, bit: Int, value: u8, cloud: u8, legend: Legend) -> Bool {
   has_bit(sighting.intact, bit) == (is_seen(value, cloud, legend) and value >= legend.intact_from)
     and has_bit(sighting.cleared, bit)
