@@ -1,5 +1,6 @@
 // Finds the cells that a polygon covers.
 import ./grid { Grid, Point }
+import ./reading_order
 import ./regions { Region, Rows, Span }
 
 // A point is inside if it's inside an odd number of the rings, so an inner ring is a hole. Each
@@ -79,7 +80,7 @@ pub fn Polygon.centre_cells(self, grid: Grid, rows: Rows) -> Region {
 
   // A ring crosses each row an even number of times.
   var spans = List<Span>()
-  for pair in regions.in_reading_order(crossings, cell => cell).chunks(2) {
+  for pair in reading_order.sorted(crossings, cell => cell).chunks(2) {
     (row, start) = pair[0]
     (_, end) = pair[1]
     if start < end { spans.push(Span { row, start, end }) }

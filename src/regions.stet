@@ -1,5 +1,6 @@
 // Sets of cells, kept as runs along the rows. Row 0 is the northernmost, and column 0 the
 // westernmost.
+import ./reading_order
 
 // The rows from `first` up to, but not including, `end`.
 pub data Rows { first: Size, end: Size } where first <= end
@@ -27,34 +28,9 @@ pub type Region {
   starts: List<Size>,  // Where each row's spans start, from `top` to just after the last row.
 }
 
-// Sorts by row and then column. Most rows have only a few items, so they're first dealt into rows.
-pub inline fn in_reading_order<T: Plain>(items: [T], cell_of: fn(T) -> (Size, Size)) -> List<T> {
-  var top = Int.max_value(), bottom = 0, sorted = copy items
-  for item in items {
-    (top, bottom) = (min(top, cell_of(item).0), max(bottom, cell_of(item).0 + 1))
-  }
-
-  var ends = List.filled(max(bottom - top, 0) + 1, 0)
-  for item in items { ends[cell_of(item).0 - top + 1] += 1 }
-  for row in 1..ends.size { ends[row] += ends[row - 1] }
-  for item in items {
-    edit end = ends[cell_of(item).0 - top]
-    sorted[end] = item
-    end += 1
-  }
-
-  var start = 0
-  for end in ends {
-    sorted[start..end].sort_by(item => cell_of(item).1)
-    start = end
-  }
-
-  sorted
-}
-
 // The spans may overlap, and be in any order.
 pub fn Region.of(pieces: [Span]) -> Region {
-  Region.of_ordered(in_reading_order(pieces, span => (span.row, span.start)))
+  Region.of_ordered(reading_order.sorted(pieces, span => (span.row, span.start)))
 }
 
 // The spans may overlap, but are in reading order.
