@@ -1,7 +1,7 @@
 import sim
 import ./plain_geometry { any_polygon, box, small_grid }
 
-fn Region.has(self, row: Int, column: Int) -> Bool {
+fn Region.includes(self, row: Int, column: Int) -> Bool {
   @spans.any(span => span.row == row and span.start <= column < span.end)
 }
 
@@ -9,7 +9,7 @@ fn picture(region: Region, grid: Grid) -> Text {
   List
     .filled_by(grid.rows, row => {
       List
-        .filled_by(grid.columns, column => if region.has(row, column) { "#" } else { "." })
+        .filled_by(grid.columns, column => if region.includes(row, column) { "#" } else { "." })
         .join("")
     })
     .join(" ")
@@ -78,8 +78,8 @@ test "any polygon covers and cuts the cells that the plain version says" (_seed:
     for column in 0..cells.columns {
       has_centre = plain_geometry.has_centre(polygon, cells, row, column)
       is_cut = plain_geometry.cuts(polygon, cells, row, column)
-      expect centres.has(row, column) == (has_centre and stripe.first <= row < stripe.end)
-      expect cut.has(row, column) == (is_cut and stripe.first <= row < stripe.end)
+      expect centres.includes(row, column) == (has_centre and stripe.first <= row < stripe.end)
+      expect cut.includes(row, column) == (is_cut and stripe.first <= row < stripe.end)
       if has_centre or is_cut {
         has_cells = true
         expect polygon.rows(cells).first <= row < polygon.rows(cells).end

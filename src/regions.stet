@@ -21,23 +21,82 @@ pub fn Rows.around(all: [Rows]) -> Rows {
 // The cells of one row from column `start` up to, but not including, `end`.
 pub data Span { row: Size, start: Size, end: Size } where start < end
 
+pub spec fn Span.has(self, row: Int, column: Int) -> Bool {
+  @row == row and @start <= column < @end
+}
+
+pub spec fn spans_have(spans: [Span], row: Int, column: Int) -> Bool {
+  any span in spans { span.has(row, column) }
+}
+
+pub spec fn are_ordered(spans: [Span]) -> Bool {
+  every later in 0..spans.size {
+    every earlier in 0..later {
+      (a, b) = (spans[earlier], spans[later])
+      a.row < b.row or a.row == b.row and a.start <= b.start
+    }
+  }
+}
+
 // The spans are in reading order, and don't touch each other.
+pub spec fn are_apart(spans: [Span]) -> Bool {
+  every later in 0..spans.size {
+    every earlier in 0..later {
+      (a, b) = (spans[earlier], spans[later])
+      a.row < b.row or a.row == b.row and a.end < b.start
+    }
+  }
+}
+
+spec fn are_row_starts(spans: [Span], top: Int, starts: [Size]) -> Bool {
+  every row, start in starts {
+    start <= spans.size and every at, span in spans { (at < start) == (span.row < top + row) }
+  }
+}
+
 pub type Region {
   pub readonly spans: List<Span>,
   top: Size,           // The first row that has a span.
   starts: List<Size>,  // Where each row's spans start, from `top` to just after the last row.
 }
+  claim are_apart(@spans)
+  claim @starts.size > 0 and are_row_starts(@spans, @top, @starts)
+  claim every span in @spans { @top <= span.row < @top + @starts.size - 1 }
+
+pub spec fn Region.has(self, row: Int, column: Int) -> Bool { spans_have(@spans, row, column) }
 
 // The spans may overlap, and be in any order.
 pub fn Region.of(pieces: [Span]) -> Region {
+  claim every row: Int {
+    every column: Int { result.has(row, column) == spans_have(pieces, row, column) }
+  }
+
   Region.of_ordered(reading_order.sorted(pieces, span => (span.row, span.start)))
 }
 
 // The spans may overlap, but are in reading order.
 pub fn Region.of_ordered(pieces: [Span]) -> Region {
+  proved require are_ordered(pieces)
+  claim every row: Int {
+    every column: Int { result.has(row, column) == spans_have(pieces, row, column) }
+  }
+
   var spans = List<Span>()
   spans.reserve(pieces.size)
-  for piece in pieces {
+  for at, piece in pieces {
+    invariant are_apart(spans)
+    invariant if spans.last() is some(last) {
+      every later in pieces[at..] {
+        last.row < later.row or last.row == later.row and last.start <= later.start
+      }
+    }
+
+    invariant every row: Int {
+      every column: Int {
+        spans_have(spans, row, column) == spans_have(pieces[..at], row, column)
+      }
+    }
+
     if spans.last() is some(last) and last.row == piece.row and piece.start <= last.end {
       spans[spans.size - 1] = Span { ..last, end: max(last.end, piece.end) }
     } else {
@@ -47,7 +106,13 @@ pub fn Region.of_ordered(pieces: [Span]) -> Region {
 
   top = spans.first()?.row else 0
   var starts = List<Size>()
-  for at, span in spans { starts.grow_to(span.row - top + 1, at) }
+  for at, span in spans {
+    invariant starts.size == if at == 0 { 0 } else { spans[at - 1].row - top + 1 }
+    invariant are_row_starts(spans, top, starts)
+
+    starts.grow_to(span.row - top + 1, at)
+  }
+
   starts.push(spans.size)
   Region { spans, top, starts }
 }
@@ -55,10 +120,19 @@ pub fn Region.of_ordered(pieces: [Span]) -> Region {
 pub fn Region.size(self) -> Int { @spans.sum(span => span.end - span.start) }
 
 pub fn Region.in_rows(self, rows: Rows) -> [Span] {
+  claim are_apart(result) and every span in result { rows.first <= span.row < rows.end }
+  claim every row in rows.first..rows.end {
+    every column: Int { spans_have(result, row, column) == @has(row, column) }
+  }
+
   @spans[@spans_above(rows.first)..@spans_above(rows.end)]
 }
 
-fn Region.spans_above(self, row: Int) -> Size { @starts[(row - @top).clamp(0, @starts.size - 1)] }
+fn Region.spans_above(self, row: Int) -> Size {
+  claim result <= @spans.size and every at, span in @spans { (at < result) == (span.row < row) }
+
+  @starts[(row - @top).clamp(0, @starts.size - 1)]
+}
 
 pub fn Span.first_word(self) -> Size { @start / 64 }
 
