@@ -3,7 +3,7 @@ import ./grid { Grid, Point }
 import ./reading_order
 import ./regions { Region, Rows, Span, are_ordered, spans_have }
 
-part proofs/polygons
+part proofs/polygons, proofs/uncut_cells
 
 // A point is inside if it's inside an odd number of the rings, so an inner ring is a hole. Each
 // ring's last point is joined to its first.
@@ -42,6 +42,10 @@ spec fn edges_of(grid: Grid, rings: [List<Point>]) -> [Edge] {
 
 // Any point of the map, however fine: it's at x / zoom and y / zoom, in an Edge's units.
 pub spec data Place { x: Int, y: Int, zoom: Int = 1 }
+
+spec fn Place.is_in_box(self, west: Int, north: Int, east: Int, south: Int) -> Bool {
+  @zoom * west < @x < @zoom * east and @zoom * north < @y < @zoom * south
+}
 
 // Positive if the place is west of the edge's line, negative if it's east, and 0 if it's on it.
 spec fn Edge.side(self, place: Place) -> Int {
@@ -150,11 +154,37 @@ fn clip(position: Int, first: Size, end: Size) -> Size { position.clamp(first, e
 
 // The rows that have all of the polygon's cells.
 pub fn Polygon.rows(self, grid: Grid) -> Rows {
+  claim result.end <= grid.rows
+  claim every row in 0..grid.rows {
+    every column: Int {
+      if @has_centre(grid, row, column) or @cuts(grid, row, column) {
+        result.first <= row < result.end
+      }
+    }
+  }
+
   var north = grid.corner.north - grid.rows * grid.cell_height, south: Int = grid.corner.north
-  for ring in @rings {
-    for point in ring {
+  for done, ring in @rings {
+    invariant are_between(@rings[..done], north, south)
+
+    for at, point in ring {
+      invariant are_between(@rings[..done], north, south)
+      invariant every earlier in ring[..at] { south <= earlier.north <= north }
+
       (north, south) = (max(north, point.north), min(south, point.north))
     }
+  }
+
+  prove every row in 0..grid.rows {
+    every column: Int {
+      if @has_centre(grid, row, column) or @cuts(grid, row, column) {
+        (grid.corner.north - north).floor_div(grid.cell_height)
+          <= row
+          < (grid.corner.north - south).ceil_div(grid.cell_height)
+      }
+    }
+  } by {
+    cells_are_between(self, grid, north, south, row, column)
   }
 
   first = clip((grid.corner.north - north).floor_div(grid.cell_height), 0, grid.rows)
@@ -415,6 +445,48 @@ pub fn Polygon.cut_cells(self, grid: Grid, rows: Rows) -> Region {
   }
 
   Region.of(spans)
+}
+
+// The place is within the cell's borders, and not on one.
+pub spec fn is_in_cell(place: Place, grid: Grid, row: Int, column: Int) -> Bool {
+  (width, height) = (2 * grid.cell_width, 2 * grid.cell_height)
+  place.zoom > 0
+    and place.is_in_box(column * width, row * height, (column + 1) * width, (row + 1) * height)
+}
+
+// So the centres and the cut cells together have every cell that a polygon covers any part of. And
+// it covers all of a cell that isn't cut, if it has the centre.
+pub proof fn uncut_cell_is_like_its_centre(
+  polygon: Polygon,
+  grid: Grid,
+  row: Int,
+  column: Int,
+  place: Place,
+) {
+  require is_in_cell(place, grid, row, column), not polygon.cuts(grid, row, column)
+  claim polygon.contains(grid, place) == polygon.has_centre(grid, row, column)
+
+  (width, height) = (2 * grid.cell_width, 2 * grid.cell_height)
+  centre = centre_of(grid, row, column)
+  unfold polygon.cuts(grid, row, column)
+  unfold polygon.contains(grid, place)
+  unfold polygon.contains(grid, centre)
+  prove every edge in edges_of(grid, polygon.rings) {
+    not edge.passes_through(column * width, row * height, (column + 1) * width, (row + 1) * height)
+  } by {
+    unfold edge.cuts(grid, row, column)
+  }
+
+  clear_box_is_uniform(
+    grid,
+    polygon.rings,
+    column * width,
+    row * height,
+    (column + 1) * width,
+    (row + 1) * height,
+    place,
+    centre,
+  )
 }
 
 // Whether the polygon covers or cuts any cell. Its first row nearly always settles that.

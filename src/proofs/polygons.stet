@@ -235,3 +235,62 @@ proof fn crossings_give_centres(
     cell_is_crossed(polygon, grid, rows, crossings, row, column)
   }
 }
+
+spec fn are_between(rings: [List<Point>], north: Int, south: Int) -> Bool {
+  every ring in rings {
+    every point in ring { south <= point.north <= north }
+  }
+}
+
+spec fn Edge.is_between(self, grid: Grid, north: Int, south: Int) -> Bool {
+  2 * (grid.corner.north - north) <= @top_y and @bottom_y <= 2 * (grid.corner.north - south)
+}
+
+proof fn ring_edges_are_between(grid: Grid, ring: [Point], points: Int, north: Int, south: Int) {
+  require 0 <= points <= ring.size, every point in ring { south <= point.north <= north }
+  decreases points
+  claim every edge in ring_edges(grid, ring, points) { edge.is_between(grid, north, south) }
+
+  if points > 0 { ring_edges_are_between(grid, ring, points - 1, north, south) }
+}
+
+proof fn edges_are_between(grid: Grid, rings: [List<Point>], north: Int, south: Int) {
+  require are_between(rings, north, south)
+  decreases rings.size
+  claim every edge in edges_of(grid, rings) { edge.is_between(grid, north, south) }
+
+  if rings.last() is some(last) {
+    edges_are_between(grid, rings[..rings.size - 1], north, south)
+    ring_edges_are_between(grid, last, last.size, north, south)
+  }
+}
+
+proof fn cells_are_between(
+  polygon: Polygon,
+  grid: Grid,
+  north: Int,
+  south: Int,
+  row: Int,
+  column: Int,
+) {
+  require are_between(polygon.rings, north, south)
+  claim if polygon.has_centre(grid, row, column) or polygon.cuts(grid, row, column) {
+    (grid.corner.north - north).floor_div(grid.cell_height)
+      <= row
+      < (grid.corner.north - south).ceil_div(grid.cell_height)
+  }
+
+  edges_are_between(grid, polygon.rings, north, south)
+  borders_are_past(grid.corner.north - north, grid.cell_height, row)
+  borders_are_past(grid.corner.north - south, grid.cell_height, row)
+  unfold polygon.contains(grid, centre_of(grid, row, column))
+  unfold polygon.cuts(grid, row, column)
+  prove every edge in edges_of(grid, polygon.rings) {
+    if edge.cuts(grid, row, column) or edge.is_west_of(centre_of(grid, row, column)) {
+      grid.corner.north - north < (row + 1) * grid.cell_height
+        and row * grid.cell_height < grid.corner.north - south
+    }
+  } by {
+    unfold edge.cuts(grid, row, column)
+  }
+}
