@@ -21,3 +21,33 @@ pub data Case {
 pub fn Case.window(self, last_intact: Size, first_cleared: Size) -> Period {
   Period { first: @dates[last_intact].day_number(), last: @dates[first_cleared].day_number() }
 }
+
+pub spec fn Zone.has(self, grid: Grid, row: Int, column: Int) -> Bool {
+  0 <= column < grid.columns and any part in @parts { part.has_centre(grid, row, column) }
+}
+
+// The permit's area has the cell's centre, or its outline passes through the cell.
+pub spec fn Permit.touches(self, grid: Grid, row: Int, column: Int) -> Bool {
+  0 <= column < grid.columns
+    and (@area.has_centre(grid, row, column) or @area.cuts(grid, row, column))
+}
+
+pub spec fn Permit.fills(self, grid: Grid, row: Int, column: Int) -> Bool {
+  0 <= column < grid.columns
+    and @area.has_centre(grid, row, column)
+    and not @area.cuts(grid, row, column)
+}
+
+pub spec fn Case.is_touched_on(self, row: Int, column: Int, day: Int) -> Bool {
+  opaque
+  any permit in @permits {
+    permit.period.first <= day <= permit.period.last and permit.touches(@grid, row, column)
+  }
+}
+
+pub spec fn Case.is_covered_on(self, row: Int, column: Int, day: Int) -> Bool {
+  opaque
+  any permit in @permits {
+    permit.period.first <= day <= permit.period.last and permit.fills(@grid, row, column)
+  }
+}

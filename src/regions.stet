@@ -11,6 +11,10 @@ pub fn Rows.overlaps(self, other: Rows) -> Bool { max(@first, other.first) < min
 
 // The fewest rows that take in all of these.
 pub fn Rows.around(all: [Rows]) -> Rows {
+  claim every rows in all {
+    if rows.first < rows.end { result.first <= rows.first and rows.end <= result.end }
+  }
+
   some_rows = all.filter(rows => rows.size() > 0)
   Rows {
     first: some_rows.map(rows => rows.first).min() else 0,

@@ -201,6 +201,7 @@ pub fn scan<E>(
   read: fn(Source, Size, edit [u8]) fails E,
 ) -> List<Share> {
   require band_rows > 0
+  proved require extents.are_of(case)
 
   layout = Layout.of(case, extents, stripe)
   if layout.zones.is_empty() { return [] }
