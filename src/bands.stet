@@ -1,5 +1,5 @@
 // Reads a band of a survey: a few rows, from the zones' first word in them to their last.
-import ./regions { Rows, Span }
+import ./regions { Region, Rows, spans_have }
 import ./sightings { Legend, Plane, Sighted }
 import ./stories { Look }
 
@@ -10,31 +10,112 @@ pub data Band { rows: Rows, first_word: Size, words: Size } where words > 0
 
 pub fn Band.size(self) -> Size { @rows.size() * @words }
 
-// The band's number for a word of one of the grid's rows.
-pub inline fn Band.word_at(self, row: Size, word: Size) -> Size {
-  (row - @rows.first) * @words + word - @first_word
-}
-
 // The word that has a cell of the band. The cell's bit is `column % 64`.
 pub spec fn Band.word_of(self, row: Int, column: Int) -> Int {
   (row - @rows.first) * @words + column / 64 - @first_word
 }
 
-// Visits each of the band's words that a span reaches, with the span's cells in it.
-pub inline fn Band.each_word(self, spans: [Span], visit: fn(Size, u64)) {
-  for span in spans {
-    (first, last) =
-      (max(span.first_word(), @first_word), min(span.last_word(), @first_word + @words - 1))
-    if first > last { continue }
-    start = @word_at(span.row, first)
-    visit(start, span.mask(first))
-    for word in start + 1..start + last - first { visit(word, u64.max_value()) }
-    if last > first { visit(start + last - first, span.mask(last)) }
+// These two say which cell of the grid a bit of the band stands for.
+pub spec fn Band.row_of(self, word: Int) -> Int {
+  opaque
+
+  claim if 0 <= word < @rows.size() * @words { @rows.first <= result < @rows.end }
+
+  @rows.first + word / @words
+}
+
+pub spec fn Band.column_of(self, word: Int, cell: Int) -> Int { 64 * @place_in_row(word) + cell }
+
+pub spec fn Band.place_in_row(self, word: Int) -> Int {
+  opaque
+
+  claim if 0 <= word { @first_word <= result < @first_word + @words }
+
+  @first_word + word % @words
+}
+
+// The band's number for a word of one of the grid's rows.
+pub inline fn Band.word_at(self, row: Size, word: Size) -> Size {
+  proved require @rows.first <= row < @rows.end and @first_word <= word < @first_word + @words
+  claim result < @rows.size() * @words and result == @word_of(row, 64 * word)
+  claim every other in 0..@rows.size() * @words {
+    (other == result) == (@row_of(other) == row and @place_in_row(other) == word)
+  } by {
+    words_are_numbered(self, row, word, other)
+  }
+
+  (row - @rows.first) * @words + word - @first_word
+}
+
+// Some of the cells of one of a band's words.
+pub data Piece { word: Size, cells: u64 }
+
+pub spec fn cells_in(pieces: [Piece], word: Int) -> u64 {
+  last = pieces.last() else return 0
+  cells_in(pieces[..pieces.size - 1], word) | if last.word == word { last.cells } else { 0 }
+}
+
+// The region's cells in the band, in reading order. A word may have several pieces.
+pub fn Band.pieces(self, region: Region) -> List<Piece> {
+  spec size = @rows.size() * @words
+  claim every word in 0..size {
+    every cell in 0..64 {
+      has_bit(cells_in(result, word), cell) == region.has(@row_of(word), @column_of(word, cell))
+    }
+  }
+
+  spans = region.in_rows(@rows)
+  var pieces = List<Piece>()
+  for at, span in spans {
+    invariant every word in 0..size {
+      every cell in 0..64 {
+        has_bit(cells_in(pieces, word), cell)
+          == spans_have(spans[..at], @row_of(word), @column_of(word, cell))
+      }
+    }
+
+    spec before = pieces
+    first = max(span.first_word(), @first_word)
+    for place in first..min(span.last_word() + 1, @first_word + @words) {
+      invariant every word in 0..size {
+        every cell in 0..64 {
+          has_bit(cells_in(pieces, word), cell)
+            == (has_bit(cells_in(before, word), cell)
+              or @place_in_row(word) < place and span.has(@row_of(word), @column_of(word, cell)))
+        }
+      }
+
+      pieces.push(Piece { word: @word_at(span.row, place), cells: span.mask(place) })
+    }
+  }
+
+  pieces
+}
+
+// Adds the region's cells to a plane of the band.
+pub fn Band.paint(self, region: Region, edit plane: [u64]) {
+  proved require plane.size == @rows.size() * @words
+  claim every word in 0..plane.size {
+    every cell in 0..64 {
+      has_bit(plane[word], cell)
+        == (has_bit((old plane)[word], cell) or region.has(@row_of(word), @column_of(word, cell)))
+    }
+  }
+
+  pieces = @pieces(region)
+  for at, piece in pieces {
+    invariant every word in 0..plane.size {
+      plane[word] == (old plane)[word] | cells_in(pieces[..at], word)
+    }
+
+    plane[piece.word] |= piece.cells
   }
 }
 
 // The row and column of a word's first cell.
 pub inline fn Band.first_cell(self, word: Size) -> (Size, Size) {
+  claim result.0 == @row_of(word) and result.1 == @column_of(word, 0)
+
   (@rows.first + word / @words, (@first_word + word % @words) * 64)
 }
 

@@ -1,9 +1,11 @@
 // A case's zones and permits, laid out on a stripe of its grid.
-import ./bands { Band }
+import ./bands { Band, Piece, cells_in }
 import ./cases { Case, Permit, Zone }
 import ./grid { Grid }
-import ./permits { Cover, Period }
+import ./permits { Cover, Period, is_covered_on, is_touched_on }
 import ./regions { Region, Rows, Span, spans_have }
+
+part proofs/layout
 
 // The rows of each zone and each permit, so that a stripe can pass over those that are elsewhere.
 pub data Extents { zones: List<Rows>, permits: List<Rows> }
@@ -51,7 +53,7 @@ pub data ZoneCells { zone: Size, cells: Region }
 pub data PermitCells { permit: Size, period: Period, centres: Region, cut: Region }
 
 // Both lists are in the case's order.
-pub data Layout { zones: List<ZoneCells>, permits: List<PermitCells> }
+pub data Layout { stripe: Rows, zones: List<ZoneCells>, permits: List<PermitCells> }
 
 spec fn are_cells_of(cells: Region, zone: Zone, grid: Grid, stripe: Rows) -> Bool {
   every row: Int {
@@ -98,7 +100,7 @@ pub spec fn are_zones_of(zones: [ZoneCells], case: Case, count: Int, stripe: Row
 }
 
 // The same, of permits.
-pub spec fn are_permits_of(permits: [PermitCells], case: Case, count: Int, stripe: Rows) -> Bool {
+spec fn are_permits_of(permits: [PermitCells], case: Case, count: Int, stripe: Rows) -> Bool {
   count <= case.permits.size
     and (every it in permits { it.permit < count and it.are_of(case, stripe) })
     and (every later in 0..permits.size {
@@ -111,6 +113,11 @@ pub spec fn are_permits_of(permits: [PermitCells], case: Case, count: Int, strip
         }
       }
     }
+}
+
+pub spec fn Layout.has_permits_of(self, case: Case) -> Bool {
+  opaque
+  are_permits_of(@permits, case, case.permits.size, @stripe)
 }
 
 fn cells_of(zone: Zone, grid: Grid, stripe: Rows) -> Region {
@@ -137,8 +144,8 @@ fn cells_of(zone: Zone, grid: Grid, stripe: Rows) -> Region {
 pub fn Layout.of(case: Case, extents: Extents, stripe: Rows) -> Layout {
   require stripe.end <= case.grid.rows
   proved require extents.are_of(case)
-  claim are_zones_of(result.zones, case, case.zones.size, stripe)
-  claim result.zones.is_empty() or are_permits_of(result.permits, case, case.permits.size, stripe)
+  claim result.stripe == stripe and are_zones_of(result.zones, case, case.zones.size, stripe)
+  claim result.zones.is_empty() or result.has_permits_of(case)
 
   var zones = List<ZoneCells>(), permits = List<PermitCells>()
   for at, zone in case.zones {
@@ -160,7 +167,7 @@ pub fn Layout.of(case: Case, extents: Extents, stripe: Rows) -> Layout {
     })
   }
 
-  Layout { zones, permits }
+  Layout { stripe, zones, permits }
 }
 
 pub spec fn are_in_words(zones: [ZoneCells], rows: Rows, first_word: Int, end_word: Int) -> Bool {
@@ -200,23 +207,217 @@ pub fn Layout.band(self, rows: Rows) -> Band? {
   if first_word < end_word { Band { rows, first_word, words: end_word - first_word } } else { none }
 }
 
-// Visits the band's words that the permit reaches, with its cells there and whether they're cut.
-pub inline fn PermitCells.each_word(self, band: Band, visit: fn(Size, u64, Bool)) {
-  band.each_word(@centres.in_rows(band.rows), (word, cells) => visit(word, cells, false))
-  band.each_word(@cut.in_rows(band.rows), (word, cells) => visit(word, cells, true))
+// `covers` is `before`, and then one for this permit if it has any of these cells.
+spec fn PermitCells.is_added(
+  self,
+  before: [Cover],
+  covers: [Cover],
+  centres: u64,
+  cut: u64,
+) -> Bool {
+  if centres | cut == 0 { return covers == before }
+  covers
+    == before + [Cover { permit: @permit, period: @period, whole: centres & ~cut, partial: cut }]
+}
+
+spec fn PermitCells.are_added(
+  self,
+  before: [List<Cover>],
+  covers: [List<Cover>],
+  lost: [u64],
+  centres: [Piece],
+  cut: [Piece],
+) -> Bool {
+  before.size == covers.size and lost.size <= covers.size and every word in 0..lost.size {
+    @is_added(
+      before[word],
+      covers[word],
+      cells_in(centres, word) & lost[word],
+      cells_in(cut, word) & lost[word],
+    )
+  }
+}
+
+inline fn PermitCells.add_cover(self, centres: u64, cut: u64, edit covers: List<Cover>) {
+  claim every before: List<Cover> {
+    every had: (u64, u64) {
+      if @is_added(before, old covers, had.0, had.1) and before.last()?.permit != @permit {
+        @is_added(before, covers, had.0 | centres, had.1 | cut)
+      }
+    }
+  }
+
+  if centres | cut == 0 { return }
+  if covers.last()?.permit != @permit {
+    covers.push(Cover { permit: @permit, period: @period, whole: 0, partial: 0 })
+  }
+
+  edit cover = covers[covers.size - 1]
+  cover.partial |= cut
+  cover.whole = (cover.whole | centres) & ~cover.partial
+}
+
+// On every day, the covers say of this cell of their word what the permits do of that of the grid.
+spec fn stand_for(
+  covers: [Cover],
+  cell: Int,
+  permits: [PermitCells],
+  row: Int,
+  column: Int,
+) -> Bool {
+  opaque
+  every day: Int {
+    is_touched_on(covers, cell, day)
+        == (any it in permits { it.period.has(day) and it.touches(row, column) })
+      and is_covered_on(covers, cell, day)
+        == any it in permits { it.period.has(day) and it.fills(row, column) }
+  }
+}
+
+spec fn all_stand_for(
+  covers: [List<Cover>],
+  permits: [PermitCells],
+  band: Band,
+  lost: [u64],
+) -> Bool {
+  lost.size <= covers.size and every word in 0..lost.size {
+    every cell in 0..64 {
+      if has_bit(lost[word], cell) {
+        stand_for(covers[word], cell, permits, band.row_of(word), band.column_of(word, cell))
+      }
+    }
+  }
+}
+
+spec fn are_before(covers: [List<Cover>], words: Int, permit: Int) -> Bool {
+  words <= covers.size and every word in 0..words {
+    every cover in covers[word] { cover.permit < permit }
+  }
 }
 
 // Adds this permit to the covers of each word in which it reaches a lost cell.
-pub fn PermitCells.add_covers(self, band: Band, lost: [u64], edit covers: [List<Cover>]) {
-  @each_word(band, (word, cells, is_cut) => {
-    if cells & lost[word] == 0 { return }
-    edit here = covers[word]
-    if here.last()?.permit != @permit {
-      here.push(Cover { permit: @permit, period: @period, whole: 0, partial: 0 })
-    }
+fn PermitCells.add_covers(
+  self,
+  band: Band,
+  lost: [u64],
+  edit covers: [List<Cover>],
+  earlier: ProofOnly<List<PermitCells>>,
+) {
+  proved require lost.size == band.rows.size() * band.words
+  proved require are_before(covers, lost.size, @permit)
+    and all_stand_for(covers, earlier, band, lost)
+  claim are_before(covers, lost.size, @permit + 1)
+    and all_stand_for(covers, earlier + [self], band, lost)
 
-    edit cover = here[here.size - 1]
-    if is_cut { cover.partial |= cells } else { cover.whole |= cells }
-    cover.whole &= ~cover.partial
-  })
+  (centres, cut) = (band.pieces(@centres), band.pieces(@cut))
+  for at, piece in centres {
+    invariant @are_added(old covers, covers, lost, centres[..at], [])
+
+    spec word = piece.word
+    spec had = (cells_in(centres[..at], word) & lost[word], u64(0))
+    prove @is_added((old covers)[word], covers[word], had.0, had.1)
+    @add_cover(piece.cells & lost[piece.word], 0, edit covers[piece.word])
+    prove cells_in(centres[..at + 1], word) & lost[word] == had.0 | (piece.cells & lost[word])
+    prove @is_added((old covers)[word], covers[word], had.0 | (piece.cells & lost[word]), 0)
+  }
+
+  for at, piece in cut {
+    invariant @are_added(old covers, covers, lost, centres, cut[..at])
+
+    spec word = piece.word
+    spec had = (cells_in(centres, word) & lost[word], cells_in(cut[..at], word) & lost[word])
+    prove @is_added((old covers)[word], covers[word], had.0, had.1)
+    @add_cover(0, piece.cells & lost[piece.word], edit covers[piece.word])
+    prove cells_in(cut[..at + 1], word) & lost[word] == had.1 | (piece.cells & lost[word])
+    prove @is_added((old covers)[word], covers[word], had.0, had.1 | (piece.cells & lost[word]))
+  }
+
+  prove every word in 0..lost.size {
+    every cell in 0..64 {
+      if has_bit(lost[word], cell) {
+        stand_for(
+          covers[word],
+          cell,
+          earlier + [self],
+          band.row_of(word),
+          band.column_of(word, cell),
+        )
+      }
+    }
+  } by {
+    one_more_permit(
+      self,
+      earlier,
+      (old covers)[word],
+      covers[word],
+      cells_in(centres, word) & lost[word],
+      cells_in(cut, word) & lost[word],
+      cell,
+      band.row_of(word),
+      band.column_of(word, cell),
+    )
+  }
+}
+
+// On every day, the covers say of this cell of their word what the case's permits do.
+pub spec fn speak_for(covers: [Cover], cell: Int, case: Case, row: Int, column: Int) -> Bool {
+  opaque
+  every day: Int {
+    is_touched_on(covers, cell, day) == case.is_touched_on(row, column, day)
+      and is_covered_on(covers, cell, day) == case.is_covered_on(row, column, day)
+  }
+}
+
+pub spec fn are_covers_of(covers: [List<Cover>], case: Case, band: Band, lost: [u64]) -> Bool {
+  lost.size <= covers.size and every word in 0..lost.size {
+    every cell in 0..64 {
+      if has_bit(lost[word], cell) {
+        speak_for(covers[word], cell, case, band.row_of(word), band.column_of(word, cell))
+      }
+    }
+  }
+}
+
+// Lists, for each word of the band, the permits that reach its lost cells.
+pub fn Layout.find_covers(
+  self,
+  case: ProofOnly<Case>,
+  band: Band,
+  lost: [u64],
+  edit covers: List<List<Cover>>,
+) {
+  proved require @has_permits_of(case) and @stripe.has_all(band.rows)
+  proved require lost.size == band.rows.size() * band.words
+
+  // No permit is left out of a lost cell's covers, and none is added.
+  claim are_covers_of(covers, case, band, lost)
+
+  proof unfold @has_permits_of(case)
+  for edit here in covers { here.clear() }
+  covers.grow_to(lost.size, [])
+  prove every word in 0..lost.size { covers[word].is_empty() }
+  for at, permit in @permits {
+    invariant all_stand_for(covers, @permits[..at], band, lost)
+    invariant are_before(covers, lost.size, if at == 0 { 0 } else { @permits[at - 1].permit + 1 })
+
+    permit.add_covers(band, lost, edit covers, proof_only(@permits[..at]))
+  }
+
+  prove every word in 0..lost.size {
+    every cell in 0..64 {
+      if has_bit(lost[word], cell) {
+        speak_for(covers[word], cell, case, band.row_of(word), band.column_of(word, cell))
+      }
+    }
+  } by {
+    permits_are_the_cases(
+      @permits,
+      case,
+      @stripe,
+      covers[word],
+      cell,
+      band.row_of(word),
+      band.column_of(word, cell),
+    )
+  }
 }

@@ -41,11 +41,11 @@ spec fn reaches(cover: Cover, cell: Int) -> Bool {
   has_bit(cover.whole, cell) or has_bit(cover.partial, cell)
 }
 
-spec fn is_touched_on(covers: [Cover], cell: Int, day: Int) -> Bool {
+pub spec fn is_touched_on(covers: [Cover], cell: Int, day: Int) -> Bool {
   any cover in covers { is_in_force(cover, day) and reaches(cover, cell) }
 }
 
-spec fn is_covered_on(covers: [Cover], cell: Int, day: Int) -> Bool {
+pub spec fn is_covered_on(covers: [Cover], cell: Int, day: Int) -> Bool {
   any cover in covers { is_in_force(cover, day) and has_bit(cover.whole, cell) }
 }
 

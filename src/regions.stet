@@ -9,6 +9,8 @@ pub fn Rows.size(self) -> Size { @end - @first }
 
 pub fn Rows.overlaps(self, other: Rows) -> Bool { max(@first, other.first) < min(@end, other.end) }
 
+pub spec fn Rows.has_all(self, other: Rows) -> Bool { @first <= other.first and other.end <= @end }
+
 // The fewest rows that take in all of these.
 pub fn Rows.around(all: [Rows]) -> Rows {
   claim every rows in all {

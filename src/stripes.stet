@@ -1,7 +1,7 @@
 // Scans a stripe of the grid's rows through all the surveys, a band at a time. Stripes don't depend
 // on each other, so several can be scanned at once, and each has only one band in memory.
 import masks
-import ./bands { Band, Source }
+import ./bands { Band, Piece, Reader, Source }
 import ./cases { Case }
 import ./categories { Category, category_count }
 import ./history { History, Loss, reset }
@@ -9,7 +9,7 @@ import ./layout { Extents, Layout }
 import ./linker { Linkers }
 import ./patches { Kind }
 import ./permits { Cover, Verdicts }
-import ./regions { Rows, Span }
+import ./regions { Region, Rows, Span }
 import ./sightings { Legend, Plane, Sighted }
 import ./tallies { Tally }
 
@@ -48,6 +48,8 @@ const no_member = u32.max_value()
 // list of words has one for each word of the band.
 type Scanner {
   band: Band,
+  reader: Reader,
+  sighted: Sighted = Sighted {},
   history: History = History.new(),
   wanted: Plane = [],  // The cells whose losses have to be dated.
   covers: List<List<Cover>> = [],
@@ -60,27 +62,26 @@ type Scanner {
 
 // A loss has to be dated if it will be in a patch, or if a permit may have covered it.
 fn Scanner.start(edit self, band: Band, layout: Layout, detail: Detail) {
-  claim @history.wanted.size == band.size()
+  claim @history.wanted.size == band.size() and @band == band
 
   @band = band
   reset(edit @wanted, band.size(), 0)
-  edit wanted = @wanted[..]
   match detail {
     :totals => for permit in layout.permits {
-      permit.each_word(band, (word, cells, _) => { wanted[word] |= cells })
+      band.paint(permit.centres, edit @wanted)
+      band.paint(permit.cut, edit @wanted)
     }
-    :patches => for zone in layout.zones {
-      band.each_word(zone.cells.in_rows(band.rows), (word, cells) => { wanted[word] |= cells })
-    }
+    :patches => for zone in layout.zones { band.paint(zone.cells, edit @wanted) }
   }
 
   @history.start(@wanted)
 }
 
 // Finds the zones of the lost cells.
-fn Scanner.add_members(edit self, share: Size, spans: [Span]) {
-  @band.each_word(spans, (word, cells) => {
-    if cells & @history.lost[word] == 0 { return }
+fn Scanner.add_members(edit self, share: Size, zone: Region) {
+  for piece in @band.pieces(zone) {
+    Piece { word, cells } = piece
+    if cells & @history.lost[word] == 0 { continue }
     next = @first_member[word]
     if next != no_member and @members[next].share == share {
       @members[next].cells |= cells
@@ -88,19 +89,19 @@ fn Scanner.add_members(edit self, share: Size, spans: [Span]) {
       @first_member[word] = u32(@members.size)
       @members.push(Member { share: u32(share), next, cells })
     }
-  })
+  }
 }
 
 // Finds the permits of the lost cells, and their zones if they're to be in patches.
-fn Scanner.locate_losses(edit self, layout: Layout, detail: Detail) {
-  for edit covers in @covers { covers.clear() }
-  @covers.grow_to(@band.size(), [])
-  for permit in layout.permits { permit.add_covers(@band, @history.lost, edit @covers) }
+fn Scanner.locate_losses(edit self, case: Case, layout: Layout, detail: Detail) {
+  proved require layout.has_permits_of(case) and layout.stripe.has_all(@band.rows)
+  proved require @history.lost.size == @band.size()
 
+  layout.find_covers(proof_only(case), @band, @history.lost, edit @covers)
   reset(edit @first_member, @band.size(), no_member)
   @members.clear()
   if detail is :totals { return }
-  for share, zone in layout.zones { @add_members(share, zone.cells.in_rows(@band.rows)) }
+  for share, zone in layout.zones { @add_members(share, zone.cells) }
 }
 
 // Adding the lowest set bit carries through its run, and so clears it.
@@ -174,6 +175,8 @@ simd fn Scanner.judge_losses(edit self, case: Case, edit shares: [Share]) {
 }
 
 simd fn Scanner.categorise(edit self, row: Size) {
+  proved require @band.rows.first <= row < @band.rows.end
+
   first = @band.word_at(row, @band.first_word)
   for at in 0..@band.words {
     outline = @history.outline(first + at)
@@ -190,6 +193,41 @@ simd fn Scanner.categorise(edit self, row: Size) {
   }
 }
 
+// Adds a band to each zone's share.
+fn Scanner.scan<E>(
+  edit self,
+  case: Case,
+  layout: Layout,
+  legends: [Legend],
+  detail: Detail,
+  band: Band,
+  read: fn(Source, Size, edit [u8]) fails E,
+  edit shares: [Share],
+) {
+  proved require layout.has_permits_of(case) and layout.stripe.has_all(band.rows)
+  claim shares.size == old shares.size
+
+  @start(band, layout, detail)
+  for survey, legend in legends {
+    invariant @history.wanted.size == band.size() and @band == band
+
+    @reader.sight(band, survey, legend, read, edit @sighted)
+    @history.add(edit @sighted)
+  }
+
+  @history.find_regrowth()
+  @locate_losses(case, layout, detail)
+  @judge_losses(case, edit shares)
+  for row in band.rows.first..band.rows.end {
+    @categorise(row)
+    for at, edit share in shares {
+      for span in layout.zones[at].cells.in_rows(Rows { first: row, end: row + 1 }) {
+        for category, cells in @row { share.tallies[category].add(tallies.tally_span(cells, span)) }
+      }
+    }
+  }
+}
+
 // There's a legend for each survey, and `read` fills a buffer from a position in one of the grids.
 pub fn scan<E>(
   case: Case,
@@ -202,6 +240,9 @@ pub fn scan<E>(
 ) -> List<Share> {
   require band_rows > 0
   proved require extents.are_of(case)
+  claim if succeeds {
+    every share in result { share.zone < case.zones.size }
+  }
 
   layout = Layout.of(case, extents, stripe)
   if layout.zones.is_empty() { return [] }
@@ -212,35 +253,16 @@ pub fn scan<E>(
   })
 
   words = sightings.words_for(case.grid.columns)
-  var reader = bands.Reader.new(case.grid.columns, min(band_rows, stripe.size()))
-  var sighted = Sighted {}
   var scanner = Scanner {
     band: Band { rows: stripe, first_word: 0, words },
+    reader: Reader.new(case.grid.columns, min(band_rows, stripe.size())),
     row: List.filled(category_count, List.filled(words, u64(0))),
   }
 
   for first in stripe.first..stripe.end by band_rows {
     rows = Rows { first, end: min(first + band_rows, stripe.end) }
     band = layout.band(rows) else continue
-    scanner.start(band, layout, detail)
-    for survey, legend in legends {
-      reader.sight(band, survey, legend, read, edit sighted)
-      scanner.history.add(edit sighted)
-    }
-
-    scanner.history.find_regrowth()
-    scanner.locate_losses(layout, detail)
-    scanner.judge_losses(case, edit shares)
-    for row in rows.first..rows.end {
-      scanner.categorise(row)
-      for at, edit share in shares {
-        for span in layout.zones[at].cells.in_rows(Rows { first: row, end: row + 1 }) {
-          for category, cells in scanner.row {
-            share.tallies[category].add(tallies.tally_span(cells, span))
-          }
-        }
-      }
-    }
+    scanner.scan(case, layout, legends, detail, band, read, edit shares)
   }
 
   shares
