@@ -3,6 +3,7 @@ import time
 import ./grid { Grid }
 import ./permits { Period }
 import ./polygons { Polygon }
+import ./rules { day_of }
 
 pub data Zone { name: Text, parts: List<Polygon> }
 
@@ -19,6 +20,8 @@ pub data Case {
 
 // The days on which a loss between these two surveys could have happened.
 pub fn Case.window(self, last_intact: Size, first_cleared: Size) -> Period {
+  claim result.first == day_of(self, last_intact) and result.last == day_of(self, first_cleared)
+
   Period { first: @dates[last_intact].day_number(), last: @dates[first_cleared].day_number() }
 }
 

@@ -51,13 +51,15 @@ pub spec fn story_of(seen: [Sighted], word: Int, cell: Int) -> [Look] {
 
 // Each cell was seen intact and seen cleared by the loss's two surveys, and not seen in between.
 pub spec fn is_witnessed(seen: [Sighted], loss: Loss) -> Bool {
-  loss.last_intact < loss.first_cleared < seen.size and every cell in 0..64 {
-    if has_bit(loss.cells, cell) {
-      story = story_of(seen, loss.word, cell)
-      is_loss(story, loss.last_intact, loss.first_cleared)
-        and loss.is_repeat == is_lost_by(story, loss.first_cleared)
+  loss.last_intact < loss.first_cleared < seen.size
+    and loss.word < seen[loss.last_intact].intact.size
+    and every cell in 0..64 {
+      if has_bit(loss.cells, cell) {
+        story = story_of(seen, loss.word, cell)
+        is_loss(story, loss.last_intact, loss.first_cleared)
+          and loss.is_repeat == is_lost_by(story, loss.first_cleared)
+      }
     }
-  }
 }
 
 pub spec fn is_listed(losses: [Loss], word: Int, cell: Int, first_cleared: Int) -> Bool {

@@ -66,3 +66,46 @@ pub proof fn past_is_kept(story: [Look], look: Look) {
     is_standing(story + [look], survey) == is_standing(story, survey)
   }
 }
+
+spec fn last_seen(story: [Look], surveys: Int) -> Int {
+  require 0 <= surveys <= story.size
+  claim -1 <= result < surveys and every later in result + 1..surveys { story[later] is :hidden }
+  claim if is_standing(story, surveys) { result >= 0 and story[result] is :intact }
+
+  if surveys == 0 or story[surveys - 1] is not :hidden { return surveys - 1 }
+  last_seen(story, surveys - 1)
+}
+
+spec fn first_loss_by(story: [Look], surveys: Int) -> (Int, Int) {
+  require 0 <= surveys <= story.size
+  claim if is_lost_by(story, surveys) {
+    is_loss(story, result.0, result.1) and not is_lost_by(story, result.1)
+  }
+
+  if surveys == 0 { return (0, 0) }
+  proof loss_needs_standing(story, surveys - 1)
+  if is_lost_by(story, surveys - 1) { return first_loss_by(story, surveys - 1) }
+  (last_seen(story, surveys - 1), surveys - 1)
+}
+
+// The surveys that last saw a lost cell intact and first saw it cleared, the first time that it was
+// lost.
+pub spec fn first_loss(story: [Look]) -> (Int, Int) {
+  opaque
+
+  claim if is_lost(story) {
+    is_loss(story, result.0, result.1) and not is_lost_by(story, result.1)
+  }
+
+  first_loss_by(story, story.size)
+}
+
+pub proof fn one_loss_is_first(story: [Look], last_intact: Int, first_cleared: Int) {
+  require is_loss(story, last_intact, first_cleared)
+  claim is_lost(story)
+  claim is_lost_by(story, first_cleared) or first_loss(story) == (last_intact, first_cleared)
+
+  unfold is_lost_by(story, story.size)
+  unfold is_lost_by(story, first_cleared)
+  unfold is_lost_by(story, first_loss(story).1)
+}

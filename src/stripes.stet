@@ -4,14 +4,18 @@ import masks
 import ./bands { Band, Piece, Reader, Source }
 import ./cases { Case }
 import ./categories { Category, category_count }
-import ./history { History, Loss, reset }
-import ./layout { Extents, Layout }
+import ./history { History, Loss, is_witnessed, reset, story_of }
+import ./layout { Extents, Layout, PermitCells, ZoneCells, are_covers_of, speak_for }
 import ./linker { Linkers }
 import ./patches { Kind }
-import ./permits { Cover, Verdicts }
+import ./permits { Cover, Period, Verdicts }
 import ./regions { Region, Rows, Span }
+import ./rules
 import ./sightings { Legend, Plane, Sighted }
+import ./stories
 import ./tallies { Tally }
+
+part proofs/verdicts
 
 // Stripes get shorter toward the end, so that the cores finish together.
 pub fn divide(rows: Rows, band_rows: Size, cores: Size) -> List<Rows> {
@@ -60,18 +64,69 @@ type Scanner {
   row: List<List<u64>>,  // For each category, its cells in each word of one whole row.
 }
 
+// The category that the rules give to one of the band's cells.
+spec fn category_at(case: Case, band: Band, seen: [Sighted], word: Int, cell: Int) -> Category {
+  opaque
+  rules.category_of(case, band.row_of(word), band.column_of(word, cell), story_of(seen, word, cell))
+}
+
+spec fn is_in_a_zone(zones: [ZoneCells], band: Band, word: Int, cell: Int) -> Bool {
+  any zone in zones {
+    zone.cells.has(band.row_of(word), band.column_of(word, cell))
+  }
+}
+
+spec fn is_in_a_permit(permits: [PermitCells], band: Band, word: Int, cell: Int) -> Bool {
+  any permit in permits {
+    permit.touches(band.row_of(word), band.column_of(word, cell))
+  }
+}
+
+// Every cell that's in both a zone and a permit is wanted.
+spec fn wants_enough(wanted: [u64], layout: Layout, band: Band) -> Bool {
+  wanted.size == band.rows.size() * band.words and every word in 0..wanted.size {
+    every cell in 0..64 {
+      if is_in_a_zone(layout.zones, band, word, cell)
+          and is_in_a_permit(layout.permits, band, word, cell) {
+        has_bit(wanted[word], cell)
+      }
+    }
+  }
+}
+
 // A loss has to be dated if it will be in a patch, or if a permit may have covered it.
 fn Scanner.start(edit self, band: Band, layout: Layout, detail: Detail) {
-  claim @history.wanted.size == band.size() and @band == band
+  claim @band == band and @history.seen.size == 0 and wants_enough(@history.wanted, layout, band)
+  claim if detail is :patches {
+    every word in 0..@history.wanted.size {
+      every cell in 0..64 {
+        has_bit(@history.wanted[word], cell) == is_in_a_zone(layout.zones, band, word, cell)
+      }
+    }
+  }
 
   @band = band
   reset(edit @wanted, band.size(), 0)
   match detail {
-    :totals => for permit in layout.permits {
+    :totals => for at, permit in layout.permits {
+      invariant every word in 0..@wanted.size {
+        every cell in 0..64 {
+          has_bit(@wanted[word], cell) == is_in_a_permit(layout.permits[..at], band, word, cell)
+        }
+      }
+
       band.paint(permit.centres, edit @wanted)
       band.paint(permit.cut, edit @wanted)
     }
-    :patches => for zone in layout.zones { band.paint(zone.cells, edit @wanted) }
+    :patches => for at, zone in layout.zones {
+      invariant every word in 0..@wanted.size {
+        every cell in 0..64 {
+          has_bit(@wanted[word], cell) == is_in_a_zone(layout.zones[..at], band, word, cell)
+        }
+      }
+
+      band.paint(zone.cells, edit @wanted)
+    }
   }
 
   @history.start(@wanted)
@@ -96,6 +151,7 @@ fn Scanner.add_members(edit self, share: Size, zone: Region) {
 fn Scanner.locate_losses(edit self, case: Case, layout: Layout, detail: Detail) {
   proved require layout.has_permits_of(case) and layout.stripe.has_all(@band.rows)
   proved require @history.lost.size == @band.size()
+  claim are_covers_of(@covers, case, @band, @history.lost)
 
   layout.find_covers(proof_only(case), @band, @history.lost, edit @covers)
   reset(edit @first_member, @band.size(), no_member)
@@ -110,15 +166,37 @@ fn lowest_run(bits: u64) -> u64 { bits & ~(bits +% (bits & (0 -% bits))) }
 expect lowest_run(0b1101_1100) == 0b0001_1100
 expect lowest_run(u64.max_value()) == u64.max_value()
 
+spec fn verdict_on(case: Case, band: Band, loss: Loss, cell: Int) -> Category {
+  rules.verdict(
+    case,
+    band.row_of(loss.word),
+    band.column_of(loss.word, cell),
+    loss.last_intact,
+    loss.first_cleared,
+  )
+}
+
+// These are the cells of the loss on which the rules give this verdict.
+spec fn have_verdict(cells: u64, category: Category, case: Case, band: Band, loss: Loss) -> Bool {
+  every cell in 0..64 {
+    has_bit(cells, cell)
+      == (has_bit(loss.cells, cell) and verdict_on(case, band, loss, cell) == category)
+  }
+}
+
 // Gives each zone its unbroken runs of the cells. A run stops at the end of a word.
 inline fn Scanner.link(
   self,
+  case: ProofOnly<Case>,
   loss: Loss,
   category: Category,
   cells: u64,
   edit shares: [Share],
   permits_of: fn(u64) -> List<Size>,
 ) {
+  // No cell goes into a patch under the wrong verdict, whether or not it went before the judge.
+  proved require have_verdict(cells, category, case, @band, loss)
+
   Loss { last_intact, first_cleared, is_repeat, .. } = loss
   kind = Kind { first_cleared, last_intact, is_repeat, category }
   (row, left) = @band.first_cell(loss.word)
@@ -140,15 +218,19 @@ inline fn Scanner.link(
 }
 
 fn Scanner.judge(self, case: Case, loss: Loss, edit shares: [Share]) -> Verdicts {
+  proved require loss.word < @covers.size and speak_for_loss(@covers[loss.word], case, @band, loss)
+  claim are_verdicts_on(result, case, @band, loss)
+
   (covers, window) = (@covers[loss.word], case.window(loss.last_intact, loss.first_cleared))
   verdicts = permits.judge(loss.cells, window, covers)
+  proof judge_follows_the_rules(covers, case, @band, loss, window, verdicts)
   for (category, cells) in [
     (Category.unpermitted, verdicts.unpermitted),
     (Category.uncertain, verdicts.uncertain),
     (Category.permitted, verdicts.permitted),
   ] {
     if cells == 0 { continue }
-    @link(loss, category, cells, edit shares, run => covers.filter_map(cover => {
+    @link(proof_only(case), loss, category, cells, edit shares, run => covers.filter_map(cover => {
       if cover.touched(window) & run != 0 { cover.permit } else { none }
     }))
   }
@@ -156,22 +238,64 @@ fn Scanner.judge(self, case: Case, loss: Loss, edit shares: [Share]) -> Verdicts
   verdicts
 }
 
+// The plane has just the category's cells, of those that are in a zone.
+spec fn Scanner.marks(self, plane: [u64], category: Category, case: Case, layout: Layout) -> Bool {
+  plane.size == @history.lost.size and every word in 0..plane.size {
+    every cell in 0..64 {
+      if is_in_a_zone(layout.zones, @band, word, cell) {
+        has_bit(plane[word], cell)
+          == (category_at(case, @band, @history.seen, word, cell) == category)
+      }
+    }
+  }
+}
+
 // Most losses are nowhere near a permit.
-simd fn Scanner.judge_losses(edit self, case: Case, edit shares: [Share]) {
+simd fn Scanner.judge_losses(
+  edit self,
+  case: Case,
+  layout: ProofOnly<Layout>,
+  edit shares: [Share],
+) {
+  proved require layout.has_permits_of(case) and layout.stripe.has_all(@band.rows)
+  proved require wants_enough(@history.wanted, layout, @band)
+  proved require are_covers_of(@covers, case, @band, @history.lost)
+
+  // Every permitted or uncertain cell is marked, so those that are left are unpermitted.
+  claim @marks(@permitted, :permitted, case, layout)
+    and @marks(@uncertain, :uncertain, case, layout)
+
   reset(edit @permitted, @band.size(), 0)
   reset(edit @uncertain, @band.size(), 0)
-  for loss in @history.losses {
+  for at, loss in @history.losses {
+    invariant @permitted.size == @history.lost.size and @uncertain.size == @history.lost.size
+    invariant marks_so_far(@permitted, :permitted, case, @band, @history.losses[..at])
+    invariant marks_so_far(@uncertain, :uncertain, case, @band, @history.losses[..at])
+
+    proof loss_has_covers(@covers, case, @band, @history.seen, @history.lost, loss)
     if @covers[loss.word].is_empty() {
-      @link(loss, :unpermitted, loss.cells, edit shares, _ => [])
+      proof uncovered_loss_is_unpermitted(case, @band, loss)
+      proof one_more_loss(@permitted, :permitted, case, @band, @history.losses, at, 0)
+      proof one_more_loss(@uncertain, :uncertain, case, @band, @history.losses, at, 0)
+      @link(proof_only(case), loss, :unpermitted, loss.cells, edit shares, _ => [])
       continue
     }
 
     verdicts = @judge(case, loss, edit shares)
+    proof one_more_loss(
+      @permitted, :permitted, case, @band, @history.losses, at, verdicts.permitted,
+    )
+    proof one_more_loss(
+      @uncertain, :uncertain, case, @band, @history.losses, at, verdicts.uncertain,
+    )
     if not loss.is_repeat {
       @uncertain[loss.word] |= verdicts.uncertain
       @permitted[loss.word] |= verdicts.permitted
     }
   }
+
+  proof all_are_marked(@permitted, :permitted, case, layout, @band, @history)
+  proof all_are_marked(@uncertain, :uncertain, case, layout, @band, @history)
 }
 
 simd fn Scanner.categorise(edit self, row: Size) {
@@ -209,7 +333,7 @@ fn Scanner.scan<E>(
 
   @start(band, layout, detail)
   for survey, legend in legends {
-    invariant @history.wanted.size == band.size() and @band == band
+    invariant wants_enough(@history.wanted, layout, band) and @band == band
 
     @reader.sight(band, survey, legend, read, edit @sighted)
     @history.add(edit @sighted)
@@ -217,7 +341,7 @@ fn Scanner.scan<E>(
 
   @history.find_regrowth()
   @locate_losses(case, layout, detail)
-  @judge_losses(case, edit shares)
+  @judge_losses(case, proof_only(layout), edit shares)
   for row in band.rows.first..band.rows.end {
     @categorise(row)
     for at, edit share in shares {

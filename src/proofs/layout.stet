@@ -33,7 +33,7 @@ proof fn one_more_permit(
   }
 }
 
-pub proof fn permits_match(
+proof fn permits_match(
   permits: [PermitCells],
   case: Case,
   rows: Rows,
@@ -74,4 +74,14 @@ proof fn permits_are_the_cases(
   } by {
     permits_match(permits, case, rows, row, column, day)
   }
+}
+
+pub proof fn no_permit_is_left_out(layout: Layout, case: Case, row: Int, column: Int, day: Int) {
+  require layout.has_permits_of(case), layout.stripe.first <= row < layout.stripe.end
+  claim if case.is_touched_on(row, column, day) {
+    any it in layout.permits { it.touches(row, column) }
+  }
+
+  unfold layout.has_permits_of(case)
+  permits_match(layout.permits, case, layout.stripe, row, column, day)
 }

@@ -1,0 +1,211 @@
+// Why the verdicts on a band's losses are those that the rules give.
+part of stripes
+
+spec fn speak_for_loss(covers: [Cover], case: Case, band: Band, loss: Loss) -> Bool {
+  every cell in 0..64 {
+    if has_bit(loss.cells, cell) {
+      speak_for(covers, cell, case, band.row_of(loss.word), band.column_of(loss.word, cell))
+    }
+  }
+}
+
+spec fn are_verdicts_on(verdicts: Verdicts, case: Case, band: Band, loss: Loss) -> Bool {
+  have_verdict(verdicts.unpermitted, :unpermitted, case, band, loss)
+    and have_verdict(verdicts.uncertain, :uncertain, case, band, loss)
+    and have_verdict(verdicts.permitted, :permitted, case, band, loss)
+}
+
+proof fn loss_has_covers(
+  covers: [List<Cover>],
+  case: Case,
+  band: Band,
+  seen: [Sighted],
+  lost: [u64],
+  loss: Loss,
+) {
+  require are_covers_of(covers, case, band, lost),
+    is_witnessed(seen, loss),
+    history.are_lost(seen, seen.size, lost)
+  require loss.word < lost.size
+  claim speak_for_loss(covers[loss.word], case, band, loss)
+
+  prove every cell in 0..64 {
+    if has_bit(loss.cells, cell) { has_bit(lost[loss.word], cell) }
+  } by {
+    stories.one_loss_is_first(story_of(seen, loss.word, cell), loss.last_intact, loss.first_cleared)
+  }
+}
+
+proof fn judge_follows_the_rules(
+  covers: [Cover],
+  case: Case,
+  band: Band,
+  loss: Loss,
+  window: Period,
+  verdicts: Verdicts,
+) {
+  require speak_for_loss(covers, case, band, loss),
+    verdicts == permits.judge(loss.cells, window, covers)
+  require window.first == rules.day_of(case, loss.last_intact),
+    window.last == rules.day_of(case, loss.first_cleared)
+  claim are_verdicts_on(verdicts, case, band, loss)
+
+  prove every cell in 0..64 {
+    if has_bit(loss.cells, cell) {
+      has_bit(verdicts.unpermitted, cell) == (verdict_on(case, band, loss, cell) is :unpermitted)
+        and has_bit(verdicts.permitted, cell) == (verdict_on(case, band, loss, cell) is :permitted)
+    }
+  } by {
+    unfold speak_for(covers, cell, case, band.row_of(loss.word), band.column_of(loss.word, cell))
+    unfold rules.verdict(
+      case,
+      band.row_of(loss.word),
+      band.column_of(loss.word, cell),
+      loss.last_intact,
+      loss.first_cleared,
+    )
+  }
+}
+
+proof fn uncovered_loss_is_unpermitted(case: Case, band: Band, loss: Loss) {
+  require speak_for_loss([], case, band, loss)
+  claim are_verdicts_on(Verdicts { unpermitted: loss.cells }, case, band, loss)
+
+  prove every cell in 0..64 {
+    if has_bit(loss.cells, cell) { verdict_on(case, band, loss, cell) is :unpermitted }
+  } by {
+    unfold speak_for([], cell, case, band.row_of(loss.word), band.column_of(loss.word, cell))
+    unfold rules.verdict(
+      case,
+      band.row_of(loss.word),
+      band.column_of(loss.word, cell),
+      loss.last_intact,
+      loss.first_cleared,
+    )
+  }
+}
+
+spec fn is_marked_by(
+  losses: [Loss],
+  category: Category,
+  case: Case,
+  band: Band,
+  word: Int,
+  cell: Int,
+) -> Bool {
+  any loss in losses {
+    loss.word == word
+      and not loss.is_repeat
+      and has_bit(loss.cells, cell)
+      and verdict_on(case, band, loss, cell) == category
+  }
+}
+
+spec fn marks_so_far(
+  plane: [u64],
+  category: Category,
+  case: Case,
+  band: Band,
+  losses: [Loss],
+) -> Bool {
+  every word in 0..plane.size {
+    every cell in 0..64 {
+      has_bit(plane[word], cell) == is_marked_by(losses, category, case, band, word, cell)
+    }
+  }
+}
+
+proof fn one_more_loss(
+  plane: [u64],
+  category: Category,
+  case: Case,
+  band: Band,
+  losses: [Loss],
+  at: Int,
+  cells: u64,
+) {
+  require 0 <= at < losses.size, losses[at].word < plane.size
+  require marks_so_far(plane, category, case, band, losses[..at]),
+    have_verdict(cells, category, case, band, losses[at])
+
+  spec word = losses[at].word
+  claim marks_so_far(
+    if losses[at].is_repeat or cells == 0 {
+      plane
+    } else {
+      plane.with_item_at(word, plane[word] | cells)
+    },
+    category,
+    case,
+    band,
+    losses[..at + 1],
+  )
+}
+
+// A loss that wasn't dated is in no permit, so its dates make no difference.
+proof fn cell_is_marked(
+  category: Category,
+  case: Case,
+  area: Layout,
+  band: Band,
+  past: History,
+  word: Int,
+  cell: Int,
+) {
+  require category is :permitted | :uncertain, 0 <= word < past.lost.size, 0 <= cell < 64
+  require area.has_permits_of(case),
+    area.stripe.has_all(band.rows),
+    wants_enough(past.wanted, area, band)
+  require is_in_a_zone(area.zones, band, word, cell)
+  claim is_marked_by(past.losses, category, case, band, word, cell)
+    == (category_at(case, band, past.seen, word, cell) == category)
+
+  (row, column, story) =
+    (band.row_of(word), band.column_of(word, cell), story_of(past.seen, word, cell))
+  (last_intact, first_cleared) = stories.first_loss(story)
+  unfold category_at(case, band, past.seen, word, cell)
+  prove every loss in past.losses {
+    if loss.word == word and has_bit(loss.cells, cell) {
+      stories.is_lost(story)
+        and (loss.is_repeat
+          or loss.last_intact == last_intact and loss.first_cleared == first_cleared)
+    }
+  } by {
+    stories.one_loss_is_first(story, loss.last_intact, loss.first_cleared)
+  }
+
+  if category_at(case, band, past.seen, word, cell) == category {
+    unfold rules.verdict(case, row, column, last_intact, first_cleared)
+    prove every day in rules.day_of(case, last_intact)..=rules.day_of(case, first_cleared) {
+      if case.is_touched_on(row, column, day) { has_bit(past.wanted[word], cell) }
+    } by {
+      layout.no_permit_is_left_out(area, case, row, column, day)
+    }
+
+    prove history.is_listed(past.losses, word, cell, first_cleared)
+  }
+}
+
+proof fn all_are_marked(
+  plane: [u64],
+  category: Category,
+  case: Case,
+  area: Layout,
+  band: Band,
+  past: History,
+) {
+  require category is :permitted | :uncertain, plane.size == past.lost.size
+  require area.has_permits_of(case),
+    area.stripe.has_all(band.rows),
+    wants_enough(past.wanted, area, band)
+  require marks_so_far(plane, category, case, band, past.losses)
+  claim every word in 0..plane.size {
+    every cell in 0..64 {
+      if is_in_a_zone(area.zones, band, word, cell) {
+        has_bit(plane[word], cell) == (category_at(case, band, past.seen, word, cell) == category)
+      }
+    }
+  } by {
+    cell_is_marked(category, case, area, band, past, word, cell)
+  }
+}

@@ -1,0 +1,110 @@
+// Which category a cell belongs in, by README.md's rules, for one cell and one day at a time. Only
+// claims use these.
+import ./cases { Case }
+import ./categories { Category }
+import ./polygons { Place, is_in_cell }
+import ./stories { Look, first_loss, is_lost }
+
+pub spec fn day_of(case: Case, survey: Int) -> Int {
+  if 0 <= survey < case.dates.size { case.dates[survey].day_number() } else { 0 }
+}
+
+// The verdict on a cell that was lost between these two surveys.
+pub spec fn verdict(
+  case: Case,
+  row: Int,
+  column: Int,
+  last_intact: Int,
+  first_cleared: Int,
+) -> Category {
+  opaque
+
+  claim result is :unpermitted | :uncertain | :permitted
+
+  (first, last) = (day_of(case, last_intact), day_of(case, first_cleared))
+  if every day in first..=last { not case.is_touched_on(row, column, day) } { return :unpermitted }
+  if every day in first..=last { case.is_covered_on(row, column, day) } {
+    :permitted
+  } else {
+    :uncertain
+  }
+}
+
+// A lost cell goes by its first loss.
+pub spec fn category_of(case: Case, row: Int, column: Int, story: [Look]) -> Category {
+  if is_lost(story) {
+    return verdict(case, row, column, first_loss(story).0, first_loss(story).1)
+  }
+
+  if Category.intact.fits(story) { return :intact }
+  if Category.already_cleared.fits(story) { return :already_cleared }
+  if Category.hidden_after_intact.fits(story) { return :hidden_after_intact }
+  if Category.hidden_before_cleared.fits(story) { :hidden_before_cleared } else { :never_seen }
+}
+
+// A cell is in the category that its story fits, and one that wasn't lost fits no other. So the
+// order of the tests above makes no difference, and cloud never counts as clearing.
+pub proof fn one_category_fits(case: Case, row: Int, column: Int, story: [Look]) {
+  require story.size > 0
+  claim category_of(case, row, column, story).fits(story)
+  claim every category: Category {
+    if category.fits(story) and not is_lost(story) {
+      category == category_of(case, row, column, story)
+    }
+  }
+
+  unfold stories.is_lost_by(story, story.size)
+}
+
+// Nobody is accused who had a permit for any point of the cell, on any day from one sighting to the
+// other.
+pub proof fn unpermitted_had_no_permit(
+  case: Case,
+  row: Int,
+  column: Int,
+  last_intact: Int,
+  first_cleared: Int,
+  place: Place,
+) {
+  require verdict(case, row, column, last_intact, first_cleared) is :unpermitted
+  require 0 <= column < case.grid.columns, is_in_cell(place, case.grid, row, column)
+  claim every permit in case.permits {
+    every day in day_of(case, last_intact)..=day_of(case, first_cleared) {
+      not (permit.period.first <= day <= permit.period.last
+        and permit.area.contains(case.grid, place))
+    }
+  } by {
+    unfold verdict(case, row, column, last_intact, first_cleared)
+    unfold case.is_touched_on(row, column, day)
+    if not permit.area.cuts(case.grid, row, column) {
+      polygons.uncut_cell_is_like_its_centre(permit.area, case.grid, row, column, place)
+    }
+  }
+}
+
+// Nobody is excused unless they had a permit for every point of the cell, on every one of those
+// days.
+pub proof fn permitted_had_a_permit(
+  case: Case,
+  row: Int,
+  column: Int,
+  last_intact: Int,
+  first_cleared: Int,
+  place: Place,
+) {
+  require verdict(case, row, column, last_intact, first_cleared) is :permitted
+  require is_in_cell(place, case.grid, row, column)
+  claim every day in day_of(case, last_intact)..=day_of(case, first_cleared) {
+    any permit in case.permits {
+      permit.period.first <= day <= permit.period.last and permit.area.contains(case.grid, place)
+    }
+  } by {
+    unfold verdict(case, row, column, last_intact, first_cleared)
+    unfold case.is_covered_on(row, column, day)
+    prove every permit in case.permits {
+      if permit.fills(case.grid, row, column) { permit.area.contains(case.grid, place) }
+    } by {
+      polygons.uncut_cell_is_like_its_centre(permit.area, case.grid, row, column, place)
+    }
+  }
+}
