@@ -143,6 +143,8 @@ pub type Reader {
 }
 
 pub fn Reader.new(columns: Size, rows: Size) -> Reader {
+  claim result.columns == columns
+
   size = rows * columns + 64  // The last row's last word may run past the row's end.
   Reader {
     columns,
@@ -172,8 +174,9 @@ pub spec fn Files.bytes(self, source: Source) -> [u8] {
 }
 
 // What a survey saw of the cell that's at this position in its files.
-pub spec fn Files.look(self, survey: Size, legend: Legend, at: Int) -> Look {
-  legend.look(@bytes(:vegetation(survey)).get(at) else 0, @bytes(:cloud(survey)).get(at) else 1)
+pub spec fn Files.look(self, survey: Int, legend: Legend, at: Int) -> Look {
+  (vegetation, cloud) = (@vegetation.get(survey) else [], @cloud.get(survey) else [])
+  legend.look(vegetation.get(at) else 0, cloud.get(at) else 1)
 }
 
 // Every read goes through here, so that claims can name the bytes that it gave.
@@ -198,7 +201,7 @@ pub spec fn Band.shows(
   end: Int,
   columns: Int,
   files: Files,
-  survey: Size,
+  survey: Int,
   legend: Legend,
 ) -> Bool {
   every row in @rows.first..end {

@@ -4,6 +4,7 @@ import ./linker { Linkers }
 import ./patches { Group }
 import ./stripes { Detail, Share }
 import ./tallies { Tally }
+import ./totals { Totals }
 
 // The groups are in the order of their kinds. There are none if only totals were wanted.
 pub data Finding { cells: Size, tallies: [Tally; category_count], groups: List<Group> }
@@ -19,14 +20,14 @@ fn Finding.adds_up(self, detail: Detail) -> Bool {
   })
 }
 
-type ZoneSoFar { cells: Size, tallies: [Tally; category_count], linkers: Linkers }
+type ZoneSoFar { cells: Size, totals: Totals, linkers: Linkers }
 
 pub type Gatherer { zones: List<ZoneSoFar> }
 
 pub fn Gatherer.new(zones: Size) -> Gatherer {
   Gatherer {
     zones: List.filled_by(zones, _ => {
-      ZoneSoFar { cells: 0, tallies: [Tally {}; category_count], linkers: Linkers.new(0) }
+      ZoneSoFar { cells: 0, totals: Totals.new(), linkers: Linkers.new(0) }
     }),
   }
 }
@@ -36,7 +37,7 @@ pub fn Gatherer.add(edit self, take shares: List<Share>) {
   for share in take shares {
     edit zone = @zones[share.zone]
     zone.cells += share.cells
-    for category, tally in share.tallies { zone.tallies[category].add(tally) }
+    zone.totals.add(share.totals)
     zone.linkers.append(share.linkers)
   }
 }
@@ -46,7 +47,7 @@ pub fn Gatherer.finish(take self, detail: Detail) -> List<Finding> {
   var findings = List<Finding>()
   for zone in take @zones {
     groups = zone.linkers.finish()
-    finding = Finding { cells: zone.cells, tallies: zone.tallies, groups }
+    finding = Finding { cells: zone.cells, tallies: zone.totals.tallies, groups }
     if not finding.adds_up(detail) { panic("a zone's figures don't add up") }
     findings.push(finding)
   }

@@ -1,21 +1,24 @@
 // Scans a stripe of the grid's rows through all the surveys, a band at a time. Stripes don't depend
 // on each other, so several can be scanned at once, and each has only one band in memory.
 import masks
-import ./bands { Band, Piece, Reader, Source }
-import ./cases { Case }
+import ./bands { Band, Files, Piece, Reader, Source, reads_match }
+import ./cases { Case, Zone }
 import ./categories { Category, category_count }
-import ./history { History, Loss, is_witnessed, reset, story_of }
-import ./layout { Extents, Layout, PermitCells, ZoneCells, are_covers_of, speak_for }
+import ./history { History, Loss, Outline, is_witnessed, reset, story_of }
+import ./layout {
+  Extents, Layout, PermitCells, ZoneCells, are_covers_of, are_in_words, are_zones_of, speak_for,
+}
 import ./linker { Linkers }
 import ./patches { Kind }
 import ./permits { Cover, Period, Verdicts }
 import ./regions { Region, Rows, Span }
 import ./rules
-import ./sightings { Legend, Plane, Sighted }
-import ./stories
-import ./tallies { Tally }
+import ./sightings { Legend, Plane, Sighted, has_cell }
+import ./stories { Look }
+import ./tallies { is_set }
+import ./totals { Totals }
 
-part proofs/verdicts
+part proofs/verdicts, proofs/counting
 
 // Stripes get shorter toward the end, so that the cores finish together.
 pub fn divide(rows: Rows, band_rows: Size, cores: Size) -> List<Rows> {
@@ -36,20 +39,15 @@ pub fn divide(rows: Rows, band_rows: Size, cores: Size) -> List<Rows> {
 pub type Detail = totals | patches
 
 // What one stripe holds of one zone.
-pub data Share {
-  zone: Size,
-  cells: Size,
-  tallies: [Tally; category_count] = [Tally {}; category_count],
-  linkers: Linkers,
-}
+pub data Share { zone: Size, cells: Size, totals: Totals, linkers: Linkers }
 
 // All of a zone's cells in one word of a band. A word's members are a linked list.
 data Member { share: u32, next: u32, cells: u64 }
 
 const no_member = u32.max_value()
 
-// The working space for one band, which the stripe's next band uses again. Apart from `row`, a
-// list of words has one for each word of the band.
+// The working space for one band, which the stripe's next band uses again. A list of words has
+// one for each word of the band.
 type Scanner {
   band: Band,
   reader: Reader,
@@ -61,7 +59,6 @@ type Scanner {
   members: List<Member> = [],
   permitted: Plane = [],  // These two are verdicts on first losses.
   uncertain: Plane = [],
-  row: List<List<u64>>,  // For each category, its cells in each word of one whole row.
 }
 
 // The category that the rules give to one of the band's cells.
@@ -191,7 +188,7 @@ inline fn Scanner.link(
   loss: Loss,
   category: Category,
   cells: u64,
-  edit shares: [Share],
+  edit linkers: [Linkers],
   permits_of: fn(u64) -> List<Size>,
 ) {
   // No cell goes into a patch under the wrong verdict, whether or not it went before the judge.
@@ -206,7 +203,7 @@ inline fn Scanner.link(
     next = member.next
     var rest = cells & member.cells
     if rest == 0 { continue }
-    edit linker = shares[member.share].linkers.of(kind)
+    edit linker = linkers[member.share].of(kind)
     while rest != 0 {
       run = lowest_run(rest)
       rest &= ~run
@@ -217,7 +214,7 @@ inline fn Scanner.link(
   }
 }
 
-fn Scanner.judge(self, case: Case, loss: Loss, edit shares: [Share]) -> Verdicts {
+fn Scanner.judge(self, case: Case, loss: Loss, edit linkers: [Linkers]) -> Verdicts {
   proved require loss.word < @covers.size and speak_for_loss(@covers[loss.word], case, @band, loss)
   claim are_verdicts_on(result, case, @band, loss)
 
@@ -230,7 +227,7 @@ fn Scanner.judge(self, case: Case, loss: Loss, edit shares: [Share]) -> Verdicts
     (Category.permitted, verdicts.permitted),
   ] {
     if cells == 0 { continue }
-    @link(proof_only(case), loss, category, cells, edit shares, run => covers.filter_map(cover => {
+    @link(proof_only(case), loss, category, cells, edit linkers, run => covers.filter_map(cover => {
       if cover.touched(window) & run != 0 { cover.permit } else { none }
     }))
   }
@@ -255,7 +252,7 @@ simd fn Scanner.judge_losses(
   edit self,
   case: Case,
   layout: ProofOnly<Layout>,
-  edit shares: [Share],
+  edit linkers: [Linkers],
 ) {
   proved require layout.has_permits_of(case) and layout.stripe.has_all(@band.rows)
   proved require wants_enough(@history.wanted, layout, @band)
@@ -277,11 +274,11 @@ simd fn Scanner.judge_losses(
       proof uncovered_loss_is_unpermitted(case, @band, loss)
       proof one_more_loss(@permitted, :permitted, case, @band, @history.losses, at, 0)
       proof one_more_loss(@uncertain, :uncertain, case, @band, @history.losses, at, 0)
-      @link(proof_only(case), loss, :unpermitted, loss.cells, edit shares, _ => [])
+      @link(proof_only(case), loss, :unpermitted, loss.cells, edit linkers, _ => [])
       continue
     }
 
-    verdicts = @judge(case, loss, edit shares)
+    verdicts = @judge(case, loss, edit linkers)
     proof one_more_loss(
       @permitted, :permitted, case, @band, @history.losses, at, verdicts.permitted,
     )
@@ -298,11 +295,50 @@ simd fn Scanner.judge_losses(
   proof all_are_marked(@uncertain, :uncertain, case, layout, @band, @history)
 }
 
-simd fn Scanner.categorise(edit self, row: Size) {
-  proved require @band.rows.first <= row < @band.rows.end
+// Each of these words of the row has each zone's cells in their own category, and in no other.
+spec fn Scanner.has_row(
+  self,
+  bits: [Plane],
+  row: Int,
+  words: Int,
+  case: Case,
+  layout: Layout,
+) -> Bool {
+  bits.size == category_count and every at in 0..words {
+    word = @band.word_of(row, 64 * @band.first_word) + at
+    every cell in 0..64 {
+      every category in 0..category_count {
+        if is_in_a_zone(layout.zones, @band, word, cell) {
+          has_cell(bits[category], @band.first_word + at, cell)
+            == (category == Int(category_at(case, @band, @history.seen, word, cell)))
+        }
+      }
+    }
+  }
+}
+
+spec fn Scanner.is_judged(self, case: Case, layout: Layout) -> Bool {
+  @history.lost.size == @band.rows.size() * @band.words
+    and @marks(@permitted, :permitted, case, layout)
+    and @marks(@uncertain, :uncertain, case, layout)
+}
+
+// Fills `bits` with each category's cells in one whole row.
+simd fn Scanner.categorise(
+  self,
+  case: ProofOnly<Case>,
+  layout: ProofOnly<Layout>,
+  row: Size,
+  edit bits: [Plane],
+) {
+  require bits.size == category_count
+  proved require @band.rows.first <= row < @band.rows.end and @is_judged(case, layout)
+  claim @has_row(bits, row, @band.words, case, layout)
 
   first = @band.word_at(row, @band.first_word)
   for at in 0..@band.words {
+    invariant @has_row(bits, row, at, case, layout)
+
     outline = @history.outline(first + at)
     (uncertain, permitted) = (@uncertain[first + at], @permitted[first + at])
     verdicts = Verdicts {
@@ -311,13 +347,213 @@ simd fn Scanner.categorise(edit self, row: Size) {
       permitted,
     }
 
-    for category, cells in categories.categorise(outline, verdicts) {
-      @row[category][@band.first_word + at] = cells
+    words = categories.categorise(outline, verdicts)
+    prove every cell in 0..64 {
+      every category in 0..category_count {
+        if is_in_a_zone(layout.zones, @band, first + at, cell) {
+          has_bit(words[category], cell)
+            == (category == Int(category_at(case, @band, @history.seen, first + at, cell)))
+        }
+      }
+    } by {
+      unfold category_at(case, @band, @history.seen, first + at, cell)
+      cell_is_categorised(
+        case,
+        @band.row_of(first + at),
+        @band.column_of(first + at, cell),
+        story_of(@history.seen, first + at, cell),
+        outline,
+        verdicts,
+        cell,
+      )
+    }
+
+    spec before = bits
+    for next, cells in words {
+      invariant every category in 0..category_count {
+        if category < next {
+          @band.first_word + at < before[category].size
+            and bits[category]
+              == before[category].with_item_at(@band.first_word + at, words[category])
+        } else {
+          bits[category] == before[category]
+        }
+      }
+
+      bits[next][@band.first_word + at] = cells
     }
   }
 }
 
-// Adds a band to each zone's share.
+// The totals have gained the zone's cells in the band's rows above `end`.
+spec fn Scanner.has_added(
+  self,
+  before: Totals,
+  totals: Totals,
+  zone: Region,
+  end: Int,
+  case: Case,
+) -> Bool {
+  every category in 0..category_count {
+    every row: Int {
+      every column: Int {
+        totals.times(category, row, column)
+          == before.times(category, row, column) + Int(
+            @band.rows.first <= row < end
+              and zone.has(row, column)
+              and category == Int(
+                category_at(case, @band, @history.seen, @band.word_of(row, column), column % 64)
+              )
+          )
+      }
+    }
+  }
+}
+
+fn Scanner.tally(
+  self,
+  case: ProofOnly<Case>,
+  layout: Layout,
+  edit bits: [Plane],
+  edit totals: [Totals],
+) {
+  proved require @is_judged(case, layout) and totals.size == layout.zones.size
+  proved require are_in_words(
+    layout.zones,
+    @band.rows,
+    @band.first_word,
+    @band.first_word + @band.words,
+  )
+  claim every at, zone in layout.zones {
+    @has_added((old totals)[at], totals[at], zone.cells, @band.rows.end, case)
+  }
+
+  for row in @band.rows.first..@band.rows.end {
+    invariant every at, zone in layout.zones {
+      @has_added((old totals)[at], totals[at], zone.cells, row, case)
+    }
+
+    @categorise(case, proof_only(layout), row, edit bits)
+    for next, zone in layout.zones {
+      invariant every at, it in layout.zones {
+        @has_added((old totals)[at], totals[at], it.cells, row + Int(at < next), case)
+      }
+
+      spans = zone.cells.in_rows(Rows { first: row, end: row + 1 })
+      spec before = totals[next]
+      totals[next].add_spans(spans, bits)
+      proof row_is_added(
+        self,
+        case,
+        layout,
+        next,
+        row,
+        spans,
+        bits,
+        (old totals)[next],
+        before,
+        totals[next],
+      )
+    }
+  }
+}
+
+// Reads a band of each survey, and follows its cells through them.
+fn Scanner.follow<E>(edit self, legends: [Legend], read: fn(Source, Size, edit [u8]) fails E) {
+  proved require @history.seen.size == 0 and @history.wanted.size == @band.size()
+  claim @history.wanted == old @history.wanted and @reader.columns == old @reader.columns
+  claim every files: Files {
+    if succeeds and reads_match(files) {
+      were_read(@history.seen, @band, @reader.columns, files, legends)
+    }
+  }
+
+  for survey, legend in legends {
+    invariant @history.wanted == old @history.wanted and @reader.columns == old @reader.columns
+    invariant every files: Files {
+      if reads_match(files) {
+        were_read(@history.seen, @band, @reader.columns, files, legends[..survey])
+      }
+    }
+
+    @reader.sight(@band, survey, legend, read, edit @sighted)
+    @history.add(edit @sighted)
+  }
+
+  @history.find_regrowth()
+}
+
+// What each survey's files say of a cell.
+pub spec fn story_in(files: Files, legends: [Legend], at: Int) -> [Look] {
+  opaque
+
+  claim result.size == legends.size
+  claim every survey in 0..legends.size {
+    result[survey] == files.look(survey, legends[survey], at)
+  }
+
+  range_list(0, legends.size).map(survey => files.look(survey, legends[survey], at))
+}
+
+// The category that the rules give to a cell, going by its own bytes in the files.
+pub spec fn category_in(
+  files: Files,
+  legends: [Legend],
+  case: Case,
+  row: Int,
+  column: Int,
+) -> Category {
+  opaque
+  rules.category_of(case, row, column, story_in(files, legends, row * case.grid.columns + column))
+}
+
+// Each of the zone's cells in these rows is counted once, in its own category. Nothing else is.
+pub spec fn is_plain_count(
+  totals: Totals,
+  zone: Zone,
+  first: Int,
+  end: Int,
+  case: Case,
+  legends: [Legend],
+  files: Files,
+) -> Bool {
+  every category in 0..category_count {
+    every row: Int {
+      every column: Int {
+        totals.times(category, row, column) == Int(
+          first <= row < end
+            and zone.has(case.grid, row, column)
+            and category == Int(category_in(files, legends, case, row, column))
+        )
+      }
+    }
+  }
+}
+
+spec fn are_plain_counts(
+  totals: [Totals],
+  layout: Layout,
+  end: Int,
+  case: Case,
+  legends: [Legend],
+  files: Files,
+) -> Bool {
+  opaque
+  totals.size == layout.zones.size and every at, it in layout.zones {
+    it.zone < case.zones.size
+      and is_plain_count(
+        totals[at],
+        case.zones[it.zone],
+        layout.stripe.first,
+        end,
+        case,
+        legends,
+        files,
+      )
+  }
+}
+
+// Adds a band to each zone's totals and linkers.
 fn Scanner.scan<E>(
   edit self,
   case: Case,
@@ -326,29 +562,40 @@ fn Scanner.scan<E>(
   detail: Detail,
   band: Band,
   read: fn(Source, Size, edit [u8]) fails E,
-  edit shares: [Share],
+  edit bits: [Plane],
+  edit totals: [Totals],
+  edit linkers: [Linkers],
 ) {
   proved require layout.has_permits_of(case) and layout.stripe.has_all(band.rows)
-  claim shares.size == old shares.size
-
-  @start(band, layout, detail)
-  for survey, legend in legends {
-    invariant wants_enough(@history.wanted, layout, band) and @band == band
-
-    @reader.sight(band, survey, legend, read, edit @sighted)
-    @history.add(edit @sighted)
+  proved require are_zones_of(layout.zones, case, case.zones.size, layout.stripe)
+  proved require are_in_words(
+    layout.zones,
+    band.rows,
+    band.first_word,
+    band.first_word + band.words,
+  )
+  proved require totals.size == layout.zones.size and @reader.columns == case.grid.columns
+  claim @reader.columns == case.grid.columns
+  claim every files: Files {
+    if succeeds
+        and reads_match(files)
+        and are_plain_counts(old totals, layout, band.rows.first, case, legends, files) {
+      are_plain_counts(totals, layout, band.rows.end, case, legends, files)
+    }
   }
 
-  @history.find_regrowth()
+  @start(band, layout, detail)
+  @follow(legends, read)
   @locate_losses(case, layout, detail)
-  @judge_losses(case, proof_only(layout), edit shares)
-  for row in band.rows.first..band.rows.end {
-    @categorise(row)
-    for at, edit share in shares {
-      for span in layout.zones[at].cells.in_rows(Rows { first: row, end: row + 1 }) {
-        for category, cells in @row { share.tallies[category].add(tallies.tally_span(cells, span)) }
-      }
+  @judge_losses(case, proof_only(layout), edit linkers)
+  @tally(proof_only(case), layout, edit bits, edit totals)
+  prove every files: Files {
+    if reads_match(files)
+        and are_plain_counts(old totals, layout, band.rows.first, case, legends, files) {
+      are_plain_counts(totals, layout, band.rows.end, case, legends, files)
     }
+  } by {
+    band_is_added(self, case, layout, legends, files, old totals, totals)
   }
 }
 
@@ -364,29 +611,89 @@ pub fn scan<E>(
 ) -> List<Share> {
   require band_rows > 0
   proved require extents.are_of(case)
+
+  // Whatever the files hold, and with either detail, each share's totals are the plain count.
+  claim every files: Files {
+    if succeeds and reads_match(files) {
+      every share in result {
+        share.zone < case.zones.size
+          and is_plain_count(
+            share.totals,
+            case.zones[share.zone],
+            stripe.first,
+            stripe.end,
+            case,
+            legends,
+            files,
+          )
+      }
+    }
+  }
+
+  // A zone that has a cell in the stripe has a share, and only one.
   claim if succeeds {
-    every share in result { share.zone < case.zones.size }
+    every later in 0..result.size {
+      every earlier in 0..later { result[earlier].zone < result[later].zone }
+    }
+  }
+
+  claim if succeeds {
+    every at, zone in case.zones {
+      (any share in result { share.zone == at }) or every row in stripe.first..stripe.end {
+        every column in 0..case.grid.columns { not zone.has(case.grid, row, column) }
+      }
+    }
   }
 
   layout = Layout.of(case, extents, stripe)
   if layout.zones.is_empty() { return [] }
-  var shares = layout.zones.map(it => Share {
-    zone: it.zone,
-    cells: it.cells.size(),
-    linkers: Linkers.new(stripe.first),
-  })
-
+  var totals = List.filled(layout.zones.size, Totals.new())
+  var linkers = List.filled_by(layout.zones.size, _ => Linkers.new(stripe.first))
   words = sightings.words_for(case.grid.columns)
+  var bits = List.filled(category_count, List.filled(words, u64(0)))
   var scanner = Scanner {
     band: Band { rows: stripe, first_word: 0, words },
     reader: Reader.new(case.grid.columns, min(band_rows, stripe.size())),
-    row: List.filled(category_count, List.filled(words, u64(0))),
   }
 
-  for first in stripe.first..stripe.end by band_rows {
+  var first = stripe.first
+  prove every files: Files {
+    are_plain_counts(totals, layout, first, case, legends, files)
+  }
+
+  while first < stripe.end {
+    invariant stripe.first <= first <= stripe.end
+    invariant totals.size == layout.zones.size and scanner.reader.columns == case.grid.columns
+    invariant every files: Files {
+      if reads_match(files) {
+        are_plain_counts(totals, layout, first, case, legends, files)
+      }
+    }
+
     rows = Rows { first, end: min(first + band_rows, stripe.end) }
-    band = layout.band(rows) else continue
-    scanner.scan(case, layout, legends, detail, band, read, edit shares)
+    if layout.band(rows) is some(band) {
+      scanner.scan(case, layout, legends, detail, band, read, edit bits, edit totals, edit linkers)
+    } else {
+      prove every files: Files {
+        if reads_match(files) {
+          are_plain_counts(totals, layout, rows.end, case, legends, files)
+        }
+      } by {
+        empty_rows_add_nothing(case, layout, legends, files, rows, totals)
+      }
+    }
+
+    first = rows.end
+  }
+
+  var shares = List<Share>()
+  for at, found in take linkers {
+    invariant shares.size == at and every done, share in shares {
+      share.zone == layout.zones[done].zone and share.totals == totals[done]
+    }
+
+    ZoneCells { zone, cells } = layout.zones[at]
+    shares.push(Share { zone, cells: cells.size(), totals: totals[at], linkers: found })
   }
 
   shares

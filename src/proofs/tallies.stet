@@ -59,3 +59,11 @@ proof fn masked_word_has_cells(row: [u64], span: Span, word: Size) {
       == (span.start <= column < span.end and is_set(row, column))
   }
 }
+
+pub proof fn set_cells_differ(bits: [u64], row: Int, start: Int, end: Int, cell: Cell) {
+  decreases end - start
+  claim set_cells(bits, row, start, end).count_of(cell)
+    == Int(cell.row == row and start <= cell.column < end and is_set(bits, cell.column))
+
+  if start < end { set_cells_differ(bits, row, start, end - 1, cell) }
+}

@@ -1,0 +1,225 @@
+// Why each of a zone's cells is counted once, in the category that its own bytes give it.
+part of stripes
+
+proof fn cell_is_categorised(
+  case: Case,
+  row: Int,
+  column: Int,
+  story: [Look],
+  outline: Outline,
+  verdicts: Verdicts,
+  cell: Int,
+) {
+  spec own = rules.category_of(case, row, column, story)
+
+  require 0 <= cell < 64, outline.shows(cell, story)
+  require has_bit(verdicts.permitted, cell) == (own is :permitted),
+    has_bit(verdicts.uncertain, cell) == (own is :uncertain)
+  require verdicts.unpermitted == outline.lost & ~(verdicts.uncertain | verdicts.permitted)
+
+  claim every category in 0..category_count {
+    has_bit(categories.categorise(outline, verdicts)[category], cell) == (category == Int(own))
+  }
+
+  rules.one_category_fits(case, row, column, story)
+  unfold stories.is_lost_by(story, story.size)
+}
+
+proof fn cell_has_a_bit(band: Band, row: Int, column: Int) {
+  spec word = band.word_of(row, column)
+
+  require band.rows.first <= row < band.rows.end,
+    band.first_word <= column / 64 < band.first_word + band.words,
+    0 <= column
+
+  claim band.row_of(word) == row and band.column_of(word, column % 64) == column
+
+  bands.words_are_numbered(band, row, column / 64, band.word_of(row, 64 * (column / 64)))
+}
+
+proof fn row_is_added(
+  scanner: Scanner,
+  case: Case,
+  area: Layout,
+  zone: Int,
+  next: Size,
+  spans: [Span],
+  bits: [Plane],
+  start: Totals,
+  before: Totals,
+  totals: Totals,
+) {
+  spec band = scanner.band
+
+  require 0 <= zone < area.zones.size, band.rows.first <= next < band.rows.end
+
+  spec cells = area.zones[zone].cells
+
+  require are_in_words(area.zones, band.rows, band.first_word, band.first_word + band.words)
+  require scanner.has_row(bits, next, band.words, case, area),
+    scanner.has_added(start, before, cells, next, case)
+  require every span in spans { span.row == next }
+  require every column: Int {
+    regions.spans_have(spans, next, column) == cells.has(next, column)
+  }
+
+  require every category in 0..category_count {
+    every row: Int {
+      every column: Int {
+        totals.times(category, row, column)
+          == before.times(category, row, column)
+            + Int(regions.spans_have(spans, row, column) and is_set(bits[category], column))
+      }
+    }
+  }
+
+  claim scanner.has_added(start, totals, cells, next + 1, case)
+
+  prove every column: Int {
+    every category in 0..category_count {
+      if cells.has(next, column) {
+        is_set(bits[category], column)
+          == (category == Int(
+            category_at(case, band, scanner.history.seen, band.word_of(next, column), column % 64)
+          ))
+      }
+    }
+  } by {
+    cell_has_a_bit(band, next, column)
+    at = column / 64 - band.first_word
+    prove is_in_a_zone(area.zones, band, band.word_of(next, 64 * band.first_word) + at, column % 64)
+    prove has_cell(bits[category], band.first_word + at, column % 64)
+      == is_set(bits[category], column)
+  }
+}
+
+// Each survey's bits are those of the band's own bytes.
+spec fn were_read(
+  seen: [Sighted],
+  band: Band,
+  columns: Int,
+  files: Files,
+  legends: [Legend],
+) -> Bool {
+  seen.size == legends.size and every survey, sighted in seen {
+    band.shows(sighted, band.rows.end, columns, files, survey, legends[survey])
+  }
+}
+
+proof fn cell_has_its_story(
+  case: Case,
+  band: Band,
+  seen: [Sighted],
+  legends: [Legend],
+  files: Files,
+  row: Int,
+  column: Int,
+) {
+  spec word = band.word_of(row, column)
+
+  require were_read(seen, band, case.grid.columns, files, legends), 0 <= column < case.grid.columns
+  require band.rows.first <= row < band.rows.end,
+    band.first_word <= column / 64 < band.first_word + band.words
+
+  claim category_at(case, band, seen, word, column % 64)
+    == category_in(files, legends, case, row, column)
+
+  cell_has_a_bit(band, row, column)
+  unfold category_at(case, band, seen, word, column % 64)
+  unfold category_in(files, legends, case, row, column)
+  prove story_of(seen, word, column % 64)
+    == story_in(files, legends, row * case.grid.columns + column)
+}
+
+proof fn band_is_added_to_zone(
+  scanner: Scanner,
+  case: Case,
+  area: Layout,
+  legends: [Legend],
+  files: Files,
+  at: Int,
+  before: Totals,
+  totals: Totals,
+) {
+  spec band = scanner.band
+
+  require 0 <= at < area.zones.size,
+    are_zones_of(area.zones, case, case.zones.size, area.stripe),
+    area.stripe.has_all(band.rows)
+
+  spec zone = case.zones[area.zones[at].zone]
+
+  require are_in_words(area.zones, band.rows, band.first_word, band.first_word + band.words)
+  require were_read(scanner.history.seen, band, case.grid.columns, files, legends)
+  require is_plain_count(before, zone, area.stripe.first, band.rows.first, case, legends, files)
+  require scanner.has_added(before, totals, area.zones[at].cells, band.rows.end, case)
+
+  claim is_plain_count(totals, zone, area.stripe.first, band.rows.end, case, legends, files)
+
+  prove every row in band.rows.first..band.rows.end {
+    every column: Int {
+      if area.zones[at].cells.has(row, column) {
+        category_at(case, band, scanner.history.seen, band.word_of(row, column), column % 64)
+          == category_in(files, legends, case, row, column)
+      }
+    }
+  } by {
+    cell_has_its_story(case, band, scanner.history.seen, legends, files, row, column)
+  }
+}
+
+proof fn band_is_added(
+  scanner: Scanner,
+  case: Case,
+  area: Layout,
+  legends: [Legend],
+  files: Files,
+  before: [Totals],
+  totals: [Totals],
+) {
+  spec band = scanner.band
+
+  require are_zones_of(area.zones, case, case.zones.size, area.stripe),
+    area.stripe.has_all(band.rows)
+  require are_in_words(area.zones, band.rows, band.first_word, band.first_word + band.words)
+  require were_read(scanner.history.seen, band, case.grid.columns, files, legends)
+  require before.size == area.zones.size, totals.size == area.zones.size
+  require are_plain_counts(before, area, band.rows.first, case, legends, files)
+  require every at, zone in area.zones {
+    scanner.has_added(before[at], totals[at], zone.cells, band.rows.end, case)
+  }
+
+  claim are_plain_counts(totals, area, band.rows.end, case, legends, files)
+
+  unfold are_plain_counts(before, area, band.rows.first, case, legends, files)
+  prove every at, it in area.zones {
+    is_plain_count(
+      totals[at],
+      case.zones[it.zone],
+      area.stripe.first,
+      band.rows.end,
+      case,
+      legends,
+      files,
+    )
+  } by {
+    band_is_added_to_zone(scanner, case, area, legends, files, at, before[at], totals[at])
+  }
+}
+
+proof fn empty_rows_add_nothing(
+  case: Case,
+  area: Layout,
+  legends: [Legend],
+  files: Files,
+  rows: Rows,
+  totals: [Totals],
+) {
+  require are_zones_of(area.zones, case, case.zones.size, area.stripe), area.stripe.has_all(rows)
+  require are_in_words(area.zones, rows, 0, 0),
+    are_plain_counts(totals, area, rows.first, case, legends, files)
+  claim are_plain_counts(totals, area, rows.end, case, legends, files)
+
+  unfold are_plain_counts(totals, area, rows.first, case, legends, files)
+  unfold are_plain_counts(totals, area, rows.end, case, legends, files)
+}
