@@ -12,8 +12,9 @@ import ./grid { Grid }
 import ./headers { Header }
 import ./layout { Extents }
 import ./regions { Rows }
+import ./scanners { Detail }
 import ./sightings { Legend }
-import ./stripes { Detail }
+import ./stripes
 import ./geojson
 
 // Evidence that can't be used as it is.

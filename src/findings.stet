@@ -2,7 +2,8 @@
 import ./categories { Category, category_count }
 import ./linker { Linkers }
 import ./patches { Group }
-import ./stripes { Detail, Share }
+import ./scanners { Detail }
+import ./stripes { Share }
 import ./tallies { Tally }
 import ./totals { Totals }
 

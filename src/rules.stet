@@ -1,9 +1,12 @@
 // Which category a cell belongs in, by README.md's rules, for one cell and one day at a time. Only
 // claims use these.
-import ./cases { Case }
-import ./categories { Category }
+import ./bands { Files }
+import ./cases { Case, Zone }
+import ./categories { Category, category_count }
 import ./polygons { Place, is_in_cell }
+import ./sightings { Legend }
 import ./stories { Look, first_loss, is_lost }
+import ./totals { Totals }
 
 pub spec fn day_of(case: Case, survey: Int) -> Int {
   if 0 <= survey < case.dates.size { case.dates[survey].day_number() } else { 0 }
@@ -40,6 +43,53 @@ pub spec fn category_of(case: Case, row: Int, column: Int, story: [Look]) -> Cat
   if Category.already_cleared.fits(story) { return :already_cleared }
   if Category.hidden_after_intact.fits(story) { return :hidden_after_intact }
   if Category.hidden_before_cleared.fits(story) { :hidden_before_cleared } else { :never_seen }
+}
+
+// What each survey's files say of a cell.
+pub spec fn story_in(files: Files, legends: [Legend], at: Int) -> [Look] {
+  opaque
+
+  claim result.size == legends.size
+  claim every survey in 0..legends.size {
+    result[survey] == files.look(survey, legends[survey], at)
+  }
+
+  range_list(0, legends.size).map(survey => files.look(survey, legends[survey], at))
+}
+
+// The category that the rules give to a cell, going by its own bytes in the files.
+pub spec fn category_in(
+  files: Files,
+  legends: [Legend],
+  case: Case,
+  row: Int,
+  column: Int,
+) -> Category {
+  opaque
+  category_of(case, row, column, story_in(files, legends, row * case.grid.columns + column))
+}
+
+// Each of the zone's cells in these rows is counted once, in its own category. Nothing else is.
+pub spec fn is_plain_count(
+  totals: Totals,
+  zone: Zone,
+  first: Int,
+  end: Int,
+  case: Case,
+  legends: [Legend],
+  files: Files,
+) -> Bool {
+  every category in 0..category_count {
+    every row: Int {
+      every column: Int {
+        totals.times(category, row, column) == Int(
+          first <= row < end
+            and zone.has(case.grid, row, column)
+            and category == Int(category_in(files, legends, case, row, column))
+        )
+      }
+    }
+  }
 }
 
 // A cell is in the category that its story fits, and one that wasn't lost fits no other. So the

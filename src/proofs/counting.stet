@@ -1,5 +1,5 @@
 // Why each of a zone's cells is counted once, in the category that its own bytes give it.
-part of stripes
+part of scanners
 
 proof fn cell_is_categorised(
   case: Case,
@@ -207,7 +207,7 @@ proof fn band_is_added(
   }
 }
 
-proof fn empty_rows_add_nothing(
+pub proof fn empty_rows_add_nothing(
   case: Case,
   area: Layout,
   legends: [Legend],

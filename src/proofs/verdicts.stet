@@ -1,5 +1,5 @@
 // Why the verdicts on a band's losses are those that the rules give.
-part of stripes
+part of scanners
 
 spec fn speak_for_loss(covers: [Cover], case: Case, band: Band, loss: Loss) -> Bool {
   every cell in 0..64 {

@@ -1,0 +1,538 @@
+// Scans one band through all the surveys: dates its losses, judges them, and counts its cells.
+import masks
+import ./bands { Band, Files, Piece, Reader, Source, reads_match }
+import ./cases { Case }
+import ./categories { Category, category_count }
+import ./history { History, Loss, Outline, is_witnessed, reset, story_of }
+import ./layout {
+  Layout, PermitCells, ZoneCells, are_covers_of, are_in_words, are_zones_of, speak_for,
+}
+import ./linker { Linkers }
+import ./patches { Kind }
+import ./permits { Cover, Period, Verdicts }
+import ./regions { Region, Rows, Span }
+import ./rules { category_in, is_plain_count, story_in }
+import ./sightings { Legend, Plane, Sighted, has_cell }
+import ./stories { Look }
+import ./tallies { is_set }
+import ./totals { Totals }
+
+part proofs/verdicts, proofs/counting
+
+// Whether only the zones' totals are wanted, or their patches too.
+pub type Detail = totals | patches
+
+// All of a zone's cells in one word of a band. A word's members are a linked list.
+data Member { share: u32, next: u32, cells: u64 }
+
+const no_member = u32.max_value()
+
+// The working space for one band, which the stripe's next band uses again. A list of words has
+// one for each word of the band.
+pub type Scanner {
+  band: Band,
+  pub readonly reader: Reader,
+  sighted: Sighted = Sighted {},
+  history: History = History.new(),
+  wanted: Plane = [],  // The cells whose losses have to be dated.
+  covers: List<List<Cover>> = [],
+  first_member: List<u32> = [],
+  members: List<Member> = [],
+  permitted: Plane = [],  // These two are verdicts on first losses.
+  uncertain: Plane = [],
+}
+
+// Makes room for bands of up to this many rows.
+pub fn Scanner.new(columns: Size, rows: Size) -> Scanner {
+  claim result.reader.columns == columns
+
+  Scanner {
+    band: Band { rows: Rows { first: 0, end: 0 }, first_word: 0, words: 1 },
+    reader: Reader.new(columns, rows),
+  }
+}
+
+// The category that the rules give to one of the band's cells.
+spec fn category_at(case: Case, band: Band, seen: [Sighted], word: Int, cell: Int) -> Category {
+  opaque
+  rules.category_of(case, band.row_of(word), band.column_of(word, cell), story_of(seen, word, cell))
+}
+
+spec fn is_in_a_zone(zones: [ZoneCells], band: Band, word: Int, cell: Int) -> Bool {
+  any zone in zones {
+    zone.cells.has(band.row_of(word), band.column_of(word, cell))
+  }
+}
+
+spec fn is_in_a_permit(permits: [PermitCells], band: Band, word: Int, cell: Int) -> Bool {
+  any permit in permits {
+    permit.touches(band.row_of(word), band.column_of(word, cell))
+  }
+}
+
+// Every cell that's in both a zone and a permit is wanted.
+spec fn wants_enough(wanted: [u64], layout: Layout, band: Band) -> Bool {
+  wanted.size == band.rows.size() * band.words and every word in 0..wanted.size {
+    every cell in 0..64 {
+      if is_in_a_zone(layout.zones, band, word, cell)
+          and is_in_a_permit(layout.permits, band, word, cell) {
+        has_bit(wanted[word], cell)
+      }
+    }
+  }
+}
+
+// A loss has to be dated if it will be in a patch, or if a permit may have covered it.
+fn Scanner.start(edit self, band: Band, layout: Layout, detail: Detail) {
+  claim @band == band and @history.seen.size == 0 and wants_enough(@history.wanted, layout, band)
+  claim if detail is :patches {
+    every word in 0..@history.wanted.size {
+      every cell in 0..64 {
+        has_bit(@history.wanted[word], cell) == is_in_a_zone(layout.zones, band, word, cell)
+      }
+    }
+  }
+
+  @band = band
+  reset(edit @wanted, band.size(), 0)
+  match detail {
+    :totals => for at, permit in layout.permits {
+      invariant every word in 0..@wanted.size {
+        every cell in 0..64 {
+          has_bit(@wanted[word], cell) == is_in_a_permit(layout.permits[..at], band, word, cell)
+        }
+      }
+
+      band.paint(permit.centres, edit @wanted)
+      band.paint(permit.cut, edit @wanted)
+    }
+    :patches => for at, zone in layout.zones {
+      invariant every word in 0..@wanted.size {
+        every cell in 0..64 {
+          has_bit(@wanted[word], cell) == is_in_a_zone(layout.zones[..at], band, word, cell)
+        }
+      }
+
+      band.paint(zone.cells, edit @wanted)
+    }
+  }
+
+  @history.start(@wanted)
+}
+
+// Finds the zones of the lost cells.
+fn Scanner.add_members(edit self, share: Size, zone: Region) {
+  for piece in @band.pieces(zone) {
+    Piece { word, cells } = piece
+    if cells & @history.lost[word] == 0 { continue }
+    next = @first_member[word]
+    if next != no_member and @members[next].share == share {
+      @members[next].cells |= cells
+    } else {
+      @first_member[word] = u32(@members.size)
+      @members.push(Member { share: u32(share), next, cells })
+    }
+  }
+}
+
+// Finds the permits of the lost cells, and their zones if they're to be in patches.
+fn Scanner.locate_losses(edit self, case: Case, layout: Layout, detail: Detail) {
+  proved require layout.has_permits_of(case) and layout.stripe.has_all(@band.rows)
+  proved require @history.lost.size == @band.size()
+  claim are_covers_of(@covers, case, @band, @history.lost)
+
+  layout.find_covers(proof_only(case), @band, @history.lost, edit @covers)
+  reset(edit @first_member, @band.size(), no_member)
+  @members.clear()
+  if detail is :totals { return }
+  for share, zone in layout.zones { @add_members(share, zone.cells) }
+}
+
+// Adding the lowest set bit carries through its run, and so clears it.
+fn lowest_run(bits: u64) -> u64 { bits & ~(bits +% (bits & (0 -% bits))) }
+
+expect lowest_run(0b1101_1100) == 0b0001_1100
+expect lowest_run(u64.max_value()) == u64.max_value()
+
+spec fn verdict_on(case: Case, band: Band, loss: Loss, cell: Int) -> Category {
+  rules.verdict(
+    case,
+    band.row_of(loss.word),
+    band.column_of(loss.word, cell),
+    loss.last_intact,
+    loss.first_cleared,
+  )
+}
+
+// These are the cells of the loss on which the rules give this verdict.
+spec fn have_verdict(cells: u64, category: Category, case: Case, band: Band, loss: Loss) -> Bool {
+  every cell in 0..64 {
+    has_bit(cells, cell)
+      == (has_bit(loss.cells, cell) and verdict_on(case, band, loss, cell) == category)
+  }
+}
+
+// Gives each zone its unbroken runs of the cells. A run stops at the end of a word.
+inline fn Scanner.link(
+  self,
+  case: ProofOnly<Case>,
+  loss: Loss,
+  category: Category,
+  cells: u64,
+  edit linkers: [Linkers],
+  permits_of: fn(u64) -> List<Size>,
+) {
+  // No cell goes into a patch under the wrong verdict, whether or not it went before the judge.
+  proved require have_verdict(cells, category, case, @band, loss)
+
+  Loss { last_intact, first_cleared, is_repeat, .. } = loss
+  kind = Kind { first_cleared, last_intact, is_repeat, category }
+  (row, left) = @band.first_cell(loss.word)
+  var next = @first_member[loss.word]
+  while next != no_member {
+    member = @members[next]
+    next = member.next
+    var rest = cells & member.cells
+    if rest == 0 { continue }
+    edit linker = linkers[member.share].of(kind)
+    while rest != 0 {
+      run = lowest_run(rest)
+      rest &= ~run
+      start = left + masks.first_set_bit(run)
+      regrown = (run & loss.regrown).count_ones()
+      linker.add(Span { row, start, end: start + run.count_ones() }, regrown, permits_of(run))
+    }
+  }
+}
+
+fn Scanner.judge(self, case: Case, loss: Loss, edit linkers: [Linkers]) -> Verdicts {
+  proved require loss.word < @covers.size and speak_for_loss(@covers[loss.word], case, @band, loss)
+  claim are_verdicts_on(result, case, @band, loss)
+
+  (covers, window) = (@covers[loss.word], case.window(loss.last_intact, loss.first_cleared))
+  verdicts = permits.judge(loss.cells, window, covers)
+  proof judge_follows_the_rules(covers, case, @band, loss, window, verdicts)
+  for (category, cells) in [
+    (Category.unpermitted, verdicts.unpermitted),
+    (Category.uncertain, verdicts.uncertain),
+    (Category.permitted, verdicts.permitted),
+  ] {
+    if cells == 0 { continue }
+    @link(proof_only(case), loss, category, cells, edit linkers, run => covers.filter_map(cover => {
+      if cover.touched(window) & run != 0 { cover.permit } else { none }
+    }))
+  }
+
+  verdicts
+}
+
+// The plane has just the category's cells, of those that are in a zone.
+spec fn Scanner.marks(self, plane: [u64], category: Category, case: Case, layout: Layout) -> Bool {
+  plane.size == @history.lost.size and every word in 0..plane.size {
+    every cell in 0..64 {
+      if is_in_a_zone(layout.zones, @band, word, cell) {
+        has_bit(plane[word], cell)
+          == (category_at(case, @band, @history.seen, word, cell) == category)
+      }
+    }
+  }
+}
+
+// Most losses are nowhere near a permit.
+simd fn Scanner.judge_losses(
+  edit self,
+  case: Case,
+  layout: ProofOnly<Layout>,
+  edit linkers: [Linkers],
+) {
+  proved require layout.has_permits_of(case) and layout.stripe.has_all(@band.rows)
+  proved require wants_enough(@history.wanted, layout, @band)
+  proved require are_covers_of(@covers, case, @band, @history.lost)
+
+  // Every permitted or uncertain cell is marked, so those that are left are unpermitted.
+  claim @marks(@permitted, :permitted, case, layout)
+    and @marks(@uncertain, :uncertain, case, layout)
+
+  reset(edit @permitted, @band.size(), 0)
+  reset(edit @uncertain, @band.size(), 0)
+  for at, loss in @history.losses {
+    invariant @permitted.size == @history.lost.size and @uncertain.size == @history.lost.size
+    invariant marks_so_far(@permitted, :permitted, case, @band, @history.losses[..at])
+    invariant marks_so_far(@uncertain, :uncertain, case, @band, @history.losses[..at])
+
+    proof loss_has_covers(@covers, case, @band, @history.seen, @history.lost, loss)
+    if @covers[loss.word].is_empty() {
+      proof uncovered_loss_is_unpermitted(case, @band, loss)
+      proof one_more_loss(@permitted, :permitted, case, @band, @history.losses, at, 0)
+      proof one_more_loss(@uncertain, :uncertain, case, @band, @history.losses, at, 0)
+      @link(proof_only(case), loss, :unpermitted, loss.cells, edit linkers, _ => [])
+      continue
+    }
+
+    verdicts = @judge(case, loss, edit linkers)
+    proof one_more_loss(
+      @permitted, :permitted, case, @band, @history.losses, at, verdicts.permitted,
+    )
+    proof one_more_loss(
+      @uncertain, :uncertain, case, @band, @history.losses, at, verdicts.uncertain,
+    )
+    if not loss.is_repeat {
+      @uncertain[loss.word] |= verdicts.uncertain
+      @permitted[loss.word] |= verdicts.permitted
+    }
+  }
+
+  proof all_are_marked(@permitted, :permitted, case, layout, @band, @history)
+  proof all_are_marked(@uncertain, :uncertain, case, layout, @band, @history)
+}
+
+// Each of these words of the row has each zone's cells in their own category, and in no other.
+spec fn Scanner.has_row(
+  self,
+  bits: [Plane],
+  row: Int,
+  words: Int,
+  case: Case,
+  layout: Layout,
+) -> Bool {
+  bits.size == category_count and every at in 0..words {
+    word = @band.word_of(row, 64 * @band.first_word) + at
+    every cell in 0..64 {
+      every category in 0..category_count {
+        if is_in_a_zone(layout.zones, @band, word, cell) {
+          has_cell(bits[category], @band.first_word + at, cell)
+            == (category == Int(category_at(case, @band, @history.seen, word, cell)))
+        }
+      }
+    }
+  }
+}
+
+spec fn Scanner.is_judged(self, case: Case, layout: Layout) -> Bool {
+  @history.lost.size == @band.rows.size() * @band.words
+    and @marks(@permitted, :permitted, case, layout)
+    and @marks(@uncertain, :uncertain, case, layout)
+}
+
+// Fills `bits` with each category's cells in one whole row.
+simd fn Scanner.categorise(
+  self,
+  case: ProofOnly<Case>,
+  layout: ProofOnly<Layout>,
+  row: Size,
+  edit bits: [Plane],
+) {
+  require bits.size == category_count
+  proved require @band.rows.first <= row < @band.rows.end and @is_judged(case, layout)
+  claim @has_row(bits, row, @band.words, case, layout)
+
+  first = @band.word_at(row, @band.first_word)
+  for at in 0..@band.words {
+    invariant @has_row(bits, row, at, case, layout)
+
+    outline = @history.outline(first + at)
+    (uncertain, permitted) = (@uncertain[first + at], @permitted[first + at])
+    verdicts = Verdicts {
+      unpermitted: outline.lost & ~(uncertain | permitted),
+      uncertain,
+      permitted,
+    }
+
+    words = categories.categorise(outline, verdicts)
+    prove every cell in 0..64 {
+      every category in 0..category_count {
+        if is_in_a_zone(layout.zones, @band, first + at, cell) {
+          has_bit(words[category], cell)
+            == (category == Int(category_at(case, @band, @history.seen, first + at, cell)))
+        }
+      }
+    } by {
+      unfold category_at(case, @band, @history.seen, first + at, cell)
+      cell_is_categorised(
+        case,
+        @band.row_of(first + at),
+        @band.column_of(first + at, cell),
+        story_of(@history.seen, first + at, cell),
+        outline,
+        verdicts,
+        cell,
+      )
+    }
+
+    spec before = bits
+    for next, cells in words {
+      invariant every category in 0..category_count {
+        if category < next {
+          @band.first_word + at < before[category].size
+            and bits[category]
+              == before[category].with_item_at(@band.first_word + at, words[category])
+        } else {
+          bits[category] == before[category]
+        }
+      }
+
+      bits[next][@band.first_word + at] = cells
+    }
+  }
+}
+
+// The totals have gained the zone's cells in the band's rows above `end`.
+spec fn Scanner.has_added(
+  self,
+  before: Totals,
+  totals: Totals,
+  zone: Region,
+  end: Int,
+  case: Case,
+) -> Bool {
+  every category in 0..category_count {
+    every row: Int {
+      every column: Int {
+        totals.times(category, row, column)
+          == before.times(category, row, column) + Int(
+            @band.rows.first <= row < end
+              and zone.has(row, column)
+              and category == Int(
+                category_at(case, @band, @history.seen, @band.word_of(row, column), column % 64)
+              )
+          )
+      }
+    }
+  }
+}
+
+fn Scanner.tally(self, case: ProofOnly<Case>, layout: Layout, edit totals: [Totals]) {
+  proved require @is_judged(case, layout) and totals.size == layout.zones.size
+  proved require are_in_words(
+    layout.zones,
+    @band.rows,
+    @band.first_word,
+    @band.first_word + @band.words,
+  )
+  claim every at, zone in layout.zones {
+    @has_added((old totals)[at], totals[at], zone.cells, @band.rows.end, case)
+  }
+
+  var bits = List.filled(category_count, List.filled(@band.first_word + @band.words, u64(0)))
+  for row in @band.rows.first..@band.rows.end {
+    invariant every at, zone in layout.zones {
+      @has_added((old totals)[at], totals[at], zone.cells, row, case)
+    }
+
+    @categorise(case, proof_only(layout), row, edit bits)
+    for next, zone in layout.zones {
+      invariant every at, it in layout.zones {
+        @has_added((old totals)[at], totals[at], it.cells, row + Int(at < next), case)
+      }
+
+      spans = zone.cells.in_rows(Rows { first: row, end: row + 1 })
+      spec before = totals[next]
+      totals[next].add_spans(spans, bits)
+      proof row_is_added(
+        self,
+        case,
+        layout,
+        next,
+        row,
+        spans,
+        bits,
+        (old totals)[next],
+        before,
+        totals[next],
+      )
+    }
+  }
+}
+
+// Reads a band of each survey, and follows its cells through them.
+fn Scanner.follow<E>(edit self, legends: [Legend], read: fn(Source, Size, edit [u8]) fails E) {
+  proved require @history.seen.size == 0 and @history.wanted.size == @band.size()
+  claim @history.wanted == old @history.wanted and @reader.columns == old @reader.columns
+  claim every files: Files {
+    if succeeds and reads_match(files) {
+      were_read(@history.seen, @band, @reader.columns, files, legends)
+    }
+  }
+
+  for survey, legend in legends {
+    invariant @history.wanted == old @history.wanted and @reader.columns == old @reader.columns
+    invariant every files: Files {
+      if reads_match(files) {
+        were_read(@history.seen, @band, @reader.columns, files, legends[..survey])
+      }
+    }
+
+    @reader.sight(@band, survey, legend, read, edit @sighted)
+    @history.add(edit @sighted)
+  }
+
+  @history.find_regrowth()
+}
+
+pub spec fn are_plain_counts(
+  totals: [Totals],
+  layout: Layout,
+  end: Int,
+  case: Case,
+  legends: [Legend],
+  files: Files,
+) -> Bool {
+  opaque
+  totals.size == layout.zones.size and every at, it in layout.zones {
+    it.zone < case.zones.size
+      and is_plain_count(
+        totals[at],
+        case.zones[it.zone],
+        layout.stripe.first,
+        end,
+        case,
+        legends,
+        files,
+      )
+  }
+}
+
+// Adds a band to each zone's totals and linkers.
+pub fn Scanner.scan<E>(
+  edit self,
+  case: Case,
+  layout: Layout,
+  legends: [Legend],
+  detail: Detail,
+  band: Band,
+  read: fn(Source, Size, edit [u8]) fails E,
+  edit totals: [Totals],
+  edit linkers: [Linkers],
+) {
+  proved require layout.has_permits_of(case) and layout.stripe.has_all(band.rows)
+  proved require are_zones_of(layout.zones, case, case.zones.size, layout.stripe)
+  proved require are_in_words(
+    layout.zones,
+    band.rows,
+    band.first_word,
+    band.first_word + band.words,
+  )
+  proved require totals.size == layout.zones.size and @reader.columns == case.grid.columns
+  claim @reader.columns == case.grid.columns
+  claim every files: Files {
+    if succeeds
+        and reads_match(files)
+        and are_plain_counts(old totals, layout, band.rows.first, case, legends, files) {
+      are_plain_counts(totals, layout, band.rows.end, case, legends, files)
+    }
+  }
+
+  @start(band, layout, detail)
+  @follow(legends, read)
+  @locate_losses(case, layout, detail)
+  @judge_losses(case, proof_only(layout), edit linkers)
+  @tally(proof_only(case), layout, edit totals)
+  prove every files: Files {
+    if reads_match(files)
+        and are_plain_counts(old totals, layout, band.rows.first, case, legends, files) {
+      are_plain_counts(totals, layout, band.rows.end, case, legends, files)
+    }
+  } by {
+    band_is_added(self, case, layout, legends, files, old totals, totals)
+  }
+}
