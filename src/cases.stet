@@ -16,7 +16,7 @@ pub data Case {
   dates: List<time.Date>,  // One for each survey, earliest first.
   zones: List<Zone>,
   permits: List<Permit>,
-} where dates.size >= 2
+} where dates.size >= 2, every at in 1..dates.size { dates[at - 1] < dates[at] }
 
 // The days on which a loss between these two surveys could have happened.
 pub fn Case.window(self, last_intact: Size, first_cleared: Size) -> Period {

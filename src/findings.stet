@@ -4,7 +4,7 @@ import ./linker { Linkers }
 import ./patches { Group }
 import ./scanners { Detail }
 import ./stripes { Share }
-import ./tallies { Tally }
+import ./tallies { Cell, Tally }
 import ./totals { Totals }
 
 // The groups are in the order of their kinds. There are none if only totals were wanted.
@@ -26,6 +26,11 @@ type ZoneSoFar { cells: Size, totals: Totals, linkers: Linkers }
 pub type Gatherer { zones: List<ZoneSoFar> }
 
 pub fn Gatherer.new(zones: Size) -> Gatherer {
+  claim result.zones.size == zones
+  claim every zone in result.zones {
+    every cells in zone.totals.cells { cells.is_empty() }
+  }
+
   Gatherer {
     zones: List.filled_by(zones, _ => {
       ZoneSoFar { cells: 0, totals: Totals.new(), linkers: Linkers.new(0) }
@@ -33,9 +38,30 @@ pub fn Gatherer.new(zones: Size) -> Gatherer {
   }
 }
 
+// The cells that these shares counted in one category of one zone.
+spec fn counted_by(shares: [Share], zone: Int, category: Int) -> [Cell] {
+  last = shares.last() else return []
+  counted_by(shares[..shares.size - 1], zone, category)
+    + if last.zone == zone { last.totals.cells.get(category) else [] } else { [] }
+}
+
+spec fn have_gained(before: [ZoneSoFar], zones: [ZoneSoFar], shares: [Share]) -> Bool {
+  zones.size == before.size and every at, zone in zones {
+    every category in 0..category_count {
+      zone.totals.cells[category]
+        == before[at].totals.cells[category] + counted_by(shares, at, category)
+    }
+  }
+}
+
 // Stripes have to be added from north to south.
 pub fn Gatherer.add(edit self, take shares: List<Share>) {
-  for share in take shares {
+  // Each share's cells go to its own zone, and stay in their categories.
+  claim have_gained(old @zones, @zones, old shares)
+
+  for at, share in take shares {
+    invariant have_gained(old @zones, @zones, (old shares)[..at])
+
     edit zone = @zones[share.zone]
     zone.cells += share.cells
     zone.totals.add(share.totals)
@@ -45,8 +71,14 @@ pub fn Gatherer.add(edit self, take shares: List<Share>) {
 
 // Returns a Finding for each of the case's zones.
 pub fn Gatherer.finish(take self, detail: Detail) -> List<Finding> {
+  claim result.size == (old @zones).size
+  claim every at, finding in result { finding.tallies == (old @zones)[at].totals.tallies }
+
   var findings = List<Finding>()
-  for zone in take @zones {
+  for at, zone in take @zones {
+    invariant findings.size == at
+    invariant every done, found in findings { found.tallies == (old @zones)[done].totals.tallies }
+
     groups = zone.linkers.finish()
     finding = Finding { cells: zone.cells, tallies: zone.totals.tallies, groups }
     if not finding.adds_up(detail) { panic("a zone's figures don't add up") }

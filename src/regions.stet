@@ -5,7 +5,11 @@ import ./reading_order
 // The rows from `first` up to, but not including, `end`.
 pub data Rows { first: Size, end: Size } where first <= end
 
-pub fn Rows.size(self) -> Size { @end - @first }
+pub fn Rows.size(self) -> Size {
+  claim @first + result == @end
+
+  @end - @first
+}
 
 pub fn Rows.overlaps(self, other: Rows) -> Bool { max(@first, other.first) < min(@end, other.end) }
 

@@ -10,12 +10,22 @@ import ./scanners { Detail, Scanner, are_plain_counts, empty_rows_add_nothing }
 import ./sightings { Legend }
 import ./totals { Totals }
 
+spec fn times_in(stripes: [Rows], row: Int) -> Int {
+  stripes.count(stripe => stripe.first <= row < stripe.end)
+}
+
 // Stripes get shorter toward the end, so that the cores finish together.
 pub fn divide(rows: Rows, band_rows: Size, cores: Size) -> List<Rows> {
   require band_rows > 0, cores > 0
 
+  // Each row is in one stripe, and no other row is in any.
+  claim every row: Int { times_in(result, row) == Int(rows.first <= row < rows.end) }
+
   var stripes = List<Rows>(), first = rows.first
   while first < rows.end {
+    invariant rows.first <= first <= rows.end
+    invariant every row: Int { times_in(stripes, row) == Int(rows.first <= row < first) }
+
     height = max(min(rows.end - first, rows.size() / 2) / (4 * cores), 1).round_up(band_rows)
     end = min(first + height, rows.end)
     stripes.push(Rows { first, end })
@@ -38,7 +48,7 @@ pub fn scan<E>(
   band_rows: Size,
   read: fn(Source, Size, edit [u8]) fails E,
 ) -> List<Share> {
-  require band_rows > 0
+  require band_rows > 0, legends.size == case.dates.size
   proved require extents.are_of(case)
 
   // Whatever the files hold, and with either detail, each share's totals are the plain count.
