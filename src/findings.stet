@@ -2,6 +2,7 @@
 import ./categories { Category, category_count }
 import ./linker { Linkers }
 import ./patches { Group }
+import ./recounts { Recount }
 import ./scanners { Detail }
 import ./stripes { Share }
 import ./tallies { Cell, Tally }
@@ -10,18 +11,30 @@ import ./totals { Totals }
 // The groups are in the order of their kinds. There are none if only totals were wanted.
 pub data Finding { cells: Size, tallies: [Tally; category_count], groups: List<Group> }
 
-// The zone's size, its tallies and its patches are each counted in their own way, so each is a
-// check on the others.
-fn Finding.adds_up(self, detail: Detail) -> Bool {
-  if @tallies.sum(tally => tally.cells) != @cells { return false }
-  detail is :totals or [Category.unpermitted, :uncertain, :permitted].all(category => {
-    @tallies[Int(category)].cells == @groups.sum(group => {
-      if group.kind.category == category and not group.kind.is_repeat { group.cells() } else { 0 }
-    })
+fn first_losses(groups: [Group], category: Category) -> Size {
+  groups.sum(group => {
+    if group.kind.category == category and not group.kind.is_repeat { group.cells() } else { 0 }
   })
 }
 
-type ZoneSoFar { cells: Size, totals: Totals, linkers: Linkers }
+fn recount_of(groups: [Group]) -> Recount {
+  Recount {
+    unpermitted: first_losses(groups, :unpermitted),
+    uncertain: first_losses(groups, :uncertain),
+    permitted: first_losses(groups, :permitted),
+  }
+}
+
+// The zone's size, its tallies and the recount of its losses are each counted in their own way, so
+// each is a check on the others.
+fn Finding.adds_up(self, recount: Recount) -> Bool {
+  @tallies.sum(tally => tally.cells) == @cells
+    and @tallies[Int(Category.unpermitted)].cells == recount.unpermitted
+    and @tallies[Int(Category.uncertain)].cells == recount.uncertain
+    and @tallies[Int(Category.permitted)].cells == recount.permitted
+}
+
+type ZoneSoFar { cells: Size, totals: Totals, recount: Recount, linkers: Linkers }
 
 pub type Gatherer { zones: List<ZoneSoFar> }
 
@@ -33,7 +46,7 @@ pub fn Gatherer.new(zones: Size) -> Gatherer {
 
   Gatherer {
     zones: List.filled_by(zones, _ => {
-      ZoneSoFar { cells: 0, totals: Totals.new(), linkers: Linkers.new(0) }
+      ZoneSoFar { cells: 0, totals: Totals.new(), recount: Recount {}, linkers: Linkers.new(0) }
     }),
   }
 }
@@ -65,23 +78,41 @@ pub fn Gatherer.add(edit self, take shares: List<Share>) {
     edit zone = @zones[share.zone]
     zone.cells += share.cells
     zone.totals.add(share.totals)
+    zone.recount.add(share.recount)
     zone.linkers.append(share.linkers)
   }
 }
 
-// Returns a Finding for each of the case's zones.
+// Returns a Finding for each of the case's zones, or panics if one doesn't add up.
 pub fn Gatherer.finish(take self, detail: Detail) -> List<Finding> {
   claim result.size == (old @zones).size
+  claim every at, finding in result {
+    finding.adds_up(
+      if detail is :totals { (old @zones)[at].recount } else { recount_of(finding.groups) }
+    )
+  }
+
   claim every at, finding in result { finding.tallies == (old @zones)[at].totals.tallies }
 
   var findings = List<Finding>()
   for at, zone in take @zones {
     invariant findings.size == at
+    invariant every done, found in findings {
+      found.adds_up(
+        if detail is :totals { (old @zones)[done].recount } else { recount_of(found.groups) }
+      )
+    }
+
     invariant every done, found in findings { found.tallies == (old @zones)[done].totals.tallies }
 
     groups = zone.linkers.finish()
+    recount = match detail {
+      :totals => zone.recount
+      :patches => recount_of(groups)
+    }
+
     finding = Finding { cells: zone.cells, tallies: zone.totals.tallies, groups }
-    if not finding.adds_up(detail) { panic("a zone's figures don't add up") }
+    if not finding.adds_up(recount) { panic("a zone's figures don't add up") }
     findings.push(finding)
   }
 

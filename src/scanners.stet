@@ -10,6 +10,7 @@ import ./layout {
 import ./linker { Linkers }
 import ./patches { Kind }
 import ./permits { Cover, Period, Verdicts }
+import ./recounts { Recount }
 import ./regions { Region, Rows, Span }
 import ./rules { category_in, is_plain_count, story_in }
 import ./sightings { Legend, Plane, Sighted, has_cell }
@@ -492,7 +493,7 @@ pub spec fn are_plain_counts(
   }
 }
 
-// Adds a band to each zone's totals and linkers.
+// Adds a band to each zone's totals, and to its second count or its linkers.
 pub fn Scanner.scan<E>(
   edit self,
   case: Case,
@@ -502,6 +503,7 @@ pub fn Scanner.scan<E>(
   band: Band,
   read: fn(Source, Size, edit [u8]) fails E,
   edit totals: [Totals],
+  edit second_counts: [Recount],
   edit linkers: [Linkers],
 ) {
   proved require layout.has_permits_of(case) and layout.stripe.has_all(band.rows)
@@ -527,6 +529,18 @@ pub fn Scanner.scan<E>(
   @locate_losses(case, layout, detail)
   @judge_losses(case, proof_only(layout), edit linkers)
   @tally(proof_only(case), layout, edit totals)
+  if detail is :totals {
+    recounts.add_band(
+      case,
+      band,
+      layout.zones,
+      @history.lost,
+      @history.losses,
+      @covers,
+      edit second_counts,
+    )
+  }
+
   prove every files: Files {
     if reads_match(files)
         and are_plain_counts(old totals, layout, band.rows.first, case, legends, files) {

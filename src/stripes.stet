@@ -4,6 +4,7 @@ import ./bands { Files, Source, reads_match }
 import ./cases { Case }
 import ./layout { Extents, Layout, ZoneCells }
 import ./linker { Linkers }
+import ./recounts { Recount }
 import ./regions { Rows }
 import ./rules { is_plain_count }
 import ./scanners { Detail, Scanner, are_plain_counts, empty_rows_add_nothing }
@@ -36,7 +37,13 @@ pub fn divide(rows: Rows, band_rows: Size, cores: Size) -> List<Rows> {
 }
 
 // What one stripe holds of one zone.
-pub data Share { zone: Size, cells: Size, totals: Totals, linkers: Linkers }
+pub data Share {
+  zone: Size,
+  cells: Size,
+  totals: Totals,
+  recount: Recount,  // Only kept if there are to be no patches.
+  linkers: Linkers,
+}
 
 // There's a legend for each survey, and `read` fills a buffer from a position in one of the grids.
 pub fn scan<E>(
@@ -87,6 +94,7 @@ pub fn scan<E>(
   layout = Layout.of(case, extents, stripe)
   if layout.zones.is_empty() { return [] }
   var totals = List.filled(layout.zones.size, Totals.new())
+  var recounts = List.filled(layout.zones.size, Recount {})
   var linkers = List.filled_by(layout.zones.size, _ => Linkers.new(stripe.first))
   var scanner = Scanner.new(case.grid.columns, min(band_rows, stripe.size()))
   var first = stripe.first
@@ -105,7 +113,17 @@ pub fn scan<E>(
 
     rows = Rows { first, end: min(first + band_rows, stripe.end) }
     if layout.band(rows) is some(band) {
-      scanner.scan(case, layout, legends, detail, band, read, edit totals, edit linkers)
+      scanner.scan(
+        case,
+        layout,
+        legends,
+        detail,
+        band,
+        read,
+        edit totals,
+        edit recounts,
+        edit linkers,
+      )
     } else {
       prove every files: Files {
         if reads_match(files) {
@@ -126,7 +144,13 @@ pub fn scan<E>(
     }
 
     ZoneCells { zone, cells } = layout.zones[at]
-    shares.push(Share { zone, cells: cells.size(), totals: totals[at], linkers: found })
+    shares.push(Share {
+      zone,
+      cells: cells.size(),
+      totals: totals[at],
+      recount: recounts[at],
+      linkers: found,
+    })
   }
 
   shares
