@@ -2,6 +2,7 @@
 import sim
 import time
 import ./cases { Case, Permit, Zone }
+import ./grid { Grid, Point }
 import ./permits { Period }
 import ./plain { Survey }
 import ./plain_geometry { any_polygon, small_grid }
@@ -29,6 +30,31 @@ pub fn any_case() -> Case {
   })
 
   Case { grid, intact_from: 50, dates, zones, permits }
+}
+
+// A case that the program accepts: its zones stay on the grid, and so does one permit. Some permits
+// have several areas.
+pub fn any_acceptable_case() -> Case {
+  var case = any_case()
+  Grid { corner, cell_width, cell_height, columns, rows } = case.grid
+  for edit zone in case.zones {
+    for edit part in zone.parts {
+      part.rings = part.rings.map(ring => ring.map(point => Point {
+        east: point.east.clamp(corner.east, corner.east + columns * cell_width),
+        north: point.north.clamp(corner.north - rows * cell_height, corner.north),
+      }))
+    }
+  }
+
+  for at, permit in copy case.permits {
+    if at == 0 {
+      case.permits[0].area.rings[0][0] = Point { east: corner.east + 1, north: corner.north - 1 }
+    } else if Sim.below(3) == 0 {
+      case.permits[at] = Permit { ..case.permits[at - 1], area: permit.area }
+    }
+  }
+
+  case
 }
 
 // A cell usually copies a neighbour, so that patches have some size and shape.

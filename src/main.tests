@@ -1,5 +1,9 @@
 // These tests run the real main on a simulated machine.
+import csv
 import server/scenarios { CommandResult, read_file, run_command, write_file }
+import ./made_up
+import ./plain
+import ./written_out
 
 const header = "NCOLS 5\nNROWS 2\nULXMAP 1005\nULYMAP 2015\nXDIM 10\nYDIM 10\nNODATA 255\n"
 
@@ -72,6 +76,25 @@ test "every patch is dated, though the surveys are listed out of order" with sce
       "Ridge,3,uncertain,first,2020-06-01,2022-06-01,P1,1,0.0100,0,1010,2010,1020,2020",
     ]
     expect run_command("c").stdout.starts_with("Surveys: 3, from 2020-06-01 to 2022-06-01\n")
+  })
+}
+
+fn rows_of(table_text: Str) -> List<Text> {
+  csv.rows(table_text, ',')[1..].map(row => row.join("|"))
+}
+
+test "from the files to the tables, any case gets the plain version's figures" (_seed: u64)
+    with scenarios {
+  case = made_up.any_acceptable_case()
+  surveys = made_up.any_surveys(case)
+  files = written_out.files_of(case, surveys)
+  expected = plain.findings_of(case, surveys)
+  scenarios.run(main, autostart: false, files: [("c/case.json", "")], () => {
+    for (name, bytes) in files { write_file("c/{name}", bytes) }
+    (zones, patches) = (run_command("c --csv zones"), run_command("c --csv patches"))
+    expect zones.exit_code == 0 and patches.exit_code == 0
+    expect rows_of(zones.stdout) == written_out.zone_lines(case, expected)
+    expect rows_of(patches.stdout) == written_out.patch_lines(case, expected)
   })
 }
 
