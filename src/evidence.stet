@@ -22,6 +22,8 @@ pub data Refusal { file: Text, reason: Text }
 
 // A .bil file, as it was when its size was checked. It's kept open if the system allows that many.
 type Raster { name: Text, path: Path, header: Header, stat: io.Stat, file: io.File? }
+  claim @stat.size == @header.grid.columns * @header.grid.rows
+
 type Survey { vegetation: Raster, cloud: Raster }
 
 pub type Evidence {
@@ -32,6 +34,10 @@ pub type Evidence {
   // make lawful clearing look unpermitted, so the user has to hear of these.
   pub readonly stray_permits: List<Text>,
 }
+  // Figures only come from grids that line up.
+  claim every survey in @surveys {
+    survey.vegetation.header.grid == @case.grid and survey.cloud.header.grid == @case.grid
+  }
 
 data Listed { date: time.Date, vegetation: Text, cloud: Text }
 data Listing { intact_from: u8, surveys: List<Listed> }
@@ -124,6 +130,12 @@ fn Raster.check_lines_up(self, first: Raster) {
 }
 
 fn shared_grid(surveys: [Survey]) -> Grid {
+  claim if succeeds {
+    every survey in surveys {
+      survey.vegetation.header.grid == result and survey.cloud.header.grid == result
+    }
+  }
+
   first = surveys[0].vegetation
   for survey in surveys {
     survey.vegetation.check_lines_up(first)
