@@ -40,8 +40,6 @@ pub inline fn Band.word_at(self, row: Size, word: Size) -> Size {
   claim result < @rows.size() * @words and result == @word_of(row, 64 * word)
   claim every other in 0..@rows.size() * @words {
     (other == result) == (@row_of(other) == row and @place_in_row(other) == word)
-  } by {
-    words_are_numbered(self, row, word, other)
   }
 
   (row - @rows.first) * @words + word - @first_word
@@ -291,19 +289,11 @@ pub fn Reader.sight<E>(
     invariant first <= band.rows.size()
       and (rows_at_once == 1 or first == 0 or first == band.rows.size())
     invariant are_apart(sighted, first * band.words)
-    invariant every files: Files {
-      if reads_match(files) {
-        band.shows(sighted, band.rows.first + first, @columns, files, survey, legend)
-      }
-    }
 
     at = (band.rows.first + first) * @columns + left
     size = (rows_at_once - 1) * @columns + width
     fetch(:vegetation(survey), at, edit @vegetation[..size], read)
     fetch(:cloud(survey), at, edit @cloud[..size], read)
-    prove every files: Files {
-      if reads_match(files) { files.hold(survey, at, @vegetation[..size], @cloud[..size]) }
-    }
 
     for row in 0..rows_at_once {
       invariant are_apart(sighted, (first + row) * band.words)
@@ -323,13 +313,11 @@ pub fn Reader.sight<E>(
         band.words,
         edit sighted,
       )
-      prove start + width <= size
       prove every files: Files {
         if reads_match(files) {
           band.shows(sighted, band.rows.first + first + row + 1, @columns, files, survey, legend)
         }
       } by {
-        part_is_held(files, survey, at, @vegetation, @cloud, size, start, width, band.words * 64)
         row_is_shown(
           band,
           before,

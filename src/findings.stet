@@ -97,13 +97,6 @@ pub fn Gatherer.finish(take self, detail: Detail) -> List<Finding> {
   var findings = List<Finding>()
   for at, zone in take @zones {
     invariant findings.size == at
-    invariant every done, found in findings {
-      found.adds_up(
-        if detail is :totals { (old @zones)[done].recount } else { recount_of(found.groups) }
-      )
-    }
-
-    invariant every done, found in findings { found.tallies == (old @zones)[done].totals.tallies }
 
     groups = zone.linkers.finish()
     recount = match detail {

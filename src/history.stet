@@ -181,7 +181,6 @@ inline fn add_losses(
 
   var undated = fallen, last_intact = intact.size
   while undated != 0 {
-    invariant (old losses).is_prefix_of(losses)
     invariant every cell in 0..64 {
       if has_bit(undated, cell) {
         story = story_of(seen, word, cell)
@@ -358,13 +357,9 @@ pub fn History.find_regrowth(edit self) {
 
   var seen_later = copy @standing
   for edit loss in reverse @losses {
-    invariant are_alike(old @losses, @losses)
-
     loss.regrown = loss.cells & seen_later[loss.word]
     seen_later[loss.word] |= loss.cells
   }
-
-  proof regrowth_changes_nothing(@seen, @wanted, old @losses, @losses)
 }
 
 pub inline fn History.outline(self, word: Size) -> Outline {

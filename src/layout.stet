@@ -149,8 +149,6 @@ pub fn Layout.of(case: Case, extents: Extents, stripe: Rows) -> Layout {
 
   var zones = List<ZoneCells>(), permits = List<PermitCells>()
   for at, zone in case.zones {
-    invariant are_zones_of(zones, case, at, stripe)
-
     if not extents.zones[at].overlaps(stripe) { continue }
     zones.push(ZoneCells { zone: at, cells: cells_of(zone, case.grid, stripe) })
   }
@@ -194,7 +192,6 @@ pub fn Layout.band(self, rows: Rows) -> Band? {
 
     spans = zone.cells.in_rows(rows)
     for at, span in spans {
-      invariant are_in_words(@zones[..done], rows, first_word, end_word)
       invariant every earlier in spans[..at] {
         first_word <= earlier.start / 64 and earlier.end <= 64 * end_word
       }
@@ -326,7 +323,6 @@ fn PermitCells.add_covers(
 
     spec word = piece.word
     spec had = (cells_in(centres, word) & lost[word], cells_in(cut[..at], word) & lost[word])
-    prove @is_added((old covers)[word], covers[word], had.0, had.1)
     @add_cover(0, piece.cells & lost[piece.word], edit covers[piece.word])
     prove cells_in(cut[..at + 1], word) & lost[word] == had.1 | (piece.cells & lost[word])
     prove @is_added((old covers)[word], covers[word], had.0, had.1 | (piece.cells & lost[word]))
@@ -392,14 +388,9 @@ pub fn Layout.find_covers(
   // No permit is left out of a lost cell's covers, and none is added.
   claim are_covers_of(covers, case, band, lost)
 
-  proof unfold @has_permits_of(case)
   for edit here in covers { here.clear() }
   covers.grow_to(lost.size, [])
-  prove every word in 0..lost.size { covers[word].is_empty() }
   for at, permit in @permits {
-    invariant all_stand_for(covers, @permits[..at], band, lost)
-    invariant are_before(covers, lost.size, if at == 0 { 0 } else { @permits[at - 1].permit + 1 })
-
     permit.add_covers(band, lost, edit covers, proof_only(@permits[..at]))
   }
 

@@ -164,13 +164,8 @@ pub fn Polygon.rows(self, grid: Grid) -> Rows {
   }
 
   var north = grid.corner.north - grid.rows * grid.cell_height, south: Int = grid.corner.north
-  for done, ring in @rings {
-    invariant are_between(@rings[..done], north, south)
-
-    for at, point in ring {
-      invariant are_between(@rings[..done], north, south)
-      invariant every earlier in ring[..at] { south <= earlier.north <= north }
-
+  for ring in @rings {
+    for point in ring {
       (north, south) = (max(north, point.north), min(south, point.north))
     }
   }
@@ -221,7 +216,6 @@ inline fn Edge.centre_rows(self, grid: Grid, rows: Rows) -> (Size, Size) {
     (result.0 <= row < result.1) == @is_level_with(grid, row)
   } by {
     centre_is_past(@top_y, grid.cell_height, row)
-    centre_is_past(@bottom_y, grid.cell_height, row)
   }
 
   half = grid.cell_height
@@ -244,7 +238,6 @@ inline fn Edge.add_crossings(self, grid: Grid, rows: Rows, edit crossings: List<
 
   (first_row, end_row) = @centre_rows(grid, rows)
   for next in first_row..end_row {
-    invariant are_within(crossings, grid, rows)
     invariant every row in rows.first..rows.end {
       every column in 0..=grid.columns {
         crossed(crossings, row, column)
@@ -280,7 +273,6 @@ fn spans_between(crossings: [(Size, Size)], columns: ProofOnly<Size>) -> List<Sp
           or span.row == crossings[at - 1].0 and span.start <= crossings[at - 1].1)
     }
 
-    invariant every row: Int { crossed(crossings[..at], row, columns) % 2 == 0 }
     invariant every row: Int {
       every column: Int {
         spans_have(spans, row, column) == (crossed(crossings[..at], row, column) % 2 == 1)
@@ -290,17 +282,6 @@ fn spans_between(crossings: [(Size, Size)], columns: ProofOnly<Size>) -> List<Sp
     (row, start) = crossings[at]
     (_, end) = crossings[at + 1]
     proof pair_shares_row(crossings, at, columns)
-    prove every other: Int {
-      every column: Int {
-        crossed(crossings[..at + 2], other, column)
-          == crossed(crossings[..at], other, column)
-            + Int(other == row and start <= column)
-            + Int(other == row and end <= column)
-      }
-    } by {
-      one_more_crossing(crossings, at, other, column)
-      one_more_crossing(crossings, at + 1, other, column)
-    }
 
     prove every column: Int {
       if start <= column {
@@ -313,7 +294,6 @@ fn spans_between(crossings: [(Size, Size)], columns: ProofOnly<Size>) -> List<Sp
   }
 
   proof if at < crossings.size { one_more_crossing(crossings, at, crossings[at].0, columns) }
-  prove at == crossings.size
   spans
 }
 
@@ -366,33 +346,16 @@ inline fn Edge.add_cuts(self, grid: Grid, rows: Rows, edit spans: List<Span>) {
   (width, height) = (2 * grid.cell_width, 2 * grid.cell_height)
   first_row = clip(@top_y.floor_div(height), rows.first, rows.end)
   end_row = clip(@bottom_y.ceil_div(height), rows.first, rows.end)
-  prove every row in rows.first..rows.end {
-    (first_row <= row < end_row) == (@top_y < (row + 1) * height and @bottom_y > row * height)
-  } by {
-    borders_are_past(@top_y, height, row)
-    borders_are_past(@bottom_y, height, row)
-  }
 
   prove every row in rows.first..rows.end {
     every column: Int {
       if @cuts(grid, row, column) { first_row <= row < end_row }
     }
-  } by {
-    unfold @cuts(grid, row, column)
   }
 
   if first_row >= end_row { return }
   var enters = @x_near(first_row * height)
   for next in first_row..end_row {
-    invariant @is_bracketed(next * height, enters)
-    invariant every row: Int {
-      every column: Int {
-        spans_have(spans, row, column)
-          == (spans_have(old spans, row, column)
-            or rows.first <= row < next and 0 <= column < grid.columns and @cuts(grid, row, column))
-      }
-    }
-
     leaves = @x_near((next + 1) * height)
     start = clip(min(enters.0, leaves.0).floor_div(width), 0, grid.columns)
     end = clip(max(enters.1, leaves.1).ceil_div(width), 0, grid.columns)
@@ -468,14 +431,6 @@ pub proof fn uncut_cell_is_like_its_centre(
 
   (width, height) = (2 * grid.cell_width, 2 * grid.cell_height)
   centre = centre_of(grid, row, column)
-  unfold polygon.cuts(grid, row, column)
-  unfold polygon.contains(grid, place)
-  unfold polygon.contains(grid, centre)
-  prove every edge in edges_of(grid, polygon.rings) {
-    not edge.passes_through(column * width, row * height, (column + 1) * width, (row + 1) * height)
-  } by {
-    unfold edge.cuts(grid, row, column)
-  }
 
   clear_box_is_uniform(
     grid,

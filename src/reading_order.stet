@@ -25,12 +25,7 @@ inline fn row_starts<T: Plain>(items: [T], cell_of: fn(T) -> (Size, Size)) -> (I
   }
 
   var starts = List.filled(max(bottom - top, 0) + 1, 0)
-  for at, item in items {
-    invariant every row, count in starts { count == in_row(items[..at], cell_of, top + row - 1) }
-
-    proof one_more(items, cell_of, at)
-    starts[cell_of(item).0 - top + 1] += 1
-  }
+  for item in items { starts[cell_of(item).0 - top + 1] += 1 }
 
   for row in 1..starts.size {
     invariant every at, start in starts {
@@ -42,7 +37,6 @@ inline fn row_starts<T: Plain>(items: [T], cell_of: fn(T) -> (Size, Size)) -> (I
         }
     }
 
-    proof next_row(items, cell_of, top + row - 1)
     starts[row] += starts[row - 1]
   }
 
@@ -53,10 +47,9 @@ pub inline fn sorted<T: Plain>(items: [T], cell_of: fn(T) -> (Size, Size)) -> Li
   claim is_permutation(result, items) and is_sorted(result, cell_of)
 
   (top, starts) = row_starts(items, cell_of)
-  spec rows = starts.size
   var ends = starts, dealt = copy items
   for at, item in items {
-    invariant dealt.size == items.size and ends.size == rows
+    // Each row's part of `dealt` starts with the items that it has had so far.
     invariant are_dealt(items, cell_of, at, top, ends, dealt)
 
     row = cell_of(item).0 - top
@@ -69,15 +62,9 @@ pub inline fn sorted<T: Plain>(items: [T], cell_of: fn(T) -> (Size, Size)) -> Li
   var start = 0
   for row, end in ends {
     invariant start == if row == 0 { 0 } else { ends[row - 1] }
-    invariant 0 <= start <= dealt.size
-    invariant is_permutation(dealt, items)
     invariant are_row_ends(dealt, cell_of, top, ends) and is_sorted(dealt[..start], cell_of)
 
-    spec before = dealt
     dealt[start..end].sort_by(item => cell_of(item).1)
-    prove every at in start..end { cell_of(before[at]).0 == top + row }
-    prove every at in start..end { cell_of(dealt[at]).0 == top + row }
-    prove every at in 0..dealt.size { cell_of(dealt[at]).0 == cell_of(before[at]).0 }
     start = end
   }
 

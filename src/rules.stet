@@ -102,8 +102,6 @@ pub proof fn one_category_fits(case: Case, row: Int, column: Int, story: [Look])
       category == category_of(case, row, column, story)
     }
   }
-
-  unfold stories.is_lost_by(story, story.size)
 }
 
 // Nobody is accused who had a permit for any point of the cell, on any day from one sighting to the
@@ -124,8 +122,6 @@ pub proof fn unpermitted_had_no_permit(
         and permit.area.contains(case.grid, place))
     }
   } by {
-    unfold verdict(case, row, column, last_intact, first_cleared)
-    unfold case.is_touched_on(row, column, day)
     if not permit.area.cuts(case.grid, row, column) {
       polygons.uncut_cell_is_like_its_centre(permit.area, case.grid, row, column, place)
     }
@@ -149,8 +145,6 @@ pub proof fn permitted_had_a_permit(
       permit.period.first <= day <= permit.period.last and permit.area.contains(case.grid, place)
     }
   } by {
-    unfold verdict(case, row, column, last_intact, first_cleared)
-    unfold case.is_covered_on(row, column, day)
     prove every permit in case.permits {
       if permit.fills(case.grid, row, column) { permit.area.contains(case.grid, place) }
     } by {

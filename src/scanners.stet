@@ -257,26 +257,17 @@ simd fn Scanner.judge_losses(
   reset(edit @permitted, @band.size(), 0)
   reset(edit @uncertain, @band.size(), 0)
   for at, loss in @history.losses {
-    invariant @permitted.size == @history.lost.size and @uncertain.size == @history.lost.size
     invariant marks_so_far(@permitted, :permitted, case, @band, @history.losses[..at])
     invariant marks_so_far(@uncertain, :uncertain, case, @band, @history.losses[..at])
 
     proof loss_has_covers(@covers, case, @band, @history.seen, @history.lost, loss)
     if @covers[loss.word].is_empty() {
       proof uncovered_loss_is_unpermitted(case, @band, loss)
-      proof one_more_loss(@permitted, :permitted, case, @band, @history.losses, at, 0)
-      proof one_more_loss(@uncertain, :uncertain, case, @band, @history.losses, at, 0)
       @link(proof_only(case), loss, :unpermitted, loss.cells, edit linkers, _ => [])
       continue
     }
 
     verdicts = @judge(case, loss, edit linkers)
-    proof one_more_loss(
-      @permitted, :permitted, case, @band, @history.losses, at, verdicts.permitted,
-    )
-    proof one_more_loss(
-      @uncertain, :uncertain, case, @band, @history.losses, at, verdicts.uncertain,
-    )
     if not loss.is_repeat {
       @uncertain[loss.word] |= verdicts.uncertain
       @permitted[loss.word] |= verdicts.permitted
@@ -329,8 +320,6 @@ simd fn Scanner.categorise(
 
   first = @band.word_at(row, @band.first_word)
   for at in 0..@band.words {
-    invariant @has_row(bits, row, at, case, layout)
-
     outline = @history.outline(first + at)
     (uncertain, permitted) = (@uncertain[first + at], @permitted[first + at])
     verdicts = Verdicts {
@@ -348,7 +337,6 @@ simd fn Scanner.categorise(
         }
       }
     } by {
-      unfold category_at(case, @band, @history.seen, first + at, cell)
       cell_is_categorised(
         case,
         @band.row_of(first + at),
@@ -360,20 +348,7 @@ simd fn Scanner.categorise(
       )
     }
 
-    spec before = bits
-    for next, cells in words {
-      invariant every category in 0..category_count {
-        if category < next {
-          @band.first_word + at < before[category].size
-            and bits[category]
-              == before[category].with_item_at(@band.first_word + at, words[category])
-        } else {
-          bits[category] == before[category]
-        }
-      }
-
-      bits[next][@band.first_word + at] = cells
-    }
+    for next, cells in words { bits[next][@band.first_word + at] = cells }
   }
 }
 
@@ -416,10 +391,6 @@ fn Scanner.tally(self, case: ProofOnly<Case>, layout: Layout, edit totals: [Tota
 
   var bits = List.filled(category_count, List.filled(@band.first_word + @band.words, u64(0)))
   for row in @band.rows.first..@band.rows.end {
-    invariant every at, zone in layout.zones {
-      @has_added((old totals)[at], totals[at], zone.cells, row, case)
-    }
-
     @categorise(case, proof_only(layout), row, edit bits)
     for next, zone in layout.zones {
       invariant every at, it in layout.zones {
@@ -456,7 +427,7 @@ fn Scanner.follow<E>(edit self, legends: [Legend], read: fn(Source, Size, edit [
   }
 
   for survey, legend in legends {
-    invariant @history.wanted == old @history.wanted and @reader.columns == old @reader.columns
+    // The history has seen just what the earlier surveys' files hold.
     invariant every files: Files {
       if reads_match(files) {
         were_read(@history.seen, @band, @reader.columns, files, legends[..survey])

@@ -45,8 +45,6 @@ pub proof fn loss_needs_standing(story: [Look], survey: Int) {
   claim every earlier in 0..survey {
     if is_loss(story, earlier, survey) { is_standing(story, survey) }
   }
-
-  intact_is_standing_or_lost(story, survey)
 }
 
 // A later survey changes nothing that the earlier ones showed.
@@ -60,10 +58,6 @@ pub proof fn past_is_kept(story: [Look], look: Look) {
     every earlier in 0..later {
       is_loss(story + [look], earlier, later) == is_loss(story, earlier, later)
     }
-  }
-
-  prove every survey in 0..=story.size {
-    is_standing(story + [look], survey) == is_standing(story, survey)
   }
 }
 
@@ -104,8 +98,4 @@ pub proof fn one_loss_is_first(story: [Look], last_intact: Int, first_cleared: I
   require is_loss(story, last_intact, first_cleared)
   claim is_lost(story)
   claim is_lost_by(story, first_cleared) or first_loss(story) == (last_intact, first_cleared)
-
-  unfold is_lost_by(story, story.size)
-  unfold is_lost_by(story, first_cleared)
-  unfold is_lost_by(story, first_loss(story).1)
 }

@@ -98,13 +98,9 @@ pub fn scan<E>(
   var linkers = List.filled_by(layout.zones.size, _ => Linkers.new(stripe.first))
   var scanner = Scanner.new(case.grid.columns, min(band_rows, stripe.size()))
   var first = stripe.first
-  prove every files: Files {
-    are_plain_counts(totals, layout, first, case, legends, files)
-  }
 
   while first < stripe.end {
     invariant stripe.first <= first <= stripe.end
-    invariant totals.size == layout.zones.size and scanner.reader.columns == case.grid.columns
     invariant every files: Files {
       if reads_match(files) {
         are_plain_counts(totals, layout, first, case, legends, files)
@@ -139,10 +135,6 @@ pub fn scan<E>(
 
   var shares = List<Share>()
   for at, found in take linkers {
-    invariant shares.size == at and every done, share in shares {
-      share.zone == layout.zones[done].zone and share.totals == totals[done]
-    }
-
     ZoneCells { zone, cells } = layout.zones[at]
     shares.push(Share {
       zone,

@@ -99,7 +99,6 @@ pub simd fn tally_span(row: [u64], span: Span) -> Tally {
       cells += word.count_ones()
     }
 
-    proof masked_word_is_counted(row, span, last)
     proof counts_join(row, span.start, 64 * last, span.end)
     cells += (row[last] & span.mask(last)).count_ones()
   }
@@ -107,22 +106,18 @@ pub simd fn tally_span(row: [u64], span: Span) -> Tally {
   prove cells == count_set(row, span.start, span.end)
   if cells == 0 { return Tally {} }
   while row[first] & span.mask(first) == 0 {
-    invariant span.first_word() <= first
     invariant every column in span.start..span.end {
       if is_set(row, column) { 64 * first <= column }
     }
 
-    proof masked_word_has_cells(row, span, first)
     first += 1
   }
 
   while row[last] & span.mask(last) == 0 {
-    invariant last <= span.last_word()
     invariant every column in span.start..span.end {
       if is_set(row, column) { column < 64 * last + 64 }
     }
 
-    proof masked_word_has_cells(row, span, last)
     last -= 1
   }
 

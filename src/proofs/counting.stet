@@ -20,21 +20,6 @@ proof fn cell_is_categorised(
   claim every category in 0..category_count {
     has_bit(categories.categorise(outline, verdicts)[category], cell) == (category == Int(own))
   }
-
-  rules.one_category_fits(case, row, column, story)
-  unfold stories.is_lost_by(story, story.size)
-}
-
-proof fn cell_has_a_bit(band: Band, row: Int, column: Int) {
-  spec word = band.word_of(row, column)
-
-  require band.rows.first <= row < band.rows.end,
-    band.first_word <= column / 64 < band.first_word + band.words,
-    0 <= column
-
-  claim band.row_of(word) == row and band.column_of(word, column % 64) == column
-
-  bands.words_are_numbered(band, row, column / 64, band.word_of(row, 64 * (column / 64)))
 }
 
 proof fn row_is_added(
@@ -84,12 +69,6 @@ proof fn row_is_added(
           ))
       }
     }
-  } by {
-    cell_has_a_bit(band, next, column)
-    at = column / 64 - band.first_word
-    prove is_in_a_zone(area.zones, band, band.word_of(next, 64 * band.first_word) + at, column % 64)
-    prove has_cell(bits[category], band.first_word + at, column % 64)
-      == is_set(bits[category], column)
   }
 }
 
@@ -124,9 +103,6 @@ proof fn cell_has_its_story(
   claim category_at(case, band, seen, word, column % 64)
     == category_in(files, legends, case, row, column)
 
-  cell_has_a_bit(band, row, column)
-  unfold category_at(case, band, seen, word, column % 64)
-  unfold category_in(files, legends, case, row, column)
   prove story_of(seen, word, column % 64)
     == story_in(files, legends, row * case.grid.columns + column)
 }
@@ -191,7 +167,6 @@ proof fn band_is_added(
 
   claim are_plain_counts(totals, area, band.rows.end, case, legends, files)
 
-  unfold are_plain_counts(before, area, band.rows.first, case, legends, files)
   prove every at, it in area.zones {
     is_plain_count(
       totals[at],

@@ -1,11 +1,6 @@
 // Why one more survey keeps a History's claims.
 part of history
 
-proof fn story_grows(seen: [Sighted], survey: Sighted, word: Int, cell: Int) {
-  claim story_of(seen + [survey], word, cell)
-    == story_of(seen, word, cell) + [survey.look(word, cell)]
-}
-
 proof fn past_is_kept(seen: [Sighted], survey: Sighted, word: Int, cell: Int) {
   spec before = story_of(seen, word, cell)
   spec after = story_of(seen + [survey], word, cell)
@@ -17,7 +12,6 @@ proof fn past_is_kept(seen: [Sighted], survey: Sighted, word: Int, cell: Int) {
     }
   }
 
-  story_grows(seen, survey, word, cell)
   stories.past_is_kept(before, survey.look(word, cell))
 }
 
@@ -42,8 +36,6 @@ proof fn planes_are_kept(
         and is_lost_by(story_of(seen + [survey], word, cell), seen.size)
           == is_lost_by(story_of(seen, word, cell), seen.size)
     }
-  } by {
-    past_is_kept(seen, survey, word, cell)
   }
 }
 
@@ -70,19 +62,6 @@ proof fn losses_are_kept(seen: [Sighted], survey: Sighted, wanted: [u64], losses
   }
 
   claim misses_none(seen + [survey], seen.size, wanted, losses)
-
-  prove every word in 0..wanted.size {
-    every cell in 0..64 {
-      every later in 0..seen.size {
-        every earlier in 0..later {
-          is_loss(story_of(seen + [survey], word, cell), earlier, later)
-            == is_loss(story_of(seen, word, cell), earlier, later)
-        }
-      }
-    }
-  } by {
-    past_is_kept(seen, survey, word, cell)
-  }
 }
 
 proof fn lost_follows(seen: [Sighted], survey: Int, standing: [u64], before: [u64], lost: [u64]) {
@@ -114,7 +93,6 @@ proof fn losses_follow(
   require are_listed(wanted.size, standing, seen[survey].cleared, wanted, survey, losses)
   claim misses_none(seen, survey + 1, wanted, losses)
 
-  prove misses_none(seen, survey, wanted, losses)
   prove every word in 0..wanted.size {
     every cell in 0..64 {
       every earlier in 0..survey {
@@ -123,8 +101,6 @@ proof fn losses_follow(
         }
       }
     }
-  } by {
-    stories.loss_needs_standing(story_of(seen, word, cell), survey)
   }
 }
 
@@ -146,17 +122,4 @@ proof fn planes_follow(
 
   claim are_standing(seen, survey + 1, standing)
   claim were_cleared(seen, survey + 1, cleared)
-}
-
-// The two lists differ only in which cells grew back.
-spec fn are_alike(before: [Loss], losses: [Loss]) -> Bool {
-  before.size == losses.size
-    and every at, loss in losses { loss == Loss { ..before[at], regrown: loss.regrown } }
-}
-
-proof fn regrowth_changes_nothing(seen: [Sighted], wanted: [u64], before: [Loss], losses: [Loss]) {
-  require are_alike(before, losses), misses_none(seen, seen.size, wanted, before)
-  require every loss in before { is_witnessed(seen, loss) }
-  claim every loss in losses { is_witnessed(seen, loss) }
-  claim misses_none(seen, seen.size, wanted, losses)
 }

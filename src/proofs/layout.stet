@@ -19,39 +19,10 @@ proof fn one_more_permit(
     has_bit(cut, cell) == permit.cut.has(row, column)
   claim stand_for(covers, cell, earlier + [permit], row, column)
 
-  unfold stand_for(before, cell, earlier, row, column)
-  unfold stand_for(covers, cell, earlier + [permit], row, column)
-  prove every day: Int {
-    is_touched_on(covers, cell, day)
-      == (is_touched_on(before, cell, day)
-        or permit.period.has(day) and permit.touches(row, column))
-  }
-
   prove every day: Int {
     is_covered_on(covers, cell, day)
       == (is_covered_on(before, cell, day) or permit.period.has(day) and permit.fills(row, column))
   }
-}
-
-proof fn permits_match(
-  permits: [PermitCells],
-  case: Case,
-  rows: Rows,
-  row: Int,
-  column: Int,
-  day: Int,
-) {
-  require are_permits_of(permits, case, case.permits.size, rows), rows.first <= row < rows.end
-  claim case.is_touched_on(row, column, day) == any it in permits {
-    it.period.first <= day <= it.period.last and it.touches(row, column)
-  }
-
-  claim case.is_covered_on(row, column, day) == any it in permits {
-    it.period.first <= day <= it.period.last and it.fills(row, column)
-  }
-
-  unfold case.is_touched_on(row, column, day)
-  unfold case.is_covered_on(row, column, day)
 }
 
 proof fn permits_are_the_cases(
@@ -66,14 +37,6 @@ proof fn permits_are_the_cases(
   require are_permits_of(permits, case, case.permits.size, rows), rows.first <= row < rows.end
   require stand_for(covers, cell, permits, row, column)
   claim speak_for(covers, cell, case, row, column)
-
-  unfold stand_for(covers, cell, permits, row, column)
-  prove every day: Int {
-    is_touched_on(covers, cell, day) == case.is_touched_on(row, column, day)
-      and is_covered_on(covers, cell, day) == case.is_covered_on(row, column, day)
-  } by {
-    permits_match(permits, case, rows, row, column, day)
-  }
 }
 
 pub proof fn no_permit_is_left_out(layout: Layout, case: Case, row: Int, column: Int, day: Int) {
@@ -81,7 +44,4 @@ pub proof fn no_permit_is_left_out(layout: Layout, case: Case, row: Int, column:
   claim if case.is_touched_on(row, column, day) {
     any it in layout.permits { it.touches(row, column) }
   }
-
-  unfold layout.has_permits_of(case)
-  permits_match(layout.permits, case, layout.stripe, row, column, day)
 }

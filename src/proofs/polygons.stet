@@ -36,8 +36,6 @@ proof fn leads_of_bracket(edge: Edge, y: Int, bracket: (Int, Int), x: Int) {
   require edge.is_bracketed(y, bracket)
   claim (bracket.0 < x) == (edge.lead(x, y) < 0)
   claim (bracket.1 > x) == (edge.lead(x, y) > 0)
-
-  if edge.top_y < y < edge.bottom_y { sides_of_bracket(edge, y, bracket, x) }
 }
 
 proof fn cut_is_between(
@@ -57,22 +55,10 @@ proof fn cut_is_between(
   claim edge.cuts(grid, row, column)
     == (min(enters.0, leaves.0) < (column + 1) * width and column * width < max(enters.1, leaves.1))
 
-  unfold edge.cuts(grid, row, column)
   leads_of_bracket(edge, row * height, enters, column * width)
   leads_of_bracket(edge, row * height, enters, (column + 1) * width)
   leads_of_bracket(edge, (row + 1) * height, leaves, column * width)
   leads_of_bracket(edge, (row + 1) * height, leaves, (column + 1) * width)
-}
-
-proof fn cutting_edge_is_near(edge: Edge, grid: Grid, rows: Rows, row: Int, column: Int) {
-  require rows.first <= row < rows.end
-  claim if edge.cuts(grid, row, column) or edge.is_level_with(grid, row) {
-    edge.is_near(grid, rows)
-  }
-
-  unfold edge.cuts(grid, row, column)
-  prove rows.first * grid.cell_height <= row * grid.cell_height
-  prove (row + 1) * grid.cell_height <= rows.end * grid.cell_height
 }
 
 proof fn only_near_edges_cut(polygon: Polygon, grid: Grid, rows: Rows, row: Int, column: Int) {
@@ -81,11 +67,6 @@ proof fn only_near_edges_cut(polygon: Polygon, grid: Grid, rows: Rows, row: Int,
     == any edge in near(edges_of(grid, polygon.rings), grid, rows) { edge.cuts(grid, row, column) }
 
   unfold polygon.cuts(grid, row, column)
-  prove every edge in edges_of(grid, polygon.rings) {
-    if edge.cuts(grid, row, column) { edge.is_near(grid, rows) }
-  } by {
-    cutting_edge_is_near(edge, grid, rows, row, column)
-  }
 }
 
 spec fn Edge.is_level_with(self, grid: Grid, row: Int) -> Bool {
@@ -130,10 +111,6 @@ proof fn pair_shares_row(crossings: [(Size, Size)], at: Int, columns: Int) {
   require crossed(crossings, crossings[at].0, columns) % 2 == 0,
     crossed(crossings[..at], crossings[at].0, columns) % 2 == 0
   claim crossings[at + 1].0 == crossings[at].0
-
-  row = crossings[at].0
-  one_more_crossing(crossings, at, row, columns)
-  prove crossed(crossings[at + 1..], row, columns) > 0
 }
 
 // The edge has one end in some set of points, and one outside it.
@@ -171,15 +148,10 @@ proof fn row_is_crossed(polygon: Polygon, grid: Grid, rows: Rows, row: Int, colu
 
   prove every edge in all {
     if edge.is_level_with(grid, row) { edge.is_near(grid, rows) }
-  } by {
-    cutting_edge_is_near(edge, grid, rows, row, column)
   }
 
-  prove near(all, grid, rows).count(edge => edge.is_crossed_by(grid, row, column))
-    == all.count(edge => edge.is_crossed_by(grid, row, column))
   centre = centre_of(grid, row, column)
   if column < grid.columns {
-    unfold polygon.contains(grid, centre)
     count_same(all, edge => edge.is_crossed_by(grid, row, column), edge => edge.is_west_of(centre))
   } else {
     rings_come_back(grid, polygon.rings, (_, y) => y <= centre.y)
@@ -209,8 +181,6 @@ proof fn cell_is_crossed(
   if rows.first <= row < rows.end and 0 <= column {
     row_is_crossed(polygon, grid, rows, row, min(column, grid.columns))
     prove crossed(crossings, row, column) == crossed(crossings, row, min(column, grid.columns))
-  } else {
-    prove crossed(crossings, row, column) == 0
   }
 }
 
@@ -282,15 +252,10 @@ proof fn cells_are_between(
 
   edges_are_between(grid, polygon.rings, north, south)
   borders_are_past(grid.corner.north - north, grid.cell_height, row)
-  borders_are_past(grid.corner.north - south, grid.cell_height, row)
-  unfold polygon.contains(grid, centre_of(grid, row, column))
-  unfold polygon.cuts(grid, row, column)
   prove every edge in edges_of(grid, polygon.rings) {
     if edge.cuts(grid, row, column) or edge.is_west_of(centre_of(grid, row, column)) {
       grid.corner.north - north < (row + 1) * grid.cell_height
         and row * grid.cell_height < grid.corner.north - south
     }
-  } by {
-    unfold edge.cuts(grid, row, column)
   }
 }

@@ -15,11 +15,6 @@ spec fn row_of<T: Exact>(items: [T], cell_of: fn(T) -> (Size, Size), row: Int) -
   items.filter(item => cell_of(item).0 == row)
 }
 
-proof fn one_more<T: Exact>(items: [T], cell_of: fn(T) -> (Size, Size), at: Int) {
-  require 0 <= at < items.size
-  claim items[..at + 1] == items[..at] + [items[at]]
-}
-
 proof fn next_row<T: Exact>(items: [T], cell_of: fn(T) -> (Size, Size), row: Int) {
   claim above(items, cell_of, row + 1) == above(items, cell_of, row) + in_row(items, cell_of, row)
 }
@@ -34,10 +29,6 @@ proof fn rows_are_apart<T: Exact>(
   require 0 <= done <= items.size, row < later
   claim above(items, cell_of, row) + in_row(items[..done], cell_of, row)
     <= above(items, cell_of, later)
-
-  next_row(items, cell_of, row)
-  prove in_row(items[..done], cell_of, row) <= in_row(items, cell_of, row)
-  prove above(items, cell_of, row + 1) <= above(items, cell_of, later)
 }
 
 // The row has its share of the first `done` items, from its start to `end`.
@@ -172,19 +163,7 @@ proof fn rows_are_dealt<T: Exact>(
     rows_are_dealt(items, cell_of, top, ends, dealt, rows - 1)
     next_row(items, cell_of, row)
     unfold is_dealt(items, cell_of, items.size, row, ends[rows - 1], dealt)
-    prove identical(
-      dealt[..above(items, cell_of, row + 1)],
-      dealt[..above(items, cell_of, row)] + row_of(items, cell_of, row),
-    )
-    rows_join(items, cell_of, row)
   }
-}
-
-proof fn rows_join<T: Exact>(items: [T], cell_of: fn(T) -> (Size, Size), row: Int) {
-  claim is_permutation(
-    items.filter(item => cell_of(item).0 < row) + row_of(items, cell_of, row),
-    items.filter(item => cell_of(item).0 < row + 1),
-  )
 }
 
 proof fn row_ends_here<T: Exact>(items: [T], cell_of: fn(T) -> (Size, Size), dealt: [T], row: Int) {
@@ -196,10 +175,7 @@ proof fn row_ends_here<T: Exact>(items: [T], cell_of: fn(T) -> (Size, Size), dea
   claim every at, item in dealt { (at < end) == (cell_of(item).0 < row) }
 
   prove every item in dealt[..end] { cell_of(item).0 < row }
-  prove above(dealt, cell_of, row) == end
   prove above(dealt[..end], cell_of, row) == end
-  prove above(dealt[end..], cell_of, row) == 0
-  prove every item in dealt[end..] { cell_of(item).0 >= row }
 }
 
 proof fn all_are_dealt<T: Exact>(
@@ -215,7 +191,6 @@ proof fn all_are_dealt<T: Exact>(
 
   rows_are_dealt(items, cell_of, top, ends, dealt, ends.size)
   prove identical(items.filter(item => cell_of(item).0 < top + ends.size), items)
-  prove is_permutation(dealt, items)
   prove every row, end in ends {
     0 <= end <= dealt.size
       and every at, item in dealt { (at < end) == (cell_of(item).0 <= top + row) }

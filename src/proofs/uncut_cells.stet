@@ -7,8 +7,6 @@ part of polygons
 proof fn stays_below_zero(base: Int, slope: Int, from: Int, at: Int, to: Int) {
   require from <= at <= to, base + slope * from <= 0, base + slope * to <= 0
   claim base + slope * at <= 0
-
-  cases slope >= 0
 }
 
 // Wherever the edge is level with the box, it's at or west of `x`.
@@ -23,9 +21,6 @@ proof fn edge_stays_west(edge: Edge, x: Int, north: Int, south: Int, place: Plac
 
   (across, down) = (edge.bottom_x - edge.top_x, edge.bottom_y - edge.top_y)
   base = -edge.top_y * across - (x - edge.top_x) * down
-  prove edge.side(Place { x, y: top }) <= 0 and edge.side(Place { x, y: bottom }) <= 0
-  prove base + across * top <= 0 and base + across * bottom <= 0
-  prove place.zoom * (base + across * top) <= 0 and place.zoom * (base + across * bottom) <= 0
   stays_below_zero(place.zoom * base, across, place.zoom * top, place.y, place.zoom * bottom)
   prove edge.side(place) == place.zoom * base + across * place.y - (place.x - place.zoom * x) * down
 }
@@ -43,14 +38,6 @@ proof fn edge_stays_east(edge: Edge, x: Int, north: Int, south: Int, place: Plac
   base = -edge.top_y * across - (x - edge.top_x) * down
   prove edge.side(Place { x, y: top }) >= 0 and edge.side(Place { x, y: bottom }) >= 0
   prove base + across * top >= 0 and base + across * bottom >= 0
-  prove place.zoom * (base + across * top) >= 0 and place.zoom * (base + across * bottom) >= 0
-  stays_below_zero(-place.zoom * base, -across, place.zoom * top, place.y, place.zoom * bottom)
-  prove edge.side(place) == place.zoom * base + across * place.y - (place.x - place.zoom * x) * down
-}
-
-proof fn zoom_keeps_order(zoom: Int, a: Int, b: Int) {
-  require zoom > 0
-  claim (zoom * a <= zoom * b) == (a <= b) and (zoom * b <= zoom * a) == (b <= a)
 }
 
 spec fn Place.is_not_north_of(self, y: Int) -> Bool { @zoom * y <= @y }
@@ -73,19 +60,11 @@ proof fn edge_keeps_to_one_hand(
       and edge.lead(west, south) <= 0)
   claim every y in [edge.top_y, edge.bottom_y] {
     (y > north or place.is_not_north_of(y)) and (y < south or not place.is_not_north_of(y))
-  } by {
-    zoom_keeps_order(place.zoom, y, north)
-    zoom_keeps_order(place.zoom, y, south)
   }
 
   claim west < east and north < south
   claim place.is_not_north_of(edge.top_y) or not place.is_not_north_of(edge.bottom_y)
 
-  zoom_keeps_order(place.zoom, west, east)
-  zoom_keeps_order(place.zoom, north, south)
-  zoom_keeps_order(place.zoom, edge.top_y, edge.bottom_y)
-  zoom_keeps_order(place.zoom, edge.top_y, south)
-  zoom_keeps_order(place.zoom, edge.bottom_y, north)
   if place.is_not_north_of(edge.top_y) and not place.is_not_north_of(edge.bottom_y) {
     if edge.lead(west, north) <= 0 and edge.lead(west, south) <= 0 {
       edge_stays_west(edge, west, north, south, place)

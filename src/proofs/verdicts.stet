@@ -29,6 +29,7 @@ proof fn loss_has_covers(
   require loss.word < lost.size
   claim speak_for_loss(covers[loss.word], case, band, loss)
 
+  // Covers are only found for the cells in `lost`, which has every cell of a listed loss.
   prove every cell in 0..64 {
     if has_bit(loss.cells, cell) { has_bit(lost[loss.word], cell) }
   } by {
@@ -55,34 +56,12 @@ proof fn judge_follows_the_rules(
       has_bit(verdicts.unpermitted, cell) == (verdict_on(case, band, loss, cell) is :unpermitted)
         and has_bit(verdicts.permitted, cell) == (verdict_on(case, band, loss, cell) is :permitted)
     }
-  } by {
-    unfold speak_for(covers, cell, case, band.row_of(loss.word), band.column_of(loss.word, cell))
-    unfold rules.verdict(
-      case,
-      band.row_of(loss.word),
-      band.column_of(loss.word, cell),
-      loss.last_intact,
-      loss.first_cleared,
-    )
   }
 }
 
 proof fn uncovered_loss_is_unpermitted(case: Case, band: Band, loss: Loss) {
   require speak_for_loss([], case, band, loss)
   claim are_verdicts_on(Verdicts { unpermitted: loss.cells }, case, band, loss)
-
-  prove every cell in 0..64 {
-    if has_bit(loss.cells, cell) { verdict_on(case, band, loss, cell) is :unpermitted }
-  } by {
-    unfold speak_for([], cell, case, band.row_of(loss.word), band.column_of(loss.word, cell))
-    unfold rules.verdict(
-      case,
-      band.row_of(loss.word),
-      band.column_of(loss.word, cell),
-      loss.last_intact,
-      loss.first_cleared,
-    )
-  }
 }
 
 spec fn is_marked_by(
@@ -115,33 +94,6 @@ spec fn marks_so_far(
   }
 }
 
-proof fn one_more_loss(
-  plane: [u64],
-  category: Category,
-  case: Case,
-  band: Band,
-  losses: [Loss],
-  at: Int,
-  cells: u64,
-) {
-  require 0 <= at < losses.size, losses[at].word < plane.size
-  require marks_so_far(plane, category, case, band, losses[..at]),
-    have_verdict(cells, category, case, band, losses[at])
-
-  spec word = losses[at].word
-  claim marks_so_far(
-    if losses[at].is_repeat or cells == 0 {
-      plane
-    } else {
-      plane.with_item_at(word, plane[word] | cells)
-    },
-    category,
-    case,
-    band,
-    losses[..at + 1],
-  )
-}
-
 // A loss that wasn't dated is in no permit, so its dates make no difference.
 proof fn cell_is_marked(
   category: Category,
@@ -170,12 +122,9 @@ proof fn cell_is_marked(
         and (loss.is_repeat
           or loss.last_intact == last_intact and loss.first_cleared == first_cleared)
     }
-  } by {
-    stories.one_loss_is_first(story, loss.last_intact, loss.first_cleared)
   }
 
   if category_at(case, band, past.seen, word, cell) == category {
-    unfold rules.verdict(case, row, column, last_intact, first_cleared)
     prove every day in rules.day_of(case, last_intact)..=rules.day_of(case, first_cleared) {
       if case.is_touched_on(row, column, day) { has_bit(past.wanted[word], cell) }
     } by {
