@@ -63,24 +63,48 @@ dates, and `regrown_cells` is how many of its cells were seen intact again later
 
 ## What's proved, and what isn't
 
-Proved, for every input:
-- The vector code reads each cell that it's given as intact, cleared or hidden by the rule above, so
-  a cell under cloud is never read as cleared.
-- Each loss that's dated from those readings was intact in its earlier survey, cleared in its later
-  one, and hidden in any between. That no loss is missed is only tested.
-- Given the cells that each permit covers, a loss near a permit is judged unpermitted, permitted or
-  uncertain exactly as the table says. Finding those cells from the permit's outline is only tested,
-  and so is the shortcut that counts a loss as unpermitted when no permit reaches it at any date.
+The proofs start from the dates, thresholds and outlines as they were parsed, and from the bytes that
+each read of a grid returned. They end at the counts and boxes, before those are written as text.
+They hold for every input, in any run that gets as far as its figures. The rules that they go by are
+written out for one cell and one day at a time in src/rules.stet, src/stories.stet and the `spec`
+functions that those name.
 
-Checked on every run, before anything is printed: each zone's categories add up to its size. Its
-first-loss patches are also checked to add up to its three kinds of loss, except with `--csv zones`,
-which finds no patches.
+**Proved**
+- **The totals are the plain count,** for the report and both tables. In each stripe of rows, every
+  cell of a zone is counted once, in the one category that its own bytes and the permits give it.
+  Nothing else is counted, such as the bits past the end of a row. Each category's box is the
+  smallest around its cells. (`scan` in src/stripes.stet)
+- **Cloud never counts as clearing, and no loss is missed.** A cell is counted as lost exactly when
+  one survey saw it intact and a later one saw it cleared.
+- **Nobody is accused who had a permit.** If a loss is unpermitted, no permit covered any point
+  inside that cell, however small the overlap, on any day from one sighting to the other. If it's
+  permitted, permits covered every such point on every one of those days. That goes from the
+  permits' outlines to the totals, and includes the shortcuts for losses that no permit reaches.
+- The stripes take in each of the rows that they're given once, and adding a stripe keeps its cells
+  in their own zone and category.
+- For the patches, every loss in a zone is found, repeats included. It was intact on its earlier
+  date, cleared on its later one and hidden in between. None is passed on under the wrong verdict.
+- Grids are only accepted if their headers line up and their sizes match them.
 
-Only tested: the code that joins those steps, the geometry, the counts, the boxes and the patches,
-which all have to match a plain, cell-by-cell version (src/plain.tests) on generated cases. The
-patches' rows have to match a plain version too (src/plain_tables.tests), and the quick reading of
-GeoJSON has to match a full parse. The rest of reading the files and writing the tables is tested on
-examples. All the test data is made up.
+**Checked on every run,** before anything is printed. A run that fails a check exits with 101.
+- Each zone's categories add up to its size.
+- Its three kinds of loss match a second count. That's the sum of its first-loss patches, or with
+  `--csv zones` a recount that goes loss by loss (src/recounts.stet). Both counts start from the
+  same lost cells and the same judge, so it's the proofs that vouch for those.
+
+**Only tested**
+- Parsing the files, choosing each survey's files and NODATA, and noticing that a grid has changed.
+- Handing the stripes to the cores and passing their results on (`examine` in src/evidence.stet).
+- Passing every loss on and joining them into patches, and each patch's size, box, permits and
+  regrown cells.
+- That an outline is only taken to pass through a cell if it really does. A slip there could make a
+  loss uncertain that should have been permitted or unpermitted, but couldn't accuse anyone.
+- Working out hectares and map coordinates, and writing the tables.
+
+On generated cases, both CSV tables of the whole command have to match a plain, cell-by-cell version
+(src/plain.tests), and so do the findings wherever the rows are divided. The patches' rows have to
+match a plain version too (src/plain_tables.tests), and the quick reading of GeoJSON has to match a
+full parse. The rest is tested on examples. All the test data is made up.
 
 ## Speed
 
@@ -94,7 +118,9 @@ cache), with 41 zones and 1,000 permits. They're on four cores, with the output 
 
 Most of that time is the system copying the grids out of its cache. They're read a band at a time,
 and only as far across as the zones reach. The patches are kept in memory, in about 3 bytes for one
-of a single cell, and 100 or more for any other. To repeat these timings:
+of a single cell, and 100 or more for any other. The recount for `--csv zones` costs little here,
+but adds half to the time of a case that's dense noise and lies wholly inside a permit. To repeat
+these timings:
 
     python3 bench/make.py tmp/noisy 1000
     python3 bench/make.py tmp/clean 0
