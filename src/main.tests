@@ -132,6 +132,15 @@ test "damaged or mismatched evidence gives no figures" with scenarios {
   })
 }
 
+test "a vegetation grid that's named twice gives no figures" with scenarios {
+  with_case(() => {
+    expect after_edit("case.json", "m-cloud.bil", "m.bil")
+      == "1 case.json: m.bil is the vegetation of 2021-06-01, so it can't be a cloud mask too"
+    expect after_edit("case.json", `"m.bil`, `"a.bil`)
+      == "1 case.json: a.bil is the vegetation of 2020-06-01, so it can't be that of 2021-06-01 too"
+  })
+}
+
 test "a zone off the grids, or permits on another map, give no figures" with scenarios {
   with_case(() => {
     expect after_edit("zones.geojson", "1050", "1055")
