@@ -39,6 +39,18 @@ pub type Evidence {
     survey.vegetation.header.grid == @case.grid and survey.cloud.header.grid == @case.grid
   }
 
+  // Each survey's vegetation is a file of its own, and no survey has that file as its cloud mask.
+  claim has_own_vegetation(@surveys)
+
+spec fn has_own_vegetation(surveys: [Survey]) -> Bool {
+  every at, survey in surveys {
+    every other_at, other in surveys {
+      survey.vegetation.stat != other.cloud.stat
+        and (at == other_at or survey.vegetation.stat != other.vegetation.stat)
+    }
+  }
+}
+
 data Listed { date: time.Date, vegetation: Text, cloud: Text }
 data Listing { intact_from: u8, surveys: List<Listed> }
 

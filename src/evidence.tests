@@ -39,6 +39,20 @@ test "a grid that's edited in place after it was checked gives no figures" {
   expect loaded.examine(:patches) fails io.Error { reason: :changed, .. }
 }
 
+test "a cloud mask may be used again, but a vegetation grid may not" {
+  [a, b, a_cloud, b_cloud] =
+    List.filled_by(4, _ => "{each("a", "b", "clear")}.bil") else panic("there are four")
+  listing = `{"intact_from":1,"surveys":[`
+    + "\{\"date\":\"2020-01-01\",\"vegetation\":\"{a}\",\"cloud\":\"{a_cloud}\"},"
+    + "\{\"date\":\"2021-01-01\",\"vegetation\":\"{b}\",\"cloud\":\"{b_cloud}\"}]}"
+  io.save("c/case.json", listing)
+  if Set.of([a, b, a_cloud]).size == 3 and b_cloud == a_cloud {
+    expect load("c", max_open: 4).surveys.size == 2
+  } else {
+    expect load("c", max_open: 4) fails Refusal { file: "case.json", .. }
+  }
+}
+
 test "a failing disk gives the right figures or none" {
   max_open = each(0, 4)
   expected = load("c", max_open).examine(:patches)
