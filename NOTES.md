@@ -24,7 +24,7 @@ SPEC.md leaves these open. Each is settled for now in the way that claims less a
 - A permit whose outline only runs along a cell's border doesn't touch that cell. A cell that two adjoining permits cover half each is uncertain.
 - Permits that follow each other with no day between count as unbroken cover.
 - Several features may share a permit's id, but not a zone's name. A permit has to have both dates, so give one that never ends the date 9999-12-31.
-- Surveys may be listed in any order, but no two may share a date.
+- Surveys may be listed in any order, but no two may share a date or a vegetation file, and a vegetation file can't be a cloud mask too. That holds through links, but a copy counts as another file. Surveys may share a cloud mask.
 - Coordinates and cell sizes are rounded to a micrometre. Hectares are rounded to a square metre in each row, so it's the cell counts that add up exactly.
 - A zone is refused if it goes half a cell or more beyond the grids. Pad them with NODATA to have that ground counted as never seen.
 - A permit's area that's wholly off the grids gets a warning. If there are permits and all are off the grids, the case is refused, since they're probably on another map.

@@ -157,6 +157,29 @@ fn shared_grid(surveys: [Survey]) -> Grid {
   first.header.grid
 }
 
+// A grid that's named twice is a slip in case.json, which would give a survey the wrong ground or
+// the wrong cloud. A Stat has the file's identity, so this sees through links.
+fn check_own_vegetation(surveys: [Survey], dates: [time.Date]) {
+  claim if succeeds { has_own_vegetation(surveys) }
+
+  for at, survey in surveys {
+    Raster { name, stat, .. } = survey.vegetation
+    used = "{name} is the vegetation of {dates[at]}"
+    for other_at, other in surveys {
+      if other.cloud.stat == stat {
+        fail Refusal { file: "case.json", reason: "{used}, so it can't be a cloud mask too" }
+      }
+
+      if other_at != at and other.vegetation.stat == stat {
+        fail Refusal {
+          file: "case.json",
+          reason: "{used}, so it can't be that of {dates[other_at]} too",
+        }
+      }
+    }
+  }
+}
+
 // Part of a zone would be left out of its size if the grids didn't cover it.
 fn check_zones(case: Case) {
   for zone in case.zones {
@@ -203,6 +226,7 @@ pub fn load(folder: Path, max_open: Int) -> Evidence {
     permits,
   }
 
+  check_own_vegetation(surveys, case.dates)
   check_zones(case)
   Evidence { stray_permits: stray_permits(case), case, surveys }
 }

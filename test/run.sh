@@ -33,6 +33,12 @@ if [ -e /dev/full ]; then
   [ "$code" = 3 ] || { echo "a full disk gave exit code $code"; exit 1; }
 fi
 
+# A link doesn't make one survey's vegetation into another's.
+cp -R demo linked
+ln -sf 2023-07-01.bil linked/2024-07-01.bil
+expect_exit 1 linked
+grep -q 'is the vegetation of 2023-07-01' err
+
 printf x >> demo/2024-07-01.bil
 expect_exit 1 demo
 grep -q 'has 121 bytes' err
