@@ -132,6 +132,13 @@ test "damaged or mismatched evidence gives no figures" with scenarios {
   })
 }
 
+test "a header that's cut short in its NODATA gives no figures" with scenarios {
+  with_case(() => {
+    expect after_edit("m.hdr", "255\n", "25")
+      == "1 m.hdr: NODATA may have been cut short. If it's right, add a line ending after it"
+  })
+}
+
 test "a vegetation grid that's named twice gives no figures" with scenarios {
   with_case(() => {
     expect after_edit("case.json", "m-cloud.bil", "m.bil")
