@@ -53,6 +53,24 @@ test "signed cells, padded rows and degrees are refused" {
   expect refusal("XDIM           10", "XDIM 0.00025").ends_with("in metres, not degrees")
 }
 
+// Nothing shows that a whole line is gone, and a header needn't have a NODATA.
+test "a header that's cut short never gives another NODATA" {
+  value = each(0..256)
+  whole = sample.replace("255", "{value}{each("", ".0")}") + each("\n", " \r\n")
+  expect parse(whole).no_data == u8(value)
+  for size in 0..whole.size {
+    text = whole.first_bytes(size)
+    header = parse(text) catch _ { continue }
+    expect header.no_data == if text.contains("NODATA") { u8(value) } else { none }
+  }
+}
+
+test "a header needs no last line ending if no digit could be missing" {
+  value = each(0, 26, 99, 255)
+  expect parse(sample.replace("255", "{value}")).no_data == u8(value)
+  expect parse("NODATA 2\n" + sample.replace("NODATA         255", "").trim()).no_data == 2
+}
+
 test "no value makes it panic" (line: u8, number: F64, count: Int, is_count: Bool) {
   var lines = sample.lines().map(it => "{it}")
   at = Int(line) % lines.size
