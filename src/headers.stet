@@ -53,6 +53,20 @@ fn Lines.no_data(edit self) -> u8? {
   fail BadHeader { reason: "NODATA has to be a whole number from 0 to 255" }
 }
 
+// A header that was cut short in any other number wouldn't line up with the rest, but nothing is
+// compared with NODATA. So the header can't stop where that could have had another digit.
+fn check_not_cut_short(text: Str, no_data: u8?) {
+  (before, after) = text.cut_last('\n')
+  last_line = (after else before).trim_start().upper_ascii()
+  if last_line.starts_with("NODATA")
+      and last_line == last_line.trim_end()
+      and no_data is some(1..=25) {
+    fail BadHeader {
+      reason: "NODATA may have been cut short. If it's right, add a line ending after it",
+    }
+  }
+}
+
 fn coordinate(metres: F64) -> Coordinate {
   grid.from_metres(metres) else fail BadHeader { reason: "the grid is off the map" }
 }
@@ -80,6 +94,7 @@ pub fn parse(text: Str) -> Header {
   corner = Point { east: coordinate(west), north: coordinate(north) }
   _ = (coordinate(west + F64(columns) * width), coordinate(north - F64(rows) * height))
   no_data = lines.no_data()
+  check_not_cut_short(text, no_data)
 
   lines.allow_only("NBANDS", "1")
   lines.allow_only("NBITS", "8")
