@@ -179,6 +179,20 @@ test "an area off the grids gets a warning, even if its permit has another" with
   })
 }
 
+test "a small zone on cleared ground isn't reported as free of clearing" with scenarios {
+  with_case(() => {
+    write_file("c/zones.geojson", one_feature(`"name":"Spring"`, 1031, 1034))
+    result = run_command("c")
+    expect not result.stdout.contains("No clearing was seen.")
+    expect result.stdout.contains(
+      "\nNo cell has its centre in this zone, so nothing was counted.\n"
+    )
+    expect result.exit_code == 0
+    expect result.stderr
+      == "clearing: warning: zone Spring has no cell's centre in it, so nothing was counted\n"
+  })
+}
+
 test "with no permits at all, every loss is unpermitted" with scenarios {
   with_case(() => {
     write_file("c/permits.geojson", `{"features":[]}`)
