@@ -98,6 +98,29 @@ test "from the files to the tables, any case gets the plain version's figures" (
   })
 }
 
+test "any zone is either examined, or is said not to have been" (_seed: u64) with scenarios {
+  case = made_up.any_acceptable_case()
+  surveys = made_up.any_surveys(case)
+  expected = plain.findings_of(case, surveys)
+  files = written_out.files_of(case, surveys)
+  scenarios.run(main, autostart: false, files: [("c/case.json", "")], () => {
+    for (name, bytes) in files { write_file("c/{name}", bytes) }
+    report = run_command("c")
+    sections = report.stdout.split_text("\nZone: ").list()[1..]
+    expect sections.size == expected.size
+    for at, finding in expected {
+      expect sections[at].contains("No clearing was seen.")
+        == (finding.cells > 0 and finding.patches.is_empty())
+      expect sections[at].contains("nothing was counted") == (finding.cells == 0)
+      expect report.stderr.contains(case.zones[at].name) == (finding.cells == 0)
+    }
+
+    for name in ["zones", "patches"] {
+      expect run_command("c --csv {name}").stderr == report.stderr
+    }
+  })
+}
+
 // Runs the case with one change to a file, and returns its exit code and message.
 fn after_edit(file: Str, from: Str, to: Str) -> Text {
   original = read_file("c/{file}") else panic("the case has this file")
