@@ -2,7 +2,9 @@
 import cli
 import io
 import system
+import ./cases { Case }
 import ./evidence { Refusal }
+import ./findings { Finding }
 import ./tables
 
 type Table = zones | patches
@@ -20,6 +22,16 @@ Options is cli.Cli { case as "CASE", csv as "--csv" }
 
 fn report_error(exit_code: u8, message: Str) -> u8 {
   io.report(exit_code, "clearing: {system.unquoted_line(message)}")
+}
+
+// Such a zone's zeros would otherwise pass for ground that wasn't cleared.
+fn warn_of_empty_zones(case: Case, found: [Finding]) {
+  for at, zone in case.zones {
+    if found[at].cells > 0 { continue }
+    Log.line(
+      "clearing: warning: zone {zone.name} has no cell's centre in it, so nothing was counted"
+    )
+  }
 }
 
 fn print(text: [u8]) { io.with_stdout(add => add(text)) }
@@ -49,6 +61,7 @@ fn main() -> u8 {
     }
 
     found = loaded.examine(if options.csv == :zones { :totals } else { :patches })
+    warn_of_empty_zones(loaded.case, found)
     (loaded.case, found)
   } catch e {
     return match e {

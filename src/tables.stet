@@ -110,7 +110,9 @@ fn put_report_page(edit text: List<u8>, case: Case, finding: Finding, page: Page
   }
 
   text.push('\n')
-  if page.sections.is_empty() {
+  if finding.cells == 0 {
+    text.extend("No cell has its centre in this zone, so nothing was counted.\n")
+  } else if page.sections.is_empty() {
     text.extend("No clearing was seen.\n")
   } else {
     pages.put_aligned(edit text, case, page)
