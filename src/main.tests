@@ -171,6 +171,18 @@ test "a vegetation grid that's named twice gives no figures" with scenarios {
   })
 }
 
+test "a grid's path may start with a dot" with scenarios {
+  with_case(() => {
+    before = run_command("c")
+    write_file("c/case.json", listing.replace("m.bil", "./m.bil"))
+    expect run_command("c") == before
+    expect after_edit("case.json", "m-cloud.bil", "m.bil")
+      == "1 case.json: ./m.bil is the vegetation of 2021-06-01, so it can't be a cloud mask too"
+    expect after_edit("case.json", "./m.bil", each("./../m.bil", "/m.bil"))
+      .ends_with("isn't a path inside the case's folder")
+  })
+}
+
 test "a zone off the grids, or permits on another map, give no figures" with scenarios {
   with_case(() => {
     expect after_edit("zones.geojson", "1050", "1055")
