@@ -25,6 +25,7 @@ SPEC.md leaves these open. Each is settled for now in the way that claims less a
 - Permits that follow each other with no day between count as unbroken cover.
 - Several features may share a permit's id, but not a zone's name. A permit has to have both dates, so give one that never ends the date 9999-12-31.
 - Surveys may be listed in any order, but no two may share a date or a vegetation file, and a vegetation file can't be a cloud mask too. That holds through links, but a copy counts as another file. Surveys may share a cloud mask.
+- A grid's path may start with `./`, or be absolute. It has to be inside the case's folder, with no `..` and no link that leads out.
 - Coordinates and cell sizes are rounded to a micrometre. Hectares are rounded to a square metre in each row, so it's the cell counts that add up exactly.
 - A zone is refused if it goes half a cell or more beyond the grids. Pad them with NODATA to have that ground counted as never seen.
 - A zone that has no cell's centre in it gets a warning. Its counts are 0, and the report says that nothing was counted, and not that no clearing was seen.

@@ -76,8 +76,9 @@ fn read_listing(source: [u8]) -> Listing {
 }
 
 fn path_in(folder: Path, name: Str) -> Path {
-  folder.inside(name)
-    else fail Refusal { file: name, reason: "isn't a path inside the case's folder" }
+  folder.resolve_inside(name) catch _ {
+    fail Refusal { file: name, reason: "isn't a path inside the case's folder" }
+  }
 }
 
 fn parse_json<T: Owned>(name: Str, source: [u8], parse: fn([u8]) -> T fails json.Error) -> T {
