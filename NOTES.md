@@ -1,12 +1,13 @@
 # Notes
 
 ## Open questions
-SPEC.md leaves these open. Each is settled for now in the way that claims less against whoever cleared the land.
+SPEC.md leaves these open. Each says what's done for now, and REVIEWS.md lists some smaller choices.
 
 1. **What is "uncertain" loss?** It's taken to be confirmed clearing that a permit may or may not have covered. Ground that cloud hid isn't loss of any kind, and has categories of its own.
 2. **What if a permit covered only some of the days between the two observations, or only part of a cell?** The loss is uncertain. The days of both observations count, as do a permit's first and last days.
 3. **What if ground is cleared, grows back and is cleared again?** The categories have to add up to the zone's size, so a cell is counted once, by its first loss. Later losses are listed as patches marked `repeat`, and are in no zone's totals, even if they were unpermitted.
 4. **Is one clear sighting enough to confirm clearing?** It's taken to be. A fire or a dry season can look the same, so each patch says how many of its cells were seen intact again later.
+5. **How far should the evidence be checked?** Some damage looks like sound evidence, and gets figures despite rule 7: a header that has lost its whole NODATA line, a grid that's a copy of another survey's, or a permit on a slightly different map. Any of them can make a loss unpermitted that wasn't.
 
 ## Rules that must always hold
 1. Cloud never counts as clearing. Ground is only called cleared if it was seen intact, and later seen cleared, both times without cloud.
