@@ -47,8 +47,8 @@ centre is in a zone is counted in one category, and a cell that was lost twice b
 | Category | The cell was |
 |-|-|
 | unpermitted | lost, and no permit covered any part of it on any day from one sighting to the other |
-| permitted | lost, and on every one of those days some permit covered all of it |
-| uncertain | lost, and permits covered only some of those days, or only part of it |
+| permitted | lost, and on every one of those days a single area of some permit covered all of it |
+| uncertain | any other loss: permits covered only some of those days, or each area only part of it |
 | hidden_after_intact | seen intact, and hidden from then on |
 | hidden_before_cleared | hidden in the first survey, and cleared whenever it was seen |
 | never_seen | hidden in every survey |
@@ -63,17 +63,18 @@ dates, and `regrown_cells` is how many of its cells were seen intact again later
 
 ## What's proved, and what isn't
 
-The proofs start from the dates, thresholds and outlines as they were parsed, and from the bytes that
-each read of a grid returned. They end at the counts and boxes, before those are written as text.
-They hold for every input, in any run that gets as far as its figures. The rules that they go by are
-written out for one cell and one day at a time in src/rules.stet, src/stories.stet and the `spec`
-functions that those name.
+The proofs start from the dates, thresholds and outlines as they were parsed, with lengths rounded
+to a micrometre, and from the bytes that each read of a grid returned. They end at the zones' counts
+and boxes, before those are written as text, so the table of patches is only tested. The proofs hold
+for every input, in any run that gets as far as its figures. The rules that they go by are written
+out for one cell and one day at a time in src/rules.stet, src/stories.stet and the `spec` functions
+that those name.
 
 **Proved**
-- **The totals are the plain count,** for the report and both tables. In each stripe of rows, every
-  cell of a zone is counted once, in the one category that its own bytes and the permits give it.
-  Nothing else is counted, such as the bits past the end of a row. Each category's box is the
-  smallest around its cells. (`scan` in src/stripes.stet)
+- **The totals are the plain count.** The grid is scanned in stripes of rows. In each, every cell of
+  a zone is counted once, in the one category that its own bytes and the permits give it. Nothing
+  else is counted, such as the bits past the end of a row. Each category's box is the smallest
+  around its cells. (`scan` in src/stripes.stet)
 - **Cloud never counts as clearing, and no loss is missed.** A cell is counted as lost exactly when
   one survey saw it intact and a later one saw it cleared.
 - **Nobody is accused who had a permit.** If a loss is unpermitted, no permit covered any point
@@ -82,21 +83,24 @@ functions that those name.
   permits' outlines to the totals, and includes the shortcuts for losses that no permit reaches.
 - The stripes take in each of the rows that they're given once, and adding a stripe keeps its cells
   in their own zone and category.
-- For the patches, every loss in a zone is found, repeats included. It was intact on its earlier
-  date, cleared on its later one and hidden in between. None is passed on under the wrong verdict.
-- Grids are only accepted if their headers line up and their sizes match them.
+- Each loss that's found for the patches was intact on its earlier date, cleared on its later one
+  and hidden in between. It's judged by the same rules as the totals.
+- Grids are only accepted if their headers line up, their sizes match them, and no vegetation file
+  is used twice.
 
 **Checked on every run,** before anything is printed. A run that fails a check exits with 101.
-- Each zone's categories add up to its size.
+- Each zone's categories add up to its size. Both come from the stripes, so this wouldn't notice a
+  stripe that was left out.
 - Its three kinds of loss match a second count. That's the sum of its first-loss patches, or with
   `--csv zones` a recount that goes loss by loss (src/recounts.stet). Both counts start from the
   same lost cells and the same judge, so it's the proofs that vouch for those.
 
 **Only tested**
 - Parsing the files, choosing each survey's files and NODATA, and noticing that a grid has changed.
-- Handing the stripes to the cores and passing their results on (`examine` in src/evidence.stet).
-- Passing every loss on and joining them into patches, and each patch's size, box, permits and
-  regrown cells.
+- Choosing the rows to scan, handing every stripe to the cores and passing their results on
+  (`examine` in src/evidence.stet).
+- Turning the losses into patches: that none is left out, and each patch's dates, category, size,
+  box, permits and regrown cells.
 - That an outline is only taken to pass through a cell if it really does. A slip there could make a
   loss uncertain that should have been permitted or unpermitted, but couldn't accuse anyone.
 - Working out hectares and map coordinates, and writing the tables.
