@@ -244,3 +244,72 @@ test "output that fills several blocks is printed whole and in order"
   print_in_blocks(edit block, text[cut..])
   expect Stdout.write.calls.flat_map(call => call.args.data) + block == text
 }
+
+const river_header = "NCOLS 4\nNROWS 2\nXDIM 10\nYDIM 10\nULXMAP 500005\nULYMAP 7999995\n"
+
+const river_listing = `
+  {"intact_from":65,"surveys":[
+    {"date":"2023-07-01","vegetation":"2023-07-01.bil","cloud":"2023-07-01-cloud.bil"},
+    {"date":"2024-07-01","vegetation":"2024-07-01.bil","cloud":"2024-07-01-cloud.bil"}]}
+  `
+
+// A ring around both of the river's rows. The grids go from 0 to 40.
+fn strip(west: Int, east: Int) -> Text {
+  (left, right) = (500_000 + west, 500_000 + east)
+  "[[{left},7999980],[{right},7999980],[{right},8000000],[{left},8000000],[{left},7999980]]"
+}
+
+fn feature(properties: Str, rings: [Text]) -> Text {
+  geometry = `{"type":"Polygon","coordinates":[` + rings.join(",") + "]}"
+  `{"type":"Feature","properties":{` + properties + `},"geometry":` + geometry + "}"
+}
+
+fn river_zone(name: Str) -> Text { feature("\"name\":\"{name}\"", [strip(0, 40)]) }
+
+// `members` go at the top of the file, and each ends with a comma.
+fn write_features(name: Str, features: [Text], members: Str = "") {
+  write_file(
+    "c/{name}.geojson",
+    `{"type":"FeatureCollection",` + members + `"features":[` + features.join(",") + "]}",
+  )
+}
+
+// A case on a real map, with no NODATA and no permits. All but its western column is cleared.
+fn with_river(scene: fn()) {
+  scenarios.run(main, autostart: false, files: [("c/case.json", "")], () => {
+    write_file("c/case.json", river_listing)
+    for (date, cells) in [("2023-07-01", "TTTTTTTT"), ("2024-07-01", "T...T...")] {
+      write_file("c/{date}.bil", cells)
+      write_file("c/{date}.hdr", river_header)
+      write_file("c/{date}-cloud.bil", List.filled(8, u8(0)))
+      write_file("c/{date}-cloud.hdr", river_header)
+    }
+
+    write_features("zones", [river_zone("River")])
+    write_features("permits", [])
+    scene()
+  })
+}
+
+// Why the case is refused, or none if it's accepted. That can't depend on the table that's asked
+// for, and a refusal can't come with figures.
+fn refusal() -> Text? {
+  results = ["c", "c --csv zones", "c --csv patches"].map(command => run_command(command))
+  if results.all(result => result.exit_code == 0) { return none }
+  stderr = results[0].stderr
+  for result in results {
+    expect result == CommandResult { exit_code: 1, stdout: "", stderr }
+  }
+
+  stderr.trim_prefix("clearing: ").trim()
+}
+
+test "a header that has lost its NODATA line gives no figures" with scenarios {
+  with_river(() => {
+    write_file("c/2023-07-01.hdr", river_header + "NODATA 63\n")
+    write_file("c/2024-07-01.bil", "TT??TT??")
+    expect refusal()
+      == "2024-07-01.hdr: has no NODATA line, but 2023-07-01.hdr has one. "
+        + "Put it back, or unseen ground could count as clearing"
+  })
+}
