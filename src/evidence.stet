@@ -42,6 +42,9 @@ pub type Evidence {
   // Each survey's vegetation is a file of its own, and no survey has that file as its cloud mask.
   claim has_own_vegetation(@surveys)
 
+  // If one survey has a value for ground that it didn't see, they all do.
+  claim agree_on_no_data(@surveys)
+
 spec fn has_own_vegetation(surveys: [Survey]) -> Bool {
   every at, survey in surveys {
     every other_at, other in surveys {
@@ -49,6 +52,11 @@ spec fn has_own_vegetation(surveys: [Survey]) -> Bool {
         and (at == other_at or survey.vegetation.stat != other.vegetation.stat)
     }
   }
+}
+
+spec fn agree_on_no_data(surveys: [Survey]) -> Bool {
+  (every survey in surveys { survey.vegetation.header.no_data is none })
+    or (every survey in surveys { survey.vegetation.header.no_data is not none })
 }
 
 data Listed { date: time.Date, vegetation: Text, cloud: Text }

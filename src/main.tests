@@ -83,14 +83,20 @@ fn rows_of(table_text: Str) -> List<Text> {
   csv.rows(table_text, ',')[1..].map(row => row.join("|"))
 }
 
+fn with_made_up(case: Case, surveys: [plain.Survey], scene: fn()) {
+  files = written_out.files_of(case, surveys)
+  scenarios.run(main, autostart: false, files: [("c/case.json", "")], () => {
+    for (name, bytes) in files { write_file("c/{name}", bytes) }
+    scene()
+  })
+}
+
 test "from the files to the tables, any case gets the plain version's figures" (_seed: u64)
     with scenarios {
   case = made_up.any_acceptable_case()
   surveys = made_up.any_surveys(case)
-  files = written_out.files_of(case, surveys)
   expected = plain.findings_of(case, surveys)
-  scenarios.run(main, autostart: false, files: [("c/case.json", "")], () => {
-    for (name, bytes) in files { write_file("c/{name}", bytes) }
+  with_made_up(case, surveys, () => {
     (zones, patches) = (run_command("c --csv zones"), run_command("c --csv patches"))
     expect zones.exit_code == 0 and patches.exit_code == 0
     expect rows_of(zones.stdout) == written_out.zone_lines(case, expected)
@@ -102,9 +108,7 @@ test "any zone is either examined, or is said not to have been" (_seed: u64) wit
   case = made_up.any_acceptable_case()
   surveys = made_up.any_surveys(case)
   expected = plain.findings_of(case, surveys)
-  files = written_out.files_of(case, surveys)
-  scenarios.run(main, autostart: false, files: [("c/case.json", "")], () => {
-    for (name, bytes) in files { write_file("c/{name}", bytes) }
+  with_made_up(case, surveys, () => {
     report = run_command("c")
     sections = report.stdout.split_text("\nZone: ").list()[1..]
     expect sections.size == expected.size
@@ -311,5 +315,19 @@ test "a header that has lost its NODATA line gives no figures" with scenarios {
     expect refusal()
       == "2024-07-01.hdr: has no NODATA line, but 2023-07-01.hdr has one. "
         + "Put it back, or unseen ground could count as clearing"
+  })
+}
+
+test "any case gets figures only if all of its surveys have a NODATA, or none" (_seed: u64)
+    with scenarios {
+  case = made_up.any_acceptable_case()
+  surveys = made_up.any_surveys(case)
+  with_made_up(case, surveys, () => {
+    if surveys.find_where(survey => survey.no_data is none) is some(earliest)
+        and surveys.any(survey => survey.no_data is not none) {
+      expect (refusal() else "accepted").starts_with("v{earliest}.hdr: has no NODATA line")
+    } else {
+      expect refusal() is none
+    }
   })
 }
