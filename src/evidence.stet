@@ -189,6 +189,21 @@ fn check_own_vegetation(surveys: [Survey], dates: [time.Date]) {
   }
 }
 
+fn Raster.header_name(self) -> Text { "{@name.trim_suffix(".bil")}.hdr" }
+
+// A header that has lost its NODATA line looks sound by itself, so it's compared with the others.
+fn check_no_data(surveys: [Survey]) {
+  claim if succeeds { agree_on_no_data(surveys) }
+
+  lacking = surveys.first_where(survey => survey.vegetation.header.no_data is none) else return
+  other = surveys.first_where(survey => survey.vegetation.header.no_data is not none) else return
+  fail Refusal {
+    file: lacking.vegetation.header_name(),
+    reason: "has no NODATA line, but {other.vegetation.header_name()} has one. "
+      + "Put it back, or unseen ground could count as clearing",
+  }
+}
+
 // Part of a zone would be left out of its size if the grids didn't cover it.
 fn check_zones(case: Case) {
   for zone in case.zones {
@@ -236,6 +251,7 @@ pub fn load(folder: Path, max_open: Int) -> Evidence {
   }
 
   check_own_vegetation(surveys, case.dates)
+  check_no_data(surveys)
   check_zones(case)
   Evidence { stray_permits: stray_permits(case), case, surveys }
 }

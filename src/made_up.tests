@@ -78,3 +78,11 @@ pub fn any_surveys(case: Case) -> List<Survey> {
     no_data: if Sim.below(3) == 0 { none } else { sim.one_of([u8(0), 255]) },
   })
 }
+
+// Either all of these have a NODATA, or none does.
+pub fn any_acceptable_surveys(case: Case) -> List<Survey> {
+  has_no_data = Sim.below(3) > 0
+  any_surveys(case).map(survey => {
+    Survey { ..survey, no_data: if has_no_data { sim.one_of([u8(0), 255]) } else { none } }
+  })
+}

@@ -94,7 +94,7 @@ fn with_made_up(case: Case, surveys: [plain.Survey], scene: fn()) {
 test "from the files to the tables, any case gets the plain version's figures" (_seed: u64)
     with scenarios {
   case = made_up.any_acceptable_case()
-  surveys = made_up.any_surveys(case)
+  surveys = made_up.any_acceptable_surveys(case)
   expected = plain.findings_of(case, surveys)
   with_made_up(case, surveys, () => {
     (zones, patches) = (run_command("c --csv zones"), run_command("c --csv patches"))
@@ -106,7 +106,7 @@ test "from the files to the tables, any case gets the plain version's figures" (
 
 test "any zone is either examined, or is said not to have been" (_seed: u64) with scenarios {
   case = made_up.any_acceptable_case()
-  surveys = made_up.any_surveys(case)
+  surveys = made_up.any_acceptable_surveys(case)
   expected = plain.findings_of(case, surveys)
   with_made_up(case, surveys, () => {
     report = run_command("c")
