@@ -270,6 +270,10 @@ fn feature(properties: Str, rings: [Text]) -> Text {
 
 fn river_zone(name: Str) -> Text { feature("\"name\":\"{name}\"", [strip(0, 40)]) }
 
+fn river_permit(id: Str, rings: [Text]) -> Text {
+  feature("\"id\":\"{id}\"," + `"from":"2023-01-01","to":"2024-12-31"`, rings)
+}
+
 // `members` go at the top of the file, and each ends with a comma.
 fn write_features(name: Str, features: [Text], members: Str = "") {
   write_file(
@@ -329,5 +333,16 @@ test "any case gets figures only if all of its surveys have a NODATA, or none" (
     } else {
       expect refusal() is none
     }
+  })
+}
+
+test "a permit in degrees gives no figures, with or without others in metres" with scenarios {
+  ring = "[[131.01,-18.1],[131.02,-18.1],[131.02,-18.09],[131.01,-18.09],[131.01,-18.1]]"
+  others = List.filled(each(1, 0), river_permit("CP-1", [strip(0, 10)]))
+  with_river(() => {
+    write_features("permits", others + [river_permit("CP-2", [ring])])
+    expect refusal()
+      == "permits.geojson: CP-2 has an area off the grids that seems to be in degrees. "
+        + "Convert it to metres on the grids' map"
   })
 }
