@@ -6,6 +6,7 @@ import ./grid { Grid, Point }
 import ./permits { Period }
 import ./plain { Survey }
 import ./plain_geometry { any_polygon, small_grid }
+import ./polygons { Polygon }
 
 // The days are few, so that permits often begin or end on a survey's day, or follow each other.
 pub fn any_case() -> Case {
@@ -55,6 +56,14 @@ pub fn any_acceptable_case() -> Case {
   }
 
   case
+}
+
+// An area whose coordinates are about as large as degrees can be. It's usually off the grid.
+pub fn any_area_near_degrees() -> Polygon {
+  coordinates = [-181, -180, -180, -179, -18, 0, 131, 131, 179, 180, 180, 181]
+  corners =
+    List.filled_by(3, _ => Point { east: sim.one_of(coordinates), north: sim.one_of(coordinates) })
+  Polygon { rings: [corners] }
 }
 
 // A cell usually copies a neighbour, so that patches have some size and shape.

@@ -1,8 +1,10 @@
 // These tests run the real main on a simulated machine.
 import csv
+import sim
 import server/scenarios { CommandResult, read_file, run_command, write_file }
 import ./made_up
 import ./plain
+import ./plain_geometry
 import ./written_out
 
 const header = "NCOLS 5\nNROWS 2\nULXMAP 1005\nULYMAP 2015\nXDIM 10\nYDIM 10\nNODATA 255\n"
@@ -344,5 +346,23 @@ test "a permit in degrees gives no figures, with or without others in metres" wi
     expect refusal()
       == "permits.geojson: CP-2 has an area off the grids that seems to be in degrees. "
         + "Convert it to metres on the grids' map"
+  })
+}
+
+test "any case gets figures only if no area off the grids could be in degrees" (_seed: u64)
+    with scenarios {
+  var case = made_up.any_acceptable_case()
+  for at in 1..case.permits.size {
+    if Sim.below(2) == 0 { case.permits[at].area = made_up.any_area_near_degrees() }
+  }
+
+  misplaced =
+    case.permits.first_where(it => plain_geometry.is_misplaced_in_degrees(it.area, case.grid))
+  with_made_up(case, made_up.any_acceptable_surveys(case), () => {
+    if misplaced is some(first) {
+      expect (refusal() else "accepted").starts_with("permits.geojson: {first.id} has an area off")
+    } else {
+      expect refusal() is none
+    }
   })
 }

@@ -41,6 +41,22 @@ pub fn cuts(polygon: Polygon, grid: Grid, row: Int, column: Int) -> Bool {
   })
 }
 
+pub fn is_off_grid(polygon: Polygon, grid: Grid) -> Bool {
+  for row in 0..grid.rows {
+    for column in 0..grid.columns {
+      if has_centre(polygon, grid, row, column) or cuts(polygon, grid, row, column) { return false }
+    }
+  }
+
+  true
+}
+
+// As a case is written out, with a metre for each of its units.
+pub fn is_misplaced_in_degrees(polygon: Polygon, grid: Grid) -> Bool {
+  is_off_grid(polygon, grid)
+    and sides(polygon).all(((corner, _)) => max(corner.east.abs(), corner.north.abs()) <= 180)
+}
+
 // The cells are so small that corners and sides often fall exactly on their centres and borders.
 pub fn small_grid(columns: Size, rows: Size) -> Grid {
   Grid { corner: Point { east: -7, north: 11 }, cell_width: 4, cell_height: 6, columns, rows }
