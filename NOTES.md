@@ -30,7 +30,7 @@ SPEC.md leaves these open. Each says what's done for now, and REVIEWS.md lists s
 - Coordinates and cell sizes are rounded to a micrometre. Hectares are rounded to a square metre in each row, so it's the cell counts that add up exactly.
 - A zone is refused if it goes half a cell or more beyond the grids. Pad them with NODATA to have that ground counted as never seen.
 - A zone that has no cell's centre in it gets a warning. Its counts are 0, and the report says that nothing was counted, and not that no clearing was seen.
-- A permit's area that's wholly off the grids gets a warning. If there are permits and all are off the grids, the case is refused, since they're probably on another map.
+- A permit's area that's wholly off the grids is refused if every coordinate is from -180 to 180, since it's probably in degrees. Each polygon of a MultiPolygon is an area. Any other that's off the grids gets a warning. If there are permits and all are off the grids, the case is refused, since they're probably on another map.
 - A grid is refused if its cells are under 0.01 across (it's probably in degrees), its header has a line that isn't understood, its NODATA isn't a byte, or its size isn't what the header says. So is a cloud mask with NODATA 0, and a header that stops at a NODATA of 1 to 25 with no line ending, since that may be the start of a longer number.
 - A case is refused if some vegetation headers have a NODATA and others don't, and the earliest survey's header that lacks one is named. The values may differ, and cloud masks aren't compared.
 - A grid that changes while it's being read ends the run with no figures.

@@ -11,6 +11,7 @@ import ./findings { Finding, Gatherer }
 import ./grid { Grid }
 import ./headers { Header }
 import ./layout { Extents }
+import ./polygons { Polygon }
 import ./regions { Rows }
 import ./scanners { Detail }
 import ./sightings { Legend }
@@ -217,12 +218,28 @@ fn check_zones(case: Case) {
 
 const same_map = "Are its coordinates metres on the grids' map?"
 
-fn stray_permits(case: Case) -> List<Text> {
-  strays = case.permits.filter_map(permit => if permit.area.is_on(case.grid) {
-    none
-  } else {
-    copy permit.id
+fn could_be_degrees(area: Polygon) -> Bool {
+  area.rings.all(ring => {
+    ring.all(point => max(point.east.abs(), point.north.abs()) <= 180 * grid.per_metre)
   })
+}
+
+// A register may cover a whole state, so an area off the grids is accepted unless it looks
+// misplaced.
+fn stray_permits(case: Case) -> List<Text> {
+  var strays = List<Text>()
+  for permit in case.permits {
+    if permit.area.is_on(case.grid) { continue }
+    if could_be_degrees(permit.area) {
+      fail Refusal {
+        file: "permits.geojson",
+        reason: "{permit.id} has an area off the grids that seems to be in degrees. "
+          + "Convert it to metres on the grids' map",
+      }
+    }
+
+    strays.push(permit.id)
+  }
 
   if not strays.is_empty() and strays.size == case.permits.size {
     fail Refusal { file: "permits.geojson", reason: "no permit is on the grids. {same_map}" }

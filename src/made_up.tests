@@ -5,7 +5,7 @@ import ./cases { Case, Permit, Zone }
 import ./grid { Grid, Point }
 import ./permits { Period }
 import ./plain { Survey }
-import ./plain_geometry { any_polygon, small_grid }
+import ./plain_geometry { any_polygon, is_misplaced_in_degrees, small_grid }
 import ./polygons { Polygon }
 
 // The days are few, so that permits often begin or end on a survey's day, or follow each other.
@@ -34,7 +34,7 @@ pub fn any_case() -> Case {
 }
 
 // A case that the program accepts: its zones stay on the grid, and so does one permit. Some permits
-// have several areas.
+// have several areas, and an area that's off the grid is too far away to be in degrees.
 pub fn any_acceptable_case() -> Case {
   var case = any_case()
   Grid { corner, cell_width, cell_height, columns, rows } = case.grid
@@ -53,6 +53,12 @@ pub fn any_acceptable_case() -> Case {
     } else if Sim.below(3) == 0 {
       case.permits[at] = Permit { ..case.permits[at - 1], area: permit.area }
     }
+  }
+
+  for edit permit in case.permits {
+    if not is_misplaced_in_degrees(permit.area, case.grid) { continue }
+    permit.area.rings =
+      permit.area.rings.map(ring => ring.map(point => Point { ..point, north: point.north + 1000 }))
   }
 
   case
