@@ -366,3 +366,51 @@ test "any case gets figures only if no area off the grids could be in degrees" (
     }
   })
 }
+
+test "the report lists the permits that have an area off the grids" with scenarios {
+  areas = [("CP-9", 500), ("CP-12", 0), ("CP-12", 600), ("CP-9", 700)]
+  with_river(() => {
+    write_features("permits", areas.map(((id, west)) => river_permit(id, [strip(west, west + 40)])))
+    expect run_command("c") == CommandResult {
+      stdout: """
+        Surveys: 2, from 2023-07-01 to 2024-07-01
+        Cells: 10 m by 10 m
+        Intact: a vegetation value of 65 or more
+        Permits with an area wholly off the grids: 2 (CP-9, CP-12)
+
+        Zone: River
+
+        category               cells  hectares    west    south    east    north
+        unpermitted                0    0.0000
+        uncertain                  0    0.0000
+        permitted                  6    0.0600  500010  7999980  500040  8000000
+        hidden_after_intact        0    0.0000
+        hidden_before_cleared      0    0.0000
+        never_seen                 0    0.0000
+        intact                     2    0.0200  500000  7999980  500010  8000000
+        already_cleared            0    0.0000
+        total                      8    0.0800
+
+        patch  category   loss   last_intact  first_cleared  permits  cells  hectares  regrown_cells    west    south    east    north
+        1      permitted  first  2023-07-01   2024-07-01     CP-12        6    0.0600              0  500010  7999980  500040  8000000
+
+        unpermitted            cleared, with no permit at any time between the two sightings
+        uncertain              cleared, with a permit for only some of that time or part of the cell
+        permitted              cleared, with a permit for all of that time
+        hidden_after_intact    seen intact, and hidden from then on
+        hidden_before_cleared  hidden at first, and cleared whenever it was seen
+        never_seen             hidden in every survey
+        intact                 intact in the last survey, and never seen to be lost
+        already_cleared        cleared in the first survey, and never seen intact
+
+        Hidden ground is not counted as clearing. Each cell is counted once, by its first loss.
+
+        """,
+      stderr: """
+        clearing: warning: permit CP-9 has an area that is wholly off the grids
+        clearing: warning: permit CP-12 has an area that is wholly off the grids
+
+        """,
+    }
+  })
+}
