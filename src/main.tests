@@ -2,6 +2,8 @@
 import csv
 import sim
 import server/scenarios { CommandResult, read_file, run_command, write_file }
+import ./cases { Permit }
+import ./grid { Point }
 import ./made_up
 import ./plain
 import ./plain_geometry
@@ -412,5 +414,40 @@ test "the report lists the permits that have an area off the grids" with scenari
 
         """,
     }
+  })
+}
+
+test "any permit that's off the grids is in the report's count, and in no table" (_seed: u64)
+    with scenarios {
+  var case = made_up.any_acceptable_case()
+  if not case.permits.is_empty() {
+    far = plain_geometry.box(Point { east: 0, north: 500 }, Point { east: 9, north: 509 })
+    for _ in 0..Sim.below(30) {
+      case.permits.push(Permit { ..case.permits[0], id: "P{Sim.below(16)}", area: far })
+    }
+  }
+
+  var ids = List<Text>()
+  for it in case.permits {
+    if plain_geometry.is_off_grid(it.area, case.grid) { ids.push_unique(it.id) }
+  }
+
+  listed = ids.first_items(10).join(", ") + if ids.size > 10 { ", ..." } else { "" }
+  line = "Permits with an area wholly off the grids: {ids.size} ({listed})"
+  with_made_up(case, made_up.any_acceptable_surveys(case), () => {
+    expect run_command("c").stdout.lines()[3] == if ids.is_empty() { "" } else { line }
+    for name in ["zones", "patches"] {
+      expect not run_command("c --csv {name}").stdout.contains("off the grids")
+    }
+  })
+}
+
+test "a permit's id can't forge a line of the report" with scenarios {
+  with_river(() => {
+    write_features("permits", [
+      river_permit("A", [strip(0, 40)]),
+      river_permit(`B\nZone: C`, [strip(50, 60)]),
+    ])
+    expect run_command("c").stdout.contains(" off the grids: 1 (B\u{fffd}Zone: C)\n")
   })
 }
