@@ -17,6 +17,7 @@ SPEC.md leaves these open. Each says what's done for now, and REVIEWS.md lists s
 5. The counts are exactly those that a plain count, one cell at a time, would give.
 6. A patch's dates are the last on which each of its cells was seen intact, and the first on which it was then seen cleared.
 7. We get no figures from evidence that is damaged, or from grids that don't line up.
+8. If any permit has an area wholly off the grids, the report itself says so.
 
 ## Other rules
 - Zones may overlap. Each is counted by itself, and there's no total across zones. A patch that crosses a boundary is listed in each zone, with that zone's cells.
@@ -31,6 +32,7 @@ SPEC.md leaves these open. Each says what's done for now, and REVIEWS.md lists s
 - A zone is refused if it goes half a cell or more beyond the grids. Pad them with NODATA to have that ground counted as never seen.
 - A zone that has no cell's centre in it gets a warning. Its counts are 0, and the report says that nothing was counted, and not that no clearing was seen.
 - A permit's area that's wholly off the grids is refused if every coordinate is from -180 to 180, since it's probably in degrees. Each polygon of a MultiPolygon is an area. Any other that's off the grids gets a warning. If there are permits and all are off the grids, the case is refused, since they're probably on another map.
+- After its `Intact:` line, the report counts the permits with an area off the grids, if there are any, as in `Permits with an area wholly off the grids: 2 (CP-9, CP-12)`. Each id counts once, in the order of its first such area, and after ten the list ends with `, ...`. The CSV tables have no such line.
 - A grid is refused if its cells are under 0.01 across (it's probably in degrees), its header has a line that isn't understood, its NODATA isn't a byte, or its size isn't what the header says. So is a cloud mask with NODATA 0, and a header that stops at a NODATA of 1 to 25 with no line ending, since that may be the start of a longer number.
 - A case is refused if some vegetation headers have a NODATA and others don't, and the earliest survey's header that lacks one is named. The values may differ, and cloud masks aren't compared.
 - A grid that changes while it's being read ends the run with no figures.

@@ -54,7 +54,7 @@ fn print_in_blocks(edit block: List<u8>, text: [u8]) {
 
 fn main() -> u8 {
   options = cli.read<Options>("clearing") catch e { return cli.report(e) }
-  (case, findings) = {
+  (case, stray_permits, findings) = {
     loaded = evidence.load(options.case.path(), evidence.spare_files())
     for id in loaded.stray_permits {
       Log.line("clearing: warning: permit {id} has an area that is wholly off the grids")
@@ -62,7 +62,7 @@ fn main() -> u8 {
 
     found = loaded.examine(if options.csv == :zones { :totals } else { :patches })
     warn_of_empty_zones(loaded.case, found)
-    (loaded.case, found)
+    (loaded.case, loaded.stray_permits, found)
   } catch e {
     return match e {
       Refusal(refusal) => report_error(1, "{refusal.file}: {refusal.reason}")
@@ -72,7 +72,7 @@ fn main() -> u8 {
 
   block = List<u8>()
   print(match options.csv {
-    none => tables.write_report(case, findings, block, print_in_blocks)
+    none => tables.write_report(case, stray_permits, findings, block, print_in_blocks)
     some(:zones) => tables.write_zones_csv(case, findings, block, print_in_blocks)
     some(:patches) => tables.write_patches_csv(case, findings, block, print_in_blocks)
   }) catch e {

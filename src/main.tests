@@ -216,7 +216,10 @@ test "an area off the grids gets a warning, even if its permit has another" with
     far = one_feature(permit.replace("P1", id), 1050, 1090).trim_prefix(`{"features":[`)
     write_file("c/permits.geojson", "{near},{far}")
     expect run_command("c") == CommandResult {
-      stdout: before,
+      stdout: before.replace(
+        "or more\n",
+        "or more\nPermits with an area wholly off the grids: 1 ({id})\n",
+      ),
       stderr: "clearing: warning: permit {id} has an area that is wholly off the grids\n",
     }
   })

@@ -119,8 +119,18 @@ fn put_report_page(edit text: List<u8>, case: Case, finding: Finding, page: Page
   }
 }
 
+const max_listed_permits = 10
+
+fn stray_permits_line(ids: [Text]) -> Text {
+  if ids.is_empty() { return "" }
+  listed = ids.first_items(max_listed_permits).join(", ")
+  more = if ids.size > max_listed_permits { ", ..." } else { "" }
+  aligned([["Permits with an area wholly off the grids: {ids.size} ({listed}{more})"]], 1)
+}
+
 pub fn write_report<S: Owned, E: Copy>(
   case: Case,
+  stray_permits: [Text],
   findings: [Finding],
   take out: S,
   write: concurrent fn(edit S, [u8]) fails E,
@@ -129,6 +139,7 @@ pub fn write_report<S: Owned, E: Copy>(
   write(edit out, "Surveys: {dates.size}, from {dates[0]} to {dates[dates.size - 1]}\n")
   write(edit out, "Cells: {metres(grid.cell_width)} m by {metres(grid.cell_height)} m\n")
   write(edit out, "Intact: a vegetation value of {case.intact_from} or more\n")
+  write(edit out, stray_permits_line(stray_permits))
   out = write_pages(
     findings,
     (edit text, page) => put_report_page(edit text, case, findings[page.zone], page),

@@ -81,7 +81,7 @@ test "a zone's name can't run as a formula" {
 
 test "a zone's name can't forge a line of the report" {
   (case, found) = sample("A\nunpermitted 9")
-  out = write_report(case, found, List<u8>(), collect)
+  out = write_report(case, [], found, List<u8>(), collect)
   expect out.contains("\nZone: A\u{fffd}unpermitted 9\n")
 }
 
@@ -104,7 +104,7 @@ test "a zone's patches are numbered through all its pages, and each page has a h
 
   lines = write_patches_csv(twice, findings, List<u8>(), collect).utf8_lossy()
   expect lines.lines()[1..].map(line => "{line.split(',').get(1) else ""}") == numbers
-  report = write_report(twice, findings, List<u8>(), collect).utf8_lossy()
+  report = write_report(twice, [], findings, List<u8>(), collect).utf8_lossy()
   expect report.count("\nZone: ") == 2 and report.count("\npatch ") == count.ceil_div(1000) + 1
   expect report.count("\n\nNo clearing was seen.\n") == Int(count == 0)
 }
