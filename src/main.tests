@@ -454,3 +454,13 @@ test "a permit's id can't forge a line of the report" with scenarios {
     expect run_command("c").stdout.contains(" off the grids: 1 (B\u{fffd}Zone: C)\n")
   })
 }
+
+test "a partial download gives no figures" with scenarios {
+  with_river(() => {
+    permits = [river_permit("CP-1", [strip(0, 20)])]
+    write_features("permits", permits, `"properties":{"exceededTransferLimit":true},`)
+    expect refusal()
+      == "permits.geojson: properties.exceededTransferLimit is true, so features are missing. "
+        + "Download them all, in pages if need be, and join them in one file"
+  })
+}
