@@ -100,3 +100,27 @@ test "the quick way accepts and refuses what a full parse does" (_seed: u64) {
   expect outcome(() => read_zones(source)) == outcome(() => zones_in(json.parse(source)))
   expect outcome(() => read_permits(source)) == outcome(() => permits_in(json.parse(source)))
 }
+
+// An object among the feature's properties keeps a file from being read the quick way.
+test "either file is refused exactly if its top says that it's partial, however it's read" {
+  value = each("true", "false", "null", "1", `"true"`, "[true]")
+  mark = `"exceededTransferLimit":` + value
+  (from, to, is_at_top) = each<(Text, Text, Bool)>(
+    (`"features"`, mark + `,"features"`, true),
+    ("}}]", "}}],{mark}", true),
+    (`"features"`, `"properties":{` + mark + `},"features"`, true),
+    (`"features"`, `"exceededTransferLimit":false,"properties":{` + mark + `},"features"`, true),
+    (`"features"`, mark + `,"properties":{"exceededTransferLimit":false},"features"`, true),
+    (`"features"`, mark + `,"properties":null,"features"`, true),
+    (`"features"`, `"other":{` + mark + `},"features"`, false),
+    (`"id"`, mark + `,"id"`, false),
+  )
+  source = sample.replace(from, to).replace("17", each("17", `17,"note":{}`))
+  if is_at_top and value == "true" {
+    for reason in [outcome(() => read_zones(source)).1, outcome(() => read_permits(source)).1] {
+      expect reason.contains("exceededTransferLimit is true")
+    }
+  } else {
+    expect read_zones(source) == read_zones(sample) and read_permits(source) == read_permits(sample)
+  }
+}
