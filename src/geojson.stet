@@ -62,7 +62,18 @@ pub fn read_date(node: Node) -> time.Date {
   time.Date.parse(node.text()) else fail node.error("must be a date, such as 2024-03-31")
 }
 
+// This is how an ArcGIS server says that it sent only some of the features.
+fn check_complete(document: json.Doc) {
+  for holder in [document.root(), document.at("properties")] {
+    mark = holder.at("exceededTransferLimit")
+    if mark.as_bool() == true {
+      fail mark.error("is true, so features are missing. Download them all, in pages if need be")
+    }
+  }
+}
+
 fn zones_in(document: json.Doc) -> List<Zone> {
+  check_complete(document)
   var names = Set<Text>(), scanned = scan_all_parts(document.at("features"))
   document.at("features").list(min_items: 1, f: feature => {
     label = feature.at("properties").at("name")
@@ -75,6 +86,7 @@ fn zones_in(document: json.Doc) -> List<Zone> {
 }
 
 fn permits_in(document: json.Doc) -> List<Permit> {
+  check_complete(document)
   var all = List<Permit>(), scanned = scan_all_parts(document.at("features"))
   for at, feature in document.at("features").items().list() {
     properties = feature.at("properties")

@@ -461,6 +461,6 @@ test "a partial download gives no figures" with scenarios {
     write_features("permits", permits, `"properties":{"exceededTransferLimit":true},`)
     expect refusal()
       == "permits.geojson: properties.exceededTransferLimit is true, so features are missing. "
-        + "Download them all, in pages if need be, and join them in one file"
+        + "Download them all, in pages if need be"
   })
 }
