@@ -464,3 +464,17 @@ test "a partial download gives no figures" with scenarios {
         + "Download them all, in pages if need be"
   })
 }
+
+fn crs(name: Str) -> Text {
+  `"crs":{"type":"name","properties":{"name":"` + name + `"}},`
+}
+
+test "zones and permits on two maps give no figures" with scenarios {
+  with_river(() => {
+    write_features("zones", [river_zone("River")], crs("urn:ogc:def:crs:EPSG::28352"))
+    write_features("permits", [river_permit("CP-1", [strip(0, 20)])], crs("EPSG:28353"))
+    expect refusal()
+      == "permits.geojson: is on the map EPSG:28353, but zones.geojson is on "
+        + "urn:ogc:def:crs:EPSG::28352. Export both on the grids' map"
+  })
+}
