@@ -478,3 +478,45 @@ test "zones and permits on two maps give no figures" with scenarios {
         + "urn:ogc:def:crs:EPSG::28352. Export both on the grids' map"
   })
 }
+
+// Ways to fill in a file's crs, each with the map that it names, if it names one.
+fn declared_maps() -> List<(Text, Int?)> {
+  [
+    (crs("EPSG:28352"), 1),
+    (crs("urn:ogc:def:crs:EPSG::28352"), 1),
+    (crs("28352"), 1),
+    (crs(`EPSG\u003a28352`), 1),
+    (crs("EPSG:28353"), 2),
+    (crs("EPSG:8352"), 3),
+    (crs("EPSG:28352:"), 4),
+    (crs("GDA94 / MGA zone 52"), 5),
+    ("", none),
+    (`"crs":null,`, none),
+    (`"crs":"EPSG:4326",`, none),
+    (`"crs":{"name":"EPSG:4326"},`, none),
+    (`"crs":{"properties":{"name":4326}},`, none),
+    (`"crs":{"type":"link","properties":{"href":"a.prj"}},`, none),
+  ]
+}
+
+test "a case is refused for its maps exactly if the files name different ones" (_seed: u64)
+    with scenarios {
+  (zones_crs, zones_map) = copy sim.one_of(declared_maps())
+  (permits_crs, permits_map) = copy sim.one_of(declared_maps())
+  differ = zones_map is not none and permits_map is not none and zones_map != permits_map
+
+  // The maps are the fault to mend, even if there are no permits, or none on the grids.
+  west = if differ { sim.one_of([0, 500]) } else { 0 }
+  permits = List.filled(Sim.below(2), river_permit("CP-1", [strip(west, west + 20)]))
+  with_river(() => {
+    write_features("permits", permits)
+    before = run_command("c")
+    write_features("zones", [river_zone("River")], zones_crs)
+    write_features("permits", permits, permits_crs)
+    if differ {
+      expect (refusal() else "accepted").starts_with("permits.geojson: is on the map ")
+    } else {
+      expect run_command("c") == before
+    }
+  })
+}
