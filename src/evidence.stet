@@ -16,7 +16,7 @@ import ./regions { Rows }
 import ./scanners { Detail }
 import ./sightings { Legend }
 import ./stripes
-import ./geojson
+import ./geojson { Layer }
 
 // Evidence that can't be used as it is.
 pub data Refusal { file: Text, reason: Text }
@@ -99,12 +99,12 @@ fn parse_json<T: Owned>(name: Str, source: [u8], parse: fn([u8]) -> T fails json
   }
 }
 
-fn parse_zones(source: [u8]) -> List<Zone> {
+fn parse_zones(source: [u8]) -> Layer<Zone> {
   parse_json("zones.geojson", source, geojson.read_zones)
 }
 
 // The two files are parsed side by side. If both are at fault, the zones are reported.
-fn read_shapes(folder: Path) -> (List<Zone>, List<Permit>) {
+fn read_shapes(folder: Path) -> (Layer<Zone>, Layer<Permit>) {
   zones = io.read(path_in(folder, "zones.geojson"))
   permits = io.read(path_in(folder, "permits.geojson")) catch e {
     _ = parse_zones(zones)
@@ -115,6 +115,18 @@ fn read_shapes(folder: Path) -> (List<Zone>, List<Permit>) {
     () => parse_zones(zones),
     () => parse_json("permits.geojson", permits, geojson.read_permits),
   )
+}
+
+fn check_one_map(zones: Layer<Zone>, permits: Layer<Permit>) {
+  if zones.map_name is some(zones_map)
+      and permits.map_name is some(permits_map)
+      and not geojson.is_same_map(zones_map, permits_map) {
+    fail Refusal {
+      file: "permits.geojson",
+      reason: "is on the map {permits_map}, but zones.geojson is on {zones_map}. "
+        + "Export both on the grids' map",
+    }
+  }
 }
 
 fn check_raster(folder: Path, name: Str, keeps_open: Bool) -> Raster {
@@ -259,12 +271,13 @@ pub fn load(folder: Path, max_open: Int) -> Evidence {
   surveys = listing.surveys.map(listed => check_survey(folder, listed, keeps_open))
   cells = shared_grid(surveys)
   (zones, permits) = read_shapes(folder)
+  check_one_map(zones, permits)
   case = Case {
     grid: cells,
     intact_from: listing.intact_from,
     dates: listing.surveys.map(listed => listed.date),
-    zones,
-    permits,
+    zones: take zones.features,
+    permits: take permits.features,
   }
 
   check_own_vegetation(surveys, case.dates)

@@ -8,6 +8,9 @@ import ./grid { Coordinate, Point }
 import ./permits { Period }
 import ./polygons { Polygon }
 
+// A file's features, and the name of the map that it says they're on, if it gives one.
+pub data Layer<T> { map_name: Text?, features: List<T> }
+
 fn read_coordinate(node: Node) -> Coordinate {
   grid.from_metres(node.float()) else fail node.error("is off the map")
 }
@@ -72,10 +75,19 @@ fn check_complete(document: json.Doc) {
   }
 }
 
-fn zones_in(document: json.Doc) -> List<Zone> {
+fn map_name(document: json.Doc) -> Text? {
+  try document.at("crs").at("properties").at("name").as_text()
+}
+
+// EPSG:28352 and urn:ogc:def:crs:EPSG::28352 are one map, so only the ends are compared.
+pub fn is_same_map(name: Str, other: Str) -> Bool {
+  (name.cut_last(':').1 else name) == (other.cut_last(':').1 else other)
+}
+
+fn zones_in(document: json.Doc) -> Layer<Zone> {
   check_complete(document)
   var names = Set<Text>(), scanned = scan_all_parts(document.at("features"))
-  document.at("features").list(min_items: 1, f: feature => {
+  zones = document.at("features").list(min_items: 1, f: feature => {
     label = feature.at("properties").at("name")
     name = read_label(label)
     if names.has(name) { fail label.error("is the name of another zone too") }
@@ -83,9 +95,11 @@ fn zones_in(document: json.Doc) -> List<Zone> {
     names.add(name)
     Zone { name, parts }
   })
+
+  Layer { map_name: map_name(document), features: zones }
 }
 
-fn permits_in(document: json.Doc) -> List<Permit> {
+fn permits_in(document: json.Doc) -> Layer<Permit> {
   check_complete(document)
   var all = List<Permit>(), scanned = scan_all_parts(document.at("features"))
   for at, feature in document.at("features").items().list() {
@@ -101,7 +115,7 @@ fn permits_in(document: json.Doc) -> List<Permit> {
     for area in take parts { all.push(Permit { id, period, area }) }
   }
 
-  all
+  Layer { map_name: map_name(document), features: all }
 }
 
 // An unparsed object hasn't been checked for repeated names.
@@ -126,10 +140,10 @@ fn read_quickly<T: Owned>(source: [u8], read: fn(json.Doc) -> T fails json.Error
   }
 }
 
-pub fn read_zones(source: [u8]) -> List<Zone> {
+pub fn read_zones(source: [u8]) -> Layer<Zone> {
   read_quickly(source, zones_in) else zones_in(json.parse(source))
 }
 
-pub fn read_permits(source: [u8]) -> List<Permit> {
+pub fn read_permits(source: [u8]) -> Layer<Permit> {
   read_quickly(source, permits_in) else permits_in(json.parse(source))
 }

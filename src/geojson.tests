@@ -19,16 +19,16 @@ const triangle = Polygon {
 }
 
 test "a feature is read as a zone or a permit" {
-  expect read_zones(sample) == [Zone { name: "Ridge", parts: [triangle] }]
-  expect read_permits(sample)
+  expect read_zones(sample).features == [Zone { name: "Ridge", parts: [triangle] }]
+  expect read_permits(sample).features
     == [Permit { id: "17", period: Period { first: 1, last: 30 }, area: triangle }]
-  expect read_permits(`{"features":[]}`).is_empty()
+  expect read_permits(`{"features":[]}`).features.is_empty()
 }
 
 test "each part of a MultiPolygon is kept" {
   twice = sample.replace(`"Polygon"`, `"MultiPolygon"`).replace("[{ring}]", "[[{ring}],[{ring}]]")
-  expect read_zones(twice)[0].parts == [triangle, triangle]
-  expect read_permits(twice).map(permit => permit.area) == [triangle, triangle]
+  expect read_zones(twice).features[0].parts == [triangle, triangle]
+  expect read_permits(twice).features.map(permit => permit.area) == [triangle, triangle]
 }
 
 // Returns the path of the value that's at fault.
