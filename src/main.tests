@@ -520,3 +520,38 @@ test "a case is refused for its maps exactly if the files name different ones" (
     }
   })
 }
+
+test "two overlapping outlines in one Polygon give no figures" with scenarios {
+  rings = [strip(0, 30), strip(10, 40)]
+  reason = "has a ring that's partly outside its polygon's first ring. "
+    + "Keep a hole inside, and put separate outlines in a MultiPolygon"
+  with_river(() => {
+    write_features("permits", [river_permit("CP-1", rings)])
+    expect refusal() == "permits.geojson: CP-1 {reason}"
+    write_features("permits", [])
+    write_features("zones", [river_zone("River"), feature(`"name":"Bend"`, rings)])
+    expect refusal() == "zones.geojson: Bend {reason}"
+  })
+}
+
+test "evidence that only looks like a fault keeps its figures" with scenarios {
+  touching_hole = "[[500025,8000000],[500028,7999992],[500022,7999992],[500025,8000000]]"
+  with_river(() => {
+    write_file("c/2023-07-01.hdr", river_header + "NODATA 63\n")
+    write_file("c/2024-07-01.hdr", river_header + "NODATA 255\n")
+    write_features("zones", [river_zone("River")], crs("urn:ogc:def:crs:EPSG::28352"))
+    write_features(
+      "permits",
+      [river_permit("CP-1", [strip(0, 40), touching_hole, strip(100, 120)])],
+      crs("EPSG:28352") + `"exceededTransferLimit":false,`,
+    )
+    expect run_command("c --csv patches") == CommandResult {
+      stdout: """
+        zone,patch,category,loss,last_intact,first_cleared,permits,cells,hectares,regrown_cells,west,south,east,north
+        River,1,uncertain,first,2023-07-01,2024-07-01,CP-1,1,0.0100,0,500020,7999990,500030,8000000
+        River,2,permitted,first,2023-07-01,2024-07-01,CP-1,5,0.0500,0,500010,7999980,500040,8000000
+
+        """,
+    }
+  })
+}
