@@ -7,6 +7,7 @@ import ./grid { Point }
 import ./made_up
 import ./plain
 import ./plain_geometry
+import ./polygons { Polygon }
 import ./written_out
 
 const header = "NCOLS 5\nNROWS 2\nULXMAP 1005\nULYMAP 2015\nXDIM 10\nYDIM 10\nNODATA 255\n"
@@ -552,6 +553,38 @@ test "evidence that only looks like a fault keeps its figures" with scenarios {
         River,2,permitted,first,2023-07-01,2024-07-01,CP-1,5,0.0500,0,500010,7999980,500040,8000000
 
         """,
+    }
+  })
+}
+
+test "any case gets figures only if each later ring keeps to one side of the first" (_seed: u64)
+    with scenarios {
+  var case = made_up.any_acceptable_case()
+  zone = Sim.below(case.zones.size)
+
+  // These are all on the grids, so the rings are the only thing that can be wrong.
+  rings = case.zones.flat_map(it => it.parts.flat_map(part => part.rings))
+  shape = Polygon { rings: List.filled_by(2 + Sim.below(2), _ => copy sim.one_of(rings)) }
+  var owner = "zones.geojson: {case.zones[zone].name}"
+  if not case.permits.is_empty()
+      and not plain_geometry.is_off_grid(shape, case.grid)
+      and Sim.below(2) == 0 {
+    case.permits.insert(Sim.below(case.permits.size + 1), Permit {
+      ..case.permits[0],
+      id: "New",
+      area: shape,
+    })
+
+    owner = "permits.geojson: New"
+  } else {
+    case.zones[zone].parts.insert(Sim.below(2), shape)
+  }
+
+  with_made_up(case, made_up.any_acceptable_surveys(case), () => {
+    if plain_geometry.has_straddling_ring(shape) {
+      expect (refusal() else "accepted").starts_with("{owner} has a ring that's partly outside")
+    } else {
+      expect refusal() is none
     }
   })
 }

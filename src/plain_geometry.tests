@@ -14,16 +14,39 @@ fn turn(a: Point, b: Point, east: Int, north: Int) -> Int {
   (b.east - a.east) * (north - a.north) - (b.north - a.north) * (east - a.east)
 }
 
-// Counts the sides that a line due west from the centre meets. The cell's sides have to be even.
-pub fn has_centre(polygon: Polygon, grid: Grid, row: Int, column: Int) -> Bool {
-  east = grid.corner.east + column * grid.cell_width + grid.cell_width / 2
-  north = grid.corner.north - row * grid.cell_height - grid.cell_height / 2
+// Counts the sides that a line due west from the point meets.
+fn has_point(polygon: Polygon, east: Int, north: Int) -> Bool {
   met = sides(polygon).count(((a, b)) => {
     a.north < north <= b.north and turn(a, b, east, north) <= 0
       or b.north < north <= a.north and turn(b, a, east, north) <= 0
   })
 
   met % 2 == 1
+}
+
+// The cell's sides have to be even.
+pub fn has_centre(polygon: Polygon, grid: Grid, row: Int, column: Int) -> Bool {
+  east = grid.corner.east + column * grid.cell_width + grid.cell_width / 2
+  north = grid.corner.north - row * grid.cell_height - grid.cell_height / 2
+  has_point(polygon, east, north)
+}
+
+// The point is neither inside the ring nor on it.
+pub fn is_outside(ring: [Point], point: Point) -> Bool {
+  outline = Polygon { rings: [copy ring] }
+  Point { east, north } = point
+  is_on = sides(outline).any(((a, b)) => {
+    turn(a, b, east, north) == 0
+      and (a.east - east) * (b.east - east) + (a.north - north) * (b.north - north) <= 0
+  })
+
+  not is_on and not has_point(outline, east, north)
+}
+
+pub fn has_straddling_ring(polygon: Polygon) -> Bool {
+  polygon.rings[1..].any(ring => {
+    0 < ring.count(corner => is_outside(polygon.rings[0], corner)) < ring.size
+  })
 }
 
 // A side misses a cell if it's wholly beyond one border, or has all four corners on one hand.
