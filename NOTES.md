@@ -23,6 +23,7 @@ SPEC.md leaves these open. Each says what's done for now, and REVIEWS.md lists s
 - Zones may overlap. Each is counted by itself, and there's no total across zones. A patch that crosses a boundary is listed in each zone, with that zone's cells.
 - A cell whose centre is exactly on a boundary belongs to the zone east of it, or south of it if the boundary runs due east. So neighbouring zones never share a cell.
 - A point is in a polygon if it's inside an odd number of its rings. A MultiPolygon is all of its polygons together.
+- A polygon of a zone or a permit is refused if a later ring has one corner outside the first ring, and another inside or on it. A hole may touch the outline from inside, and a ring may be wholly apart. Corners are compared exactly, once they're rounded to a micrometre, so a hole that touches partway along a slanting side is refused if its corner rounds to the outside.
 - A permit whose outline only runs along a cell's border doesn't touch that cell. A cell that two adjoining permits cover half each is uncertain.
 - Permits that follow each other with no day between count as unbroken cover.
 - Several features may share a permit's id, but not a zone's name. A permit has to have both dates, so give one that never ends the date 9999-12-31.

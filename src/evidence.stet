@@ -13,6 +13,7 @@ import ./headers { Header }
 import ./layout { Extents }
 import ./polygons { Polygon }
 import ./regions { Rows }
+import ./rings { has_straddling_ring }
 import ./scanners { Detail }
 import ./sightings { Legend }
 import ./stripes
@@ -217,6 +218,19 @@ fn check_no_data(surveys: [Survey]) {
   }
 }
 
+// Where two outlines in one polygon overlap, the ground would be read as a hole.
+fn check_rings(case: Case) {
+  reason = "has a ring that's partly outside its polygon's first ring. "
+    + "Keep a hole inside, and put separate outlines in a MultiPolygon"
+  if parallel.find_where(case.zones, zone => zone.parts.any(has_straddling_ring)) is some(at) {
+    fail Refusal { file: "zones.geojson", reason: "{case.zones[at].name} {reason}" }
+  }
+
+  if parallel.find_where(case.permits, permit => has_straddling_ring(permit.area)) is some(at) {
+    fail Refusal { file: "permits.geojson", reason: "{case.permits[at].id} {reason}" }
+  }
+}
+
 // Part of a zone would be left out of its size if the grids didn't cover it.
 fn check_zones(case: Case) {
   for zone in case.zones {
@@ -282,6 +296,7 @@ pub fn load(folder: Path, max_open: Int) -> Evidence {
 
   check_own_vegetation(surveys, case.dates)
   check_no_data(surveys)
+  check_rings(case)
   check_zones(case)
   Evidence { stray_permits: stray_permits(case), case, surveys }
 }

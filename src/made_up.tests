@@ -5,7 +5,7 @@ import ./cases { Case, Permit, Zone }
 import ./grid { Grid, Point }
 import ./permits { Period }
 import ./plain { Survey }
-import ./plain_geometry { any_polygon, is_misplaced_in_degrees, small_grid }
+import ./plain_geometry { any_polygon, is_misplaced_in_degrees, is_outside, small_grid }
 import ./polygons { Polygon }
 
 // The days are few, so that permits often begin or end on a survey's day, or follow each other.
@@ -33,6 +33,18 @@ pub fn any_case() -> Case {
   Case { grid, intact_from: 50, dates, zones, permits }
 }
 
+// Keeps all of each later ring's corners on one side of the first ring. Their sides may still
+// cross.
+fn untangle(edit polygon: Polygon) {
+  outline = copy polygon.rings[0]
+  for edit ring in polygon.rings[1..] {
+    first = ring[0]
+    for edit corner in ring {
+      if is_outside(outline, corner) != is_outside(outline, first) { corner = first }
+    }
+  }
+}
+
 // A case that the program accepts: its zones stay on the grid, and so does one permit. Some permits
 // have several areas, and an area that's off the grid is too far away to be in degrees.
 pub fn any_acceptable_case() -> Case {
@@ -44,6 +56,8 @@ pub fn any_acceptable_case() -> Case {
         east: point.east.clamp(corner.east, corner.east + columns * cell_width),
         north: point.north.clamp(corner.north - rows * cell_height, corner.north),
       }))
+
+      untangle(edit part)
     }
   }
 
@@ -56,6 +70,7 @@ pub fn any_acceptable_case() -> Case {
   }
 
   for edit permit in case.permits {
+    untangle(edit permit.area)
     if not is_misplaced_in_degrees(permit.area, case.grid) { continue }
     permit.area.rings =
       permit.area.rings.map(ring => ring.map(point => Point { ..point, north: point.north + 1000 }))
