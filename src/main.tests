@@ -588,3 +588,16 @@ test "any case gets figures only if each later ring keeps to one side of the fir
     }
   })
 }
+
+test "a table with a name such as Yolŋu begins with a byte-order mark" with scenarios {
+  with_river(() => {
+    write_features("zones", [river_zone(`Yol\u014bu`)])
+    expect run_command("c --csv patches") == CommandResult {
+      stdout: """
+        \u{feff}zone,patch,category,loss,last_intact,first_cleared,permits,cells,hectares,regrown_cells,west,south,east,north
+        Yolŋu,1,unpermitted,first,2023-07-01,2024-07-01,,6,0.0600,0,500010,7999980,500040,8000000
+
+        """,
+    }
+  })
+}
