@@ -601,3 +601,35 @@ test "a table with a name such as Yolŋu begins with a byte-order mark" with sce
     }
   })
 }
+
+test "both tables have a mark exactly if any name or id is outside ASCII" (_seed: u64)
+    with scenarios {
+  var case = made_up.any_acceptable_case()
+  (ending, needs_mark) = sim.one_of<(Str, Bool)>([
+    ("~", false),
+    ("\u{7f}", false),
+    ("\u{80}", true),
+    ("é", true),
+    ("ŋ", true),
+    ("🌳", true),
+  ])
+
+  // This may be a permit that's off the grids, or that no table names.
+  at = Sim.below(case.zones.size + case.permits.size)
+  if at < case.zones.size {
+    case.zones[at].name.add(ending)
+  } else {
+    case.permits[at - case.zones.size].id.add(ending)
+  }
+
+  with_made_up(case, made_up.any_acceptable_surveys(case), () => {
+    for name in ["zones", "patches"] {
+      table_text = run_command("c --csv {name}").stdout
+      expect table_text.starts_with(if needs_mark { "\u{feff}zone," } else { "zone," })
+      expect table_text.count("\u{feff}") == Int(needs_mark)
+    }
+
+    report = run_command("c").stdout
+    expect report.starts_with("Surveys: ") and not report.contains("\u{feff}")
+  })
+}
