@@ -41,3 +41,4 @@ SPEC.md leaves these open. Each says what's done for now, and REVIEWS.md lists s
 - A grid that changes while it's being read ends the run with no figures.
 - Patches are numbered within each zone by the date first seen cleared, the date last seen intact, first losses before repeats, category, and then from north to south.
 - The report repeats the patches' heading every 1,000 rows. In CSV, a name that a spreadsheet would run or convert gets a leading apostrophe.
+- Both CSV tables begin with the UTF-8 byte-order mark if any zone's name or permit's id has a character outside ASCII, even one that's in neither table. Otherwise they have none, and the report never has.

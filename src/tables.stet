@@ -66,6 +66,15 @@ fn write_pages<S: Owned, E: Copy>(
   written
 }
 
+// Excel garbles any letter outside ASCII unless the file begins with a byte-order mark. Some other
+// readers trip on the mark, so it's left out where no name needs it.
+fn csv_heading(case: Case, columns: [Text]) -> Text {
+  is_ascii = case.zones.all(zone => zone.name.is_ascii())
+    and case.permits.all(permit => permit.id.is_ascii())
+  mark = if is_ascii { "" } else { "\u{feff}" }
+  "{mark}zone,{columns.join(",")}\n"
+}
+
 // The file is for spreadsheets, so a name that one would run or convert is marked as text.
 pub fn write_zones_csv<S: Owned, E: Copy>(
   case: Case,
@@ -82,7 +91,7 @@ pub fn write_zones_csv<S: Owned, E: Copy>(
     }
   }
 
-  write(edit out, "zone,{category_columns.join(",")}\n{writer.take_text()}")
+  write(edit out, csv_heading(case, category_columns) + writer.take_text())
   out
 }
 
@@ -92,7 +101,7 @@ pub fn write_patches_csv<S: Owned, E: Copy>(
   take out: S,
   write: concurrent fn(edit S, [u8]) fails E,
 ) -> S {
-  write(edit out, "zone,{pages.columns.join(",")}\n")
+  write(edit out, csv_heading(case, pages.columns))
   write_pages(findings, (edit text, page) => pages.put_csv(edit text, case, page), out, write)
 }
 
