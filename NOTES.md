@@ -1,13 +1,10 @@
 # Notes
 
 ## Open questions
-SPEC.md leaves these open. Each says what's done for now, and REVIEWS.md lists some smaller choices.
+SPEC.md leaves these open, and the owner is keeping them as they are for now. They have the numbers that REVIEWS.md knows them by.
 
-1. **What is "uncertain" loss?** It's taken to be confirmed clearing that a permit may or may not have covered. Ground that cloud hid isn't loss of any kind, and has categories of its own.
-2. **What if a permit covered only some of the days between the two observations, or only part of a cell?** The loss is uncertain. The days of both observations count, as do a permit's first and last days.
 3. **What if ground is cleared, grows back and is cleared again?** The categories have to add up to the zone's size, so a cell is counted once, by its first loss. Later losses are listed as patches marked `repeat`, and are in no zone's totals, even if they were unpermitted.
 4. **Is one clear sighting enough to confirm clearing?** It's taken to be. A fire or a dry season can look the same, so each patch says how many of its cells were seen intact again later.
-5. **How far should the evidence be checked?** Some damage looks like sound evidence, and gets figures despite rule 7: a header that has lost its whole NODATA line, a grid that's a copy of another survey's, or a permit on a slightly different map. Any of them can make a loss unpermitted that wasn't.
 
 ## Rules that must always hold
 1. Cloud never counts as clearing. Ground is only called cleared if it was seen intact, and later seen cleared, both times without cloud.
@@ -16,10 +13,13 @@ SPEC.md leaves these open. Each says what's done for now, and REVIEWS.md lists s
 4. Every cell of a zone is counted once, so the categories add up to the zone's size.
 5. The counts are exactly those that a plain count, one cell at a time, would give.
 6. A patch's dates are the last on which each of its cells was seen intact, and the first on which it was then seen cleared.
-7. We get no figures from evidence that is damaged, or from grids that don't line up.
+7. We get no figures from evidence that is damaged, or from grids that don't line up. README.md lists the damage that can't be noticed.
 8. If any permit has an area wholly off the grids, the report itself says so.
+9. Evidence that's refused gives no figures, whichever table is asked for. The run exits with 1, and says what to mend.
 
 ## Other rules
+- Uncertain loss is confirmed clearing that a permit may or may not have covered. Ground that cloud hid isn't loss of any kind, and has categories of its own.
+- A loss is uncertain if permits covered only some of the days between the two observations, or only part of the cell. The days of both observations count, as do a permit's first and last days.
 - Zones may overlap. Each is counted by itself, and there's no total across zones. A patch that crosses a boundary is listed in each zone, with that zone's cells.
 - A cell whose centre is exactly on a boundary belongs to the zone east of it, or south of it if the boundary runs due east. So neighbouring zones never share a cell.
 - A point is in a polygon if it's inside an odd number of its rings. A MultiPolygon is all of its polygons together.
@@ -32,7 +32,7 @@ SPEC.md leaves these open. Each says what's done for now, and REVIEWS.md lists s
 - Coordinates and cell sizes are rounded to a micrometre. Hectares are rounded to a square metre in each row, so it's the cell counts that add up exactly.
 - A zone is refused if it goes half a cell or more beyond the grids. Pad them with NODATA to have that ground counted as never seen.
 - A zone that has no cell's centre in it gets a warning. Its counts are 0, and the report says that nothing was counted, and not that no clearing was seen.
-- A permit's area that's wholly off the grids is refused if every coordinate is from -180 to 180, since it's probably in degrees. Each polygon of a MultiPolygon is an area. Any other that's off the grids gets a warning. If there are permits and all are off the grids, the case is refused, since they're probably on another map.
+- A permit's area that's wholly off the grids is refused if every coordinate is from -180 to 180, since it's probably in degrees. Heights aren't looked at, and each polygon of a MultiPolygon is an area. Any other that's off the grids gets a warning. If there are permits and all are off the grids, the case is refused, since they're probably on another map.
 - After its `Intact:` line, the report counts the permits with an area off the grids, if there are any, as in `Permits with an area wholly off the grids: 2 (CP-9, CP-12)`. Each id counts once, in the order of its first such area, and after ten the list ends with `, ...`. The CSV tables have no such line.
 - Either GeoJSON file is refused if it has `"exceededTransferLimit": true` at its top, or in `properties` at its top, which marks a partial download. Any other value is ignored.
 - If both GeoJSON files have text at `crs.properties.name`, the parts after the last colon have to be the same, or the whole text where there's no colon. Otherwise the case is refused, with both names. Any other `crs` is ignored.

@@ -39,6 +39,29 @@ All the grids have to line up exactly, and cover every zone. The grids, zones an
 to be in metres on one map, such as a UTM zone, and not in degrees. Nothing is reprojected and .prj
 files aren't read. Areas are areas on that map, so don't use Web Mercator.
 
+## What the checks can't catch
+
+Evidence that's plainly damaged is refused, with no figures and a message that says what to mend.
+That includes a NODATA in only some of the vegetation headers, a permit in degrees, a download
+that's marked as partial, zones and permits that declare different maps, and a ring with corners on
+both sides of its polygon's first ring. NOTES.md has the exact rules. A permit with any other area
+that's wholly off the grids is accepted, and the report says so near its top.
+
+These still pass for sound, and can turn lawful clearing, or none, into unpermitted clearing. Check
+them yourself.
+
+- **A copied grid.** The grids' contents aren't compared, so a copy of one survey's grid is taken
+  for another survey.
+- **A NODATA lost from every header.** The case then looks like one that never had any, and ground
+  that wasn't seen is read as intact or cleared.
+- **A wrong map that isn't declared.** Maps are only compared if both GeoJSON files name one in
+  `crs`, and then only by the part after the last colon. The grids' own map is never checked.
+- **Other overlaps of rings.** Only the corners of later rings are compared, and only with the first
+  ring. So two outlines that cross like a plus sign are accepted, as are one that's wholly inside or
+  around the other, later rings that overlap each other, and a ring that crosses itself. Ground
+  that's inside two rings is read as a hole. Put separate outlines in a MultiPolygon.
+- **A partial download that isn't marked** with `exceededTransferLimit`.
+
 ## What the tables say
 
 A **loss** is a cell that was seen intact, and was cleared when it was next seen. Each cell whose
@@ -60,6 +83,9 @@ their two dates, and whether the `loss` was their `first` or a `repeat` after re
 patches add up to the zone's totals. `permits` names those that covered any of the patch between its
 dates, and `regrown_cells` is how many of its cells were seen intact again later. `west`, `south`,
 `east` and `north` are the edges of the smallest box around a patch or a category.
+
+The tables are in UTF-8. If any zone's name or permit's id has a character outside ASCII, both CSV
+tables begin with a byte-order mark, which Excel needs.
 
 ## What's proved, and what isn't
 
@@ -85,8 +111,8 @@ that those name.
   in their own zone and category.
 - Each loss that's found for the patches was intact on its earlier date, cleared on its later one
   and hidden in between. It's judged by the same rules as the totals.
-- Grids are only accepted if their headers line up, their sizes match them, and no vegetation file
-  is used twice.
+- Grids are only accepted if their headers line up, their sizes match them, no vegetation file is
+  used twice, and the vegetation headers all have a NODATA or all lack one.
 
 **Checked on every run,** before anything is printed. A run that fails a check exits with 101.
 - Each zone's categories add up to its size. Both come from the stripes, so this wouldn't notice a
@@ -97,6 +123,8 @@ that those name.
 
 **Only tested**
 - Parsing the files, choosing each survey's files and NODATA, and noticing that a grid has changed.
+- Refusing permits in degrees, partial downloads, different maps and overlapping rings. That sound
+  evidence isn't refused, and that the report counts every permit with an area off the grids.
 - Choosing the rows to scan, handing every stripe to the cores and passing their results on
   (`examine` in src/evidence.stet).
 - Turning the losses into patches: that none is left out, and each patch's dates, category, size,
@@ -108,7 +136,9 @@ that those name.
 On generated cases, both CSV tables of the whole command have to match a plain, cell-by-cell version
 (src/plain.tests), and so do the findings wherever the rows are divided. The patches' rows have to
 match a plain version too (src/plain_tables.tests), and the quick reading of GeoJSON has to match a
-full parse. The rest is tested on examples. All the test data is made up.
+full parse. The refusals of a lost NODATA, of degrees and of overlapping rings have to match plain
+versions on generated cases, as do the report's list of permits and the byte-order mark. The rest
+is tested on examples. All the test data is made up.
 
 ## Speed
 

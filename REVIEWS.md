@@ -28,7 +28,8 @@ All four are fixed. The inputs are changes to the case that example/make.py writ
 4. **`./2024-07-01.bil` was refused** as not being inside the case's folder. It's now accepted.
 
 ### For the owner to decide
-SPEC.md doesn't settle these, so each was tried and left as it is.
+SPEC.md doesn't settle these, so each was tried and left as it is. The owner has since decided them,
+and NOTES.md and README.md say what holds now.
 
 These can call lawful clearing unpermitted, or report clearing that never happened:
 
