@@ -1,23 +1,27 @@
 # Notes
 
 ## Open questions
-SPEC.md leaves these open, and the owner is keeping them as they are for now. They have the numbers that REVIEWS.md knows them by.
-
-3. **What if ground is cleared, grows back and is cleared again?** The categories have to add up to the zone's size, so a cell is counted once, by its first loss. Later losses are listed as patches marked `repeat`, and are in no zone's totals, even if they were unpermitted.
-4. **Is one clear sighting enough to confirm clearing?** It's taken to be. A fire or a dry season can look the same, so each patch says how many of its cells were seen intact again later.
+None.
 
 ## Rules that must always hold
-1. Cloud never counts as clearing. Ground is only called cleared if it was seen intact, and later seen cleared, both times without cloud.
+1. Cloud never counts as clearing, and never confirms anything. Ground is only called cleared if it was seen intact, and later seen cleared, both times without cloud. It's only called unpermitted, uncertain or permitted if it was standing, and `confirm_sightings` sightings in a row then showed it cleared.
 2. Loss is called unpermitted only when no permit covered any of that spot at any time between the two observations.
 3. Loss is called permitted only when permits covered all of that spot on every day between the two observations.
-4. Every cell of a zone is counted once, so the categories add up to the zone's size.
+4. Every cell of a zone is counted once, so the categories add up to the zone's size. Its `first` rows, listed or small, add up to its four kinds of loss.
 5. The counts are exactly those that a plain count, one cell at a time, would give.
 6. A patch's dates are the last on which each of its cells was seen intact, and the first on which it was then seen cleared.
 7. We get no figures from evidence that is damaged, or from grids that don't line up. README.md lists the damage that can't be noticed.
 8. If any permit has an area wholly off the grids, the report itself says so.
 9. Evidence that's refused gives no figures, whichever table is asked for. The run exits with 1, and says what to mend.
+10. A case with neither `confirm_sightings` nor `list_from_cells` gets the figures that it got before there were such settings, about as quickly.
 
 ## Other rules
+- `confirm_sightings` is from 1 to 8 and fewer than the surveys, and `list_from_cells` is from 1 to 1,000,000. Each is 1 if it's left out. Any other value is refused with the setting's name, even `null`, `"2"` or `2.0`, as it is for `intact_from`.
+- A cell's first sighting makes it standing or bare, and it then only changes when `confirm_sightings` sightings in a row show the opposite. Hidden surveys neither lengthen a row nor break it.
+- The two observations of a loss are its row's first sighting and the intact one just before, however late the confirmation comes.
+- A standing cell that was cleared when last seen has an unconfirmed loss. That's its category unless it has a confirmed loss, whatever the permits say. Its patch is a `repeat` only after a confirmed loss, and has no regrown cells.
+- `unpermitted_later` counts, once each, the permitted and uncertain cells with a later confirmed loss that was unpermitted. It isn't part of the total.
+- A patch with fewer than `list_from_cells` cells in its zone is summed into a `small` row, and the others keep their numbers. A zone whose only losses are small or unconfirmed still gets its table of patches. Only one with no loss at all says `No clearing was seen.`, or `No lasting clearing was seen.` if `confirm_sightings` is over 1.
 - Uncertain loss is confirmed clearing that a permit may or may not have covered. Ground that cloud hid isn't loss of any kind, and has categories of its own.
 - A loss is uncertain if permits covered only some of the days between the two observations, or only part of the cell. The days of both observations count, as do a permit's first and last days.
 - Zones may overlap. Each is counted by itself, and there's no total across zones. A patch that crosses a boundary is listed in each zone, with that zone's cells.
@@ -33,12 +37,12 @@ SPEC.md leaves these open, and the owner is keeping them as they are for now. Th
 - A zone is refused if it goes half a cell or more beyond the grids. Pad them with NODATA to have that ground counted as never seen.
 - A zone that has no cell's centre in it gets a warning. Its counts are 0, and the report says that nothing was counted, and not that no clearing was seen.
 - A permit's area that's wholly off the grids is refused if every coordinate is from -180 to 180, since it's probably in degrees. Heights aren't looked at, and each polygon of a MultiPolygon is an area. Any other that's off the grids gets a warning. If there are permits and all are off the grids, the case is refused, since they're probably on another map.
-- After its `Intact:` line, the report counts the permits with an area off the grids, if there are any, as in `Permits with an area wholly off the grids: 2 (CP-9, CP-12)`. Each id counts once, in the order of its first such area, and after ten the list ends with `, ...`. The CSV tables have no such line.
+- After its `Intact:` line, the report counts the permits with an area off the grids, if there are any, as in `Permits with an area wholly off the grids: 2 (CP-9, CP-12)`. Each id counts once, in the order of its first such area, and after ten the list ends with `, ...`. The CSV tables have no such line. The two settings come next, even if they were left out.
 - Either GeoJSON file is refused if it has `"exceededTransferLimit": true` at its top, or in `properties` at its top, which marks a partial download. Any other value is ignored.
 - If both GeoJSON files have text at `crs.properties.name`, the parts after the last colon have to be the same, or the whole text where there's no colon. Otherwise the case is refused, with both names. Any other `crs` is ignored.
 - A grid is refused if its cells are under 0.01 across (it's probably in degrees), its header has a line that isn't understood, its NODATA isn't a byte, or its size isn't what the header says. So is a cloud mask with NODATA 0, and a header that stops at a NODATA of 1 to 25 with no line ending, since that may be the start of a longer number.
 - A case is refused if some vegetation headers have a NODATA and others don't, and the earliest survey's header that lacks one is named. The values may differ, and cloud masks aren't compared.
 - A grid that changes while it's being read ends the run with no figures.
 - Patches are numbered within each zone by the date first seen cleared, the date last seen intact, first losses before repeats, category, and then from north to south.
-- The report repeats the patches' heading every 1,000 rows. In CSV, a name that a spreadsheet would run or convert gets a leading apostrophe.
+- The report repeats the patches' heading every 1,000 rows, of which a `small` row is one. In CSV, a name that a spreadsheet would run or convert gets a leading apostrophe.
 - Both CSV tables begin with the UTF-8 byte-order mark if any zone's name or permit's id has a character outside ASCII, even one that's in neither table. Otherwise they have none, and the report never has.
