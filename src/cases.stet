@@ -1,6 +1,7 @@
 // A case: everything that the lawyers supply, apart from the grids' own cells.
 import time
 import ./grid { Grid }
+import ./history { Needed }
 import ./permits { Period }
 import ./polygons { Polygon }
 import ./rules { day_of }
@@ -12,7 +13,8 @@ pub data Permit { id: Text, period: Period, area: Polygon }
 
 pub data Case {
   grid: Grid,
-  intact_from: u8,         // The lowest vegetation value that counts as intact.
+  intact_from: u8,  // The lowest vegetation value that counts as intact.
+  confirm_sightings: Needed = 1,
   dates: List<time.Date>,  // One for each survey, earliest first.
   zones: List<Zone>,
   permits: List<Permit>,

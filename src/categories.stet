@@ -1,7 +1,7 @@
 // The categories that a zone's cells are divided among.
 import ./history { Outline }
 import ./permits { Verdicts }
-import ./stories { Look, is_lost, was_ever }
+import ./stories { Look, ground, is_lost }
 
 pub table Category      | meaning: Str {
   unpermitted           | "cleared, with no permit at any time between the two sightings"
@@ -17,18 +17,17 @@ pub table Category      | meaning: Str {
 pub const category_count = 8
 
 // What README.md's table says that a cell was, apart from what it says about permits.
-pub spec fn Category.fits(self, story: [Look]) -> Bool {
+pub spec fn Category.fits(self, story: [Look], needed: Int) -> Bool {
   if story.size == 0 { return false }
-  (first, last) = (story[0], story[story.size - 1])
+  if is_lost(story, needed) { return self is :unpermitted | :uncertain | :permitted }
+  (first, last, now) = (story[0], story[story.size - 1], ground(story, needed, story.size))
   match self {
-    :unpermitted | :uncertain | :permitted => is_lost(story)
-    :hidden_after_intact => was_ever(story, :intact) and not is_lost(story) and last is :hidden
-    :hidden_before_cleared => {
-      first is :hidden and was_ever(story, :cleared) and not was_ever(story, :intact)
-    }
+    :unpermitted | :uncertain | :permitted => false
+    :hidden_after_intact => now is :standing and last is :hidden
+    :hidden_before_cleared => now is :bare and first is :hidden
     :never_seen => every look in story { look is :hidden }
-    :intact => last is :intact and not is_lost(story)
-    :already_cleared => first is :cleared and not was_ever(story, :intact)
+    :intact => now is :standing and last is not :hidden
+    :already_cleared => now is :bare and first is :cleared
   }
 }
 
@@ -36,8 +35,8 @@ pub spec fn Category.fits(self, story: [Look]) -> Bool {
 pub fn categorise(outline: Outline, verdicts: Verdicts) -> [u64; category_count] {
   // The categories never overlap and leave no cell out.
   claim if verdicts.divide(outline.lost)
-      and outline.lost & ~outline.ever_intact == 0
-      and outline.cleared_at_start & ~outline.ever_cleared == 0 {
+      and outline.standing & outline.bare == 0
+      and outline.lost & ~(outline.standing | outline.bare) == 0 {
     every cell in 0..64 { result.count(cells => has_bit(cells, cell)) == 1 }
   }
 
@@ -47,25 +46,27 @@ pub fn categorise(outline: Outline, verdicts: Verdicts) -> [u64; category_count]
     and result[Int(Category.permitted)] == verdicts.permitted
   claim every cell in 0..64 {
     every story: List<Look> {
-      every category: Category {
-        if outline.shows(cell, story) and category is not :unpermitted | :uncertain | :permitted {
-          has_bit(result[Int(category)], cell) == category.fits(story)
+      every needed: Int {
+        every category: Category {
+          if outline.shows(cell, story, needed, story.size)
+              and category is not :unpermitted | :uncertain | :permitted {
+            has_bit(result[Int(category)], cell) == category.fits(story, needed)
+          }
         }
       }
     }
   }
 
-  kept = outline.ever_intact & ~outline.lost
-  never_intact = ~outline.ever_intact
+  (standing, bare) = (outline.standing & ~outline.lost, outline.bare & ~outline.lost)
   [
     verdicts.unpermitted,
     verdicts.uncertain,
     verdicts.permitted,
-    kept & ~outline.intact_at_end,
-    never_intact & outline.ever_cleared & ~outline.cleared_at_start,
-    never_intact & ~outline.ever_cleared,
-    kept & outline.intact_at_end,
-    never_intact & outline.cleared_at_start,
+    standing & ~outline.seen_at_end,
+    bare & ~outline.seen_at_start,
+    ~(outline.standing | outline.bare),
+    standing & outline.seen_at_end,
+    bare & outline.seen_at_start,
   ]
 }
 

@@ -13,24 +13,28 @@ fn history_of(stories: [Str]) -> List<Sighting> {
   history
 }
 
-fn followed(sightings: [Sighting]) -> History {
+fn followed(sightings: [Sighting], needed: Needed) -> History {
   var history = History.new()
-  history.start([u64.max_value()])
-  for sighting in sightings {
-    var survey = Sighted { intact: [sighting.intact], cleared: [sighting.cleared] }
-    history.add(edit survey)
-  }
-
-  history.find_regrowth()
+  seen = sightings.map(it => Sighted { intact: [it.intact], cleared: [it.cleared] })
+  history.follow(seen, needed, [u64.max_value()])
   history
 }
 
-fn losses_of(stories: [Str]) -> List<Loss> { followed(history_of(stories)).losses }
+fn losses_of(stories: [Str], needed: Needed = 1) -> List<Loss> {
+  followed(history_of(stories), needed).losses
+}
+
+fn any_history(first: (u64, u64), later: [(u64, u64)]) -> List<Sighting> {
+  ([first] + later).map(((seen, green)) => Sighting {
+    intact: seen & green,
+    cleared: seen & ~green,
+  })
+}
 
 test "cloud alone is never a loss" {
   stories = ["T??", "???", "??x", "T?T", "x?x", "xTT"]
   expect losses_of(stories).is_empty()
-  expect followed(history_of(stories)).lost == [0]
+  expect followed(history_of(stories), 1).lost == [0]
 }
 
 test "a loss is dated by the clear sightings on either side of the cloud" {
@@ -56,23 +60,46 @@ test "regrowth is noted, and clearing it again is a repeat" {
   ]
 }
 
-test "each lost cell has exactly one first loss" (first: (u64, u64), later: List<(u64, u64)>) {
-  history = ([first] + later).map(((seen, green)) => {
-    Sighting { intact: seen & green, cleared: seen & ~green }
-  })
+test "a passing dip, a passing green and cloud confirm nothing" {
+  expect losses_of(["TxTxTT", "Tx????", "xTxxxx", "Tx?T?x", "?xT?xx"], 2).is_empty()
+}
 
+test "a row has to be as long as is needed" {
+  (needed, length) = (each(1..=8), each(1..=9))
+  expect losses_of(["T" + "x?".repeat(length) + "T"], needed).size == Int(length >= needed)
+  expect losses_of(["x" + "T?".repeat(length) + "x".repeat(8)], needed).size
+    == Int(length >= needed)
+}
+
+test "losses with the same dates are together, however late each is confirmed" {
+  expect losses_of(["TxxTT", "Tx??x", "Tx?xT", "TxTxx"], 2) == [
+    Loss { word: 0, last_intact: 0, first_cleared: 1, is_repeat: false, cells: 0b111, regrown: 1 },
+    Loss { word: 0, last_intact: 2, first_cleared: 3, is_repeat: false, cells: 0b1000 },
+  ]
+}
+
+test "each lost cell has exactly one first loss" (
+  first: (u64, u64),
+  later: List<(u64, u64)>,
+  needed: Needed,
+) {
+  history = followed(any_history(first, later), needed)
   var lost: u64 = 0
-  for loss in followed(history).losses.filter(loss => not loss.is_repeat) {
+  for loss in history.losses.filter(loss => not loss.is_repeat) {
     expect lost & loss.cells == 0
     lost |= loss.cells
   }
 
-  expect [lost] == followed(history).lost
+  expect [lost] == history.outlines.map(outline => outline.lost)
 }
 
-test "each loss was seen intact, then hidden, then seen cleared" (looks: List<(u64, u64)>) {
-  history = looks.map(((seen, green)) => Sighting { intact: seen & green, cleared: seen & ~green })
-  for loss in followed(history).losses {
+test "each loss was seen intact, then hidden, then seen cleared" (
+  first: (u64, u64),
+  later: List<(u64, u64)>,
+  needed: Needed,
+) {
+  history = any_history(first, later)
+  for loss in followed(history, needed).losses {
     expect loss.cells & ~history[loss.last_intact].intact == 0
     expect loss.cells & ~history[loss.first_cleared].cleared == 0
     for between in history[loss.last_intact + 1..loss.first_cleared] {
@@ -85,11 +112,10 @@ test "a loss is found in any word of a band" {
   (size, word) = each((63, 62), (64, 63), (65, 64), (130, 0), (130, 127), (130, 129))
   var history = History.new()
   all = List.filled(size, u64.max_value())
-  var before = Sighted { intact: all, cleared: List.filled(size, 0) }, after = copy before
+  before = Sighted { intact: all, cleared: List.filled(size, 0) }
+  var after = copy before
   (after.intact[word], after.cleared[word]) = (~u64(4), 4)
-  history.start(all)
-  history.add(edit before)
-  history.add(edit after)
+  history.follow([before, after], 1, all)
   expect history.losses
     == [Loss { word, last_intact: 0, first_cleared: 1, is_repeat: false, cells: 4 }]
 }

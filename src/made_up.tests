@@ -12,7 +12,7 @@ import ./polygons { Polygon }
 pub fn any_case() -> Case {
   grid = small_grid(sim.one_of([1, 5, 12, 63, 64, 65, 140]), 1 + Sim.below(7))
   var day = Sim.below(3)
-  dates = List.filled_by(2 + Sim.below(6), _ => {
+  dates = List.filled_by(2 + Sim.below(sim.one_of([6, 12])), _ => {
     day += 1 + Sim.below(3)
     time.Date.from_day_number(day)
   })
@@ -30,7 +30,8 @@ pub fn any_case() -> Case {
     }
   })
 
-  Case { grid, intact_from: 50, dates, zones, permits }
+  confirm_sightings = min(sim.one_of([1, 1, 2, 2, 3, 1 + Sim.below(8)]), dates.size - 1)
+  Case { grid, intact_from: 50, confirm_sightings, dates, zones, permits }
 }
 
 // Keeps all of each later ring's corners on one side of the first ring. Their sides may still
@@ -48,7 +49,7 @@ fn untangle(edit polygon: Polygon) {
 // A case that the program accepts: its zones stay on the grid, and so does one permit. Some permits
 // have several areas, and an area that's off the grid is too far away to be in degrees.
 pub fn any_acceptable_case() -> Case {
-  var case = any_case()
+  var case = Case { ..any_case(), confirm_sightings: 1 }
   Grid { corner, cell_width, cell_height, columns, rows } = case.grid
   for edit zone in case.zones {
     for edit part in zone.parts {

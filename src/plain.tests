@@ -52,14 +52,33 @@ fn judge(case: Case, cell: Cell, last_intact: Size, first_cleared: Size) -> (Cat
   (category, touching)
 }
 
+// Whether the cell is standing after each of its sightings.
+fn standing_after(case: Case, looks: [Look]) -> List<Bool> {
+  var standing = List<Bool>(), in_a_row = 0
+  for look in looks {
+    was_standing = standing.last() else look.is_intact
+    in_a_row = if look.is_intact == was_standing { 0 } else { in_a_row + 1 }
+    if in_a_row == case.confirm_sightings {
+      standing.push(look.is_intact)
+      in_a_row = 0
+    } else {
+      standing.push(was_standing)
+    }
+  }
+
+  standing
+}
+
 fn losses(case: Case, cell: Cell, looks: [Look]) -> List<CellLoss> {
+  standing = standing_after(case, looks)
   var found = List<CellLoss>()
   for at in 1..looks.size {
-    if looks[at - 1].is_intact and not looks[at].is_intact {
-      (last_intact, first_cleared) = (looks[at - 1].survey, looks[at].survey)
+    if standing[at - 1] and not standing[at] {
+      start = at + 1 - case.confirm_sightings
+      (last_intact, first_cleared) = (looks[start - 1].survey, looks[start].survey)
       (category, permits) = judge(case, cell, last_intact, first_cleared)
       kind = Kind { first_cleared, last_intact, is_repeat: not found.is_empty(), category }
-      found.push(CellLoss { kind, permits, has_regrown: looks[at..].any(look => look.is_intact) })
+      found.push(CellLoss { kind, permits, has_regrown: standing[at..].has(true) })
     }
   }
 
@@ -70,7 +89,7 @@ fn category_of(case: Case, surveys: [Survey], cell: Cell) -> Category {
   looks = clear_looks(case, surveys, cell)
   if losses(case, cell, looks).first() is some(loss) { return loss.kind.category }
   last = looks.last() else return :never_seen
-  if last.is_intact {
+  if standing_after(case, looks).last() == true {
     if last.survey == surveys.size - 1 { :intact } else { :hidden_after_intact }
   } else {
     if looks[0].survey == 0 { :already_cleared } else { :hidden_before_cleared }

@@ -33,16 +33,21 @@ pub spec fn verdict(
   }
 }
 
-// A lost cell goes by its first loss.
+// A lost cell goes by its first confirmed loss.
 pub spec fn category_of(case: Case, row: Int, column: Int, story: [Look]) -> Category {
-  if is_lost(story) {
-    return verdict(case, row, column, first_loss(story).0, first_loss(story).1)
+  needed = case.confirm_sightings
+  if is_lost(story, needed) {
+    return verdict(case, row, column, first_loss(story, needed).0, first_loss(story, needed).1)
   }
 
-  if Category.intact.fits(story) { return :intact }
-  if Category.already_cleared.fits(story) { return :already_cleared }
-  if Category.hidden_after_intact.fits(story) { return :hidden_after_intact }
-  if Category.hidden_before_cleared.fits(story) { :hidden_before_cleared } else { :never_seen }
+  if Category.intact.fits(story, needed) { return :intact }
+  if Category.already_cleared.fits(story, needed) { return :already_cleared }
+  if Category.hidden_after_intact.fits(story, needed) { return :hidden_after_intact }
+  if Category.hidden_before_cleared.fits(story, needed) {
+    :hidden_before_cleared
+  } else {
+    :never_seen
+  }
 }
 
 // What each survey's files say of a cell.
@@ -96,9 +101,9 @@ pub spec fn is_plain_count(
 // order of the tests above makes no difference, and cloud never counts as clearing.
 pub proof fn one_category_fits(case: Case, row: Int, column: Int, story: [Look]) {
   require story.size > 0
-  claim category_of(case, row, column, story).fits(story)
+  claim category_of(case, row, column, story).fits(story, case.confirm_sightings)
   claim every category: Category {
-    if category.fits(story) and not is_lost(story) {
+    if category.fits(story, case.confirm_sightings) and not is_lost(story, case.confirm_sightings) {
       category == category_of(case, row, column, story)
     }
   }

@@ -3,7 +3,7 @@ import masks
 import ./bands { Band, Files, Piece, Reader, Source, reads_match }
 import ./cases { Case }
 import ./categories { Category, category_count }
-import ./history { History, Loss, Outline, is_witnessed, reset, story_of }
+import ./history { History, Loss, Needed, Outline, is_witnessed, reset, story_of }
 import ./layout {
   Layout, PermitCells, ZoneCells, are_covers_of, are_in_words, are_zones_of, speak_for,
 }
@@ -33,7 +33,7 @@ const no_member = u32.max_value()
 pub type Scanner {
   band: Band,
   pub readonly reader: Reader,
-  sighted: Sighted = Sighted {},
+  seen: List<Sighted> = [],  // For each survey.
   history: History = History.new(),
   wanted: Plane = [],  // The cells whose losses have to be dated.
   covers: List<List<Cover>> = [],
@@ -85,11 +85,11 @@ spec fn wants_enough(wanted: [u64], layout: Layout, band: Band) -> Bool {
 
 // A loss has to be dated if it will be in a patch, or if a permit may have covered it.
 fn Scanner.start(edit self, band: Band, layout: Layout, detail: Detail) {
-  claim @band == band and @history.seen.size == 0 and wants_enough(@history.wanted, layout, band)
+  claim @band == band and wants_enough(@wanted, layout, band)
   claim if detail is :patches {
-    every word in 0..@history.wanted.size {
+    every word in 0..@wanted.size {
       every cell in 0..64 {
-        has_bit(@history.wanted[word], cell) == is_in_a_zone(layout.zones, band, word, cell)
+        has_bit(@wanted[word], cell) == is_in_a_zone(layout.zones, band, word, cell)
       }
     }
   }
@@ -117,8 +117,6 @@ fn Scanner.start(edit self, band: Band, layout: Layout, detail: Detail) {
       band.paint(zone.cells, edit @wanted)
     }
   }
-
-  @history.start(@wanted)
 }
 
 // Finds the zones of the lost cells.
@@ -248,6 +246,7 @@ simd fn Scanner.judge_losses(
 ) {
   proved require layout.has_permits_of(case) and layout.stripe.has_all(@band.rows)
   proved require wants_enough(@history.wanted, layout, @band)
+  proved require @history.needed == case.confirm_sightings
   proved require are_covers_of(@covers, case, @band, @history.lost)
 
   // Every permitted or uncertain cell is marked, so those that are left are unpermitted.
@@ -260,7 +259,7 @@ simd fn Scanner.judge_losses(
     invariant marks_so_far(@permitted, :permitted, case, @band, @history.losses[..at])
     invariant marks_so_far(@uncertain, :uncertain, case, @band, @history.losses[..at])
 
-    proof loss_has_covers(@covers, case, @band, @history.seen, @history.lost, loss)
+    proof loss_has_covers(@covers, case, @band, @history, loss)
     if @covers[loss.word].is_empty() {
       proof uncovered_loss_is_unpermitted(case, @band, loss)
       @link(proof_only(case), loss, :unpermitted, loss.cells, edit linkers, _ => [])
@@ -302,6 +301,7 @@ spec fn Scanner.has_row(
 
 spec fn Scanner.is_judged(self, case: Case, layout: Layout) -> Bool {
   @history.lost.size == @band.rows.size() * @band.words
+    and @history.needed == case.confirm_sightings
     and @marks(@permitted, :permitted, case, layout)
     and @marks(@uncertain, :uncertain, case, layout)
 }
@@ -320,7 +320,7 @@ simd fn Scanner.categorise(
 
   first = @band.word_at(row, @band.first_word)
   for at in 0..@band.words {
-    outline = @history.outline(first + at)
+    outline = @history.outlines[first + at]
     (uncertain, permitted) = (@uncertain[first + at], @permitted[first + at])
     verdicts = Verdicts {
       unpermitted: outline.lost & ~(uncertain | permitted),
@@ -417,28 +417,34 @@ fn Scanner.tally(self, case: ProofOnly<Case>, layout: Layout, edit totals: [Tota
 }
 
 // Reads a band of each survey, and follows its cells through them.
-fn Scanner.follow<E>(edit self, legends: [Legend], read: fn(Source, Size, edit [u8]) fails E) {
-  proved require @history.seen.size == 0 and @history.wanted.size == @band.size()
-  claim @history.wanted == old @history.wanted and @reader.columns == old @reader.columns
+fn Scanner.follow<E>(
+  edit self,
+  legends: [Legend],
+  needed: Needed,
+  read: fn(Source, Size, edit [u8]) fails E,
+) {
+  proved require @wanted.size == @band.size()
+  claim @reader.columns == old @reader.columns
+  claim if succeeds { @history.wanted == old @wanted and @history.needed == needed }
   claim every files: Files {
     if succeeds and reads_match(files) {
       were_read(@history.seen, @band, @reader.columns, files, legends)
     }
   }
 
+  @seen.grow_to(legends.size, Sighted {})
   for survey, legend in legends {
-    // The history has seen just what the earlier surveys' files hold.
+    // The earlier surveys' planes have just what their files hold.
     invariant every files: Files {
       if reads_match(files) {
-        were_read(@history.seen, @band, @reader.columns, files, legends[..survey])
+        were_read(@seen[..survey], @band, @reader.columns, files, legends[..survey])
       }
     }
 
-    @reader.sight(@band, survey, legend, read, edit @sighted)
-    @history.add(edit @sighted)
+    @reader.sight(@band, survey, legend, read, edit @seen[survey])
   }
 
-  @history.find_regrowth()
+  @history.follow(@seen[..legends.size], needed, @wanted)
 }
 
 pub spec fn are_plain_counts(
@@ -496,7 +502,7 @@ pub fn Scanner.scan<E>(
   }
 
   @start(band, layout, detail)
-  @follow(legends, read)
+  @follow(legends, case.confirm_sightings, read)
   @locate_losses(case, layout, detail)
   @judge_losses(case, proof_only(layout), edit linkers)
   @tally(proof_only(case), layout, edit totals)

@@ -1,101 +1,107 @@
 // What a cell's sightings mean, in the words of README.md. Only claims use these. A cell's story
-// has its look in each survey, earliest first.
+// has its look in each survey, earliest first, and `needed` sightings in a row confirm a change.
 
 pub spec type Look = intact | cleared | hidden
 
-pub spec fn was_ever(story: [Look], look: Look) -> Bool {
-  any survey in 0..story.size { story[survey] == look }
+// How many sightings in a row have this look, from this survey on. Hidden surveys neither lengthen
+// the row nor break it.
+pub spec fn row_length(story: [Look], look: Look, survey: Int) -> Int {
+  decreases story.size - survey
+  claim result >= 0
+
+  if not 0 <= survey < story.size { return 0 }
+  if story[survey] is :hidden { return row_length(story, look, survey + 1) }
+  if story[survey] == look { 1 + row_length(story, look, survey + 1) } else { 0 }
 }
 
-// The cell was seen intact in one of the first `surveys`, and seen cleared in a later one of them.
-pub spec fn is_lost_by(story: [Look], surveys: Int) -> Bool {
+pub spec type Ground = unseen | standing | bare
+
+// What the cell is after the first `surveys`. Its first sighting is taken on trust, and a later one
+// only if it begins a long enough row. So a change dates from the start of its row.
+pub spec fn ground(story: [Look], needed: Int, surveys: Int) -> Ground {
+  if not 0 < surveys <= story.size { return :unseen }
+  (before, look) = (ground(story, needed, surveys - 1), story[surveys - 1])
+  if look is :hidden { return before }
+  if before is not :unseen and row_length(story, look, surveys - 1) < needed { return before }
+  if look is :intact { :standing } else { :bare }
+}
+
+// The cell's last sighting in the first `surveys`, or :hidden if it has had none.
+pub spec fn last_look(story: [Look], surveys: Int) -> Look {
+  if not 0 < surveys <= story.size { return :hidden }
+  if story[surveys - 1] is :hidden { last_look(story, surveys - 1) } else { story[surveys - 1] }
+}
+
+// A confirmed loss begins with this survey.
+pub spec fn is_lost_at(story: [Look], needed: Int, survey: Int) -> Bool {
+  ground(story, needed, survey) is :standing and ground(story, needed, survey + 1) is :bare
+}
+
+pub spec fn is_lost_by(story: [Look], needed: Int, surveys: Int) -> Bool {
   opaque
-  any later in 0..min(surveys, story.size) {
-    story[later] is :cleared and any earlier in 0..later { story[earlier] is :intact }
-  }
+  any survey in 0..surveys { is_lost_at(story, needed, survey) }
 }
 
-pub spec fn is_lost(story: [Look]) -> Bool { is_lost_by(story, story.size) }
+pub spec fn is_lost(story: [Look], needed: Int) -> Bool { is_lost_by(story, needed, story.size) }
 
 // The cell was seen intact and seen cleared by these two surveys, and not seen in between.
-pub spec fn is_loss(story: [Look], last_intact: Int, first_cleared: Int) -> Bool {
+pub spec fn is_dip(story: [Look], last_intact: Int, first_cleared: Int) -> Bool {
   0 <= last_intact < first_cleared < story.size
     and story[last_intact] is :intact
     and story[first_cleared] is :cleared
     and every between in last_intact + 1..first_cleared { story[between] is :hidden }
 }
 
-// The cell was intact when it was last seen before this survey.
-pub spec fn is_standing(story: [Look], survey: Int) -> Bool {
-  0 < survey <= story.size
-    and story[survey - 1] is not :cleared
-    and (story[survey - 1] is :intact or is_standing(story, survey - 1))
+// These two surveys are the dates of a confirmed loss.
+pub spec fn is_loss(story: [Look], needed: Int, last_intact: Int, first_cleared: Int) -> Bool {
+  is_dip(story, last_intact, first_cleared) and is_lost_at(story, needed, first_cleared)
 }
 
-pub proof fn intact_is_standing_or_lost(story: [Look], surveys: Int) {
+// If a standing cell has been seen cleared since it was last seen intact, that row is too short.
+pub proof fn standing_has_a_short_row(story: [Look], needed: Int, surveys: Int) {
   require 0 <= surveys <= story.size
-  claim (is_standing(story, surveys) or is_lost_by(story, surveys))
-    == any survey in 0..surveys { story[survey] is :intact }
-}
-
-pub proof fn loss_needs_standing(story: [Look], survey: Int) {
-  require 0 <= survey < story.size
-  claim is_lost_by(story, survey + 1)
-    == (is_lost_by(story, survey) or is_standing(story, survey) and story[survey] is :cleared)
-  claim every earlier in 0..survey {
-    if is_loss(story, earlier, survey) { is_standing(story, survey) }
-  }
-}
-
-// A later survey changes nothing that the earlier ones showed.
-pub proof fn past_is_kept(story: [Look], look: Look) {
-  claim is_standing(story + [look], story.size) == is_standing(story, story.size)
-  claim every survey in 0..=story.size {
-    is_lost_by(story + [look], survey) == is_lost_by(story, survey)
-  }
-
-  claim every later in 0..story.size {
-    every earlier in 0..later {
-      is_loss(story + [look], earlier, later) == is_loss(story, earlier, later)
-    }
+  claim if ground(story, needed, surveys) is :standing {
+    last_look(story, surveys) is :intact
+      or last_look(story, surveys) is :cleared and row_length(story, :cleared, surveys) < needed
   }
 }
 
 spec fn last_seen(story: [Look], surveys: Int) -> Int {
   require 0 <= surveys <= story.size
   claim -1 <= result < surveys and every later in result + 1..surveys { story[later] is :hidden }
-  claim if is_standing(story, surveys) { result >= 0 and story[result] is :intact }
+  claim if last_look(story, surveys) is :intact { result >= 0 and story[result] is :intact }
 
   if surveys == 0 or story[surveys - 1] is not :hidden { return surveys - 1 }
   last_seen(story, surveys - 1)
 }
 
-spec fn first_loss_by(story: [Look], surveys: Int) -> (Int, Int) {
+spec fn first_loss_by(story: [Look], needed: Int, surveys: Int) -> (Int, Int) {
   require 0 <= surveys <= story.size
-  claim if is_lost_by(story, surveys) {
-    is_loss(story, result.0, result.1) and not is_lost_by(story, result.1)
+  claim if is_lost_by(story, needed, surveys) {
+    is_loss(story, needed, result.0, result.1) and not is_lost_by(story, needed, result.1)
   }
 
   if surveys == 0 { return (0, 0) }
-  proof loss_needs_standing(story, surveys - 1)
-  if is_lost_by(story, surveys - 1) { return first_loss_by(story, surveys - 1) }
+  proof standing_has_a_short_row(story, needed, surveys - 1)
+  if is_lost_by(story, needed, surveys - 1) { return first_loss_by(story, needed, surveys - 1) }
   (last_seen(story, surveys - 1), surveys - 1)
 }
 
-// The surveys that last saw a lost cell intact and first saw it cleared, the first time that it was
-// lost.
-pub spec fn first_loss(story: [Look]) -> (Int, Int) {
+// The surveys that last saw a lost cell intact and first saw it cleared, in its first confirmed
+// loss.
+pub spec fn first_loss(story: [Look], needed: Int) -> (Int, Int) {
   opaque
 
-  claim if is_lost(story) {
-    is_loss(story, result.0, result.1) and not is_lost_by(story, result.1)
+  claim if is_lost(story, needed) {
+    is_loss(story, needed, result.0, result.1) and not is_lost_by(story, needed, result.1)
   }
 
-  first_loss_by(story, story.size)
+  first_loss_by(story, needed, story.size)
 }
 
-pub proof fn one_loss_is_first(story: [Look], last_intact: Int, first_cleared: Int) {
-  require is_loss(story, last_intact, first_cleared)
-  claim is_lost(story)
-  claim is_lost_by(story, first_cleared) or first_loss(story) == (last_intact, first_cleared)
+pub proof fn one_loss_is_first(story: [Look], needed: Int, last_intact: Int, first_cleared: Int) {
+  require is_loss(story, needed, last_intact, first_cleared)
+  claim is_lost(story, needed)
+  claim is_lost_by(story, needed, first_cleared)
+    or first_loss(story, needed) == (last_intact, first_cleared)
 }

@@ -12,7 +12,7 @@ proof fn cell_is_categorised(
 ) {
   spec own = rules.category_of(case, row, column, story)
 
-  require 0 <= cell < 64, outline.shows(cell, story)
+  require 0 <= cell < 64, outline.shows(cell, story, case.confirm_sightings, story.size)
   require has_bit(verdicts.permitted, cell) == (own is :permitted),
     has_bit(verdicts.uncertain, cell) == (own is :uncertain)
   require verdicts.unpermitted == outline.lost & ~(verdicts.uncertain | verdicts.permitted)

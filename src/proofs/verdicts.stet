@@ -15,25 +15,20 @@ spec fn are_verdicts_on(verdicts: Verdicts, case: Case, band: Band, loss: Loss) 
     and have_verdict(verdicts.permitted, :permitted, case, band, loss)
 }
 
-proof fn loss_has_covers(
-  covers: [List<Cover>],
-  case: Case,
-  band: Band,
-  seen: [Sighted],
-  lost: [u64],
-  loss: Loss,
-) {
-  require are_covers_of(covers, case, band, lost),
-    is_witnessed(seen, loss),
-    history.are_lost(seen, seen.size, lost)
-  require loss.word < lost.size
+proof fn loss_has_covers(covers: [List<Cover>], case: Case, band: Band, past: History, loss: Loss) {
+  require are_covers_of(covers, case, band, past.lost), is_witnessed(past.seen, past.needed, loss)
   claim speak_for_loss(covers[loss.word], case, band, loss)
 
   // Covers are only found for the cells in `lost`, which has every cell of a listed loss.
   prove every cell in 0..64 {
-    if has_bit(loss.cells, cell) { has_bit(lost[loss.word], cell) }
+    if has_bit(loss.cells, cell) { has_bit(past.lost[loss.word], cell) }
   } by {
-    stories.one_loss_is_first(story_of(seen, loss.word, cell), loss.last_intact, loss.first_cleared)
+    stories.one_loss_is_first(
+      story_of(past.seen, loss.word, cell),
+      past.needed,
+      loss.last_intact,
+      loss.first_cleared,
+    )
   }
 }
 
@@ -107,18 +102,19 @@ proof fn cell_is_marked(
   require category is :permitted | :uncertain, 0 <= word < past.lost.size, 0 <= cell < 64
   require area.has_permits_of(case),
     area.stripe.has_all(band.rows),
-    wants_enough(past.wanted, area, band)
+    wants_enough(past.wanted, area, band),
+    past.needed == case.confirm_sightings
   require is_in_a_zone(area.zones, band, word, cell)
   claim is_marked_by(past.losses, category, case, band, word, cell)
     == (category_at(case, band, past.seen, word, cell) == category)
 
   (row, column, story) =
     (band.row_of(word), band.column_of(word, cell), story_of(past.seen, word, cell))
-  (last_intact, first_cleared) = stories.first_loss(story)
+  (last_intact, first_cleared) = stories.first_loss(story, past.needed)
   unfold category_at(case, band, past.seen, word, cell)
   prove every loss in past.losses {
     if loss.word == word and has_bit(loss.cells, cell) {
-      stories.is_lost(story)
+      stories.is_lost(story, past.needed)
         and (loss.is_repeat
           or loss.last_intact == last_intact and loss.first_cleared == first_cleared)
     }
@@ -146,7 +142,8 @@ proof fn all_are_marked(
   require category is :permitted | :uncertain, plane.size == past.lost.size
   require area.has_permits_of(case),
     area.stripe.has_all(band.rows),
-    wants_enough(past.wanted, area, band)
+    wants_enough(past.wanted, area, band),
+    past.needed == case.confirm_sightings
   require marks_so_far(plane, category, case, band, past.losses)
   claim every word in 0..plane.size {
     every cell in 0..64 {
