@@ -8,6 +8,7 @@ category               cells  hectares    west    south    east    north
 unpermitted                6    0.5400  500180  7999940  500270  8000000
 uncertain                  6    0.5400  500090  7999850  500180  7999910
 permitted                 10    0.9000  500030  7999940  500180  8000000
+unconfirmed                0    0.0000
 hidden_after_intact        0    0.0000
 hidden_before_cleared      0    0.0000
 never_seen                 0    0.0000
@@ -26,6 +27,7 @@ category               cells  hectares    west    south    east    north
 unpermitted                8    0.7200  500360  7999850  500480  7999910
 uncertain                  0    0.0000
 permitted                  0    0.0000
+unconfirmed                0    0.0000
 hidden_after_intact        6    0.5400  500510  7999820  500600  7999880
 hidden_before_cleared      2    0.1800  500510  7999940  500540  8000000
 never_seen                 2    0.1800  500480  7999940  500510  8000000
@@ -40,6 +42,7 @@ patch  category     loss   last_intact  first_cleared  permits  cells  hectares 
 unpermitted            cleared, with no permit at any time between the two sightings
 uncertain              cleared, with a permit for only some of that time or part of the cell
 permitted              cleared, with a permit for all of that time
+unconfirmed            cleared when last seen, but too few times in a row to confirm the loss
 hidden_after_intact    seen intact, and hidden from then on
 hidden_before_cleared  hidden at first, and cleared whenever it was seen
 never_seen             hidden in every survey

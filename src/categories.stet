@@ -1,12 +1,13 @@
 // The categories that a zone's cells are divided among.
 import ./history { Outline }
 import ./permits { Verdicts }
-import ./stories { Look, ground, is_lost }
+import ./stories { Look, ground, is_lost, is_unconfirmed }
 
 pub table Category      | meaning: Str {
   unpermitted           | "cleared, with no permit at any time between the two sightings"
   uncertain             | "cleared, with a permit for only some of that time or part of the cell"
   permitted             | "cleared, with a permit for all of that time"
+  unconfirmed           | "cleared when last seen, but too few times in a row to confirm the loss"
   hidden_after_intact   | "seen intact, and hidden from then on"
   hidden_before_cleared | "hidden at first, and cleared whenever it was seen"
   never_seen            | "hidden in every survey"
@@ -14,28 +15,31 @@ pub table Category      | meaning: Str {
   already_cleared       | "cleared in the first survey, and never seen intact"
 }
 
-pub const category_count = 8
+pub const category_count = 9
 
 // What README.md's table says that a cell was, apart from what it says about permits.
 pub spec fn Category.fits(self, story: [Look], needed: Int) -> Bool {
   if story.size == 0 { return false }
   if is_lost(story, needed) { return self is :unpermitted | :uncertain | :permitted }
+  if is_unconfirmed(story, needed) { return self is :unconfirmed }
   (first, last, now) = (story[0], story[story.size - 1], ground(story, needed, story.size))
   match self {
-    :unpermitted | :uncertain | :permitted => false
+    :unpermitted | :uncertain | :permitted | :unconfirmed => false
     :hidden_after_intact => now is :standing and last is :hidden
     :hidden_before_cleared => now is :bare and first is :hidden
     :never_seen => every look in story { look is :hidden }
-    :intact => now is :standing and last is not :hidden
+    :intact => now is :standing and last is :intact
     :already_cleared => now is :bare and first is :cleared
   }
 }
 
-// Returns the cells of each category, in the table's order. The verdicts are on first losses.
+// Returns the cells of each category, in the table's order. The verdicts are on first confirmed
+// losses.
 pub fn categorise(outline: Outline, verdicts: Verdicts) -> [u64; category_count] {
   // The categories never overlap and leave no cell out.
   claim if verdicts.divide(outline.lost)
       and outline.standing & outline.bare == 0
+      and outline.unconfirmed & ~outline.standing == 0
       and outline.lost & ~(outline.standing | outline.bare) == 0 {
     every cell in 0..64 { result.count(cells => has_bit(cells, cell)) == 1 }
   }
@@ -57,11 +61,13 @@ pub fn categorise(outline: Outline, verdicts: Verdicts) -> [u64; category_count]
     }
   }
 
-  (standing, bare) = (outline.standing & ~outline.lost, outline.bare & ~outline.lost)
+  standing = outline.standing & ~(outline.lost | outline.unconfirmed)
+  bare = outline.bare & ~outline.lost
   [
     verdicts.unpermitted,
     verdicts.uncertain,
     verdicts.permitted,
+    outline.unconfirmed & ~outline.lost,
     standing & ~outline.seen_at_end,
     bare & ~outline.seen_at_start,
     ~(outline.standing | outline.bare),

@@ -22,6 +22,7 @@ fn recount_of(groups: [Group]) -> Recount {
     unpermitted: first_losses(groups, :unpermitted),
     uncertain: first_losses(groups, :uncertain),
     permitted: first_losses(groups, :permitted),
+    unconfirmed: first_losses(groups, :unconfirmed),
   }
 }
 
@@ -32,6 +33,7 @@ fn Finding.adds_up(self, recount: Recount) -> Bool {
     and @tallies[Int(Category.unpermitted)].cells == recount.unpermitted
     and @tallies[Int(Category.uncertain)].cells == recount.uncertain
     and @tallies[Int(Category.permitted)].cells == recount.permitted
+    and @tallies[Int(Category.unconfirmed)].cells == recount.unconfirmed
 }
 
 type ZoneSoFar { cells: Size, totals: Totals, recount: Recount, linkers: Linkers }

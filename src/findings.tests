@@ -69,12 +69,12 @@ test "whatever is under the cloud makes no difference" (_seed: u64) {
 }
 
 test "a cell that moves into or out of a kind of loss is noticed, though the size adds up" {
-  (from, to) = (each(0..3), each(0..category_count))
-  var finding = Finding { cells: 40, tallies: [Tally { cells: 5 }; category_count], groups: [] }
-  recount = Recount { unpermitted: 5, uncertain: 5, permitted: 5 }
+  (from, to) = (each(0..4), each(0..category_count))
+  var finding = Finding { cells: 45, tallies: [Tally { cells: 5 }; category_count], groups: [] }
+  recount = Recount { unpermitted: 5, uncertain: 5, permitted: 5, unconfirmed: 5 }
   step = each(-1, 1)
   finding.tallies[from].cells -= step
   finding.tallies[to].cells += step
   expect finding.adds_up(recount) == (from == to)
-  expect not Finding { ..finding, cells: 41 }.adds_up(recount)
+  expect not Finding { ..finding, cells: 46 }.adds_up(recount)
 }

@@ -1,6 +1,9 @@
 // Follows a band's cells through the surveys, in the order of their dates.
 import ./sightings { Plane, Sighted }
-import ./stories { Look, ground, is_loss, is_lost_at, is_lost_by, last_look, row_length }
+import ./stories {
+  Look, ground, is_dip, is_lost_at, is_lost_by, is_never_intact_from, is_unconfirmed,
+  is_unconfirmed_by, last_look, row_length,
+}
 
 pub const max_confirm_sightings = 8
 
@@ -13,7 +16,8 @@ pub data Loss {
   word: Size,
   last_intact: Size,  // These two are positions among the surveys.
   first_cleared: Size,
-  is_repeat: Bool,  // The cells had been lost before, and had grown back.
+  is_repeat: Bool,            // The cells had been lost before, and had grown back.
+  is_confirmed: Bool = true,  // Otherwise the surveys ended before their row was long enough.
   cells: u64,
   regrown: u64 = 0,  // Those of the cells that later became standing again.
 }
@@ -22,7 +26,8 @@ pub data Loss {
 pub data Outline {
   standing: u64 = 0,
   bare: u64 = 0,
-  lost: u64 = 0,  // These have had a confirmed loss.
+  lost: u64 = 0,         // These have had a confirmed loss.
+  unconfirmed: u64 = 0,  // These have an unconfirmed one, and may be among those too.
   seen_at_start: u64,
   seen_at_end: u64,
 }
@@ -33,6 +38,7 @@ pub spec fn Outline.shows(self, cell: Int, story: [Look], needed: Int, surveys: 
     and has_bit(@standing, cell) == (ground(story, needed, surveys) is :standing)
     and has_bit(@bare, cell) == (ground(story, needed, surveys) is :bare)
     and has_bit(@lost, cell) == is_lost_by(story, needed, surveys)
+    and has_bit(@unconfirmed, cell) == is_unconfirmed_by(story, needed, surveys)
     and has_bit(@seen_at_start, cell) == (story[0] is not :hidden)
     and has_bit(@seen_at_end, cell) == (story[story.size - 1] is not :hidden)
 }
@@ -69,6 +75,22 @@ spec fn is_outline(
   }
 }
 
+// A loss of this kind begins with the survey.
+pub spec fn begins_loss(
+  story: [Look],
+  needed: Int,
+  survey: Int,
+  is_confirmed: Bool,
+  is_repeat: Bool,
+) -> Bool {
+  is_repeat == is_lost_by(story, needed, survey)
+    and if is_confirmed {
+      is_lost_at(story, needed, survey)
+    } else {
+      is_unconfirmed(story, needed) and is_never_intact_from(story, survey)
+    }
+}
+
 // Each cell has a loss with just these dates.
 pub spec fn is_witnessed(seen: [Sighted], needed: Int, loss: Loss) -> Bool {
   loss.last_intact < loss.first_cleared < seen.size
@@ -76,19 +98,22 @@ pub spec fn is_witnessed(seen: [Sighted], needed: Int, loss: Loss) -> Bool {
     and every cell in 0..64 {
       if has_bit(loss.cells, cell) {
         story = story_of(seen, loss.word, cell)
-        is_loss(story, needed, loss.last_intact, loss.first_cleared)
-          and loss.is_repeat == is_lost_by(story, needed, loss.first_cleared)
+        is_dip(story, loss.last_intact, loss.first_cleared)
+          and begins_loss(story, needed, loss.first_cleared, loss.is_confirmed, loss.is_repeat)
       }
     }
 }
 
 pub spec fn is_listed(losses: [Loss], word: Int, cell: Int, first_cleared: Int) -> Bool {
   any loss in losses {
-    loss.word == word and loss.first_cleared == first_cleared and has_bit(loss.cells, cell)
+    loss.word == word
+      and loss.is_confirmed
+      and loss.first_cleared == first_cleared
+      and has_bit(loss.cells, cell)
   }
 }
 
-// Every loss of a wanted cell that begins in the first `surveys` is listed.
+// Every confirmed loss of a wanted cell that begins in the first `surveys` is listed.
 pub spec fn misses_none(
   seen: [Sighted],
   needed: Int,
@@ -112,13 +137,14 @@ pub type History {
   pub readonly needed: ProofOnly<Int> = proof_only(1),
   pub readonly wanted: ProofOnly<Plane> = proof_only([]),  // The cells whose losses are listed.
   pub readonly outlines: List<Outline> = [],
-  pub readonly lost: Plane = [],
+  pub readonly lost: Plane = [],         // The cells with any loss, confirmed or not.
   pub readonly losses: List<Loss> = [],  // By their later survey, and then by word.
 }
   // Cloud never counts as clearing, in the totals or in the patches, and no loss is missed.
   claim @outlines.size == @wanted.size
     and every word, outline in @outlines { is_outline(outline, @seen, @needed, word, @seen.size) }
-  claim @lost.size == @wanted.size and every word, cells in @lost { cells == @outlines[word].lost }
+  claim @lost.size == @wanted.size
+    and every word, cells in @lost { cells == @outlines[word].lost | @outlines[word].unconfirmed }
   claim every loss in @losses { is_witnessed(@seen, @needed, loss) }
   claim misses_none(@seen, @needed, @seen.size, @wanted, @losses)
   claim are_sound(@seen, @wanted.size)
@@ -157,8 +183,17 @@ inline fn Counts.count_down(edit self, cells: u64) -> u64 {
   cells & @ones & @twos & @fours
 }
 
-// Looks ahead from a survey that saw these cells, and returns those whose row is long enough.
-inline fn lasting(seen: [Sighted], needed: Needed, survey: Size, word: Size, cells: u64) -> u64 {
+// How some cells' rows end. Any other was broken before it was long enough.
+data Endings { confirmed: u64, unfinished: u64 }
+
+// Follows the row that each of these cells is in, from a survey that saw it.
+inline fn look_ahead(
+  seen: [Sighted],
+  needed: Needed,
+  survey: Size,
+  word: Size,
+  cells: u64,
+) -> Endings {
   proved require survey < seen.size
     and word < seen[survey].intact.size
     and are_sound(seen, seen[survey].intact.size)
@@ -168,11 +203,15 @@ inline fn lasting(seen: [Sighted], needed: Needed, survey: Size, word: Size, cel
 
   claim every cell in 0..64 {
     story = story_of(seen, word, cell)
-    has_bit(result, cell)
-      == (has_bit(cells, cell) and row_length(story, story[survey], survey) >= needed)
+    is_long = row_length(story, story[survey], survey) >= needed
+    has_bit(result.confirmed, cell) == (has_bit(cells, cell) and is_long)
+      and has_bit(result.unfinished, cell)
+        == (has_bit(cells, cell) and not is_long and every later in survey..seen.size {
+          story[later] is :hidden or story[later] == story[survey]
+        })
   }
 
-  if needed == 1 { return cells }
+  if needed == 1 { return Endings { confirmed: cells, unfinished: 0 } }
   green = seen[survey].intact[word]
   var open = cells, confirmed: u64 = 0, to_go = Counts.all(needed - 1), next = survey
   while open != 0 and next < seen.size {
@@ -183,7 +222,7 @@ inline fn lasting(seen: [Sighted], needed: Needed, survey: Size, word: Size, cel
     next += 1
   }
 
-  confirmed
+  Endings { confirmed, unfinished: open }
 }
 
 // Splits cells that a survey has found cleared by the survey that last saw each of them intact.
@@ -193,6 +232,7 @@ inline fn add_losses(
   first_cleared: Size,
   word: Size,
   fallen: u64,
+  is_confirmed: Bool,
   is_repeat: Bool,
   edit losses: List<Loss>,
 ) {
@@ -204,8 +244,7 @@ inline fn add_losses(
       story = story_of(seen, word, cell)
       story[first_cleared] is :cleared
         and last_look(story, first_cleared) is :intact
-        and is_lost_at(story, needed, first_cleared)
-        and is_repeat == is_lost_by(story, needed, first_cleared)
+        and begins_loss(story, needed, first_cleared, is_confirmed, is_repeat)
     }
   }
 
@@ -213,7 +252,7 @@ inline fn add_losses(
   claim every loss in losses { is_witnessed(seen, needed, loss) }
   claim (old losses).is_prefix_of(losses)
   claim every cell in 0..64 {
-    if has_bit(fallen, cell) { is_listed(losses, word, cell, first_cleared) }
+    if is_confirmed and has_bit(fallen, cell) { is_listed(losses, word, cell, first_cleared) }
   }
 
   var undated = fallen, last_intact = first_cleared
@@ -225,14 +264,14 @@ inline fn add_losses(
           and last_look(story, last_intact) is :intact
           and every between in last_intact..first_cleared { story[between] is :hidden }
       } else {
-        if has_bit(fallen, cell) { is_listed(losses, word, cell, first_cleared) }
+        if is_confirmed and has_bit(fallen, cell) { is_listed(losses, word, cell, first_cleared) }
       }
     }
 
     last_intact -= 1
     cells = undated & seen[last_intact].intact[word]
     if cells == 0 { continue }
-    losses.push(Loss { word, last_intact, first_cleared, is_repeat, cells })
+    losses.push(Loss { word, last_intact, first_cleared, is_repeat, is_confirmed, cells })
     undated &= ~cells
   }
 }
@@ -249,14 +288,37 @@ inline fn Outline.follow(
   edit losses: List<Loss>,
 ) {
   (intact, cleared) = (seen[survey].intact[word], seen[survey].cleared[word])
-  changed = lasting(seen, needed, survey, word, (@standing & cleared) | (@bare & intact))
-  fallen = @standing & changed
-  add_losses(seen, proof_only(needed), survey, word, fallen & wanted & ~@lost, false, edit losses)
-  add_losses(seen, proof_only(needed), survey, word, fallen & wanted & @lost, true, edit losses)
+  endings = look_ahead(seen, needed, survey, word, (@standing & cleared) | (@bare & intact))
+  changed = endings.confirmed
+  (fallen, falling) = (@standing & changed, @standing & endings.unfinished & ~@unconfirmed)
+  for (cells, is_confirmed) in [(fallen & wanted, true), (falling & wanted, false)] {
+    add_losses(
+      seen,
+      proof_only(needed),
+      survey,
+      word,
+      cells & ~@lost,
+      is_confirmed,
+      false,
+      edit losses,
+    )
+    add_losses(
+      seen,
+      proof_only(needed),
+      survey,
+      word,
+      cells & @lost,
+      is_confirmed,
+      true,
+      edit losses,
+    )
+  }
+
   unseen = ~(@standing | @bare)
   @standing = (@standing ^ changed) | (unseen & intact)
   @bare = (@bare ^ changed) | (unseen & cleared)
   @lost |= fallen
+  @unconfirmed |= falling
 }
 
 simd fn follow_survey(
@@ -279,7 +341,7 @@ simd fn follow_survey(
 fn find_regrowth(outlines: [Outline], edit losses: [Loss]) {
   var stood_later = outlines.map(outline => outline.standing)
   for edit loss in reverse losses {
-    loss.regrown = loss.cells & stood_later[loss.word]
+    if loss.is_confirmed { loss.regrown = loss.cells & stood_later[loss.word] }
     stood_later[loss.word] |= loss.cells
   }
 }
@@ -306,5 +368,5 @@ pub fn History.follow(edit self, seen: [Sighted], needed: Needed, wanted: [u64])
   }
 
   find_regrowth(@outlines, edit @losses)
-  @lost = @outlines.map(outline => outline.lost)
+  @lost = @outlines.map(outline => outline.lost | outline.unconfirmed)
 }

@@ -61,7 +61,33 @@ test "regrowth is noted, and clearing it again is a repeat" {
 }
 
 test "a passing dip, a passing green and cloud confirm nothing" {
-  expect losses_of(["TxTxTT", "Tx????", "xTxxxx", "Tx?T?x", "?xT?xx"], 2).is_empty()
+  expect losses_of(["TxTxTT", "xTxxxx", "?xT?xx"], 2).is_empty()
+  expect losses_of(["Tx????", "Tx?T?x"], 2).all(loss => not loss.is_confirmed)
+}
+
+test "an unconfirmed loss is dated like any other, and only repeats a confirmed one" {
+  loss = Loss {
+    word: 0,
+    last_intact: 6,
+    first_cleared: 7,
+    is_repeat: false,
+    is_confirmed: false,
+    cells: 0b010,
+  }
+
+  expect losses_of(["TT?x???x?", "TxxTTTTxx", "TxxxTTTx?", "xxxxxxxTT"], 3) == [
+    Loss {
+      word: 0,
+      last_intact: 0,
+      first_cleared: 1,
+      is_repeat: false,
+      cells: 0b100,
+      regrown: 0b100,
+    },
+    Loss { ..loss, last_intact: 1, first_cleared: 3, cells: 0b001 },
+    loss,
+    Loss { ..loss, is_repeat: true, cells: 0b100 },
+  ]
 }
 
 test "a row has to be as long as is needed" {
@@ -90,7 +116,7 @@ test "each lost cell has exactly one first loss" (
     lost |= loss.cells
   }
 
-  expect [lost] == history.outlines.map(outline => outline.lost)
+  expect [lost] == history.lost
 }
 
 test "each loss was seen intact, then hidden, then seen cleared" (

@@ -91,7 +91,7 @@ fn Linker.add_to_piece(edit self, take run: Patch, is_touched: Bool) -> Size {
   piece
 }
 
-// `regrown` is how many of the run's cells were seen intact again.
+// `regrown` is how many of the run's cells became standing again.
 pub inline fn Linker.add(edit self, span: Span, regrown: Size, permits: [Size]) {
   if span.row != @row { @move_to(span.row) }
   is_touched = @is_touched(span.start, span.end)
@@ -176,7 +176,7 @@ pub fn Linkers.new(top_row: Size) -> Linkers { Linkers { top_row } }
 
 // Tells apart the kinds that share a later survey. The usual kinds have low numbers.
 inline fn slot(kind: Kind) -> Size {
-  ((kind.first_cleared - kind.last_intact - 1) * 2 + Int(kind.is_repeat)) * 3 + Int(kind.category)
+  ((kind.first_cleared - kind.last_intact - 1) * 2 + Int(kind.is_repeat)) * 4 + Int(kind.category)
 }
 
 fn Linkers.add_kind(edit self, kind: Kind) -> u32 {

@@ -61,6 +61,7 @@ test "every category is counted and bounded" with scenarios {
         Ridge,unpermitted,3,0.0300,1020,2000,1050,2020
         Ridge,uncertain,1,0.0100,1010,2010,1020,2020
         Ridge,permitted,1,0.0100,1000,2010,1010,2020
+        Ridge,unconfirmed,0,0.0000,,,,
         Ridge,hidden_after_intact,1,0.0100,1000,2000,1010,2010
         Ridge,hidden_before_cleared,1,0.0100,1010,2000,1020,2010
         Ridge,never_seen,1,0.0100,1020,2000,1030,2010
@@ -390,6 +391,7 @@ test "the report lists the permits that have an area off the grids" with scenari
         unpermitted                0    0.0000
         uncertain                  0    0.0000
         permitted                  6    0.0600  500010  7999980  500040  8000000
+        unconfirmed                0    0.0000
         hidden_after_intact        0    0.0000
         hidden_before_cleared      0    0.0000
         never_seen                 0    0.0000
@@ -403,6 +405,7 @@ test "the report lists the permits that have an area off the grids" with scenari
         unpermitted            cleared, with no permit at any time between the two sightings
         uncertain              cleared, with a permit for only some of that time or part of the cell
         permitted              cleared, with a permit for all of that time
+        unconfirmed            cleared when last seen, but too few times in a row to confirm the loss
         hidden_after_intact    seen intact, and hidden from then on
         hidden_before_cleared  hidden at first, and cleared whenever it was seen
         never_seen             hidden in every survey

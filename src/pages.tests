@@ -87,7 +87,7 @@ fn any_section() -> Section {
     first_cleared,
     last_intact: Sim.below(first_cleared),
     is_repeat: Sim.below(2) == 0,
-    category: Category.all[Sim.below(3)],
+    category: Category.all[Sim.below(4)],
   }
 
   Section { kind, patches: List.filled_by(1 + Sim.below(4), _ => any_patch()) }

@@ -15,7 +15,7 @@ pub data Patch {
   first_column: Size,  // That of its westernmost cell in its top row.
   cells: Size,
   bounds: Bounds,
-  regrown: Size,        // How many of the cells were seen intact again later.
+  regrown: Size,        // How many of the cells later became standing again.
   permits: List<Size>,  // Those that covered any of it between the two sightings, in order.
 }
 

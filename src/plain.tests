@@ -9,7 +9,7 @@ import ./tallies { Bounds, Tally }
 // One survey's files, with a byte for each cell.
 pub data Survey { vegetation: List<u8>, cloud: List<u8>, no_data: u8? }
 
-pub data Finding { cells: Size, tallies: [Tally; 8], patches: List<(Kind, Patch)> }
+pub data Finding { cells: Size, tallies: [Tally; 9], patches: List<(Kind, Patch)> }
 
 data Cell { row: Size, column: Size }
 data Look { survey: Size, is_intact: Bool }
@@ -80,6 +80,21 @@ fn losses(case: Case, cell: Cell, looks: [Look]) -> List<CellLoss> {
       kind = Kind { first_cleared, last_intact, is_repeat: not found.is_empty(), category }
       found.push(CellLoss { kind, permits, has_regrown: standing[at..].has(true) })
     }
+  }
+
+  if standing.last() == true
+      and looks.find_last_where(look => look.is_intact) is some(at)
+      and at < looks.size - 1 {
+    (last_intact, first_cleared) = (looks[at].survey, looks[at + 1].survey)
+    (_, permits) = judge(case, cell, last_intact, first_cleared)
+    kind = Kind {
+      first_cleared,
+      last_intact,
+      is_repeat: not found.is_empty(),
+      category: :unconfirmed,
+    }
+
+    found.push(CellLoss { kind, permits, has_regrown: false })
   }
 
   found
@@ -171,7 +186,7 @@ fn patches_of(case: Case, surveys: [Survey], cells: [Cell]) -> List<(Kind, Patch
 pub fn findings_of(case: Case, surveys: [Survey]) -> List<Finding> {
   case.zones.map(zone => {
     cells = cells_of(case, zone)
-    var by_category = List.filled(8, List<Cell>()), tallies = [Tally {}; 8]
+    var by_category = List.filled(9, List<Cell>()), tallies = [Tally {}; 9]
     for cell in cells {
       by_category[Int(category_of(case, surveys, cell))].push(cell)
     }

@@ -1,19 +1,25 @@
-// Counts a zone's three kinds of loss a second way, as a check on its tallies when there are no
+// Counts a zone's four kinds of loss a second way, as a check on its tallies when there are no
 // patches to check them against. It goes loss by loss, and doesn't use the wanted cells, the
 // verdict planes, the categories' bits or the tallies. Keep it that way.
 import ./bands { Band }
 import ./cases { Case }
-import ./history { Loss }
+import ./history { Loss, Outline }
 import ./layout { ZoneCells }
 import ./permits { Cover, Verdicts }
 
-// How many cells' first losses got each verdict.
-pub data Recount { unpermitted: Size = 0, uncertain: Size = 0, permitted: Size = 0 }
+// How many cells' first losses got each verdict, or are unconfirmed.
+pub data Recount {
+  unpermitted: Size = 0,
+  uncertain: Size = 0,
+  permitted: Size = 0,
+  unconfirmed: Size = 0,
+}
 
 pub fn Recount.add(edit self, other: Recount) {
   @unpermitted += other.unpermitted
   @uncertain += other.uncertain
   @permitted += other.permitted
+  @unconfirmed += other.unconfirmed
 }
 
 // The cells that some permit reaches, at any date.
@@ -25,12 +31,13 @@ fn reached_by(covers: [Cover]) -> u64 {
 
 data Judged { word: Size, verdicts: Verdicts }
 
-// Judges each first loss that a permit reaches. The results are in the order of their words.
+// Judges each first confirmed loss that a permit reaches. The results are in the order of their
+// words.
 fn judge_again(case: Case, losses: [Loss], covers: [List<Cover>]) -> List<Judged> {
   var judged = List<Judged>()
   for loss in losses {
     cells = loss.cells & reached_by(covers[loss.word])
-    if loss.is_repeat or cells == 0 { continue }
+    if loss.is_repeat or not loss.is_confirmed or cells == 0 { continue }
     window = case.window(loss.last_intact, loss.first_cleared)
     judged.push(Judged {
       word: loss.word,
@@ -48,7 +55,7 @@ pub simd fn add_band(
   case: Case,
   band: Band,
   zones: [ZoneCells],
-  lost: [u64],
+  outlines: [Outline],
   losses: [Loss],
   covers: [List<Cover>],
   edit recounts: [Recount],
@@ -56,7 +63,9 @@ pub simd fn add_band(
   judged = judge_again(case, losses, covers)
   for at, edit recount in recounts {
     for piece in band.pieces(zones[at].cells) {
-      cells = piece.cells & lost[piece.word]
+      Outline { lost, unconfirmed, .. } = outlines[piece.word]
+      recount.unconfirmed += (piece.cells & unconfirmed & ~lost).count_ones()
+      cells = piece.cells & lost
       if cells == 0 { continue }
       reached = reached_by(covers[piece.word])
       recount.unpermitted += (cells & ~reached).count_ones()

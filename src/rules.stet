@@ -40,6 +40,7 @@ pub spec fn category_of(case: Case, row: Int, column: Int, story: [Look]) -> Cat
     return verdict(case, row, column, first_loss(story, needed).0, first_loss(story, needed).1)
   }
 
+  if Category.unconfirmed.fits(story, needed) { return :unconfirmed }
   if Category.intact.fits(story, needed) { return :intact }
   if Category.already_cleared.fits(story, needed) { return :already_cleared }
   if Category.hidden_after_intact.fits(story, needed) { return :hidden_after_intact }

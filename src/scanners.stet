@@ -39,7 +39,7 @@ pub type Scanner {
   covers: List<List<Cover>> = [],
   first_member: List<u32> = [],
   members: List<Member> = [],
-  permitted: Plane = [],  // These two are verdicts on first losses.
+  permitted: Plane = [],  // These two are verdicts on first confirmed losses.
   uncertain: Plane = [],
 }
 
@@ -154,6 +154,7 @@ expect lowest_run(0b1101_1100) == 0b0001_1100
 expect lowest_run(u64.max_value()) == u64.max_value()
 
 spec fn verdict_on(case: Case, band: Band, loss: Loss, cell: Int) -> Category {
+  if not loss.is_confirmed { return :unconfirmed }
   rules.verdict(
     case,
     band.row_of(loss.word),
@@ -204,7 +205,28 @@ inline fn Scanner.link(
   }
 }
 
+// The permits that covered any of these cells, on any day of the window.
+inline fn permits_on(cells: u64, window: Period, covers: [Cover]) -> List<Size> {
+  covers.filter_map(cover => if cover.touched(window) & cells != 0 { cover.permit } else { none })
+}
+
+// An unconfirmed loss gets no verdict, but its patch still names its permits.
+fn Scanner.link_unconfirmed(self, case: Case, loss: Loss, edit linkers: [Linkers]) {
+  proved require not loss.is_confirmed
+
+  (covers, window) = (@covers[loss.word], case.window(loss.last_intact, loss.first_cleared))
+  @link(
+    proof_only(case),
+    loss,
+    :unconfirmed,
+    loss.cells,
+    edit linkers,
+    run => permits_on(run, window, covers),
+  )
+}
+
 fn Scanner.judge(self, case: Case, loss: Loss, edit linkers: [Linkers]) -> Verdicts {
+  proved require loss.is_confirmed
   proved require loss.word < @covers.size and speak_for_loss(@covers[loss.word], case, @band, loss)
   claim are_verdicts_on(result, case, @band, loss)
 
@@ -217,9 +239,14 @@ fn Scanner.judge(self, case: Case, loss: Loss, edit linkers: [Linkers]) -> Verdi
     (Category.permitted, verdicts.permitted),
   ] {
     if cells == 0 { continue }
-    @link(proof_only(case), loss, category, cells, edit linkers, run => covers.filter_map(cover => {
-      if cover.touched(window) & run != 0 { cover.permit } else { none }
-    }))
+    @link(
+      proof_only(case),
+      loss,
+      category,
+      cells,
+      edit linkers,
+      run => permits_on(run, window, covers),
+    )
   }
 
   verdicts
@@ -258,6 +285,11 @@ simd fn Scanner.judge_losses(
   for at, loss in @history.losses {
     invariant marks_so_far(@permitted, :permitted, case, @band, @history.losses[..at])
     invariant marks_so_far(@uncertain, :uncertain, case, @band, @history.losses[..at])
+
+    if not loss.is_confirmed {
+      @link_unconfirmed(case, loss, edit linkers)
+      continue
+    }
 
     proof loss_has_covers(@covers, case, @band, @history, loss)
     if @covers[loss.word].is_empty() {
@@ -511,7 +543,7 @@ pub fn Scanner.scan<E>(
       case,
       band,
       layout.zones,
-      @history.lost,
+      @history.outlines,
       @history.losses,
       @covers,
       edit second_counts,

@@ -57,6 +57,34 @@ pub spec fn is_loss(story: [Look], needed: Int, last_intact: Int, first_cleared:
   is_dip(story, last_intact, first_cleared) and is_lost_at(story, needed, first_cleared)
 }
 
+pub spec fn is_never_intact_from(story: [Look], survey: Int) -> Bool {
+  every later in max(survey, 0)..story.size { story[later] is not :intact }
+}
+
+// An unconfirmed loss begins in the first `surveys`.
+pub spec fn is_unconfirmed_by(story: [Look], needed: Int, surveys: Int) -> Bool {
+  ground(story, needed, surveys) is :standing
+    and last_look(story, surveys) is :cleared
+    and is_never_intact_from(story, surveys)
+}
+
+// The cell is standing, and was cleared when it was last seen.
+pub spec fn is_unconfirmed(story: [Look], needed: Int) -> Bool {
+  is_unconfirmed_by(story, needed, story.size)
+}
+
+// These two surveys are the dates of an unconfirmed loss.
+pub spec fn is_unconfirmed_loss(
+  story: [Look],
+  needed: Int,
+  last_intact: Int,
+  first_cleared: Int,
+) -> Bool {
+  is_dip(story, last_intact, first_cleared)
+    and is_never_intact_from(story, first_cleared)
+    and is_unconfirmed(story, needed)
+}
+
 // If a standing cell has been seen cleared since it was last seen intact, that row is too short.
 pub proof fn standing_has_a_short_row(story: [Look], needed: Int, surveys: Int) {
   require 0 <= surveys <= story.size

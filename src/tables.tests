@@ -26,7 +26,7 @@ fn sample(zone_name: Str) -> (Case, List<Finding>) {
   bounds = Bounds { left: 1, top: 2, right: 3, bottom: 3 }
   kind = Kind { first_cleared: 1, last_intact: 0, is_repeat: false, category: :uncertain }
   patch = Patch { first_column: 1, cells: 2, bounds, regrown: 1, permits: [0, 1, 2] }
-  var tallies = [Tally {}; 8]
+  var tallies = [Tally {}; 9]
   tallies[1] = Tally { cells: 2, bounds }
   (
     Case {
@@ -63,6 +63,7 @@ test "a zone has a row for each category, and one for its size" {
     Ridge,unpermitted,0,0.0000,,,,
     Ridge,uncertain,2,0.0250,"-7.5","970","17.5","980"
     Ridge,permitted,0,0.0000,,,,
+    Ridge,unconfirmed,0,0.0000,,,,
     Ridge,hidden_after_intact,0,0.0000,,,,
     Ridge,hidden_before_cleared,0,0.0000,,,,
     Ridge,never_seen,0,0.0000,,,,

@@ -22,7 +22,7 @@ pub fn Totals.new() -> Totals {
 
   Totals {
     tallies: [Tally {}; category_count],
-    cells: proof_only([[], [], [], [], [], [], [], []]),
+    cells: proof_only([[], [], [], [], [], [], [], [], []]),
   }
 }
 

@@ -61,6 +61,7 @@ assert {row["category"]: int(row["cells"]) for row in table("zones")} == {
     "unpermitted": (STRIPES - 100) * (8 * ROWS + specks),
     "uncertain": 100 * (3 * ROWS + specks),
     "permitted": 100 * 5 * ROWS,
+    "unconfirmed": 0,
     "hidden_after_intact": STRIPES * 4 * ROWS,
     "hidden_before_cleared": STRIPES * ROWS,
     "never_seen": STRIPES * 2 * ROWS,

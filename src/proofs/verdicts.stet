@@ -16,7 +16,9 @@ spec fn are_verdicts_on(verdicts: Verdicts, case: Case, band: Band, loss: Loss) 
 }
 
 proof fn loss_has_covers(covers: [List<Cover>], case: Case, band: Band, past: History, loss: Loss) {
-  require are_covers_of(covers, case, band, past.lost), is_witnessed(past.seen, past.needed, loss)
+  require are_covers_of(covers, case, band, past.lost),
+    is_witnessed(past.seen, past.needed, loss),
+    loss.is_confirmed
   claim speak_for_loss(covers[loss.word], case, band, loss)
 
   // Covers are only found for the cells in `lost`, which has every cell of a listed loss.
@@ -40,7 +42,8 @@ proof fn judge_follows_the_rules(
   window: Period,
   verdicts: Verdicts,
 ) {
-  require speak_for_loss(covers, case, band, loss),
+  require loss.is_confirmed,
+    speak_for_loss(covers, case, band, loss),
     verdicts == permits.judge(loss.cells, window, covers)
   require window.first == rules.day_of(case, loss.last_intact),
     window.last == rules.day_of(case, loss.first_cleared)
@@ -55,7 +58,7 @@ proof fn judge_follows_the_rules(
 }
 
 proof fn uncovered_loss_is_unpermitted(case: Case, band: Band, loss: Loss) {
-  require speak_for_loss([], case, band, loss)
+  require loss.is_confirmed, speak_for_loss([], case, band, loss)
   claim are_verdicts_on(Verdicts { unpermitted: loss.cells }, case, band, loss)
 }
 
@@ -113,7 +116,7 @@ proof fn cell_is_marked(
   (last_intact, first_cleared) = stories.first_loss(story, past.needed)
   unfold category_at(case, band, past.seen, word, cell)
   prove every loss in past.losses {
-    if loss.word == word and has_bit(loss.cells, cell) {
+    if loss.word == word and loss.is_confirmed and has_bit(loss.cells, cell) {
       stories.is_lost(story, past.needed)
         and (loss.is_repeat
           or loss.last_intact == last_intact and loss.first_cleared == first_cleared)
