@@ -1,6 +1,7 @@
 Surveys: 3, from 2023-07-01 to 2025-07-01
 Cells: 30 m by 30 m
 Intact: a vegetation value of 30 or more
+Sightings in a row that confirm a change: 1
 
 Zone: River flats
 
@@ -44,9 +45,9 @@ uncertain              cleared, with a permit for only some of that time or part
 permitted              cleared, with a permit for all of that time
 unconfirmed            cleared when last seen, but too few times in a row to confirm the loss
 hidden_after_intact    seen intact, and hidden from then on
-hidden_before_cleared  hidden at first, and cleared whenever it was seen
+hidden_before_cleared  hidden at first, then seen cleared, with no confirmed regrowth
 never_seen             hidden in every survey
-intact                 intact in the last survey, and never seen to be lost
-already_cleared        cleared in the first survey, and never seen intact
+intact                 intact in the last survey, with no confirmed loss
+already_cleared        cleared in the first survey, with no confirmed regrowth
 
 Hidden ground is not counted as clearing. Each cell is counted once, by its first loss.

@@ -9,10 +9,10 @@ pub table Category      | meaning: Str {
   permitted             | "cleared, with a permit for all of that time"
   unconfirmed           | "cleared when last seen, but too few times in a row to confirm the loss"
   hidden_after_intact   | "seen intact, and hidden from then on"
-  hidden_before_cleared | "hidden at first, and cleared whenever it was seen"
+  hidden_before_cleared | "hidden at first, then seen cleared, with no confirmed regrowth"
   never_seen            | "hidden in every survey"
-  intact                | "intact in the last survey, and never seen to be lost"
-  already_cleared       | "cleared in the first survey, and never seen intact"
+  intact                | "intact in the last survey, with no confirmed loss"
+  already_cleared       | "cleared in the first survey, with no confirmed regrowth"
 }
 
 pub const category_count = 9

@@ -10,6 +10,7 @@ import ./cases { Case, Permit, Zone }
 import ./findings { Finding, Gatherer }
 import ./grid { Grid }
 import ./headers { Header }
+import ./history { Needed, max_confirm_sightings }
 import ./layout { Extents }
 import ./polygons { Polygon }
 import ./regions { Rows }
@@ -62,11 +63,21 @@ spec fn agree_on_no_data(surveys: [Survey]) -> Bool {
 }
 
 data Listed { date: time.Date, vegetation: Text, cloud: Text }
-data Listing { intact_from: u8, surveys: List<Listed> }
+data Listing { intact_from: u8, confirm_sightings: Needed, surveys: List<Listed> }
+
+// A setting is 1 if it's left out. Null isn't taken to mean that.
+fn read_setting(document: json.Doc, name: Str, most: Int) -> Int {
+  setting = document.root().get(name) else return 1
+  if not setting.has_value() {
+    fail setting.error("must be a whole number from 1 to {most}")
+  }
+
+  setting.int(1, most)
+}
 
 fn read_listing(source: [u8]) -> Listing {
   document = json.parse(source)
-  document.deny_unknown_names(["intact_from", "surveys"])
+  document.deny_unknown_names(["intact_from", "confirm_sightings", "surveys"])
   var dates = Set<time.Date>()
   surveys = document.at("surveys").list(min_items: 2, f: survey => {
     survey.deny_unknown_names(["date", "vegetation", "cloud"])
@@ -79,10 +90,14 @@ fn read_listing(source: [u8]) -> Listing {
     Listed { date, vegetation: survey.at("vegetation").text(), cloud: survey.at("cloud").text() }
   })
 
-  Listing {
-    intact_from: u8(document.at("intact_from").int(1, 255)),
-    surveys: surveys.sorted_by(survey => survey.date),
+  intact_from = u8(document.at("intact_from").int(1, 255))
+  confirm_sightings = read_setting(document, "confirm_sightings", max_confirm_sightings)
+  if confirm_sightings >= surveys.size {
+    fail document.at("confirm_sightings")
+      .error("must be fewer than the surveys, or no loss could be confirmed")
   }
+
+  Listing { intact_from, confirm_sightings, surveys: surveys.sorted_by(survey => survey.date) }
 }
 
 fn path_in(folder: Path, name: Str) -> Path {
@@ -289,6 +304,7 @@ pub fn load(folder: Path, max_open: Int) -> Evidence {
   case = Case {
     grid: cells,
     intact_from: listing.intact_from,
+    confirm_sightings: listing.confirm_sightings,
     dates: listing.surveys.map(listed => listed.date),
     zones: take zones.features,
     permits: take permits.features,

@@ -49,7 +49,7 @@ fn untangle(edit polygon: Polygon) {
 // A case that the program accepts: its zones stay on the grid, and so does one permit. Some permits
 // have several areas, and an area that's off the grid is too far away to be in degrees.
 pub fn any_acceptable_case() -> Case {
-  var case = Case { ..any_case(), confirm_sightings: 1 }
+  var case = any_case()
   Grid { corner, cell_width, cell_height, columns, rows } = case.grid
   for edit zone in case.zones {
     for edit part in zone.parts {

@@ -119,8 +119,11 @@ test "any zone is either examined, or is said not to have been" (_seed: u64) wit
     sections = report.stdout.split_text("\nZone: ").list()[1..]
     expect sections.size == expected.size
     for at, finding in expected {
+      has_no_loss = finding.cells > 0 and finding.patches.is_empty()
       expect sections[at].contains("No clearing was seen.")
-        == (finding.cells > 0 and finding.patches.is_empty())
+        == (has_no_loss and case.confirm_sightings == 1)
+      expect sections[at].contains("No lasting clearing was seen.")
+        == (has_no_loss and case.confirm_sightings > 1)
       expect sections[at].contains("nothing was counted") == (finding.cells == 0)
       expect report.stderr.contains(case.zones[at].name) == (finding.cells == 0)
     }
@@ -384,6 +387,7 @@ test "the report lists the permits that have an area off the grids" with scenari
         Cells: 10 m by 10 m
         Intact: a vegetation value of 65 or more
         Permits with an area wholly off the grids: 2 (CP-9, CP-12)
+        Sightings in a row that confirm a change: 1
 
         Zone: River
 
@@ -407,10 +411,10 @@ test "the report lists the permits that have an area off the grids" with scenari
         permitted              cleared, with a permit for all of that time
         unconfirmed            cleared when last seen, but too few times in a row to confirm the loss
         hidden_after_intact    seen intact, and hidden from then on
-        hidden_before_cleared  hidden at first, and cleared whenever it was seen
+        hidden_before_cleared  hidden at first, then seen cleared, with no confirmed regrowth
         never_seen             hidden in every survey
-        intact                 intact in the last survey, and never seen to be lost
-        already_cleared        cleared in the first survey, and never seen intact
+        intact                 intact in the last survey, with no confirmed loss
+        already_cleared        cleared in the first survey, with no confirmed regrowth
 
         Hidden ground is not counted as clearing. Each cell is counted once, by its first loss.
 
@@ -442,7 +446,8 @@ test "any permit that's off the grids is in the report's count, and in no table"
   listed = ids.first_items(10).join(", ") + if ids.size > 10 { ", ..." } else { "" }
   line = "Permits with an area wholly off the grids: {ids.size} ({listed})"
   with_made_up(case, made_up.any_acceptable_surveys(case), () => {
-    expect run_command("c").stdout.lines()[3] == if ids.is_empty() { "" } else { line }
+    next = "Sightings in a row that confirm a change: {case.confirm_sightings}"
+    expect run_command("c").stdout.lines()[3] == if ids.is_empty() { next } else { line }
     for name in ["zones", "patches"] {
       expect not run_command("c --csv {name}").stdout.contains("off the grids")
     }
@@ -634,5 +639,111 @@ test "both tables have a mark exactly if any name or id is outside ASCII" (_seed
 
     report = run_command("c").stdout
     expect report.starts_with("Surveys: ") and not report.contains("\u{feff}")
+  })
+}
+
+// A ring around the first `rows` of a yearly case. `west` and `east` are metres from its edge.
+fn block(west: Int, east: Int, rows: Int = 1) -> Text {
+  strip(west, east).replace("7999980", "{8_000_000 - 10 * rows}")
+}
+
+fn dated_permit(id: Str, from: Str, to: Str, ring: Text) -> Text {
+  feature("\"id\":\"{id}\",\"from\":\"{from}\",\"to\":\"{to}\"", [ring])
+}
+
+// A case with a survey each July, one zone and no permits. Each picture is a survey, marked as for
+// `write_survey`, with a space between its rows. Each of the `settings` ends with a comma.
+fn with_years(first_year: Int, settings: Str, pictures: [Str], scene: fn()) {
+  rows = pictures[0].split(' ').list()
+  grid_header = river_header.replace("NCOLS 4\nNROWS 2", "NCOLS {rows[0].size}\nNROWS {rows.size}")
+  scenarios.run(main, autostart: false, files: [("c/case.json", "")], () => {
+    var listed = List<Text>()
+    for at, picture in pictures {
+      date = "{first_year + at}-07-01"
+      write_survey(date, picture.replace(" ", ""))
+      write_file("c/{date}.hdr", grid_header + "NODATA 255\n")
+      write_file("c/{date}-cloud.hdr", grid_header)
+      listed.push(
+        "\{\"date\":\"{date}\",\"vegetation\":\"{date}.bil\",\"cloud\":\"{date}-cloud.bil\"}"
+      )
+    }
+
+    write_file("c/case.json", "\{\"intact_from\":65,{settings}\"surveys\":[{listed.join(",")}]}")
+    write_features("zones", [feature(`"name":"River"`, [block(0, 10 * rows[0].size, rows.size)])])
+    write_features("permits", [])
+    scene()
+  })
+}
+
+test "with two sightings needed, dips, green years and cloud each have their category"
+    with scenarios {
+  pictures: List<Str> = ["TTTTTx?Txx?", "TxxTTxxxTx?", "xT?TxTTTTx?", "xT?T?xx?xx?", "xTxx-xx?xT?"]
+  with_years(2019, `"confirm_sightings":2,`, pictures, () => {
+    expect run_command("c --csv zones") == CommandResult {
+      stdout: """
+        zone,category,cells,hectares,west,south,east,north
+        River,unpermitted,3,0.0300,500000,7999990,500090,8000000
+        River,uncertain,0,0.0000,,,,
+        River,permitted,0,0.0000,,,,
+        River,unconfirmed,2,0.0200,500030,7999990,500050,8000000
+        River,hidden_after_intact,1,0.0100,500070,7999990,500080,8000000
+        River,hidden_before_cleared,1,0.0100,500060,7999990,500070,8000000
+        River,never_seen,1,0.0100,500100,7999990,500110,8000000
+        River,intact,1,0.0100,500010,7999990,500020,8000000
+        River,already_cleared,2,0.0200,500050,7999990,500100,8000000
+        River,total,11,0.1100,,,,
+
+        """,
+    }
+
+    expect run_command("c --csv patches").stdout.lines()[1..] == [
+      "River,1,unpermitted,first,2019-07-01,2020-07-01,,1,0.0100,0,500020,7999990,500030,8000000",
+      "River,2,unpermitted,first,2020-07-01,2021-07-01,,1,0.0100,0,500000,7999990,500010,8000000",
+      "River,3,unconfirmed,first,2020-07-01,2021-07-01,,1,0.0100,0,500040,7999990,500050,8000000",
+      "River,4,unpermitted,first,2021-07-01,2022-07-01,,1,0.0100,0,500080,7999990,500090,8000000",
+      "River,5,unconfirmed,first,2022-07-01,2023-07-01,,1,0.0100,0,500030,7999990,500040,8000000",
+    ]
+  })
+}
+
+test "permits are judged between a loss's dates, however late it's confirmed" with scenarios {
+  pictures: List<Str> = [
+    "TTTTTTTTT", "xTxTxTTTx", "TTxTxTTTx", "TT?TTTTTx", "xT?TxTTTT", "xT?TxTxTT", "xTxTxTxTx",
+  ]
+  with_years(2019, `"confirm_sightings":3,`, pictures, () => {
+    write_features("permits", [
+      dated_permit("CP-1", "2019-07-01", "2020-07-01", block(0, 30)),
+      dated_permit("CP-2", "2022-07-01", "2022-12-31", block(40, 50)),
+      dated_permit("CP-3", "2023-01-01", "2026-01-01", block(60, 70)),
+    ])
+    expect run_command("c --csv patches").stdout.lines()[1..] == [
+      "River,1,unpermitted,first,2019-07-01,2020-07-01,,1,0.0100,0,500080,7999990,500090,8000000",
+      "River,2,permitted,first,2019-07-01,2020-07-01,CP-1,1,0.0100,0,500020,7999990,500030,8000000",
+      "River,3,unpermitted,first,2022-07-01,2023-07-01,,1,0.0100,0,500000,7999990,500010,8000000",
+      "River,4,uncertain,first,2022-07-01,2023-07-01,CP-2,1,0.0100,0,500040,7999990,500050,8000000",
+      "River,5,unconfirmed,first,2023-07-01,2024-07-01,CP-3,1,0.0100,0,500060,7999990,500070,8000000",
+    ]
+  })
+}
+
+test "confirm_sightings has to be fewer than the surveys" with scenarios {
+  with_years(2023, `"confirm_sightings":3,`, ["TT", "xx", "xx"], () => {
+    expect refusal()
+      == "case.json: confirm_sightings must be fewer than the surveys, or no loss could be confirmed"
+  })
+}
+
+const not_whole_numbers: List<Text> = ["1.5", `"2"`, "null", "true", "[2]"]
+
+test "confirm_sightings has to be a whole number from 1 to 8" with scenarios {
+  with_years(2010, `"confirm_sightings":8,`, List.filled(10, "T"), () => {
+    expect run_command("c").stdout.contains("\nNo lasting clearing was seen.\n")
+    for value in not_whole_numbers + ["0", "-1", "9"] {
+      expect after_edit("case.json", ":8,", ":{value},")
+        == "1 case.json: confirm_sightings must be a whole number from 1 to 8"
+    }
+
+    expect after_edit("case.json", ":8,", ":2.0,")
+      == "1 case.json: confirm_sightings must be a whole number from 1 to 8, without a point"
   })
 }

@@ -122,7 +122,13 @@ fn put_report_page(edit text: List<u8>, case: Case, finding: Finding, page: Page
   if finding.cells == 0 {
     text.extend("No cell has its centre in this zone, so nothing was counted.\n")
   } else if page.sections.is_empty() {
-    text.extend("No clearing was seen.\n")
+    text.extend(
+      if case.confirm_sightings > 1 {
+        "No lasting clearing was seen.\n"
+      } else {
+        "No clearing was seen.\n"
+      }
+    )
   } else {
     pages.put_aligned(edit text, case, page)
   }
@@ -149,6 +155,7 @@ pub fn write_report<S: Owned, E: Copy>(
   write(edit out, "Cells: {metres(grid.cell_width)} m by {metres(grid.cell_height)} m\n")
   write(edit out, "Intact: a vegetation value of {case.intact_from} or more\n")
   write(edit out, stray_permits_line(stray_permits))
+  write(edit out, "Sightings in a row that confirm a change: {case.confirm_sightings}\n")
   out = write_pages(
     findings,
     (edit text, page) => put_report_page(edit text, case, findings[page.zone], page),

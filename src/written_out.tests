@@ -39,6 +39,11 @@ fn permit_feature(areas: [Permit]) -> Text {
   feature("\"id\":\"{id}\",\"from\":\"{from}\",\"to\":\"{to}\"", areas.map(it => it.area))
 }
 
+// A setting of 1 may be left out.
+fn setting(name: Str, value: Int) -> Text {
+  if value == 1 and Sim.below(2) == 0 { "" } else { "\"{name}\":{value}," }
+}
+
 // The surveys are listed in any order, and a cloud mask has a NODATA of its own.
 pub fn files_of(case: Case, surveys: [Survey]) -> List<(Text, List<u8>)> {
   var files = List<(Text, List<u8>)>(), listed = List<Text>()
@@ -53,8 +58,10 @@ pub fn files_of(case: Case, surveys: [Survey]) -> List<(Text, List<u8>)> {
 
   zones = case.zones.map(zone => feature("\"name\":\"{zone.name}\"", zone.parts))
   permits = case.permits.chunks_by(permit => permit.id).map(areas => permit_feature(areas))
+  settings =
+    "\"intact_from\":{case.intact_from}," + setting("confirm_sightings", case.confirm_sightings)
   files + [
-    ("case.json", concat(["\{\"intact_from\":{case.intact_from},\"surveys\":{list(listed)}}"])),
+    ("case.json", concat(["\{{settings}\"surveys\":{list(listed)}}"])),
     ("zones.geojson", concat(["\{\"features\":{list(zones)}}"])),
     ("permits.geojson", concat(["\{\"features\":{list(permits)}}"])),
   ]
