@@ -16,6 +16,7 @@ never_seen                 0    0.0000
 intact                    34    3.0600  500000  7999820  500300  8000000
 already_cleared            4    0.3600  500000  7999820  500060  7999880
 total                     60    5.4000
+unpermitted_later          0    0.0000
 
 patch  category     loss   last_intact  first_cleared  permits       cells  hectares  regrown_cells    west    south    east    north
 1      unpermitted  first  2023-07-01   2024-07-01                       6    0.5400              0  500180  7999940  500270  8000000
@@ -35,6 +36,7 @@ never_seen                 2    0.1800  500480  7999940  500510  8000000
 intact                    42    3.7800  500300  7999820  500600  8000000
 already_cleared            0    0.0000
 total                     60    5.4000
+unpermitted_later          0    0.0000
 
 patch  category     loss   last_intact  first_cleared  permits  cells  hectares  regrown_cells    west    south    east    north
 1      unpermitted  first  2023-07-01   2025-07-01                  7    0.6300              0  500360  7999850  500480  7999910
@@ -49,5 +51,6 @@ hidden_before_cleared  hidden at first, then seen cleared, with no confirmed reg
 never_seen             hidden in every survey
 intact                 intact in the last survey, with no confirmed loss
 already_cleared        cleared in the first survey, with no confirmed regrowth
+unpermitted_later      counted as permitted or uncertain, but regrew and had an unpermitted loss
 
 Hidden ground is not counted as clearing. Each cell is counted once, by its first loss.

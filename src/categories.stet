@@ -17,6 +17,15 @@ pub table Category      | meaning: Str {
 
 pub const category_count = 9
 
+// A zone has a tally for each category, and then one for unpermitted_later, whose cells are in a
+// category too.
+pub const later_tally = category_count
+pub const tally_count = later_tally + 1
+pub const later_name = "unpermitted_later"
+
+pub const later_meaning =
+  "counted as permitted or uncertain, but regrew and had an unpermitted loss"
+
 // What README.md's table says that a cell was, apart from what it says about permits.
 pub spec fn Category.fits(self, story: [Look], needed: Int) -> Bool {
   if story.size == 0 { return false }

@@ -1,5 +1,5 @@
 // Gathers the stripes' results into the findings for each zone.
-import ./categories { Category, category_count }
+import ./categories { Category, category_count, tally_count }
 import ./linker { Linkers }
 import ./patches { Group }
 import ./recounts { Recount }
@@ -9,7 +9,7 @@ import ./tallies { Cell, Tally }
 import ./totals { Totals }
 
 // The groups are in the order of their kinds. There are none if only totals were wanted.
-pub data Finding { cells: Size, tallies: [Tally; category_count], groups: List<Group> }
+pub data Finding { cells: Size, tallies: [Tally; tally_count], groups: List<Group> }
 
 fn first_losses(groups: [Group], category: Category) -> Size {
   groups.sum(group => {
@@ -29,7 +29,7 @@ fn recount_of(groups: [Group]) -> Recount {
 // The zone's size, its tallies and the recount of its losses are each counted in their own way, so
 // each is a check on the others.
 fn Finding.adds_up(self, recount: Recount) -> Bool {
-  @tallies.sum(tally => tally.cells) == @cells
+  @tallies[..category_count].sum(tally => tally.cells) == @cells
     and @tallies[Int(Category.unpermitted)].cells == recount.unpermitted
     and @tallies[Int(Category.uncertain)].cells == recount.uncertain
     and @tallies[Int(Category.permitted)].cells == recount.permitted
@@ -53,25 +53,24 @@ pub fn Gatherer.new(zones: Size) -> Gatherer {
   }
 }
 
-// The cells that these shares counted in one category of one zone.
-spec fn counted_by(shares: [Share], zone: Int, category: Int) -> [Cell] {
+// The cells that these shares counted in one tally of one zone.
+spec fn counted_by(shares: [Share], zone: Int, tally: Int) -> [Cell] {
   last = shares.last() else return []
-  counted_by(shares[..shares.size - 1], zone, category)
-    + if last.zone == zone { last.totals.cells.get(category) else [] } else { [] }
+  counted_by(shares[..shares.size - 1], zone, tally)
+    + if last.zone == zone { last.totals.cells.get(tally) else [] } else { [] }
 }
 
 spec fn have_gained(before: [ZoneSoFar], zones: [ZoneSoFar], shares: [Share]) -> Bool {
   zones.size == before.size and every at, zone in zones {
-    every category in 0..category_count {
-      zone.totals.cells[category]
-        == before[at].totals.cells[category] + counted_by(shares, at, category)
+    every tally in 0..tally_count {
+      zone.totals.cells[tally] == before[at].totals.cells[tally] + counted_by(shares, at, tally)
     }
   }
 }
 
 // Stripes have to be added from north to south.
 pub fn Gatherer.add(edit self, take shares: List<Share>) {
-  // Each share's cells go to its own zone, and stay in their categories.
+  // Each share's cells go to its own zone, and stay in their tallies.
   claim have_gained(old @zones, @zones, old shares)
 
   for at, share in take shares {

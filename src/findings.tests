@@ -70,7 +70,7 @@ test "whatever is under the cloud makes no difference" (_seed: u64) {
 
 test "a cell that moves into or out of a kind of loss is noticed, though the size adds up" {
   (from, to) = (each(0..4), each(0..category_count))
-  var finding = Finding { cells: 45, tallies: [Tally { cells: 5 }; category_count], groups: [] }
+  var finding = Finding { cells: 45, tallies: [Tally { cells: 5 }; tally_count], groups: [] }
   recount = Recount { unpermitted: 5, uncertain: 5, permitted: 5, unconfirmed: 5 }
   step = each(-1, 1)
   finding.tallies[from].cells -= step

@@ -68,6 +68,7 @@ test "every category is counted and bounded" with scenarios {
         Ridge,intact,1,0.0100,1040,2010,1050,2020
         Ridge,already_cleared,1,0.0100,1030,2000,1040,2010
         Ridge,total,10,0.1000,,,,
+        Ridge,unpermitted_later,0,0.0000,,,,
 
         """,
     }
@@ -402,6 +403,7 @@ test "the report lists the permits that have an area off the grids" with scenari
         intact                     2    0.0200  500000  7999980  500010  8000000
         already_cleared            0    0.0000
         total                      8    0.0800
+        unpermitted_later          0    0.0000
 
         patch  category   loss   last_intact  first_cleared  permits  cells  hectares  regrown_cells    west    south    east    north
         1      permitted  first  2023-07-01   2024-07-01     CP-12        6    0.0600              0  500010  7999980  500040  8000000
@@ -415,6 +417,7 @@ test "the report lists the permits that have an area off the grids" with scenari
         never_seen             hidden in every survey
         intact                 intact in the last survey, with no confirmed loss
         already_cleared        cleared in the first survey, with no confirmed regrowth
+        unpermitted_later      counted as permitted or uncertain, but regrew and had an unpermitted loss
 
         Hidden ground is not counted as clearing. Each cell is counted once, by its first loss.
 
@@ -692,6 +695,7 @@ test "with two sightings needed, dips, green years and cloud each have their cat
         River,intact,1,0.0100,500010,7999990,500020,8000000
         River,already_cleared,2,0.0200,500050,7999990,500100,8000000
         River,total,11,0.1100,,,,
+        River,unpermitted_later,0,0.0000,,,,
 
         """,
     }
@@ -745,5 +749,34 @@ test "confirm_sightings has to be a whole number from 1 to 8" with scenarios {
 
     expect after_edit("case.json", ":8,", ":2.0,")
       == "1 case.json: confirm_sightings must be a whole number from 1 to 8, without a point"
+  })
+}
+
+test "lawful clearing that regrows and is cleared unlawfully is counted once more" with scenarios {
+  pictures = "TTTTT xxxxx xxxxx TTTTT TxTTT xxTxx xxTxx TxTxx TxTxx xxTxx xxxxx".split(' ').list()
+  with_years(2015, `"confirm_sightings":2,`, pictures, () => {
+    write_features("permits", [dated_permit("CP-1", "2015-01-01", "2016-12-31", block(0, 35))])
+    expect run_command("c --csv zones").stdout.lines()[1..] == [
+      "River,unpermitted,1,0.0100,500040,7999990,500050,8000000",
+      "River,uncertain,1,0.0100,500030,7999990,500040,8000000",
+      "River,permitted,3,0.0300,500000,7999990,500030,8000000",
+      "River,unconfirmed,0,0.0000,,,,",
+      "River,hidden_after_intact,0,0.0000,,,,",
+      "River,hidden_before_cleared,0,0.0000,,,,",
+      "River,never_seen,0,0.0000,,,,",
+      "River,intact,0,0.0000,,,,",
+      "River,already_cleared,0,0.0000,,,,",
+      "River,total,5,0.0500,,,,",
+      "River,unpermitted_later,2,0.0200,500000,7999990,500040,8000000",
+    ]
+    expect run_command("c --csv patches").stdout.lines()[1..] == [
+      "River,1,unpermitted,first,2015-07-01,2016-07-01,,1,0.0100,1,500040,7999990,500050,8000000",
+      "River,2,uncertain,first,2015-07-01,2016-07-01,CP-1,1,0.0100,1,500030,7999990,500040,8000000",
+      "River,3,permitted,first,2015-07-01,2016-07-01,CP-1,3,0.0300,2,500000,7999990,500030,8000000",
+      "River,4,unpermitted,repeat,2019-07-01,2020-07-01,,1,0.0100,1,500000,7999990,500010,8000000",
+      "River,5,unpermitted,repeat,2019-07-01,2020-07-01,,2,0.0200,0,500030,7999990,500050,8000000",
+      "River,6,unpermitted,repeat,2023-07-01,2024-07-01,,1,0.0100,0,500000,7999990,500010,8000000",
+      "River,7,unconfirmed,repeat,2024-07-01,2025-07-01,,1,0.0100,0,500020,7999990,500030,8000000",
+    ]
   })
 }

@@ -9,7 +9,8 @@ import ./tallies { Bounds, Tally }
 // One survey's files, with a byte for each cell.
 pub data Survey { vegetation: List<u8>, cloud: List<u8>, no_data: u8? }
 
-pub data Finding { cells: Size, tallies: [Tally; 9], patches: List<(Kind, Patch)> }
+// The last tally is unpermitted_later.
+pub data Finding { cells: Size, tallies: [Tally; 10], patches: List<(Kind, Patch)> }
 
 data Cell { row: Size, column: Size }
 data Look { survey: Size, is_intact: Bool }
@@ -111,6 +112,11 @@ fn category_of(case: Case, surveys: [Survey], cell: Cell) -> Category {
   }
 }
 
+fn is_unpermitted_later(case: Case, surveys: [Survey], cell: Cell) -> Bool {
+  categories = losses(case, cell, clear_looks(case, surveys, cell)).map(loss => loss.kind.category)
+  categories.first() is some(:permitted | :uncertain) and categories[1..].has(:unpermitted)
+}
+
 fn tally_of(cells: [Cell]) -> Tally {
   columns = cells.map(cell => cell.column).sorted()
   rows = cells.map(cell => cell.row).sorted()
@@ -186,12 +192,13 @@ fn patches_of(case: Case, surveys: [Survey], cells: [Cell]) -> List<(Kind, Patch
 pub fn findings_of(case: Case, surveys: [Survey]) -> List<Finding> {
   case.zones.map(zone => {
     cells = cells_of(case, zone)
-    var by_category = List.filled(9, List<Cell>()), tallies = [Tally {}; 9]
+    var by_tally = List.filled(10, List<Cell>()), tallies = [Tally {}; 10]
     for cell in cells {
-      by_category[Int(category_of(case, surveys, cell))].push(cell)
+      by_tally[Int(category_of(case, surveys, cell))].push(cell)
+      if is_unpermitted_later(case, surveys, cell) { by_tally[9].push(cell) }
     }
 
-    for at, members in by_category { tallies[at] = tally_of(members) }
+    for at, members in by_tally { tallies[at] = tally_of(members) }
     Finding { cells: cells.size, tallies, patches: patches_of(case, surveys, cells) }
   })
 }

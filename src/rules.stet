@@ -2,10 +2,10 @@
 // claims use these.
 import ./bands { Files }
 import ./cases { Case, Zone }
-import ./categories { Category, category_count }
+import ./categories { Category, later_tally, tally_count }
 import ./polygons { Place, is_in_cell }
 import ./sightings { Legend }
-import ./stories { Look, first_loss, is_lost }
+import ./stories { Look, first_loss, is_loss, is_lost, is_lost_by }
 import ./totals { Totals }
 
 pub spec fn day_of(case: Case, survey: Int) -> Int {
@@ -51,6 +51,25 @@ pub spec fn category_of(case: Case, row: Int, column: Int, story: [Look]) -> Cat
   }
 }
 
+// The cell has a confirmed loss, after its first, that was unpermitted.
+pub spec fn has_unpermitted_repeat(case: Case, row: Int, column: Int, story: [Look]) -> Bool {
+  opaque
+  any first_cleared in 0..story.size {
+    is_lost_by(story, case.confirm_sightings, first_cleared)
+      and any last_intact in 0..first_cleared {
+        is_loss(story, case.confirm_sightings, last_intact, first_cleared)
+          and verdict(case, row, column, last_intact, first_cleared) is :unpermitted
+      }
+  }
+}
+
+// A cell is in its category's tally, and may be in that of unpermitted_later too.
+pub spec fn is_in_tally(case: Case, row: Int, column: Int, story: [Look], tally: Int) -> Bool {
+  category = category_of(case, row, column, story)
+  if tally != later_tally { return tally == Int(category) }
+  category is :permitted | :uncertain and has_unpermitted_repeat(case, row, column, story)
+}
+
 // What each survey's files say of a cell.
 pub spec fn story_in(files: Files, legends: [Legend], at: Int) -> [Look] {
   opaque
@@ -63,19 +82,21 @@ pub spec fn story_in(files: Files, legends: [Legend], at: Int) -> [Look] {
   range_list(0, legends.size).map(survey => files.look(survey, legends[survey], at))
 }
 
-// The category that the rules give to a cell, going by its own bytes in the files.
-pub spec fn category_in(
+// The rules put a cell in this tally, going by its own bytes in the files.
+pub spec fn is_tallied_in(
   files: Files,
   legends: [Legend],
   case: Case,
   row: Int,
   column: Int,
-) -> Category {
+  tally: Int,
+) -> Bool {
   opaque
-  category_of(case, row, column, story_in(files, legends, row * case.grid.columns + column))
+  is_in_tally(case, row, column, story_in(files, legends, row * case.grid.columns + column), tally)
 }
 
-// Each of the zone's cells in these rows is counted once, in its own category. Nothing else is.
+// Each of the zone's cells in these rows is counted once in its own category, and once in
+// unpermitted_later if it belongs there. Nothing else is.
 pub spec fn is_plain_count(
   totals: Totals,
   zone: Zone,
@@ -85,13 +106,13 @@ pub spec fn is_plain_count(
   legends: [Legend],
   files: Files,
 ) -> Bool {
-  every category in 0..category_count {
+  every tally in 0..tally_count {
     every row: Int {
       every column: Int {
-        totals.times(category, row, column) == Int(
+        totals.times(tally, row, column) == Int(
           first <= row < end
             and zone.has(case.grid, row, column)
-            and category == Int(category_in(files, legends, case, row, column))
+            and is_tallied_in(files, legends, case, row, column, tally)
         )
       }
     }

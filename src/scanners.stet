@@ -2,7 +2,7 @@
 import masks
 import ./bands { Band, Files, Piece, Reader, Source, reads_match }
 import ./cases { Case }
-import ./categories { Category, category_count }
+import ./categories { Category, category_count, later_tally, tally_count }
 import ./history { History, Loss, Needed, Outline, is_witnessed, reset, story_of }
 import ./layout {
   Layout, PermitCells, ZoneCells, are_covers_of, are_in_words, are_zones_of, speak_for,
@@ -12,7 +12,7 @@ import ./patches { Kind }
 import ./permits { Cover, Period, Verdicts }
 import ./recounts { Recount }
 import ./regions { Region, Rows, Span }
-import ./rules { category_in, is_plain_count, story_in }
+import ./rules { is_plain_count, is_tallied_in, story_in }
 import ./sightings { Legend, Plane, Sighted, has_cell }
 import ./stories { Look }
 import ./tallies { is_set }
@@ -41,6 +41,8 @@ pub type Scanner {
   members: List<Member> = [],
   permitted: Plane = [],  // These two are verdicts on first confirmed losses.
   uncertain: Plane = [],
+  // The wanted cells with a confirmed repeat that was unpermitted.
+  unpermitted_repeats: Plane = [],
 }
 
 // Makes room for bands of up to this many rows.
@@ -57,6 +59,25 @@ pub fn Scanner.new(columns: Size, rows: Size) -> Scanner {
 spec fn category_at(case: Case, band: Band, seen: [Sighted], word: Int, cell: Int) -> Category {
   opaque
   rules.category_of(case, band.row_of(word), band.column_of(word, cell), story_of(seen, word, cell))
+}
+
+// The rules put one of the band's cells in this tally.
+spec fn is_tallied_at(
+  case: Case,
+  band: Band,
+  seen: [Sighted],
+  word: Int,
+  cell: Int,
+  tally: Int,
+) -> Bool {
+  opaque
+  rules.is_in_tally(
+    case,
+    band.row_of(word),
+    band.column_of(word, cell),
+    story_of(seen, word, cell),
+    tally,
+  )
 }
 
 spec fn is_in_a_zone(zones: [ZoneCells], band: Band, word: Int, cell: Int) -> Bool {
@@ -264,6 +285,23 @@ spec fn Scanner.marks(self, plane: [u64], category: Category, case: Case, layout
   }
 }
 
+// The plane is right about the repeats of each permitted or uncertain cell that's in a zone.
+spec fn Scanner.marks_repeats(self, case: Case, layout: Layout) -> Bool {
+  @unpermitted_repeats.size == @history.lost.size and every word in 0..@history.lost.size {
+    every cell in 0..64 {
+      if is_in_a_zone(layout.zones, @band, word, cell)
+          and category_at(case, @band, @history.seen, word, cell) is :permitted | :uncertain {
+        has_bit(@unpermitted_repeats[word], cell) == rules.has_unpermitted_repeat(
+          case,
+          @band.row_of(word),
+          @band.column_of(word, cell),
+          story_of(@history.seen, word, cell),
+        )
+      }
+    }
+  }
+}
+
 // Most losses are nowhere near a permit.
 simd fn Scanner.judge_losses(
   edit self,
@@ -279,12 +317,22 @@ simd fn Scanner.judge_losses(
   // Every permitted or uncertain cell is marked, so those that are left are unpermitted.
   claim @marks(@permitted, :permitted, case, layout)
     and @marks(@uncertain, :uncertain, case, layout)
+  claim @marks_repeats(case, layout)
 
   reset(edit @permitted, @band.size(), 0)
   reset(edit @uncertain, @band.size(), 0)
+  reset(edit @unpermitted_repeats, @band.size(), 0)
   for at, loss in @history.losses {
-    invariant marks_so_far(@permitted, :permitted, case, @band, @history.losses[..at])
-    invariant marks_so_far(@uncertain, :uncertain, case, @band, @history.losses[..at])
+    invariant marks_so_far(@permitted, :permitted, false, case, @band, @history.losses[..at])
+    invariant marks_so_far(@uncertain, :uncertain, false, case, @band, @history.losses[..at])
+    invariant marks_so_far(
+      @unpermitted_repeats,
+      :unpermitted,
+      true,
+      case,
+      @band,
+      @history.losses[..at],
+    )
 
     if not loss.is_confirmed {
       @link_unconfirmed(case, loss, edit linkers)
@@ -295,11 +343,14 @@ simd fn Scanner.judge_losses(
     if @covers[loss.word].is_empty() {
       proof uncovered_loss_is_unpermitted(case, @band, loss)
       @link(proof_only(case), loss, :unpermitted, loss.cells, edit linkers, _ => [])
+      if loss.is_repeat { @unpermitted_repeats[loss.word] |= loss.cells }
       continue
     }
 
     verdicts = @judge(case, loss, edit linkers)
-    if not loss.is_repeat {
+    if loss.is_repeat {
+      @unpermitted_repeats[loss.word] |= verdicts.unpermitted
+    } else {
       @uncertain[loss.word] |= verdicts.uncertain
       @permitted[loss.word] |= verdicts.permitted
     }
@@ -307,9 +358,10 @@ simd fn Scanner.judge_losses(
 
   proof all_are_marked(@permitted, :permitted, case, layout, @band, @history)
   proof all_are_marked(@uncertain, :uncertain, case, layout, @band, @history)
+  proof all_repeats_are_marked(@unpermitted_repeats, case, layout, @band, @history)
 }
 
-// Each of these words of the row has each zone's cells in their own category, and in no other.
+// Each of these words of the row has each zone's cells in their own tallies, and in no other.
 spec fn Scanner.has_row(
   self,
   bits: [Plane],
@@ -318,13 +370,13 @@ spec fn Scanner.has_row(
   case: Case,
   layout: Layout,
 ) -> Bool {
-  bits.size == category_count and every at in 0..words {
+  bits.size == tally_count and every at in 0..words {
     word = @band.word_of(row, 64 * @band.first_word) + at
     every cell in 0..64 {
-      every category in 0..category_count {
+      every tally in 0..tally_count {
         if is_in_a_zone(layout.zones, @band, word, cell) {
-          has_cell(bits[category], @band.first_word + at, cell)
-            == (category == Int(category_at(case, @band, @history.seen, word, cell)))
+          has_cell(bits[tally], @band.first_word + at, cell)
+            == is_tallied_at(case, @band, @history.seen, word, cell, tally)
         }
       }
     }
@@ -336,9 +388,10 @@ spec fn Scanner.is_judged(self, case: Case, layout: Layout) -> Bool {
     and @history.needed == case.confirm_sightings
     and @marks(@permitted, :permitted, case, layout)
     and @marks(@uncertain, :uncertain, case, layout)
+    and @marks_repeats(case, layout)
 }
 
-// Fills `bits` with each category's cells in one whole row.
+// Fills `bits` with each tally's cells in one whole row.
 simd fn Scanner.categorise(
   self,
   case: ProofOnly<Case>,
@@ -346,7 +399,7 @@ simd fn Scanner.categorise(
   row: Size,
   edit bits: [Plane],
 ) {
-  require bits.size == category_count
+  require bits.size == tally_count
   proved require @band.rows.first <= row < @band.rows.end and @is_judged(case, layout)
   claim @has_row(bits, row, @band.words, case, layout)
 
@@ -381,6 +434,8 @@ simd fn Scanner.categorise(
     }
 
     for next, cells in words { bits[next][@band.first_word + at] = cells }
+    bits[later_tally][@band.first_word + at] =
+      (uncertain | permitted) & @unpermitted_repeats[first + at]
   }
 }
 
@@ -393,15 +448,20 @@ spec fn Scanner.has_added(
   end: Int,
   case: Case,
 ) -> Bool {
-  every category in 0..category_count {
+  every tally in 0..tally_count {
     every row: Int {
       every column: Int {
-        totals.times(category, row, column)
-          == before.times(category, row, column) + Int(
+        totals.times(tally, row, column)
+          == before.times(tally, row, column) + Int(
             @band.rows.first <= row < end
               and zone.has(row, column)
-              and category == Int(
-                category_at(case, @band, @history.seen, @band.word_of(row, column), column % 64)
+              and is_tallied_at(
+                case,
+                @band,
+                @history.seen,
+                @band.word_of(row, column),
+                column % 64,
+                tally,
               )
           )
       }
@@ -421,7 +481,7 @@ fn Scanner.tally(self, case: ProofOnly<Case>, layout: Layout, edit totals: [Tota
     @has_added((old totals)[at], totals[at], zone.cells, @band.rows.end, case)
   }
 
-  var bits = List.filled(category_count, List.filled(@band.first_word + @band.words, u64(0)))
+  var bits = List.filled(tally_count, List.filled(@band.first_word + @band.words, u64(0)))
   for row in @band.rows.first..@band.rows.end {
     @categorise(case, proof_only(layout), row, edit bits)
     for next, zone in layout.zones {

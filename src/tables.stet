@@ -4,13 +4,13 @@ import cores
 import csv
 import unicode
 import ./cases { Case }
-import ./categories { Category }
+import ./categories { Category, later_meaning, later_name, later_tally }
 import ./figures { edge_names, hectares, metres }
 import ./findings { Finding }
 import ./grid { Grid }
 import ./pages { Page }
 import ./patches { Cursor }
-import ./tallies { Bounds }
+import ./tallies { Bounds, Tally }
 
 fn edges(grid: Grid, bounds: Bounds?) -> List<Text> {
   figures.edges(grid, bounds else return ["", "", "", ""]).map(metres)
@@ -18,14 +18,16 @@ fn edges(grid: Grid, bounds: Bounds?) -> List<Text> {
 
 const category_columns: List<Text> = ["category", "cells", "hectares"] + edge_names
 
-fn category_rows(grid: Grid, finding: Finding) -> List<List<Text>> {
-  var rows = Category.all.map(category => {
-    tally = finding.tallies[Int(category)]
-    var row: List<Text> = [category.name, "{tally.cells}", hectares(grid, tally.cells)]
-    row + edges(grid, tally.bounds)
-  })
+fn tally_row(grid: Grid, name: Str, tally: Tally) -> List<Text> {
+  var row: List<Text> = [name, "{tally.cells}", hectares(grid, tally.cells)]
+  row + edges(grid, tally.bounds)
+}
 
-  rows.push(["total", "{finding.cells}", hectares(grid, finding.cells), "", "", "", ""])
+fn category_rows(grid: Grid, finding: Finding) -> List<List<Text>> {
+  var rows =
+    Category.all.map(category => tally_row(grid, category.name, finding.tallies[Int(category)]))
+  rows.push(tally_row(grid, "total", Tally { cells: finding.cells }))
+  rows.push(tally_row(grid, later_name, finding.tallies[later_tally]))
   rows
 }
 
@@ -162,10 +164,9 @@ pub fn write_report<S: Owned, E: Copy>(
     out,
     write,
   )
-  write(
-    edit out,
-    "\n" + aligned(Category.all.map(category => [category.name, category.meaning]), 2),
-  )
+  var key: List<List<Text>> = Category.all.map(category => [category.name, category.meaning])
+  key.push([later_name, later_meaning])
+  write(edit out, "\n" + aligned(key, 2))
   write(
     edit out,
     "\nHidden ground is not counted as clearing. Each cell is counted once, by its first loss.\n",

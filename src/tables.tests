@@ -26,7 +26,7 @@ fn sample(zone_name: Str) -> (Case, List<Finding>) {
   bounds = Bounds { left: 1, top: 2, right: 3, bottom: 3 }
   kind = Kind { first_cleared: 1, last_intact: 0, is_repeat: false, category: :uncertain }
   patch = Patch { first_column: 1, cells: 2, bounds, regrown: 1, permits: [0, 1, 2] }
-  var tallies = [Tally {}; 9]
+  var tallies = [Tally {}; 10]
   tallies[1] = Tally { cells: 2, bounds }
   (
     Case {
@@ -55,7 +55,7 @@ test "a patch's row has its dates, its area, its edges and each permit once" {
   ]
 }
 
-test "a zone has a row for each category, and one for its size" {
+test "a zone has a row for each category, one for its size and one for later losses" {
   (case, found) = sample("Ridge")
   out = write_zones_csv(case, found, List<u8>(), collect)
   expect out.utf8_lossy() == """
@@ -70,6 +70,7 @@ test "a zone has a row for each category, and one for its size" {
     Ridge,intact,0,0.0000,,,,
     Ridge,already_cleared,0,0.0000,,,,
     Ridge,total,2,0.0250,,,,
+    Ridge,unpermitted_later,0,0.0000,,,,
 
     """
 }

@@ -92,6 +92,10 @@ pub fn zone_lines(case: Case, findings: [Finding]) -> List<Text> {
     }
 
     lines.push("{name}|total|{area(case.grid, finding.cells)}||||")
+    later = finding.tallies[9]
+    lines.push(
+      "{name}|unpermitted_later|{area(case.grid, later.cells)}|{edges(case.grid, later.bounds)}"
+    )
   }
 
   lines

@@ -68,6 +68,7 @@ assert {row["category"]: int(row["cells"]) for row in table("zones")} == {
     "intact": STRIPES * (14 * ROWS - specks),
     "already_cleared": STRIPES * ROWS,
     "total": COLUMNS * ROWS,
+    "unpermitted_later": 0,
 }
 
 expected = []

@@ -48,12 +48,12 @@ proof fn row_is_added(
     regions.spans_have(spans, next, column) == cells.has(next, column)
   }
 
-  require every category in 0..category_count {
+  require every tally in 0..tally_count {
     every row: Int {
       every column: Int {
-        totals.times(category, row, column)
-          == before.times(category, row, column)
-            + Int(regions.spans_have(spans, row, column) and is_set(bits[category], column))
+        totals.times(tally, row, column)
+          == before.times(tally, row, column)
+            + Int(regions.spans_have(spans, row, column) and is_set(bits[tally], column))
       }
     }
   }
@@ -61,12 +61,16 @@ proof fn row_is_added(
   claim scanner.has_added(start, totals, cells, next + 1, case)
 
   prove every column: Int {
-    every category in 0..category_count {
+    every tally in 0..tally_count {
       if cells.has(next, column) {
-        is_set(bits[category], column)
-          == (category == Int(
-            category_at(case, band, scanner.history.seen, band.word_of(next, column), column % 64)
-          ))
+        is_set(bits[tally], column) == is_tallied_at(
+          case,
+          band,
+          scanner.history.seen,
+          band.word_of(next, column),
+          column % 64,
+          tally,
+        )
       }
     }
   }
@@ -100,8 +104,10 @@ proof fn cell_has_its_story(
   require band.rows.first <= row < band.rows.end,
     band.first_word <= column / 64 < band.first_word + band.words
 
-  claim category_at(case, band, seen, word, column % 64)
-    == category_in(files, legends, case, row, column)
+  claim every tally in 0..tally_count {
+    is_tallied_at(case, band, seen, word, column % 64, tally)
+      == is_tallied_in(files, legends, case, row, column, tally)
+  }
 
   prove story_of(seen, word, column % 64)
     == story_in(files, legends, row * case.grid.columns + column)
@@ -135,8 +141,16 @@ proof fn band_is_added_to_zone(
   prove every row in band.rows.first..band.rows.end {
     every column: Int {
       if area.zones[at].cells.has(row, column) {
-        category_at(case, band, scanner.history.seen, band.word_of(row, column), column % 64)
-          == category_in(files, legends, case, row, column)
+        every tally in 0..tally_count {
+          is_tallied_at(
+            case,
+            band,
+            scanner.history.seen,
+            band.word_of(row, column),
+            column % 64,
+            tally,
+          ) == is_tallied_in(files, legends, case, row, column, tally)
+        }
       }
     }
   } by {

@@ -65,6 +65,7 @@ proof fn uncovered_loss_is_unpermitted(case: Case, band: Band, loss: Loss) {
 spec fn is_marked_by(
   losses: [Loss],
   category: Category,
+  is_repeat: Bool,
   case: Case,
   band: Band,
   word: Int,
@@ -72,7 +73,7 @@ spec fn is_marked_by(
 ) -> Bool {
   any loss in losses {
     loss.word == word
-      and not loss.is_repeat
+      and loss.is_repeat == is_repeat
       and has_bit(loss.cells, cell)
       and verdict_on(case, band, loss, cell) == category
   }
@@ -81,13 +82,15 @@ spec fn is_marked_by(
 spec fn marks_so_far(
   plane: [u64],
   category: Category,
+  is_repeat: Bool,
   case: Case,
   band: Band,
   losses: [Loss],
 ) -> Bool {
   every word in 0..plane.size {
     every cell in 0..64 {
-      has_bit(plane[word], cell) == is_marked_by(losses, category, case, band, word, cell)
+      has_bit(plane[word], cell)
+        == is_marked_by(losses, category, is_repeat, case, band, word, cell)
     }
   }
 }
@@ -108,7 +111,7 @@ proof fn cell_is_marked(
     wants_enough(past.wanted, area, band),
     past.needed == case.confirm_sightings
   require is_in_a_zone(area.zones, band, word, cell)
-  claim is_marked_by(past.losses, category, case, band, word, cell)
+  claim is_marked_by(past.losses, category, false, case, band, word, cell)
     == (category_at(case, band, past.seen, word, cell) == category)
 
   (row, column, story) =
@@ -147,7 +150,7 @@ proof fn all_are_marked(
     area.stripe.has_all(band.rows),
     wants_enough(past.wanted, area, band),
     past.needed == case.confirm_sightings
-  require marks_so_far(plane, category, case, band, past.losses)
+  require marks_so_far(plane, category, false, case, band, past.losses)
   claim every word in 0..plane.size {
     every cell in 0..64 {
       if is_in_a_zone(area.zones, band, word, cell) {
@@ -156,5 +159,52 @@ proof fn all_are_marked(
     }
   } by {
     cell_is_marked(category, case, area, band, past, word, cell)
+  }
+}
+
+// A permitted or uncertain cell is in a permit, so all of its losses were dated.
+proof fn repeat_is_marked(
+  case: Case,
+  area: Layout,
+  band: Band,
+  past: History,
+  word: Int,
+  cell: Int,
+) {
+  spec row = band.row_of(word)
+  spec column = band.column_of(word, cell)
+  spec story = story_of(past.seen, word, cell)
+
+  require 0 <= word < past.lost.size, 0 <= cell < 64, past.needed == case.confirm_sightings
+  require area.has_permits_of(case),
+    area.stripe.has_all(band.rows),
+    wants_enough(past.wanted, area, band)
+  require is_in_a_zone(area.zones, band, word, cell),
+    category_at(case, band, past.seen, word, cell) is :permitted | :uncertain
+
+  claim is_marked_by(past.losses, :unpermitted, true, case, band, word, cell)
+    == rules.has_unpermitted_repeat(case, row, column, story)
+}
+
+proof fn all_repeats_are_marked(plane: [u64], case: Case, area: Layout, band: Band, past: History) {
+  require plane.size == past.lost.size, past.needed == case.confirm_sightings
+  require area.has_permits_of(case),
+    area.stripe.has_all(band.rows),
+    wants_enough(past.wanted, area, band)
+  require marks_so_far(plane, :unpermitted, true, case, band, past.losses)
+  claim every word in 0..plane.size {
+    every cell in 0..64 {
+      if is_in_a_zone(area.zones, band, word, cell)
+          and category_at(case, band, past.seen, word, cell) is :permitted | :uncertain {
+        has_bit(plane[word], cell) == rules.has_unpermitted_repeat(
+          case,
+          band.row_of(word),
+          band.column_of(word, cell),
+          story_of(past.seen, word, cell),
+        )
+      }
+    }
+  } by {
+    repeat_is_marked(case, area, band, past, word, cell)
   }
 }
