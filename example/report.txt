@@ -2,6 +2,7 @@ Surveys: 3, from 2023-07-01 to 2025-07-01
 Cells: 30 m by 30 m
 Intact: a vegetation value of 30 or more
 Sightings in a row that confirm a change: 1
+Fewest cells in a listed patch: 1
 
 Zone: River flats
 

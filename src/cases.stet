@@ -15,7 +15,8 @@ pub data Case {
   grid: Grid,
   intact_from: u8,  // The lowest vegetation value that counts as intact.
   confirm_sightings: Needed = 1,
-  dates: List<time.Date>,  // One for each survey, earliest first.
+  list_from_cells: Size = 1,  // A patch with fewer cells isn't listed.
+  dates: List<time.Date>,     // One for each survey, earliest first.
   zones: List<Zone>,
   permits: List<Permit>,
 } where dates.size >= 2, every at in 1..dates.size { dates[at - 1] < dates[at] }

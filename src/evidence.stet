@@ -63,7 +63,15 @@ spec fn agree_on_no_data(surveys: [Survey]) -> Bool {
 }
 
 data Listed { date: time.Date, vegetation: Text, cloud: Text }
-data Listing { intact_from: u8, confirm_sightings: Needed, surveys: List<Listed> }
+
+data Listing {
+  intact_from: u8,
+  confirm_sightings: Needed,
+  list_from_cells: Size,
+  surveys: List<Listed>,
+}
+
+const max_list_from_cells = 1_000_000
 
 // A setting is 1 if it's left out. Null isn't taken to mean that.
 fn read_setting(document: json.Doc, name: Str, most: Int) -> Int {
@@ -77,7 +85,7 @@ fn read_setting(document: json.Doc, name: Str, most: Int) -> Int {
 
 fn read_listing(source: [u8]) -> Listing {
   document = json.parse(source)
-  document.deny_unknown_names(["intact_from", "confirm_sightings", "surveys"])
+  document.deny_unknown_names(["intact_from", "confirm_sightings", "list_from_cells", "surveys"])
   var dates = Set<time.Date>()
   surveys = document.at("surveys").list(min_items: 2, f: survey => {
     survey.deny_unknown_names(["date", "vegetation", "cloud"])
@@ -97,7 +105,12 @@ fn read_listing(source: [u8]) -> Listing {
       .error("must be fewer than the surveys, or no loss could be confirmed")
   }
 
-  Listing { intact_from, confirm_sightings, surveys: surveys.sorted_by(survey => survey.date) }
+  Listing {
+    intact_from,
+    confirm_sightings,
+    list_from_cells: read_setting(document, "list_from_cells", max_list_from_cells),
+    surveys: surveys.sorted_by(survey => survey.date),
+  }
 }
 
 fn path_in(folder: Path, name: Str) -> Path {
@@ -305,6 +318,7 @@ pub fn load(folder: Path, max_open: Int) -> Evidence {
     grid: cells,
     intact_from: listing.intact_from,
     confirm_sightings: listing.confirm_sightings,
+    list_from_cells: listing.list_from_cells,
     dates: listing.surveys.map(listed => listed.date),
     zones: take zones.features,
     permits: take permits.features,

@@ -8,10 +8,10 @@ import ./regions { Rows }
 import ./sightings { Legend }
 
 fn Finding.unpacked(self) -> plain.Finding {
-  var patches = List<(Kind, Patch)>(), cursor = Cursor {}
+  var patches = List<(Kind, Patch)>(), cursor = Cursor.new()
   while not cursor.is_at_end(@groups) {
-    for section in cursor.advance(@groups, 1 + Sim.below(9)) {
-      for patch in section.patches { patches.push((section.kind, patch)) }
+    for section in cursor.advance(@groups, 1, 1 + Sim.below(9)).sections {
+      for (_, patch) in section.patches { patches.push((section.kind, patch)) }
     }
   }
 

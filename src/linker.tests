@@ -24,9 +24,9 @@ fn patches_in_stripes(picture: [Str], stripe_rows: Size) -> Text {
     })
   })
 
-  var found = List<Text>(), cursor = Cursor {}
-  for section in cursor.advance(groups, 100) {
-    for it in section.patches {
+  var found = List<Text>(), cursor = Cursor.new()
+  for section in cursor.advance(groups, 1, 100).sections {
+    for (_, it) in section.patches {
       found.push("{section.kind.first_cleared}:{it.cells}@{it.bounds.left},{it.bounds.top}")
     }
   }

@@ -31,7 +31,8 @@ pub fn any_case() -> Case {
   })
 
   confirm_sightings = min(sim.one_of([1, 1, 2, 2, 3, 1 + Sim.below(8)]), dates.size - 1)
-  Case { grid, intact_from: 50, confirm_sightings, dates, zones, permits }
+  list_from_cells = sim.one_of([1, 1, 2, 3, 10, 1_000_000])
+  Case { grid, intact_from: 50, confirm_sightings, list_from_cells, dates, zones, permits }
 }
 
 // Keeps all of each later ring's corners on one side of the first ring. Their sides may still

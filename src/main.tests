@@ -389,6 +389,7 @@ test "the report lists the permits that have an area off the grids" with scenari
         Intact: a vegetation value of 65 or more
         Permits with an area wholly off the grids: 2 (CP-9, CP-12)
         Sightings in a row that confirm a change: 1
+        Fewest cells in a listed patch: 1
 
         Zone: River
 
@@ -778,5 +779,111 @@ test "lawful clearing that regrows and is cleared unlawfully is counted once mor
       "River,6,unpermitted,repeat,2023-07-01,2024-07-01,,1,0.0100,0,500000,7999990,500010,8000000",
       "River,7,unconfirmed,repeat,2024-07-01,2025-07-01,,1,0.0100,0,500020,7999990,500030,8000000",
     ]
+  })
+}
+
+test "list_from_cells has to be a whole number from 1 to a million" with scenarios {
+  with_years(2023, `"list_from_cells":1000000,`, ["T", "x"], () => {
+    expect refusal() is none
+    for value in not_whole_numbers + ["0", "-1", "1000001"] {
+      expect after_edit("case.json", ":1000000,", ":{value},")
+        == "1 case.json: list_from_cells must be a whole number from 1 to 1000000"
+    }
+  })
+}
+
+// Ridge is the last of a yearly case's columns, and River is the rest.
+fn write_two_zones(columns: Int, rows: Int) {
+  write_features("zones", [
+    feature(`"name":"River"`, [block(0, 10 * columns - 10, rows)]),
+    feature(`"name":"Ridge"`, [block(10 * columns - 10, 10 * columns, rows)]),
+  ])
+}
+
+test "patches that are small in their zone are summed, and the rest keep their numbers"
+    with scenarios {
+  pictures: List<Str> = [
+    "TTTTTTTT TTTTTTTT", "xTxxTxTT TTTTTTTT", "TTxxTTxx TTTTTTTx", "xTxxTTxx TTTTTTTx",
+  ]
+  with_years(2022, `"list_from_cells":2,`, pictures, () => {
+    write_two_zones(8, 2)
+    expect run_command("c --csv patches").stdout.lines()[1..] == [
+      "River,2,unpermitted,first,2022-07-01,2023-07-01,,2,0.0200,0,500020,7999990,500040,8000000",
+      "River,small,unpermitted,first,,,,3,0.0300,2,500000,7999990,500070,8000000",
+      "River,small,unpermitted,repeat,,,,1,0.0100,0,500000,7999990,500010,8000000",
+      "Ridge,1,unpermitted,first,2023-07-01,2024-07-01,,2,0.0200,0,500070,7999980,500080,8000000",
+    ]
+  })
+}
+
+test "the report states both settings, and where no lasting clearing was seen" with scenarios {
+  pictures: List<Str> = [
+    "TTTTTT TTTTTT TTTTTx",
+    "xTTTTx TTTTTT TTTTTx",
+    "xTxxTT TTTxTT TTTTTT",
+    "xTxxTT TTTxTT xTTTTx",
+  ]
+  with_years(2022, `"confirm_sightings":2,"list_from_cells":3,`, pictures, () => {
+    write_two_zones(6, 3)
+    expect run_command("c") == CommandResult {
+      stdout: """
+        Surveys: 4, from 2022-07-01 to 2025-07-01
+        Cells: 10 m by 10 m
+        Intact: a vegetation value of 65 or more
+        Sightings in a row that confirm a change: 2
+        Fewest cells in a listed patch: 3
+
+        Zone: River
+
+        category               cells  hectares    west    south    east    north
+        unpermitted                4    0.0400  500000  7999980  500040  8000000
+        uncertain                  0    0.0000
+        permitted                  0    0.0000
+        unconfirmed                1    0.0100  500000  7999970  500010  7999980
+        hidden_after_intact        0    0.0000
+        hidden_before_cleared      0    0.0000
+        never_seen                 0    0.0000
+        intact                    10    0.1000  500000  7999970  500050  8000000
+        already_cleared            0    0.0000
+        total                     15    0.1500
+        unpermitted_later          0    0.0000
+
+        patch  category     loss   last_intact  first_cleared  permits  cells  hectares  regrown_cells    west    south    east    north
+        2      unpermitted  first  2023-07-01   2024-07-01                  3    0.0300              0  500020  7999980  500040  8000000
+        small  unpermitted  first                                           1    0.0100              0  500000  7999990  500010  8000000
+        small  unconfirmed  first                                           1    0.0100              0  500000  7999970  500010  7999980
+
+        Zone: Ridge
+
+        category               cells  hectares    west    south    east    north
+        unpermitted                0    0.0000
+        uncertain                  0    0.0000
+        permitted                  0    0.0000
+        unconfirmed                0    0.0000
+        hidden_after_intact        0    0.0000
+        hidden_before_cleared      0    0.0000
+        never_seen                 0    0.0000
+        intact                     2    0.0200  500050  7999980  500060  8000000
+        already_cleared            1    0.0100  500050  7999970  500060  7999980
+        total                      3    0.0300
+        unpermitted_later          0    0.0000
+
+        No lasting clearing was seen.
+
+        unpermitted            cleared, with no permit at any time between the two sightings
+        uncertain              cleared, with a permit for only some of that time or part of the cell
+        permitted              cleared, with a permit for all of that time
+        unconfirmed            cleared when last seen, but too few times in a row to confirm the loss
+        hidden_after_intact    seen intact, and hidden from then on
+        hidden_before_cleared  hidden at first, then seen cleared, with no confirmed regrowth
+        never_seen             hidden in every survey
+        intact                 intact in the last survey, with no confirmed loss
+        already_cleared        cleared in the first survey, with no confirmed regrowth
+        unpermitted_later      counted as permitted or uncertain, but regrew and had an unpermitted loss
+
+        Hidden ground is not counted as clearing. Each cell is counted once, by its first loss.
+
+        """,
+    }
   })
 }

@@ -5,25 +5,36 @@ import unicode
 import ./cases { Case }
 import ./figures { edge_names, edges, put_hectares, put_metres }
 import ./grid { Grid, per_metre }
-import ./patches { Kind, Patch, Section }
+import ./patches { Kind, Patch, Section, Small }
 
 pub const columns: List<Text> = [
   "patch", "category", "loss", "last_intact", "first_cleared", "permits", "cells", "hectares",
   "regrown_cells",
 ] + edge_names
 
-// Some of a zone's patches, of which `before` are on earlier pages.
-pub data Page { zone: Size, before: Size, sections: List<Section> }
+// Some of a zone's listed patches, and then some of its rows of small ones.
+pub data Page { zone: Size, is_first: Bool, sections: List<Section>, small: List<Small> }
 
-fn Page.size(self) -> Size { @sections.sum(section => section.patches.size) }
+fn Page.size(self) -> Size { @sections.sum(section => section.patches.size) + @small.size }
+
+fn loss_word(is_repeat: Bool) -> Str {
+  if is_repeat { "repeat" } else { "first" }
+}
 
 fn kind_words(case: Case, kind: Kind) -> List<Text> {
   [
     kind.category.name,
-    if kind.is_repeat { "repeat" } else { "first" },
+    loss_word(kind.is_repeat),
     "{case.dates[kind.last_intact]}",
     "{case.dates[kind.first_cleared]}",
   ]
+}
+
+// A zone has only a few of these rows, so they're laid out from plain text.
+fn small_row(grid: Grid, small: Small) -> List<Text> {
+  var row: List<Text> = ["small", small.category.name, loss_word(small.is_repeat), "", "", ""]
+  row.extend(["{small.cells}", figures.hectares(grid, small.cells), "{small.regrown}"])
+  row + edges(grid, small.bounds).map(figures.metres)
 }
 
 fn permit_ids(case: Case, permits: [Size]) -> Text {
@@ -77,7 +88,6 @@ fn is_common(patch: Patch) -> Bool { patch.cells == 1 and patch.permits.is_empty
 pub fn put_csv(edit out: List<u8>, case: Case, page: Page) {
   zone = csv_cells([case.zones[page.zone].name], :words, false)
   out.reserve(page.size() * (zone.text.size + 100))
-  var number = page.before
   for section in page.sections {
     words = csv_cells(kind_words(case, section.kind), :general, zone.quotes_rest)
     no_permits = csv_cells([""], :words, words.quotes_rest)
@@ -86,8 +96,7 @@ pub fn put_csv(edit out: List<u8>, case: Case, page: Page) {
       put_csv_sizes(edit middle, case.grid, 1, regrown, no_permits.quotes_rest)
     })
 
-    for patch in section.patches {
-      number += 1
+    for (number, patch) in section.patches {
       out.extend(zone.text)
       put_csv_cell(edit out, zone.quotes_rest, (edit to) => to.extend_number(number, 10))
       var is_quoted = no_permits.quotes_rest
@@ -114,6 +123,11 @@ pub fn put_csv(edit out: List<u8>, case: Case, page: Page) {
       out[out.size - 1] = '\n'
     }
   }
+
+  for small in page.small {
+    out.extend(zone.text + csv_cells(small_row(case.grid, small), :general, zone.quotes_rest).text)
+    out[out.size - 1] = '\n'
+  }
 }
 
 // Text that's safe to show in a table, and how many of a terminal's columns it takes.
@@ -137,7 +151,12 @@ type Widths = [Size; 13]
 fn Page.widths(self, case: Case, labels: [Label]) -> Widths {
   var widths: Widths = [0; 13]
   for at, name in columns { widths[at] = name.size }
-  widths[0] = max(widths[0], "{@before + @size()}".size)
+  for small in @small {
+    for at, cell in small_row(case.grid, small) { widths[at] = max(widths[at], cell.size) }
+  }
+
+  (last_number, _) = @sections.last()?.patches.last() else return widths
+  widths[0] = max(widths[0], "{last_number}".size)
   for label in labels { widths[5] = max(widths[5], label.width) }
 
   var cells: Size = 0, regrown: Size = 0
@@ -147,7 +166,7 @@ fn Page.widths(self, case: Case, labels: [Label]) -> Widths {
       widths[1 + at] = max(widths[1 + at], word.size)
     }
 
-    for patch in section.patches {
+    for (_, patch) in section.patches {
       (cells, regrown) = (max(cells, patch.cells), max(regrown, patch.regrown))
       for at, edge in edges(case.grid, patch.bounds) {
         (lowest[at], highest[at]) = (min(lowest[at], edge), max(highest[at], edge))
@@ -166,7 +185,7 @@ fn Page.widths(self, case: Case, labels: [Label]) -> Widths {
     widen_edges(edit widths, highest, edit scratch)
   } else {
     for section in @sections {
-      for patch in section.patches {
+      for (_, patch) in section.patches {
         widen_edges(edit widths, edges(case.grid, patch.bounds), edit scratch)
       }
     }
@@ -212,27 +231,32 @@ fn put_aligned_sizes(edit out: List<u8>, grid: Grid, widths: Widths, cells: Size
   put_right(edit out, widths[8], (edit to) => to.extend_number(regrown, 10))
 }
 
+// The cells have to be ASCII.
+fn put_aligned_row(edit out: List<u8>, widths: Widths, cells: [Text]) {
+  for at, cell in cells {
+    if at >= first_number_column {
+      put_right(edit out, widths[at], (edit to) => to.extend(cell))
+    } else {
+      put_left(edit out, if at == 0 { cell } else { "  {cell}" }, widths[at] - cell.size)
+    }
+  }
+
+  out.push('\n')
+}
+
 // Lays the page out under its heading, as `unicode.format_table` would.
 pub fn put_aligned(edit out: List<u8>, case: Case, page: Page) {
   var labels = List<Label>()
   for section in page.sections {
-    for patch in section.patches {
+    for (_, patch) in section.patches {
       if not patch.permits.is_empty() { labels.push(Label.of(permit_ids(case, patch.permits))) }
     }
   }
 
   widths = page.widths(case, labels)
   out.reserve((page.size() + 1) * widths.sum(width => width + gap))
-  for at, name in columns {
-    if at >= first_number_column {
-      put_right(edit out, widths[at], (edit to) => to.extend(name))
-    } else {
-      put_left(edit out, if at == 0 { name } else { "  {name}" }, widths[at] - name.size)
-    }
-  }
-
-  out.push('\n')
-  var number = page.before, next_label = 0
+  put_aligned_row(edit out, widths, columns)
+  var next_label = 0
   for section in page.sections {
     var words = List<u8>()
     for at, word in kind_words(case, section.kind) {
@@ -245,8 +269,7 @@ pub fn put_aligned(edit out: List<u8>, case: Case, page: Page) {
       put_aligned_sizes(edit middle, case.grid, widths, 1, regrown)
     })
 
-    for patch in section.patches {
-      number += 1
+    for (number, patch) in section.patches {
       start = out.size
       out.extend_number(number, 10)
       while out.size < start + widths[0] + gap { out.push(' ') }
@@ -270,5 +293,9 @@ pub fn put_aligned(edit out: List<u8>, case: Case, page: Page) {
 
       out.push('\n')
     }
+  }
+
+  for small in page.small {
+    put_aligned_row(edit out, widths, small_row(case.grid, small))
   }
 }

@@ -81,29 +81,46 @@ fn any_patch() -> Patch {
   }
 }
 
-fn any_section() -> Section {
+fn any_kind() -> Kind {
   first_cleared = 1 + Sim.below(2)
-  kind = Kind {
+  Kind {
     first_cleared,
     last_intact: Sim.below(first_cleared),
     is_repeat: Sim.below(2) == 0,
     category: Category.all[Sim.below(4)],
   }
-
-  Section { kind, patches: List.filled_by(1 + Sim.below(4), _ => any_patch()) }
 }
 
 test "a page is written as the libraries would write it" (name: Text) {
   case = any_case(name)
-  sections = List.filled_by(1 + Sim.below(3), _ => any_section())
-  page = Page { zone: 0, before: sim.one_of([0, 8, 99_997, 123_456_789]), sections }
-  var rows = List<List<Text>>(), as_csv = List<u8>(), as_table = List<u8>()
-  for section in sections {
-    for patch in section.patches {
-      rows.push(plain_tables.patch_row(case, page.before + rows.size + 1, section.kind, patch))
+  var page = Page { zone: 0, is_first: true, sections: [], small: [] }
+  var number = sim.one_of([0, 8, 99_997, 123_456_789]), rows = List<List<Text>>()
+  for _ in 0..Sim.below(4) {
+    var section = Section { kind: any_kind(), patches: [] }
+    for _ in 0..1 + Sim.below(4) {
+      number += sim.one_of([1, 1, 5])
+      patch = any_patch()
+      rows.push(plain_tables.patch_row(case, number, section.kind, patch))
+      section.patches.push((number, patch))
     }
+
+    page.sections.push(section)
   }
 
+  for _ in 0..Sim.below(3) {
+    (kind, patch) = (any_kind(), any_patch())
+    Patch { cells, regrown, bounds, .. } = patch
+    rows.push(plain_tables.small_row(case, kind, patch))
+    page.small.push(Small {
+      is_repeat: kind.is_repeat,
+      category: kind.category,
+      cells,
+      regrown,
+      bounds,
+    })
+  }
+
+  var as_csv = List<u8>(), as_table = List<u8>()
   put_csv(edit as_csv, case, page)
   put_aligned(edit as_table, case, page)
   expect as_csv.utf8_lossy() == plain_tables.csv_lines(case.zones[0].name, rows)

@@ -50,39 +50,81 @@ pub fn Group.size(self) -> Size { @specks.size + @others.size }
 
 pub fn Group.cells(self) -> Size { @specks.size + @others.sum(patch => patch.cells) }
 
-// Some of a group's patches, unpacked.
-pub data Section { kind: Kind, patches: List<Patch> }
+// Some of a group's patches, unpacked, each with its number in the zone's full list.
+pub data Section { kind: Kind, patches: List<(Size, Patch)> }
 
-// Where a reader has got to in a zone's groups.
-pub data Cursor { group: Size = 0, done: Size = 0, speck: Position = Position {}, other: Size = 0 }
+// The sum of the patches of one loss and category that are too small to list.
+pub data Small { is_repeat: Bool, category: Category, cells: Size, regrown: Size, bounds: Bounds }
 
-fn Cursor.unpack(edit self, group: Group, count: Size) -> List<Patch> {
-  List.filled_by(count, _ => {
-    var after = @speck
-    if group.specks.next(edit after) is some(speck)
-        and (group.others.get(@other) is not some(rival)
-          or (speck.row, speck.column) < rival.first_cell()) {
-      @speck = after
-      return Patch.of_speck(speck)
-    }
+// Some rows of a zone's table of patches. The small ones come last.
+pub data Excerpt { sections: List<Section> = [], small: List<Small> = [] }
 
-    @other += 1
-    group.others[@other - 1]
-  })
-}
+// Where a reader has got to in one group.
+data Place { done: Size = 0, speck: Position = Position {}, other: Size = 0 }
 
-// Returns the next `count` patches, or as many as are left.
-pub fn Cursor.advance(edit self, groups: [Group], count: Size) -> List<Section> {
-  var sections = List<Section>(), left = count
-  while left > 0 and groups.get(@group) is some(group) {
-    size = min(left, group.size() - @done)
-    sections.push(Section { kind: group.kind, patches: @unpack(group, size) })
-    left -= size
-    @done += size
-    if @done == group.size() { self = Cursor { group: @group + 1 } }
+inline fn Place.unpack(edit self, group: Group) -> Patch {
+  @done += 1
+  var after = @speck
+  if group.specks.next(edit after) is some(speck)
+      and (group.others.get(@other) is not some(rival)
+        or (speck.row, speck.column) < rival.first_cell()) {
+    @speck = after
+    return Patch.of_speck(speck)
   }
 
-  sections
+  @other += 1
+  group.others[@other - 1]
 }
 
-pub fn Cursor.is_at_end(self, groups: [Group]) -> Bool { @group == groups.size }
+// Where a reader has got to in a zone's groups.
+pub type Cursor {
+  group: Size = 0,
+  place: Place = Place {},
+  number: Size = 0,         // That of the last patch, whether or not it was listed.
+  small: List<Small> = [],  // The rows that are still to come, in their order.
+}
+
+pub fn Cursor.new() -> Cursor { Cursor {} }
+
+fn Cursor.leave_out(edit self, kind: Kind, patch: Patch) {
+  Kind { is_repeat, category, .. } = kind
+  Patch { cells, regrown, bounds, .. } = patch
+  if edit @small.first_where(it => it.is_repeat == is_repeat and it.category == category)
+      is some(sum) {
+    sum.cells += cells
+    sum.regrown += regrown
+    sum.bounds = sum.bounds.join(bounds)
+  } else {
+    @small.push(Small { is_repeat, category, cells, regrown, bounds })
+    @small.sort_by(it => (it.is_repeat, Int(it.category)))
+  }
+}
+
+// Returns the next `count` rows, or as many as are left.
+pub fn Cursor.advance(edit self, groups: [Group], list_from_cells: Size, count: Size) -> Excerpt {
+  var excerpt = Excerpt {}, left = count
+  while left > 0 and groups.get(@group) is some(group) {
+    var patches = List<(Size, Patch)>()
+    patches.reserve(min(left, group.size() - @place.done))
+    while patches.size < left and @place.done < group.size() {
+      patch = @place.unpack(group)
+      @number += 1
+      if patch.cells < list_from_cells {
+        @leave_out(group.kind, patch)
+      } else {
+        patches.push((@number, patch))
+      }
+    }
+
+    left -= patches.size
+    if not patches.is_empty() { excerpt.sections.push(Section { kind: group.kind, patches }) }
+    if @place.done == group.size() { (@group, @place) = (@group + 1, Place {}) }
+  }
+
+  for _ in 0..min(left, @small.size) { excerpt.small.push(@small.remove(0)) }
+  excerpt
+}
+
+pub fn Cursor.is_at_end(self, groups: [Group]) -> Bool {
+  @group == groups.size and @small.is_empty()
+}

@@ -39,6 +39,13 @@ pub fn patch_row(case: Case, number: Int, kind: Kind, patch: Patch) -> List<Text
   ]
 }
 
+// The row for small patches that add up to this one.
+pub fn small_row(case: Case, kind: Kind, sum: Patch) -> List<Text> {
+  var row = patch_row(case, 0, kind, sum)
+  (row[0], row[3], row[4], row[5]) = ("small", "", "", "")
+  row
+}
+
 pub fn csv_lines(zone: Str, rows: [List<Text>]) -> Text {
   formats = (["zone"] + columns).map(name => {
     if name is "zone" | "permits" { csv.ColumnFormat.words } else { :general }

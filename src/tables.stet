@@ -9,7 +9,7 @@ import ./figures { edge_names, hectares, metres }
 import ./findings { Finding }
 import ./grid { Grid }
 import ./pages { Page }
-import ./patches { Cursor }
+import ./patches { Cursor, Excerpt }
 import ./tallies { Bounds, Tally }
 
 fn edges(grid: Grid, bounds: Bounds?) -> List<Text> {
@@ -34,19 +34,21 @@ fn category_rows(grid: Grid, finding: Finding) -> List<List<Text>> {
 const page_rows = 1000
 
 // Where the next page starts.
-data Pager { zone: Size = 0, before: Size = 0, cursor: Cursor = Cursor {} }
+data Pager { zone: Size = 0, is_first: Bool = true, cursor: Cursor = Cursor.new() }
 
 // A zone with no patches has one empty page.
-fn Pager.next(edit self, findings: [Finding]) -> Page? {
+fn Pager.next(edit self, case: Case, findings: [Finding]) -> Page? {
   groups = (try findings.get(@zone)).groups
-  page = Page { zone: @zone, before: @before, sections: @cursor.advance(groups, page_rows) }
-  @before += page_rows
+  Excerpt { sections, small } = @cursor.advance(groups, case.list_from_cells, page_rows)
+  page = Page { zone: @zone, is_first: @is_first, sections, small }
+  @is_first = false
   if @cursor.is_at_end(groups) { self = Pager { zone: @zone + 1 } }
   page
 }
 
 // Pages are laid out on all cores, while earlier ones are being written.
 fn write_pages<S: Owned, E: Copy>(
+  case: Case,
   findings: [Finding],
   put: concurrent fn(edit List<u8>, Page),
   take out: S,
@@ -54,7 +56,7 @@ fn write_pages<S: Owned, E: Copy>(
 ) -> S {
   (written, _) = cores.fold_stream(
     Pager {},
-    (edit pager) => pager.next(findings),
+    (edit pager) => pager.next(case, findings),
     :in_order,
     out,
     (take page) => {
@@ -104,7 +106,7 @@ pub fn write_patches_csv<S: Owned, E: Copy>(
   write: concurrent fn(edit S, [u8]) fails E,
 ) -> S {
   write(edit out, csv_heading(case, pages.columns))
-  write_pages(findings, (edit text, page) => pages.put_csv(edit text, case, page), out, write)
+  write_pages(case, findings, (edit text, page) => pages.put_csv(edit text, case, page), out, write)
 }
 
 // The first columns are words, and the rest are numbers.
@@ -115,7 +117,7 @@ fn aligned(rows: [List<Text>], word_columns: Size) -> Text {
 }
 
 fn put_report_page(edit text: List<u8>, case: Case, finding: Finding, page: Page) {
-  if page.before == 0 {
+  if page.is_first {
     text.extend("\n" + aligned([["Zone: {case.zones[page.zone].name}"]], 1) + "\n")
     text.extend(aligned([copy category_columns] + category_rows(case.grid, finding), 1))
   }
@@ -123,7 +125,7 @@ fn put_report_page(edit text: List<u8>, case: Case, finding: Finding, page: Page
   text.push('\n')
   if finding.cells == 0 {
     text.extend("No cell has its centre in this zone, so nothing was counted.\n")
-  } else if page.sections.is_empty() {
+  } else if finding.groups.is_empty() {
     text.extend(
       if case.confirm_sightings > 1 {
         "No lasting clearing was seen.\n"
@@ -158,7 +160,9 @@ pub fn write_report<S: Owned, E: Copy>(
   write(edit out, "Intact: a vegetation value of {case.intact_from} or more\n")
   write(edit out, stray_permits_line(stray_permits))
   write(edit out, "Sightings in a row that confirm a change: {case.confirm_sightings}\n")
+  write(edit out, "Fewest cells in a listed patch: {case.list_from_cells}\n")
   out = write_pages(
+    case,
     findings,
     (edit text, page) => put_report_page(edit text, case, findings[page.zone], page),
     out,

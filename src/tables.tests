@@ -110,3 +110,22 @@ test "a zone's patches are numbered through all its pages, and each page has a h
   expect report.count("\nZone: ") == 2 and report.count("\npatch ") == count.ceil_div(1000) + 1
   expect report.count("\n\nNo clearing was seen.\n") == Int(count == 0)
 }
+
+test "the rows of small patches come after the listed ones, and count toward a page" {
+  (case, found) = sample("Ridge")
+  count = each(0, 998, 999, 1000, 1001)
+  group = found[0].groups[0]
+  speck = Patch { ..group.others[0], cells: 1 }
+  groups = [
+    Group { ..group, kind: Kind { ..group.kind, is_repeat: true }, others: [speck] },
+    Group { ..group, others: List.filled(count, group.others[0]) + [speck] },
+  ]
+
+  (listing, findings) = (Case { ..case, list_from_cells: 2 }, [Finding { ..found[0], groups }])
+  lines = write_patches_csv(listing, findings, List<u8>(), collect).utf8_lossy()
+  expect csv.rows(lines, ',')[1..].map(row => "{row[1]} {row[3]}")
+    == List.filled_by(count, at => "{at + 2} first") + ["small first", "small repeat"]
+  report = write_report(listing, [], findings, List<u8>(), collect).utf8_lossy()
+  expect report.count("\nZone: ") == 1 and report.count("\npatch ") == (count + 2).ceil_div(1000)
+  expect report.count("\nsmall ") == 2 and not report.contains("clearing was seen")
+}

@@ -58,8 +58,9 @@ pub fn files_of(case: Case, surveys: [Survey]) -> List<(Text, List<u8>)> {
 
   zones = case.zones.map(zone => feature("\"name\":\"{zone.name}\"", zone.parts))
   permits = case.permits.chunks_by(permit => permit.id).map(areas => permit_feature(areas))
-  settings =
-    "\"intact_from\":{case.intact_from}," + setting("confirm_sightings", case.confirm_sightings)
+  settings = "\"intact_from\":{case.intact_from},"
+    + setting("confirm_sightings", case.confirm_sightings)
+    + setting("list_from_cells", case.list_from_cells)
   files + [
     ("case.json", concat(["\{{settings}\"surveys\":{list(listed)}}"])),
     ("zones.geojson", concat(["\{\"features\":{list(zones)}}"])),
@@ -101,11 +102,39 @@ pub fn zone_lines(case: Case, findings: [Finding]) -> List<Text> {
   lines
 }
 
-// The same, of `--csv patches`.
+// A zone's rows for the patches that aren't listed.
+fn small_lines(case: Case, zone: Str, finding: Finding) -> List<Text> {
+  var lines = List<Text>()
+  for loss in ["first", "repeat"] {
+    for category in Category.all {
+      small = finding.patches.filter_map(((kind, patch)) => {
+        is_of_row = kind.category == category and kind.is_repeat == (loss == "repeat")
+        if is_of_row and patch.cells < case.list_from_cells { patch } else { none }
+      })
+
+      box = Bounds {
+        left: small.map(it => it.bounds.left).min() else continue,
+        top: small.map(it => it.bounds.top).min() else continue,
+        right: small.map(it => it.bounds.right).max() else continue,
+        bottom: small.map(it => it.bounds.bottom).max() else continue,
+      }
+
+      lines.push(
+        "{zone}|small|{category.name}|{loss}||||{area(case.grid, small.sum(it => it.cells))}|"
+          + "{small.sum(it => it.regrown)}|{edges(case.grid, box)}"
+      )
+    }
+  }
+
+  lines
+}
+
+// The rows of `--csv patches`, written like those of the zones.
 pub fn patch_lines(case: Case, findings: [Finding]) -> List<Text> {
   var lines = List<Text>()
   for at, finding in findings {
     for number, (kind, patch) in finding.patches {
+      if patch.cells < case.list_from_cells { continue }
       permits = Set.of(patch.permits.map(permit => case.permits[permit].id)).keys().join(", ")
       loss = if kind.is_repeat { "repeat" } else { "first" }
       lines.push(
@@ -114,6 +143,8 @@ pub fn patch_lines(case: Case, findings: [Finding]) -> List<Text> {
           + "{area(case.grid, patch.cells)}|{patch.regrown}|{edges(case.grid, patch.bounds)}"
       )
     }
+
+    lines.append(small_lines(case, case.zones[at].name, finding))
   }
 
   lines
