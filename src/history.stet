@@ -1,9 +1,11 @@
 // Follows a band's cells through the surveys, in the order of their dates.
 import ./sightings { Plane, Sighted }
 import ./stories {
-  Look, ground, is_dip, is_lost_at, is_lost_by, is_never_intact_from, is_unconfirmed,
+  Look, ground, is_dip, is_lost_at, is_lost_by, is_never_intact_from, is_unbroken, is_unconfirmed,
   is_unconfirmed_by, last_look, row_length,
 }
+
+part proofs/history
 
 pub const max_confirm_sightings = 8
 
@@ -113,6 +115,22 @@ pub spec fn is_listed(losses: [Loss], word: Int, cell: Int, first_cleared: Int) 
   }
 }
 
+// Every confirmed loss of a word's wanted cells that begins with the survey is listed.
+pub spec fn are_listed(
+  seen: [Sighted],
+  needed: Int,
+  survey: Int,
+  word: Int,
+  wanted: u64,
+  losses: [Loss],
+) -> Bool {
+  every cell in 0..64 {
+    if has_bit(wanted, cell) and is_lost_at(story_of(seen, word, cell), needed, survey) {
+      is_listed(losses, word, cell, survey)
+    }
+  }
+}
+
 // Every confirmed loss of a wanted cell that begins in the first `surveys` is listed.
 pub spec fn misses_none(
   seen: [Sighted],
@@ -122,13 +140,7 @@ pub spec fn misses_none(
   losses: [Loss],
 ) -> Bool {
   every word in 0..wanted.size {
-    every cell in 0..64 {
-      every survey in 0..surveys {
-        if has_bit(wanted[word], cell) and is_lost_at(story_of(seen, word, cell), needed, survey) {
-          is_listed(losses, word, cell, survey)
-        }
-      }
-    }
+    every survey in 0..surveys { are_listed(seen, needed, survey, word, wanted[word], losses) }
   }
 }
 
@@ -186,6 +198,23 @@ inline fn Counts.count_down(edit self, cells: u64) -> u64 {
 // How some cells' rows end. Any other was broken before it was long enough.
 data Endings { confirmed: u64, unfinished: u64 }
 
+spec fn Endings.are_of(
+  self,
+  seen: [Sighted],
+  needed: Int,
+  survey: Int,
+  word: Int,
+  cells: u64,
+) -> Bool {
+  0 <= survey < seen.size and every cell in 0..64 {
+    story = story_of(seen, word, cell)
+    is_long = row_length(story, story[survey], survey) >= needed
+    has_bit(@confirmed, cell) == (has_bit(cells, cell) and is_long)
+      and has_bit(@unfinished, cell)
+        == (has_bit(cells, cell) and not is_long and is_unbroken(story, survey, seen.size))
+  }
+}
+
 // Follows the row that each of these cells is in, from a survey that saw it.
 inline fn look_ahead(
   seen: [Sighted],
@@ -201,20 +230,29 @@ inline fn look_ahead(
     if has_bit(cells, cell) { story_of(seen, word, cell)[survey] is not :hidden }
   }
 
-  claim every cell in 0..64 {
-    story = story_of(seen, word, cell)
-    is_long = row_length(story, story[survey], survey) >= needed
-    has_bit(result.confirmed, cell) == (has_bit(cells, cell) and is_long)
-      and has_bit(result.unfinished, cell)
-        == (has_bit(cells, cell) and not is_long and every later in survey..seen.size {
-          story[later] is :hidden or story[later] == story[survey]
-        })
-  }
+  claim result.are_of(seen, needed, survey, word, cells)
 
   if needed == 1 { return Endings { confirmed: cells, unfinished: 0 } }
   green = seen[survey].intact[word]
   var open = cells, confirmed: u64 = 0, to_go = Counts.all(needed - 1), next = survey
   while open != 0 and next < seen.size {
+    invariant survey <= next <= seen.size
+    invariant every cell in 0..64 {
+      if has_bit(cells, cell) {
+        is_followed(
+          story_of(seen, word, cell),
+          needed,
+          survey,
+          next,
+          has_bit(open, cell),
+          has_bit(confirmed, cell),
+          to_go.at(cell),
+        )
+      } else {
+        not has_bit(open, cell) and not has_bit(confirmed, cell)
+      }
+    }
+
     (intact, cleared) = (seen[next].intact[word], seen[next].cleared[word])
     open &= ~((intact & ~green) | (cleared & green))
     confirmed |= to_go.count_down(open & (intact | cleared))
@@ -223,6 +261,26 @@ inline fn look_ahead(
   }
 
   Endings { confirmed, unfinished: open }
+}
+
+// Each of the cells has a loss of this kind that begins with the survey.
+spec fn have_fallen(
+  seen: [Sighted],
+  needed: Int,
+  survey: Int,
+  word: Int,
+  cells: u64,
+  is_confirmed: Bool,
+  is_repeat: Bool,
+) -> Bool {
+  0 <= survey < seen.size and every cell in 0..64 {
+    if has_bit(cells, cell) {
+      story = story_of(seen, word, cell)
+      story[survey] is :cleared
+        and last_look(story, survey) is :intact
+        and begins_loss(story, needed, survey, is_confirmed, is_repeat)
+    }
+  }
 }
 
 // Splits cells that a survey has found cleared by the survey that last saw each of them intact.
@@ -239,15 +297,7 @@ inline fn add_losses(
   proved require first_cleared < seen.size
     and word < seen[first_cleared].intact.size
     and are_sound(seen, seen[first_cleared].intact.size)
-  proved require every cell in 0..64 {
-    if has_bit(fallen, cell) {
-      story = story_of(seen, word, cell)
-      story[first_cleared] is :cleared
-        and last_look(story, first_cleared) is :intact
-        and begins_loss(story, needed, first_cleared, is_confirmed, is_repeat)
-    }
-  }
-
+  proved require have_fallen(seen, needed, first_cleared, word, fallen, is_confirmed, is_repeat)
   proved require every loss in losses { is_witnessed(seen, needed, loss) }
   claim every loss in losses { is_witnessed(seen, needed, loss) }
   claim (old losses).is_prefix_of(losses)
@@ -287,10 +337,21 @@ inline fn Outline.follow(
   wanted: u64,
   edit losses: List<Loss>,
 ) {
+  proved require survey < seen.size
+    and word < seen[survey].intact.size
+    and are_sound(seen, seen[survey].intact.size)
+  proved require is_outline(self, seen, needed, word, survey)
+  proved require every loss in losses { is_witnessed(seen, needed, loss) }
+  claim is_outline(self, seen, needed, word, survey + 1)
+  claim every loss in losses { is_witnessed(seen, needed, loss) }
+  claim (old losses).is_prefix_of(losses)
+  claim are_listed(seen, needed, survey, word, wanted, losses)
+
   (intact, cleared) = (seen[survey].intact[word], seen[survey].cleared[word])
   endings = look_ahead(seen, needed, survey, word, (@standing & cleared) | (@bare & intact))
   changed = endings.confirmed
   (fallen, falling) = (@standing & changed, @standing & endings.unfinished & ~@unconfirmed)
+  proof word_follows(self, seen, needed, survey, word, endings, fallen, falling)
   for (cells, is_confirmed) in [(fallen & wanted, true), (falling & wanted, false)] {
     add_losses(
       seen,
@@ -329,16 +390,42 @@ simd fn follow_survey(
   edit outlines: [Outline],
   edit losses: List<Loss>,
 ) {
+  proved require survey < seen.size
+    and outlines.size == wanted.size
+    and are_sound(seen, wanted.size)
+  proved require every word, outline in outlines { is_outline(outline, seen, needed, word, survey) }
+  proved require every loss in losses { is_witnessed(seen, needed, loss) }
+  claim every word, outline in outlines { is_outline(outline, seen, needed, word, survey + 1) }
+  claim every loss in losses { is_witnessed(seen, needed, loss) }
+  claim (old losses).is_prefix_of(losses)
+  claim every word in 0..wanted.size {
+    are_listed(seen, needed, survey, word, wanted[word], losses)
+  }
+
   (intact, cleared) = (seen[survey].intact[..outlines.size], seen[survey].cleared[..outlines.size])
   for word, edit outline in outlines {
+    invariant every at in 0..outlines.size {
+      is_outline(outlines[at], seen, needed, at, survey + Int(at < word))
+    }
+
+    invariant every loss in losses { is_witnessed(seen, needed, loss) }
+    invariant (old losses).is_prefix_of(losses)
+    invariant every at in 0..word { are_listed(seen, needed, survey, at, wanted[at], losses) }
+
     // Most words show nothing new.
-    if (intact[word] & ~outline.standing) | (cleared[word] & ~outline.bare) == 0 { continue }
+    if (intact[word] & ~outline.standing) | (cleared[word] & ~outline.bare) == 0 {
+      proof word_is_kept(outline, seen, needed, survey, word, wanted[word], losses)
+      continue
+    }
+
     outline.follow(seen, needed, survey, word, wanted[word], edit losses)
   }
 }
 
 // A cell became standing again if it's standing at the end, or if it had another loss.
 fn find_regrowth(outlines: [Outline], edit losses: [Loss]) {
+  claim every at, loss in losses { loss == Loss { ..(old losses)[at], regrown: loss.regrown } }
+
   var stood_later = outlines.map(outline => outline.standing)
   for edit loss in reverse losses {
     if loss.is_confirmed { loss.regrown = loss.cells & stood_later[loss.word] }
@@ -356,6 +443,9 @@ pub fn History.follow(edit self, seen: [Sighted], needed: Needed, wanted: [u64])
   (first, last) = (seen[0], seen[seen.size - 1])
   @outlines.clear()
   for word in 0..wanted.size {
+    invariant @outlines.size == word
+      and every at, outline in @outlines { is_outline(outline, seen, needed, at, 0) }
+
     @outlines.push(Outline {
       seen_at_start: first.intact[word] | first.cleared[word],
       seen_at_end: last.intact[word] | last.cleared[word],
@@ -364,9 +454,15 @@ pub fn History.follow(edit self, seen: [Sighted], needed: Needed, wanted: [u64])
 
   @losses.clear()
   for survey in 0..seen.size {
+    invariant every word, outline in @outlines { is_outline(outline, seen, needed, word, survey) }
+    invariant every loss in @losses { is_witnessed(seen, needed, loss) }
+    invariant misses_none(seen, needed, survey, wanted, @losses)
+
     follow_survey(seen, needed, survey, wanted, edit @outlines, edit @losses)
   }
 
+  spec before = @losses
   find_regrowth(@outlines, edit @losses)
+  proof losses_are_kept(seen, needed, wanted, before, @losses)
   @lost = @outlines.map(outline => outline.lost | outline.unconfirmed)
 }

@@ -391,6 +391,43 @@ spec fn Scanner.is_judged(self, case: Case, layout: Layout) -> Bool {
     and @marks_repeats(case, layout)
 }
 
+// Each tally's plane has its new word, and is otherwise as it was.
+spec fn is_put(
+  words: [u64; category_count],
+  later: u64,
+  place: Int,
+  before: [Plane],
+  bits: [Plane],
+) -> Bool {
+  before.size == tally_count and bits.size == tally_count and every tally in 0..tally_count {
+    0 <= place < before[tally].size
+      and bits[tally] == before[tally].with_item_at(
+        place,
+        if tally == later_tally { later } else { words[tally] },
+      )
+  }
+}
+
+inline fn put_word(words: [u64; category_count], later: u64, place: Size, edit bits: [Plane]) {
+  require bits.size == tally_count
+  claim is_put(words, later, place, old bits, bits)
+
+  for next, cells in words {
+    invariant every tally in 0..tally_count {
+      if tally < next {
+        place < (old bits)[tally].size
+          and bits[tally] == (old bits)[tally].with_item_at(place, words[tally])
+      } else {
+        bits[tally] == (old bits)[tally]
+      }
+    }
+
+    bits[next][place] = cells
+  }
+
+  bits[later_tally][place] = later
+}
+
 // Fills `bits` with each tally's cells in one whole row.
 simd fn Scanner.categorise(
   self,
@@ -405,6 +442,8 @@ simd fn Scanner.categorise(
 
   first = @band.word_at(row, @band.first_word)
   for at in 0..@band.words {
+    invariant @has_row(bits, row, at, case, layout)
+
     outline = @history.outlines[first + at]
     (uncertain, permitted) = (@uncertain[first + at], @permitted[first + at])
     verdicts = Verdicts {
@@ -414,28 +453,18 @@ simd fn Scanner.categorise(
     }
 
     words = categories.categorise(outline, verdicts)
+    later = (uncertain | permitted) & @unpermitted_repeats[first + at]
     prove every cell in 0..64 {
-      every category in 0..category_count {
-        if is_in_a_zone(layout.zones, @band, first + at, cell) {
-          has_bit(words[category], cell)
-            == (category == Int(category_at(case, @band, @history.seen, first + at, cell)))
-        }
+      if is_in_a_zone(layout.zones, @band, first + at, cell) {
+        @are_tallies_of(words, later, case, first + at, cell)
       }
     } by {
-      cell_is_categorised(
-        case,
-        @band.row_of(first + at),
-        @band.column_of(first + at, cell),
-        story_of(@history.seen, first + at, cell),
-        outline,
-        verdicts,
-        cell,
-      )
+      cell_is_tallied(self, case, layout, first + at, verdicts, cell)
     }
 
-    for next, cells in words { bits[next][@band.first_word + at] = cells }
-    bits[later_tally][@band.first_word + at] =
-      (uncertain | permitted) & @unpermitted_repeats[first + at]
+    spec before = bits
+    put_word(words, later, @band.first_word + at, edit bits)
+    proof word_is_added(self, case, layout, row, at, words, later, before, bits)
   }
 }
 

@@ -14,11 +14,22 @@ pub spec fn row_length(story: [Look], look: Look, survey: Int) -> Int {
   if story[survey] == look { 1 + row_length(story, look, survey + 1) } else { 0 }
 }
 
+// No survey before `end` breaks the row that this one is in.
+pub spec fn is_unbroken(story: [Look], survey: Int, end: Int) -> Bool {
+  0 <= survey
+    and end <= story.size
+    and every later in survey..end { story[later] is :hidden or story[later] == story[survey] }
+}
+
 pub spec type Ground = unseen | standing | bare
 
 // What the cell is after the first `surveys`. Its first sighting is taken on trust, and a later one
 // only if it begins a long enough row. So a change dates from the start of its row.
 pub spec fn ground(story: [Look], needed: Int, surveys: Int) -> Ground {
+  claim if 0 <= surveys <= story.size {
+    (result is :unseen) == every survey in 0..surveys { story[survey] is :hidden }
+  }
+
   if not 0 < surveys <= story.size { return :unseen }
   (before, look) = (ground(story, needed, surveys - 1), story[surveys - 1])
   if look is :hidden { return before }

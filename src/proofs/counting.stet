@@ -22,6 +22,80 @@ proof fn cell_is_categorised(
   }
 }
 
+// The categories' words and that of unpermitted_later have the cell just where the rules put it.
+spec fn Scanner.are_tallies_of(
+  self,
+  words: [u64; category_count],
+  later: u64,
+  case: Case,
+  word: Int,
+  cell: Int,
+) -> Bool {
+  every tally in 0..tally_count {
+    has_bit(if tally == later_tally { later } else { words[tally] }, cell)
+      == is_tallied_at(case, @band, @history.seen, word, cell, tally)
+  }
+}
+
+proof fn cell_is_tallied(
+  scanner: Scanner,
+  case: Case,
+  area: Layout,
+  word: Int,
+  verdicts: Verdicts,
+  cell: Int,
+) {
+  require scanner.is_judged(case, area), 0 <= word < scanner.history.lost.size, 0 <= cell < 64
+
+  spec outline = scanner.history.outlines[word]
+  spec later = (verdicts.uncertain | verdicts.permitted) & scanner.unpermitted_repeats[word]
+
+  require is_in_a_zone(area.zones, scanner.band, word, cell)
+  require verdicts.permitted == scanner.permitted[word],
+    verdicts.uncertain == scanner.uncertain[word]
+  require verdicts.unpermitted == outline.lost & ~(verdicts.uncertain | verdicts.permitted)
+
+  claim scanner.are_tallies_of(categories.categorise(outline, verdicts), later, case, word, cell)
+
+  (band, seen) = (scanner.band, scanner.history.seen)
+  unfold category_at(case, band, seen, word, cell)
+  cell_is_categorised(
+    case,
+    band.row_of(word),
+    band.column_of(word, cell),
+    story_of(seen, word, cell),
+    outline,
+    verdicts,
+    cell,
+  )
+}
+
+proof fn word_is_added(
+  scanner: Scanner,
+  case: Case,
+  area: Layout,
+  row: Int,
+  at: Int,
+  words: [u64; category_count],
+  later: u64,
+  before: [Plane],
+  bits: [Plane],
+) {
+  spec band = scanner.band
+  spec word = band.word_of(row, 64 * band.first_word) + at
+
+  require at >= 0,
+    scanner.has_row(before, row, at, case, area),
+    is_put(words, later, band.first_word + at, before, bits)
+  require every cell in 0..64 {
+    if is_in_a_zone(area.zones, band, word, cell) {
+      scanner.are_tallies_of(words, later, case, word, cell)
+    }
+  }
+
+  claim scanner.has_row(bits, row, at + 1, case, area)
+}
+
 proof fn row_is_added(
   scanner: Scanner,
   case: Case,

@@ -95,6 +95,57 @@ spec fn marks_so_far(
   }
 }
 
+// A permitted or uncertain cell is in a permit, so all of its losses were dated.
+proof fn cell_is_wanted(case: Case, area: Layout, band: Band, past: History, word: Int, cell: Int) {
+  require 0 <= word < past.lost.size, 0 <= cell < 64, past.needed == case.confirm_sightings
+  require area.has_permits_of(case),
+    area.stripe.has_all(band.rows),
+    wants_enough(past.wanted, area, band)
+  require is_in_a_zone(area.zones, band, word, cell),
+    category_at(case, band, past.seen, word, cell) is :permitted | :uncertain
+  claim has_bit(past.wanted[word], cell)
+
+  (row, column) = (band.row_of(word), band.column_of(word, cell))
+  (last_intact, first_cleared) = stories.first_loss(story_of(past.seen, word, cell), past.needed)
+  unfold category_at(case, band, past.seen, word, cell)
+  prove every day in rules.day_of(case, last_intact)..=rules.day_of(case, first_cleared) {
+    if case.is_touched_on(row, column, day) { has_bit(past.wanted[word], cell) }
+  } by {
+    layout.no_permit_is_left_out(area, case, row, column, day)
+  }
+}
+
+// A wanted cell's confirmed loss is listed with its own dates, and so with its own verdict.
+proof fn loss_is_marked(
+  case: Case,
+  band: Band,
+  past: History,
+  word: Int,
+  cell: Int,
+  last_intact: Int,
+  first_cleared: Int,
+) {
+  spec story = story_of(past.seen, word, cell)
+  spec verdict =
+    rules.verdict(case, band.row_of(word), band.column_of(word, cell), last_intact, first_cleared)
+  spec is_repeat = stories.is_lost_by(story, past.needed, first_cleared)
+
+  require 0 <= word < past.wanted.size, 0 <= cell < 64, has_bit(past.wanted[word], cell)
+  require stories.is_loss(story, past.needed, last_intact, first_cleared)
+
+  claim is_marked_by(past.losses, verdict, is_repeat, case, band, word, cell)
+
+  prove history.are_listed(
+    past.seen,
+    past.needed,
+    first_cleared,
+    word,
+    past.wanted[word],
+    past.losses,
+  )
+  prove history.is_listed(past.losses, word, cell, first_cleared)
+}
+
 // A loss that wasn't dated is in no permit, so its dates make no difference.
 proof fn cell_is_marked(
   category: Category,
@@ -127,13 +178,8 @@ proof fn cell_is_marked(
   }
 
   if category_at(case, band, past.seen, word, cell) == category {
-    prove every day in rules.day_of(case, last_intact)..=rules.day_of(case, first_cleared) {
-      if case.is_touched_on(row, column, day) { has_bit(past.wanted[word], cell) }
-    } by {
-      layout.no_permit_is_left_out(area, case, row, column, day)
-    }
-
-    prove history.is_listed(past.losses, word, cell, first_cleared)
+    cell_is_wanted(case, area, band, past, word, cell)
+    loss_is_marked(case, band, past, word, cell, last_intact, first_cleared)
   }
 }
 
@@ -162,7 +208,6 @@ proof fn all_are_marked(
   }
 }
 
-// A permitted or uncertain cell is in a permit, so all of its losses were dated.
 proof fn repeat_is_marked(
   case: Case,
   area: Layout,
@@ -184,6 +229,19 @@ proof fn repeat_is_marked(
 
   claim is_marked_by(past.losses, :unpermitted, true, case, band, word, cell)
     == rules.has_unpermitted_repeat(case, row, column, story)
+
+  cell_is_wanted(case, area, band, past, word, cell)
+  prove every first_cleared in 0..story.size {
+    every last_intact in 0..first_cleared {
+      if stories.is_lost_by(story, past.needed, first_cleared)
+          and stories.is_loss(story, past.needed, last_intact, first_cleared)
+          and rules.verdict(case, row, column, last_intact, first_cleared) is :unpermitted {
+        is_marked_by(past.losses, :unpermitted, true, case, band, word, cell)
+      }
+    }
+  } by {
+    loss_is_marked(case, band, past, word, cell, last_intact, first_cleared)
+  }
 }
 
 proof fn all_repeats_are_marked(plane: [u64], case: Case, area: Layout, band: Band, past: History) {
