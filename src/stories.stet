@@ -1,6 +1,8 @@
 // What a cell's sightings mean, in the words of README.md. Only claims use these. A cell's story
 // has its look in each survey, earliest first, and `needed` sightings in a row confirm a change.
 
+part proofs/stories
+
 pub spec type Look = intact | cleared | hidden
 
 // How many sightings in a row have this look, from this survey on. Hidden surveys neither lengthen
@@ -143,4 +145,76 @@ pub proof fn one_loss_is_first(story: [Look], needed: Int, last_intact: Int, fir
   claim is_lost(story, needed)
   claim is_lost_by(story, needed, first_cleared)
     or first_loss(story, needed) == (last_intact, first_cleared)
+}
+
+// From `first` up to `end`, just `needed` surveys saw the cell, and they all saw it like this.
+pub spec fn is_row(story: [Look], look: Look, needed: Int, first: Int, end: Int) -> Bool {
+  0 <= first <= end <= story.size
+    and story[first..end].count(it => it is not :hidden) == needed
+    and every survey in first..end { story[survey] is :hidden or story[survey] == look }
+}
+
+pub spec fn begins_row(story: [Look], look: Look, needed: Int, first: Int) -> Bool {
+  opaque
+  any end in first..=story.size { is_row(story, look, needed, first, end) }
+}
+
+// A cell has a confirmed loss exactly if it was standing, and enough sightings in a row then showed
+// it cleared. So cloud confirms nothing, and a passing dip is no loss.
+pub proof fn loss_takes_a_row(story: [Look], needed: Int) {
+  require needed >= 1
+  claim is_lost(story, needed) == any first in 0..story.size {
+    ground(story, needed, first) is :standing and begins_row(story, :cleared, needed, first)
+  }
+
+  prove every first in 0..story.size {
+    begins_row(story, :cleared, needed, first) == (row_length(story, :cleared, first) >= needed)
+  } by {
+    row_is_counted(story, :cleared, needed, first)
+  }
+
+  prove every first in 0..story.size {
+    if ground(story, needed, first) is :standing and row_length(story, :cleared, first) >= needed {
+      is_lost(story, needed)
+    }
+  } by {
+    long_row_is_a_loss(story, needed, first)
+  }
+}
+
+// Ground that was cleared when it was first seen is never standing, and so is never lost, unless
+// enough sightings in a row showed it intact. An old paddock that greens up once isn't accused.
+pub proof fn regrowth_takes_a_row(story: [Look], needed: Int, first_seen: Int, surveys: Int) {
+  require needed >= 1, 0 <= surveys <= story.size
+  require 0 <= first_seen < story.size,
+    story[first_seen] is :cleared,
+    every survey in 0..first_seen { story[survey] is :hidden }
+  claim if ground(story, needed, surveys) is :standing {
+    any first in 0..surveys { begins_row(story, :intact, needed, first) }
+  }
+
+  if surveys > 0 {
+    regrowth_takes_a_row(story, needed, first_seen, surveys - 1)
+    row_is_counted(story, :intact, needed, surveys - 1)
+  }
+}
+
+// If one sighting is enough, a cell is lost exactly if one survey saw it intact and a later one saw
+// it cleared, and every dip is a confirmed loss.
+pub proof fn one_sighting_confirms_all(story: [Look]) {
+  claim is_lost(story, 1) == any later in 0..story.size {
+    story[later] is :cleared and any earlier in 0..later { story[earlier] is :intact }
+  }
+
+  claim every later in 0..story.size {
+    every earlier in 0..later {
+      is_loss(story, 1, earlier, later) == is_dip(story, earlier, later)
+    }
+  } by {
+    dip_is_a_loss(story, earlier, later)
+  }
+
+  claim not is_unconfirmed(story, 1)
+
+  one_sighting_is_followed(story, story.size)
 }
