@@ -57,7 +57,7 @@ write_box("zones.geojson", COLUMNS, {"name": "All"})
 write_box("permits.geojson", 100 * 30, {"id": "P", "from": DATES[0], "to": DATES[1]})
 
 specks = ROWS // 3
-assert {row["category"]: int(row["cells"]) for row in table("zones")} == {
+totals = {
     "unpermitted": (STRIPES - 100) * (8 * ROWS + specks),
     "uncertain": 100 * (3 * ROWS + specks),
     "permitted": 100 * 5 * ROWS,
@@ -70,6 +70,7 @@ assert {row["category"]: int(row["cells"]) for row in table("zones")} == {
     "total": COLUMNS * ROWS,
     "unpermitted_later": 0,
 }
+assert {row["category"]: int(row["cells"]) for row in table("zones")} == totals
 
 expected = []
 for stripe in range(STRIPES):
@@ -93,3 +94,24 @@ assert [int(row["patch"]) for row in patches] == list(range(1, len(expected) + 1
 report = subprocess.check_output([os.environ["PROGRAM"], "."], text=True)
 listed = [line.split() for line in report.splitlines() if line[:1].isdigit()]
 assert listed == [[cell for cell in row.values() if cell][1:] for row in patches]
+
+# With two sightings needed, only "Txx" is confirmed. The specks are too small to list.
+with open("case.json", "w") as file:
+    json.dump({"intact_from": 1, "confirm_sightings": 2, "list_from_cells": 2, "surveys": surveys}, file)
+assert {row["category"]: int(row["cells"]) for row in table("zones")} == totals | {
+    "unpermitted": (STRIPES - 100) * 5 * ROWS,
+    "uncertain": 0,
+    "unconfirmed": STRIPES * (3 * ROWS + specks),
+}
+
+*listed, small = table("patches")
+assert [(row["category"], row["first_cleared"], row["permits"], int(row["cells"])) for row in listed] == (
+    [("unpermitted", DATES[1], "", 5 * ROWS)] * (STRIPES - 100)
+    + [("permitted", DATES[1], "P", 5 * ROWS)] * 100
+    + [("unconfirmed", DATES[2], "P", 3 * ROWS)] * 100
+    + [("unconfirmed", DATES[2], "", 3 * ROWS)] * (STRIPES - 100)
+)
+assert ",".join(small.values()) == (
+    f"All,small,unconfirmed,first,,,,{STRIPES * specks},{STRIPES * specks / 100:.4f},0,"
+    f"280,20,{COLUMNS * 10 - 10},{ROWS * 10}"
+)
