@@ -236,7 +236,6 @@ inline fn look_ahead(
   green = seen[survey].intact[word]
   var open = cells, confirmed: u64 = 0, to_go = Counts.all(needed - 1), next = survey
   while open != 0 and next < seen.size {
-    invariant survey <= next <= seen.size
     invariant every cell in 0..64 {
       if has_bit(cells, cell) {
         is_followed(
@@ -408,8 +407,6 @@ simd fn follow_survey(
       is_outline(outlines[at], seen, needed, at, survey + Int(at < word))
     }
 
-    invariant every loss in losses { is_witnessed(seen, needed, loss) }
-    invariant (old losses).is_prefix_of(losses)
     invariant every at in 0..word { are_listed(seen, needed, survey, at, wanted[at], losses) }
 
     // Most words show nothing new.
@@ -454,6 +451,7 @@ pub fn History.follow(edit self, seen: [Sighted], needed: Needed, wanted: [u64])
 
   @losses.clear()
   for survey in 0..seen.size {
+    // History's claims hold of the earlier surveys.
     invariant every word, outline in @outlines { is_outline(outline, seen, needed, word, survey) }
     invariant every loss in @losses { is_witnessed(seen, needed, loss) }
     invariant misses_none(seen, needed, survey, wanted, @losses)
@@ -461,8 +459,6 @@ pub fn History.follow(edit self, seen: [Sighted], needed: Needed, wanted: [u64])
     follow_survey(seen, needed, survey, wanted, edit @outlines, edit @losses)
   }
 
-  spec before = @losses
   find_regrowth(@outlines, edit @losses)
-  proof losses_are_kept(seen, needed, wanted, before, @losses)
   @lost = @outlines.map(outline => outline.lost | outline.unconfirmed)
 }

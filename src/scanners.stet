@@ -119,6 +119,7 @@ fn Scanner.start(edit self, band: Band, layout: Layout, detail: Detail) {
   reset(edit @wanted, band.size(), 0)
   match detail {
     :totals => for at, permit in layout.permits {
+      // Just the earlier permits' cells are wanted so far.
       invariant every word in 0..@wanted.size {
         every cell in 0..64 {
           has_bit(@wanted[word], cell) == is_in_a_permit(layout.permits[..at], band, word, cell)
@@ -323,6 +324,7 @@ simd fn Scanner.judge_losses(
   reset(edit @uncertain, @band.size(), 0)
   reset(edit @unpermitted_repeats, @band.size(), 0)
   for at, loss in @history.losses {
+    // Each plane has just the cells that the earlier losses gave it.
     invariant marks_so_far(@permitted, :permitted, false, case, @band, @history.losses[..at])
     invariant marks_so_far(@uncertain, :uncertain, false, case, @band, @history.losses[..at])
     invariant marks_so_far(
@@ -412,19 +414,7 @@ inline fn put_word(words: [u64; category_count], later: u64, place: Size, edit b
   require bits.size == tally_count
   claim is_put(words, later, place, old bits, bits)
 
-  for next, cells in words {
-    invariant every tally in 0..tally_count {
-      if tally < next {
-        place < (old bits)[tally].size
-          and bits[tally] == (old bits)[tally].with_item_at(place, words[tally])
-      } else {
-        bits[tally] == (old bits)[tally]
-      }
-    }
-
-    bits[next][place] = cells
-  }
-
+  for next, cells in words { bits[next][place] = cells }
   bits[later_tally][place] = later
 }
 
@@ -462,9 +452,7 @@ simd fn Scanner.categorise(
       cell_is_tallied(self, case, layout, first + at, verdicts, cell)
     }
 
-    spec before = bits
     put_word(words, later, @band.first_word + at, edit bits)
-    proof word_is_added(self, case, layout, row, at, words, later, before, bits)
   }
 }
 

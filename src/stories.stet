@@ -210,8 +210,6 @@ pub proof fn one_sighting_confirms_all(story: [Look]) {
     every earlier in 0..later {
       is_loss(story, 1, earlier, later) == is_dip(story, earlier, later)
     }
-  } by {
-    dip_is_a_loss(story, earlier, later)
   }
 
   claim not is_unconfirmed(story, 1)

@@ -70,32 +70,6 @@ proof fn cell_is_tallied(
   )
 }
 
-proof fn word_is_added(
-  scanner: Scanner,
-  case: Case,
-  area: Layout,
-  row: Int,
-  at: Int,
-  words: [u64; category_count],
-  later: u64,
-  before: [Plane],
-  bits: [Plane],
-) {
-  spec band = scanner.band
-  spec word = band.word_of(row, 64 * band.first_word) + at
-
-  require at >= 0,
-    scanner.has_row(before, row, at, case, area),
-    is_put(words, later, band.first_word + at, before, bits)
-  require every cell in 0..64 {
-    if is_in_a_zone(area.zones, band, word, cell) {
-      scanner.are_tallies_of(words, later, case, word, cell)
-    }
-  }
-
-  claim scanner.has_row(bits, row, at + 1, case, area)
-}
-
 proof fn row_is_added(
   scanner: Scanner,
   case: Case,

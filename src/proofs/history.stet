@@ -122,19 +122,3 @@ proof fn word_is_kept(
     cell_follows(story_of(seen, word, cell), needed, survey)
   }
 }
-
-// Noting regrowth changes nothing else about a loss.
-proof fn losses_are_kept(
-  seen: [Sighted],
-  needed: Int,
-  wanted: [u64],
-  before: [Loss],
-  losses: [Loss],
-) {
-  require losses.size == before.size,
-    every at, loss in losses { loss == Loss { ..before[at], regrown: loss.regrown } }
-  require every loss in before { is_witnessed(seen, needed, loss) }
-  require misses_none(seen, needed, seen.size, wanted, before)
-  claim every loss in losses { is_witnessed(seen, needed, loss) }
-  claim misses_none(seen, needed, seen.size, wanted, losses)
-}

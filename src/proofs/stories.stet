@@ -42,19 +42,7 @@ proof fn long_row_is_a_loss(story: [Look], needed: Int, first: Int) {
     row_length(story, :cleared, first) >= needed >= 1
   claim is_lost(story, needed)
 
-  if story[first] is :hidden {
-    long_row_is_a_loss(story, needed, first + 1)
-  } else {
-    prove is_lost_at(story, needed, first)
-  }
-}
-
-proof fn dip_is_a_loss(story: [Look], earlier: Int, later: Int) {
-  claim if is_dip(story, earlier, later) { is_lost_at(story, 1, later) }
-
-  if is_dip(story, earlier, later) {
-    prove every surveys in earlier + 1..=later { ground(story, 1, surveys) is :standing }
-  }
+  if story[first] is :hidden { long_row_is_a_loss(story, needed, first + 1) }
 }
 
 proof fn one_sighting_is_followed(story: [Look], surveys: Int) {
@@ -66,9 +54,5 @@ proof fn one_sighting_is_followed(story: [Look], surveys: Int) {
     story[later] is :cleared and any earlier in 0..later { story[earlier] is :intact }
   }
 
-  if surveys > 0 {
-    one_sighting_is_followed(story, surveys - 1)
-    prove is_lost_by(story, 1, surveys)
-      == (is_lost_by(story, 1, surveys - 1) or is_lost_at(story, 1, surveys - 1))
-  }
+  if surveys > 0 { one_sighting_is_followed(story, surveys - 1) }
 }

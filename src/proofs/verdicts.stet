@@ -24,13 +24,6 @@ proof fn loss_has_covers(covers: [List<Cover>], case: Case, band: Band, past: Hi
   // Covers are only found for the cells in `lost`, which has every cell of a listed loss.
   prove every cell in 0..64 {
     if has_bit(loss.cells, cell) { has_bit(past.lost[loss.word], cell) }
-  } by {
-    stories.one_loss_is_first(
-      story_of(past.seen, loss.word, cell),
-      past.needed,
-      loss.last_intact,
-      loss.first_cleared,
-    )
   }
 }
 
@@ -135,14 +128,6 @@ proof fn loss_is_marked(
 
   claim is_marked_by(past.losses, verdict, is_repeat, case, band, word, cell)
 
-  prove history.are_listed(
-    past.seen,
-    past.needed,
-    first_cleared,
-    word,
-    past.wanted[word],
-    past.losses,
-  )
   prove history.is_listed(past.losses, word, cell, first_cleared)
 }
 
@@ -168,7 +153,6 @@ proof fn cell_is_marked(
   (row, column, story) =
     (band.row_of(word), band.column_of(word, cell), story_of(past.seen, word, cell))
   (last_intact, first_cleared) = stories.first_loss(story, past.needed)
-  unfold category_at(case, band, past.seen, word, cell)
   prove every loss in past.losses {
     if loss.word == word and loss.is_confirmed and has_bit(loss.cells, cell) {
       stories.is_lost(story, past.needed)
