@@ -2,8 +2,8 @@
 
 `clearing` totals the vegetation lost inside agreed boundaries across dated survey grids. It prints
 tables of permitted, unpermitted and uncertain loss, with the last date each patch was seen intact
-and the first date it was seen cleared. Ground hidden by cloud is counted separately. It only reads
-the folder that you give it.
+and the first date it was seen cleared. Ground hidden by cloud is counted separately, as is loss
+that isn't confirmed yet. It only reads the folder that you give it.
 
     stet build -o tmp/clearing
     python3 example/make.py tmp/demo                       # a small, made-up case
@@ -18,7 +18,7 @@ and 3 if its output was lost.
 
 | File | What it holds |
 |-|-|
-| case.json | The threshold, and two or more surveys, as below |
+| case.json | The threshold, any settings, and two or more surveys, as below |
 | NAME.bil and NAME.hdr | A vegetation grid or a cloud mask, in ESRI's BIL format (EHdr in GDAL), with one unsigned byte for each cell |
 | zones.geojson | The boundaries: Polygon or MultiPolygon features, each with a `name` |
 | permits.geojson | The permits: the same, each with an `id` and its first and last days, `from` and `to`. `features` may be empty |
@@ -34,6 +34,14 @@ and 3 if its output was lost.
 A cell is **hidden** if its cloud mask isn't 0, or its vegetation is the header's NODATA. Otherwise
 it's **intact** if its vegetation is `intact_from` or more, and **cleared** if it's less. Mark cloud
 shadow and smoke in the mask too.
+
+A case may give two more whole numbers beside `intact_from`. Each is 1 if it's left out, and the
+report states both.
+
+| Setting | Range | What it sets |
+|-|-|-|
+| `confirm_sightings` | 1 to 8, and fewer than the surveys | How many sightings in a row confirm a change. Use 2 or more to tell lasting clearing from a passing dip |
+| `list_from_cells` | 1 to 1,000,000 | The fewest cells in a listed patch. Smaller ones stay in the totals |
 
 All the grids have to line up exactly, and cover every zone. The grids, zones and permits all have
 to be in metres on one map, such as a UTM zone, and not in degrees. Nothing is reprojected and .prj
@@ -64,28 +72,57 @@ them yourself.
 
 ## What the tables say
 
-A **loss** is a cell that was seen intact, and was cleared when it was next seen. Each cell whose
-centre is in a zone is counted in one category, and a cell that was lost twice by its first loss.
+A **sighting** is a survey in which the cell isn't hidden. Its first sighting makes a cell
+**standing** if it's intact, and **bare** if it's cleared. It then only changes when
+`confirm_sightings` sightings in a row show the opposite. Hidden surveys neither lengthen a row nor
+break it.
+
+A change from standing to bare is a **confirmed loss**. Its dates are that row's first sighting and
+the intact one just before, and permits are judged between those, however late the confirmation
+comes. A standing cell that was cleared when last seen has an **unconfirmed loss**, dated the same
+way. Too few cleared sightings and then an intact one are no loss at all.
+
+Each cell whose centre is in a zone is counted in one category. That's one of the first three if it
+has a confirmed loss, and goes by the first that it had.
 
 | Category | The cell was |
 |-|-|
-| unpermitted | lost, and no permit covered any part of it on any day from one sighting to the other |
+| unpermitted | lost, and no permit covered any part of it on any day from one of the loss's dates to the other |
 | permitted | lost, and on every one of those days a single area of some permit covered all of it |
-| uncertain | any other loss: permits covered only some of those days, or each area only part of it |
-| hidden_after_intact | seen intact, and hidden from then on |
-| hidden_before_cleared | hidden in the first survey, and cleared whenever it was seen |
+| uncertain | any other confirmed loss: permits covered only some of those days, or each area only part of it |
+| unconfirmed | standing, but cleared when it was last seen, whatever the permits say |
+| hidden_after_intact | standing, intact when it was last seen, and hidden in the last survey |
+| hidden_before_cleared | bare, and hidden in the first survey |
 | never_seen | hidden in every survey |
-| intact | intact in the last survey, and never seen to be lost |
-| already_cleared | cleared in the first survey, and never seen intact |
+| intact | standing, and intact in the last survey |
+| already_cleared | bare, and cleared in the first survey |
+
+After each zone's `total` comes `unpermitted_later`, which isn't part of it. It counts, once each,
+the permitted and uncertain cells that regrew and then had a confirmed loss that was unpermitted.
 
 A **patch** is lost cells of one zone that touch at a side or a corner, and share their category,
-their two dates, and whether the `loss` was their `first` or a `repeat` after regrowth. The `first`
-patches add up to the zone's totals. `permits` names those that covered any of the patch between its
-dates, and `regrown_cells` is how many of its cells were seen intact again later. `west`, `south`,
+their two dates, and whether the `loss` was their `first` or a `repeat` after a confirmed one.
+Unconfirmed losses are listed too. `permits` names those that covered any of the patch between its
+dates, and `regrown_cells` is how many of its cells later became standing again. `west`, `south`,
 `east` and `north` are the edges of the smallest box around a patch or a category.
+
+A patch with fewer than `list_from_cells` cells in its zone isn't listed, and the others keep their
+numbers. After them, a `small` row sums those that were left out of each `loss` and category. The
+`first` rows, listed or small, add up to the zone's four kinds of loss.
 
 The tables are in UTF-8. If any zone's name or permit's id has a character outside ASCII, both CSV
 tables begin with a byte-order mark, which Excel needs.
+
+## The limits of confirming
+
+- **A first sighting is taken on trust.** An old paddock that happens to be green when it's first
+  seen is standing, and can then have a confirmed loss. Forest that dips in its first sighting is
+  bare, and can't be lost until a row of intact sightings has made it standing.
+- **A fire scar that lasts `confirm_sightings` sightings counts** as a confirmed loss. The grids
+  don't say why the vegetation went.
+- **A green sighting before confirmation moves a loss's dates later.** The row starts again after
+  it, so clearing that was done under a permit can be dated after the permit ended, and be called
+  unpermitted. It can move unlawful clearing into a later permit too.
 
 ## What's proved, and what isn't
 
@@ -98,11 +135,16 @@ that those name.
 
 **Proved**
 - **The totals are the plain count.** The grid is scanned in stripes of rows. In each, every cell of
-  a zone is counted once, in the one category that its own bytes and the permits give it. Nothing
-  else is counted, such as the bits past the end of a row. Each category's box is the smallest
-  around its cells. (`scan` in src/stripes.stet)
-- **Cloud never counts as clearing, and no loss is missed.** A cell is counted as lost exactly when
-  one survey saw it intact and a later one saw it cleared.
+  a zone is counted once, in the one category that its own bytes and the permits give it, and
+  once in `unpermitted_later` if it belongs there. Nothing else is counted, such as the bits past
+  the end of a row. Each box is the smallest around its cells. (`scan` in src/stripes.stet)
+- **Cloud never counts as clearing or confirms it, and no loss is missed.** A cell is counted as
+  unpermitted, uncertain or permitted exactly when it was standing, and `confirm_sightings`
+  sightings in a row then showed it cleared.
+- **A passing green accuses nobody.** Ground that was cleared when it was first seen has no loss
+  unless that many sightings in a row showed it intact.
+- With `confirm_sightings` at 1, a cell is lost exactly when one survey saw it intact and a later
+  one saw it cleared, and no loss is unconfirmed.
 - **Nobody is accused who had a permit.** If a loss is unpermitted, no permit covered any point
   inside that cell, however small the overlap, on any day from one sighting to the other. If it's
   permitted, permits covered every such point on every one of those days. That goes from the
@@ -110,25 +152,27 @@ that those name.
 - The stripes take in each of the rows that they're given once, and adding a stripe keeps its cells
   in their own zone and category.
 - Each loss that's found for the patches was intact on its earlier date, cleared on its later one
-  and hidden in between. It's judged by the same rules as the totals.
+  and hidden in between. It's confirmed and judged by the same rules as the totals.
 - Grids are only accepted if their headers line up, their sizes match them, no vegetation file is
   used twice, and the vegetation headers all have a NODATA or all lack one.
 
 **Checked on every run,** before anything is printed. A run that fails a check exits with 101.
 - Each zone's categories add up to its size. Both come from the stripes, so this wouldn't notice a
   stripe that was left out.
-- Its three kinds of loss match a second count. That's the sum of its first-loss patches, or with
-  `--csv zones` a recount that goes loss by loss (src/recounts.stet). Both counts start from the
-  same lost cells and the same judge, so it's the proofs that vouch for those.
+- Its four kinds of loss match a second count. That's the sum of its first-loss patches, before the
+  small ones are summed, or with `--csv zones` a recount that goes loss by loss (src/recounts.stet).
+  Both counts start from the same lost cells and the same judge, so it's the proofs that vouch for
+  those.
 
 **Only tested**
-- Parsing the files, choosing each survey's files and NODATA, and noticing that a grid has changed.
+- Parsing the files and the settings, choosing each survey's files and NODATA, and noticing that a
+  grid has changed.
 - Refusing permits in degrees, partial downloads, different maps and overlapping rings. That sound
   evidence isn't refused, and that the report counts every permit with an area off the grids.
 - Choosing the rows to scan, handing every stripe to the cores and passing their results on
   (`examine` in src/evidence.stet).
 - Turning the losses into patches: that none is left out, and each patch's dates, category, size,
-  box, permits and regrown cells.
+  box, permits and regrown cells. Numbering the patches, and summing the small ones.
 - That an outline is only taken to pass through a cell if it really does. A slip there could make a
   loss uncertain that should have been permitted or unpermitted, but couldn't accuse anyone.
 - Working out hectares and map coordinates, and writing the tables.
@@ -147,14 +191,15 @@ cache), with 41 zones and 1,000 permits. They're on four cores, with the output 
 
 | | 6,500 patches | 2.2 million patches, from specks of noise |
 |-|-|-|
-| The report, or `--csv patches` | 0.3 s and 22 MB | 0.45 s and 39 MB |
-| `--csv zones` | 0.3 s and 21 MB | 0.3 s and 21 MB |
+| The report, or `--csv patches` | 0.13 s and 24 MB | 0.25 s and 39 MB |
+| `--csv zones` | 0.13 s and 22 MB | 0.15 s and 22 MB |
+| The report, with `confirm_sightings` 2 and `list_from_cells` 5 | 0.13 s and 24 MB | 0.15 s and 25 MB, for 6,100 rows |
 
-Most of that time is the system copying the grids out of its cache. They're read a band at a time,
-and only as far across as the zones reach. The patches are kept in memory, in about 3 bytes for one
-of a single cell, and 100 or more for any other. The recount for `--csv zones` costs little here,
-but adds half to the time of a case that's dense noise and lies wholly inside a permit. To repeat
-these timings:
+Much of that time is the system copying the grids out of its cache. They're read a band at a time,
+and only as far across as the zones reach. Each core keeps its band of every survey, at about 35 KB
+a survey. The patches are kept in memory, in about 3 bytes for one of a single cell, and 100 or more
+for any other. The recount for `--csv zones` costs little here, but adds half to the time of a case
+that's dense noise and lies wholly inside a permit. To repeat these timings:
 
     python3 bench/make.py tmp/noisy 1000
     python3 bench/make.py tmp/clean 0
