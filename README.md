@@ -141,7 +141,7 @@ that those name.
 - **Cloud never counts as clearing or confirms it, and no loss is missed.** A cell is counted as
   unpermitted, uncertain or permitted exactly when it was standing, and `confirm_sightings`
   sightings in a row then showed it cleared.
-- **A passing green accuses nobody.** Ground that was cleared when it was first seen has no loss
+- **Regrowth has to be confirmed.** Ground that was cleared when it was first seen has no loss
   unless that many sightings in a row showed it intact.
 - With `confirm_sightings` at 1, a cell is lost exactly when one survey saw it intact and a later
   one saw it cleared, and no loss is unconfirmed.
