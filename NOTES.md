@@ -14,6 +14,7 @@ None.
 8. If any permit has an area wholly off the grids, the report itself says so.
 9. Evidence that's refused gives no figures, whichever table is asked for. The run exits with 1, and says what to mend.
 10. A case with neither `confirm_sightings` nor `list_from_cells` gets the figures that it got before there were such settings, about as quickly.
+11. The figures for all the zones together count each cell that's in any zone once, however many zones it's in, and no other cell. Their nine categories add up to their `total`, and the report and `--csv together` give the same figures.
 
 ## Other rules
 - `confirm_sightings` is from 1 to 8 and fewer than the surveys, and `list_from_cells` is from 1 to 1,000,000. Each is 1 if it's left out. Any other value is refused with the setting's name, even `null`, `"2"` or `2.0`, as it is for `intact_from`.
@@ -24,7 +25,8 @@ None.
 - A patch with fewer than `list_from_cells` cells in its zone is summed into a `small` row, and the others keep their numbers. A zone whose only losses are small or unconfirmed still gets its table of patches. Only one with no loss at all says `No clearing was seen.`, or `No lasting clearing was seen.` if `confirm_sightings` is over 1.
 - Uncertain loss is confirmed clearing that a permit may or may not have covered. Ground that cloud hid isn't loss of any kind, and has categories of its own.
 - A loss is uncertain if permits covered only some of the days between the two observations, or only part of the cell. The days of both observations count, as do a permit's first and last days.
-- Zones may overlap. Each is counted by itself, and there's no total across zones. A patch that crosses a boundary is listed in each zone, with that zone's cells.
+- Zones may overlap. Each is counted by itself, so where they share cells, the figures for all the zones together are less than the sum of the zones' own. A patch that crosses a boundary is listed in each zone, with that zone's cells.
+- All the zones together have a zone's eleven rows and no patches. The report gives them before the first zone if the case has two or more, and its heading counts even the zones with no cells. `--csv together` gives them for any case.
 - A cell whose centre is exactly on a boundary belongs to the zone east of it, or south of it if the boundary runs due east. So neighbouring zones never share a cell.
 - A point is in a polygon if it's inside an odd number of its rings. A MultiPolygon is all of its polygons together.
 - A polygon of a zone or a permit is refused if a later ring has one corner outside the first ring, and another inside or on it. A hole may touch the outline from inside, and a ring may be wholly apart. Corners are compared exactly, once they're rounded to a micrometre, so a hole that touches partway along a slanting side is refused if its corner rounds to the outside.
@@ -45,4 +47,4 @@ None.
 - A grid that changes while it's being read ends the run with no figures.
 - Patches are numbered within each zone by the date first seen cleared, the date last seen intact, first losses before repeats, category, and then from north to south.
 - The report repeats the patches' heading every 1,000 rows, of which a `small` row is one. In CSV, a name that a spreadsheet would run or convert gets a leading apostrophe.
-- Both CSV tables begin with the UTF-8 byte-order mark if any zone's name or permit's id has a character outside ASCII, even one that's in neither table. Otherwise they have none, and the report never has.
+- `--csv zones` and `--csv patches` begin with the UTF-8 byte-order mark if any zone's name or permit's id has a character outside ASCII, even one that's in neither table. Otherwise they have none, and the report and `--csv together` never have.
