@@ -32,6 +32,10 @@ pub spec fn Zone.has(self, grid: Grid, row: Int, column: Int) -> Bool {
   0 <= column < grid.columns and any part in @parts { part.has_centre(grid, row, column) }
 }
 
+// Zones are numbered by their place in the list. The next number stands for all of them together,
+// which are counted like one more zone.
+pub fn Case.together(self) -> Size { @zones.size }
+
 // The permit's area has the cell's centre, or its outline passes through the cell.
 pub spec fn Permit.touches(self, grid: Grid, row: Int, column: Int) -> Bool {
   0 <= column < grid.columns

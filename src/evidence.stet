@@ -7,7 +7,7 @@ import time
 import unix { Process }
 import ./bands { Source }
 import ./cases { Case, Permit, Zone }
-import ./findings { Finding, Gatherer }
+import ./findings { Findings, Gatherer }
 import ./grid { Grid }
 import ./headers { Header }
 import ./history { Needed, max_confirm_sightings }
@@ -355,7 +355,8 @@ fn Evidence.read(self, source: Source, at: Size, edit into: [u8]) {
   }
 }
 
-pub fn Evidence.examine(self, detail: Detail) -> List<Finding> {
+// All the zones together are only counted `with_together`, since that takes a little longer.
+pub fn Evidence.examine(self, detail: Detail, with_together: Bool = false) -> Findings {
   legends = @surveys.map(survey => {
     Legend { intact_from: @case.intact_from, no_data: survey.vegetation.header.no_data }
   })
@@ -365,12 +366,13 @@ pub fn Evidence.examine(self, detail: Detail) -> List<Finding> {
   gatherer = cores.fold(
     stripes.divide(Rows.around(extents.zones), band_rows, cores.count()),
     :in_order,
-    Gatherer.new(@case.zones.size),
+    Gatherer.new(@case.zones.size, with_together),
     stripe => stripes.scan(
       @case,
       extents,
       legends,
       detail,
+      with_together,
       stripe,
       band_rows,
       (source, at, edit into) => { @read(source, at, edit into) },

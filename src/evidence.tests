@@ -27,7 +27,7 @@ with Fs, Disk, FileInfo, FileControl = disk_with_case()
 
 test "a grid that's cut short or replaced after it was checked gives no figures" {
   loaded = load("c", max_open: each(0, 4))
-  expect loaded.examine(:patches)[0].tallies[0].cells == 1
+  expect loaded.examine(:patches).zones[0].tallies[0].cells == 1
   io.save("c/b.bil", [u8(0), 0][..each(1, 2)])
   expect loaded.examine(:patches) fails io.Error { reason: :changed, .. }
 }
@@ -55,9 +55,9 @@ test "a cloud mask may be used again, but a vegetation grid may not" {
 
 test "a failing disk gives the right figures or none" {
   max_open = each(0, 4)
-  expected = load("c", max_open).examine(:patches)
+  expected = load("c", max_open).examine(:patches, with_together: true)
   simulate(() => {
-    found = load("c", max_open).examine(:patches) catch io.Error(_) { return }
+    found = load("c", max_open).examine(:patches, with_together: true) catch io.Error(_) { return }
     expect found == expected
   })
 }

@@ -1,4 +1,4 @@
-// Gathers the stripes' results into the findings for each zone.
+// Gathers the stripes' results into the findings for each zone, and for all of them together.
 import ./categories { Category, category_count, tally_count }
 import ./linker { Linkers }
 import ./patches { Group }
@@ -10,6 +10,9 @@ import ./totals { Totals }
 
 // The groups are in the order of their kinds. There are none if only totals were wanted.
 pub data Finding { cells: Size, tallies: [Tally; tally_count], groups: List<Group> }
+
+// `together` is only there if it was asked for, and never has groups.
+pub data Findings { zones: List<Finding>, together: Finding? = none }
 
 fn first_losses(groups: [Group], category: Category) -> Size {
   groups.sum(group => {
@@ -38,18 +41,20 @@ fn Finding.adds_up(self, recount: Recount) -> Bool {
 
 type ZoneSoFar { cells: Size, totals: Totals, recount: Recount, linkers: Linkers }
 
-pub type Gatherer { zones: List<ZoneSoFar> }
+// The zones are numbered as the shares number them, so all of them together come last.
+pub type Gatherer { zones: List<ZoneSoFar>, with_together: Bool }
 
-pub fn Gatherer.new(zones: Size) -> Gatherer {
-  claim result.zones.size == zones
+pub fn Gatherer.new(zones: Size, with_together: Bool) -> Gatherer {
+  claim result.zones.size == zones + Int(with_together) and result.with_together == with_together
   claim every zone in result.zones {
     every cells in zone.totals.cells { cells.is_empty() }
   }
 
   Gatherer {
-    zones: List.filled_by(zones, _ => {
+    zones: List.filled_by(zones + Int(with_together), _ => {
       ZoneSoFar { cells: 0, totals: Totals.new(), recount: Recount {}, linkers: Linkers.new(0) }
     }),
+    with_together,
   }
 }
 
@@ -84,31 +89,48 @@ pub fn Gatherer.add(edit self, take shares: List<Share>) {
   }
 }
 
-// Returns a Finding for each of the case's zones, or panics if one doesn't add up.
-pub fn Gatherer.finish(take self, detail: Detail) -> List<Finding> {
-  claim result.size == (old @zones).size
-  claim every at, finding in result {
-    finding.adds_up(
-      if detail is :totals { (old @zones)[at].recount } else { recount_of(finding.groups) }
-    )
+// Panics if the figures don't add up.
+fn ZoneSoFar.finish(take self, detail: Detail) -> Finding {
+  claim result.is_checked_from(old self, detail)
+
+  groups = @linkers.finish()
+  recount = match detail {
+    :totals => @recount
+    :patches => recount_of(groups)
   }
 
-  claim every at, finding in result { finding.tallies == (old @zones)[at].totals.tallies }
+  finding = Finding { cells: @cells, tallies: @totals.tallies, groups }
+  if not finding.adds_up(recount) { panic("a zone's figures don't add up") }
+  finding
+}
 
-  var findings = List<Finding>()
+// The finding has the tallies that were gathered, and they add up.
+spec fn Finding.is_checked_from(self, zone: ZoneSoFar, detail: Detail) -> Bool {
+  @tallies == zone.totals.tallies
+    and @adds_up(if detail is :totals { zone.recount } else { recount_of(@groups) })
+}
+
+pub fn Gatherer.finish(take self, detail: Detail) -> Findings {
+  claim result.zones.size + Int(old @with_together) == (old @zones).size
+  claim every at, finding in result.zones { finding.is_checked_from((old @zones)[at], detail) }
+  claim if result.together is some(finding) {
+    old @with_together and finding.is_checked_from((old @zones)[result.zones.size], :totals)
+  } else {
+    not old @with_together
+  }
+
+  var together: Finding? = none
+  if @with_together {
+    last = @zones.pop() else panic("all the zones together come last")
+    together = last.finish(:totals)
+  }
+
+  var zones = List<Finding>()
   for at, zone in take @zones {
-    invariant findings.size == at
+    invariant zones.size == at
 
-    groups = zone.linkers.finish()
-    recount = match detail {
-      :totals => zone.recount
-      :patches => recount_of(groups)
-    }
-
-    finding = Finding { cells: zone.cells, tallies: zone.totals.tallies, groups }
-    if not finding.adds_up(recount) { panic("a zone's figures don't add up") }
-    findings.push(finding)
+    zones.push(zone.finish(detail))
   }
 
-  findings
+  Findings { zones, together }
 }

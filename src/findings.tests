@@ -1,5 +1,5 @@
 import sim
-import ./cases { Case }
+import ./cases { Case, Zone }
 import ./layout { Extents }
 import ./made_up { any_case, any_surveys }
 import ./patches { Cursor, Kind, Patch }
@@ -19,10 +19,10 @@ fn Finding.unpacked(self) -> plain.Finding {
 }
 
 // The stripes and their bands are cut anywhere.
-fn scanned(case: Case, surveys: [Survey], detail: Detail = :patches) -> List<plain.Finding> {
+fn gathered(case: Case, surveys: [Survey], detail: Detail, with_together: Bool) -> Findings {
   extents = Extents.of(case)
   legends = surveys.map(survey => Legend { intact_from: case.intact_from, no_data: survey.no_data })
-  var gatherer = Gatherer.new(case.zones.size), first = 0
+  var gatherer = Gatherer.new(case.zones.size, with_together), first = 0
   while first < case.grid.rows {
     stripe = Rows { first, end: min(first + 1 + Sim.below(7), case.grid.rows) }
     shares = stripes.scan(
@@ -30,6 +30,7 @@ fn scanned(case: Case, surveys: [Survey], detail: Detail = :patches) -> List<pla
       extents,
       legends,
       detail,
+      with_together,
       stripe,
       1 + Sim.below(7),
       (source, at, edit into) => {
@@ -44,7 +45,15 @@ fn scanned(case: Case, surveys: [Survey], detail: Detail = :patches) -> List<pla
     first = stripe.end
   }
 
-  gatherer.finish(detail).map(finding => finding.unpacked())
+  gatherer.finish(detail)
+}
+
+fn scanned(case: Case, surveys: [Survey], detail: Detail = :patches) -> List<plain.Finding> {
+  gathered(case, surveys, detail, false).zones.map(finding => finding.unpacked())
+}
+
+fn scanned_together(case: Case, surveys: [Survey]) -> plain.Finding? {
+  gathered(case, surveys, :totals, true).together.map(finding => finding.unpacked())
 }
 
 test "the findings are the plain version's, wherever the rows are divided" (_seed: u64) {
@@ -53,6 +62,27 @@ test "the findings are the plain version's, wherever the rows are divided" (_see
   expected = plain.findings_of(case, surveys)
   expect scanned(case, surveys) == expected
   expect scanned(case, surveys, :totals) == expected.map(it => plain.Finding { ..it, patches: [] })
+}
+
+test "all the zones together get the plain version's figures, and change no zone's" (_seed: u64) {
+  case = any_case()
+  surveys = any_surveys(case)
+  expected = plain.together_of(case, surveys)
+  for detail in Detail.all {
+    found = gathered(case, surveys, detail, true)
+    expect found.together.map(finding => finding.unpacked()) == expected
+    expect found.zones.map(finding => finding.unpacked()) == scanned(case, surveys, detail)
+  }
+}
+
+test "ground that's listed as a second zone isn't counted twice" (_seed: u64) {
+  var case = any_case()
+  surveys = any_surveys(case)
+  before = scanned_together(case, surveys)
+  zone = copy sim.one_of(case.zones)
+  again = Zone { name: "again", parts: zone.parts[..1 + Sim.below(zone.parts.size)] }
+  case.zones.insert(Sim.below(case.zones.size + 1), again)
+  expect before is not none and scanned_together(case, surveys) == before
 }
 
 test "whatever is under the cloud makes no difference" (_seed: u64) {

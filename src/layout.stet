@@ -48,7 +48,7 @@ pub fn Extents.of(case: Case) -> Extents {
   }
 }
 
-// `zone` and `permit` are positions in the case's lists.
+// `zone` and `permit` are positions in the case's lists, or `zone` is `Case.together`.
 pub data ZoneCells { zone: Size, cells: Region }
 pub data PermitCells { permit: Size, period: Period, centres: Region, cut: Region }
 
@@ -141,7 +141,14 @@ fn cells_of(zone: Zone, grid: Grid, stripe: Rows) -> Region {
   Region.of(spans)
 }
 
-pub fn Layout.of(case: Case, extents: Extents, stripe: Rows) -> Layout {
+// A cell that several zones share is in the result once.
+fn cells_in_any(zones: [ZoneCells]) -> Region {
+  var spans = List<Span>()
+  for zone in zones { spans.extend(zone.cells.spans) }
+  Region.of(spans)
+}
+
+pub fn Layout.of(case: Case, extents: Extents, stripe: Rows, with_together: Bool) -> Layout {
   require stripe.end <= case.grid.rows
   proved require extents.are_of(case)
   claim result.stripe == stripe and are_zones_of(result.zones, case, case.zones.size, stripe)
@@ -151,6 +158,10 @@ pub fn Layout.of(case: Case, extents: Extents, stripe: Rows) -> Layout {
   for at, zone in case.zones {
     if not extents.zones[at].overlaps(stripe) { continue }
     zones.push(ZoneCells { zone: at, cells: cells_of(zone, case.grid, stripe) })
+  }
+
+  if with_together and not zones.is_empty() {
+    zones.push(ZoneCells { zone: case.together(), cells: cells_in_any(zones) })
   }
 
   for at, permit in case.permits {

@@ -60,7 +60,7 @@ fn main() -> u8 {
       Log.line("clearing: warning: permit {id} has an area that is wholly off the grids")
     }
 
-    found = loaded.examine(if options.csv == :zones { :totals } else { :patches })
+    found = loaded.examine(if options.csv == :zones { :totals } else { :patches }).zones
     warn_of_empty_zones(loaded.case, found)
     (loaded.case, loaded.stray_permits, found)
   } catch e {

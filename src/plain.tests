@@ -133,11 +133,12 @@ fn tally_of(cells: [Cell]) -> Tally {
   }
 }
 
-fn cells_of(case: Case, zone: Zone) -> List<Cell> {
+// The cells that are in any of these zones.
+fn cells_of(case: Case, zones: [Zone]) -> List<Cell> {
   var cells = List<Cell>()
   for row in 0..case.grid.rows {
     for column in 0..case.grid.columns {
-      if zone.parts.any(part => has_centre(part, case.grid, row, column)) {
+      if zones.any(zone => zone.parts.any(part => has_centre(part, case.grid, row, column))) {
         cells.push(Cell { row, column })
       }
     }
@@ -189,16 +190,29 @@ fn patches_of(case: Case, surveys: [Survey], cells: [Cell]) -> List<(Kind, Patch
   )
 }
 
+fn tallies_of(case: Case, surveys: [Survey], cells: [Cell]) -> [Tally; 10] {
+  var by_tally = List.filled(10, List<Cell>()), tallies = [Tally {}; 10]
+  for cell in cells {
+    by_tally[Int(category_of(case, surveys, cell))].push(cell)
+    if is_unpermitted_later(case, surveys, cell) { by_tally[9].push(cell) }
+  }
+
+  for at, members in by_tally { tallies[at] = tally_of(members) }
+  tallies
+}
+
 pub fn findings_of(case: Case, surveys: [Survey]) -> List<Finding> {
   case.zones.map(zone => {
-    cells = cells_of(case, zone)
-    var by_tally = List.filled(10, List<Cell>()), tallies = [Tally {}; 10]
-    for cell in cells {
-      by_tally[Int(category_of(case, surveys, cell))].push(cell)
-      if is_unpermitted_later(case, surveys, cell) { by_tally[9].push(cell) }
+    cells = cells_of(case, [zone])
+    Finding {
+      cells: cells.size,
+      tallies: tallies_of(case, surveys, cells),
+      patches: patches_of(case, surveys, cells),
     }
-
-    for at, members in by_tally { tallies[at] = tally_of(members) }
-    Finding { cells: cells.size, tallies, patches: patches_of(case, surveys, cells) }
   })
+}
+
+pub fn together_of(case: Case, surveys: [Survey]) -> Finding {
+  cells = cells_of(case, case.zones)
+  Finding { cells: cells.size, tallies: tallies_of(case, surveys, cells), patches: [] }
 }

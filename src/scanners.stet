@@ -23,6 +23,13 @@ part proofs/verdicts, proofs/counting
 // Whether only the zones' totals are wanted, or their patches too.
 pub type Detail = totals | patches
 
+// How many of the layout's zones get patches. They're its first ones, since all the zones together
+// come last and never do.
+fn zones_with_patches(case: Case, layout: Layout, detail: Detail) -> Size {
+  if detail is :totals { return 0 }
+  layout.zones.size - Int(layout.zones.last()?.zone == case.together())
+}
+
 // All of a zone's cells in one word of a band. A word's members are a linked list.
 data Member { share: u32, next: u32, cells: u64 }
 
@@ -165,8 +172,9 @@ fn Scanner.locate_losses(edit self, case: Case, layout: Layout, detail: Detail) 
   layout.find_covers(proof_only(case), @band, @history.lost, edit @covers)
   reset(edit @first_member, @band.size(), no_member)
   @members.clear()
-  if detail is :totals { return }
-  for share, zone in layout.zones { @add_members(share, zone.cells) }
+  for share, zone in layout.zones[..zones_with_patches(case, layout, detail)] {
+    @add_members(share, zone.cells)
+  }
 }
 
 // Adding the lowest set bit carries through its run, and so clears it.
@@ -615,15 +623,16 @@ pub fn Scanner.scan<E>(
   @locate_losses(case, layout, detail)
   @judge_losses(case, proof_only(layout), edit linkers)
   @tally(proof_only(case), layout, edit totals)
-  if detail is :totals {
+  first_recounted = zones_with_patches(case, layout, detail)
+  if first_recounted < layout.zones.size {
     recounts.add_band(
       case,
       band,
-      layout.zones,
+      layout.zones[first_recounted..],
       @history.outlines,
       @history.losses,
       @covers,
-      edit second_counts,
+      edit second_counts[first_recounted..],
     )
   }
 

@@ -36,7 +36,7 @@ pub fn divide(rows: Rows, band_rows: Size, cores: Size) -> List<Rows> {
   stripes
 }
 
-// What one stripe holds of one zone.
+// What one stripe holds of one zone, or of all of them together.
 pub data Share {
   zone: Size,
   cells: Size,
@@ -51,6 +51,7 @@ pub fn scan<E>(
   extents: Extents,
   legends: [Legend],
   detail: Detail,
+  with_together: Bool,
   stripe: Rows,
   band_rows: Size,
   read: fn(Source, Size, edit [u8]) fails E,
@@ -91,7 +92,7 @@ pub fn scan<E>(
     }
   }
 
-  layout = Layout.of(case, extents, stripe)
+  layout = Layout.of(case, extents, stripe, with_together)
   if layout.zones.is_empty() { return [] }
   var totals = List.filled(layout.zones.size, Totals.new())
   var recounts = List.filled(layout.zones.size, Recount {})
