@@ -1,4 +1,4 @@
-// clearing CASE [--csv zones|patches]
+// clearing CASE [--csv zones|patches|together]
 import cli
 import io
 import system
@@ -7,10 +7,11 @@ import ./evidence { Refusal }
 import ./findings { Finding }
 import ./tables
 
-type Table = zones | patches
+type Table = zones | patches | together
 
 // Totals the vegetation that was lost inside each zone of a case, as permitted, unpermitted or
 // uncertain, and lists each patch with its dates. Ground hidden by cloud is counted separately.
+// `--csv together` gives the totals for all the zones together, counting shared ground once.
 data Options {
   // a folder with case.json, zones.geojson, permits.geojson and the grids
   case: cli.File,
@@ -60,8 +61,13 @@ fn main() -> u8 {
       Log.line("clearing: warning: permit {id} has an area that is wholly off the grids")
     }
 
-    found = loaded.examine(if options.csv == :zones { :totals } else { :patches }).zones
-    warn_of_empty_zones(loaded.case, found)
+    found = match options.csv {
+      none | some(:patches) => loaded.examine(:patches)
+      some(:zones) => loaded.examine(:totals)
+      some(:together) => loaded.examine(:totals, with_together: true)
+    }
+
+    warn_of_empty_zones(loaded.case, found.zones)
     (loaded.case, loaded.stray_permits, found)
   } catch e {
     return match e {
@@ -72,9 +78,13 @@ fn main() -> u8 {
 
   block = List<u8>()
   print(match options.csv {
-    none => tables.write_report(case, stray_permits, findings, block, print_in_blocks)
-    some(:zones) => tables.write_zones_csv(case, findings, block, print_in_blocks)
-    some(:patches) => tables.write_patches_csv(case, findings, block, print_in_blocks)
+    none => tables.write_report(case, stray_permits, findings.zones, block, print_in_blocks)
+    some(:zones) => tables.write_zones_csv(case, findings.zones, block, print_in_blocks)
+    some(:patches) => tables.write_patches_csv(case, findings.zones, block, print_in_blocks)
+    some(:together) => {
+      together = findings.together else panic("it was asked for")
+      tables.write_together_csv(case.grid, together, block, print_in_blocks)
+    }
   }) catch e {
     return report_error(3, "the output is incomplete: {e.unquoted()}")
   }

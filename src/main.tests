@@ -129,7 +129,7 @@ test "any zone is either examined, or is said not to have been" (_seed: u64) wit
       expect report.stderr.contains(case.zones[at].name) == (finding.cells == 0)
     }
 
-    for name in ["zones", "patches"] {
+    for name in ["zones", "patches", "together"] {
       expect run_command("c --csv {name}").stderr == report.stderr
     }
   })
@@ -315,7 +315,9 @@ fn with_river(scene: fn()) {
 // Why the case is refused, or none if it's accepted. That can't depend on the table that's asked
 // for, and a refusal can't come with figures.
 fn refusal() -> Text? {
-  results = ["c", "c --csv zones", "c --csv patches"].map(command => run_command(command))
+  results = ["c", "c --csv zones", "c --csv patches", "c --csv together"].map(
+    command => run_command(command)
+  )
   if results.all(result => result.exit_code == 0) { return none }
   stderr = results[0].stderr
   for result in results {
@@ -452,7 +454,7 @@ test "any permit that's off the grids is in the report's count, and in no table"
   with_made_up(case, made_up.any_acceptable_surveys(case), () => {
     next = "Sightings in a row that confirm a change: {case.confirm_sightings}"
     expect run_command("c").stdout.lines()[3] == if ids.is_empty() { next } else { line }
-    for name in ["zones", "patches"] {
+    for name in ["zones", "patches", "together"] {
       expect not run_command("c --csv {name}").stdout.contains("off the grids")
     }
   })
@@ -614,7 +616,7 @@ test "a table with a name such as Yolŋu begins with a byte-order mark" with sce
   })
 }
 
-test "both tables have a mark exactly if any name or id is outside ASCII" (_seed: u64)
+test "the tables with names have a mark exactly if any name or id is outside ASCII" (_seed: u64)
     with scenarios {
   var case = made_up.any_acceptable_case()
   (ending, needs_mark) = sim.one_of<(Str, Bool)>([
@@ -641,6 +643,7 @@ test "both tables have a mark exactly if any name or id is outside ASCII" (_seed
       expect table_text.count("\u{feff}") == Int(needs_mark)
     }
 
+    expect run_command("c --csv together").stdout.starts_with("category,")
     report = run_command("c").stdout
     expect report.starts_with("Surveys: ") and not report.contains("\u{feff}")
   })
@@ -885,5 +888,172 @@ test "the report states both settings, and where no lasting clearing was seen" w
 
         """,
     }
+  })
+}
+
+// Each zone is a name, and its west and east in metres from a yearly case's edge.
+fn write_zones(zones: [(Str, Int, Int)], rows: Int = 1) {
+  write_features("zones", zones.map(((name, west, east)) => feature("\"name\":\"{name}\"", [
+    block(west, east, rows),
+  ])))
+}
+
+// Two zones side by side, and a permit that's partly in each.
+fn with_neighbours(scene: fn()) {
+  with_years(2023, "", ["TTTTTx TTTTT?", "xxTxxT xT?Tx?", "xxTxxT xT?xx?"], () => {
+    write_zones([("River", 0, 30), ("Ridge", 30, 60)], rows: 2)
+    write_features("permits", [dated_permit("CP-1", "2023-01-01", "2024-12-31", block(10, 40, 2))])
+    scene()
+  })
+}
+
+const neighbours_together = """
+  category,cells,hectares,west,south,east,north
+  unpermitted,4,0.0400,500000,7999980,500050,8000000
+  uncertain,1,0.0100,500030,7999980,500040,7999990
+  permitted,2,0.0200,500010,7999990,500040,8000000
+  unconfirmed,0,0.0000,,,,
+  hidden_after_intact,1,0.0100,500020,7999980,500030,7999990
+  hidden_before_cleared,0,0.0000,,,,
+  never_seen,1,0.0100,500050,7999980,500060,7999990
+  intact,3,0.0300,500010,7999980,500060,8000000
+  already_cleared,0,0.0000,,,,
+  total,12,0.1200,,,,
+  unpermitted_later,0,0.0000,,,,
+
+  """
+
+test "neighbouring zones have one table together, and the zones' table has just their own rows"
+    with scenarios {
+  with_neighbours(() => {
+    expect run_command("c --csv together") == CommandResult { stdout: neighbours_together }
+    expect run_command("c --csv zones") == CommandResult {
+      stdout: """
+        zone,category,cells,hectares,west,south,east,north
+        River,unpermitted,2,0.0200,500000,7999980,500010,8000000
+        River,uncertain,0,0.0000,,,,
+        River,permitted,1,0.0100,500010,7999990,500020,8000000
+        River,unconfirmed,0,0.0000,,,,
+        River,hidden_after_intact,1,0.0100,500020,7999980,500030,7999990
+        River,hidden_before_cleared,0,0.0000,,,,
+        River,never_seen,0,0.0000,,,,
+        River,intact,2,0.0200,500010,7999980,500030,8000000
+        River,already_cleared,0,0.0000,,,,
+        River,total,6,0.0600,,,,
+        River,unpermitted_later,0,0.0000,,,,
+        Ridge,unpermitted,2,0.0200,500040,7999980,500050,8000000
+        Ridge,uncertain,1,0.0100,500030,7999980,500040,7999990
+        Ridge,permitted,1,0.0100,500030,7999990,500040,8000000
+        Ridge,unconfirmed,0,0.0000,,,,
+        Ridge,hidden_after_intact,0,0.0000,,,,
+        Ridge,hidden_before_cleared,0,0.0000,,,,
+        Ridge,never_seen,1,0.0100,500050,7999980,500060,7999990
+        Ridge,intact,1,0.0100,500050,7999990,500060,8000000
+        Ridge,already_cleared,0,0.0000,,,,
+        Ridge,total,6,0.0600,,,,
+        Ridge,unpermitted_later,0,0.0000,,,,
+
+        """,
+    }
+
+    write_file("c/2024-07-01.bil", "..T..T.T.T.")
+    expect refusal() == "2024-07-01.bil: has 11 bytes, but should have 6 by 2"
+  })
+}
+
+test "ground that zones share is counted once, whether they overlap or one is inside another"
+    with scenarios {
+  with_neighbours(() => {
+    write_zones([("River", 0, 50), ("Ridge", 10, 60)], rows: 2)
+    expect run_command("c --csv together") == CommandResult { stdout: neighbours_together }
+    write_zones([("Estate", 0, 20), ("Claim", 0, 60), ("Camp", 10, 50)], rows: 2)
+    expect run_command("c --csv together") == CommandResult { stdout: neighbours_together }
+  })
+}
+
+test "ground between the zones is left out, and small patches aren't" with scenarios {
+  pictures = "TTTTTTT xxTxxTT xxTxxTT TxTxTTx TxTxTTx xxTxxT? xxxxxx?".split(' ').list()
+  with_years(2021, `"confirm_sightings":2,"list_from_cells":5,`, pictures, () => {
+    write_zones([("West", 0, 30), ("Middle", 40, 50), ("East", 50, 70)])
+    write_features("permits", [
+      dated_permit("CP-2", "2021-06-01", "2022-12-31", block(0, 10)),
+      dated_permit("CP-3", "2021-09-01", "2022-12-31", block(40, 50)),
+    ])
+    expect run_command("c --csv together").stdout.lines()[1..] == [
+      "unpermitted,2,0.0200,500010,7999990,500070,8000000",
+      "uncertain,1,0.0100,500040,7999990,500050,8000000",
+      "permitted,1,0.0100,500000,7999990,500010,8000000",
+      "unconfirmed,2,0.0200,500020,7999990,500060,8000000",
+      "hidden_after_intact,0,0.0000,,,,",
+      "hidden_before_cleared,0,0.0000,,,,",
+      "never_seen,0,0.0000,,,,",
+      "intact,0,0.0000,,,,",
+      "already_cleared,0,0.0000,,,,",
+      "total,6,0.0600,,,,",
+      "unpermitted_later,2,0.0200,500000,7999990,500050,8000000",
+    ]
+  })
+}
+
+test "a single zone has a table together too, with no mark whatever its name" with scenarios {
+  with_years(2023, "", ["TT?", "xTx"], () => {
+    write_zones([("Yolŋu", 0, 30)])
+    expect run_command("c --csv together") == CommandResult {
+      stdout: """
+        category,cells,hectares,west,south,east,north
+        unpermitted,1,0.0100,500000,7999990,500010,8000000
+        uncertain,0,0.0000,,,,
+        permitted,0,0.0000,,,,
+        unconfirmed,0,0.0000,,,,
+        hidden_after_intact,0,0.0000,,,,
+        hidden_before_cleared,1,0.0100,500020,7999990,500030,8000000
+        never_seen,0,0.0000,,,,
+        intact,1,0.0100,500010,7999990,500020,8000000
+        already_cleared,0,0.0000,,,,
+        total,3,0.0300,,,,
+        unpermitted_later,0,0.0000,,,,
+
+        """,
+    }
+  })
+}
+
+test "the hectares together come from the cells, and not from the zones' rounded ones"
+    with scenarios {
+  fine = "NCOLS 3\nNROWS 1\nXDIM 2.5\nYDIM 2.5\nULXMAP 500001.25\nULYMAP 7999998.75\n"
+  edges = ["500000", "500002.5", "500005", "500007.5"]
+  zones = List.filled_by(3, at => {
+    (west, east) = (edges[at], edges[at + 1])
+    south = "[{west},7999997.5],[{east},7999997.5]"
+    feature("\"name\":\"Z{at}\"", [
+      "[{south},[{east},8000000],[{west},8000000],[{west},7999997.5]]",
+    ])
+  })
+
+  with_years(2023, "", ["TTT", "xxx"], () => {
+    for name in ["2023-07-01", "2023-07-01-cloud", "2024-07-01", "2024-07-01-cloud"] {
+      write_file("c/{name}.hdr", fine)
+    }
+
+    write_features("zones", zones)
+    expect run_command("c --csv zones").stdout.count(",unpermitted,1,0.0006,") == 3
+    expect run_command("c --csv together").stdout.lines().filter(row => not row.contains(",0,"))
+      == [
+        "category,cells,hectares,west,south,east,north",
+        "unpermitted,3,0.0019,500000,7999997.5,500007.5,8000000",
+        "total,3,0.0019,,,,",
+      ]
+  })
+}
+
+test "from the files to the table, all the zones together get the plain version's figures" (
+  _seed: u64,
+) with scenarios {
+  case = made_up.any_acceptable_case()
+  surveys = made_up.any_acceptable_surveys(case)
+  expected = written_out.category_lines(case.grid, plain.together_of(case, surveys))
+  with_made_up(case, surveys, () => {
+    together = run_command("c --csv together")
+    expect together.exit_code == 0 and rows_of(together.stdout) == expected
   })
 }

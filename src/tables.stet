@@ -99,6 +99,20 @@ pub fn write_zones_csv<S: Owned, E: Copy>(
   out
 }
 
+// This table has no names in it, so it never needs a byte-order mark.
+pub fn write_together_csv<S: Owned, E: Copy>(
+  grid: Grid,
+  together: Finding,
+  take out: S,
+  write: concurrent fn(edit S, [u8]) fails E,
+) -> S {
+  var writer = csv.Writer.for_people(',', line_ending: :lf)
+  writer.write_row(category_columns)
+  for row in category_rows(grid, together) { writer.write_row(row) }
+  write(edit out, writer.take_text())
+  out
+}
+
 pub fn write_patches_csv<S: Owned, E: Copy>(
   case: Case,
   findings: [Finding],

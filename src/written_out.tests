@@ -80,23 +80,25 @@ fn edges(grid: Grid, bounds: Bounds?) -> Text {
     + "{corner.east + box.right * cell_width}|{corner.north - box.top * cell_height}"
 }
 
-// The rows of `--csv zones` after its heading, with | between their cells.
+// The rows of `--csv together` after its heading, with | between their cells.
+pub fn category_lines(grid: Grid, finding: Finding) -> List<Text> {
+  var lines = List<Text>()
+  for category in Category.all {
+    tally = finding.tallies[Int(category)]
+    lines.push("{category.name}|{area(grid, tally.cells)}|{edges(grid, tally.bounds)}")
+  }
+
+  lines.push("total|{area(grid, finding.cells)}||||")
+  later = finding.tallies[9]
+  lines.push("unpermitted_later|{area(grid, later.cells)}|{edges(grid, later.bounds)}")
+  lines
+}
+
+// The rows of `--csv zones`, which are the same after each zone's name.
 pub fn zone_lines(case: Case, findings: [Finding]) -> List<Text> {
   var lines = List<Text>()
   for at, finding in findings {
-    name = case.zones[at].name
-    for category in Category.all {
-      tally = finding.tallies[Int(category)]
-      lines.push(
-        "{name}|{category.name}|{area(case.grid, tally.cells)}|{edges(case.grid, tally.bounds)}"
-      )
-    }
-
-    lines.push("{name}|total|{area(case.grid, finding.cells)}||||")
-    later = finding.tallies[9]
-    lines.push(
-      "{name}|unpermitted_later|{area(case.grid, later.cells)}|{edges(case.grid, later.bounds)}"
-    )
+    for line in category_lines(case.grid, finding) { lines.push("{case.zones[at].name}|{line}") }
   }
 
   lines

@@ -22,6 +22,7 @@ diff "$here/../example/report.txt" out
 
 expect_exit 0 --help
 grep -q usage out
+grep -q 'csv together' out
 
 expect_exit 2 missing
 grep -q 'no such file or folder' err
