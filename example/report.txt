@@ -4,6 +4,21 @@ Intact: a vegetation value of 30 or more
 Sightings in a row that confirm a change: 1
 Fewest cells in a listed patch: 1
 
+All 2 zones together
+
+category               cells  hectares    west    south    east    north
+unpermitted               14    1.2600  500180  7999850  500480  8000000
+uncertain                  6    0.5400  500090  7999850  500180  7999910
+permitted                 10    0.9000  500030  7999940  500180  8000000
+unconfirmed                0    0.0000
+hidden_after_intact        6    0.5400  500510  7999820  500600  7999880
+hidden_before_cleared      2    0.1800  500510  7999940  500540  8000000
+never_seen                 2    0.1800  500480  7999940  500510  8000000
+intact                    76    6.8400  500000  7999820  500600  8000000
+already_cleared            4    0.3600  500000  7999820  500060  7999880
+total                    120   10.8000
+unpermitted_later          0    0.0000
+
 Zone: River flats
 
 category               cells  hectares    west    south    east    north

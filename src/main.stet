@@ -62,8 +62,9 @@ fn main() -> u8 {
     }
 
     found = match options.csv {
-      none | some(:patches) => loaded.examine(:patches)
+      none => loaded.examine(:patches, with_together: loaded.case.zones.size > 1)
       some(:zones) => loaded.examine(:totals)
+      some(:patches) => loaded.examine(:patches)
       some(:together) => loaded.examine(:totals, with_together: true)
     }
 
@@ -78,7 +79,7 @@ fn main() -> u8 {
 
   block = List<u8>()
   print(match options.csv {
-    none => tables.write_report(case, stray_permits, findings.zones, block, print_in_blocks)
+    none => tables.write_report(case, stray_permits, findings, block, print_in_blocks)
     some(:zones) => tables.write_zones_csv(case, findings.zones, block, print_in_blocks)
     some(:patches) => tables.write_patches_csv(case, findings.zones, block, print_in_blocks)
     some(:together) => {

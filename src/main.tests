@@ -836,6 +836,21 @@ test "the report states both settings, and where no lasting clearing was seen" w
         Sightings in a row that confirm a change: 2
         Fewest cells in a listed patch: 3
 
+        All 2 zones together
+
+        category               cells  hectares    west    south    east    north
+        unpermitted                4    0.0400  500000  7999980  500040  8000000
+        uncertain                  0    0.0000
+        permitted                  0    0.0000
+        unconfirmed                1    0.0100  500000  7999970  500010  7999980
+        hidden_after_intact        0    0.0000
+        hidden_before_cleared      0    0.0000
+        never_seen                 0    0.0000
+        intact                    12    0.1200  500000  7999970  500060  8000000
+        already_cleared            1    0.0100  500050  7999970  500060  7999980
+        total                     18    0.1800
+        unpermitted_later          0    0.0000
+
         Zone: River
 
         category               cells  hectares    west    south    east    north
@@ -1055,5 +1070,94 @@ test "from the files to the table, all the zones together get the plain version'
   with_made_up(case, surveys, () => {
     together = run_command("c --csv together")
     expect together.exit_code == 0 and rows_of(together.stdout) == expected
+  })
+}
+
+test "the report gives all the zones together before the first of them" with scenarios {
+  opening = """
+    Surveys: 3, from 2023-07-01 to 2025-07-01
+    Cells: 10 m by 10 m
+    Intact: a vegetation value of 65 or more
+    Sightings in a row that confirm a change: 1
+    Fewest cells in a listed patch: 1
+
+    All 2 zones together
+
+    category               cells  hectares    west    south    east    north
+    unpermitted                4    0.0400  500000  7999980  500050  8000000
+    uncertain                  1    0.0100  500030  7999980  500040  7999990
+    permitted                  2    0.0200  500010  7999990  500040  8000000
+    unconfirmed                0    0.0000
+    hidden_after_intact        1    0.0100  500020  7999980  500030  7999990
+    hidden_before_cleared      0    0.0000
+    never_seen                 1    0.0100  500050  7999980  500060  7999990
+    intact                     3    0.0300  500010  7999980  500060  8000000
+    already_cleared            0    0.0000
+    total                     12    0.1200
+    unpermitted_later          0    0.0000
+
+    Zone: River
+
+    """
+  with_neighbours(() => {
+    expect run_command("c").stdout.first_bytes(opening.size) == opening
+  })
+}
+
+test "a zone with no cells is counted in the heading, and adds nothing below it" with scenarios {
+  with_years(2023, "", ["TTT", "xTx"], () => {
+    write_zones([("River", 0, 20), ("Soak", 20, 22)])
+    report = run_command("c")
+    expect report.stdout.cut_text("patch: 1\n").1?.cut_text("Zone: River\n").0 == """
+
+      All 2 zones together
+
+      category               cells  hectares    west    south    east    north
+      unpermitted                1    0.0100  500000  7999990  500010  8000000
+      uncertain                  0    0.0000
+      permitted                  0    0.0000
+      unconfirmed                0    0.0000
+      hidden_after_intact        0    0.0000
+      hidden_before_cleared      0    0.0000
+      never_seen                 0    0.0000
+      intact                     1    0.0100  500010  7999990  500020  8000000
+      already_cleared            0    0.0000
+      total                      2    0.0200
+      unpermitted_later          0    0.0000
+
+
+      """
+    expect report.stderr
+      == "clearing: warning: zone Soak has no cell's centre in it, so nothing was counted\n"
+  })
+}
+
+test "zones that all have no cells have zeros together, and a warning each" with scenarios {
+  with_years(2023, "", ["TTT", "xTx"], () => {
+    write_zones([("Spring", 0, 2), ("Soak", 20, 22)])
+    together = run_command("c --csv together")
+    expect together.stdout.count(",0,0.0000,,,,\n") == 11
+    expect together.stderr.count("nothing was counted") == 2
+    expect run_command("c").stdout.contains("\n\nAll 2 zones together\n\n")
+  })
+}
+
+test "any report on several zones opens with the figures of --csv together" (_seed: u64)
+    with scenarios {
+  case = made_up.any_acceptable_case()
+  with_made_up(case, made_up.any_acceptable_surveys(case), () => {
+    opening = run_command("c").stdout.cut_text("\nZone: ").0
+    rows = csv.rows(run_command("c --csv together").stdout, ',')
+    cells = rows[1..].map(row => row[1].to_int() else panic("the second column is the cells"))
+    expect cells[..9].sum() == cells[9]
+    if case.zones.size == 1 {
+      expect not opening.contains("together")
+      return
+    }
+
+    heading = "patch: {case.list_from_cells}\n\nAll {case.zones.size} zones together\n\n"
+    shown = opening.cut_text(heading).1 else panic("the heading is missing")
+    expect shown.lines().map(line => line.words().list().join(" "))
+      == rows.map(row => row.filter(cell => not cell.is_empty()).join(" "))
   })
 }

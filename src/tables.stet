@@ -6,7 +6,7 @@ import unicode
 import ./cases { Case }
 import ./categories { Category, later_meaning, later_name, later_tally }
 import ./figures { edge_names, hectares, metres }
-import ./findings { Finding }
+import ./findings { Finding, Findings }
 import ./grid { Grid }
 import ./pages { Page }
 import ./patches { Cursor, Excerpt }
@@ -130,10 +130,16 @@ fn aligned(rows: [List<Text>], word_columns: Size) -> Text {
   unicode.format_table(rows, sides)
 }
 
+fn category_table(grid: Grid, heading: Str, finding: Finding) -> Text {
+  "\n"
+    + aligned([[heading]], 1)
+    + "\n"
+    + aligned([copy category_columns] + category_rows(grid, finding), 1)
+}
+
 fn put_report_page(edit text: List<u8>, case: Case, finding: Finding, page: Page) {
   if page.is_first {
-    text.extend("\n" + aligned([["Zone: {case.zones[page.zone].name}"]], 1) + "\n")
-    text.extend(aligned([copy category_columns] + category_rows(case.grid, finding), 1))
+    text.extend(category_table(case.grid, "Zone: {case.zones[page.zone].name}", finding))
   }
 
   text.push('\n')
@@ -164,7 +170,7 @@ fn stray_permits_line(ids: [Text]) -> Text {
 pub fn write_report<S: Owned, E: Copy>(
   case: Case,
   stray_permits: [Text],
-  findings: [Finding],
+  findings: Findings,
   take out: S,
   write: concurrent fn(edit S, [u8]) fails E,
 ) -> S {
@@ -175,10 +181,14 @@ pub fn write_report<S: Owned, E: Copy>(
   write(edit out, stray_permits_line(stray_permits))
   write(edit out, "Sightings in a row that confirm a change: {case.confirm_sightings}\n")
   write(edit out, "Fewest cells in a listed patch: {case.list_from_cells}\n")
+  if findings.together is some(together) {
+    write(edit out, category_table(grid, "All {case.zones.size} zones together", together))
+  }
+
   out = write_pages(
     case,
-    findings,
-    (edit text, page) => put_report_page(edit text, case, findings[page.zone], page),
+    findings.zones,
+    (edit text, page) => put_report_page(edit text, case, findings.zones[page.zone], page),
     out,
     write,
   )
