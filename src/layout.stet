@@ -55,10 +55,11 @@ pub data PermitCells { permit: Size, period: Period, centres: Region, cut: Regio
 // Both lists are in the case's order.
 pub data Layout { stripe: Rows, zones: List<ZoneCells>, permits: List<PermitCells> }
 
-spec fn are_cells_of(cells: Region, zone: Zone, grid: Grid, stripe: Rows) -> Bool {
-  every row: Int {
+spec fn ZoneCells.are_of(self, case: Case, stripe: Rows) -> Bool {
+  @zone <= case.zones.size and every row: Int {
     every column: Int {
-      cells.has(row, column) == (stripe.first <= row < stripe.end and zone.has(grid, row, column))
+      @cells.has(row, column)
+        == (stripe.first <= row < stripe.end and case.zone_has(@zone, row, column))
     }
   }
 }
@@ -83,18 +84,16 @@ spec fn PermitCells.are_of(self, case: Case, stripe: Rows) -> Bool {
 }
 
 // Each of the first `count` zones that has a cell in the stripe is listed once, with just its
-// cells.
-pub spec fn are_zones_of(zones: [ZoneCells], case: Case, count: Int, stripe: Rows) -> Bool {
-  count <= case.zones.size
-    and (every it in zones {
-      it.zone < count and are_cells_of(it.cells, case.zones[it.zone], case.grid, stripe)
-    })
+// cells. The count may take in `Case.together`.
+spec fn are_zones_of(zones: [ZoneCells], case: Case, count: Int, stripe: Rows) -> Bool {
+  count <= case.zones.size + 1
+    and (every it in zones { it.zone < count and it.are_of(case, stripe) })
     and (every later in 0..zones.size {
       every earlier in 0..later { zones[earlier].zone < zones[later].zone }
     })
     and every zone in 0..count {
       (any it in zones { it.zone == zone }) or every row in stripe.first..stripe.end {
-        every column in 0..case.grid.columns { not case.zones[zone].has(case.grid, row, column) }
+        every column in 0..case.grid.columns { not case.zone_has(zone, row, column) }
       }
     }
 }
@@ -115,13 +114,21 @@ spec fn are_permits_of(permits: [PermitCells], case: Case, count: Int, stripe: R
     }
 }
 
+pub spec fn Layout.has_zones_of(self, case: Case) -> Bool {
+  every it in @zones { it.are_of(case, @stripe) }
+}
+
 pub spec fn Layout.has_permits_of(self, case: Case) -> Bool {
   opaque
   are_permits_of(@permits, case, case.permits.size, @stripe)
 }
 
 fn cells_of(zone: Zone, grid: Grid, stripe: Rows) -> Region {
-  claim are_cells_of(result, zone, grid, stripe)
+  claim every row: Int {
+    every column: Int {
+      result.has(row, column) == (stripe.first <= row < stripe.end and zone.has(grid, row, column))
+    }
+  }
 
   if zone.parts is [only] { return only.centre_cells(grid, stripe) }
   var spans = List<Span>()
@@ -143,19 +150,37 @@ fn cells_of(zone: Zone, grid: Grid, stripe: Rows) -> Region {
 
 // A cell that several zones share is in the result once.
 fn cells_in_any(zones: [ZoneCells]) -> Region {
+  claim every row: Int {
+    every column: Int {
+      result.has(row, column) == any zone in zones { zone.cells.has(row, column) }
+    }
+  }
+
   var spans = List<Span>()
-  for zone in zones { spans.extend(zone.cells.spans) }
+  for at, zone in zones {
+    invariant every row: Int {
+      every column: Int {
+        spans_have(spans, row, column) == any done in 0..at { zones[done].cells.has(row, column) }
+      }
+    }
+
+    spans.extend(zone.cells.spans)
+  }
+
   Region.of(spans)
 }
 
 pub fn Layout.of(case: Case, extents: Extents, stripe: Rows, with_together: Bool) -> Layout {
   require stripe.end <= case.grid.rows
   proved require extents.are_of(case)
-  claim result.stripe == stripe and are_zones_of(result.zones, case, case.zones.size, stripe)
+  claim result.stripe == stripe
+    and are_zones_of(result.zones, case, case.zones.size + Int(with_together), stripe)
   claim result.zones.is_empty() or result.has_permits_of(case)
 
   var zones = List<ZoneCells>(), permits = List<PermitCells>()
   for at, zone in case.zones {
+    invariant are_zones_of(zones, case, at, stripe)
+
     if not extents.zones[at].overlaps(stripe) { continue }
     zones.push(ZoneCells { zone: at, cells: cells_of(zone, case.grid, stripe) })
   }

@@ -1,7 +1,7 @@
 // Which category a cell belongs in, by README.md's rules, for one cell and one day at a time. Only
 // claims use these.
 import ./bands { Files }
-import ./cases { Case, Zone }
+import ./cases { Case }
 import ./categories { Category, later_tally, tally_count }
 import ./polygons { Place, is_in_cell }
 import ./sightings { Legend }
@@ -96,10 +96,10 @@ pub spec fn is_tallied_in(
 }
 
 // Each of the zone's cells in these rows is counted once in its own category, and once in
-// unpermitted_later if it belongs there. Nothing else is.
+// unpermitted_later if it belongs there. Nothing else is. The zone may be all of them together.
 pub spec fn is_plain_count(
   totals: Totals,
-  zone: Zone,
+  zone: Int,
   first: Int,
   end: Int,
   case: Case,
@@ -111,7 +111,7 @@ pub spec fn is_plain_count(
       every column: Int {
         totals.times(tally, row, column) == Int(
           first <= row < end
-            and zone.has(case.grid, row, column)
+            and case.zone_has(zone, row, column)
             and is_tallied_in(files, legends, case, row, column, tally)
         )
       }

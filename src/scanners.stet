@@ -4,9 +4,7 @@ import ./bands { Band, Files, Piece, Reader, Source, reads_match }
 import ./cases { Case }
 import ./categories { Category, category_count, later_tally, tally_count }
 import ./history { History, Loss, Needed, Outline, is_witnessed, reset, story_of }
-import ./layout {
-  Layout, PermitCells, ZoneCells, are_covers_of, are_in_words, are_zones_of, speak_for,
-}
+import ./layout { Layout, PermitCells, ZoneCells, are_covers_of, are_in_words, speak_for }
 import ./linker { Linkers }
 import ./patches { Kind }
 import ./permits { Cover, Period, Verdicts }
@@ -574,16 +572,8 @@ pub spec fn are_plain_counts(
 ) -> Bool {
   opaque
   totals.size == layout.zones.size and every at, it in layout.zones {
-    it.zone < case.zones.size
-      and is_plain_count(
-        totals[at],
-        case.zones[it.zone],
-        layout.stripe.first,
-        end,
-        case,
-        legends,
-        files,
-      )
+    it.zone <= case.zones.size
+      and is_plain_count(totals[at], it.zone, layout.stripe.first, end, case, legends, files)
   }
 }
 
@@ -601,7 +591,7 @@ pub fn Scanner.scan<E>(
   edit linkers: [Linkers],
 ) {
   proved require layout.has_permits_of(case) and layout.stripe.has_all(band.rows)
-  proved require are_zones_of(layout.zones, case, case.zones.size, layout.stripe)
+  proved require layout.has_zones_of(case)
   proved require are_in_words(
     layout.zones,
     band.rows,

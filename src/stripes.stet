@@ -63,21 +63,16 @@ pub fn scan<E>(
   claim every files: Files {
     if succeeds and reads_match(files) {
       every share in result {
-        share.zone < case.zones.size
+        share.zone < case.zones.size + Int(with_together)
           and is_plain_count(
-            share.totals,
-            case.zones[share.zone],
-            stripe.first,
-            stripe.end,
-            case,
-            legends,
-            files,
+            share.totals, share.zone, stripe.first, stripe.end, case, legends, files,
           )
       }
     }
   }
 
-  // A zone that has a cell in the stripe has a share, and only one.
+  // A zone that has a cell in the stripe has a share, and only one. So do all the zones together,
+  // if they're asked for.
   claim if succeeds {
     every later in 0..result.size {
       every earlier in 0..later { result[earlier].zone < result[later].zone }
@@ -85,9 +80,9 @@ pub fn scan<E>(
   }
 
   claim if succeeds {
-    every at, zone in case.zones {
-      (any share in result { share.zone == at }) or every row in stripe.first..stripe.end {
-        every column in 0..case.grid.columns { not zone.has(case.grid, row, column) }
+    every zone in 0..case.zones.size + Int(with_together) {
+      (any share in result { share.zone == zone }) or every row in stripe.first..stripe.end {
+        every column in 0..case.grid.columns { not case.zone_has(zone, row, column) }
       }
     }
   }

@@ -173,11 +173,9 @@ proof fn band_is_added_to_zone(
 ) {
   spec band = scanner.band
 
-  require 0 <= at < area.zones.size,
-    are_zones_of(area.zones, case, case.zones.size, area.stripe),
-    area.stripe.has_all(band.rows)
+  require 0 <= at < area.zones.size, area.has_zones_of(case), area.stripe.has_all(band.rows)
 
-  spec zone = case.zones[area.zones[at].zone]
+  spec zone = area.zones[at].zone
 
   require are_in_words(area.zones, band.rows, band.first_word, band.first_word + band.words)
   require were_read(scanner.history.seen, band, case.grid.columns, files, legends)
@@ -217,8 +215,7 @@ proof fn band_is_added(
 ) {
   spec band = scanner.band
 
-  require are_zones_of(area.zones, case, case.zones.size, area.stripe),
-    area.stripe.has_all(band.rows)
+  require area.has_zones_of(case), area.stripe.has_all(band.rows)
   require are_in_words(area.zones, band.rows, band.first_word, band.first_word + band.words)
   require were_read(scanner.history.seen, band, case.grid.columns, files, legends)
   require before.size == area.zones.size, totals.size == area.zones.size
@@ -230,15 +227,7 @@ proof fn band_is_added(
   claim are_plain_counts(totals, area, band.rows.end, case, legends, files)
 
   prove every at, it in area.zones {
-    is_plain_count(
-      totals[at],
-      case.zones[it.zone],
-      area.stripe.first,
-      band.rows.end,
-      case,
-      legends,
-      files,
-    )
+    is_plain_count(totals[at], it.zone, area.stripe.first, band.rows.end, case, legends, files)
   } by {
     band_is_added_to_zone(scanner, case, area, legends, files, at, before[at], totals[at])
   }
@@ -252,7 +241,7 @@ pub proof fn empty_rows_add_nothing(
   rows: Rows,
   totals: [Totals],
 ) {
-  require are_zones_of(area.zones, case, case.zones.size, area.stripe), area.stripe.has_all(rows)
+  require area.has_zones_of(case), area.stripe.has_all(rows)
   require are_in_words(area.zones, rows, 0, 0),
     are_plain_counts(totals, area, rows.first, case, legends, files)
   claim are_plain_counts(totals, area, rows.end, case, legends, files)
