@@ -126,11 +126,7 @@ pub fn Gatherer.finish(take self, detail: Detail) -> Findings {
   }
 
   var zones = List<Finding>()
-  for at, zone in take @zones {
-    invariant zones.size == at
-
-    zones.push(zone.finish(detail))
-  }
+  for zone in take @zones { zones.push(zone.finish(detail)) }
 
   Findings { zones, together }
 }
