@@ -1,4 +1,4 @@
-"""Times each of the three outputs, written to a file, on each case, and prints the best of five.
+"""Times each of the four outputs, written to a file, on each case, and prints the best of five.
 
     python3 bench/time.py PROGRAM FOLDER..."""
 import subprocess
@@ -19,7 +19,7 @@ def seconds(command):
 
 total = 0
 for folder in sys.argv[2:]:
-    for options in [], ["--csv", "zones"], ["--csv", "patches"]:
+    for options in [], ["--csv", "zones"], ["--csv", "patches"], ["--csv", "together"]:
         best = min(seconds([sys.argv[1], folder, *options]) for _ in range(5))
         total += best
         print(f"{best:6.3f} s  {folder} {' '.join(options)}")

@@ -33,11 +33,15 @@ def write_grid(name, survey, values):
         file.write(f"ULXMAP 5\nULYMAP {ROWS * 10 - 5}\n")
 
 
-def write_box(name, columns, properties):
-    ring = [[0, 0], [columns * 10, 0], [columns * 10, ROWS * 10], [0, ROWS * 10], [0, 0]]
-    geometry = {"type": "Polygon", "coordinates": [ring]}
+def box(properties, left, right):
+    west, east = left * 10, right * 10
+    ring = [[west, 0], [east, 0], [east, ROWS * 10], [west, ROWS * 10], [west, 0]]
+    return {"properties": properties, "geometry": {"type": "Polygon", "coordinates": [ring]}}
+
+
+def write_features(name, features):
     with open(name, "w") as file:
-        json.dump({"features": [{"properties": properties, "geometry": geometry}]}, file)
+        json.dump({"features": features}, file)
 
 
 def table(name):
@@ -51,10 +55,10 @@ for survey in range(3):
 surveys = [{"date": d, "vegetation": f"v{n}.bil", "cloud": f"c{n}.bil"} for n, d in enumerate(DATES)]
 with open("case.json", "w") as file:
     json.dump({"intact_from": 1, "surveys": surveys}, file)
-write_box("zones.geojson", COLUMNS, {"name": "All"})
+write_features("zones.geojson", [box({"name": "All"}, 0, COLUMNS)])
 
 # The permit covers the first 100 stripes, and ends on the day of the second survey.
-write_box("permits.geojson", 100 * 30, {"id": "P", "from": DATES[0], "to": DATES[1]})
+write_features("permits.geojson", [box({"id": "P", "from": DATES[0], "to": DATES[1]}, 0, 100 * 30)])
 
 specks = ROWS // 3
 totals = {
@@ -115,3 +119,13 @@ assert ",".join(small.values()) == (
     f"All,small,unconfirmed,first,,,,{STRIPES * specks},{STRIPES * specks / 100:.4f},0,"
     f"280,20,{COLUMNS * 10 - 10},{ROWS * 10}"
 )
+
+# Forty zones that overlap, and cover the grids between them, have the one zone's figures together.
+whole = [{name: cell for name, cell in row.items() if name != "zone"} for row in table("zones")]
+write_features("zones.geojson", [box({"name": f"Z{n}"}, 275 * n, min(275 * n + 700, COLUMNS)) for n in range(40)])
+assert table("together") == whole
+
+report = subprocess.check_output([os.environ["PROGRAM"], "."], text=True)
+heading, rows = report.split("\n\n")[1:3]
+assert heading == "All 40 zones together"
+assert [line.split() for line in rows.splitlines()[1:]] == [[cell for cell in row.values() if cell] for row in whole]
