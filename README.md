@@ -10,6 +10,7 @@ that isn't confirmed yet. It only reads the folder that you give it.
     tmp/clearing tmp/demo                                  # prints example/report.txt
     tmp/clearing tmp/demo --csv zones > tmp/zones.csv      # the totals, for a spreadsheet
     tmp/clearing tmp/demo --csv patches > tmp/patches.csv  # the patches
+    tmp/clearing tmp/demo --csv together > tmp/all.csv     # the totals for all the zones together
 
 It exits with 1 if it refuses the evidence, 2 for a wrong command line or a file that can't be read,
 and 3 if its output was lost.
@@ -100,6 +101,12 @@ has a confirmed loss, and goes by the first that it had.
 After each zone's `total` comes `unpermitted_later`, which isn't part of it. It counts, once each,
 the permitted and uncertain cells that regrew and then had a confirmed loss that was unpermitted.
 
+**All the zones together** have the same eleven rows, and no patches. The report gives them before
+the first zone if there are two or more, and `--csv together` prints them for any case. A cell is
+counted once however many zones it's in, and ground that's in no zone is left out. So where zones
+overlap, these figures are less than the sum of the zones' own. Hectares are worked out from each
+row's own cells, so even without an overlap they can differ a little from that sum.
+
 A **patch** is lost cells of one zone that touch at a side or a corner, and share their category,
 their two dates, and whether the `loss` was their `first` or a `repeat` after a confirmed one.
 Unconfirmed losses are listed too. `permits` names those that covered any of the patch between its
@@ -110,8 +117,9 @@ A patch with fewer than `list_from_cells` cells in its zone isn't listed, and th
 numbers. After them, a `small` row sums those that were left out of each `loss` and category. The
 `first` rows, listed or small, add up to the zone's four kinds of loss.
 
-The tables are in UTF-8. If any zone's name or permit's id has a character outside ASCII, both CSV
-tables begin with a byte-order mark, which Excel needs.
+The tables are in UTF-8. If any zone's name or permit's id has a character outside ASCII,
+`--csv zones` and `--csv patches` begin with a byte-order mark, which Excel needs. `--csv together`
+has no names in it, and never does.
 
 ## The limits of confirming
 
@@ -138,6 +146,8 @@ that those name.
   a zone is counted once, in the one category that its own bytes and the permits give it, and
   once in `unpermitted_later` if it belongs there. Nothing else is counted, such as the bits past
   the end of a row. Each box is the smallest around its cells. (`scan` in src/stripes.stet)
+- **Shared ground is counted once.** The same holds for all the zones together, whose cells are just
+  those that are in at least one zone. Counting them doesn't change any zone's totals.
 - **Cloud never counts as clearing or confirms it, and no loss is missed.** A cell is counted as
   unpermitted, uncertain or permitted exactly when it was standing, and `confirm_sightings`
   sightings in a row then showed it cleared.
@@ -157,12 +167,13 @@ that those name.
   used twice, and the vegetation headers all have a NODATA or all lack one.
 
 **Checked on every run,** before anything is printed. A run that fails a check exits with 101.
+All the zones together are checked like a zone, whenever they're to be printed.
 - Each zone's categories add up to its size. Both come from the stripes, so this wouldn't notice a
   stripe that was left out.
 - Its four kinds of loss match a second count. That's the sum of its first-loss patches, before the
-  small ones are summed, or with `--csv zones` a recount that goes loss by loss (src/recounts.stet).
-  Both counts start from the same lost cells and the same judge, so it's the proofs that vouch for
-  those.
+  small ones are summed, or where there are no patches to print, a recount that goes loss by loss
+  (src/recounts.stet). Both counts start from the same lost cells and the same judge, so it's the
+  proofs that vouch for those.
 
 **Only tested**
 - Parsing the files and the settings, choosing each survey's files and NODATA, and noticing that a
@@ -175,9 +186,10 @@ that those name.
   box, permits and regrown cells. Numbering the patches, and summing the small ones.
 - That an outline is only taken to pass through a cell if it really does. A slip there could make a
   loss uncertain that should have been permitted or unpermitted, but couldn't accuse anyone.
-- Working out hectares and map coordinates, and writing the tables.
+- Working out hectares and map coordinates, and writing the tables. That the report and
+  `--csv together` give the same figures.
 
-On generated cases, both CSV tables of the whole command have to match a plain, cell-by-cell version
+On generated cases, the command's three CSV tables have to match a plain, cell-by-cell version
 (src/plain.tests), and so do the findings wherever the rows are divided. The patches' rows have to
 match a plain version too (src/plain_tables.tests), and the quick reading of GeoJSON has to match a
 full parse. The refusals of a lost NODATA, of degrees and of overlapping rings have to match plain
@@ -194,6 +206,10 @@ cache), with 41 zones and 1,000 permits. They're on four cores, with the output 
 | The report, or `--csv patches` | 0.13 s and 24 MB | 0.25 s and 39 MB |
 | `--csv zones` | 0.13 s and 22 MB | 0.15 s and 22 MB |
 | The report, with `confirm_sightings` 2 and `list_from_cells` 5 | 0.13 s and 24 MB | 0.15 s and 25 MB, for 6,100 rows |
+
+Counting all the zones together adds up to about 5% to the report's times, and `--csv together` takes
+up to about 15% longer than `--csv zones`. With thousands of thin zones that don't touch, it can
+double the time and the memory.
 
 Much of that time is the system copying the grids out of its cache. They're read a band at a time,
 and only as far across as the zones reach. Each core keeps its band of every survey, at about 35 KB
