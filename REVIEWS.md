@@ -52,3 +52,63 @@ These understate a figure, or get in the way:
 | Everything is in degrees, with cells of 0.01 or more | It's accepted, and 30 cells of 0.05 were 0.0000 hectares | Refuse a grid whose coordinates could all be degrees |
 | The only permit is rightly placed, but beside the grids | The case is refused until that permit is removed | Only warn |
 | A name such as Yolŋu | The CSV has no byte-order mark, and the csv library says that Excel then garbles such letters | Write one, though some other readers trip on it |
+
+## 2027-01-08: independent review, with lasting clearing and all the zones together
+
+### What was tried
+- 3,000 generated cases against a new model in exact fractions, on 1 to 4 cores, with both settings,
+  overlapping zones, holes, up to 24 surveys and grids up to 140,000 cells wide. The three CSV tables
+  and the report's tables all matched.
+- About 140 odd inputs: names, ids, dates and settings, files that were cut short, doubled, linked
+  or pipes, a case inside a case, a full disk, grids changed in mid-run, and README.md's gaps.
+- 2,500 surveys with 3,600 zones, 90,000 zones, 300 nested zones, 160,000 permits on one patch, dense
+  noise, and grids of one row or one column of 4 million cells. Each table took under 3 s.
+- Four slips in a scratch clone. `stet prove` passed with the first zone printed as `--csv together`,
+  with wrong regrown cells, and with a wrong `total`. It didn't with a zone left out of all the zones
+  together.
+
+### Bugs, worst first
+Neither is fixed, and both take unusual input.
+
+1. **A part of a permit's outline that has no width makes losses uncertain,** with no warning. Take
+   the case that example/make.py writes, with just one permit, from 2020-01-01 to 9999-12-31. Its one
+   ring is given below in metres east and south of (500000, 8000000).
+   - A spike: (0,0) (180,0) (180,45) (590,45) (180,45) (180,180) (0,180) (0,0). The spike covers no
+     ground, so README.md's table gives 14 unpermitted cells and none uncertain, as the program does
+     without it. The program gave 11 and 3.
+   - A hole that's joined to the outline by a slit: (0,0) (600,0) (600,180) (0,180) (0,45) (300,45)
+     (300,60) (330,60) (330,30) (300,30) (300,45) (0,45) (0,0). A single area covers all of each lost
+     cell, so all 30 are permitted, as they are if the hole is a second ring. The program gave 22
+     permitted and 8 uncertain.
+2. **A grid that's overwritten in mid-run still gives figures, if its modification time is kept.**
+   The case has 2,000 by 2,000 cells in one zone, all intact on 1990-01-01 and all cleared on
+   2017-05-19. From the first date, 360 permits of 30 days follow each other over all of it, so a run
+   takes about 2 s. Half a second into `--csv together`, `cp -p` put an all-intact grid with the same
+   modification time over the later one. NOTES.md says that this ends the run with no figures, and
+   after a plain `cp` it does. The program exited with 0 and gave 1,024,000 permitted cells, and
+   768,000 on another try. The old grid has 4,000,000, and the new one has none.
+
+### For the owner to decide
+Counts are for the example case, which has 14 unpermitted cells. None of the wrong figures comes with
+a warning. These are new:
+
+| Input | What happens |
+|-|-|
+| The second half of 2025-07-01.bil is zeros, as after a broken download into a file of full size | 42 cells are unpermitted. NOTES.md's rule 7 says that README.md lists such damage, and it didn't. It does now |
+| 2024's `vegetation` and `cloud` are swapped in case.json, or 2024 names 2023's mask | Cloud counts as clearing, and 21 cells are unpermitted. README.md now says so |
+| Both GeoJSON files declare Web Mercator (EPSG:3857), or a map in feet (EPSG:2227) | It's accepted, and the hectares are worked out as if the units were metres on the ground |
+| A zone is under cloud in every survey | Its cells are `never_seen`, but the report also says `No lasting clearing was seen.`, which could be quoted as a finding |
+| With `confirm_sightings` 2, a cell dips in two surveys a day apart, and is then intact again | It's a confirmed, unpermitted loss. A row needn't span any length of time |
+| A hole's corner lies on a slanting side: (400, 170/3) on the side from (600,0) to (0,170) | The corner rounds to the outside, so the whole case is refused, as NOTES.md says |
+
+These are the limits that README.md already gave, at the owner's request. Each still holds:
+
+| Input | What happens |
+|-|-|
+| 2024's grid is a copy of 2025's | 20 cells are unpermitted |
+| No header has a NODATA, and four bare cells are 255 in 2023 | They count as loss |
+| Only the permits declare a map, and it's about 200 m out | All 30 lost cells are unpermitted |
+| A permit for the whole grid has a second outline inside the first, in one Polygon | 22 lawful cells are unpermitted |
+| A download has one of the two permits, and says so by `numberMatched` and `numberReturned` | 20 cells are unpermitted |
+| With `confirm_sightings` 2, a cell is intact, cleared, intact, cleared, cleared | It's unpermitted if only the first clearing had a permit, and permitted if only the second had |
+| The same setting, and a cell is cleared, intact, cleared, cleared, cleared | It's `already_cleared`, so forest that dipped in its first sighting has no loss |
