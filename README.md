@@ -61,6 +61,10 @@ them yourself.
 
 - **A copied grid.** The grids' contents aren't compared, so a copy of one survey's grid is taken
   for another survey.
+- **A damaged grid of the right size.** Zeros that a broken download left are read as cleared ground,
+  unless the NODATA is 0, and in a mask they're read as clear sky.
+- **The wrong cloud mask.** If a survey names another survey's mask, or its two files are swapped,
+  its cloud can count as clearing.
 - **A NODATA lost from every header.** The case then looks like one that never had any, and ground
   that wasn't seen is read as intact or cleared.
 - **A wrong map that isn't declared.** Maps are only compared if both GeoJSON files name one in
@@ -134,41 +138,43 @@ has no names in it, and never does.
 
 ## What's proved, and what isn't
 
-The proofs start from the dates, thresholds and outlines as they were parsed, with lengths rounded
-to a micrometre, and from the bytes that each read of a grid returned. They end at the zones' counts
-and boxes, before those are written as text, so the table of patches is only tested. The proofs hold
-for every input, in any run that gets as far as its figures. The rules that they go by are written
-out for one cell and one day at a time in src/rules.stet, src/stories.stet and the `spec` functions
-that those name.
+The proofs hold for every input, in any run that gets as far as its figures. They all have the same
+limits:
+- They take the evidence as it was read, with lengths rounded to a micrometre. Cloud is whatever the
+  masks mark, and a permit covers whatever its rings enclose, less any holes. So they're no defence
+  against anything under "What the checks can't catch".
+- The grids are counted in stripes of rows. Dividing the rows, counting a stripe and adding it to the
+  totals are each proved. That every stripe of a zone goes through those steps is only tested.
+- They end at each category's count of cells and its box. The hectares, the printed tables and the
+  whole table of patches are only tested.
+
+The rules that they go by are in src/rules.stet and src/stories.stet, and the main claims are on
+`scan` in src/stripes.stet.
 
 **Proved**
-- **The totals are the plain count.** The grid is scanned in stripes of rows. In each, every cell of
-  a zone is counted once, in the one category that its own bytes and the permits give it, and
-  once in `unpermitted_later` if it belongs there. Nothing else is counted, such as the bits past
-  the end of a row. Each box is the smallest around its cells. (`scan` in src/stripes.stet)
+- **The counts are those of a plain count, one cell at a time.** Every cell of a zone is counted
+  once, in the category that its sightings and the permits give it, and once in `unpermitted_later`
+  if it belongs there. No other cell is counted. Each box is the smallest around its cells.
 - **Shared ground is counted once.** The same holds for all the zones together, whose cells are just
-  those that are in at least one zone. Counting them doesn't change any zone's totals.
-- **Cloud never counts as clearing or confirms it, and no loss is missed.** A cell is counted as
-  unpermitted, uncertain or permitted exactly when it was standing, and `confirm_sightings`
-  sightings in a row then showed it cleared.
+  those that are in at least one zone. Counting them doesn't change any zone's counts.
+- **Cloud never counts as clearing, or confirms it.** A cell is counted as unpermitted, uncertain or
+  permitted exactly when it was standing, and `confirm_sightings` sightings in a row then showed it
+  cleared.
 - **Regrowth has to be confirmed.** Ground that was cleared when it was first seen has no loss
   unless that many sightings in a row showed it intact.
-- With `confirm_sightings` at 1, a cell is lost exactly when one survey saw it intact and a later
+- **With `confirm_sightings` at 1,** a cell is lost exactly when one survey saw it intact and a later
   one saw it cleared, and no loss is unconfirmed.
-- **Nobody is accused who had a permit.** If a loss is unpermitted, no permit covered any point
-  inside that cell, however small the overlap, on any day from one sighting to the other. If it's
-  permitted, permits covered every such point on every one of those days. That goes from the
-  permits' outlines to the totals, and includes the shortcuts for losses that no permit reaches.
-- The stripes take in each of the rows that they're given once, and adding a stripe keeps its cells
-  in their own zone and category.
-- Each loss that's found for the patches was intact on its earlier date, cleared on its later one
-  and hidden in between. It's confirmed and judged by the same rules as the totals.
-- Grids are only accepted if their headers line up, their sizes match them, no vegetation file is
+- **An unpermitted loss had no permit between its two dates.** None covered any point inside the
+  cell, on any of those days. A permitted loss had a permit for every such point on every one of
+  those days. "The limits of confirming" says how those dates can miss the day of the real clearing.
+- **Permits are judged between two real sightings.** The cell was intact on the earlier date, cleared
+  on the later one, and hidden in any survey between them.
+- **Grids are only accepted** if their headers line up, their sizes match them, no vegetation file is
   used twice, and the vegetation headers all have a NODATA or all lack one.
 
 **Checked on every run,** before anything is printed. A run that fails a check exits with 101.
 All the zones together are checked like a zone, whenever they're to be printed.
-- Each zone's categories add up to its size. Both come from the stripes, so this wouldn't notice a
+- Each zone's categories add up to its `total`. Both come from the stripes, so this wouldn't notice a
   stripe that was left out.
 - Its four kinds of loss match a second count. That's the sum of its first-loss patches, before the
   small ones are summed, or where there are no patches to print, a recount that goes loss by loss
@@ -177,15 +183,17 @@ All the zones together are checked like a zone, whenever they're to be printed.
 
 **Only tested**
 - Parsing the files and the settings, choosing each survey's files and NODATA, and noticing that a
-  grid has changed.
+  grid has changed. Overwriting one in place is missed if its size and modification time are kept
+  (REVIEWS.md).
 - Refusing permits in degrees, partial downloads, different maps and overlapping rings. That sound
   evidence isn't refused, and that the report counts every permit with an area off the grids.
 - Choosing the rows to scan, handing every stripe to the cores and passing their results on
   (`examine` in src/evidence.stet).
 - Turning the losses into patches: that none is left out, and each patch's dates, category, size,
   box, permits and regrown cells. Numbering the patches, and summing the small ones.
-- That an outline is only taken to pass through a cell if it really does. A slip there could make a
-  loss uncertain that should have been permitted or unpermitted, but couldn't accuse anyone.
+- That a cell which is taken to be partly in a permit really is. Any cell that the outline passes
+  through is taken to be, even where that's a spike or a slit with no width (REVIEWS.md). That can
+  make a loss uncertain that should have been permitted or unpermitted, but can't accuse anyone.
 - Working out hectares and map coordinates, and writing the tables. That the report and
   `--csv together` give the same figures.
 
