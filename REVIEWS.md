@@ -112,3 +112,54 @@ These are the limits that README.md already gave, at the owner's request. Each s
 | A download has one of the two permits, and says so by `numberMatched` and `numberReturned` | 20 cells are unpermitted |
 | With `confirm_sightings` 2, a cell is intact, cleared, intact, cleared, cleared | It's unpermitted if only the first clearing had a permit, and permitted if only the second had |
 | The same setting, and a cell is cleared, intact, cleared, cleared, cleared | It's `already_cleared`, so forest that dipped in its first sighting has no loss |
+
+## 2027-01-08: independent review, where the last one didn't look
+The code is as the last review found it, so its two bugs are still open.
+
+### What was tried
+- Long tables of patches: 400 generated cases against a flood fill, each with `list_from_cells` 1, 2
+  and 3. They had up to 7,799 rows, a NODATA for each survey, oblong cells, and zones far into wide
+  grids. The CSV and the report matched, and no row was lost at the end of a page of 1,000.
+- 3,000 cases with names and ids made of quotes, separators, formulas, control characters and other
+  scripts. None shifted a column, changed a figure or added a line to the report.
+- About 130 odd inputs: command lines, paths, links, ways to write a number, headers from other
+  systems, servers' error replies in place of permits, and dates from 0000 to 9999.
+- Signals in mid-run, a reader that stalls for a minute, a non-blocking pipe, and limits on files.
+  No run exited with 0 and incomplete output.
+- A patch of 4.4 billion cells, small zones on grids of 170,000 by 150,000, 800 cloudy surveys with
+  10,000 zones, 200 permits over all of a noisy grid, and 725 MB of permits. Each took under 8 s.
+
+### Bugs
+There's one, and it isn't fixed. It takes very small cells, and the area at stake is tiny.
+
+1. **On a wide grid of small cells, as from a drone, permitted ground is called unpermitted,** with
+   no warning. NOTES.md says that cell sizes are rounded, and the first review saw that make a loss
+   uncertain. Here it moves the grid by more than a whole cell, which SPEC.md's rule doesn't allow.
+   - Every header has NCOLS 60000, NROWS 10, XDIM and YDIM 0.0213456, ULXMAP 500000.0106728 and
+     ULYMAP 7999999.9893272. There's no cloud. All is intact on 2023-07-01, and columns 59,000 to
+     59,499, counted from 0, are cleared on 2024-07-01.
+   - The zone is the grid's own extent: 500000 to 501280.736 east, and 7999999.786544 to 8000000
+     north. One permit, from 2020-01-01 to 9999-12-31, covers just those columns: 501259.3904 to
+     501270.0632 east, and 7999999 to 8000001 north.
+   - So the zone has 600,000 cells, and all 5,000 lost ones are permitted. The program gave a total
+     of 599,990, with 4,980 permitted, 10 uncertain and a patch of 10 unpermitted.
+   - With the same case drawn for cells of 0.0213454, the zone is refused as running off the grids.
+     With 0.021346, all the figures are right.
+
+### For the owner to decide
+These are new. Counts are for the example case, which has 14 unpermitted cells. There's no warning
+unless the row says so.
+
+| Input | What happens |
+|-|-|
+| The 2025 grid is on another scale, a tenth of the others' | All 76 intact cells are lost, and 74 cells are unpermitted |
+| Every grid is 1 for trees and 0 for bare ground, and `intact_from` is left at 30 | No cell is ever intact, and both zones say `No clearing was seen.` |
+| 2024's mask has 1 for clear sky and 0 for cloud | Cloud counts as clearing, and 21 cells are unpermitted |
+| 2024's two grids are written from south to north | 24 cells are unpermitted |
+| 2023-07-01 is mistyped as 2032-07-01 in case.json | A survey in the future is accepted and taken last, and 1 cell is unpermitted |
+| A permit for the whole grid has 1899-12-30, a spreadsheet's empty date, for both its dates | All 30 lost cells are unpermitted |
+| That permit has good dates, but its north-east corner has lost a digit: 50060 for 500600 | All 30 lost cells are unpermitted |
+| A permit's ring, 5 m inside the grid's edge, is given twice in its Polygon | The two cancel, and 22 permitted cells become unpermitted. If the ring follows the cells' borders, the permit is wrongly said to be off the grids |
+| Each geometry has its own `crs`, as PostGIS writes it, with EPSG:28352 for zones and EPSG:20352 for permits | The maps aren't compared. Nor are they told apart in compound names that end in the same height system |
+| A grid is a link to a file outside the case | The run exits with 2, and tells the user to edit package.stet or use `Path.any_links` |
+| 800 cloudy surveys and 10,000 zones give 1.8 million patches, nearly all of one cell | They take 1.2 GB, where README.md's 3 bytes a patch suggests a few MB more than the 180 MB of `--csv zones` |
