@@ -1161,3 +1161,37 @@ test "any report on several zones opens with the figures of --csv together" (_se
       == rows.map(row => row.filter(cell => not cell.is_empty()).join(" "))
   })
 }
+
+// Three rows of six cells, which are all cleared, in one zone.
+fn with_flats(scene: fn()) {
+  with_years(2023, "", ["TTTTTT TTTTTT TTTTTT", "xxxxxx xxxxxx xxxxxx"], () => {
+    write_zones([("Flats", 0, 60)], rows: 3)
+    scene()
+  })
+}
+
+test "a download with fewer features than it matched gives no figures" with scenarios {
+  two_areas = river_permit("CP-1", ["[{block(0, 10, 3)}]", "[{block(20, 30, 3)}]"])
+    .replace("Polygon", "MultiPolygon")
+  with_flats(() => {
+    write_features("permits", [two_areas], `"numberMatched":2,"numberReturned":1,`)
+    expect refusal()
+      == "permits.geojson: numberMatched is more than the 1 in this file, so features are missing. "
+        + "Download them all, in pages if need be"
+  })
+}
+
+test "a download with all the features that it matched keeps its figures" with scenarios {
+  with_flats(() => {
+    write_features("zones", [feature(`"name":"Flats"`, [block(0, 60, 3)])], `"totalFeatures":1,`)
+    write_features(
+      "permits",
+      [river_permit("CP-1", [block(0, 20, 3)]), river_permit("CP-2", [block(20, 40, 3)])],
+      `"numberMatched":2,"numberReturned":1,"totalFeatures":"unknown",` + crs("EPSG:28352"),
+    )
+    expect run_command("c --csv patches").stdout.lines()[1..] == [
+      "Flats,1,unpermitted,first,2023-07-01,2024-07-01,,6,0.0600,0,500040,7999970,500060,8000000",
+      `Flats,2,permitted,first,2023-07-01,2024-07-01,"CP-1, CP-2",12,0.1200,0,500000,7999970,500040,8000000`,
+    ]
+  })
+}
