@@ -124,3 +124,65 @@ test "either file is refused exactly if its top says that it's partial, however 
     expect read_zones(source) == read_zones(sample) and read_permits(source) == read_permits(sample)
   }
 }
+
+// Ways to write a value about the size of `number`, each with the number that it is, if it's one.
+fn written_totals(number: Int) -> List<(Text, F64?)> {
+  [
+    ("{number}", F64(number)),
+    ("{number}.0", F64(number)),
+    ("{10 * number}e-1", F64(number)),
+    ("{number}.5", F64(number) + 0.5),
+    ("-{number}", -F64(number)),
+    ("100000000000000000000", 1e20),
+    ("1e999", F64.infinity()),
+    ("-1e999", -F64.infinity()),
+    ("\"{number}\"", none),
+    ("[{number}]", none),
+    (`"unknown"`, none),
+    ("null", none),
+  ]
+}
+
+test "either file is refused exactly if a total at its top is more than its features" (_seed: u64) {
+  multi = feature.replace(`"Polygon"`, `"MultiPolygon"`).replace("[{ring}]", "[[{ring}],[{ring}]]")
+  features = List.filled_by(1 + Sim.below(3), at => {
+    sim.one_of([feature, multi]).replace("Ridge", "Ridge {at}")
+  })
+
+  whole = sample
+    .replace(feature, features.join(","))
+    .replace("17", sim.one_of<Str>(["17", `17,"note":{}`, `17,"numberMatched":9`]))
+  var source = copy whole, is_partial = false
+  for name in ["numberMatched", "totalFeatures", "numberReturned"] {
+    (value, number) = copy sim.one_of(written_totals(features.size - 1 + Sim.below(3)))
+    member = "\"{name}\":{value}"
+    match Sim.below(3) {
+      0 => source.insert(1, "{member},")
+      1 => source.insert(source.size - 1, ",{member}")
+      else => {
+        source.insert(1, "\"about {name}\":\{{member}},")
+        continue
+      }
+    }
+
+    if name != "numberReturned" and number is some(total) and total > F64(features.size) {
+      is_partial = true
+    }
+  }
+
+  if is_partial {
+    for reason in [outcome(() => read_zones(source)).1, outcome(() => read_permits(source)).1] {
+      expect reason.contains("is more than the {features.size} in this file")
+    }
+  } else {
+    expect read_zones(source) == read_zones(whole) and read_permits(source) == read_permits(whole)
+  }
+}
+
+test "a download of none of the permits isn't taken to mean that there are none" {
+  expect read_permits(`{"totalFeatures":0,"features":[]}`).features.is_empty()
+  expect read_permits(`{"totalFeatures":1,"features":[]}`) fails json.Error {
+    path: "totalFeatures",
+    ..,
+  }
+}
