@@ -41,6 +41,7 @@ None.
 - A permit's area that's wholly off the grids is refused if every coordinate is from -180 to 180, since it's probably in degrees. Heights aren't looked at, and each polygon of a MultiPolygon is an area. Any other that's off the grids gets a warning. If there are permits and all are off the grids, the case is refused, since they're probably on another map.
 - After its `Intact:` line, the report counts the permits with an area off the grids, if there are any, as in `Permits with an area wholly off the grids: 2 (CP-9, CP-12)`. Each id counts once, in the order of its first such area, and after ten the list ends with `, ...`. The CSV tables have no such line. The two settings come next, even if they were left out.
 - Either GeoJSON file is refused if it has `"exceededTransferLimit": true` at its top, or in `properties` at its top, which marks a partial download. Any other value is ignored.
+- Either is also refused if `numberMatched` or `totalFeatures` at its top is a number greater than its count of features, of which a MultiPolygon is one. Any other value is ignored, even `"2"`, and so is `numberReturned`.
 - If both GeoJSON files have text at `crs.properties.name`, the parts after the last colon have to be the same, or the whole text where there's no colon. Otherwise the case is refused, with both names. Any other `crs` is ignored.
 - A grid is refused if its cells are under 0.01 across (it's probably in degrees), its header has a line that isn't understood, its NODATA isn't a byte, or its size isn't what the header says. So is a cloud mask with NODATA 0, and a header that stops at a NODATA of 1 to 25 with no line ending, since that may be the start of a longer number.
 - A case is refused if some vegetation headers have a NODATA and others don't, and the earliest survey's header that lacks one is named. The values may differ, and cloud masks aren't compared.

@@ -73,7 +73,9 @@ them yourself.
   ring. So two outlines that cross like a plus sign are accepted, as are one that's wholly inside or
   around the other, later rings that overlap each other, and a ring that crosses itself. Ground
   that's inside two rings is read as a hole. Put separate outlines in a MultiPolygon.
-- **A partial download that isn't marked** with `exceededTransferLimit`.
+- **A partial download that isn't marked** by `exceededTransferLimit`, or by a number in
+  `numberMatched` or `totalFeatures` at the file's top. A total of `"unknown"` or `"2"` is ignored, as
+  are `numberReturned` and a link to a next page. Nor does a total show that a search was too narrow.
 
 ## What the tables say
 

@@ -65,12 +65,27 @@ pub fn read_date(node: Node) -> time.Date {
   time.Date.parse(node.text()) else fail node.error("must be a date, such as 2024-03-31")
 }
 
-// This is how an ArcGIS server says that it sent only some of the features.
+fn is_more_than(node: Node, count: Size) -> Bool {
+  node.value() is :number(written)
+    and json.Number.of(written) is some(number)
+    and number.compare(json.Number.from_int(count)) == 1
+}
+
+// An ArcGIS server marks a file that has only some of the features, and a WFS gives their total.
 fn check_complete(document: json.Doc) {
   for holder in [document.root(), document.at("properties")] {
     mark = holder.at("exceededTransferLimit")
     if mark.as_bool() == true {
       fail mark.error("is true, so features are missing. Download them all, in pages if need be")
+    }
+  }
+
+  count = document.at("features").items().count()
+  for total in [document.at("numberMatched"), document.at("totalFeatures")] {
+    if is_more_than(total, count) {
+      fail total.error(
+        "is more than the {count} in this file, so features are missing. Download them all, in pages if need be"
+      )
     }
   }
 }
