@@ -1195,3 +1195,40 @@ test "a download with all the features that it matched keeps its figures" with s
     ]
   })
 }
+
+// One row of cells that are 0.0100004 m across. Its zone is the first metre, with two cells
+// cleared.
+fn with_plot(columns: Int, scene: fn()) {
+  fine =
+    "NCOLS {columns}\nNROWS 1\nXDIM 0.0100004\nYDIM 10\nULXMAP 500000.0050002\nULYMAP 7999995\n"
+  (before, after) = ("T".repeat(columns), "xx" + "T".repeat(columns - 2))
+  with_years(2023, "", [before, after], () => {
+    for name in ["2023-07-01", "2023-07-01-cloud", "2024-07-01", "2024-07-01-cloud"] {
+      write_file("c/{name}.hdr", fine)
+    }
+
+    write_zones([("Plot", 0, 1)])
+    scene()
+  })
+}
+
+test "a grid that rounding would move by over a hundredth of a cell gives no figures"
+    with scenarios {
+  with_plot(251, () => {
+    expect refusal()
+      == "2023-07-01.hdr: rounding XDIM to a micrometre would move the last cells by over a "
+        + "hundredth of a cell. Resample the grids to a cell size with six decimals at most"
+  })
+}
+
+test "a grid that rounding moves a little less keeps its figures" with scenarios {
+  with_plot(249, () => {
+    expect run_command("c --csv together").stdout.lines().filter(row => not row.contains(",0,"))
+      == [
+        "category,cells,hectares,west,south,east,north",
+        "unpermitted,2,0.0000,500000,7999990,500000.02,8000000",
+        "intact,98,0.0010,500000.02,7999990,500001,8000000",
+        "total,100,0.0010,,,,",
+      ]
+  })
+}
