@@ -1,3 +1,5 @@
+import sim
+
 // This is laid out as GDAL's EHdr driver writes it.
 const sample = """
   BYTEORDER      I
@@ -77,4 +79,38 @@ test "no value makes it panic" (line: u8, number: F64, count: Int, is_count: Boo
   lines[at] = lines[at].first_bytes(15) + if is_count { "{count}" } else { "{number}" }
   header = parse(lines.join("\n")) catch _ { return }
   expect header.grid.cell_width >= 10_000
+}
+
+// Says which side of the cells is refused for its rounding, if either is.
+fn drifting_side(columns: Int, width: Str, rows: Int, height: Str) -> Text? {
+  _ = parse(
+    "NCOLS {columns}\nNROWS {rows}\nXDIM {width}\nYDIM {height}\nULXMAP 0\nULYMAP 0"
+  ) catch e {
+    return e.reason.trim_prefix("rounding ").cut_text(" to a micrometre").0
+  }
+
+  none
+}
+
+test drifting_side {
+  60_000, "0.0213456", 10, "0.0213456"                        => "XDIM"
+  10, "0.0213454", 60_000, "0.0213454"                        => "YDIM"
+  4_000_000_000, "0.021346", 4_000_000_000, "2.1347e-2"       => none
+  4800, "231.656358263958", 4800, "231.656358263958"          => none
+  170_000, "9.999999999999998", 150_000, "30.000000000000004" => none
+}
+
+// These lengths are in tenths of a micrometre, so the limit is worked out with no floats.
+test "a header is accepted exactly if its last cell ends within a hundredth of its place" (
+  _seed: u64,
+) {
+  micrometres = 10_001 + Sim.below(sim.one_of([10, 100_000, 1_000_000]))
+  error = Sim.below(11) - 5
+  side = 10 * micrometres + error
+  most_cells = side / (100 * max(error.abs(), 1))
+  cells = sim.one_of([most_cells, most_cells + 1, 1 + Sim.below(2 * most_cells)])
+  written = "{side / 10_000_000}.{(side % 10_000_000).zero_pad(7)}"
+  is_misplaced = 100 * (cells * side - cells * 10 * micrometres).abs() > side
+  expect drifting_side(cells, written, 1, written) == if is_misplaced { "XDIM" } else { none }
+  expect drifting_side(1, written, cells, written) == if is_misplaced { "YDIM" } else { none }
 }
