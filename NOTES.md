@@ -36,6 +36,7 @@ None.
 - Surveys may be listed in any order, but no two may share a date or a vegetation file, and a vegetation file can't be a cloud mask too. That holds through links, but a copy counts as another file. Surveys may share a cloud mask.
 - A grid's path may start with `./`, or be absolute. It has to be inside the case's folder, with no `..` and no link that leads out.
 - Coordinates and cell sizes are rounded to a micrometre. Hectares are rounded to a square metre in each row, so it's the cell counts that add up exactly.
+- A header is refused if the rounding of XDIM, up or down, times NCOLS is more than a hundredth of XDIM, and likewise for YDIM and NROWS. A header's lengths are read to about 16 digits.
 - A zone is refused if it goes half a cell or more beyond the grids. Pad them with NODATA to have that ground counted as never seen.
 - A zone that has no cell's centre in it gets a warning. Its counts are 0, and the report says that nothing was counted, and not that no clearing was seen.
 - A permit's area that's wholly off the grids is refused if every coordinate is from -180 to 180, since it's probably in degrees. Heights aren't looked at, and each polygon of a MultiPolygon is an area. Any other that's off the grids gets a warning. If there are permits and all are off the grids, the case is refused, since they're probably on another map.

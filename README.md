@@ -69,6 +69,10 @@ them yourself.
   that wasn't seen is read as intact or cleared.
 - **A wrong map that isn't declared.** Maps are only compared if both GeoJSON files name one in
   `crs`, and then only by the part after the last colon. The grids' own map is never checked.
+- **A grid that rounding moves a little.** Cell sizes are rounded to a micrometre, and a header is only
+  refused if that moves its last cells by over a hundredth of a cell. A boundary that's nearer than
+  that to a cell's border or centre can fall on the wrong side. A size with six decimals or fewer
+  isn't changed.
 - **Other overlaps of rings.** Only the corners of later rings are compared, and only with the first
   ring. So two outlines that cross like a plus sign are accepted, as are one that's wholly inside or
   around the other, later rings that overlap each other, and a ring that crosses itself. Ground

@@ -83,6 +83,17 @@ fn cell_side(metres: F64) -> CellSide {
   side
 }
 
+// The rounding of a cell's side adds up from one cell to the next.
+fn check_drift(name: Str, metres: F64, rounded: CellSide, cells: Size) {
+  side = metres * F64(grid.per_metre)
+  if (side - F64(rounded)).abs() * F64(cells) > side / 100.0 {
+    fail BadHeader {
+      reason: "rounding {name} to a micrometre would move the last cells by over a hundredth of a "
+        + "cell. Resample the grids to a cell size with six decimals at most",
+    }
+  }
+}
+
 pub fn parse(text: Str) -> Header {
   var lines = Lines.of(text)
   (columns, rows) = (lines.count("NCOLS"), lines.count("NROWS"))
@@ -106,5 +117,7 @@ pub fn parse(text: Str) -> Header {
     if name is not "BYTEORDER" | "LAYOUT" { fail BadHeader { reason: "{name} isn't understood" } }
   }
 
+  check_drift("XDIM", width, cell_width, columns)
+  check_drift("YDIM", height, cell_height, rows)
   Header { grid: Grid { corner, cell_width, cell_height, columns, rows }, no_data }
 }
