@@ -1232,3 +1232,14 @@ test "a grid that rounding moves a little less keeps its figures" with scenarios
       ]
   })
 }
+
+test "zones that are declared to be in Web Mercator give no figures" with scenarios {
+  with_flats(() => {
+    flats = feature(`"name":"Flats"`, [block(0, 60, 3)])
+    write_features("zones", [flats], crs("urn:ogc:def:crs:EPSG::3857"))
+    write_features("permits", [river_permit("CP-1", [block(0, 20, 3)])])
+    expect refusal()
+      == "zones.geojson: is on the map urn:ogc:def:crs:EPSG::3857, which is Web Mercator and "
+        + "overstates areas. Reproject the whole case, such as to its UTM zone"
+  })
+}
