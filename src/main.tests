@@ -1243,3 +1243,32 @@ test "zones that are declared to be in Web Mercator give no figures" with scenar
         + "overstates areas. Reproject the whole case, such as to its UTM zone"
   })
 }
+
+test "either file is refused exactly if it names Web Mercator, whatever the other names"
+    with scenarios {
+  mercators: List<Text> = ["3857", "3785", "900913", "102100", "102113"]
+  code = each(mercators + ["28352", "13857", "38570", "3857:1", "3857:"])
+  name = each("", "EPSG:", "urn:ogc:def:crs:EPSG:6.18:3:") + code
+  with_river(() => {
+    before = run_command("c")
+    for (zones_crs, permits_crs, file) in [
+      (crs(name), crs(name), "zones"),
+      (crs(name), "", "zones"),
+      ("", crs(name), "permits"),
+      (crs(name), crs("EPSG:28353"), "zones"),
+      (crs("EPSG:28353"), crs(name), "permits"),
+    ] {
+      write_features("zones", [river_zone("River")], zones_crs)
+      write_features("permits", [], permits_crs)
+      if mercators.has(code) {
+        expect (refusal() else "accepted").starts_with(
+          "{file}.geojson: is on the map {name}, which is Web Mercator"
+        )
+      } else if (zones_crs + permits_crs).contains("28353") {
+        expect (refusal() else "accepted").ends_with("Export both on the grids' map")
+      } else {
+        expect run_command("c") == before
+      }
+    }
+  })
+}
