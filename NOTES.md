@@ -44,6 +44,7 @@ None.
 - Either GeoJSON file is refused if it has `"exceededTransferLimit": true` at its top, or in `properties` at its top, which marks a partial download. Any other value is ignored.
 - Either is also refused if `numberMatched` or `totalFeatures` at its top is a number greater than its count of features, of which a MultiPolygon is one. Any other value is ignored, even `"2"`, and so is `numberReturned`.
 - If both GeoJSON files have text at `crs.properties.name`, the parts after the last colon have to be the same, or the whole text where there's no colon. Otherwise the case is refused, with both names. Any other `crs` is ignored.
+- A case is refused as Web Mercator if that part is 3857, 3785, 900913, 102100 or 102113 in either file, whatever the other has. The file and its map are named, and it's the zones' if both have one.
 - A grid is refused if its cells are under 0.01 across (it's probably in degrees), its header has a line that isn't understood, its NODATA isn't a byte, or its size isn't what the header says. So is a cloud mask with NODATA 0, and a header that stops at a NODATA of 1 to 25 with no line ending, since that may be the start of a longer number.
 - A case is refused if some vegetation headers have a NODATA and others don't, and the earliest survey's header that lacks one is named. The values may differ, and cloud masks aren't compared.
 - A grid that changes while it's being read ends the run with no figures.

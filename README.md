@@ -46,7 +46,8 @@ report states both.
 
 All the grids have to line up exactly, and cover every zone. The grids, zones and permits all have
 to be in metres on one map, such as a UTM zone, and not in degrees. Nothing is reprojected and .prj
-files aren't read. Areas are areas on that map, so don't use Web Mercator.
+files aren't read. Areas are areas on that map, so don't use Web Mercator, which is refused if either
+GeoJSON file declares it.
 
 ## What the checks can't catch
 
@@ -69,6 +70,10 @@ them yourself.
   that wasn't seen is read as intact or cleared.
 - **A wrong map that isn't declared.** Maps are only compared if both GeoJSON files name one in
   `crs`, and then only by the part after the last colon. The grids' own map is never checked.
+- **A map in feet, or another that distorts areas.** Its units are taken for metres on the ground, even
+  if it's declared, so the hectares are wrong. Web Mercator is only known by a `crs` at a file's top
+  whose name ends with the code 3857, 3785, 900913, 102100 or 102113, and not by a name in words or a
+  `crs` on each geometry.
 - **A grid that rounding moves a little.** Cell sizes are rounded to a micrometre, and a header is only
   refused if that moves its last cells by over a hundredth of a cell. A boundary that's nearer than
   that to a cell's border or centre can fall on the wrong side. A size with six decimals or fewer

@@ -146,6 +146,16 @@ fn read_shapes(folder: Path) -> (Layer<Zone>, Layer<Permit>) {
   )
 }
 
+fn check_not_web_mercator(file: Str, map_name: Text?) {
+  if map_name is some(name) and geojson.is_web_mercator(name) {
+    fail Refusal {
+      file,
+      reason: "is on the map {name}, which is Web Mercator and overstates areas. "
+        + "Reproject the whole case, such as to its UTM zone",
+    }
+  }
+}
+
 fn check_one_map(zones: Layer<Zone>, permits: Layer<Permit>) {
   if zones.map_name is some(zones_map)
       and permits.map_name is some(permits_map)
@@ -313,6 +323,8 @@ pub fn load(folder: Path, max_open: Int) -> Evidence {
   surveys = listing.surveys.map(listed => check_survey(folder, listed, keeps_open))
   cells = shared_grid(surveys)
   (zones, permits) = read_shapes(folder)
+  check_not_web_mercator("zones.geojson", zones.map_name)
+  check_not_web_mercator("permits.geojson", permits.map_name)
   check_one_map(zones, permits)
   case = Case {
     grid: cells,

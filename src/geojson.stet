@@ -94,9 +94,13 @@ fn map_name(document: json.Doc) -> Text? {
   try document.at("crs").at("properties").at("name").as_text()
 }
 
-// EPSG:28352 and urn:ogc:def:crs:EPSG::28352 are one map, so only the ends are compared.
-pub fn is_same_map(name: Str, other: Str) -> Bool {
-  (name.cut_last(':').1 else name) == (other.cut_last(':').1 else other)
+// EPSG:28352 and urn:ogc:def:crs:EPSG::28352 are one map, so only a name's end counts.
+fn map_code(name: Str) -> Str { name.cut_last(':').1 else name }
+
+pub fn is_same_map(name: Str, other: Str) -> Bool { map_code(name) == map_code(other) }
+
+pub fn is_web_mercator(name: Str) -> Bool {
+  map_code(name) is "3857" | "3785" | "900913" | "102100" | "102113"
 }
 
 fn zones_in(document: json.Doc) -> Layer<Zone> {
