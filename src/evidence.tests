@@ -1,3 +1,4 @@
+import file_details
 import system { FakeDisk }
 import tasks
 
@@ -36,6 +37,22 @@ test "a grid that's edited in place after it was checked gives no figures" {
   loaded = load("c", max_open: each(0, 4))
   expect tasks.sleep(1s) == :woke
   io.open_to_write("c/clear.bil").write_at(1, [1])
+  expect loaded.examine(:patches) fails io.Error { reason: :changed, .. }
+}
+
+// This is what `cp -p` does, from a file with the same size and times.
+fn overwrite_keeping_times(path: Path, cells: [u8]) {
+  file = io.open_to_write(path)
+  before = file_details.metadata_of(file)
+  file.resize(0)
+  file.write_at(0, cells)
+  file_details.set_times(path, before.modified, before.accessed)
+}
+
+test "a grid that's overwritten with its size and times kept gives no figures" {
+  loaded = load("c", max_open: 4)
+  expect tasks.sleep(1s) == :woke
+  overwrite_keeping_times("c/b.bil", [1, 1])
   expect loaded.examine(:patches) fails io.Error { reason: :changed, .. }
 }
 
