@@ -56,6 +56,43 @@ test "a grid that's overwritten with its size and times kept gives no figures" {
   expect loaded.examine(:patches) fails io.Error { reason: :changed, .. }
 }
 
+type Meddling = read | copy_away | overwrite | overwrite_and_undo | replace | swap_and_undo
+
+test "any change to any grid or mask ends the run, whatever is put back, and reading doesn't" {
+  loaded = load("c", max_open: each(0, 4))
+  expected = loaded.examine(:patches)
+  expect tasks.sleep(1ms) == :woke
+
+  path: Path = "c/{each("a", "b", "clear")}.bil"
+  cells = io.read(path)
+  meddling = each(Meddling.all)
+  match meddling {
+    :read => {}
+    :copy_away => file_details.copy_with_times(path, "c/spare")
+    :overwrite => overwrite_keeping_times(path, [0, 1])
+    :overwrite_and_undo => {
+      overwrite_keeping_times(path, [0, 1])
+      overwrite_keeping_times(path, cells)
+    }
+    :replace => {
+      file_details.copy_with_times(path, "c/spare")
+      overwrite_keeping_times("c/spare", [0, 1])
+      io.rename("c/spare", path)
+    }
+    :swap_and_undo => {
+      io.rename(path, "c/spare")
+      io.save(path, [0, 1])
+      io.rename("c/spare", path)
+    }
+  }
+
+  if meddling is :read | :copy_away {
+    expect loaded.examine(:patches) == expected
+  } else {
+    expect loaded.examine(:patches) fails io.Error { reason: :changed, .. }
+  }
+}
+
 test "a cloud mask may be used again, but a vegetation grid may not" {
   [a, b, a_cloud, b_cloud] =
     List.filled_by(4, _ => "{each("a", "b", "clear")}.bil") else panic("there are four")
