@@ -47,7 +47,7 @@ None.
 - A case is refused as Web Mercator if that part is 3857, 3785, 900913, 102100 or 102113 in either file, whatever the other has. The file and its map are named, and it's the zones' if both have one.
 - A grid is refused if its cells are under 0.01 across (it's probably in degrees), its header has a line that isn't understood, its NODATA isn't a byte, or its size isn't what the header says. So is a cloud mask with NODATA 0, and a header that stops at a NODATA of 1 to 25 with no line ending, since that may be the start of a longer number.
 - A case is refused if some vegetation headers have a NODATA and others don't, and the earliest survey's header that lacks one is named. The values may differ, and cloud masks aren't compared.
-- A grid that changes while it's being read ends the run with no figures.
+- A grid or a cloud mask that changes while it's being read ends the run with 2 and no figures, even if its size and modification time are kept. Any change that the system records for the file counts, so new permissions or a new hard link do too. Reading it doesn't.
 - Patches are numbered within each zone by the date first seen cleared, the date last seen intact, first losses before repeats, category, and then from north to south.
 - The report repeats the patches' heading every 1,000 rows, of which a `small` row is one. In CSV, a name that a spreadsheet would run or convert gets a leading apostrophe.
 - `--csv zones` and `--csv patches` begin with the UTF-8 byte-order mark if any zone's name or permit's id has a character outside ASCII, even one that's in neither table. Otherwise they have none, and the report and `--csv together` never have.

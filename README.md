@@ -85,6 +85,10 @@ them yourself.
 - **A partial download that isn't marked** by `exceededTransferLimit`, or by a number in
   `numberMatched` or `totalFeatures` at the file's top. A total of `"unknown"` or `"2"` is ignored, as
   are `numberReturned` and a link to a next page. Nor does a total show that a search was too narrow.
+- **A change in mid-run that the system doesn't record.** A run ends with 2 if a grid or a mask gets a
+  new size, modification time or change time, as it does from `cp -p` or even `chmod`. That can miss
+  `cp -p` on a FAT disk or a network share, a write through a memory mapping, and one that was under
+  way as the run began, or in the same tick of the disk's clock. So finish copying a case first.
 
 ## What the tables say
 
@@ -194,8 +198,7 @@ All the zones together are checked like a zone, whenever they're to be printed.
 
 **Only tested**
 - Parsing the files and the settings, choosing each survey's files and NODATA, and noticing that a
-  grid has changed. Overwriting one in place is missed if its size and modification time are kept
-  (REVIEWS.md).
+  grid has changed.
 - Refusing permits in degrees, partial downloads, different maps and overlapping rings. That sound
   evidence isn't refused, and that the report counts every permit with an area off the grids.
 - Choosing the rows to scan, handing every stripe to the cores and passing their results on

@@ -1,10 +1,12 @@
 // Reads a case's folder. This is the only module that touches files.
 import cores
+import file_details
 import io
 import json
 import parallel
+import system { FileTime }
 import time
-import unix { Process }
+import unix { Metadata, Process }
 import ./bands { Source }
 import ./cases { Case, Permit, Zone }
 import ./findings { Findings, Gatherer }
@@ -23,9 +25,18 @@ import ./geojson { Layer }
 // Evidence that can't be used as it is.
 pub data Refusal { file: Text, reason: Text }
 
+// Which file this is, and which version of it. `cp -p` puts `modified` back, but only the system
+// sets `changed`. The time of the last access is left out, since other programs may read the file.
+data Stamp { device: Int, inode: Int, size: Int, modified: FileTime, changed: FileTime }
+
+fn Stamp.of(file: io.File) -> Stamp {
+  Metadata { device, inode, size, modified, changed, .. } = file_details.metadata_of(file)
+  Stamp { device, inode, size, modified, changed }
+}
+
 // A .bil file, as it was when its size was checked. It's kept open if the system allows that many.
-type Raster { name: Text, path: Path, header: Header, stat: io.Stat, file: io.File? }
-  claim @stat.size == @header.grid.columns * @header.grid.rows
+type Raster { name: Text, path: Path, header: Header, stamp: Stamp, file: io.File? }
+  claim @stamp.size == @header.grid.columns * @header.grid.rows
 
 type Survey { vegetation: Raster, cloud: Raster }
 
@@ -51,8 +62,8 @@ pub type Evidence {
 spec fn has_own_vegetation(surveys: [Survey]) -> Bool {
   every at, survey in surveys {
     every other_at, other in surveys {
-      survey.vegetation.stat != other.cloud.stat
-        and (at == other_at or survey.vegetation.stat != other.vegetation.stat)
+      survey.vegetation.stamp != other.cloud.stamp
+        and (at == other_at or survey.vegetation.stamp != other.vegetation.stamp)
     }
   }
 }
@@ -172,18 +183,18 @@ fn check_raster(folder: Path, name: Str, keeps_open: Bool) -> Raster {
   stem = name.strip_suffix(".bil") else fail Refusal { file: name, reason: "isn't a .bil file" }
   path = path_in(folder, name)
   file = io.open(path)
-  stat = file.stat()
+  stamp = Stamp.of(file)
   text = io.read_text(path_in(folder, "{stem}.hdr"))
   header = headers.parse(text) catch e { fail Refusal { file: "{stem}.hdr", reason: e.reason } }
   Grid { columns, rows, .. } = header.grid
-  if columns.checked_mul(rows) != stat.size {
+  if columns.checked_mul(rows) != stamp.size {
     fail Refusal {
       file: name,
-      reason: "has {stat.size} bytes, but should have {columns} by {rows}",
+      reason: "has {stamp.size} bytes, but should have {columns} by {rows}",
     }
   }
 
-  Raster { name, path, header, stat, file: if keeps_open { file } else { none } }
+  Raster { name, path, header, stamp, file: if keeps_open { file } else { none } }
 }
 
 fn check_survey(folder: Path, listed: Listed, keeps_open: Bool) -> Survey {
@@ -219,19 +230,19 @@ fn shared_grid(surveys: [Survey]) -> Grid {
 }
 
 // A grid that's named twice is a slip in case.json, which would give a survey the wrong ground or
-// the wrong cloud. A Stat has the file's identity, so this sees through links.
+// the wrong cloud. A Stamp has the file's identity, so this sees through links.
 fn check_own_vegetation(surveys: [Survey], dates: [time.Date]) {
   claim if succeeds { has_own_vegetation(surveys) }
 
   for at, survey in surveys {
-    Raster { name, stat, .. } = survey.vegetation
+    Raster { name, stamp, .. } = survey.vegetation
     used = "{name} is the vegetation of {dates[at]}"
     for other_at, other in surveys {
-      if other.cloud.stat == stat {
+      if other.cloud.stamp == stamp {
         fail Refusal { file: "case.json", reason: "{used}, so it can't be a cloud mask too" }
       }
 
-      if other_at != at and other.vegetation.stat == stat {
+      if other_at != at and other.vegetation.stamp == stamp {
         fail Refusal {
           file: "case.json",
           reason: "{used}, so it can't be that of {dates[other_at]} too",
@@ -351,13 +362,13 @@ fn Raster.read(self, at: Int, edit into: [u8]) {
   if @file is some(file) { return read_whole(file, at, edit into) }
   file = io.open(@path)
   read_whole(file, at, edit into)
-  if file.stat() != @stat { fail file.error(:changed) }
+  if Stamp.of(file) != @stamp { fail file.error(:changed) }
 }
 
 // This goes by the file's name, so it also notices if another file has taken its place.
 fn Raster.check_unchanged(self) {
   file = io.open(@path)
-  if file.stat() != @stat { fail file.error(:changed) }
+  if Stamp.of(file) != @stamp { fail file.error(:changed) }
 }
 
 fn Evidence.read(self, source: Source, at: Size, edit into: [u8]) {
