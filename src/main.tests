@@ -1272,3 +1272,78 @@ test "either file is refused exactly if it names Web Mercator, whatever the othe
     }
   })
 }
+
+// The corners are in metres east and south of a yearly case's north-west corner.
+fn ring_through(corners: [(Int, Int)]) -> Text {
+  points = corners.map(((east, south)) => "[{500_000 + east},{8_000_000 - south}]")
+  "[{points.join(",")},{points[0]}]"
+}
+
+test "a slanting spike covers no ground, but a sliver a millimetre wide does" with scenarios {
+  ring = ring_through([
+    (0, 0),
+    (20, 0),
+    (20, 4),
+    (56, 16),
+    (38, 10),
+    (20, 4),
+    (20, 25),
+    (38, 25),
+    (20, 26),
+    (20, 30),
+    (0, 30),
+  ])
+  with_flats(() => {
+    write_features("permits", [river_permit("CP-1", [ring.replace("7999974", "7999974.999")])])
+    expect run_command("c --csv patches").stdout.lines()[1..] == [
+      "Flats,1,unpermitted,first,2023-07-01,2024-07-01,,10,0.1000,0,500020,7999970,500060,8000000",
+      "Flats,2,uncertain,first,2023-07-01,2024-07-01,CP-1,2,0.0200,0,500020,7999970,500040,7999980",
+      "Flats,3,permitted,first,2023-07-01,2024-07-01,CP-1,6,0.0600,0,500000,7999970,500020,8000000",
+    ]
+  })
+}
+
+test "a slit from a permit's outline to its hole leaves the ground permitted" with scenarios {
+  ring = ring_through([
+    (0, 0),
+    (60, 0),
+    (60, 30),
+    (0, 30),
+    (0, 15),
+    (30, 15),
+    (30, 20),
+    (40, 20),
+    (40, 10),
+    (30, 10),
+    (30, 15),
+    (0, 15),
+  ])
+  with_flats(() => {
+    write_features("permits", [river_permit("CP-1", [ring])])
+    expect run_command("c --csv patches").stdout.lines()[1..] == [
+      "Flats,1,unpermitted,first,2023-07-01,2024-07-01,,1,0.0100,0,500030,7999980,500040,7999990",
+      "Flats,2,permitted,first,2023-07-01,2024-07-01,CP-1,17,0.1700,0,500000,7999970,500060,8000000",
+    ]
+  })
+}
+
+test "a seam between two polygons of one permit leaves its cells uncertain" with scenarios {
+  halves = river_permit("CP-1", ["[{block(0, 25, 3)}]", "[{block(25, 60, 3)}]"])
+  with_flats(() => {
+    write_features("permits", [halves.replace("Polygon", "MultiPolygon")])
+    expect run_command("c --csv together").stdout.contains("\nuncertain,3,")
+  })
+}
+
+test "a permit whose ring is given twice gives no figures" with scenarios {
+  ring = ring_through([(25, 5), (55, 5), (55, 25), (25, 25)])
+  with_flats(() => {
+    write_features("permits", [
+      river_permit("CP-1", [block(0, 20, 3)]),
+      river_permit("CP-2", [ring, ring]),
+    ])
+    expect refusal()
+      == "permits.geojson: CP-2 has an area that encloses no ground, such as a line or a ring "
+        + "that's given twice. Redraw it, with each ring once"
+  })
+}
