@@ -5,7 +5,9 @@ import ./cases { Case, Permit, Zone }
 import ./grid { Grid, Point }
 import ./permits { Period }
 import ./plain { Survey }
-import ./plain_geometry { any_polygon, is_misplaced_in_degrees, is_outside, small_grid }
+import ./plain_geometry {
+  any_polygon, box, encloses_ground, is_misplaced_in_degrees, is_off_grid, is_outside, small_grid,
+}
 import ./polygons { Polygon }
 
 // The days are few, so that permits often begin or end on a survey's day, or follow each other.
@@ -48,7 +50,8 @@ fn untangle(edit polygon: Polygon) {
 }
 
 // A case that the program accepts: its zones stay on the grid, and so does one permit. Some permits
-// have several areas, and an area that's off the grid is too far away to be in degrees.
+// have several areas. Each encloses some ground, and one that's off the grid is too far away to be
+// in degrees.
 pub fn any_acceptable_case() -> Case {
   var case = any_case()
   Grid { corner, cell_width, cell_height, columns, rows } = case.grid
@@ -64,15 +67,19 @@ pub fn any_acceptable_case() -> Case {
   }
 
   for at, permit in copy case.permits {
-    if at == 0 {
-      case.permits[0].area.rings[0][0] = Point { east: corner.east + 1, north: corner.north - 1 }
-    } else if Sim.below(3) == 0 {
+    if at > 0 and Sim.below(3) == 0 {
       case.permits[at] = Permit { ..case.permits[at - 1], area: permit.area }
     }
   }
 
-  for edit permit in case.permits {
+  in_first_cell = Point { east: corner.east + 1, north: corner.north - 1 }
+  for at, edit permit in case.permits {
+    if at == 0 { permit.area.rings[0][0] = in_first_cell }
     untangle(edit permit.area)
+    if not encloses_ground(permit.area) or at == 0 and is_off_grid(permit.area, case.grid) {
+      permit.area = box(corner, in_first_cell)
+    }
+
     if not is_misplaced_in_degrees(permit.area, case.grid) { continue }
     permit.area.rings =
       permit.area.rings.map(ring => ring.map(point => Point { ..point, north: point.north + 1000 }))
@@ -87,6 +94,63 @@ pub fn any_area_near_degrees() -> Polygon {
   corners =
     List.filled_by(3, _ => Point { east: sim.one_of(coordinates), north: sim.one_of(coordinates) })
   Polygon { rings: [corners] }
+}
+
+// A path of a few straight legs, which may go far enough to join a stray area to the grid.
+fn any_path_from(start: Point, grid: Grid) -> List<Point> {
+  var path: List<Point> = [start]
+  for at in 0..1 + Sim.below(3) {
+    length = Sim.below(sim.one_of([9, 200]))
+    onward = Point {
+      east: path[at].east + length * (Sim.below(7) - 3),
+      north: path[at].north + length * (Sim.below(7) - 3),
+    }
+
+    path.push(sim.one_of([onward, plain_geometry.any_point(grid)]))
+  }
+
+  path
+}
+
+// The same path from its other end, with other corners along its legs.
+fn any_way_back(path: [Point]) -> List<Point> {
+  var back = List<Point>()
+  for at in reverse 1..path.size {
+    back.push(path[at])
+    steps = plain_geometry.steps(path[at], path[at - 1])
+    for _ in 0..min(Sim.below(3), steps.size) { back.push(sim.one_of(steps).1) }
+  }
+
+  back + [path[0]]
+}
+
+// Adds a spike, a ring with no width or a ring that's given twice, or joins two rings by a slit.
+pub fn with_empty_stretch(area: Polygon, grid: Grid) -> Polygon {
+  var rings = area.rings
+  ring = Sim.below(rings.size)
+  at = Sim.below(rings[ring].size)
+  (before, after) = (copy rings[ring][..at + 1], copy rings[ring][at..])
+  match Sim.below(4) {
+    0 if ring < rings.size - 1 => {
+      other = rings.remove(rings.size - 1)
+      rings[ring] = before + other + [other[0]] + after
+    }
+    1 => {
+      path = any_path_from(plain_geometry.any_point(grid), grid)
+      rings.push(path + any_way_back(path))
+    }
+    2 => {
+      path = any_path_from(plain_geometry.any_point(grid), grid)
+      closed = path + [path[0]]
+      rings += [any_way_back(closed), closed]
+    }
+    else => {
+      path = any_path_from(after[0], grid)
+      rings[ring] = before + path[1..] + any_way_back(path)[1..] + after[1..]
+    }
+  }
+
+  Polygon { rings }
 }
 
 // A cell usually copies a neighbour, so that patches have some size and shape.

@@ -3,7 +3,7 @@ import csv
 import sim
 import server/scenarios { CommandResult, read_file, run_command, write_file }
 import ./cases { Permit }
-import ./grid { Point }
+import ./grid { Grid, Point }
 import ./made_up
 import ./plain
 import ./plain_geometry
@@ -371,8 +371,11 @@ test "any case gets figures only if no area off the grids could be in degrees" (
 
   misplaced =
     case.permits.first_where(it => plain_geometry.is_misplaced_in_degrees(it.area, case.grid))
+  empty = case.permits.first_where(it => not plain_geometry.encloses_ground(it.area))
   with_made_up(case, made_up.any_acceptable_surveys(case), () => {
-    if misplaced is some(first) {
+    if empty is some(first) {
+      expect (refusal() else "accepted").contains("{first.id} has an area that encloses no ground")
+    } else if misplaced is some(first) {
       expect (refusal() else "accepted").starts_with("permits.geojson: {first.id} has an area off")
     } else {
       expect refusal() is none
@@ -1345,5 +1348,61 @@ test "a permit whose ring is given twice gives no figures" with scenarios {
     expect refusal()
       == "permits.geojson: CP-2 has an area that encloses no ground, such as a line or a ring "
         + "that's given twice. Redraw it, with each ring once"
+  })
+}
+
+test "no stretch of a permit's outline that has no width changes anything" (_seed: u64)
+    with scenarios {
+  case = made_up.any_acceptable_case()
+  surveys = made_up.any_acceptable_surveys(case)
+  var redrawn = copy case
+  for edit it in redrawn.permits {
+    for _ in 0..1 + Sim.below(3) {
+      area = made_up.with_empty_stretch(it.area, case.grid)
+      if not plain_geometry.has_straddling_ring(area) { it.area = area }
+    }
+  }
+
+  files = written_out.files_of(redrawn, surveys)
+  with_made_up(case, surveys, () => {
+    before = run_command("c")
+    for (name, bytes) in files { write_file("c/{name}", bytes) }
+    expect before.exit_code == 0 and run_command("c") == before
+  })
+}
+
+test "any area with no width is refused in a permit, wherever it is, but not in a zone" (_seed: u64)
+    with scenarios {
+  cells = Grid {
+    corner: Point { east: 0, north: 0 },
+    cell_width: 10,
+    cell_height: 10,
+    columns: 6,
+    rows: 3,
+  }
+
+  spot = sim.one_of([Point { east: 25, north: -15 }, Point { east: 900, north: 900 }])
+  var area = Polygon { rings: [[spot, spot, spot]] }
+  for _ in 0..Sim.below(4) {
+    more = made_up.with_empty_stretch(area, cells)
+    if not plain_geometry.has_straddling_ring(more) { area = more }
+  }
+
+  rings = area.rings.map(ring => ring_through(ring.map(point => (point.east, -point.north))))
+  var parts = List.filled(Sim.below(3), "[{block(0, 20, 3)}]")
+  parts.insert(Sim.below(parts.size + 1), "[{rings.join(",")}]")
+  with_flats(() => {
+    write_zones([("Flats", 0, 60), ("Fence", 25, 25)], rows: 3)
+    expect refusal() is none
+    write_features("permits", [river_permit("CP-1", parts).replace("Polygon", "MultiPolygon")])
+    expect (refusal() else "accepted").contains("CP-1 has an area that encloses no ground")
+  })
+}
+
+test "a spike from a hole to beyond the outline is still a ring that overlaps" with scenarios {
+  hole = ring_through([(10, 10), (20, 10), (50, 10), (20, 10), (20, 20)])
+  with_flats(() => {
+    write_features("permits", [river_permit("CP-1", [block(0, 30, 3), hole])])
+    expect (refusal() else "accepted").contains("CP-1 has a ring that's partly outside")
   })
 }

@@ -3,7 +3,7 @@
 import ./cases { Case, Permit, Zone }
 import ./categories { Category }
 import ./patches { Kind, Patch }
-import ./plain_geometry { cuts, has_centre }
+import ./plain_geometry { covers_only_part, has_centre }
 import ./tallies { Bounds, Tally }
 
 // One survey's files, with a byte for each cell.
@@ -36,7 +36,7 @@ fn judge(case: Case, cell: Cell, last_intact: Size, first_cleared: Size) -> (Cat
   days = case.dates[last_intact].through(case.dates[first_cleared]).map(date => date.day_number())
   var touching = List<Size>(), whole = List<Permit>()
   for number, permit in case.permits {
-    is_cut = cuts(permit.area, case.grid, cell.row, cell.column)
+    is_cut = covers_only_part(permit.area, case.grid, cell.row, cell.column)
     is_inside = has_centre(permit.area, case.grid, cell.row, cell.column)
     if (is_cut or is_inside) and days.any(day => is_in_force(permit, day)) { touching.push(number) }
     if is_inside and not is_cut { whole.push(permit) }
