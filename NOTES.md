@@ -15,6 +15,7 @@ None.
 9. Evidence that's refused gives no figures, whichever table is asked for. The run exits with 1, and says what to mend.
 10. A case with neither `confirm_sightings` nor `list_from_cells` gets the figures that it got before there were such settings, about as quickly.
 11. The figures for all the zones together count each cell that's in any zone once, however many zones it's in, and no other cell. Their nine categories add up to their `total`, and the report and `--csv together` give the same figures.
+12. A stretch of a permit's outline that has no width changes no figure.
 
 ## Other rules
 - `confirm_sightings` is from 1 to 8 and fewer than the surveys, and `list_from_cells` is from 1 to 1,000,000. Each is 1 if it's left out. Any other value is refused with the setting's name, even `null`, `"2"` or `2.0`, as it is for `intact_from`.
@@ -31,6 +32,8 @@ None.
 - A point is in a polygon if it's inside an odd number of its rings. A MultiPolygon is all of its polygons together.
 - A polygon of a zone or a permit is refused if a later ring has one corner outside the first ring, and another inside or on it. A hole may touch the outline from inside, and a ring may be wholly apart. Corners are compared exactly, once they're rounded to a micrometre, so a hole that touches partway along a slanting side is refused if its corner rounds to the outside.
 - A permit whose outline only runs along a cell's border doesn't touch that cell. A cell that two adjoining permits cover half each is uncertain.
+- Where one polygon of a permit runs exactly back along itself, in one ring or two, so that both sides are inside or both outside, that stretch is no boundary. The figures, each patch's `permits`, and whether the area is off the grids or seems to be in degrees are as if it weren't drawn. A sliver with any width after rounding counts, as does a seam between two polygons. Zones, and the check on a later ring's corners, go by the rings as they're drawn.
+- A permit is refused if any of its areas encloses no ground, as a line or a ring given twice doesn't, even if that area is off the grids.
 - Permits that follow each other with no day between count as unbroken cover.
 - Several features may share a permit's id, but not a zone's name. A permit has to have both dates, so give one that never ends the date 9999-12-31.
 - Surveys may be listed in any order, but no two may share a date or a vegetation file, and a vegetation file can't be a cloud mask too. That holds through links, but a copy counts as another file. Surveys may share a cloud mask.

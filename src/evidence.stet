@@ -8,6 +8,7 @@ import system { FileTime }
 import time
 import unix { Metadata, Process }
 import ./bands { Source }
+import ./boundaries
 import ./cases { Case, Permit, Zone }
 import ./findings { Findings, Gatherer }
 import ./grid { Grid }
@@ -291,6 +292,19 @@ fn check_zones(case: Case) {
   }
 }
 
+// A permit goes by the ground that it encloses. This has to follow `check_rings`, which goes by the
+// rings as they were drawn.
+fn trim_areas(edit permits: [Permit]) {
+  permits.parallel_each((_, edit permit) => boundaries.trim(edit permit.area))
+  if permits.first_where(permit => permit.area.rings.is_empty()) is some(empty) {
+    fail Refusal {
+      file: "permits.geojson",
+      reason: "{empty.id} has an area that encloses no ground, such as a line or a ring that's "
+        + "given twice. Redraw it, with each ring once",
+    }
+  }
+}
+
 const same_map = "Are its coordinates metres on the grids' map?"
 
 fn could_be_degrees(area: Polygon) -> Bool {
@@ -337,7 +351,7 @@ pub fn load(folder: Path, max_open: Int) -> Evidence {
   check_not_web_mercator("zones.geojson", zones.map_name)
   check_not_web_mercator("permits.geojson", permits.map_name)
   check_one_map(zones, permits)
-  case = Case {
+  var case = Case {
     grid: cells,
     intact_from: listing.intact_from,
     confirm_sightings: listing.confirm_sightings,
@@ -351,6 +365,7 @@ pub fn load(folder: Path, max_open: Int) -> Evidence {
   check_no_data(surveys)
   check_rings(case)
   check_zones(case)
+  trim_areas(edit case.permits)
   Evidence { stray_permits: stray_permits(case), case, surveys }
 }
 
