@@ -78,8 +78,55 @@ fn rings_through(ends: [End]) -> List<List<Point>> {
   rings
 }
 
+// Where a side starts and stops along its line. Sides on one line have the same `line`, and others
+// very seldom do.
+data Reach { line: Int, from: Int, to: Int }
+
+inline fn Reach.of(a: Point, b: Point) -> Reach {
+  is_steep = (b.north - a.north).abs() > (b.east - a.east).abs()
+  (p, q) = if is_steep {
+    ((a.north, a.east), (b.north, b.east))
+  } else {
+    ((a.east, a.north), (b.east, b.north))
+  }
+
+  (start, stop) = if p.0 < q.0 { (p, q) } else { (q, p) }
+  (run, rise) = (stop.0 - start.0, stop.1 - start.1)
+
+  // A float holds any run or rise exactly, so equal ratios are rounded alike.
+  slope = F64(rise) / F64(run)
+  intercept = start.1 - Int((i128(start.0) * rise).floor_div(run))
+  Reach {
+    line: Int.wrap(slope.bits()) +% (2 * intercept + Int(is_steep)),
+    from: start.0,
+    to: stop.0,
+  }
+}
+
+// Nearly every polygon passes this, which is much quicker than redrawing it.
+fn is_plainly_all_boundary(polygon: Polygon) -> Bool {
+  var reaches = List<Reach>()
+  reaches.reserve(polygon.rings.sum(ring => ring.size))
+  for ring in polygon.rings {
+    if ring.all(point => point == ring[0]) { return false }
+    for at, point in ring {
+      previous = ring[if at == 0 { ring.size - 1 } else { at - 1 }]
+      if previous != point { reaches.push(Reach.of(previous, point)) }
+    }
+  }
+
+  parallel.sort_by(edit reaches, reach => (reach.line, reach.from))
+  for at in 1..reaches.size {
+    (earlier, later) = (reaches[at - 1], reaches[at])
+    if earlier.line == later.line and later.from < earlier.to { return false }
+  }
+
+  true
+}
+
 // Leaves out every stretch that has no width. A polygon that encloses no ground is left with no
 // rings. The first ring needn't be the outline any more.
 pub fn trim(edit polygon: Polygon) {
+  if is_plainly_all_boundary(polygon) { return }
   polygon = Polygon { rings: rings_through(boundary_ends(polygon)) }
 }

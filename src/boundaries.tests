@@ -51,3 +51,9 @@ test "the thinnest sliver across the whole map is kept" {
   trim(edit sliver)
   expect sliver.rings.map(ring => Set.of(ring)) == [Set.of(corners)]
 }
+
+test "an ordinary outline isn't redrawn, even with repeated corners and several sides on a line" {
+  corners = [(0, 0), (3, 1), (3, 1), (6, 2), (6, 9), (4, 9), (4, 5), (2, 5), (2, 9), (0, 9)]
+  ring = corners.map(((east, north)) => Point { east, north })
+  expect is_plainly_all_boundary(Polygon { rings: [ring] })
+}
