@@ -4,19 +4,24 @@
 // end of a side. So where two sides on one line end at the same point, those ends cancel, and the
 // ends that are left on each line pair up into the boundary's sides.
 import parallel
-import ./grid { Point }
-import ./polygons { Polygon }
+import ./grid { Grid, Point }
+import ./polygons { Edge, Place, Polygon, edge_between, edges_of, ring_edges }
+
+part proofs/boundaries
 
 // A line's direction, in lowest terms. It's southward, or else due east.
 data Heading { east: Int, south: Int }
 
 fn Heading.between(a: Point, b: Point) -> Heading {
   require a != b
+  claim any count: Int { result.leads(a, b, count) }
 
   (east, south) = (b.east - a.east, a.north - b.north)
   steps = east.gcd(south)
   sign = if south > 0 or south == 0 and east > 0 { 1 } else { -1 }
-  Heading { east: sign * (east / steps), south: sign * (south / steps) }
+  heading = Heading { east: sign * (east / steps), south: sign * (south / steps) }
+  prove heading.leads(a, b, sign * steps)
+  heading
 }
 
 // One end of a side.
@@ -29,14 +34,35 @@ fn End.order(self) -> (Int, Int, i128, Int, Int) {
 }
 
 fn all_ends(polygon: Polygon) -> List<End> {
+  claim are_ends_of(result, polygon)
+
   var ends = List<End>()
-  for ring in polygon.rings {
+  for done, ring in polygon.rings {
+    invariant every grid: Grid {
+      every place: Place {
+        stand_for(ends, edges_of(grid, polygon.rings[..done]), grid, place)
+      }
+    }
+
     for at, point in ring {
+      invariant every grid: Grid {
+        every place: Place {
+          stand_for(
+            ends,
+            edges_of(grid, polygon.rings[..done]) + ring_edges(grid, ring, at),
+            grid,
+            place,
+          )
+        }
+      }
+
       previous = ring[if at == 0 { ring.size - 1 } else { at - 1 }]
       if previous == point { continue }
       heading = Heading.between(previous, point)
-      ends.push(End { heading, point: previous })
-      ends.push(End { heading, point })
+      (start, stop) = (End { heading, point: previous }, End { heading, point })
+      proof are_ends_of_side(start, stop)
+      ends.push(start)
+      ends.push(stop)
     }
   }
 
@@ -45,9 +71,17 @@ fn all_ends(polygon: Polygon) -> List<End> {
 
 // The first two are the ends of one of the boundary's sides, the next two of another, and so on.
 fn boundary_ends(polygon: Polygon) -> List<End> {
+  claim are_ends_of(result, polygon)
+
   var ends = all_ends(polygon), left = List<End>()
   parallel.sort_by(edit ends, end => end.order())
-  for end in ends {
+  for at, end in ends {
+    invariant every grid: Grid {
+      every place: Place {
+        enclose(left, grid, place) == enclose(ends[..at], grid, place)
+      }
+    }
+
     if left.last() == end { _ = left.pop() } else { left.push(end) }
   }
 
@@ -127,6 +161,17 @@ fn is_plainly_all_boundary(polygon: Polygon) -> Bool {
 // Leaves out every stretch that has no width. A polygon that encloses no ground is left with no
 // rings. The first ring needn't be the outline any more.
 pub fn trim(edit polygon: Polygon) {
+  // No point of the map is gained or lost.
+  claim every grid: Grid {
+    every place: Place {
+      if place.zoom > 0 {
+        polygon.contains(grid, place) == (old polygon).contains(grid, place)
+      }
+    }
+  }
+
   if is_plainly_all_boundary(polygon) { return }
-  polygon = Polygon { rings: rings_through(boundary_ends(polygon)) }
+  ends = boundary_ends(polygon)
+  polygon = Polygon { rings: rings_through(ends) }
+  if boundary_ends(polygon) != ends { panic("the new rings should have the same boundary") }
 }

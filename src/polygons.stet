@@ -11,9 +11,9 @@ pub data Polygon { rings: List<List<Point>> }
 
 // A side of a polygon, with its northern end first. x runs east and y runs south from the grid's
 // corner, in half micrometres, so that a cell's centre is a whole number too.
-data Edge { top_x: Int, top_y: Int, bottom_x: Int, bottom_y: Int }
+pub data Edge { top_x: Int, top_y: Int, bottom_x: Int, bottom_y: Int }
 
-spec fn edge_between(grid: Grid, a: Point, b: Point) -> Edge {
+pub spec fn edge_between(grid: Grid, a: Point, b: Point) -> Edge {
   (top, bottom) = if a.north >= b.north { (a, b) } else { (b, a) }
   Edge {
     top_x: 2 * (top.east - grid.corner.east),
@@ -24,7 +24,7 @@ spec fn edge_between(grid: Grid, a: Point, b: Point) -> Edge {
 }
 
 // The sides that end at the ring's first `points` points.
-spec fn ring_edges(grid: Grid, ring: [Point], points: Int) -> [Edge] {
+pub spec fn ring_edges(grid: Grid, ring: [Point], points: Int) -> [Edge] {
   require 0 <= points <= ring.size
   claim every edge in result { edge.top_y <= edge.bottom_y }
 
@@ -33,7 +33,7 @@ spec fn ring_edges(grid: Grid, ring: [Point], points: Int) -> [Edge] {
   ring_edges(grid, ring, points - 1) + [edge_between(grid, previous, ring[points - 1])]
 }
 
-spec fn edges_of(grid: Grid, rings: [List<Point>]) -> [Edge] {
+pub spec fn edges_of(grid: Grid, rings: [List<Point>]) -> [Edge] {
   claim every edge in result { edge.top_y <= edge.bottom_y }
 
   last = rings.last() else return []
@@ -48,13 +48,13 @@ spec fn Place.is_in_box(self, west: Int, north: Int, east: Int, south: Int) -> B
 }
 
 // Positive if the place is west of the edge's line, negative if it's east, and 0 if it's on it.
-spec fn Edge.side(self, place: Place) -> Int {
+pub spec fn Edge.side(self, place: Place) -> Int {
   (place.y - place.zoom * @top_y) * (@bottom_x - @top_x)
     - (place.x - place.zoom * @top_x) * (@bottom_y - @top_y)
 }
 
 // A line due west from the place meets the edge.
-spec fn Edge.is_west_of(self, place: Place) -> Bool {
+pub spec fn Edge.is_west_of(self, place: Place) -> Bool {
   place.zoom * @top_y <= place.y < place.zoom * @bottom_y and @side(place) <= 0
 }
 
