@@ -33,11 +33,13 @@ proof fn side_is_between_its_ends(a: End, b: End, steps: Int, grid: Grid, place:
     prove steps > 0
     prove edge.side(place) == 2 * steps * a.side(grid, place)
   } else if a.point.north < b.point.north {
+    // The same, with the side drawn against its heading.
     prove steps < 0
     prove edge.side(place) == -2 * steps * b.side(grid, place)
   }
 }
 
+// The ends enclose the place just if the edges do.
 spec fn stand_for(ends: [End], edges: [Edge], grid: Grid, place: Place) -> Bool {
   place.zoom <= 0
     or enclose(ends, grid, place) == (edges.count(edge => edge.is_west_of(place)) % 2 == 1)
