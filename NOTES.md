@@ -33,7 +33,7 @@ None.
 - A polygon of a zone or a permit is refused if a later ring has one corner outside the first ring, and another inside or on it. A hole may touch the outline from inside, and a ring may be wholly apart. Corners are compared exactly, once they're rounded to a micrometre, so a hole that touches partway along a slanting side is refused if its corner rounds to the outside.
 - A permit whose outline only runs along a cell's border doesn't touch that cell. A cell that two adjoining permits cover half each is uncertain.
 - Where one polygon of a permit runs exactly back along itself, in one ring or two, so that both sides are inside or both outside, that stretch is no boundary. The figures, each patch's `permits`, and whether the area is off the grids or seems to be in degrees are as if it weren't drawn. A sliver with any width after rounding counts, as does a seam between two polygons. Zones, and the check on a later ring's corners, go by the rings as they're drawn.
-- A permit is refused if any of its areas encloses no ground, as a line or a ring given twice doesn't, even if that area is off the grids.
+- A permit is refused if any of its areas encloses no ground, even one that's off the grids. That's a line, or a ring given twice.
 - Permits that follow each other with no day between count as unbroken cover.
 - Several features may share a permit's id, but not a zone's name. A permit has to have both dates, so give one that never ends the date 9999-12-31.
 - Surveys may be listed in any order, but no two may share a date or a vegetation file, and a vegetation file can't be a cloud mask too. That holds through links, but a copy counts as another file. Surveys may share a cloud mask.

@@ -53,12 +53,13 @@ GeoJSON file declares it.
 
 Evidence that's plainly damaged is refused, with no figures and a message that says what to mend.
 That includes a NODATA in only some of the vegetation headers, a permit in degrees, a download
-that's marked as partial, zones and permits that declare different maps, and a ring with corners on
-both sides of its polygon's first ring. NOTES.md has the exact rules. A permit with any other area
+that's marked as partial, zones and permits that declare different maps or Web Mercator, a cell size
+that rounding would change too much, a permit's area that encloses no ground, and a ring with corners
+on both sides of its polygon's first ring. NOTES.md has the exact rules. A permit with any other area
 that's wholly off the grids is accepted, and the report says so near its top.
 
-These still pass for sound, and can turn lawful clearing, or none, into unpermitted clearing. Check
-them yourself.
+These still pass for sound, and can give wrong figures. Most can turn lawful clearing, or none, into
+unpermitted clearing. Check them yourself.
 
 - **A copied grid.** The grids' contents aren't compared, so a copy of one survey's grid is taken
   for another survey.
@@ -82,6 +83,11 @@ them yourself.
   ring. So two outlines that cross like a plus sign are accepted, as are one that's wholly inside or
   around the other, later rings that overlap each other, and a ring that crosses itself. Ground
   that's inside two rings is read as a hole. Put separate outlines in a MultiPolygon.
+- **A spike or a slit with any width.** One with none changes no figure. But a micrometre after
+  rounding is enough to make its cells uncertain, as when a corner on a slanting way back is rounded
+  off the line. So is a seam between separate polygons. A ring that's given twice cancels, and is
+  only refused if its polygon has no ground left. Zones, and the check on a later ring's corners, go
+  by the rings as they're drawn, so a spike can still get a case refused.
 - **A partial download that isn't marked** by `exceededTransferLimit`, or by a number in
   `numberMatched` or `totalFeatures` at the file's top. A total of `"unknown"` or `"2"` is ignored, as
   are `numberReturned` and a link to a next page. Nor does a total show that a search was too narrow.
@@ -155,9 +161,9 @@ has no names in it, and never does.
 
 The proofs hold for every input, in any run that gets as far as its figures. They all have the same
 limits:
-- They take the evidence as it was read, with lengths rounded to a micrometre. Cloud is whatever the
-  masks mark, and a permit covers whatever its rings enclose, less any holes. So they're no defence
-  against anything under "What the checks can't catch".
+- They take the evidence as it was read, with lengths rounded to a micrometre, and permits trimmed of
+  stretches with no width. Cloud is whatever the masks mark, and a permit covers whatever its rings
+  enclose, less any holes. So they're no defence against anything under "What the checks can't catch".
 - The grids are counted in stripes of rows. Dividing the rows, counting a stripe and adding it to the
   totals are each proved. That every stripe of a zone goes through those steps is only tested.
 - They end at each category's count of cells and its box. The hectares, the printed tables and the
@@ -195,19 +201,22 @@ All the zones together are checked like a zone, whenever they're to be printed.
   small ones are summed, or where there are no patches to print, a recount that goes loss by loss
   (src/recounts.stet). Both counts start from the same lost cells and the same judge, so it's the
   proofs that vouch for those.
+- Trimming gains or loses no ground. An area that's redrawn has to have the same boundary as before,
+  and it's proved that it then encloses the same points (src/boundaries.stet).
 
 **Only tested**
 - Parsing the files and the settings, choosing each survey's files and NODATA, and noticing that a
   grid has changed.
-- Refusing permits in degrees, partial downloads, different maps and overlapping rings. That sound
-  evidence isn't refused, and that the report counts every permit with an area off the grids.
+- Refusing permits in degrees or with no ground, partial downloads, different maps, Web Mercator,
+  cell sizes that round badly and overlapping rings. That sound evidence isn't refused, and that the
+  report counts every permit with an area off the grids.
 - Choosing the rows to scan, handing every stripe to the cores and passing their results on
   (`examine` in src/evidence.stet).
 - Turning the losses into patches: that none is left out, and each patch's dates, category, size,
   box, permits and regrown cells. Numbering the patches, and summing the small ones.
-- That a cell which is taken to be partly in a permit really is. Any cell that the outline passes
-  through is taken to be, even where that's a spike or a slit with no width (REVIEWS.md). That can
-  make a loss uncertain that should have been permitted or unpermitted, but can't accuse anyone.
+- That a cell which is taken to be partly in a permit really is, which needs every stretch with no
+  width to be trimmed. One that was missed could make a loss uncertain that should have been
+  permitted or unpermitted, but couldn't accuse anyone.
 - Working out hectares and map coordinates, and writing the tables. That the report and
   `--csv together` give the same figures.
 
@@ -215,8 +224,10 @@ On generated cases, the command's three CSV tables have to match a plain, cell-b
 (src/plain.tests), and so do the findings wherever the rows are divided. The patches' rows have to
 match a plain version too (src/plain_tables.tests), and the quick reading of GeoJSON has to match a
 full parse. The refusals of a lost NODATA, of degrees and of overlapping rings have to match plain
-versions on generated cases, as do the report's list of permits and the byte-order mark. The rest
-is tested on examples. All the test data is made up.
+versions on generated cases, as do the report's list of permits and the byte-order mark. So do the
+refusals of a download's total, a rounded cell size and an area with no ground. Adding spikes and
+slits to generated permits mustn't change the output. The rest is tested on examples. All the test
+data is made up.
 
 ## Speed
 
@@ -232,6 +243,9 @@ cache), with 41 zones and 1,000 permits. They're on four cores, with the output 
 Counting all the zones together adds up to about 5% to the report's times, and `--csv together` takes
 up to about 15% longer than `--csv zones`. With thousands of thin zones that don't touch, it can
 double the time and the memory.
+
+Looking for stretches with no width takes about 0.1 s for a permit's outline of 2 million corners,
+and redrawing it takes about 1.5 s if it has any.
 
 Much of that time is the system copying the grids out of its cache. They're read a band at a time,
 and only as far across as the zones reach. Each core keeps its band of every survey, at about 35 KB

@@ -68,7 +68,7 @@ These understate a figure, or get in the way:
   together.
 
 ### Bugs, worst first
-Neither is fixed, and both take unusual input.
+Both take unusual input, and have since been fixed.
 
 1. **A part of a permit's outline that has no width makes losses uncertain,** with no warning. Take
    the case that example/make.py writes, with just one permit, from 2020-01-01 to 9999-12-31. Its one
@@ -114,7 +114,7 @@ These are the limits that README.md already gave, at the owner's request. Each s
 | The same setting, and a cell is cleared, intact, cleared, cleared, cleared | It's `already_cleared`, so forest that dipped in its first sighting has no loss |
 
 ## 2027-01-08: independent review, where the last one didn't look
-The code is as the last review found it, so its two bugs are still open.
+The code was as the last review found it, so its two bugs were still open.
 
 ### What was tried
 - Long tables of patches: 400 generated cases against a flood fill, each with `list_from_cells` 1, 2
@@ -130,7 +130,7 @@ The code is as the last review found it, so its two bugs are still open.
   10,000 zones, 200 permits over all of a noisy grid, and 725 MB of permits. Each took under 8 s.
 
 ### Bugs
-There's one, and it isn't fixed. It takes very small cells, and the area at stake is tiny.
+There's one, which has since been fixed. It takes very small cells, and the area at stake is tiny.
 
 1. **On a wide grid of small cells, as from a drone, permitted ground is called unpermitted,** with
    no warning. NOTES.md says that cell sizes are rounded, and the first review saw that make a loss
