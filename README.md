@@ -245,7 +245,7 @@ up to about 15% longer than `--csv zones`. With thousands of thin zones that don
 double the time and the memory.
 
 Looking for stretches with no width takes about 0.1 s for a permit's outline of 2 million corners,
-and redrawing it takes about 1.5 s if it has any.
+and redrawing it takes about 1 s and 200 MB more if it has any.
 
 Much of that time is the system copying the grids out of its cache. They're read a band at a time,
 and only as far across as the zones reach. Each core keeps its band of every survey, at about 35 KB
