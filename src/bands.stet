@@ -210,7 +210,7 @@ pub spec fn Band.shows(
   }
 }
 
-spec fn are_apart(sighted: Sighted, words: Int) -> Bool {
+spec fn are_exclusive(sighted: Sighted, words: Int) -> Bool {
   words <= sighted.intact.size == sighted.cleared.size
     and every word in 0..words { sighted.intact[word] & sighted.cleared[word] == 0 }
 }
@@ -247,8 +247,8 @@ inline fn sight_row(
   words: Size,
   edit sighted: Sighted,
 ) {
-  proved require are_apart(sighted, first)
-  claim are_apart(sighted, first + words) and start_alike(old sighted, sighted, first)
+  proved require are_exclusive(sighted, first)
+  claim are_exclusive(sighted, first + words) and start_alike(old sighted, sighted, first)
   claim shows_bytes(sighted, first, vegetation, cloud, legend)
 
   sightings.sight_words(
@@ -288,7 +288,7 @@ pub fn Reader.sight<E>(
   while first < band.rows.size() {
     invariant first <= band.rows.size()
       and (rows_at_once == 1 or first == 0 or first == band.rows.size())
-    invariant are_apart(sighted, first * band.words)
+    invariant are_exclusive(sighted, first * band.words)
 
     at = (band.rows.first + first) * @columns + left
     size = (rows_at_once - 1) * @columns + width
@@ -296,7 +296,7 @@ pub fn Reader.sight<E>(
     fetch(:cloud(survey), at, edit @cloud[..size], read)
 
     for row in 0..rows_at_once {
-      invariant are_apart(sighted, (first + row) * band.words)
+      invariant are_exclusive(sighted, (first + row) * band.words)
       invariant every files: Files {
         if reads_match(files) {
           band.shows(sighted, band.rows.first + first + row, @columns, files, survey, legend)

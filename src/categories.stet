@@ -1,5 +1,5 @@
 // The categories that a zone's cells are divided among.
-import ./history { Outline }
+import ./history { WordState }
 import ./permits { Verdicts }
 import ./stories { Look, ground, is_lost, is_unconfirmed }
 
@@ -44,12 +44,12 @@ pub spec fn Category.fits(self, story: [Look], needed: Int) -> Bool {
 
 // Returns the cells of each category, in the table's order. The verdicts are on first confirmed
 // losses.
-pub fn categorise(outline: Outline, verdicts: Verdicts) -> [u64; category_count] {
+pub fn categorise(state: WordState, verdicts: Verdicts) -> [u64; category_count] {
   // The categories never overlap and leave no cell out.
-  claim if verdicts.divide(outline.lost)
-      and outline.standing & outline.bare == 0
-      and outline.unconfirmed & ~outline.standing == 0
-      and outline.lost & ~(outline.standing | outline.bare) == 0 {
+  claim if verdicts.divide(state.confirmed_loss)
+      and state.standing & state.bare == 0
+      and state.unconfirmed_loss & ~state.standing == 0
+      and state.confirmed_loss & ~(state.standing | state.bare) == 0 {
     every cell in 0..64 { result.count(cells => has_bit(cells, cell)) == 1 }
   }
 
@@ -61,7 +61,7 @@ pub fn categorise(outline: Outline, verdicts: Verdicts) -> [u64; category_count]
     every story: List<Look> {
       every needed: Int {
         every category: Category {
-          if outline.shows(cell, story, needed, story.size)
+          if state.shows(cell, story, needed, story.size)
               and category is not :unpermitted | :uncertain | :permitted {
             has_bit(result[Int(category)], cell) == category.fits(story, needed)
           }
@@ -70,18 +70,18 @@ pub fn categorise(outline: Outline, verdicts: Verdicts) -> [u64; category_count]
     }
   }
 
-  standing = outline.standing & ~(outline.lost | outline.unconfirmed)
-  bare = outline.bare & ~outline.lost
+  standing = state.standing & ~(state.confirmed_loss | state.unconfirmed_loss)
+  bare = state.bare & ~state.confirmed_loss
   [
     verdicts.unpermitted,
     verdicts.uncertain,
     verdicts.permitted,
-    outline.unconfirmed & ~outline.lost,
-    standing & ~outline.seen_at_end,
-    bare & ~outline.seen_at_start,
-    ~(outline.standing | outline.bare),
-    standing & outline.seen_at_end,
-    bare & outline.seen_at_start,
+    state.unconfirmed_loss & ~state.confirmed_loss,
+    standing & ~state.seen_at_end,
+    bare & ~state.seen_at_start,
+    ~(state.standing | state.bare),
+    standing & state.seen_at_end,
+    bare & state.seen_at_start,
   ]
 }
 

@@ -1,28 +1,28 @@
-// Scans the text of a GeoJSON geometry's coordinates, which is known to be valid JSON. Anything
+// Parses the text of a GeoJSON geometry's coordinates, which is known to be valid JSON. Anything
 // unusual gives none, and is left to the JSON library, which can say what's wrong with it.
 import ./grid { Coordinate, Point }
 import ./polygons { Polygon }
 
 const numeric = ascii_set("0123456789+-.eE")
 
-type Scanner { text: [u8], at: Size = 0 }
+type Parser { text: [u8], at: Size = 0 }
 
-inline fn Scanner.skip_blanks(edit self) {
+inline fn Parser.skip_blanks(edit self) {
   while @text.get(@at) is some(byte) and byte <= ' ' { @at += 1 }
 }
 
-inline fn Scanner.eat(edit self, mark: u8) -> Bool {
+inline fn Parser.eat(edit self, mark: u8) -> Bool {
   if @text.get(@at) != mark { return false }
   @at += 1
   true
 }
 
-inline fn Scanner.eat_mark(edit self, mark: u8) -> Bool {
+inline fn Parser.eat_mark(edit self, mark: u8) -> Bool {
   @skip_blanks()
   @eat(mark)
 }
 
-inline fn Scanner.number(edit self) -> [u8] {
+inline fn Parser.number(edit self) -> [u8] {
   @skip_blanks()
   start = @at
   @at = @text.skip(start, numeric)
@@ -30,7 +30,7 @@ inline fn Scanner.number(edit self) -> [u8] {
 }
 
 // Reads up to eight digits at once, and returns their value and how many there were.
-inline fn Scanner.digits(edit self) -> (Int, Size) {
+inline fn Parser.digits(edit self) -> (Int, Size) {
   each_byte: u64 = 0x0101_0101_0101_0101
   bytes = @text[@at..].load_le64_padded()
   values = bytes -% each_byte * '0'
@@ -48,7 +48,7 @@ inline fn Scanner.digits(edit self) -> (Int, Size) {
 const micrometres_in_last_place = [1_000_000, 100_000, 10_000, 1000, 100, 10, 1]
 
 // A short decimal is a whole number of micrometres, which is what rounding its float would give.
-inline fn Scanner.coordinate(edit self) -> Coordinate? {
+inline fn Parser.coordinate(edit self) -> Coordinate? {
   @skip_blanks()
   start = @at
   sign = if @eat('-') { -1 } else { 1 }
@@ -63,7 +63,7 @@ inline fn Scanner.coordinate(edit self) -> Coordinate? {
 }
 
 // Any numbers after the first two, such as a height, aren't used.
-inline fn Scanner.point(edit self) -> Point? {
+inline fn Parser.point(edit self) -> Point? {
   if not @eat_mark('[') { return none }
   east = try @coordinate()
   if not @eat_mark(',') { return none }
@@ -73,28 +73,28 @@ inline fn Scanner.point(edit self) -> Point? {
 }
 
 // A list of one item or more.
-inline fn Scanner.list<T: Owned>(edit self, item: fn(edit Scanner) -> T?) -> List<T>? {
+inline fn Parser.list<T: Owned>(edit self, item: fn(edit Parser) -> T?) -> List<T>? {
   if not @eat_mark('[') { return none }
   var items: List<T> = [try item(edit self)]
   while @eat_mark(',') { items.push(try item(edit self)) }
   if @eat_mark(']') { items } else { none }
 }
 
-fn Scanner.ring(edit self) -> List<Point>? {
-  var points = try @list(Scanner.point)
+fn Parser.ring(edit self) -> List<Point>? {
+  var points = try @list(Parser.point)
   if points.size < 4 or points.pop() != points.first() { return none }
   points.shrink_to_fit()
   points
 }
 
-fn Scanner.polygon(edit self) -> Polygon? { Polygon { rings: try @list(Scanner.ring) } }
+fn Parser.polygon(edit self) -> Polygon? { Polygon { rings: try @list(Parser.ring) } }
 
 pub fn polygon(text: [u8]) -> Polygon? {
-  var scanner = Scanner { text }
-  scanner.polygon()
+  var parser = Parser { text }
+  parser.polygon()
 }
 
 pub fn multi_polygon(text: [u8]) -> List<Polygon>? {
-  var scanner = Scanner { text }
-  scanner.list(Scanner.polygon)
+  var parser = Parser { text }
+  parser.list(Parser.polygon)
 }

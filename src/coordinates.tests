@@ -9,7 +9,7 @@ test "a number is read as its float would be" (_seed: u64) {
   number =
     "{sim.one_of(["", "-"])}{any_digits(10)}{fraction}{sim.one_of(["", "", "", "e1", "E-2"])}"
   text = "{number}{sim.one_of([",", " ]"])}"
-  var scanner = Scanner { text: text.bytes }
-  expect scanner.coordinate() == grid.from_metres(number.to_float() else panic("it's a number"))
-  expect text[scanner.at..].trim() is "," | "]"
+  var parser = Parser { text: text.bytes }
+  expect parser.coordinate() == grid.from_metres(number.to_float() else panic("it's a number"))
+  expect text[parser.at..].trim() is "," | "]"
 }

@@ -25,22 +25,22 @@ pub data Loss {
 }
 
 // What the history shows of each cell of a word. A cell is standing or bare once it has been seen.
-pub data Outline {
+pub data WordState {
   standing: u64 = 0,
   bare: u64 = 0,
-  lost: u64 = 0,         // These have had a confirmed loss.
-  unconfirmed: u64 = 0,  // These have an unconfirmed one, and may be among those too.
+  confirmed_loss: u64 = 0,
+  unconfirmed_loss: u64 = 0,  // These cells may have had a confirmed loss too.
   seen_at_start: u64,
   seen_at_end: u64,
 }
 
 // The cell has been followed through the first `surveys`.
-pub spec fn Outline.shows(self, cell: Int, story: [Look], needed: Int, surveys: Int) -> Bool {
+pub spec fn WordState.shows(self, cell: Int, story: [Look], needed: Int, surveys: Int) -> Bool {
   story.size > 0
     and has_bit(@standing, cell) == (ground(story, needed, surveys) is :standing)
     and has_bit(@bare, cell) == (ground(story, needed, surveys) is :bare)
-    and has_bit(@lost, cell) == is_lost_by(story, needed, surveys)
-    and has_bit(@unconfirmed, cell) == is_unconfirmed_by(story, needed, surveys)
+    and has_bit(@confirmed_loss, cell) == is_lost_by(story, needed, surveys)
+    and has_bit(@unconfirmed_loss, cell) == is_unconfirmed_by(story, needed, surveys)
     and has_bit(@seen_at_start, cell) == (story[0] is not :hidden)
     and has_bit(@seen_at_end, cell) == (story[story.size - 1] is not :hidden)
 }
@@ -65,15 +65,15 @@ pub spec fn are_sound(seen: [Sighted], words: Int) -> Bool {
   every sighted in seen { sighted.is_sound(words) }
 }
 
-spec fn is_outline(
-  outline: Outline,
+spec fn is_state_after(
+  state: WordState,
   seen: [Sighted],
   needed: Int,
   word: Int,
   surveys: Int,
 ) -> Bool {
   every cell in 0..64 {
-    outline.shows(cell, story_of(seen, word, cell), needed, surveys)
+    state.shows(cell, story_of(seen, word, cell), needed, surveys)
   }
 }
 
@@ -148,15 +148,16 @@ pub type History {
   pub readonly seen: ProofOnly<List<Sighted>> = proof_only([]),
   pub readonly needed: ProofOnly<Int> = proof_only(1),
   pub readonly wanted: ProofOnly<Plane> = proof_only([]),  // The cells whose losses are listed.
-  pub readonly outlines: List<Outline> = [],
-  pub readonly lost: Plane = [],         // The cells with any loss, confirmed or not.
+  pub readonly states: List<WordState> = [],
+  pub readonly any_loss: Plane = [],     // The cells with any loss, confirmed or not.
   pub readonly losses: List<Loss> = [],  // By their later survey, and then by word.
 }
   // Cloud never counts as clearing, in the totals or in the patches, and no loss is missed.
-  claim @outlines.size == @wanted.size
-    and every word, outline in @outlines { is_outline(outline, @seen, @needed, word, @seen.size) }
-  claim @lost.size == @wanted.size
-    and every word, cells in @lost { cells == @outlines[word].lost | @outlines[word].unconfirmed }
+  claim @states.size == @wanted.size
+    and every word, state in @states { is_state_after(state, @seen, @needed, word, @seen.size) }
+  claim @any_loss.size == @wanted.size and every word, cells in @any_loss {
+    cells == @states[word].confirmed_loss | @states[word].unconfirmed_loss
+  }
   claim every loss in @losses { is_witnessed(@seen, @needed, loss) }
   claim misses_none(@seen, @needed, @seen.size, @wanted, @losses)
   claim are_sound(@seen, @wanted.size)
@@ -327,7 +328,7 @@ inline fn add_losses(
 
 // Takes one word through one survey. A change is made as soon as its row begins, so all the losses
 // with the same dates are found together, however long cloud keeps each from being confirmed.
-inline fn Outline.follow(
+inline fn WordState.follow(
   edit self,
   seen: [Sighted],
   needed: Needed,
@@ -339,9 +340,9 @@ inline fn Outline.follow(
   proved require survey < seen.size
     and word < seen[survey].intact.size
     and are_sound(seen, seen[survey].intact.size)
-  proved require is_outline(self, seen, needed, word, survey)
+  proved require is_state_after(self, seen, needed, word, survey)
   proved require every loss in losses { is_witnessed(seen, needed, loss) }
-  claim is_outline(self, seen, needed, word, survey + 1)
+  claim is_state_after(self, seen, needed, word, survey + 1)
   claim every loss in losses { is_witnessed(seen, needed, loss) }
   claim (old losses).is_prefix_of(losses)
   claim are_listed(seen, needed, survey, word, wanted, losses)
@@ -349,7 +350,7 @@ inline fn Outline.follow(
   (intact, cleared) = (seen[survey].intact[word], seen[survey].cleared[word])
   endings = look_ahead(seen, needed, survey, word, (@standing & cleared) | (@bare & intact))
   changed = endings.confirmed
-  (fallen, falling) = (@standing & changed, @standing & endings.unfinished & ~@unconfirmed)
+  (fallen, falling) = (@standing & changed, @standing & endings.unfinished & ~@unconfirmed_loss)
   proof word_follows(self, seen, needed, survey, word, endings, fallen, falling)
   for (cells, is_confirmed) in [(fallen & wanted, true), (falling & wanted, false)] {
     add_losses(
@@ -357,7 +358,7 @@ inline fn Outline.follow(
       proof_only(needed),
       survey,
       word,
-      cells & ~@lost,
+      cells & ~@confirmed_loss,
       is_confirmed,
       false,
       edit losses,
@@ -367,7 +368,7 @@ inline fn Outline.follow(
       proof_only(needed),
       survey,
       word,
-      cells & @lost,
+      cells & @confirmed_loss,
       is_confirmed,
       true,
       edit losses,
@@ -377,8 +378,8 @@ inline fn Outline.follow(
   unseen = ~(@standing | @bare)
   @standing = (@standing ^ changed) | (unseen & intact)
   @bare = (@bare ^ changed) | (unseen & cleared)
-  @lost |= fallen
-  @unconfirmed |= falling
+  @confirmed_loss |= fallen
+  @unconfirmed_loss |= falling
 }
 
 simd fn follow_survey(
@@ -386,44 +387,43 @@ simd fn follow_survey(
   needed: Needed,
   survey: Size,
   wanted: [u64],
-  edit outlines: [Outline],
+  edit states: [WordState],
   edit losses: List<Loss>,
 ) {
-  proved require survey < seen.size
-    and outlines.size == wanted.size
-    and are_sound(seen, wanted.size)
-  proved require every word, outline in outlines { is_outline(outline, seen, needed, word, survey) }
+  proved require survey < seen.size and states.size == wanted.size and are_sound(seen, wanted.size)
+  proved require every word, state in states { is_state_after(state, seen, needed, word, survey) }
+
   proved require every loss in losses { is_witnessed(seen, needed, loss) }
-  claim every word, outline in outlines { is_outline(outline, seen, needed, word, survey + 1) }
+  claim every word, state in states { is_state_after(state, seen, needed, word, survey + 1) }
   claim every loss in losses { is_witnessed(seen, needed, loss) }
   claim (old losses).is_prefix_of(losses)
   claim every word in 0..wanted.size {
     are_listed(seen, needed, survey, word, wanted[word], losses)
   }
 
-  (intact, cleared) = (seen[survey].intact[..outlines.size], seen[survey].cleared[..outlines.size])
-  for word, edit outline in outlines {
-    invariant every at in 0..outlines.size {
-      is_outline(outlines[at], seen, needed, at, survey + Int(at < word))
+  (intact, cleared) = (seen[survey].intact[..states.size], seen[survey].cleared[..states.size])
+  for word, edit state in states {
+    invariant every at in 0..states.size {
+      is_state_after(states[at], seen, needed, at, survey + Int(at < word))
     }
 
     invariant every at in 0..word { are_listed(seen, needed, survey, at, wanted[at], losses) }
 
     // Most words show nothing new.
-    if (intact[word] & ~outline.standing) | (cleared[word] & ~outline.bare) == 0 {
-      proof word_is_kept(outline, seen, needed, survey, word, wanted[word], losses)
+    if (intact[word] & ~state.standing) | (cleared[word] & ~state.bare) == 0 {
+      proof word_is_kept(state, seen, needed, survey, word, wanted[word], losses)
       continue
     }
 
-    outline.follow(seen, needed, survey, word, wanted[word], edit losses)
+    state.follow(seen, needed, survey, word, wanted[word], edit losses)
   }
 }
 
 // A cell became standing again if it's standing at the end, or if it had another loss.
-fn find_regrowth(outlines: [Outline], edit losses: [Loss]) {
+fn find_regrowth(states: [WordState], edit losses: [Loss]) {
   claim every at, loss in losses { loss == Loss { ..(old losses)[at], regrown: loss.regrown } }
 
-  var stood_later = outlines.map(outline => outline.standing)
+  var stood_later = states.map(state => state.standing)
   for edit loss in reverse losses {
     if loss.is_confirmed { loss.regrown = loss.cells & stood_later[loss.word] }
     stood_later[loss.word] |= loss.cells
@@ -438,12 +438,12 @@ pub fn History.follow(edit self, seen: [Sighted], needed: Needed, wanted: [u64])
 
   (@seen, @needed, @wanted) = (proof_only(seen), proof_only(needed), proof_only(wanted))
   (first, last) = (seen[0], seen[seen.size - 1])
-  @outlines.clear()
+  @states.clear()
   for word in 0..wanted.size {
-    invariant @outlines.size == word
-      and every at, outline in @outlines { is_outline(outline, seen, needed, at, 0) }
+    invariant @states.size == word
+      and every at, state in @states { is_state_after(state, seen, needed, at, 0) }
 
-    @outlines.push(Outline {
+    @states.push(WordState {
       seen_at_start: first.intact[word] | first.cleared[word],
       seen_at_end: last.intact[word] | last.cleared[word],
     })
@@ -452,13 +452,13 @@ pub fn History.follow(edit self, seen: [Sighted], needed: Needed, wanted: [u64])
   @losses.clear()
   for survey in 0..seen.size {
     // History's claims hold of the earlier surveys.
-    invariant every word, outline in @outlines { is_outline(outline, seen, needed, word, survey) }
+    invariant every word, state in @states { is_state_after(state, seen, needed, word, survey) }
     invariant every loss in @losses { is_witnessed(seen, needed, loss) }
     invariant misses_none(seen, needed, survey, wanted, @losses)
 
-    follow_survey(seen, needed, survey, wanted, edit @outlines, edit @losses)
+    follow_survey(seen, needed, survey, wanted, edit @states, edit @losses)
   }
 
-  find_regrowth(@outlines, edit @losses)
-  @lost = @outlines.map(outline => outline.lost | outline.unconfirmed)
+  find_regrowth(@states, edit @losses)
+  @any_loss = @states.map(state => state.confirmed_loss | state.unconfirmed_loss)
 }

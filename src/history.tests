@@ -34,7 +34,7 @@ fn any_history(first: (u64, u64), later: [(u64, u64)]) -> List<Sighting> {
 test "cloud alone is never a loss" {
   stories = ["T??", "???", "??x", "T?T", "x?x", "xTT"]
   expect losses_of(stories).is_empty()
-  expect followed(history_of(stories), 1).lost == [0]
+  expect followed(history_of(stories), 1).any_loss == [0]
 }
 
 test "a loss is dated by the clear sightings on either side of the cloud" {
@@ -116,7 +116,7 @@ test "each lost cell has exactly one first loss" (
     lost |= loss.cells
   }
 
-  expect [lost] == history.lost
+  expect [lost] == history.any_loss
 }
 
 test "each loss was seen intact, then hidden, then seen cleared" (

@@ -257,16 +257,16 @@ spec fn PermitCells.are_added(
   self,
   before: [List<Cover>],
   covers: [List<Cover>],
-  lost: [u64],
+  any_loss: [u64],
   centres: [Piece],
   cut: [Piece],
 ) -> Bool {
-  before.size == covers.size and lost.size <= covers.size and every word in 0..lost.size {
+  before.size == covers.size and any_loss.size <= covers.size and every word in 0..any_loss.size {
     @is_added(
       before[word],
       covers[word],
-      cells_in(centres, word) & lost[word],
-      cells_in(cut, word) & lost[word],
+      cells_in(centres, word) & any_loss[word],
+      cells_in(cut, word) & any_loss[word],
     )
   }
 }
@@ -311,11 +311,11 @@ spec fn all_stand_for(
   covers: [List<Cover>],
   permits: [PermitCells],
   band: Band,
-  lost: [u64],
+  any_loss: [u64],
 ) -> Bool {
-  lost.size <= covers.size and every word in 0..lost.size {
+  any_loss.size <= covers.size and every word in 0..any_loss.size {
     every cell in 0..64 {
-      if has_bit(lost[word], cell) {
+      if has_bit(any_loss[word], cell) {
         stand_for(covers[word], cell, permits, band.row_of(word), band.column_of(word, cell))
       }
     }
@@ -332,41 +332,43 @@ spec fn are_before(covers: [List<Cover>], words: Int, permit: Int) -> Bool {
 fn PermitCells.add_covers(
   self,
   band: Band,
-  lost: [u64],
+  any_loss: [u64],
   edit covers: [List<Cover>],
   earlier: ProofOnly<List<PermitCells>>,
 ) {
-  proved require lost.size == band.rows.size() * band.words
-  proved require are_before(covers, lost.size, @permit)
-    and all_stand_for(covers, earlier, band, lost)
-  claim are_before(covers, lost.size, @permit + 1)
-    and all_stand_for(covers, earlier + [self], band, lost)
+  proved require any_loss.size == band.rows.size() * band.words
+  proved require are_before(covers, any_loss.size, @permit)
+    and all_stand_for(covers, earlier, band, any_loss)
+  claim are_before(covers, any_loss.size, @permit + 1)
+    and all_stand_for(covers, earlier + [self], band, any_loss)
 
   (centres, cut) = (band.pieces(@centres), band.pieces(@cut))
   for at, piece in centres {
-    invariant @are_added(old covers, covers, lost, centres[..at], [])
+    invariant @are_added(old covers, covers, any_loss, centres[..at], [])
 
     spec word = piece.word
-    spec had = (cells_in(centres[..at], word) & lost[word], u64(0))
+    spec had = (cells_in(centres[..at], word) & any_loss[word], u64(0))
     prove @is_added((old covers)[word], covers[word], had.0, had.1)
-    @add_cover(piece.cells & lost[piece.word], 0, edit covers[piece.word])
-    prove cells_in(centres[..at + 1], word) & lost[word] == had.0 | (piece.cells & lost[word])
-    prove @is_added((old covers)[word], covers[word], had.0 | (piece.cells & lost[word]), 0)
+    @add_cover(piece.cells & any_loss[piece.word], 0, edit covers[piece.word])
+    prove cells_in(centres[..at + 1], word) & any_loss[word]
+      == had.0 | (piece.cells & any_loss[word])
+    prove @is_added((old covers)[word], covers[word], had.0 | (piece.cells & any_loss[word]), 0)
   }
 
   for at, piece in cut {
-    invariant @are_added(old covers, covers, lost, centres, cut[..at])
+    invariant @are_added(old covers, covers, any_loss, centres, cut[..at])
 
     spec word = piece.word
-    spec had = (cells_in(centres, word) & lost[word], cells_in(cut[..at], word) & lost[word])
-    @add_cover(0, piece.cells & lost[piece.word], edit covers[piece.word])
-    prove cells_in(cut[..at + 1], word) & lost[word] == had.1 | (piece.cells & lost[word])
-    prove @is_added((old covers)[word], covers[word], had.0, had.1 | (piece.cells & lost[word]))
+    spec had =
+      (cells_in(centres, word) & any_loss[word], cells_in(cut[..at], word) & any_loss[word])
+    @add_cover(0, piece.cells & any_loss[piece.word], edit covers[piece.word])
+    prove cells_in(cut[..at + 1], word) & any_loss[word] == had.1 | (piece.cells & any_loss[word])
+    prove @is_added((old covers)[word], covers[word], had.0, had.1 | (piece.cells & any_loss[word]))
   }
 
-  prove every word in 0..lost.size {
+  prove every word in 0..any_loss.size {
     every cell in 0..64 {
-      if has_bit(lost[word], cell) {
+      if has_bit(any_loss[word], cell) {
         stand_for(
           covers[word],
           cell,
@@ -382,8 +384,8 @@ fn PermitCells.add_covers(
       earlier,
       (old covers)[word],
       covers[word],
-      cells_in(centres, word) & lost[word],
-      cells_in(cut, word) & lost[word],
+      cells_in(centres, word) & any_loss[word],
+      cells_in(cut, word) & any_loss[word],
       cell,
       band.row_of(word),
       band.column_of(word, cell),
@@ -400,10 +402,10 @@ pub spec fn speak_for(covers: [Cover], cell: Int, case: Case, row: Int, column: 
   }
 }
 
-pub spec fn are_covers_of(covers: [List<Cover>], case: Case, band: Band, lost: [u64]) -> Bool {
-  lost.size <= covers.size and every word in 0..lost.size {
+pub spec fn are_covers_of(covers: [List<Cover>], case: Case, band: Band, any_loss: [u64]) -> Bool {
+  any_loss.size <= covers.size and every word in 0..any_loss.size {
     every cell in 0..64 {
-      if has_bit(lost[word], cell) {
+      if has_bit(any_loss[word], cell) {
         speak_for(covers[word], cell, case, band.row_of(word), band.column_of(word, cell))
       }
     }
@@ -415,24 +417,24 @@ pub fn Layout.find_covers(
   self,
   case: ProofOnly<Case>,
   band: Band,
-  lost: [u64],
+  any_loss: [u64],
   edit covers: List<List<Cover>>,
 ) {
   proved require @has_permits_of(case) and @stripe.has_all(band.rows)
-  proved require lost.size == band.rows.size() * band.words
+  proved require any_loss.size == band.rows.size() * band.words
 
   // No permit is left out of a lost cell's covers, and none is added.
-  claim are_covers_of(covers, case, band, lost)
+  claim are_covers_of(covers, case, band, any_loss)
 
   for edit here in covers { here.clear() }
-  covers.grow_to(lost.size, [])
+  covers.grow_to(any_loss.size, [])
   for at, permit in @permits {
-    permit.add_covers(band, lost, edit covers, proof_only(@permits[..at]))
+    permit.add_covers(band, any_loss, edit covers, proof_only(@permits[..at]))
   }
 
-  prove every word in 0..lost.size {
+  prove every word in 0..any_loss.size {
     every cell in 0..64 {
-      if has_bit(lost[word], cell) {
+      if has_bit(any_loss[word], cell) {
         speak_for(covers[word], cell, case, band.row_of(word), band.column_of(word, cell))
       }
     }

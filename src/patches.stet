@@ -60,9 +60,9 @@ pub data Small { is_repeat: Bool, category: Category, cells: Size, regrown: Size
 pub data Excerpt { sections: List<Section> = [], small: List<Small> = [] }
 
 // Where a reader has got to in one group.
-data Place { done: Size = 0, speck: Position = Position {}, other: Size = 0 }
+data Bookmark { done: Size = 0, speck: Position = Position {}, other: Size = 0 }
 
-inline fn Place.unpack(edit self, group: Group) -> Patch {
+inline fn Bookmark.unpack(edit self, group: Group) -> Patch {
   @done += 1
   var after = @speck
   if group.specks.next(edit after) is some(speck)
@@ -79,7 +79,7 @@ inline fn Place.unpack(edit self, group: Group) -> Patch {
 // Where a reader has got to in a zone's groups.
 pub type Cursor {
   group: Size = 0,
-  place: Place = Place {},
+  bookmark: Bookmark = Bookmark {},
   number: Size = 0,         // That of the last patch, whether or not it was listed.
   small: List<Small> = [],  // The rows that are still to come, in their order.
 }
@@ -105,9 +105,9 @@ pub fn Cursor.advance(edit self, groups: [Group], list_from_cells: Size, count: 
   var excerpt = Excerpt {}, left = count
   while left > 0 and groups.get(@group) is some(group) {
     var patches = List<(Size, Patch)>()
-    patches.reserve(min(left, group.size() - @place.done))
-    while patches.size < left and @place.done < group.size() {
-      patch = @place.unpack(group)
+    patches.reserve(min(left, group.size() - @bookmark.done))
+    while patches.size < left and @bookmark.done < group.size() {
+      patch = @bookmark.unpack(group)
       @number += 1
       if patch.cells < list_from_cells {
         @leave_out(group.kind, patch)
@@ -118,7 +118,7 @@ pub fn Cursor.advance(edit self, groups: [Group], list_from_cells: Size, count: 
 
     left -= patches.size
     if not patches.is_empty() { excerpt.sections.push(Section { kind: group.kind, patches }) }
-    if @place.done == group.size() { (@group, @place) = (@group + 1, Place {}) }
+    if @bookmark.done == group.size() { (@group, @bookmark) = (@group + 1, Bookmark {}) }
   }
 
   for _ in 0..min(left, @small.size) { excerpt.small.push(@small.remove(0)) }

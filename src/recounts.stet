@@ -3,7 +3,7 @@
 // verdict planes, the categories' bits or the tallies. Keep it that way.
 import ./bands { Band }
 import ./cases { Case }
-import ./history { Loss, Outline }
+import ./history { Loss, WordState }
 import ./layout { ZoneCells }
 import ./permits { Cover, Verdicts }
 
@@ -55,7 +55,7 @@ pub simd fn add_band(
   case: Case,
   band: Band,
   zones: [ZoneCells],
-  outlines: [Outline],
+  states: [WordState],
   losses: [Loss],
   covers: [List<Cover>],
   edit recounts: [Recount],
@@ -63,9 +63,9 @@ pub simd fn add_band(
   judged = judge_again(case, losses, covers)
   for at, edit recount in recounts {
     for piece in band.pieces(zones[at].cells) {
-      Outline { lost, unconfirmed, .. } = outlines[piece.word]
-      recount.unconfirmed += (piece.cells & unconfirmed & ~lost).count_ones()
-      cells = piece.cells & lost
+      WordState { confirmed_loss, unconfirmed_loss, .. } = states[piece.word]
+      recount.unconfirmed += (piece.cells & unconfirmed_loss & ~confirmed_loss).count_ones()
+      cells = piece.cells & confirmed_loss
       if cells == 0 { continue }
       reached = reached_by(covers[piece.word])
       recount.unpermitted += (cells & ~reached).count_ones()

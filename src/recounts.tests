@@ -13,8 +13,14 @@ fn recounted(losses: [Loss], unconfirmed: u64 = 0) -> Recount {
   zone = ZoneCells { zone: 0, cells: Region.of([Span { row: 0, start: 0, end: 6 }]) }
   cover = Cover { permit: 0, period: Period { first: 0, last: 10 }, whole: 0b011, partial: 0b100 }
   var recounts = [Recount {}]
-  outline = Outline { lost: 0b101_1111, unconfirmed, seen_at_start: 0, seen_at_end: 0 }
-  add_band(case, band, [zone], [outline], losses, [[cover]], edit recounts)
+  state = WordState {
+    confirmed_loss: 0b101_1111,
+    unconfirmed_loss: unconfirmed,
+    seen_at_start: 0,
+    seen_at_end: 0,
+  }
+
+  add_band(case, band, [zone], [state], losses, [[cover]], edit recounts)
   recounts[0]
 }
 

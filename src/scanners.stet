@@ -3,7 +3,7 @@ import masks
 import ./bands { Band, Files, Piece, Reader, Source, reads_match }
 import ./cases { Case }
 import ./categories { Category, category_count, later_tally, tally_count }
-import ./history { History, Loss, Needed, Outline, is_witnessed, reset, story_of }
+import ./history { History, Loss, Needed, WordState, is_witnessed, reset, story_of }
 import ./layout { Layout, PermitCells, ZoneCells, are_covers_of, are_in_words, speak_for }
 import ./linker { Linkers }
 import ./patches { Kind }
@@ -150,7 +150,7 @@ fn Scanner.start(edit self, band: Band, layout: Layout, detail: Detail) {
 fn Scanner.add_members(edit self, share: Size, zone: Region) {
   for piece in @band.pieces(zone) {
     Piece { word, cells } = piece
-    if cells & @history.lost[word] == 0 { continue }
+    if cells & @history.any_loss[word] == 0 { continue }
     next = @first_member[word]
     if next != no_member and @members[next].share == share {
       @members[next].cells |= cells
@@ -164,10 +164,10 @@ fn Scanner.add_members(edit self, share: Size, zone: Region) {
 // Finds the permits of the lost cells, and their zones if they're to be in patches.
 fn Scanner.locate_losses(edit self, case: Case, layout: Layout, detail: Detail) {
   proved require layout.has_permits_of(case) and layout.stripe.has_all(@band.rows)
-  proved require @history.lost.size == @band.size()
-  claim are_covers_of(@covers, case, @band, @history.lost)
+  proved require @history.any_loss.size == @band.size()
+  claim are_covers_of(@covers, case, @band, @history.any_loss)
 
-  layout.find_covers(proof_only(case), @band, @history.lost, edit @covers)
+  layout.find_covers(proof_only(case), @band, @history.any_loss, edit @covers)
   reset(edit @first_member, @band.size(), no_member)
   @members.clear()
   for share, zone in layout.zones[..zones_with_patches(case, layout, detail)] {
@@ -282,7 +282,7 @@ fn Scanner.judge(self, case: Case, loss: Loss, edit linkers: [Linkers]) -> Verdi
 
 // The plane has just the category's cells, of those that are in a zone.
 spec fn Scanner.marks(self, plane: [u64], category: Category, case: Case, layout: Layout) -> Bool {
-  plane.size == @history.lost.size and every word in 0..plane.size {
+  plane.size == @history.any_loss.size and every word in 0..plane.size {
     every cell in 0..64 {
       if is_in_a_zone(layout.zones, @band, word, cell) {
         has_bit(plane[word], cell)
@@ -294,7 +294,7 @@ spec fn Scanner.marks(self, plane: [u64], category: Category, case: Case, layout
 
 // The plane is right about the repeats of each permitted or uncertain cell that's in a zone.
 spec fn Scanner.marks_repeats(self, case: Case, layout: Layout) -> Bool {
-  @unpermitted_repeats.size == @history.lost.size and every word in 0..@history.lost.size {
+  @unpermitted_repeats.size == @history.any_loss.size and every word in 0..@history.any_loss.size {
     every cell in 0..64 {
       if is_in_a_zone(layout.zones, @band, word, cell)
           and category_at(case, @band, @history.seen, word, cell) is :permitted | :uncertain {
@@ -319,7 +319,7 @@ simd fn Scanner.judge_losses(
   proved require layout.has_permits_of(case) and layout.stripe.has_all(@band.rows)
   proved require wants_enough(@history.wanted, layout, @band)
   proved require @history.needed == case.confirm_sightings
-  proved require are_covers_of(@covers, case, @band, @history.lost)
+  proved require are_covers_of(@covers, case, @band, @history.any_loss)
 
   // Every permitted or uncertain cell is marked, so those that are left are unpermitted.
   claim @marks(@permitted, :permitted, case, layout)
@@ -392,7 +392,7 @@ spec fn Scanner.has_row(
 }
 
 spec fn Scanner.is_judged(self, case: Case, layout: Layout) -> Bool {
-  @history.lost.size == @band.rows.size() * @band.words
+  @history.any_loss.size == @band.rows.size() * @band.words
     and @history.needed == case.confirm_sightings
     and @marks(@permitted, :permitted, case, layout)
     and @marks(@uncertain, :uncertain, case, layout)
@@ -440,15 +440,15 @@ simd fn Scanner.categorise(
   for at in 0..@band.words {
     invariant @has_row(bits, row, at, case, layout)
 
-    outline = @history.outlines[first + at]
+    state = @history.states[first + at]
     (uncertain, permitted) = (@uncertain[first + at], @permitted[first + at])
     verdicts = Verdicts {
-      unpermitted: outline.lost & ~(uncertain | permitted),
+      unpermitted: state.confirmed_loss & ~(uncertain | permitted),
       uncertain,
       permitted,
     }
 
-    words = categories.categorise(outline, verdicts)
+    words = categories.categorise(state, verdicts)
     later = (uncertain | permitted) & @unpermitted_repeats[first + at]
     prove every cell in 0..64 {
       if is_in_a_zone(layout.zones, @band, first + at, cell) {
@@ -619,7 +619,7 @@ pub fn Scanner.scan<E>(
       case,
       band,
       layout.zones[first_recounted..],
-      @history.outlines,
+      @history.states,
       @history.losses,
       @covers,
       edit second_counts[first_recounted..],

@@ -6,19 +6,19 @@ proof fn cell_is_categorised(
   row: Int,
   column: Int,
   story: [Look],
-  outline: Outline,
+  state: WordState,
   verdicts: Verdicts,
   cell: Int,
 ) {
   spec own = rules.category_of(case, row, column, story)
 
-  require 0 <= cell < 64, outline.shows(cell, story, case.confirm_sightings, story.size)
+  require 0 <= cell < 64, state.shows(cell, story, case.confirm_sightings, story.size)
   require has_bit(verdicts.permitted, cell) == (own is :permitted),
     has_bit(verdicts.uncertain, cell) == (own is :uncertain)
-  require verdicts.unpermitted == outline.lost & ~(verdicts.uncertain | verdicts.permitted)
+  require verdicts.unpermitted == state.confirmed_loss & ~(verdicts.uncertain | verdicts.permitted)
 
   claim every category in 0..category_count {
-    has_bit(categories.categorise(outline, verdicts)[category], cell) == (category == Int(own))
+    has_bit(categories.categorise(state, verdicts)[category], cell) == (category == Int(own))
   }
 }
 
@@ -45,17 +45,17 @@ proof fn cell_is_tallied(
   verdicts: Verdicts,
   cell: Int,
 ) {
-  require scanner.is_judged(case, area), 0 <= word < scanner.history.lost.size, 0 <= cell < 64
+  require scanner.is_judged(case, area), 0 <= word < scanner.history.any_loss.size, 0 <= cell < 64
 
-  spec outline = scanner.history.outlines[word]
+  spec state = scanner.history.states[word]
   spec later = (verdicts.uncertain | verdicts.permitted) & scanner.unpermitted_repeats[word]
 
   require is_in_a_zone(area.zones, scanner.band, word, cell)
   require verdicts.permitted == scanner.permitted[word],
     verdicts.uncertain == scanner.uncertain[word]
-  require verdicts.unpermitted == outline.lost & ~(verdicts.uncertain | verdicts.permitted)
+  require verdicts.unpermitted == state.confirmed_loss & ~(verdicts.uncertain | verdicts.permitted)
 
-  claim scanner.are_tallies_of(categories.categorise(outline, verdicts), later, case, word, cell)
+  claim scanner.are_tallies_of(categories.categorise(state, verdicts), later, case, word, cell)
 
   (band, seen) = (scanner.band, scanner.history.seen)
   unfold category_at(case, band, seen, word, cell)
@@ -64,7 +64,7 @@ proof fn cell_is_tallied(
     band.row_of(word),
     band.column_of(word, cell),
     story_of(seen, word, cell),
-    outline,
+    state,
     verdicts,
     cell,
   )

@@ -57,7 +57,7 @@ proof fn stays_unconfirmed(story: [Look], needed: Int, surveys: Int, later: Int)
 }
 
 proof fn word_follows(
-  outline: Outline,
+  state: WordState,
   seen: [Sighted],
   needed: Int,
   survey: Int,
@@ -69,22 +69,22 @@ proof fn word_follows(
   require 0 <= survey < seen.size,
     0 <= word < seen[survey].intact.size,
     are_sound(seen, seen[survey].intact.size)
-  require is_outline(outline, seen, needed, word, survey)
+  require is_state_after(state, seen, needed, word, survey)
   require endings.are_of(
     seen,
     needed,
     survey,
     word,
-    (outline.standing & seen[survey].cleared[word]) | (outline.bare & seen[survey].intact[word]),
+    (state.standing & seen[survey].cleared[word]) | (state.bare & seen[survey].intact[word]),
   )
-  require fallen == outline.standing & endings.confirmed,
-    falling == outline.standing & endings.unfinished & ~outline.unconfirmed
+  require fallen == state.standing & endings.confirmed,
+    falling == state.standing & endings.unfinished & ~state.unconfirmed_loss
 
   claim every cell in 0..64 {
     story = story_of(seen, word, cell)
     has_bit(fallen, cell) == is_lost_at(story, needed, survey)
-      and has_bit(outline.lost | fallen, cell) == is_lost_by(story, needed, survey + 1)
-      and has_bit(outline.unconfirmed | falling, cell)
+      and has_bit(state.confirmed_loss | fallen, cell) == is_lost_by(story, needed, survey + 1)
+      and has_bit(state.unconfirmed_loss | falling, cell)
         == is_unconfirmed_by(story, needed, survey + 1)
       and (not has_bit(fallen | falling, cell)
         or story[survey] is :cleared and last_look(story, survey) is :intact)
@@ -97,7 +97,7 @@ proof fn word_follows(
 
 // A survey that shows nothing new of a word changes none of its cells.
 proof fn word_is_kept(
-  outline: Outline,
+  state: WordState,
   seen: [Sighted],
   needed: Int,
   survey: Int,
@@ -108,16 +108,15 @@ proof fn word_is_kept(
   require 0 <= survey < seen.size,
     0 <= word < seen[survey].intact.size,
     are_sound(seen, seen[survey].intact.size)
-  require is_outline(outline, seen, needed, word, survey)
-  require (seen[survey].intact[word] & ~outline.standing)
-      | (seen[survey].cleared[word] & ~outline.bare)
+  require is_state_after(state, seen, needed, word, survey)
+  require (seen[survey].intact[word] & ~state.standing) | (seen[survey].cleared[word] & ~state.bare)
     == 0
-  claim is_outline(outline, seen, needed, word, survey + 1)
+  claim is_state_after(state, seen, needed, word, survey + 1)
   claim are_listed(seen, needed, survey, word, wanted, losses)
 
   prove every cell in 0..64 {
     story = story_of(seen, word, cell)
-    outline.shows(cell, story, needed, survey + 1) and not is_lost_at(story, needed, survey)
+    state.shows(cell, story, needed, survey + 1) and not is_lost_at(story, needed, survey)
   } by {
     cell_follows(story_of(seen, word, cell), needed, survey)
   }

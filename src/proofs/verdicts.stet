@@ -16,14 +16,14 @@ spec fn are_verdicts_on(verdicts: Verdicts, case: Case, band: Band, loss: Loss) 
 }
 
 proof fn loss_has_covers(covers: [List<Cover>], case: Case, band: Band, past: History, loss: Loss) {
-  require are_covers_of(covers, case, band, past.lost),
+  require are_covers_of(covers, case, band, past.any_loss),
     is_witnessed(past.seen, past.needed, loss),
     loss.is_confirmed
   claim speak_for_loss(covers[loss.word], case, band, loss)
 
   // Covers are only found for the cells in `lost`, which has every cell of a listed loss.
   prove every cell in 0..64 {
-    if has_bit(loss.cells, cell) { has_bit(past.lost[loss.word], cell) }
+    if has_bit(loss.cells, cell) { has_bit(past.any_loss[loss.word], cell) }
   }
 }
 
@@ -90,7 +90,7 @@ spec fn marks_so_far(
 
 // A permitted or uncertain cell is in a permit, so all of its losses were dated.
 proof fn cell_is_wanted(case: Case, area: Layout, band: Band, past: History, word: Int, cell: Int) {
-  require 0 <= word < past.lost.size, 0 <= cell < 64, past.needed == case.confirm_sightings
+  require 0 <= word < past.any_loss.size, 0 <= cell < 64, past.needed == case.confirm_sightings
   require area.has_permits_of(case),
     area.stripe.has_all(band.rows),
     wants_enough(past.wanted, area, band)
@@ -141,7 +141,7 @@ proof fn cell_is_marked(
   word: Int,
   cell: Int,
 ) {
-  require category is :permitted | :uncertain, 0 <= word < past.lost.size, 0 <= cell < 64
+  require category is :permitted | :uncertain, 0 <= word < past.any_loss.size, 0 <= cell < 64
   require area.has_permits_of(case),
     area.stripe.has_all(band.rows),
     wants_enough(past.wanted, area, band),
@@ -175,7 +175,7 @@ proof fn all_are_marked(
   band: Band,
   past: History,
 ) {
-  require category is :permitted | :uncertain, plane.size == past.lost.size
+  require category is :permitted | :uncertain, plane.size == past.any_loss.size
   require area.has_permits_of(case),
     area.stripe.has_all(band.rows),
     wants_enough(past.wanted, area, band),
@@ -204,7 +204,7 @@ proof fn repeat_is_marked(
   spec column = band.column_of(word, cell)
   spec story = story_of(past.seen, word, cell)
 
-  require 0 <= word < past.lost.size, 0 <= cell < 64, past.needed == case.confirm_sightings
+  require 0 <= word < past.any_loss.size, 0 <= cell < 64, past.needed == case.confirm_sightings
   require area.has_permits_of(case),
     area.stripe.has_all(band.rows),
     wants_enough(past.wanted, area, band)
@@ -229,7 +229,7 @@ proof fn repeat_is_marked(
 }
 
 proof fn all_repeats_are_marked(plane: [u64], case: Case, area: Layout, band: Band, past: History) {
-  require plane.size == past.lost.size, past.needed == case.confirm_sightings
+  require plane.size == past.any_loss.size, past.needed == case.confirm_sightings
   require area.has_permits_of(case),
     area.stripe.has_all(band.rows),
     wants_enough(past.wanted, area, band)
