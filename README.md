@@ -202,7 +202,7 @@ All the zones together are checked like a zone, whenever they're to be printed.
   (src/recounts.stet). Both counts start from the same lost cells and the same judge, so it's the
   proofs that vouch for those.
 - Trimming gains or loses no ground. An area that's redrawn has to have the same boundary as before,
-  and it's proved that it then encloses the same points (src/boundaries.stet).
+  and it's proved that it then encloses the same points (src/trimming.stet).
 
 **Only tested**
 - Parsing the files and the settings, choosing each survey's files and NODATA, and noticing that a

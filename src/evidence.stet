@@ -8,7 +8,7 @@ import system { FileTime }
 import time
 import unix { Metadata, Process }
 import ./bands { Source }
-import ./boundaries
+import ./trimming
 import ./cases { Case, Permit, Zone }
 import ./findings { Findings, Gatherer }
 import ./grid { Grid }
@@ -295,7 +295,7 @@ fn check_zones(case: Case) {
 // A permit goes by the ground that it encloses. This has to follow `check_rings`, which goes by the
 // rings as they were drawn.
 fn trim_areas(edit permits: [Permit]) {
-  permits.parallel_each((_, edit permit) => boundaries.trim(edit permit.area))
+  permits.parallel_each((_, edit permit) => trimming.trim(edit permit.area))
   if permits.first_where(permit => permit.area.rings.is_empty()) is some(empty) {
     fail Refusal {
       file: "permits.geojson",

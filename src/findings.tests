@@ -1,5 +1,5 @@
 import sim
-import ./boundaries
+import ./trimming
 import ./cases { Case, Zone }
 import ./layout { Extents }
 import ./made_up { any_case, any_surveys }
@@ -21,7 +21,7 @@ fn Finding.unpacked(self) -> plain.Finding {
 
 // The permits are trimmed, as when a case is loaded. The stripes and their bands are cut anywhere.
 fn gathered(take case: Case, surveys: [Survey], detail: Detail, with_together: Bool) -> Findings {
-  for edit permit in case.permits { boundaries.trim(edit permit.area) }
+  for edit permit in case.permits { trimming.trim(edit permit.area) }
   extents = Extents.of(case)
   legends = surveys.map(survey => Legend { intact_from: case.intact_from, no_data: survey.no_data })
   var gatherer = Gatherer.new(case.zones.size, with_together), first = 0

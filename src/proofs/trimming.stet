@@ -1,5 +1,5 @@
 // Why the ends of a polygon's sides are enough to tell what ground it encloses.
-part of boundaries
+part of trimming
 
 // The end's line runs on from it for ever, along its heading. This is `Edge.side` for that.
 spec fn End.side(self, grid: Grid, place: Place) -> Int {
@@ -40,14 +40,16 @@ proof fn side_is_between_its_ends(a: End, b: End, steps: Int, grid: Grid, place:
 }
 
 // The ends enclose the place just if the edges do.
-spec fn stand_for(ends: [End], edges: [Edge], grid: Grid, place: Place) -> Bool {
+spec fn enclose_alike(ends: [End], edges: [Edge], grid: Grid, place: Place) -> Bool {
   place.zoom <= 0
     or enclose(ends, grid, place) == (edges.count(edge => edge.is_west_of(place)) % 2 == 1)
 }
 
 spec fn are_ends_of(ends: [End], polygon: Polygon) -> Bool {
   every grid: Grid {
-    every place: Place { stand_for(ends, edges_of(grid, polygon.rings), grid, place) }
+    every place: Place {
+      enclose_alike(ends, edges_of(grid, polygon.rings), grid, place)
+    }
   }
 }
 

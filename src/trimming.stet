@@ -1,4 +1,5 @@
-// Redraws a polygon with just the stretches that have its ground on one side and not on the other.
+// Trims a permit's area of its stretches with no width. It's redrawn with just those that have its
+// ground on one side and not on the other.
 //
 // Those are the stretches that an odd number of sides run along. That number changes by one at each
 // end of a side. So where two sides on one line end at the same point, those ends cancel, and the
@@ -7,7 +8,7 @@ import parallel
 import ./grid { Grid, Point }
 import ./polygons { Edge, Place, Polygon, edge_between, edges_of, ring_edges }
 
-part proofs/boundaries
+part proofs/trimming
 
 // A line's direction, in lowest terms. It's southward, or else due east.
 data Heading { east: Int, south: Int }
@@ -40,14 +41,14 @@ fn all_ends(polygon: Polygon) -> List<End> {
   for done, ring in polygon.rings {
     invariant every grid: Grid {
       every place: Place {
-        stand_for(ends, edges_of(grid, polygon.rings[..done]), grid, place)
+        enclose_alike(ends, edges_of(grid, polygon.rings[..done]), grid, place)
       }
     }
 
     for at, point in ring {
       invariant every grid: Grid {
         every place: Place {
-          stand_for(
+          enclose_alike(
             ends,
             edges_of(grid, polygon.rings[..done]) + ring_edges(grid, ring, at),
             grid,
