@@ -27,7 +27,7 @@ fn read_ring(node: Node) -> List<Point> {
 fn read_polygon(node: Node) -> Polygon { Polygon { rings: node.list(min_items: 1, f: read_ring) } }
 
 // Returns none unless the coordinates were left unparsed, and there's nothing unusual about them.
-fn scan_parts(feature: Node) -> List<Polygon>? {
+fn read_parts_quickly(feature: Node) -> List<Polygon>? {
   geometry = feature.at("geometry")
   node = geometry.at("coordinates")
   if node.value() is not :raw { return none }
@@ -37,11 +37,6 @@ fn scan_parts(feature: Node) -> List<Polygon>? {
     "MultiPolygon" => coordinates.multi_polygon(raw.text())
     else => none
   }
-}
-
-// This runs on all cores and reports nothing, so that faults are still found in order afterward.
-fn scan_all_parts(features: Node) -> List<List<Polygon>?> {
-  parallel.map((features.as_list() else json.no_items).list(), scan_parts)
 }
 
 fn read_parts(feature: Node) -> List<Polygon> {
@@ -103,34 +98,59 @@ pub fn is_web_mercator(name: Str) -> Bool {
   map_code(name) is "3857" | "3785" | "900913" | "102100" | "102113"
 }
 
-fn zones_in(document: json.Doc) -> Layer<Zone> {
+// For each feature, returns what `read_properties` makes of its properties, and its polygons.
+fn features_in<T: Owned>(
+  document: json.Doc,
+  min_features: Size,
+  read_properties: fn(Node) -> T fails json.Error,
+) -> List<(T, List<Polygon>)> {
   check_complete(document)
-  var names = Set<Text>(), scanned = scan_all_parts(document.at("features"))
-  zones = document.at("features").list(min_items: 1, f: feature => {
-    label = feature.at("properties").at("name")
-    name = read_label(label)
-    if names.has(name) { fail label.error("is the name of another zone too") }
-    parts = scanned[names.size].take() else read_parts(feature)
+  features = document.at("features").list(min_items: min_features, f: feature => feature)
+
+  // This runs on all cores and reports nothing, so that faults are still found in order afterward.
+  quickly_read = parallel.map(features, read_parts_quickly)
+  var found = List<(T, List<Polygon>)>()
+  for at, parts in take quickly_read {
+    found.push(
+      (read_properties(features[at].at("properties")), parts else read_parts(features[at]))
+    )
+  }
+
+  found
+}
+
+fn zones_in(document: json.Doc) -> Layer<Zone> {
+  var names = Set<Text>(), zones = List<Zone>()
+  features = features_in(document, 1, properties => {
+    name = read_label(properties.at("name"))
+    if names.has(name) {
+      fail properties.at("name").error("is the name of another zone too")
+    }
+
     names.add(name)
-    Zone { name, parts }
+    name
   })
 
+  for (name, parts) in take features { zones.push(Zone { name, parts }) }
   Layer { map_name: map_name(document), features: zones }
 }
 
-fn permits_in(document: json.Doc) -> Layer<Permit> {
-  check_complete(document)
-  var all = List<Permit>(), scanned = scan_all_parts(document.at("features"))
-  for at, feature in document.at("features").items().list() {
-    properties = feature.at("properties")
-    id = read_label(properties.at("id"))
-    (from, to) = (read_date(properties.at("from")), read_date(properties.at("to")))
-    if to < from {
-      fail properties.at("to").error("is before the permit's first day")
-    }
+fn read_period(properties: Node) -> Period {
+  (from, to) = (read_date(properties.at("from")), read_date(properties.at("to")))
+  if to < from {
+    fail properties.at("to").error("is before the permit's first day")
+  }
 
-    period = Period { first: from.day_number(), last: to.day_number() }
-    parts = scanned[at].take() else read_parts(feature)
+  Period { first: from.day_number(), last: to.day_number() }
+}
+
+fn permits_in(document: json.Doc) -> Layer<Permit> {
+  var all = List<Permit>()
+  features = features_in(document, 0, properties => {
+    (read_label(properties.at("id")), read_period(properties))
+  })
+
+  for ((id, period), parts) in take features {
     for area in take parts { all.push(Permit { id, period, area }) }
   }
 
@@ -148,7 +168,7 @@ fn has_unparsed_object(node: Node) -> Bool {
 }
 
 // A node for every number takes most of the time and memory, so this stops at a feature's
-// coordinates, which are then scanned directly. It returns none if anything is unusual or wrong.
+// coordinates, which are then parsed directly. It returns none if anything is unusual or wrong.
 fn read_quickly<T: Owned>(source: [u8], read: fn(json.Doc) -> T fails json.Error) -> T? {
   {
     document = json.parse_with(source, json.Options { max_depth: 4, keep_deeper_raw: true })

@@ -67,8 +67,13 @@ fn check_not_cut_short(text: Str, no_data: u8?) {
   }
 }
 
-fn coordinate(metres: F64) -> Coordinate {
-  grid.from_metres(metres) else fail BadHeader { reason: "the grid is off the map" }
+const off_the_map = BadHeader { reason: "the grid is off the map" }
+
+fn coordinate(metres: F64) -> Coordinate { grid.from_metres(metres) else fail off_the_map }
+
+// A Grid only keeps its north-west corner, but all of its cells have to be on the map.
+fn check_far_corner(east: F64, south: F64) {
+  if grid.from_metres(east) is none or grid.from_metres(south) is none { fail off_the_map }
 }
 
 // A grid in degrees would give areas that are nonsense, and its cells look tiny.
@@ -103,7 +108,7 @@ pub fn parse(text: Str) -> Header {
   // The header gives the first cell's centre.
   (west, north) = (lines.metres("ULXMAP") - width / 2.0, lines.metres("ULYMAP") + height / 2.0)
   corner = Point { east: coordinate(west), north: coordinate(north) }
-  _ = (coordinate(west + F64(columns) * width), coordinate(north - F64(rows) * height))
+  check_far_corner(west + F64(columns) * width, north - F64(rows) * height)
   no_data = lines.no_data()
   check_not_cut_short(text, no_data)
 

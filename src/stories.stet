@@ -86,18 +86,6 @@ pub spec fn is_unconfirmed(story: [Look], needed: Int) -> Bool {
   is_unconfirmed_by(story, needed, story.size)
 }
 
-// These two surveys are the dates of an unconfirmed loss.
-pub spec fn is_unconfirmed_loss(
-  story: [Look],
-  needed: Int,
-  last_intact: Int,
-  first_cleared: Int,
-) -> Bool {
-  is_dip(story, last_intact, first_cleared)
-    and is_never_intact_from(story, first_cleared)
-    and is_unconfirmed(story, needed)
-}
-
 // If a standing cell has been seen cleared since it was last seen intact, that row is too short.
 pub proof fn standing_has_a_short_row(story: [Look], needed: Int, surveys: Int) {
   require 0 <= surveys <= story.size
@@ -140,6 +128,9 @@ pub spec fn first_loss(story: [Look], needed: Int) -> (Int, Int) {
   first_loss_by(story, needed, story.size)
 }
 
+// A confirmed loss with none before it has just the dates that `first_loss` gives. No other proof
+// calls this. It checks the rules themselves: a cell's category goes by its first loss, so there
+// mustn't be two pairs of dates which that could mean.
 pub proof fn one_loss_is_first(story: [Look], needed: Int, last_intact: Int, first_cleared: Int) {
   require is_loss(story, needed, last_intact, first_cleared)
   claim is_lost(story, needed)

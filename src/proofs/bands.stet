@@ -32,12 +32,3 @@ proof fn row_is_shown(
       == files.look(survey, legend, row * columns + column)
   }
 }
-
-pub proof fn words_are_numbered(band: Band, row: Int, place: Int, word: Int) {
-  require band.rows.first <= row < band.rows.end,
-    band.first_word <= place < band.first_word + band.words,
-    0 <= word
-  claim 0 <= band.word_of(row, 64 * place) < band.rows.size() * band.words
-  claim (word == band.word_of(row, 64 * place))
-    == (band.row_of(word) == row and band.place_in_row(word) == place)
-}
