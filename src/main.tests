@@ -3,12 +3,13 @@ import csv
 import sim
 import server/scenarios { CommandResult, read_file, run_command, write_file }
 import ./cases { Permit }
+import ./drafts { Draft, write_case }
 import ./grid { Grid, Point }
 import ./made_up
 import ./plain
 import ./plain_geometry
 import ./polygons { Polygon }
-import ./written_out
+import ./written_out { draft_of }
 
 const header = "NCOLS 5\nNROWS 2\nULXMAP 1005\nULYMAP 2015\nXDIM 10\nYDIM 10\nNODATA 255\n"
 
@@ -41,7 +42,7 @@ const listing = `
 
 const permit = `"id":"P1","from":"2020-01-01","to":"2021-06-01"`
 
-fn with_case(scene: fn()) {
+fn with_ridge(scene: fn()) {
   scenarios.run(main, autostart: false, files: [("c/case.json", "")], () => {
     write_file("c/case.json", listing)
     write_survey("a", "TTTTT" + "T??xT")
@@ -54,7 +55,7 @@ fn with_case(scene: fn()) {
 }
 
 test "every category is counted and bounded" with scenarios {
-  with_case(() => {
+  with_ridge(() => {
     expect run_command("c --csv zones") == CommandResult {
       stdout: """
         zone,category,cells,hectares,west,south,east,north
@@ -76,7 +77,7 @@ test "every category is counted and bounded" with scenarios {
 }
 
 test "every patch is dated, though the surveys are listed out of order" with scenarios {
-  with_case(() => {
+  with_ridge(() => {
     expect run_command("c --csv patches").stdout.lines()[1..] == [
       "Ridge,1,unpermitted,first,2020-06-01,2021-06-01,,3,0.0300,1,1020,2000,1050,2020",
       "Ridge,2,permitted,first,2020-06-01,2021-06-01,P1,1,0.0100,0,1000,2010,1010,2020",
@@ -90,10 +91,9 @@ fn rows_of(table_text: Str) -> List<Text> {
   csv.rows(table_text, ',')[1..].map(row => row.join("|"))
 }
 
-fn with_made_up(case: Case, surveys: [plain.Survey], scene: fn()) {
-  files = written_out.files_of(case, surveys)
+pub fn with_case(draft: Draft, scene: fn()) {
   scenarios.run(main, autostart: false, files: [("c/case.json", "")], () => {
-    for (name, bytes) in files { write_file("c/{name}", bytes) }
+    write_case(draft)
     scene()
   })
 }
@@ -103,7 +103,7 @@ test "from the files to the tables, any case gets the plain version's figures" (
   case = made_up.any_acceptable_case()
   surveys = made_up.any_acceptable_surveys(case)
   expected = plain.findings_of(case, surveys)
-  with_made_up(case, surveys, () => {
+  with_case(draft_of(case, surveys), () => {
     (zones, patches) = (run_command("c --csv zones"), run_command("c --csv patches"))
     expect zones.exit_code == 0 and patches.exit_code == 0
     expect rows_of(zones.stdout) == written_out.zone_lines(case, expected)
@@ -115,7 +115,7 @@ test "any zone is either examined, or is said not to have been" (_seed: u64) wit
   case = made_up.any_acceptable_case()
   surveys = made_up.any_acceptable_surveys(case)
   expected = plain.findings_of(case, surveys)
-  with_made_up(case, surveys, () => {
+  with_case(draft_of(case, surveys), () => {
     report = run_command("c")
     sections = report.stdout.split_text("\nZone: ").list()[1..]
     expect sections.size == expected.size
@@ -146,7 +146,7 @@ fn after_edit(file: Str, from: Str, to: Str) -> Text {
 }
 
 test "damaged or mismatched evidence gives no figures" with scenarios {
-  with_case(() => {
+  with_ridge(() => {
     expect after_edit("m-cloud.hdr", "1005", "1006") == "1 m-cloud.bil: doesn't line up with a.bil"
     expect after_edit("z.hdr", "XDIM 10", "XDIM 20") == "1 z.bil: doesn't line up with a.bil"
     expect after_edit("z.hdr", "NROWS 2", "NROWS 3")
@@ -170,14 +170,14 @@ test "damaged or mismatched evidence gives no figures" with scenarios {
 }
 
 test "a header that's cut short in its NODATA gives no figures" with scenarios {
-  with_case(() => {
+  with_ridge(() => {
     expect after_edit("m.hdr", "255\n", "25")
       == "1 m.hdr: NODATA may have been cut short. If it's right, add a line ending after it"
   })
 }
 
 test "a vegetation grid that's named twice gives no figures" with scenarios {
-  with_case(() => {
+  with_ridge(() => {
     expect after_edit("case.json", "m-cloud.bil", "m.bil")
       == "1 case.json: m.bil is the vegetation of 2021-06-01, so it can't be a cloud mask too"
     expect after_edit("case.json", `"m.bil`, `"a.bil`)
@@ -186,7 +186,7 @@ test "a vegetation grid that's named twice gives no figures" with scenarios {
 }
 
 test "a grid's path may start with a dot" with scenarios {
-  with_case(() => {
+  with_ridge(() => {
     before = run_command("c")
     write_file("c/case.json", listing.replace("m.bil", "./m.bil"))
     expect run_command("c") == before
@@ -198,7 +198,7 @@ test "a grid's path may start with a dot" with scenarios {
 }
 
 test "a zone off the grids, or permits on another map, give no figures" with scenarios {
-  with_case(() => {
+  with_ridge(() => {
     expect after_edit("zones.geojson", "1050", "1055")
       == "1 zones.geojson: Ridge runs off the grids. Are its coordinates metres on the grids' map?"
     expect after_edit("permits.geojson", "[10", "[1")
@@ -207,7 +207,7 @@ test "a zone off the grids, or permits on another map, give no figures" with sce
 }
 
 test "if the zones and the permits are both at fault, the zones are reported" with scenarios {
-  with_case(() => {
+  with_ridge(() => {
     write_file("c/permits.geojson", "[")
     expect after_edit("zones.geojson", "Ridge", " ")
       == "1 zones.geojson: features[0].properties.name can't be blank"
@@ -216,7 +216,7 @@ test "if the zones and the permits are both at fault, the zones are reported" wi
 
 test "an area off the grids gets a warning, even if its permit has another" with scenarios {
   id = each("P1", "P2")
-  with_case(() => {
+  with_ridge(() => {
     before = run_command("c").stdout
     near = one_feature(permit, 1000, 1020).trim_suffix("]}")
     far = one_feature(permit.replace("P1", id), 1050, 1090).trim_prefix(`{"features":[`)
@@ -232,7 +232,7 @@ test "an area off the grids gets a warning, even if its permit has another" with
 }
 
 test "a small zone on cleared ground isn't reported as free of clearing" with scenarios {
-  with_case(() => {
+  with_ridge(() => {
     write_file("c/zones.geojson", one_feature(`"name":"Spring"`, 1031, 1034))
     result = run_command("c")
     expect not result.stdout.contains("No clearing was seen.")
@@ -246,7 +246,7 @@ test "a small zone on cleared ground isn't reported as free of clearing" with sc
 }
 
 test "with no permits at all, every loss is unpermitted" with scenarios {
-  with_case(() => {
+  with_ridge(() => {
     write_file("c/permits.geojson", `{"features":[]}`)
     expect run_command("c --csv zones").stdout.contains("Ridge,unpermitted,5,")
   })
@@ -341,7 +341,7 @@ test "any case gets figures only if all of its surveys have a NODATA, or none" (
     with scenarios {
   case = made_up.any_acceptable_case()
   surveys = made_up.any_surveys(case)
-  with_made_up(case, surveys, () => {
+  with_case(draft_of(case, surveys), () => {
     if surveys.find_where(survey => survey.no_data is none) is some(earliest)
         and surveys.any(survey => survey.no_data is not none) {
       expect (refusal() else "accepted").starts_with("v{earliest}.hdr: has no NODATA line")
@@ -372,7 +372,7 @@ test "any case gets figures only if no area off the grids could be in degrees" (
   misplaced =
     case.permits.first_where(it => plain_geometry.is_misplaced_in_degrees(it.area, case.grid))
   empty = case.permits.first_where(it => not plain_geometry.encloses_ground(it.area))
-  with_made_up(case, made_up.any_acceptable_surveys(case), () => {
+  with_case(draft_of(case, made_up.any_acceptable_surveys(case)), () => {
     if empty is some(first) {
       expect (refusal() else "accepted").contains("{first.id} has an area that encloses no ground")
     } else if misplaced is some(first) {
@@ -454,7 +454,7 @@ test "any permit that's off the grids is in the report's count, and in no table"
 
   listed = ids.first_items(10).join(", ") + if ids.size > 10 { ", ..." } else { "" }
   line = "Permits with an area wholly off the grids: {ids.size} ({listed})"
-  with_made_up(case, made_up.any_acceptable_surveys(case), () => {
+  with_case(draft_of(case, made_up.any_acceptable_surveys(case)), () => {
     next = "Sightings in a row that confirm a change: {case.confirm_sightings}"
     expect run_command("c").stdout.lines()[3] == if ids.is_empty() { next } else { line }
     for name in ["zones", "patches", "together"] {
@@ -597,7 +597,7 @@ test "any case gets figures only if each later ring keeps to one side of the fir
     case.zones[zone].parts.insert(Sim.below(2), shape)
   }
 
-  with_made_up(case, made_up.any_acceptable_surveys(case), () => {
+  with_case(draft_of(case, made_up.any_acceptable_surveys(case)), () => {
     if plain_geometry.has_straddling_ring(shape) {
       expect (refusal() else "accepted").starts_with("{owner} has a ring that's partly outside")
     } else {
@@ -639,7 +639,7 @@ test "the tables with names have a mark exactly if any name or id is outside ASC
     case.permits[at - case.zones.size].id.add(ending)
   }
 
-  with_made_up(case, made_up.any_acceptable_surveys(case), () => {
+  with_case(draft_of(case, made_up.any_acceptable_surveys(case)), () => {
     for name in ["zones", "patches"] {
       table_text = run_command("c --csv {name}").stdout
       expect table_text.starts_with(if needs_mark { "\u{feff}zone," } else { "zone," })
@@ -1070,7 +1070,7 @@ test "from the files to the table, all the zones together get the plain version'
   case = made_up.any_acceptable_case()
   surveys = made_up.any_acceptable_surveys(case)
   expected = written_out.category_lines(case.grid, plain.together_of(case, surveys))
-  with_made_up(case, surveys, () => {
+  with_case(draft_of(case, surveys), () => {
     together = run_command("c --csv together")
     expect together.exit_code == 0 and rows_of(together.stdout) == expected
   })
@@ -1148,7 +1148,7 @@ test "zones that all have no cells have zeros together, and a warning each" with
 test "any report on several zones opens with the figures of --csv together" (_seed: u64)
     with scenarios {
   case = made_up.any_acceptable_case()
-  with_made_up(case, made_up.any_acceptable_surveys(case), () => {
+  with_case(draft_of(case, made_up.any_acceptable_surveys(case)), () => {
     opening = run_command("c").stdout.cut_text("\nZone: ").0
     rows = csv.rows(run_command("c --csv together").stdout, ',')
     cells = rows[1..].map(row => row[1].to_int() else panic("the second column is the cells"))
@@ -1363,10 +1363,10 @@ test "no stretch of a permit's outline that has no width changes anything" (_see
     }
   }
 
-  files = written_out.files_of(redrawn, surveys)
-  with_made_up(case, surveys, () => {
+  redrawn_draft = draft_of(redrawn, surveys)
+  with_case(draft_of(case, surveys), () => {
     before = run_command("c")
-    for (name, bytes) in files { write_file("c/{name}", bytes) }
+    write_case(redrawn_draft)
     expect before.exit_code == 0 and run_command("c") == before
   })
 }

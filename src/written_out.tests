@@ -1,42 +1,30 @@
-// Writes a made-up case as the files that a user would supply, and its findings as the tables that
-// they should get. One of the case's units becomes a metre. This calls none of the program's code.
+// Turns a made-up case into the files that a user would supply, and its findings into the tables
+// that they should get. One of the case's units becomes a metre. This calls none of the program's
+// code.
 import sim
 import time
 import ./cases { Case, Permit }
 import ./categories { Category }
+import ./drafts { Draft, Entry, Frame, Ring }
 import ./grid { Grid }
 import ./plain { Finding, Survey }
 import ./polygons { Polygon }
 import ./tallies { Bounds }
 
-fn header(grid: Grid, no_data: u8?) -> Text {
-  (x, y) = (grid.corner.east + grid.cell_width / 2, grid.corner.north - grid.cell_height / 2)
-  "NCOLS {grid.columns}\nNROWS {grid.rows}\nULXMAP {x}\nULYMAP {y}\n"
-    + "XDIM {grid.cell_width}\nYDIM {grid.cell_height}\n"
-    + if no_data is some(value) { "NODATA {value}\n" } else { "" }
+fn rings_of(part: Polygon) -> List<Ring> {
+  part.rings.map(ring => ring.map(point => (F64(point.east), F64(point.north))))
 }
 
-fn list(items: [Text]) -> Text { "[" + items.join(",") + "]" }
-
-fn feature(properties: Str, parts: [Polygon]) -> Text {
-  shapes = parts.map(part => list(part.rings.map(ring => {
-    list((ring + [ring[0]]).map(point => "[{point.east},{point.north}]"))
-  })))
-
-  geometry = if shapes is [only] {
-    `"type":"Polygon","coordinates":` + only
-  } else {
-    `"type":"MultiPolygon","coordinates":` + list(shapes)
-  }
-
-  `{"properties":{` + properties + `},"geometry":{` + geometry + "}}"
+fn geometry(parts: [Polygon]) -> Text {
+  if parts is [only] { return drafts.polygon(rings_of(only)) }
+  drafts.multi_polygon(parts.map(rings_of))
 }
 
 // Areas that follow each other with the same id have to have the same period too.
 fn permit_feature(areas: [Permit]) -> Text {
   Permit { id, period, .. } = areas[0]
   (from, to) = (time.Date.from_day_number(period.first), time.Date.from_day_number(period.last))
-  feature("\"id\":\"{id}\",\"from\":\"{from}\",\"to\":\"{to}\"", areas.map(it => it.area))
+  drafts.permit(id, geometry(areas.map(it => it.area)), "{from}", "{to}")
 }
 
 // A setting of 1 may be left out.
@@ -45,27 +33,34 @@ fn setting(name: Str, value: Int) -> Text {
 }
 
 // The surveys are listed in any order, and a cloud mask has a NODATA of its own.
-pub fn files_of(case: Case, surveys: [Survey]) -> List<(Text, List<u8>)> {
-  var files = List<(Text, List<u8>)>(), listed = List<Text>()
-  for at, survey in surveys {
-    files.push(("v{at}.bil", survey.vegetation))
-    files.push(("v{at}.hdr", header(case.grid, survey.no_data).into_bytes()))
-    files.push(("c{at}.bil", survey.cloud))
-    files.push(("c{at}.hdr", header(case.grid, sim.one_of([u8(49), 128])).into_bytes()))
-    entry = "\{\"date\":\"{case.dates[at]}\",\"vegetation\":\"v{at}.bil\",\"cloud\":\"c{at}.bil\"}"
-    listed.insert(Sim.below(at + 1), entry)
+pub fn draft_of(case: Case, surveys: [Survey]) -> Draft {
+  var entries = List<Entry>()
+  for at, date in case.dates {
+    entries.insert(Sim.below(at + 1), Entry.of("{date}", "v{at}"))
   }
 
-  zones = case.zones.map(zone => feature("\"name\":\"{zone.name}\"", zone.parts))
-  permits = case.permits.chunks_by(permit => permit.id).map(areas => permit_feature(areas))
-  settings = "\"intact_from\":{case.intact_from},"
-    + setting("confirm_sightings", case.confirm_sightings)
-    + setting("list_from_cells", case.list_from_cells)
-  files + [
-    ("case.json", concat(["\{{settings}\"surveys\":{list(listed)}}"])),
-    ("zones.geojson", concat(["\{\"features\":{list(zones)}}"])),
-    ("permits.geojson", concat(["\{\"features\":{list(permits)}}"])),
-  ]
+  Grid { corner, cell_width, cell_height, columns, rows } = case.grid
+  Draft {
+    frame: Frame {
+      columns,
+      rows,
+      west: F64(corner.east),
+      north: F64(corner.north),
+      cell_width: F64(cell_width),
+      cell_height: F64(cell_height),
+    },
+    surveys: List.filled_by(surveys.size, at => drafts.Survey {
+      name: "v{at}",
+      cells: surveys[at],
+      cloud_no_data: sim.one_of([u8(49), 128]),
+    }),
+    intact_from: case.intact_from,
+    settings: setting("confirm_sightings", case.confirm_sightings)
+      + setting("list_from_cells", case.list_from_cells),
+    entries,
+    zones: case.zones.map(zone => drafts.zone(zone.name, geometry(zone.parts))),
+    permits: case.permits.chunks_by(permit => permit.id).map(areas => permit_feature(areas)),
+  }
 }
 
 fn area(grid: Grid, cells: Size) -> Text {
