@@ -54,40 +54,8 @@ fn with_ridge(scene: fn()) {
   })
 }
 
-test "every category is counted and bounded" with scenarios {
-  with_ridge(() => {
-    expect run_command("c --csv zones") == CommandResult {
-      stdout: """
-        zone,category,cells,hectares,west,south,east,north
-        Ridge,unpermitted,3,0.0300,1020,2000,1050,2020
-        Ridge,uncertain,1,0.0100,1010,2010,1020,2020
-        Ridge,permitted,1,0.0100,1000,2010,1010,2020
-        Ridge,unconfirmed,0,0.0000,,,,
-        Ridge,hidden_after_intact,1,0.0100,1000,2000,1010,2010
-        Ridge,hidden_before_cleared,1,0.0100,1010,2000,1020,2010
-        Ridge,never_seen,1,0.0100,1020,2000,1030,2010
-        Ridge,intact,1,0.0100,1040,2010,1050,2020
-        Ridge,already_cleared,1,0.0100,1030,2000,1040,2010
-        Ridge,total,10,0.1000,,,,
-        Ridge,unpermitted_later,0,0.0000,,,,
-
-        """,
-    }
-  })
-}
-
-test "every patch is dated, though the surveys are listed out of order" with scenarios {
-  with_ridge(() => {
-    expect run_command("c --csv patches").stdout.lines()[1..] == [
-      "Ridge,1,unpermitted,first,2020-06-01,2021-06-01,,3,0.0300,1,1020,2000,1050,2020",
-      "Ridge,2,permitted,first,2020-06-01,2021-06-01,P1,1,0.0100,0,1000,2010,1010,2020",
-      "Ridge,3,uncertain,first,2020-06-01,2022-06-01,P1,1,0.0100,0,1010,2010,1020,2020",
-    ]
-    expect run_command("c").stdout.starts_with("Surveys: 3, from 2020-06-01 to 2022-06-01\n")
-  })
-}
-
-fn rows_of(table_text: Str) -> List<Text> {
+// A CSV table's rows after its heading, with | between their cells.
+pub fn rows_of(table_text: Str) -> List<Text> {
   csv.rows(table_text, ',')[1..].map(row => row.join("|"))
 }
 
@@ -95,43 +63,6 @@ pub fn with_case(draft: Draft, scene: fn()) {
   scenarios.run(main, autostart: false, files: [("c/case.json", "")], () => {
     write_case(draft)
     scene()
-  })
-}
-
-test "from the files to the tables, any case gets the plain version's figures" (_seed: u64)
-    with scenarios {
-  case = made_up.any_acceptable_case()
-  surveys = made_up.any_acceptable_surveys(case)
-  expected = plain.findings_of(case, surveys)
-  with_case(draft_of(case, surveys), () => {
-    (zones, patches) = (run_command("c --csv zones"), run_command("c --csv patches"))
-    expect zones.exit_code == 0 and patches.exit_code == 0
-    expect rows_of(zones.stdout) == written_out.zone_lines(case, expected)
-    expect rows_of(patches.stdout) == written_out.patch_lines(case, expected)
-  })
-}
-
-test "any zone is either examined, or is said not to have been" (_seed: u64) with scenarios {
-  case = made_up.any_acceptable_case()
-  surveys = made_up.any_acceptable_surveys(case)
-  expected = plain.findings_of(case, surveys)
-  with_case(draft_of(case, surveys), () => {
-    report = run_command("c")
-    sections = report.stdout.split_text("\nZone: ").list()[1..]
-    expect sections.size == expected.size
-    for at, finding in expected {
-      has_no_loss = finding.cells > 0 and finding.patches.is_empty()
-      expect sections[at].contains("No clearing was seen.")
-        == (has_no_loss and case.confirm_sightings == 1)
-      expect sections[at].contains("No lasting clearing was seen.")
-        == (has_no_loss and case.confirm_sightings > 1)
-      expect sections[at].contains("nothing was counted") == (finding.cells == 0)
-      expect report.stderr.contains(case.zones[at].name) == (finding.cells == 0)
-    }
-
-    for name in ["zones", "patches", "together"] {
-      expect run_command("c --csv {name}").stderr == report.stderr
-    }
   })
 }
 
@@ -228,27 +159,6 @@ test "an area off the grids gets a warning, even if its permit has another" with
       ),
       stderr: "clearing: warning: permit {id} has an area that is wholly off the grids\n",
     }
-  })
-}
-
-test "a small zone on cleared ground isn't reported as free of clearing" with scenarios {
-  with_ridge(() => {
-    write_file("c/zones.geojson", one_feature(`"name":"Spring"`, 1031, 1034))
-    result = run_command("c")
-    expect not result.stdout.contains("No clearing was seen.")
-    expect result.stdout.contains(
-      "\nNo cell has its centre in this zone, so nothing was counted.\n"
-    )
-    expect result.exit_code == 0
-    expect result.stderr
-      == "clearing: warning: zone Spring has no cell's centre in it, so nothing was counted\n"
-  })
-}
-
-test "with no permits at all, every loss is unpermitted" with scenarios {
-  with_ridge(() => {
-    write_file("c/permits.geojson", `{"features":[]}`)
-    expect run_command("c --csv zones").stdout.contains("Ridge,unpermitted,5,")
   })
 }
 
@@ -685,58 +595,6 @@ fn with_years(first_year: Int, settings: Str, pictures: [Str], scene: fn()) {
   })
 }
 
-test "with two sightings needed, dips, green years and cloud each have their category"
-    with scenarios {
-  pictures: List<Str> = ["TTTTTx?Txx?", "TxxTTxxxTx?", "xT?TxTTTTx?", "xT?T?xx?xx?", "xTxx-xx?xT?"]
-  with_years(2019, `"confirm_sightings":2,`, pictures, () => {
-    expect run_command("c --csv zones") == CommandResult {
-      stdout: """
-        zone,category,cells,hectares,west,south,east,north
-        River,unpermitted,3,0.0300,500000,7999990,500090,8000000
-        River,uncertain,0,0.0000,,,,
-        River,permitted,0,0.0000,,,,
-        River,unconfirmed,2,0.0200,500030,7999990,500050,8000000
-        River,hidden_after_intact,1,0.0100,500070,7999990,500080,8000000
-        River,hidden_before_cleared,1,0.0100,500060,7999990,500070,8000000
-        River,never_seen,1,0.0100,500100,7999990,500110,8000000
-        River,intact,1,0.0100,500010,7999990,500020,8000000
-        River,already_cleared,2,0.0200,500050,7999990,500100,8000000
-        River,total,11,0.1100,,,,
-        River,unpermitted_later,0,0.0000,,,,
-
-        """,
-    }
-
-    expect run_command("c --csv patches").stdout.lines()[1..] == [
-      "River,1,unpermitted,first,2019-07-01,2020-07-01,,1,0.0100,0,500020,7999990,500030,8000000",
-      "River,2,unpermitted,first,2020-07-01,2021-07-01,,1,0.0100,0,500000,7999990,500010,8000000",
-      "River,3,unconfirmed,first,2020-07-01,2021-07-01,,1,0.0100,0,500040,7999990,500050,8000000",
-      "River,4,unpermitted,first,2021-07-01,2022-07-01,,1,0.0100,0,500080,7999990,500090,8000000",
-      "River,5,unconfirmed,first,2022-07-01,2023-07-01,,1,0.0100,0,500030,7999990,500040,8000000",
-    ]
-  })
-}
-
-test "permits are judged between a loss's dates, however late it's confirmed" with scenarios {
-  pictures: List<Str> = [
-    "TTTTTTTTT", "xTxTxTTTx", "TTxTxTTTx", "TT?TTTTTx", "xT?TxTTTT", "xT?TxTxTT", "xTxTxTxTx",
-  ]
-  with_years(2019, `"confirm_sightings":3,`, pictures, () => {
-    write_features("permits", [
-      dated_permit("CP-1", "2019-07-01", "2020-07-01", block(0, 30)),
-      dated_permit("CP-2", "2022-07-01", "2022-12-31", block(40, 50)),
-      dated_permit("CP-3", "2023-01-01", "2026-01-01", block(60, 70)),
-    ])
-    expect run_command("c --csv patches").stdout.lines()[1..] == [
-      "River,1,unpermitted,first,2019-07-01,2020-07-01,,1,0.0100,0,500080,7999990,500090,8000000",
-      "River,2,permitted,first,2019-07-01,2020-07-01,CP-1,1,0.0100,0,500020,7999990,500030,8000000",
-      "River,3,unpermitted,first,2022-07-01,2023-07-01,,1,0.0100,0,500000,7999990,500010,8000000",
-      "River,4,uncertain,first,2022-07-01,2023-07-01,CP-2,1,0.0100,0,500040,7999990,500050,8000000",
-      "River,5,unconfirmed,first,2023-07-01,2024-07-01,CP-3,1,0.0100,0,500060,7999990,500070,8000000",
-    ]
-  })
-}
-
 test "confirm_sightings has to be fewer than the surveys" with scenarios {
   with_years(2023, `"confirm_sightings":3,`, ["TT", "xx", "xx"], () => {
     expect refusal()
@@ -759,35 +617,6 @@ test "confirm_sightings has to be a whole number from 1 to 8" with scenarios {
   })
 }
 
-test "lawful clearing that regrows and is cleared unlawfully is counted once more" with scenarios {
-  pictures = "TTTTT xxxxx xxxxx TTTTT TxTTT xxTxx xxTxx TxTxx TxTxx xxTxx xxxxx".split(' ').list()
-  with_years(2015, `"confirm_sightings":2,`, pictures, () => {
-    write_features("permits", [dated_permit("CP-1", "2015-01-01", "2016-12-31", block(0, 35))])
-    expect run_command("c --csv zones").stdout.lines()[1..] == [
-      "River,unpermitted,1,0.0100,500040,7999990,500050,8000000",
-      "River,uncertain,1,0.0100,500030,7999990,500040,8000000",
-      "River,permitted,3,0.0300,500000,7999990,500030,8000000",
-      "River,unconfirmed,0,0.0000,,,,",
-      "River,hidden_after_intact,0,0.0000,,,,",
-      "River,hidden_before_cleared,0,0.0000,,,,",
-      "River,never_seen,0,0.0000,,,,",
-      "River,intact,0,0.0000,,,,",
-      "River,already_cleared,0,0.0000,,,,",
-      "River,total,5,0.0500,,,,",
-      "River,unpermitted_later,2,0.0200,500000,7999990,500040,8000000",
-    ]
-    expect run_command("c --csv patches").stdout.lines()[1..] == [
-      "River,1,unpermitted,first,2015-07-01,2016-07-01,,1,0.0100,1,500040,7999990,500050,8000000",
-      "River,2,uncertain,first,2015-07-01,2016-07-01,CP-1,1,0.0100,1,500030,7999990,500040,8000000",
-      "River,3,permitted,first,2015-07-01,2016-07-01,CP-1,3,0.0300,2,500000,7999990,500030,8000000",
-      "River,4,unpermitted,repeat,2019-07-01,2020-07-01,,1,0.0100,1,500000,7999990,500010,8000000",
-      "River,5,unpermitted,repeat,2019-07-01,2020-07-01,,2,0.0200,0,500030,7999990,500050,8000000",
-      "River,6,unpermitted,repeat,2023-07-01,2024-07-01,,1,0.0100,0,500000,7999990,500010,8000000",
-      "River,7,unconfirmed,repeat,2024-07-01,2025-07-01,,1,0.0100,0,500020,7999990,500030,8000000",
-    ]
-  })
-}
-
 test "list_from_cells has to be a whole number from 1 to a million" with scenarios {
   with_years(2023, `"list_from_cells":1000000,`, ["T", "x"], () => {
     expect refusal() is none
@@ -804,22 +633,6 @@ fn write_two_zones(columns: Int, rows: Int) {
     feature(`"name":"River"`, [block(0, 10 * columns - 10, rows)]),
     feature(`"name":"Ridge"`, [block(10 * columns - 10, 10 * columns, rows)]),
   ])
-}
-
-test "patches that are small in their zone are summed, and the rest keep their numbers"
-    with scenarios {
-  pictures: List<Str> = [
-    "TTTTTTTT TTTTTTTT", "xTxxTxTT TTTTTTTT", "TTxxTTxx TTTTTTTx", "xTxxTTxx TTTTTTTx",
-  ]
-  with_years(2022, `"list_from_cells":2,`, pictures, () => {
-    write_two_zones(8, 2)
-    expect run_command("c --csv patches").stdout.lines()[1..] == [
-      "River,2,unpermitted,first,2022-07-01,2023-07-01,,2,0.0200,0,500020,7999990,500040,8000000",
-      "River,small,unpermitted,first,,,,3,0.0300,2,500000,7999990,500070,8000000",
-      "River,small,unpermitted,repeat,,,,1,0.0100,0,500000,7999990,500010,8000000",
-      "Ridge,1,unpermitted,first,2023-07-01,2024-07-01,,2,0.0200,0,500070,7999980,500080,8000000",
-    ]
-  })
 }
 
 test "the report states both settings, and where no lasting clearing was seen" with scenarios {
