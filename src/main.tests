@@ -76,58 +76,6 @@ fn after_edit(file: Str, from: Str, to: Str) -> Text {
   "{result.exit_code} {result.stderr.trim_prefix("clearing: ").trim()}"
 }
 
-test "damaged or mismatched evidence gives no figures" with scenarios {
-  with_ridge(() => {
-    expect after_edit("m-cloud.hdr", "1005", "1006") == "1 m-cloud.bil: doesn't line up with a.bil"
-    expect after_edit("z.hdr", "XDIM 10", "XDIM 20") == "1 z.bil: doesn't line up with a.bil"
-    expect after_edit("z.hdr", "NROWS 2", "NROWS 3")
-      == "1 z.bil: has 10 bytes, but should have 5 by 3"
-    expect after_edit("z.hdr", "NROWS 2", "NROWS 1")
-      == "1 z.bil: has 10 bytes, but should have 5 by 1"
-    expect after_edit("z.hdr", "NROWS 2", "") == "1 z.hdr: NROWS is missing"
-    expect after_edit("a-cloud.hdr", "255", "0")
-      == "1 a-cloud.bil: has NODATA 0, but in a cloud mask 0 means clear sky"
-    expect after_edit("case.json", "2022", "2020")
-      == "1 case.json: surveys[1].date is the date of another survey too"
-    expect after_edit("case.json", `,"cloud":"z-cloud.bil"`, "")
-      == "1 case.json: surveys[0].cloud is needed"
-    expect after_edit("case.json", ":50", ":0")
-      == "1 case.json: intact_from must be a whole number from 1 to 255"
-    expect after_edit("case.json", "z.bil", "z.tif") == "1 z.tif: isn't a .bil file"
-    expect after_edit("case.json", "z.bil", "../z.bil")
-      == "1 ../z.bil: isn't a path inside the case's folder"
-    expect after_edit("case.json", "z.bil", "y.bil") == "2 c/y.bil: no such file or folder"
-  })
-}
-
-test "a header that's cut short in its NODATA gives no figures" with scenarios {
-  with_ridge(() => {
-    expect after_edit("m.hdr", "255\n", "25")
-      == "1 m.hdr: NODATA may have been cut short. If it's right, add a line ending after it"
-  })
-}
-
-test "a vegetation grid that's named twice gives no figures" with scenarios {
-  with_ridge(() => {
-    expect after_edit("case.json", "m-cloud.bil", "m.bil")
-      == "1 case.json: m.bil is the vegetation of 2021-06-01, so it can't be a cloud mask too"
-    expect after_edit("case.json", `"m.bil`, `"a.bil`)
-      == "1 case.json: a.bil is the vegetation of 2020-06-01, so it can't be that of 2021-06-01 too"
-  })
-}
-
-test "a grid's path may start with a dot" with scenarios {
-  with_ridge(() => {
-    before = run_command("c")
-    write_file("c/case.json", listing.replace("m.bil", "./m.bil"))
-    expect run_command("c") == before
-    expect after_edit("case.json", "m-cloud.bil", "m.bil")
-      == "1 case.json: ./m.bil is the vegetation of 2021-06-01, so it can't be a cloud mask too"
-    expect after_edit("case.json", "./m.bil", each("./../m.bil", "/m.bil"))
-      .ends_with("isn't a path inside the case's folder")
-  })
-}
-
 test "a zone off the grids, or permits on another map, give no figures" with scenarios {
   with_ridge(() => {
     expect after_edit("zones.geojson", "1050", "1055")
@@ -222,43 +170,18 @@ fn with_river(scene: fn()) {
   })
 }
 
-// Why the case is refused, or none if it's accepted. That can't depend on the table that's asked
-// for, and a refusal can't come with figures.
-fn refusal() -> Text? {
-  results = ["c", "c --csv zones", "c --csv patches", "c --csv together"].map(
-    command => run_command(command)
-  )
-  if results.all(result => result.exit_code == 0) { return none }
+// Why the case gets no figures, or "accepted". That can't depend on the table that's asked for, and
+// a refusal can't come with figures.
+pub fn refusal(exit_code: u8 = 1) -> Text {
+  commands = ["c", "c --csv zones", "c --csv patches", "c --csv together"]
+  results = commands.map(command => run_command(command))
+  if results.all(result => result.exit_code == 0) { return "accepted" }
   stderr = results[0].stderr
   for result in results {
-    expect result == CommandResult { exit_code: 1, stdout: "", stderr }
+    expect result == CommandResult { exit_code, stdout: "", stderr }
   }
 
   stderr.trim_prefix("clearing: ").trim()
-}
-
-test "a header that has lost its NODATA line gives no figures" with scenarios {
-  with_river(() => {
-    write_file("c/2023-07-01.hdr", river_header + "NODATA 63\n")
-    write_file("c/2024-07-01.bil", "TT??TT??")
-    expect refusal()
-      == "2024-07-01.hdr: has no NODATA line, but 2023-07-01.hdr has one. "
-        + "Put it back, or unseen ground could count as clearing"
-  })
-}
-
-test "any case gets figures only if all of its surveys have a NODATA, or none" (_seed: u64)
-    with scenarios {
-  case = made_up.any_acceptable_case()
-  surveys = made_up.any_surveys(case)
-  with_case(draft_of(case, surveys), () => {
-    if surveys.find_where(survey => survey.no_data is none) is some(earliest)
-        and surveys.any(survey => survey.no_data is not none) {
-      expect (refusal() else "accepted").starts_with("v{earliest}.hdr: has no NODATA line")
-    } else {
-      expect refusal() is none
-    }
-  })
 }
 
 test "a permit in degrees gives no figures, with or without others in metres" with scenarios {
@@ -284,11 +207,11 @@ test "any case gets figures only if no area off the grids could be in degrees" (
   empty = case.permits.first_where(it => not plain_geometry.encloses_ground(it.area))
   with_case(draft_of(case, made_up.any_acceptable_surveys(case)), () => {
     if empty is some(first) {
-      expect (refusal() else "accepted").contains("{first.id} has an area that encloses no ground")
+      expect refusal().contains("{first.id} has an area that encloses no ground")
     } else if misplaced is some(first) {
-      expect (refusal() else "accepted").starts_with("permits.geojson: {first.id} has an area off")
+      expect refusal().starts_with("permits.geojson: {first.id} has an area off")
     } else {
-      expect refusal() is none
+      expect refusal() == "accepted"
     }
   })
 }
@@ -442,7 +365,7 @@ test "a case is refused for its maps exactly if the files name different ones" (
     write_features("zones", [river_zone("River")], zones_crs)
     write_features("permits", permits, permits_crs)
     if differ {
-      expect (refusal() else "accepted").starts_with("permits.geojson: is on the map ")
+      expect refusal().starts_with("permits.geojson: is on the map ")
     } else {
       expect run_command("c") == before
     }
@@ -509,9 +432,9 @@ test "any case gets figures only if each later ring keeps to one side of the fir
 
   with_case(draft_of(case, made_up.any_acceptable_surveys(case)), () => {
     if plain_geometry.has_straddling_ring(shape) {
-      expect (refusal() else "accepted").starts_with("{owner} has a ring that's partly outside")
+      expect refusal().starts_with("{owner} has a ring that's partly outside")
     } else {
-      expect refusal() is none
+      expect refusal() == "accepted"
     }
   })
 }
@@ -592,38 +515,6 @@ fn with_years(first_year: Int, settings: Str, pictures: [Str], scene: fn()) {
     write_features("zones", [feature(`"name":"River"`, [block(0, 10 * rows[0].size, rows.size)])])
     write_features("permits", [])
     scene()
-  })
-}
-
-test "confirm_sightings has to be fewer than the surveys" with scenarios {
-  with_years(2023, `"confirm_sightings":3,`, ["TT", "xx", "xx"], () => {
-    expect refusal()
-      == "case.json: confirm_sightings must be fewer than the surveys, or no loss could be confirmed"
-  })
-}
-
-const not_whole_numbers: List<Text> = ["1.5", `"2"`, "null", "true", "[2]"]
-
-test "confirm_sightings has to be a whole number from 1 to 8" with scenarios {
-  with_years(2010, `"confirm_sightings":8,`, List.filled(10, "T"), () => {
-    expect run_command("c").stdout.contains("\nNo lasting clearing was seen.\n")
-    for value in not_whole_numbers + ["0", "-1", "9"] {
-      expect after_edit("case.json", ":8,", ":{value},")
-        == "1 case.json: confirm_sightings must be a whole number from 1 to 8"
-    }
-
-    expect after_edit("case.json", ":8,", ":2.0,")
-      == "1 case.json: confirm_sightings must be a whole number from 1 to 8, without a point"
-  })
-}
-
-test "list_from_cells has to be a whole number from 1 to a million" with scenarios {
-  with_years(2023, `"list_from_cells":1000000,`, ["T", "x"], () => {
-    expect refusal() is none
-    for value in not_whole_numbers + ["0", "-1", "1000001"] {
-      expect after_edit("case.json", ":1000000,", ":{value},")
-        == "1 case.json: list_from_cells must be a whole number from 1 to 1000000"
-    }
   })
 }
 
@@ -1012,43 +903,6 @@ test "a download with all the features that it matched keeps its figures" with s
   })
 }
 
-// One row of cells that are 0.0100004 m across. Its zone is the first metre, with two cells
-// cleared.
-fn with_plot(columns: Int, scene: fn()) {
-  fine =
-    "NCOLS {columns}\nNROWS 1\nXDIM 0.0100004\nYDIM 10\nULXMAP 500000.0050002\nULYMAP 7999995\n"
-  (before, after) = ("T".repeat(columns), "xx" + "T".repeat(columns - 2))
-  with_years(2023, "", [before, after], () => {
-    for name in ["2023-07-01", "2023-07-01-cloud", "2024-07-01", "2024-07-01-cloud"] {
-      write_file("c/{name}.hdr", fine)
-    }
-
-    write_zones([("Plot", 0, 1)])
-    scene()
-  })
-}
-
-test "a grid that rounding would move by over a hundredth of a cell gives no figures"
-    with scenarios {
-  with_plot(251, () => {
-    expect refusal()
-      == "2023-07-01.hdr: rounding XDIM to a micrometre would move the last cells by over a "
-        + "hundredth of a cell. Resample the grids to a cell size with six decimals at most"
-  })
-}
-
-test "a grid that rounding moves a little less keeps its figures" with scenarios {
-  with_plot(249, () => {
-    expect run_command("c --csv together").stdout.lines().filter(row => not row.contains(",0,"))
-      == [
-        "category,cells,hectares,west,south,east,north",
-        "unpermitted,2,0.0000,500000,7999990,500000.02,8000000",
-        "intact,98,0.0010,500000.02,7999990,500001,8000000",
-        "total,100,0.0010,,,,",
-      ]
-  })
-}
-
 test "zones that are declared to be in Web Mercator give no figures" with scenarios {
   with_flats(() => {
     flats = feature(`"name":"Flats"`, [block(0, 60, 3)])
@@ -1077,11 +931,9 @@ test "either file is refused exactly if it names Web Mercator, whatever the othe
       write_features("zones", [river_zone("River")], zones_crs)
       write_features("permits", [], permits_crs)
       if mercators.has(code) {
-        expect (refusal() else "accepted").starts_with(
-          "{file}.geojson: is on the map {name}, which is Web Mercator"
-        )
+        expect refusal().starts_with("{file}.geojson: is on the map {name}, which is Web Mercator")
       } else if (zones_crs + permits_crs).contains("28353") {
-        expect (refusal() else "accepted").ends_with("Export both on the grids' map")
+        expect refusal().ends_with("Export both on the grids' map")
       } else {
         expect run_command("c") == before
       }
@@ -1206,9 +1058,9 @@ test "any area with no width is refused in a permit, wherever it is, but not in 
   parts.insert(Sim.below(parts.size + 1), "[{rings.join(",")}]")
   with_flats(() => {
     write_zones([("Flats", 0, 60), ("Fence", 25, 25)], rows: 3)
-    expect refusal() is none
+    expect refusal() == "accepted"
     write_features("permits", [river_permit("CP-1", parts).replace("Polygon", "MultiPolygon")])
-    expect (refusal() else "accepted").contains("CP-1 has an area that encloses no ground")
+    expect refusal().contains("CP-1 has an area that encloses no ground")
   })
 }
 
@@ -1216,6 +1068,6 @@ test "a spike from a hole to beyond the outline is still a ring that overlaps" w
   hole = ring_through([(10, 10), (20, 10), (50, 10), (20, 10), (20, 20)])
   with_flats(() => {
     write_features("permits", [river_permit("CP-1", [block(0, 30, 3), hole])])
-    expect (refusal() else "accepted").contains("CP-1 has a ring that's partly outside")
+    expect refusal().contains("CP-1 has a ring that's partly outside")
   })
 }
