@@ -76,37 +76,11 @@ fn after_edit(file: Str, from: Str, to: Str) -> Text {
   "{result.exit_code} {result.stderr.trim_prefix("clearing: ").trim()}"
 }
 
-test "a zone off the grids, or permits on another map, give no figures" with scenarios {
-  with_ridge(() => {
-    expect after_edit("zones.geojson", "1050", "1055")
-      == "1 zones.geojson: Ridge runs off the grids. Are its coordinates metres on the grids' map?"
-    expect after_edit("permits.geojson", "[10", "[1")
-      == "1 permits.geojson: no permit is on the grids. Are its coordinates metres on the grids' map?"
-  })
-}
-
 test "if the zones and the permits are both at fault, the zones are reported" with scenarios {
   with_ridge(() => {
     write_file("c/permits.geojson", "[")
     expect after_edit("zones.geojson", "Ridge", " ")
       == "1 zones.geojson: features[0].properties.name can't be blank"
-  })
-}
-
-test "an area off the grids gets a warning, even if its permit has another" with scenarios {
-  id = each("P1", "P2")
-  with_ridge(() => {
-    before = run_command("c").stdout
-    near = one_feature(permit, 1000, 1020).trim_suffix("]}")
-    far = one_feature(permit.replace("P1", id), 1050, 1090).trim_prefix(`{"features":[`)
-    write_file("c/permits.geojson", "{near},{far}")
-    expect run_command("c") == CommandResult {
-      stdout: before.replace(
-        "or more\n",
-        "or more\nPermits with an area wholly off the grids: 1 ({id})\n",
-      ),
-      stderr: "clearing: warning: permit {id} has an area that is wholly off the grids\n",
-    }
   })
 }
 
@@ -184,118 +158,6 @@ pub fn refusal(exit_code: u8 = 1) -> Text {
   stderr.trim_prefix("clearing: ").trim()
 }
 
-test "a permit in degrees gives no figures, with or without others in metres" with scenarios {
-  ring = "[[131.01,-18.1],[131.02,-18.1],[131.02,-18.09],[131.01,-18.09],[131.01,-18.1]]"
-  others = List.filled(each(1, 0), river_permit("CP-1", [strip(0, 10)]))
-  with_river(() => {
-    write_features("permits", others + [river_permit("CP-2", [ring])])
-    expect refusal()
-      == "permits.geojson: CP-2 has an area off the grids that seems to be in degrees. "
-        + "Convert it to metres on the grids' map"
-  })
-}
-
-test "any case gets figures only if no area off the grids could be in degrees" (_seed: u64)
-    with scenarios {
-  var case = made_up.any_acceptable_case()
-  for at in 1..case.permits.size {
-    if Sim.below(2) == 0 { case.permits[at].area = made_up.any_area_near_degrees() }
-  }
-
-  misplaced =
-    case.permits.first_where(it => plain_geometry.is_misplaced_in_degrees(it.area, case.grid))
-  empty = case.permits.first_where(it => not plain_geometry.encloses_ground(it.area))
-  with_case(draft_of(case, made_up.any_acceptable_surveys(case)), () => {
-    if empty is some(first) {
-      expect refusal().contains("{first.id} has an area that encloses no ground")
-    } else if misplaced is some(first) {
-      expect refusal().starts_with("permits.geojson: {first.id} has an area off")
-    } else {
-      expect refusal() == "accepted"
-    }
-  })
-}
-
-test "the report lists the permits that have an area off the grids" with scenarios {
-  areas = [("CP-9", 500), ("CP-12", 0), ("CP-12", 600), ("CP-9", 700)]
-  with_river(() => {
-    write_features("permits", areas.map(((id, west)) => river_permit(id, [strip(west, west + 40)])))
-    expect run_command("c") == CommandResult {
-      stdout: """
-        Surveys: 2, from 2023-07-01 to 2024-07-01
-        Cells: 10 m by 10 m
-        Intact: a vegetation value of 65 or more
-        Permits with an area wholly off the grids: 2 (CP-9, CP-12)
-        Sightings in a row that confirm a change: 1
-        Fewest cells in a listed patch: 1
-
-        Zone: River
-
-        category               cells  hectares    west    south    east    north
-        unpermitted                0    0.0000
-        uncertain                  0    0.0000
-        permitted                  6    0.0600  500010  7999980  500040  8000000
-        unconfirmed                0    0.0000
-        hidden_after_intact        0    0.0000
-        hidden_before_cleared      0    0.0000
-        never_seen                 0    0.0000
-        intact                     2    0.0200  500000  7999980  500010  8000000
-        already_cleared            0    0.0000
-        total                      8    0.0800
-        unpermitted_later          0    0.0000
-
-        patch  category   loss   last_intact  first_cleared  permits  cells  hectares  regrown_cells    west    south    east    north
-        1      permitted  first  2023-07-01   2024-07-01     CP-12        6    0.0600              0  500010  7999980  500040  8000000
-
-        unpermitted            cleared, with no permit at any time between the two sightings
-        uncertain              cleared, with a permit for only some of that time or part of the cell
-        permitted              cleared, with a permit for all of that time
-        unconfirmed            cleared when last seen, but too few times in a row to confirm the loss
-        hidden_after_intact    seen intact, and hidden from then on
-        hidden_before_cleared  hidden at first, then seen cleared, with no confirmed regrowth
-        never_seen             hidden in every survey
-        intact                 intact in the last survey, with no confirmed loss
-        already_cleared        cleared in the first survey, with no confirmed regrowth
-        unpermitted_later      counted as permitted or uncertain, but regrew and had an unpermitted loss
-
-        Hidden ground is not counted as clearing. Each cell is counted once, by its first loss.
-
-        """,
-      stderr: """
-        clearing: warning: permit CP-9 has an area that is wholly off the grids
-        clearing: warning: permit CP-12 has an area that is wholly off the grids
-
-        """,
-    }
-  })
-}
-
-test "any permit that's off the grids is in the report's count, and in no table" (_seed: u64)
-    with scenarios {
-  var case = made_up.any_acceptable_case()
-  if not case.permits.is_empty() {
-    far = plain_geometry.box(Point { east: 0, north: 500 }, Point { east: 9, north: 509 })
-    for _ in 0..Sim.below(30) {
-      case.permits.push(Permit { ..case.permits[0], id: "P{Sim.below(16)}", area: far })
-    }
-  }
-
-  var ids = List<Text>()
-  for it in case.permits {
-    if plain_geometry.is_off_grid(it.area, case.grid) { ids.push_unique(it.id) }
-  }
-
-  listed = ids.first_items(10).join(", ") + if ids.size > 10 { ", ..." } else { "" }
-  line = "Permits with an area wholly off the grids: {ids.size} ({listed})"
-  with_case(draft_of(case, made_up.any_acceptable_surveys(case)), () => {
-    next = "Sightings in a row that confirm a change: {case.confirm_sightings}"
-    expect run_command("c").stdout.lines()[3] == if ids.is_empty() { next } else { line }
-    for name in ["zones", "patches", "together"] {
-      expect not run_command("c --csv {name}").stdout.contains("off the grids")
-    }
-  })
-}
-
 test "a permit's id can't forge a line of the report" with scenarios {
   with_river(() => {
     write_features("permits", [
@@ -306,70 +168,8 @@ test "a permit's id can't forge a line of the report" with scenarios {
   })
 }
 
-test "a partial download gives no figures" with scenarios {
-  with_river(() => {
-    permits = [river_permit("CP-1", [strip(0, 20)])]
-    write_features("permits", permits, `"properties":{"exceededTransferLimit":true},`)
-    expect refusal()
-      == "permits.geojson: properties.exceededTransferLimit is true, so features are missing. "
-        + "Download them all, in pages if need be"
-  })
-}
-
 fn crs(name: Str) -> Text {
   `"crs":{"type":"name","properties":{"name":"` + name + `"}},`
-}
-
-test "zones and permits on two maps give no figures" with scenarios {
-  with_river(() => {
-    write_features("zones", [river_zone("River")], crs("urn:ogc:def:crs:EPSG::28352"))
-    write_features("permits", [river_permit("CP-1", [strip(0, 20)])], crs("EPSG:28353"))
-    expect refusal()
-      == "permits.geojson: is on the map EPSG:28353, but zones.geojson is on "
-        + "urn:ogc:def:crs:EPSG::28352. Export both on the grids' map"
-  })
-}
-
-// Ways to fill in a file's crs, each with the map that it names, if it names one.
-fn declared_maps() -> List<(Text, Int?)> {
-  [
-    (crs("EPSG:28352"), 1),
-    (crs("urn:ogc:def:crs:EPSG::28352"), 1),
-    (crs("28352"), 1),
-    (crs(`EPSG\u003a28352`), 1),
-    (crs("EPSG:28353"), 2),
-    (crs("EPSG:8352"), 3),
-    (crs("EPSG:28352:"), 4),
-    (crs("GDA94 / MGA zone 52"), 5),
-    ("", none),
-    (`"crs":null,`, none),
-    (`"crs":"EPSG:4326",`, none),
-    (`"crs":{"name":"EPSG:4326"},`, none),
-    (`"crs":{"properties":{"name":4326}},`, none),
-    (`"crs":{"type":"link","properties":{"href":"a.prj"}},`, none),
-  ]
-}
-
-test "a case is refused for its maps exactly if the files name different ones" (_seed: u64)
-    with scenarios {
-  (zones_crs, zones_map) = copy sim.one_of(declared_maps())
-  (permits_crs, permits_map) = copy sim.one_of(declared_maps())
-  differ = zones_map is not none and permits_map is not none and zones_map != permits_map
-
-  // The maps are the fault to mend, even if there are no permits, or none on the grids.
-  west = if differ { sim.one_of([0, 500]) } else { 0 }
-  permits = List.filled(Sim.below(2), river_permit("CP-1", [strip(west, west + 20)]))
-  with_river(() => {
-    write_features("permits", permits)
-    before = run_command("c")
-    write_features("zones", [river_zone("River")], zones_crs)
-    write_features("permits", permits, permits_crs)
-    if differ {
-      expect refusal().starts_with("permits.geojson: is on the map ")
-    } else {
-      expect run_command("c") == before
-    }
-  })
 }
 
 test "two overlapping outlines in one Polygon give no figures" with scenarios {
@@ -874,70 +674,6 @@ fn with_flats(scene: fn()) {
   with_years(2023, "", ["TTTTTT TTTTTT TTTTTT", "xxxxxx xxxxxx xxxxxx"], () => {
     write_zones([("Flats", 0, 60)], rows: 3)
     scene()
-  })
-}
-
-test "a download with fewer features than it matched gives no figures" with scenarios {
-  two_areas = river_permit("CP-1", ["[{block(0, 10, 3)}]", "[{block(20, 30, 3)}]"])
-    .replace("Polygon", "MultiPolygon")
-  with_flats(() => {
-    write_features("permits", [two_areas], `"numberMatched":2,"numberReturned":1,`)
-    expect refusal()
-      == "permits.geojson: numberMatched is more than the 1 in this file, so features are missing. "
-        + "Download them all, in pages if need be"
-  })
-}
-
-test "a download with all the features that it matched keeps its figures" with scenarios {
-  with_flats(() => {
-    write_features("zones", [feature(`"name":"Flats"`, [block(0, 60, 3)])], `"totalFeatures":1,`)
-    write_features(
-      "permits",
-      [river_permit("CP-1", [block(0, 20, 3)]), river_permit("CP-2", [block(20, 40, 3)])],
-      `"numberMatched":2,"numberReturned":1,"totalFeatures":"unknown",` + crs("EPSG:28352"),
-    )
-    expect run_command("c --csv patches").stdout.lines()[1..] == [
-      "Flats,1,unpermitted,first,2023-07-01,2024-07-01,,6,0.0600,0,500040,7999970,500060,8000000",
-      `Flats,2,permitted,first,2023-07-01,2024-07-01,"CP-1, CP-2",12,0.1200,0,500000,7999970,500040,8000000`,
-    ]
-  })
-}
-
-test "zones that are declared to be in Web Mercator give no figures" with scenarios {
-  with_flats(() => {
-    flats = feature(`"name":"Flats"`, [block(0, 60, 3)])
-    write_features("zones", [flats], crs("urn:ogc:def:crs:EPSG::3857"))
-    write_features("permits", [river_permit("CP-1", [block(0, 20, 3)])])
-    expect refusal()
-      == "zones.geojson: is on the map urn:ogc:def:crs:EPSG::3857, which is Web Mercator and "
-        + "overstates areas. Reproject the whole case, such as to its UTM zone"
-  })
-}
-
-test "either file is refused exactly if it names Web Mercator, whatever the other names"
-    with scenarios {
-  mercators: List<Text> = ["3857", "3785", "900913", "102100", "102113"]
-  code = each(mercators + ["28352", "13857", "38570", "3857:1", "3857:"])
-  name = each("", "EPSG:", "urn:ogc:def:crs:EPSG:6.18:3:") + code
-  with_river(() => {
-    before = run_command("c")
-    for (zones_crs, permits_crs, file) in [
-      (crs(name), crs(name), "zones"),
-      (crs(name), "", "zones"),
-      ("", crs(name), "permits"),
-      (crs(name), crs("EPSG:28353"), "zones"),
-      (crs("EPSG:28353"), crs(name), "permits"),
-    ] {
-      write_features("zones", [river_zone("River")], zones_crs)
-      write_features("permits", [], permits_crs)
-      if mercators.has(code) {
-        expect refusal().starts_with("{file}.geojson: is on the map {name}, which is Web Mercator")
-      } else if (zones_crs + permits_crs).contains("28353") {
-        expect refusal().ends_with("Export both on the grids' map")
-      } else {
-        expect run_command("c") == before
-      }
-    }
   })
 }
 

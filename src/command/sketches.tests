@@ -60,3 +60,13 @@ pub const ridge = Draft {
   ..sketch(["TTTTT T??xT", "x?xxT T?-xx", "xxxxT ?x?xT"], zone_name: "Ridge"),
   permits: [permit("P1", polygon([box(0, 20, 2)]), to: "2024-07-01")],
 }
+
+// All but the western column is cleared, and no header has a NODATA.
+pub const river = sketch(["TTTT TTTT", "Txxx Txxx"], no_data: none)
+
+pub const flats = sketch(["TTTTTT TTTTTT TTTTTT", "xxxxxx xxxxxx xxxxxx"], zone_name: "Flats")
+
+// The member of a GeoJSON file that declares its map.
+pub fn crs(name: Str) -> Text {
+  `"crs":{"type":"name","properties":{"name":"` + name + `"}},`
+}
