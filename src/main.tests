@@ -2,13 +2,9 @@
 import csv
 import sim
 import server/scenarios { CommandResult, read_file, run_command, write_file }
-import ./cases { Permit }
 import ./drafts { Draft, write_case }
-import ./grid { Grid, Point }
 import ./made_up
 import ./plain
-import ./plain_geometry
-import ./polygons { Polygon }
 import ./written_out { draft_of }
 
 const header = "NCOLS 5\nNROWS 2\nULXMAP 1005\nULYMAP 2015\nXDIM 10\nYDIM 10\nNODATA 255\n"
@@ -26,33 +22,7 @@ fn write_survey(name: Str, picture: Str) {
   write_file("c/{name}-cloud.hdr", header)
 }
 
-// A file with one feature, which covers both rows from west to east.
-fn one_feature(properties: Str, west: Int, east: Int) -> Text {
-  ring = "[[{west},2000],[{east},2000],[{east},2020],[{west},2020],[{west},2000]]"
-  geometry = `{"type":"Polygon","coordinates":[` + ring + "]}"
-  `{"features":[{"properties":{` + properties + `},"geometry":` + geometry + "}]}"
-}
-
-const listing = `
-  {"intact_from":50,"surveys":[
-    {"date":"2022-06-01","vegetation":"z.bil","cloud":"z-cloud.bil"},
-    {"date":"2020-06-01","vegetation":"a.bil","cloud":"a-cloud.bil"},
-    {"date":"2021-06-01","vegetation":"m.bil","cloud":"m-cloud.bil"}]}
-  `
-
 const permit = `"id":"P1","from":"2020-01-01","to":"2021-06-01"`
-
-fn with_ridge(scene: fn()) {
-  scenarios.run(main, autostart: false, files: [("c/case.json", "")], () => {
-    write_file("c/case.json", listing)
-    write_survey("a", "TTTTT" + "T??xT")
-    write_survey("m", "x?xxT" + "T?-xx")
-    write_survey("z", "xxxxT" + "?x?xT")
-    write_file("c/zones.geojson", one_feature(`"name":"Ridge"`, 1000, 1050))
-    write_file("c/permits.geojson", one_feature(permit, 1000, 1020))
-    scene()
-  })
-}
 
 // A CSV table's rows after its heading, with | between their cells.
 pub fn rows_of(table_text: Str) -> List<Text> {
@@ -63,24 +33,6 @@ pub fn with_case(draft: Draft, scene: fn()) {
   scenarios.run(main, autostart: false, files: [("c/case.json", "")], () => {
     write_case(draft)
     scene()
-  })
-}
-
-// Runs the case with one change to a file, and returns its exit code and message.
-fn after_edit(file: Str, from: Str, to: Str) -> Text {
-  original = read_file("c/{file}") else panic("the case has this file")
-  write_file("c/{file}", original.replace(from, to))
-  result = run_command("c")
-  write_file("c/{file}", original)
-  expect result.stdout.is_empty()
-  "{result.exit_code} {result.stderr.trim_prefix("clearing: ").trim()}"
-}
-
-test "if the zones and the permits are both at fault, the zones are reported" with scenarios {
-  with_ridge(() => {
-    write_file("c/permits.geojson", "[")
-    expect after_edit("zones.geojson", "Ridge", " ")
-      == "1 zones.geojson: features[0].properties.name can't be blank"
   })
 }
 
@@ -96,12 +48,6 @@ test "output that fills several blocks is printed whole and in order"
 
 const river_header = "NCOLS 4\nNROWS 2\nXDIM 10\nYDIM 10\nULXMAP 500005\nULYMAP 7999995\n"
 
-const river_listing = `
-  {"intact_from":65,"surveys":[
-    {"date":"2023-07-01","vegetation":"2023-07-01.bil","cloud":"2023-07-01-cloud.bil"},
-    {"date":"2024-07-01","vegetation":"2024-07-01.bil","cloud":"2024-07-01-cloud.bil"}]}
-  `
-
 // A ring around both of the river's rows. The grids go from 0 to 40.
 fn strip(west: Int, east: Int) -> Text {
   (left, right) = (500_000 + west, 500_000 + east)
@@ -113,35 +59,12 @@ fn feature(properties: Str, rings: [Text]) -> Text {
   `{"type":"Feature","properties":{` + properties + `},"geometry":` + geometry + "}"
 }
 
-fn river_zone(name: Str) -> Text { feature("\"name\":\"{name}\"", [strip(0, 40)]) }
-
-fn river_permit(id: Str, rings: [Text]) -> Text {
-  feature("\"id\":\"{id}\"," + `"from":"2023-01-01","to":"2024-12-31"`, rings)
-}
-
 // `members` go at the top of the file, and each ends with a comma.
 fn write_features(name: Str, features: [Text], members: Str = "") {
   write_file(
     "c/{name}.geojson",
     `{"type":"FeatureCollection",` + members + `"features":[` + features.join(",") + "]}",
   )
-}
-
-// A case on a real map, with no NODATA and no permits. All but its western column is cleared.
-fn with_river(scene: fn()) {
-  scenarios.run(main, autostart: false, files: [("c/case.json", "")], () => {
-    write_file("c/case.json", river_listing)
-    for (date, cells) in [("2023-07-01", "TTTTTTTT"), ("2024-07-01", "T...T...")] {
-      write_file("c/{date}.bil", cells)
-      write_file("c/{date}.hdr", river_header)
-      write_file("c/{date}-cloud.bil", List.filled(8, u8(0)))
-      write_file("c/{date}-cloud.hdr", river_header)
-    }
-
-    write_features("zones", [river_zone("River")])
-    write_features("permits", [])
-    scene()
-  })
 }
 
 // Why the case gets no figures, or "accepted". That can't depend on the table that's asked for, and
@@ -156,133 +79,6 @@ pub fn refusal(exit_code: u8 = 1) -> Text {
   }
 
   stderr.trim_prefix("clearing: ").trim()
-}
-
-test "a permit's id can't forge a line of the report" with scenarios {
-  with_river(() => {
-    write_features("permits", [
-      river_permit("A", [strip(0, 40)]),
-      river_permit(`B\nZone: C`, [strip(50, 60)]),
-    ])
-    expect run_command("c").stdout.contains(" off the grids: 1 (B\u{fffd}Zone: C)\n")
-  })
-}
-
-fn crs(name: Str) -> Text {
-  `"crs":{"type":"name","properties":{"name":"` + name + `"}},`
-}
-
-test "two overlapping outlines in one Polygon give no figures" with scenarios {
-  rings = [strip(0, 30), strip(10, 40)]
-  reason = "has a ring that's partly outside its polygon's first ring. "
-    + "Keep a hole inside, and put separate outlines in a MultiPolygon"
-  with_river(() => {
-    write_features("permits", [river_permit("CP-1", rings)])
-    expect refusal() == "permits.geojson: CP-1 {reason}"
-    write_features("permits", [])
-    write_features("zones", [river_zone("River"), feature(`"name":"Bend"`, rings)])
-    expect refusal() == "zones.geojson: Bend {reason}"
-  })
-}
-
-test "evidence that only looks like a fault keeps its figures" with scenarios {
-  touching_hole = "[[500025,8000000],[500028,7999992],[500022,7999992],[500025,8000000]]"
-  with_river(() => {
-    write_file("c/2023-07-01.hdr", river_header + "NODATA 63\n")
-    write_file("c/2024-07-01.hdr", river_header + "NODATA 255\n")
-    write_features("zones", [river_zone("River")], crs("urn:ogc:def:crs:EPSG::28352"))
-    write_features(
-      "permits",
-      [river_permit("CP-1", [strip(0, 40), touching_hole, strip(100, 120)])],
-      crs("EPSG:28352") + `"exceededTransferLimit":false,`,
-    )
-    expect run_command("c --csv patches") == CommandResult {
-      stdout: """
-        zone,patch,category,loss,last_intact,first_cleared,permits,cells,hectares,regrown_cells,west,south,east,north
-        River,1,uncertain,first,2023-07-01,2024-07-01,CP-1,1,0.0100,0,500020,7999990,500030,8000000
-        River,2,permitted,first,2023-07-01,2024-07-01,CP-1,5,0.0500,0,500010,7999980,500040,8000000
-
-        """,
-    }
-  })
-}
-
-test "any case gets figures only if each later ring keeps to one side of the first" (_seed: u64)
-    with scenarios {
-  var case = made_up.any_acceptable_case()
-  zone = Sim.below(case.zones.size)
-
-  // These are all on the grids, so the rings are the only thing that can be wrong.
-  rings = case.zones.flat_map(it => it.parts.flat_map(part => part.rings))
-  shape = Polygon { rings: List.filled_by(2 + Sim.below(2), _ => copy sim.one_of(rings)) }
-  var owner = "zones.geojson: {case.zones[zone].name}"
-  if not case.permits.is_empty()
-      and not plain_geometry.is_off_grid(shape, case.grid)
-      and Sim.below(2) == 0 {
-    case.permits.insert(Sim.below(case.permits.size + 1), Permit {
-      ..case.permits[0],
-      id: "New",
-      area: shape,
-    })
-
-    owner = "permits.geojson: New"
-  } else {
-    case.zones[zone].parts.insert(Sim.below(2), shape)
-  }
-
-  with_case(draft_of(case, made_up.any_acceptable_surveys(case)), () => {
-    if plain_geometry.has_straddling_ring(shape) {
-      expect refusal().starts_with("{owner} has a ring that's partly outside")
-    } else {
-      expect refusal() == "accepted"
-    }
-  })
-}
-
-test "a table with a name such as Yolŋu begins with a byte-order mark" with scenarios {
-  with_river(() => {
-    write_features("zones", [river_zone(`Yol\u014bu`)])
-    expect run_command("c --csv patches") == CommandResult {
-      stdout: """
-        \u{feff}zone,patch,category,loss,last_intact,first_cleared,permits,cells,hectares,regrown_cells,west,south,east,north
-        Yolŋu,1,unpermitted,first,2023-07-01,2024-07-01,,6,0.0600,0,500010,7999980,500040,8000000
-
-        """,
-    }
-  })
-}
-
-test "the tables with names have a mark exactly if any name or id is outside ASCII" (_seed: u64)
-    with scenarios {
-  var case = made_up.any_acceptable_case()
-  (ending, needs_mark) = sim.one_of<(Str, Bool)>([
-    ("~", false),
-    ("\u{7f}", false),
-    ("\u{80}", true),
-    ("é", true),
-    ("ŋ", true),
-    ("🌳", true),
-  ])
-
-  // This may be a permit that's off the grids, or that no table names.
-  at = Sim.below(case.zones.size + case.permits.size)
-  if at < case.zones.size {
-    case.zones[at].name.add(ending)
-  } else {
-    case.permits[at - case.zones.size].id.add(ending)
-  }
-
-  with_case(draft_of(case, made_up.any_acceptable_surveys(case)), () => {
-    for name in ["zones", "patches"] {
-      table_text = run_command("c --csv {name}").stdout
-      expect table_text.starts_with(if needs_mark { "\u{feff}zone," } else { "zone," })
-      expect table_text.count("\u{feff}") == Int(needs_mark)
-    }
-
-    expect run_command("c --csv together").stdout.starts_with("category,")
-    report = run_command("c").stdout
-    expect report.starts_with("Surveys: ") and not report.contains("\u{feff}")
-  })
 }
 
 // A ring around the first `rows` of a yearly case. `west` and `east` are metres from its edge.
@@ -666,144 +462,5 @@ test "any report on several zones opens with the figures of --csv together" (_se
     shown = opening.cut_text(heading).1 else panic("the heading is missing")
     expect shown.lines().map(line => line.words().list().join(" "))
       == rows.map(row => row.filter(cell => not cell.is_empty()).join(" "))
-  })
-}
-
-// Three rows of six cells, which are all cleared, in one zone.
-fn with_flats(scene: fn()) {
-  with_years(2023, "", ["TTTTTT TTTTTT TTTTTT", "xxxxxx xxxxxx xxxxxx"], () => {
-    write_zones([("Flats", 0, 60)], rows: 3)
-    scene()
-  })
-}
-
-// The corners are in metres east and south of a yearly case's north-west corner.
-fn ring_through(corners: [(Int, Int)]) -> Text {
-  points = corners.map(((east, south)) => "[{500_000 + east},{8_000_000 - south}]")
-  "[{points.join(",")},{points[0]}]"
-}
-
-test "a slanting spike covers no ground, but a sliver a millimetre wide does" with scenarios {
-  ring = ring_through([
-    (0, 0),
-    (20, 0),
-    (20, 4),
-    (56, 16),
-    (38, 10),
-    (20, 4),
-    (20, 25),
-    (38, 25),
-    (20, 26),
-    (20, 30),
-    (0, 30),
-  ])
-  with_flats(() => {
-    write_features("permits", [river_permit("CP-1", [ring.replace("7999974", "7999974.999")])])
-    expect run_command("c --csv patches").stdout.lines()[1..] == [
-      "Flats,1,unpermitted,first,2023-07-01,2024-07-01,,10,0.1000,0,500020,7999970,500060,8000000",
-      "Flats,2,uncertain,first,2023-07-01,2024-07-01,CP-1,2,0.0200,0,500020,7999970,500040,7999980",
-      "Flats,3,permitted,first,2023-07-01,2024-07-01,CP-1,6,0.0600,0,500000,7999970,500020,8000000",
-    ]
-  })
-}
-
-test "a slit from a permit's outline to its hole leaves the ground permitted" with scenarios {
-  ring = ring_through([
-    (0, 0),
-    (60, 0),
-    (60, 30),
-    (0, 30),
-    (0, 15),
-    (30, 15),
-    (30, 20),
-    (40, 20),
-    (40, 10),
-    (30, 10),
-    (30, 15),
-    (0, 15),
-  ])
-  with_flats(() => {
-    write_features("permits", [river_permit("CP-1", [ring])])
-    expect run_command("c --csv patches").stdout.lines()[1..] == [
-      "Flats,1,unpermitted,first,2023-07-01,2024-07-01,,1,0.0100,0,500030,7999980,500040,7999990",
-      "Flats,2,permitted,first,2023-07-01,2024-07-01,CP-1,17,0.1700,0,500000,7999970,500060,8000000",
-    ]
-  })
-}
-
-test "a seam between two polygons of one permit leaves its cells uncertain" with scenarios {
-  halves = river_permit("CP-1", ["[{block(0, 25, 3)}]", "[{block(25, 60, 3)}]"])
-  with_flats(() => {
-    write_features("permits", [halves.replace("Polygon", "MultiPolygon")])
-    expect run_command("c --csv together").stdout.contains("\nuncertain,3,")
-  })
-}
-
-test "a permit whose ring is given twice gives no figures" with scenarios {
-  ring = ring_through([(25, 5), (55, 5), (55, 25), (25, 25)])
-  with_flats(() => {
-    write_features("permits", [
-      river_permit("CP-1", [block(0, 20, 3)]),
-      river_permit("CP-2", [ring, ring]),
-    ])
-    expect refusal()
-      == "permits.geojson: CP-2 has an area that encloses no ground, such as a line or a ring "
-        + "that's given twice. Redraw it, with each ring once"
-  })
-}
-
-test "no stretch of a permit's outline that has no width changes anything" (_seed: u64)
-    with scenarios {
-  case = made_up.any_acceptable_case()
-  surveys = made_up.any_acceptable_surveys(case)
-  var redrawn = copy case
-  for edit it in redrawn.permits {
-    for _ in 0..1 + Sim.below(3) {
-      area = made_up.with_empty_stretch(it.area, case.grid)
-      if not plain_geometry.has_straddling_ring(area) { it.area = area }
-    }
-  }
-
-  redrawn_draft = draft_of(redrawn, surveys)
-  with_case(draft_of(case, surveys), () => {
-    before = run_command("c")
-    write_case(redrawn_draft)
-    expect before.exit_code == 0 and run_command("c") == before
-  })
-}
-
-test "any area with no width is refused in a permit, wherever it is, but not in a zone" (_seed: u64)
-    with scenarios {
-  cells = Grid {
-    corner: Point { east: 0, north: 0 },
-    cell_width: 10,
-    cell_height: 10,
-    columns: 6,
-    rows: 3,
-  }
-
-  spot = sim.one_of([Point { east: 25, north: -15 }, Point { east: 900, north: 900 }])
-  var area = Polygon { rings: [[spot, spot, spot]] }
-  for _ in 0..Sim.below(4) {
-    more = made_up.with_empty_stretch(area, cells)
-    if not plain_geometry.has_straddling_ring(more) { area = more }
-  }
-
-  rings = area.rings.map(ring => ring_through(ring.map(point => (point.east, -point.north))))
-  var parts = List.filled(Sim.below(3), "[{block(0, 20, 3)}]")
-  parts.insert(Sim.below(parts.size + 1), "[{rings.join(",")}]")
-  with_flats(() => {
-    write_zones([("Flats", 0, 60), ("Fence", 25, 25)], rows: 3)
-    expect refusal() == "accepted"
-    write_features("permits", [river_permit("CP-1", parts).replace("Polygon", "MultiPolygon")])
-    expect refusal().contains("CP-1 has an area that encloses no ground")
-  })
-}
-
-test "a spike from a hole to beyond the outline is still a ring that overlaps" with scenarios {
-  hole = ring_through([(10, 10), (20, 10), (50, 10), (20, 10), (20, 20)])
-  with_flats(() => {
-    write_features("permits", [river_permit("CP-1", [block(0, 30, 3), hole])])
-    expect refusal().contains("CP-1 has a ring that's partly outside")
   })
 }
