@@ -1,6 +1,6 @@
 // Each zone's categories and patches.
 import server/scenarios { CommandResult, run_command, write_file }
-import /src/drafts { Draft, polygon, write_features, zone }
+import /src/drafts { Draft, feature, permit, polygon, write_features, zone }
 import /src/made_up
 import /src/main { rows_of, with_case }
 import /src/plain
@@ -45,6 +45,32 @@ test "with no permits at all, every loss is unpermitted" with scenarios {
   with_case(ridge, () => {
     write_file("c/permits.geojson", `{"features":[]}`)
     expect run_command("c --csv zones").stdout.contains("Ridge,unpermitted,5,")
+  })
+}
+
+test "permits cover a loss only if they leave no day out, with one mask for every survey"
+    with scenarios {
+  with_heights = `{"type":"Polygon","coordinates":[[[500000,7999990,12.5],[500040,7999990,12.5],`
+    + "[500040,8e6,12.5],[500000,8e6,12.5],[500000,7999990,12.5]]]}"
+  var draft = sketch(["TTTTTTT", "xTxTxTT", "xTxTxTx"])
+  for edit entry in draft.entries { entry.cloud = "2023-07-01-cloud.bil" }
+  draft.zones = [
+    feature(`"name":"River","source":{"sheet":4}`, with_heights),
+    zone("Ridge", polygon([box(40, 70)])),
+  ]
+  draft.permits = [
+    permit("CP-1", polygon([box(0, 30)]), "2023-07-01", "2024-02-28"),
+    permit("CP-2", polygon([box(0, 10)]), "2024-02-29", "2024-07-01"),
+    permit("CP-3", polygon([box(20, 30)]), "2024-03-01", "2024-07-01"),
+    permit("CP-4", polygon([box(40, 70)]), "2024-07-02", "9999-12-31"),
+  ]
+  with_case(draft, () => {
+    expect run_command("c --csv patches").stdout.lines()[1..] == [
+      `River,1,uncertain,first,2023-07-01,2024-07-01,"CP-1, CP-3",1,0.0100,0,500020,7999990,500030,8000000`,
+      `River,2,permitted,first,2023-07-01,2024-07-01,"CP-1, CP-2",1,0.0100,0,500000,7999990,500010,8000000`,
+      "Ridge,1,unpermitted,first,2023-07-01,2024-07-01,,1,0.0100,0,500040,7999990,500050,8000000",
+      "Ridge,2,uncertain,first,2024-07-01,2025-07-01,CP-4,1,0.0100,0,500060,7999990,500070,8000000",
+    ]
   })
 }
 

@@ -1,10 +1,10 @@
 // Grids and headers that are damaged, don't match, or are moved by rounding.
-import server/scenarios { run_command, write_file }
+import server/scenarios { remove_file, run_command, write_file }
 import /src/drafts { Draft, Frame, header, polygon, zone }
 import /src/made_up
 import /src/main { refusal, with_case }
 import /src/written_out { draft_of }
-import ./sketches { box, ridge, sketch }
+import ./sketches { box, ridge, river, sketch }
 
 test "damaged or mismatched evidence gives no figures" with scenarios {
   frame = ridge.frame
@@ -43,6 +43,13 @@ test "damaged or mismatched evidence gives no figures" with scenarios {
   with_case(ridge, () => {
     write_file("c/{file}", text)
     expect refusal() == reason
+  })
+}
+
+test "a cloud mask that's missing gives no figures" with scenarios {
+  with_case(river, () => {
+    remove_file("c/2024-07-01-cloud.bil")
+    expect refusal(exit_code: 2) == "c/2024-07-01-cloud.bil: no such file or folder"
   })
 }
 

@@ -1,11 +1,11 @@
-// Zones' names and permits' ids that aren't plain ASCII.
+// Zones' names and permits' ids that a terminal or a spreadsheet would treat specially.
 import sim
 import server/scenarios { CommandResult, run_command }
 import /src/drafts { permit, polygon, write_features, zone }
 import /src/made_up
 import /src/main { with_case }
 import /src/written_out { draft_of }
-import ./sketches { box, river }
+import ./sketches { box, river, sketch }
 
 test "a permit's id can't forge a line of the report" with scenarios {
   with_case(river, () => {
@@ -14,6 +14,25 @@ test "a permit's id can't forge a line of the report" with scenarios {
       permit(`B\nZone: C`, polygon([box(50, 60, 2)])),
     ])
     expect run_command("c").stdout.contains(" off the grids: 1 (B\u{fffd}Zone: C)\n")
+  })
+}
+
+test "a name that a spreadsheet would change is marked, and the rest of its row is quoted"
+    with scenarios {
+  var draft = sketch(["TTTTTTTT", "xxTxTxxT"], `"list_from_cells":2,`)
+  (draft.frame.west, draft.frame.north, draft.frame.cell_width) = (-12.5, 10, 12.5)
+  draft.zones = [
+    zone("Flats", polygon([[(-12.5, 0), (87.5, 0), (87.5, 10), (-12.5, 10)]])),
+    zone("=Ridge", polygon([[(25, 0), (37.5, 0), (37.5, 10), (25, 10)]])),
+  ]
+  draft.permits = [permit("007", polygon([[(50, 0), (75, 0), (75, 10), (50, 10)]]))]
+  with_case(draft, () => {
+    expect run_command("c --csv patches").stdout.lines()[1..] == [
+      `Flats,1,unpermitted,first,2023-07-01,2024-07-01,,2,0.0250,0,"-12.5","0","12.5","10"`,
+      `Flats,3,permitted,first,2023-07-01,2024-07-01,"'007","2","0.0250","0","50","0","75","10"`,
+      `Flats,small,unpermitted,first,,,,1,0.0125,0,25,0,37.5,10`,
+      `"'=Ridge","small","unpermitted","first","","","","1","0.0125","0","25","0","37.5","10"`,
+    ]
   })
 }
 

@@ -8,7 +8,7 @@ import /src/made_up
 import /src/main { refusal, with_case }
 import /src/plain_geometry
 import /src/written_out { draft_of }
-import ./sketches { box, ridge, river }
+import ./sketches { box, ridge, ring, river }
 
 test "a zone off the grids, or permits on another map, give no figures" with scenarios {
   with_case(Draft { ..ridge, zones: [zone("Ridge", polygon([box(0, 55, 2)]))] }, () => {
@@ -64,6 +64,21 @@ test "an area off the grids gets a warning, even if its permit has another" with
       ),
       stderr: "clearing: warning: permit {id} has an area that is wholly off the grids\n",
     }
+  })
+}
+
+test "a spike doesn't bring an area onto the grids" with scenarios {
+  spiked = ring([(100, 0), (120, 0), (120, 20), (100, 20), (100, 5), (25, 5), (100, 5)])
+  permits: List<Text> = [
+    permit("CP-1", polygon([box(0, 20, 2)])),
+    permit("CP-2", polygon([spiked])),
+  ]
+  with_case(Draft { ..river, permits }, () => {
+    report = run_command("c")
+    expect report.stdout.contains("\nPermits with an area wholly off the grids: 1 (CP-2)\n")
+    expect report.stdout.contains("\nunpermitted                4    0.0400  500020  7999980  ")
+    expect report.stderr
+      == "clearing: warning: permit CP-2 has an area that is wholly off the grids\n"
   })
 }
 

@@ -153,6 +153,17 @@ test "a permit whose ring is given twice gives no figures" with scenarios {
   })
 }
 
+test "an outline that's given twice leaves just its hole permitted" with scenarios {
+  (outline, hole) = (box(0, 60, 3), ring([(10, 10), (30, 10), (30, 20), (10, 20)]))
+  with_case(flats, () => {
+    write_features("permits", [permit("CP-1", polygon([outline, outline, hole]))])
+    expect run_command("c --csv patches").stdout.lines()[1..] == [
+      "Flats,1,unpermitted,first,2023-07-01,2024-07-01,,16,0.1600,0,500000,7999970,500060,8000000",
+      "Flats,2,permitted,first,2023-07-01,2024-07-01,CP-1,2,0.0200,0,500010,7999980,500030,7999990",
+    ]
+  })
+}
+
 test "any area with no width is refused in a permit, wherever it is, but not in a zone" (_seed: u64)
     with scenarios {
   cells = Grid {

@@ -1,6 +1,6 @@
 // How the report lays out the settings, all the zones together and each zone.
 import server/scenarios { CommandResult, run_command }
-import /src/drafts { polygon, write_features, zone }
+import /src/drafts { permit, polygon, write_features, zone }
 import /src/main { with_case }
 import ./sketches { box, sketch }
 
@@ -92,5 +92,89 @@ test "the report states both settings, and where no lasting clearing was seen" w
 
         """,
     }
+  })
+}
+
+test "each zone lists its own part of a patch, and one that was always hidden has none"
+    with scenarios {
+  var draft = sketch(["TTTTT? TTTTT?", "xxxxT? TxxTT?"])
+  draft.zones = [
+    zone("Claim", polygon([box(0, 30, 2)])),
+    zone("Estate", polygon([box(10, 50, 2)])),
+    zone("Range", polygon([box(50, 60, 2)])),
+  ]
+  draft.permits = [permit("Yolŋu-2023/17", polygon([box(20, 40, 2)]))]
+  with_case(draft, () => {
+    expect run_command("c").stdout.contains("""
+      All 3 zones together
+
+      category               cells  hectares    west    south    east    north
+      unpermitted                3    0.0300  500000  7999980  500020  8000000
+      uncertain                  0    0.0000
+      permitted                  3    0.0300  500020  7999980  500040  8000000
+      unconfirmed                0    0.0000
+      hidden_after_intact        0    0.0000
+      hidden_before_cleared      0    0.0000
+      never_seen                 2    0.0200  500050  7999980  500060  8000000
+      intact                     4    0.0400  500000  7999980  500050  8000000
+      already_cleared            0    0.0000
+      total                     12    0.1200
+      unpermitted_later          0    0.0000
+
+      Zone: Claim
+
+      category               cells  hectares    west    south    east    north
+      unpermitted                3    0.0300  500000  7999980  500020  8000000
+      uncertain                  0    0.0000
+      permitted                  2    0.0200  500020  7999980  500030  8000000
+      unconfirmed                0    0.0000
+      hidden_after_intact        0    0.0000
+      hidden_before_cleared      0    0.0000
+      never_seen                 0    0.0000
+      intact                     1    0.0100  500000  7999980  500010  7999990
+      already_cleared            0    0.0000
+      total                      6    0.0600
+      unpermitted_later          0    0.0000
+
+      patch  category     loss   last_intact  first_cleared  permits        cells  hectares  regrown_cells    west    south    east    north
+      1      unpermitted  first  2023-07-01   2024-07-01                        3    0.0300              0  500000  7999980  500020  8000000
+      2      permitted    first  2023-07-01   2024-07-01     Yolŋu-2023/17      2    0.0200              0  500020  7999980  500030  8000000
+
+      Zone: Estate
+
+      category               cells  hectares    west    south    east    north
+      unpermitted                2    0.0200  500010  7999980  500020  8000000
+      uncertain                  0    0.0000
+      permitted                  3    0.0300  500020  7999980  500040  8000000
+      unconfirmed                0    0.0000
+      hidden_after_intact        0    0.0000
+      hidden_before_cleared      0    0.0000
+      never_seen                 0    0.0000
+      intact                     3    0.0300  500030  7999980  500050  8000000
+      already_cleared            0    0.0000
+      total                      8    0.0800
+      unpermitted_later          0    0.0000
+
+      patch  category     loss   last_intact  first_cleared  permits        cells  hectares  regrown_cells    west    south    east    north
+      1      unpermitted  first  2023-07-01   2024-07-01                        2    0.0200              0  500010  7999980  500020  8000000
+      2      permitted    first  2023-07-01   2024-07-01     Yolŋu-2023/17      3    0.0300              0  500020  7999980  500040  8000000
+
+      Zone: Range
+
+      category               cells  hectares    west    south    east    north
+      unpermitted                0    0.0000
+      uncertain                  0    0.0000
+      permitted                  0    0.0000
+      unconfirmed                0    0.0000
+      hidden_after_intact        0    0.0000
+      hidden_before_cleared      0    0.0000
+      never_seen                 2    0.0200  500050  7999980  500060  8000000
+      intact                     0    0.0000
+      already_cleared            0    0.0000
+      total                      2    0.0200
+      unpermitted_later          0    0.0000
+
+      No clearing was seen.
+      """)
   })
 }
