@@ -2,7 +2,6 @@
 import cores
 import file_details
 import io
-import json
 import parallel
 import system { FileTime }
 import time
@@ -15,6 +14,9 @@ import ./grid { Grid }
 import ./headers { Header }
 import ./history { Needed, max_confirm_sightings }
 import ./layout { Extents }
+import ./listings { Listed }
+import ./refusals { Refusal, parse_json }
+import ./shapes
 import ./polygons { Polygon }
 import ./regions { Rows }
 import ./rings { has_straddling_ring }
@@ -22,9 +24,6 @@ import ./scanners { Detail }
 import ./sightings { Legend }
 import ./stripes
 import ./geojson { Layer }
-
-// Evidence that can't be used as it is.
-pub data Refusal { file: Text, reason: Text }
 
 // Which file this is, and which version of it. `cp -p` puts `modified` back, but only the system
 // sets `changed`. The time of the last access is left out, since other programs may read the file.
@@ -74,69 +73,9 @@ spec fn agree_on_no_data(surveys: [Survey]) -> Bool {
     or (every survey in surveys { survey.vegetation.header.no_data is not none })
 }
 
-data Listed { date: time.Date, vegetation: Text, cloud: Text }
-
-data Listing {
-  intact_from: u8,
-  confirm_sightings: Needed,
-  list_from_cells: Size,
-  surveys: List<Listed>,
-}
-
-const max_list_from_cells = 1_000_000
-
-// A setting is 1 if it's left out. Null isn't taken to mean that.
-fn read_setting(document: json.Doc, name: Str, most: Int) -> Int {
-  setting = document.root().get(name) else return 1
-  if not setting.has_value() {
-    fail setting.error("must be a whole number from 1 to {most}")
-  }
-
-  setting.int(1, most)
-}
-
-fn read_listing(source: [u8]) -> Listing {
-  document = json.parse(source)
-  document.deny_unknown_names(["intact_from", "confirm_sightings", "list_from_cells", "surveys"])
-  var dates = Set<time.Date>()
-  surveys = document.at("surveys").list(min_items: 2, f: survey => {
-    survey.deny_unknown_names(["date", "vegetation", "cloud"])
-    date = geojson.read_date(survey.at("date"))
-    if dates.has(date) {
-      fail survey.at("date").error("is the date of another survey too")
-    }
-
-    dates.add(date)
-    Listed { date, vegetation: survey.at("vegetation").text(), cloud: survey.at("cloud").text() }
-  })
-
-  intact_from = u8(document.at("intact_from").int(1, 255))
-  confirm_sightings = read_setting(document, "confirm_sightings", max_confirm_sightings)
-  if confirm_sightings >= surveys.size {
-    fail document.at("confirm_sightings")
-      .error("must be fewer than the surveys, or no loss could be confirmed")
-  }
-
-  Listing {
-    intact_from,
-    confirm_sightings,
-    list_from_cells: read_setting(document, "list_from_cells", max_list_from_cells),
-    surveys: surveys.sorted_by(survey => survey.date),
-  }
-}
-
 fn path_in(folder: Path, name: Str) -> Path {
   folder.resolve_inside(name) catch _ {
     fail Refusal { file: name, reason: "isn't a path inside the case's folder" }
-  }
-}
-
-fn parse_json<T: Owned>(name: Str, source: [u8], parse: fn([u8]) -> T fails json.Error) -> T {
-  parse(source) catch e {
-    fail Refusal {
-      file: name,
-      reason: if e.path.is_empty() { "{e.reason}" } else { "{e.path} {e.reason}" },
-    }
   }
 }
 
@@ -156,28 +95,6 @@ fn read_shapes(folder: Path) -> (Layer<Zone>, Layer<Permit>) {
     () => parse_zones(zones),
     () => parse_json("permits.geojson", permits, geojson.read_permits),
   )
-}
-
-fn check_not_web_mercator(file: Str, map_name: Text?) {
-  if map_name is some(name) and geojson.is_web_mercator(name) {
-    fail Refusal {
-      file,
-      reason: "is on the map {name}, which is Web Mercator and overstates areas. "
-        + "Reproject the whole case, such as to its UTM zone",
-    }
-  }
-}
-
-fn check_one_map(zones: Layer<Zone>, permits: Layer<Permit>) {
-  if zones.map_name is some(zones_map)
-      and permits.map_name is some(permits_map)
-      and not geojson.is_same_map(zones_map, permits_map) {
-    fail Refusal {
-      file: "permits.geojson",
-      reason: "is on the map {permits_map}, but zones.geojson is on {zones_map}. "
-        + "Export both on the grids' map",
-    }
-  }
 }
 
 fn check_raster(folder: Path, name: Str, keeps_open: Bool) -> Raster {
@@ -268,89 +185,19 @@ fn check_no_data(surveys: [Survey]) {
   }
 }
 
-// Where two outlines in one polygon overlap, the ground would be read as a hole.
-fn check_rings(case: Case) {
-  reason = "has a ring that's partly outside its polygon's first ring. "
-    + "Keep a hole inside, and put separate outlines in a MultiPolygon"
-  if parallel.find_where(case.zones, zone => zone.parts.any(has_straddling_ring)) is some(at) {
-    fail Refusal { file: "zones.geojson", reason: "{case.zones[at].name} {reason}" }
-  }
-
-  if parallel.find_where(case.permits, permit => has_straddling_ring(permit.area)) is some(at) {
-    fail Refusal { file: "permits.geojson", reason: "{case.permits[at].id} {reason}" }
-  }
-}
-
-// Part of a zone would be left out of its size if the grids didn't cover it.
-fn check_zones(case: Case) {
-  for zone in case.zones {
-    if not zone.parts.all(
-      part => part.rings.all(ring => ring.all(point => case.grid.reaches(point)))
-    ) {
-      fail Refusal { file: "zones.geojson", reason: "{zone.name} runs off the grids. {same_map}" }
-    }
-  }
-}
-
-// A permit goes by the ground that it encloses. This has to follow `check_rings`, which goes by the
-// rings as they were drawn.
-fn trim_areas(edit permits: [Permit]) {
-  permits.parallel_each((_, edit permit) => trimming.trim(edit permit.area))
-  if permits.first_where(permit => permit.area.rings.is_empty()) is some(empty) {
-    fail Refusal {
-      file: "permits.geojson",
-      reason: "{empty.id} has an area that encloses no ground, such as a line or a ring that's "
-        + "given twice. Redraw it, with each ring once",
-    }
-  }
-}
-
-const same_map = "Are its coordinates metres on the grids' map?"
-
-fn could_be_degrees(area: Polygon) -> Bool {
-  area.rings.all(ring => {
-    ring.all(point => max(point.east.abs(), point.north.abs()) <= 180 * grid.per_metre)
-  })
-}
-
-// A register may cover a whole state, so an area off the grids is accepted unless it looks
-// misplaced.
-fn stray_permits(case: Case) -> List<Text> {
-  var strays = List<Text>()
-  for permit in case.permits {
-    if permit.area.is_on(case.grid) { continue }
-    if could_be_degrees(permit.area) {
-      fail Refusal {
-        file: "permits.geojson",
-        reason: "{permit.id} has an area off the grids that seems to be in degrees. "
-          + "Convert it to metres on the grids' map",
-      }
-    }
-
-    strays.push(permit.id)
-  }
-
-  if not strays.is_empty() and strays.size == case.permits.size {
-    fail Refusal { file: "permits.geojson", reason: "no permit is on the grids. {same_map}" }
-  }
-
-  Set.of(strays).keys()
-}
-
 // How many grids may be kept open. The rest of the system's limit is left for the cores.
 pub fn spare_files() -> Int {
   if Process.resource_limit(:files) is :ok(limit, _) { limit / 4 } else { 0 }
 }
 
+// If a case has several faults, the order of these steps decides which one is reported.
 pub fn load(folder: Path, max_open: Int) -> Evidence {
-  listing = parse_json("case.json", io.read(path_in(folder, "case.json")), read_listing)
+  listing = parse_json("case.json", io.read(path_in(folder, "case.json")), listings.parse)
   keeps_open = 2 * listing.surveys.size <= max_open
   surveys = listing.surveys.map(listed => check_survey(folder, listed, keeps_open))
   cells = shared_grid(surveys)
   (zones, permits) = read_shapes(folder)
-  check_not_web_mercator("zones.geojson", zones.map_name)
-  check_not_web_mercator("permits.geojson", permits.map_name)
-  check_one_map(zones, permits)
+  shapes.check_maps(zones, permits)
   var case = Case {
     grid: cells,
     intact_from: listing.intact_from,
@@ -363,10 +210,14 @@ pub fn load(folder: Path, max_open: Int) -> Evidence {
 
   check_own_vegetation(surveys, case.dates)
   check_no_data(surveys)
-  check_rings(case)
-  check_zones(case)
-  trim_areas(edit case.permits)
-  Evidence { stray_permits: stray_permits(case), case, surveys }
+  shapes.check_rings(case)
+  shapes.check_zones_are_on_grids(case)
+  shapes.trim_areas(edit case.permits)
+  shapes.check_areas_enclose_ground(case.permits)
+  strays = shapes.find_strays(case)
+  shapes.check_no_stray_is_in_degrees(case.permits, strays)
+  shapes.check_not_all_are_strays(case.permits, strays)
+  Evidence { stray_permits: Set.of(strays.map(at => case.permits[at].id)).keys(), case, surveys }
 }
 
 fn read_whole(file: io.File, at: Int, edit into: [u8]) {

@@ -3,8 +3,9 @@ import cli
 import io
 import system
 import ./cases { Case }
-import ./evidence { Refusal }
+import ./evidence
 import ./findings { Finding }
+import ./refusals { Refusal }
 import ./tables
 
 type Table = zones | patches | together
