@@ -1,4 +1,5 @@
 import file_details
+import io
 import system { FakeDisk }
 import tasks
 

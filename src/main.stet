@@ -2,6 +2,7 @@
 import cli
 import io
 import system
+import ./case_files
 import ./cases { Case }
 import ./evidence
 import ./findings { Finding }
@@ -57,7 +58,7 @@ fn print_in_blocks(edit block: List<u8>, text: [u8]) {
 fn main() -> u8 {
   options = cli.read<Options>("clearing") catch e { return cli.report(e) }
   (case, stray_permits, findings) = {
-    loaded = evidence.load(options.case.path(), evidence.spare_files())
+    loaded = evidence.load(options.case.path(), case_files.spare_files())
     for id in loaded.stray_permits {
       Log.line("clearing: warning: permit {id} has an area that is wholly off the grids")
     }
