@@ -211,7 +211,7 @@ All the zones together are checked like a zone, whenever they're to be printed.
   cell sizes that round badly and overlapping rings. That sound evidence isn't refused, and that the
   report counts every permit with an area off the grids.
 - Choosing the rows to scan, handing every stripe to the cores and passing their results on
-  (`examine` in src/evidence.stet).
+  (src/examination.stet).
 - Turning the losses into patches: that none is left out, and each patch's dates, category, size,
   box, permits and regrown cells. Numbering the patches, and summing the small ones.
 - That a cell which is taken to be partly in a permit really is, which needs every stretch with no

@@ -1,5 +1,4 @@
 // Loads a case's folder, and refuses it unless it passes every check.
-import cores
 import parallel
 import system { FileTime }
 import unix { Metadata, Process }
@@ -18,7 +17,6 @@ import ./rasters {
 import ./refusals { Refusal, parse_json }
 import ./shapes
 import ./polygons { Polygon }
-import ./regions { Rows }
 import ./rings { has_straddling_ring }
 import ./scanners { Detail }
 import ./sightings { Legend }
@@ -91,42 +89,24 @@ pub fn load(folder: Path, max_open: Int) -> Evidence {
   Evidence { stray_permits: Set.of(strays.map(at => case.permits[at].id)).keys(), case, surveys }
 }
 
-fn Evidence.read(self, source: Source, at: Size, edit into: [u8]) {
+// What each survey's bytes mean.
+pub fn Evidence.legends(self) -> List<Legend> {
+  @surveys.map(survey => {
+    Legend { intact_from: @case.intact_from, no_data: survey.vegetation.header.no_data }
+  })
+}
+
+// What this reads can only be trusted once `check_unchanged` has passed.
+pub fn Evidence.read(self, source: Source, at: Size, edit into: [u8]) {
   match source {
     :vegetation(survey) => @surveys[survey].vegetation.file.read(at, edit into)
     :cloud(survey) => @surveys[survey].cloud.file.read(at, edit into)
   }
 }
 
-// All the zones together are only counted `with_together`, since that takes a little longer.
-pub fn Evidence.examine(self, detail: Detail, with_together: Bool = false) -> Findings {
-  legends = @surveys.map(survey => {
-    Legend { intact_from: @case.intact_from, no_data: survey.vegetation.header.no_data }
-  })
-
-  extents = Extents.of(@case)
-  band_rows = bands.rows_for(@case.grid.columns)
-  gatherer = cores.fold(
-    stripes.divide(Rows.around(extents.zones), band_rows, cores.count()),
-    :in_order,
-    Gatherer.new(@case.zones.size, with_together),
-    stripe => stripes.scan(
-      @case,
-      extents,
-      legends,
-      detail,
-      with_together,
-      stripe,
-      band_rows,
-      (source, at, edit into) => { @read(source, at, edit into) },
-    ),
-    (edit gatherer, take shares) => gatherer.add(shares),
-  )
-
+pub fn Evidence.check_unchanged(self) {
   for survey in @surveys {
     survey.vegetation.file.check_unchanged()
     survey.cloud.file.check_unchanged()
   }
-
-  gatherer.finish(detail)
 }

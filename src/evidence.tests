@@ -2,6 +2,7 @@ import file_details
 import io
 import system { FakeDisk }
 import tasks
+import ./examination { examine }
 
 fn disk_with_case() -> FakeDisk {
   header = "NCOLS 2\nNROWS 1\nULXMAP 5\nULYMAP 5\nXDIM 10\nYDIM 10\n"
@@ -29,16 +30,16 @@ with Fs, Disk, FileInfo, FileControl = disk_with_case()
 
 test "a grid that's cut short or replaced after it was checked gives no figures" {
   loaded = load("c", max_open: each(0, 4))
-  expect loaded.examine(:patches).zones[0].tallies[0].cells == 1
+  expect examine(loaded, :patches).zones[0].tallies[0].cells == 1
   io.save("c/b.bil", [u8(0), 0][..each(1, 2)])
-  expect loaded.examine(:patches) fails io.Error { reason: :changed, .. }
+  expect examine(loaded, :patches) fails io.Error { reason: :changed, .. }
 }
 
 test "a grid that's edited in place after it was checked gives no figures" {
   loaded = load("c", max_open: each(0, 4))
   expect tasks.sleep(1s) == :woke
   io.open_to_write("c/clear.bil").write_at(1, [1])
-  expect loaded.examine(:patches) fails io.Error { reason: :changed, .. }
+  expect examine(loaded, :patches) fails io.Error { reason: :changed, .. }
 }
 
 // This is what `cp -p` does, from a file with the same size and times.
@@ -54,14 +55,14 @@ test "a grid that's overwritten with its size and times kept gives no figures" {
   loaded = load("c", max_open: 4)
   expect tasks.sleep(1s) == :woke
   overwrite_keeping_times("c/b.bil", [1, 1])
-  expect loaded.examine(:patches) fails io.Error { reason: :changed, .. }
+  expect examine(loaded, :patches) fails io.Error { reason: :changed, .. }
 }
 
 type Meddling = read | copy_away | overwrite | overwrite_and_undo | replace | swap_and_undo
 
 test "any change to any grid or mask ends the run, whatever is put back, and reading doesn't" {
   loaded = load("c", max_open: each(0, 4))
-  expected = loaded.examine(:patches)
+  expected = examine(loaded, :patches)
   expect tasks.sleep(1ms) == :woke
 
   path: Path = "c/{each("a", "b", "clear")}.bil"
@@ -88,9 +89,9 @@ test "any change to any grid or mask ends the run, whatever is put back, and rea
   }
 
   if meddling is :read | :copy_away {
-    expect loaded.examine(:patches) == expected
+    expect examine(loaded, :patches) == expected
   } else {
-    expect loaded.examine(:patches) fails io.Error { reason: :changed, .. }
+    expect examine(loaded, :patches) fails io.Error { reason: :changed, .. }
   }
 }
 
@@ -110,9 +111,9 @@ test "a cloud mask may be used again, but a vegetation grid may not" {
 
 test "a failing disk gives the right figures or none" {
   max_open = each(0, 4)
-  expected = load("c", max_open).examine(:patches, with_together: true)
+  expected = examine(load("c", max_open), :patches, with_together: true)
   simulate(() => {
-    found = load("c", max_open).examine(:patches, with_together: true) catch io.Error(_) { return }
+    found = examine(load("c", max_open), :patches, with_together: true) catch io.Error(_) { return }
     expect found == expected
   })
 }

@@ -5,6 +5,7 @@ import system
 import ./case_files
 import ./cases { Case }
 import ./evidence
+import ./examination { examine }
 import ./findings { Finding }
 import ./refusals { Refusal }
 import ./tables
@@ -64,10 +65,10 @@ fn main() -> u8 {
     }
 
     found = match options.csv {
-      none => loaded.examine(:patches, with_together: loaded.case.zones.size > 1)
-      some(:zones) => loaded.examine(:totals)
-      some(:patches) => loaded.examine(:patches)
-      some(:together) => loaded.examine(:totals, with_together: true)
+      none => examine(loaded, :patches, with_together: loaded.case.zones.size > 1)
+      some(:zones) => examine(loaded, :totals)
+      some(:patches) => examine(loaded, :patches)
+      some(:together) => examine(loaded, :totals, with_together: true)
     }
 
     warn_of_empty_zones(loaded.case, found.zones)
