@@ -2,10 +2,12 @@ import sim
 import time
 import ./cases { Permit, Zone }
 import ./categories { Category }
-import ./grid { Point }
+import ./csv_pages { put_csv }
+import ./grid { Point, per_metre }
 import ./permits { Period }
 import ./plain_tables
 import ./polygons { Polygon }
+import ./report_pages { put_aligned }
 import ./tallies { Bounds }
 
 // These are what a spreadsheet or a terminal treats specially.

@@ -5,11 +5,13 @@ import csv
 import unicode
 import ./cases { Case }
 import ./categories { Category, later_meaning, later_name, later_tally }
+import ./csv_pages { put_csv }
 import ./figures { edge_names, hectares, metres }
 import ./findings { Finding, Findings }
 import ./grid { Grid }
 import ./pages { Page }
 import ./patches { Cursor, Excerpt }
+import ./report_pages { put_aligned }
 import ./tallies { Bounds, Tally }
 
 fn edges(grid: Grid, bounds: Bounds?) -> List<Text> {
@@ -119,8 +121,8 @@ pub fn write_patches_csv<S: Owned, E: Copy>(
   take out: S,
   write: concurrent fn(edit S, [u8]) fails E,
 ) -> S {
-  write(edit out, csv_heading(case, pages.columns))
-  write_pages(case, findings, (edit text, page) => pages.put_csv(edit text, case, page), out, write)
+  write(edit out, csv_heading(case, pages.column_names))
+  write_pages(case, findings, (edit text, page) => put_csv(edit text, case, page), out, write)
 }
 
 // The first columns are words, and the rest are numbers.
@@ -154,7 +156,7 @@ fn put_report_page(edit text: List<u8>, case: Case, finding: Finding, page: Page
       }
     )
   } else {
-    pages.put_aligned(edit text, case, page)
+    put_aligned(edit text, case, page)
   }
 }
 
