@@ -21,10 +21,21 @@ pub const category_count = 9
 // category too.
 pub const later_tally = category_count
 pub const tally_count = later_tally + 1
-pub const later_name = "unpermitted_later"
 
-pub const later_meaning =
-  "counted as permitted or uncertain, but regrew and had an unpermitted loss"
+pub data TallyKind { name: Text, meaning: Text, is_in_total: Bool }
+
+// In the order of a zone's tallies.
+pub const tally_kinds: List<TallyKind> = Category.all.map(it => TallyKind {
+  name: it.name,
+  meaning: it.meaning,
+  is_in_total: true,
+}) + [unpermitted_later]
+
+const unpermitted_later = TallyKind {
+  name: "unpermitted_later",
+  meaning: "counted as permitted or uncertain, but regrew and had an unpermitted loss",
+  is_in_total: false,
+}
 
 // What README.md's table says that a cell was, apart from what it says about permits.
 pub spec fn Category.fits(self, story: [Look], needed: Int) -> Bool {
@@ -42,15 +53,20 @@ pub spec fn Category.fits(self, story: [Look], needed: Int) -> Bool {
   }
 }
 
-// Returns the cells of each category, in the table's order. The verdicts are on first confirmed
-// losses.
-pub fn categorise(state: WordState, verdicts: Verdicts) -> [u64; category_count] {
+// Returns the cells of each tally. The verdicts are on first confirmed losses.
+pub fn categorise(
+  state: WordState,
+  verdicts: Verdicts,
+  unpermitted_repeats: u64,
+) -> [u64; tally_count] {
   // The categories never overlap and leave no cell out.
   claim if verdicts.divide(state.confirmed_loss)
       and state.standing & state.bare == 0
       and state.unconfirmed_loss & ~state.standing == 0
       and state.confirmed_loss & ~(state.standing | state.bare) == 0 {
-    every cell in 0..64 { result.count(cells => has_bit(cells, cell)) == 1 }
+    every cell in 0..64 {
+      result[..category_count].count(cells => has_bit(cells, cell)) == 1
+    }
   }
 
   // A lost cell is in its verdict's category, and any other is in the one that its story fits.
@@ -70,6 +86,8 @@ pub fn categorise(state: WordState, verdicts: Verdicts) -> [u64; category_count]
     }
   }
 
+  claim result[later_tally] == (verdicts.uncertain | verdicts.permitted) & unpermitted_repeats
+
   standing = state.standing & ~(state.confirmed_loss | state.unconfirmed_loss)
   bare = state.bare & ~state.confirmed_loss
   [
@@ -82,7 +100,8 @@ pub fn categorise(state: WordState, verdicts: Verdicts) -> [u64; category_count]
     ~(state.standing | state.bare),
     standing & state.seen_at_end,
     bare & state.seen_at_start,
+    (verdicts.uncertain | verdicts.permitted) & unpermitted_repeats,
   ]
 }
 
-expect Category.all.size == category_count
+expect Category.all.size == category_count and tally_kinds.size == tally_count

@@ -2,7 +2,7 @@
 import masks
 import ./bands { Band, Files, Piece, Reader, Source, reads_match }
 import ./cases { Case }
-import ./categories { Category, category_count, later_tally, tally_count }
+import ./categories { Category, category_count, tally_count }
 import ./history { History, Loss, Needed, WordState, is_witnessed, reset, story_of }
 import ./layout { Layout, PermitCells, ZoneCells, are_covers_of, are_in_words, speak_for }
 import ./linker { Linkers }
@@ -400,28 +400,18 @@ spec fn Scanner.is_judged(self, case: Case, layout: Layout) -> Bool {
 }
 
 // Each tally's plane has its new word, and is otherwise as it was.
-spec fn is_put(
-  words: [u64; category_count],
-  later: u64,
-  place: Int,
-  before: [Plane],
-  bits: [Plane],
-) -> Bool {
+spec fn is_put(words: [u64; tally_count], place: Int, before: [Plane], bits: [Plane]) -> Bool {
   before.size == tally_count and bits.size == tally_count and every tally in 0..tally_count {
     0 <= place < before[tally].size
-      and bits[tally] == before[tally].with_item_at(
-        place,
-        if tally == later_tally { later } else { words[tally] },
-      )
+      and bits[tally] == before[tally].with_item_at(place, words[tally])
   }
 }
 
-inline fn put_word(words: [u64; category_count], later: u64, place: Size, edit bits: [Plane]) {
+inline fn put_word(words: [u64; tally_count], place: Size, edit bits: [Plane]) {
   require bits.size == tally_count
-  claim is_put(words, later, place, old bits, bits)
+  claim is_put(words, place, old bits, bits)
 
   for next, cells in words { bits[next][place] = cells }
-  bits[later_tally][place] = later
 }
 
 // Fills `bits` with each tally's cells in one whole row.
@@ -448,17 +438,16 @@ simd fn Scanner.categorise(
       permitted,
     }
 
-    words = categories.categorise(state, verdicts)
-    later = (uncertain | permitted) & @unpermitted_repeats[first + at]
+    words = categories.categorise(state, verdicts, @unpermitted_repeats[first + at])
     prove every cell in 0..64 {
       if is_in_a_zone(layout.zones, @band, first + at, cell) {
-        @are_tallies_of(words, later, case, first + at, cell)
+        @are_tallies_of(words, case, first + at, cell)
       }
     } by {
       cell_is_tallied(self, case, layout, first + at, verdicts, cell)
     }
 
-    put_word(words, later, @band.first_word + at, edit bits)
+    put_word(words, @band.first_word + at, edit bits)
   }
 }
 

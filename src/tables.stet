@@ -4,7 +4,7 @@ import cores
 import csv
 import unicode
 import ./cases { Case }
-import ./categories { Category, later_meaning, later_name, later_tally }
+import ./categories { tally_kinds }
 import ./csv_pages { put_csv }
 import ./figures { edge_names, hectares, metres }
 import ./findings { Finding, Findings }
@@ -25,12 +25,17 @@ fn tally_row(grid: Grid, name: Str, tally: Tally) -> List<Text> {
   row + edges(grid, tally.bounds)
 }
 
+// The total comes after the tallies that add up to it.
 fn category_rows(grid: Grid, finding: Finding) -> List<List<Text>> {
-  var rows =
-    Category.all.map(category => tally_row(grid, category.name, finding.tallies[Int(category)]))
-  rows.push(tally_row(grid, "total", Tally { cells: finding.cells }))
-  rows.push(tally_row(grid, later_name, finding.tallies[later_tally]))
-  rows
+  var above = List<List<Text>>(), below = List<List<Text>>()
+  for at, kind in tally_kinds {
+    edit rows = if kind.is_in_total { above } else { below }
+    rows.push(tally_row(grid, kind.name, finding.tallies[at]))
+  }
+
+  above.push(tally_row(grid, "total", Tally { cells: finding.cells }))
+  above.append(below)
+  above
 }
 
 const page_rows = 1000
@@ -194,8 +199,7 @@ pub fn write_report<S: Owned, E: Copy>(
     out,
     write,
   )
-  var key: List<List<Text>> = Category.all.map(category => [category.name, category.meaning])
-  key.push([later_name, later_meaning])
+  key: List<List<Text>> = tally_kinds.map(kind => [kind.name, kind.meaning])
   write(edit out, "\n" + aligned(key, 2))
   write(
     edit out,

@@ -8,6 +8,7 @@ proof fn cell_is_categorised(
   story: [Look],
   state: WordState,
   verdicts: Verdicts,
+  repeats: u64,
   cell: Int,
 ) {
   spec own = rules.category_of(case, row, column, story)
@@ -18,22 +19,21 @@ proof fn cell_is_categorised(
   require verdicts.unpermitted == state.confirmed_loss & ~(verdicts.uncertain | verdicts.permitted)
 
   claim every category in 0..category_count {
-    has_bit(categories.categorise(state, verdicts)[category], cell) == (category == Int(own))
+    has_bit(categories.categorise(state, verdicts, repeats)[category], cell)
+      == (category == Int(own))
   }
 }
 
-// The categories' words and that of unpermitted_later have the cell just where the rules put it.
+// The tallies' words have the cell just where the rules put it.
 spec fn Scanner.are_tallies_of(
   self,
-  words: [u64; category_count],
-  later: u64,
+  words: [u64; tally_count],
   case: Case,
   word: Int,
   cell: Int,
 ) -> Bool {
   every tally in 0..tally_count {
-    has_bit(if tally == later_tally { later } else { words[tally] }, cell)
-      == is_tallied_at(case, @band, @history.seen, word, cell, tally)
+    has_bit(words[tally], cell) == is_tallied_at(case, @band, @history.seen, word, cell, tally)
   }
 }
 
@@ -48,14 +48,14 @@ proof fn cell_is_tallied(
   require scanner.is_judged(case, area), 0 <= word < scanner.history.any_loss.size, 0 <= cell < 64
 
   spec state = scanner.history.states[word]
-  spec later = (verdicts.uncertain | verdicts.permitted) & scanner.unpermitted_repeats[word]
+  spec repeats = scanner.unpermitted_repeats[word]
 
   require is_in_a_zone(area.zones, scanner.band, word, cell)
   require verdicts.permitted == scanner.permitted[word],
     verdicts.uncertain == scanner.uncertain[word]
   require verdicts.unpermitted == state.confirmed_loss & ~(verdicts.uncertain | verdicts.permitted)
 
-  claim scanner.are_tallies_of(categories.categorise(state, verdicts), later, case, word, cell)
+  claim scanner.are_tallies_of(categories.categorise(state, verdicts, repeats), case, word, cell)
 
   (band, seen) = (scanner.band, scanner.history.seen)
   unfold category_at(case, band, seen, word, cell)
@@ -66,6 +66,7 @@ proof fn cell_is_tallied(
     story_of(seen, word, cell),
     state,
     verdicts,
+    repeats,
     cell,
   )
 }
