@@ -32,16 +32,6 @@ pub spec fn Zone.has(self, grid: Grid, row: Int, column: Int) -> Bool {
   0 <= column < grid.columns and any part in @parts { part.has_centre(grid, row, column) }
 }
 
-// Zones are numbered by their place in the list. The next number stands for all of them together,
-// which are counted like one more zone.
-pub fn Case.together(self) -> Size { @zones.size }
-
-// Zones may overlap. A cell is in all of them together if it's in any.
-pub spec fn Case.zone_has(self, zone: Int, row: Int, column: Int) -> Bool {
-  if 0 <= zone < @zones.size { return @zones[zone].has(@grid, row, column) }
-  zone == @zones.size and any it in @zones { it.has(@grid, row, column) }
-}
-
 // The permit's area has the cell's centre, or its outline passes through the cell.
 pub spec fn Permit.touches(self, grid: Grid, row: Int, column: Int) -> Bool {
   0 <= column < grid.columns

@@ -1,26 +1,14 @@
 // Loads a case's folder, and refuses it unless it passes every check.
 import parallel
-import system { FileTime }
-import unix { Metadata, Process }
 import ./bands { Source }
-import ./trimming
 import ./case_files
 import ./cases { Case, Permit, Zone }
-import ./findings { Findings, Gatherer }
 import ./geojson { Layer }
-import ./history { Needed, max_confirm_sightings }
-import ./layout { Extents }
-import ./listings { Listed }
-import ./rasters {
-  Survey, agree_on_no_data, check_no_data, check_own_vegetation, has_own_vegetation, shared_grid,
-}
-import ./refusals { Refusal, parse_json }
+import ./listings
+import ./rasters { Survey, agree_on_no_data, has_own_vegetation }
+import ./refusals { parse_json }
 import ./shapes
-import ./polygons { Polygon }
-import ./rings { has_straddling_ring }
-import ./scanners { Detail }
 import ./sightings { Legend }
-import ./stripes
 
 pub type Evidence {
   pub readonly case: Case,
@@ -64,7 +52,7 @@ pub fn load(folder: Path, max_open: Int) -> Evidence {
   listing = parse_json("case.json", case_files.read(folder, "case.json"), listings.parse)
   keeps_open = 2 * listing.surveys.size <= max_open
   surveys = listing.surveys.map(listed => Survey.open(folder, listed, keeps_open))
-  cells = shared_grid(surveys)
+  cells = rasters.shared_grid(surveys)
   (zones, permits) = read_shapes(folder)
   shapes.check_maps(zones, permits)
   var case = Case {
@@ -77,8 +65,8 @@ pub fn load(folder: Path, max_open: Int) -> Evidence {
     permits: take permits.features,
   }
 
-  check_own_vegetation(surveys, case.dates)
-  check_no_data(surveys)
+  rasters.check_own_vegetation(surveys, case.dates)
+  rasters.check_no_data(surveys)
   shapes.check_rings(case)
   shapes.check_zones_are_on_grids(case)
   shapes.trim_areas(edit case.permits)

@@ -2,7 +2,10 @@ import file_details
 import io
 import system { FakeDisk }
 import tasks
-import ./examination { examine }
+import ./examination
+import ./findings { Finding }
+import ./refusals { Refusal }
+import ./subjects { Subject, each_zone }
 
 fn disk_with_case() -> FakeDisk {
   header = "NCOLS 2\nNROWS 1\nULXMAP 5\nULYMAP 5\nXDIM 10\nYDIM 10\n"
@@ -28,18 +31,22 @@ fn disk_with_case() -> FakeDisk {
 
 with Fs, Disk, FileInfo, FileControl = disk_with_case()
 
+fn examine(loaded: Evidence) -> List<Finding> {
+  examination.examine(loaded, each_zone(loaded.case, :patches) + [Subject.together])
+}
+
 test "a grid that's cut short or replaced after it was checked gives no figures" {
   loaded = load("c", max_open: each(0, 4))
-  expect examine(loaded, :patches).zones[0].tallies[0].cells == 1
+  expect examine(loaded)[0].tallies[0].cells == 1
   io.save("c/b.bil", [u8(0), 0][..each(1, 2)])
-  expect examine(loaded, :patches) fails io.Error { reason: :changed, .. }
+  expect examine(loaded) fails io.Error { reason: :changed, .. }
 }
 
 test "a grid that's edited in place after it was checked gives no figures" {
   loaded = load("c", max_open: each(0, 4))
   expect tasks.sleep(1s) == :woke
   io.open_to_write("c/clear.bil").write_at(1, [1])
-  expect examine(loaded, :patches) fails io.Error { reason: :changed, .. }
+  expect examine(loaded) fails io.Error { reason: :changed, .. }
 }
 
 // This is what `cp -p` does, from a file with the same size and times.
@@ -55,14 +62,14 @@ test "a grid that's overwritten with its size and times kept gives no figures" {
   loaded = load("c", max_open: 4)
   expect tasks.sleep(1s) == :woke
   overwrite_keeping_times("c/b.bil", [1, 1])
-  expect examine(loaded, :patches) fails io.Error { reason: :changed, .. }
+  expect examine(loaded) fails io.Error { reason: :changed, .. }
 }
 
 type Meddling = read | copy_away | overwrite | overwrite_and_undo | replace | swap_and_undo
 
 test "any change to any grid or mask ends the run, whatever is put back, and reading doesn't" {
   loaded = load("c", max_open: each(0, 4))
-  expected = examine(loaded, :patches)
+  expected = examine(loaded)
   expect tasks.sleep(1ms) == :woke
 
   path: Path = "c/{each("a", "b", "clear")}.bil"
@@ -89,9 +96,9 @@ test "any change to any grid or mask ends the run, whatever is put back, and rea
   }
 
   if meddling is :read | :copy_away {
-    expect examine(loaded, :patches) == expected
+    expect examine(loaded) == expected
   } else {
-    expect examine(loaded, :patches) fails io.Error { reason: :changed, .. }
+    expect examine(loaded) fails io.Error { reason: :changed, .. }
   }
 }
 
@@ -111,9 +118,9 @@ test "a cloud mask may be used again, but a vegetation grid may not" {
 
 test "a failing disk gives the right figures or none" {
   max_open = each(0, 4)
-  expected = examine(load("c", max_open), :patches, with_together: true)
+  expected = examine(load("c", max_open))
   simulate(() => {
-    found = examine(load("c", max_open), :patches, with_together: true) catch io.Error(_) { return }
+    found = examine(load("c", max_open)) catch io.Error(_) { return }
     expect found == expected
   })
 }

@@ -2,14 +2,16 @@
 import cores
 import ./bands
 import ./evidence { Evidence }
-import ./findings { Findings, Gatherer }
+import ./findings { Finding, Gatherer }
 import ./layout { Extents }
 import ./regions { Rows }
-import ./scanners { Detail }
 import ./stripes
+import ./subjects { Subject, opens_with_zones }
 
-// All the zones together are only counted `with_together`, since that takes a little longer.
-pub fn examine(loaded: Evidence, detail: Detail, with_together: Bool = false) -> Findings {
+// Returns a finding for each subject, in their order.
+pub fn examine(loaded: Evidence, subjects: [Subject]) -> List<Finding> {
+  proved require opens_with_zones(subjects, loaded.case)
+
   case = loaded.case
   legends = loaded.legends()
   extents = Extents.of(case)
@@ -17,13 +19,12 @@ pub fn examine(loaded: Evidence, detail: Detail, with_together: Bool = false) ->
   gatherer = cores.fold(
     stripes.divide(Rows.around(extents.zones), band_rows, cores.count()),
     :in_order,
-    Gatherer.new(case.zones.size, with_together),
+    Gatherer.new(subjects),
     stripe => stripes.scan(
       case,
       extents,
       legends,
-      detail,
-      with_together,
+      subjects,
       stripe,
       band_rows,
       (source, at, edit into) => { loaded.read(source, at, edit into) },
@@ -32,5 +33,5 @@ pub fn examine(loaded: Evidence, detail: Detail, with_together: Bool = false) ->
   )
 
   loaded.check_unchanged()
-  gatherer.finish(detail)
+  gatherer.finish()
 }

@@ -1,5 +1,4 @@
 import sim
-import ./trimming
 import ./cases { Case, Zone }
 import ./layout { Extents }
 import ./made_up { any_case, any_surveys }
@@ -7,6 +6,8 @@ import ./patches { Cursor, Kind, Patch }
 import ./plain { Survey }
 import ./regions { Rows }
 import ./sightings { Legend }
+import ./subjects { Detail, each_zone }
+import ./trimming
 
 fn Finding.unpacked(self) -> plain.Finding {
   var patches = List<(Kind, Patch)>(), cursor = Cursor.new()
@@ -20,19 +21,18 @@ fn Finding.unpacked(self) -> plain.Finding {
 }
 
 // The permits are trimmed, as when a case is loaded. The stripes and their bands are cut anywhere.
-fn gathered(take case: Case, surveys: [Survey], detail: Detail, with_together: Bool) -> Findings {
+fn gathered(take case: Case, surveys: [Survey], subjects: [Subject]) -> List<plain.Finding> {
   for edit permit in case.permits { trimming.trim(edit permit.area) }
   extents = Extents.of(case)
   legends = surveys.map(survey => Legend { intact_from: case.intact_from, no_data: survey.no_data })
-  var gatherer = Gatherer.new(case.zones.size, with_together), first = 0
+  var gatherer = Gatherer.new(subjects), first = 0
   while first < case.grid.rows {
     stripe = Rows { first, end: min(first + 1 + Sim.below(7), case.grid.rows) }
     shares = stripes.scan(
       case,
       extents,
       legends,
-      detail,
-      with_together,
+      subjects,
       stripe,
       1 + Sim.below(7),
       (source, at, edit into) => {
@@ -47,15 +47,15 @@ fn gathered(take case: Case, surveys: [Survey], detail: Detail, with_together: B
     first = stripe.end
   }
 
-  gatherer.finish(detail)
+  gatherer.finish().map(finding => finding.unpacked())
 }
 
 fn scanned(case: Case, surveys: [Survey], detail: Detail = :patches) -> List<plain.Finding> {
-  gathered(case, surveys, detail, false).zones.map(finding => finding.unpacked())
+  gathered(case, surveys, each_zone(case, detail))
 }
 
 fn scanned_together(case: Case, surveys: [Survey]) -> plain.Finding? {
-  gathered(case, surveys, :totals, true).together.map(finding => finding.unpacked())
+  gathered(case, surveys, each_zone(case, :totals) + [Subject.together]).get(case.zones.size)
 }
 
 test "the findings are the plain version's, wherever the rows are divided" (_seed: u64) {
@@ -71,9 +71,8 @@ test "all the zones together get the plain version's figures, and change no zone
   surveys = any_surveys(case)
   expected = plain.together_of(case, surveys)
   for detail in Detail.all {
-    found = gathered(case, surveys, detail, true)
-    expect found.together.map(finding => finding.unpacked()) == expected
-    expect found.zones.map(finding => finding.unpacked()) == scanned(case, surveys, detail)
+    found = gathered(case, surveys, each_zone(case, detail) + [Subject.together])
+    expect found == scanned(case, surveys, detail) + [expected]
   }
 }
 
@@ -102,7 +101,13 @@ test "whatever is under the cloud makes no difference" (_seed: u64) {
 
 test "a cell that moves into or out of a kind of loss is noticed, though the size adds up" {
   (from, to) = (each(0..4), each(0..category_count))
-  var finding = Finding { cells: 45, tallies: [Tally { cells: 5 }; tally_count], groups: [] }
+  var finding = Finding {
+    subject: :together,
+    cells: 45,
+    tallies: [Tally { cells: 5 }; tally_count],
+    groups: [],
+  }
+
   recount = Recount { unpermitted: 5, uncertain: 5, permitted: 5, unconfirmed: 5 }
   step = each(-1, 1)
   finding.tallies[from].cells -= step

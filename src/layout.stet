@@ -4,6 +4,7 @@ import ./cases { Case, Permit, Zone }
 import ./grid { Grid }
 import ./permits { Cover, Period, is_covered_on, is_touched_on }
 import ./regions { Region, Rows, Span, spans_have }
+import ./subjects { Subject, opens_with_zones }
 
 part proofs/layout
 
@@ -48,18 +49,18 @@ pub fn Extents.of(case: Case) -> Extents {
   }
 }
 
-// `zone` and `permit` are positions in the case's lists, or `zone` is `Case.together`.
-pub data ZoneCells { zone: Size, cells: Region }
+// `position` is the subject's place in the run's list, and `permit` is a place in the case's.
+pub data SubjectCells { position: Size, subject: Subject, cells: Region }
 pub data PermitCells { permit: Size, period: Period, centres: Region, cut: Region }
 
-// Both lists are in the case's order.
-pub data Layout { stripe: Rows, zones: List<ZoneCells>, permits: List<PermitCells> }
+// Both lists are in the order of those places.
+pub data Layout { stripe: Rows, subjects: List<SubjectCells>, permits: List<PermitCells> }
 
-spec fn ZoneCells.are_of(self, case: Case, stripe: Rows) -> Bool {
-  @zone <= case.zones.size and every row: Int {
+spec fn SubjectCells.are_of(self, case: Case, stripe: Rows) -> Bool {
+  every row: Int {
     every column: Int {
       @cells.has(row, column)
-        == (stripe.first <= row < stripe.end and case.zone_has(@zone, row, column))
+        == (stripe.first <= row < stripe.end and @subject.has(case, row, column))
     }
   }
 }
@@ -83,17 +84,25 @@ spec fn PermitCells.are_of(self, case: Case, stripe: Rows) -> Bool {
     }
 }
 
-// Each of the first `count` zones that has a cell in the stripe is listed once, with just its
-// cells. The count may take in `Case.together`.
-spec fn are_zones_of(zones: [ZoneCells], case: Case, count: Int, stripe: Rows) -> Bool {
-  count <= case.zones.size + 1
-    and (every it in zones { it.zone < count and it.are_of(case, stripe) })
-    and (every later in 0..zones.size {
-      every earlier in 0..later { zones[earlier].zone < zones[later].zone }
+// Each of the first `count` subjects that has a cell in the stripe is listed once, with just its
+// cells.
+spec fn are_subjects_of(
+  laid: [SubjectCells],
+  case: Case,
+  subjects: [Subject],
+  count: Int,
+  stripe: Rows,
+) -> Bool {
+  count <= subjects.size
+    and (every it in laid {
+      it.position < count and it.subject == subjects[it.position] and it.are_of(case, stripe)
     })
-    and every zone in 0..count {
-      (any it in zones { it.zone == zone }) or every row in stripe.first..stripe.end {
-        every column in 0..case.grid.columns { not case.zone_has(zone, row, column) }
+    and (every later in 0..laid.size {
+      every earlier in 0..later { laid[earlier].position < laid[later].position }
+    })
+    and every at in 0..count {
+      (any it in laid { it.position == at }) or every row in stripe.first..stripe.end {
+        every column in 0..case.grid.columns { not subjects[at].has(case, row, column) }
       }
     }
 }
@@ -114,8 +123,8 @@ spec fn are_permits_of(permits: [PermitCells], case: Case, count: Int, stripe: R
     }
 }
 
-pub spec fn Layout.has_zones_of(self, case: Case) -> Bool {
-  every it in @zones { it.are_of(case, @stripe) }
+pub spec fn Layout.has_subjects_of(self, case: Case) -> Bool {
+  every it in @subjects { it.are_of(case, @stripe) }
 }
 
 pub spec fn Layout.has_permits_of(self, case: Case) -> Bool {
@@ -149,50 +158,56 @@ fn cells_of(zone: Zone, grid: Grid, stripe: Rows) -> Region {
 }
 
 // A cell that several zones share is in the result once.
-fn cells_in_any(zones: [ZoneCells]) -> Region {
+fn cells_in_any(laid: [SubjectCells]) -> Region {
   claim every row: Int {
     every column: Int {
-      result.has(row, column) == any zone in zones { zone.cells.has(row, column) }
+      result.has(row, column) == any it in laid { it.cells.has(row, column) }
     }
   }
 
   var spans = List<Span>()
-  for at, zone in zones {
+  for at, it in laid {
     invariant every row: Int {
       every column: Int {
-        spans_have(spans, row, column) == any done in 0..at { zones[done].cells.has(row, column) }
+        spans_have(spans, row, column) == any done in 0..at { laid[done].cells.has(row, column) }
       }
     }
 
-    spans.extend(zone.cells.spans)
+    spans.extend(it.cells.spans)
   }
 
   Region.of(spans)
 }
 
-pub fn Layout.of(case: Case, extents: Extents, stripe: Rows, with_together: Bool) -> Layout {
+pub fn Layout.of(case: Case, extents: Extents, subjects: [Subject], stripe: Rows) -> Layout {
   require stripe.end <= case.grid.rows
-  proved require extents.are_of(case)
+  proved require extents.are_of(case) and opens_with_zones(subjects, case)
   claim result.stripe == stripe
-    and are_zones_of(result.zones, case, case.zones.size + Int(with_together), stripe)
-  claim result.zones.is_empty() or result.has_permits_of(case)
+    and are_subjects_of(result.subjects, case, subjects, subjects.size, stripe)
+  claim result.subjects.is_empty() or result.has_permits_of(case)
 
-  var zones = List<ZoneCells>(), permits = List<PermitCells>()
-  for at, zone in case.zones {
-    invariant are_zones_of(zones, case, at, stripe)
+  var laid = List<SubjectCells>(), permits = List<PermitCells>()
+  for position, subject in subjects {
+    invariant are_subjects_of(laid, case, subjects, position, stripe)
 
-    if not extents.zones[at].overlaps(stripe) { continue }
-    zones.push(ZoneCells { zone: at, cells: cells_of(zone, case.grid, stripe) })
-  }
+    cells = match subject {
+      :zone(at, _) => {
+        if not extents.zones[at].overlaps(stripe) { continue }
+        cells_of(case.zones[at], case.grid, stripe)
+      }
+      :together => {
+        if laid.is_empty() { continue }
+        cells_in_any(laid)
+      }
+    }
 
-  if with_together and not zones.is_empty() {
-    zones.push(ZoneCells { zone: case.together(), cells: cells_in_any(zones) })
+    laid.push(SubjectCells { position, subject, cells })
   }
 
   for at, permit in case.permits {
-    invariant zones.is_empty() or are_permits_of(permits, case, at, stripe)
+    invariant laid.is_empty() or are_permits_of(permits, case, at, stripe)
 
-    if zones.is_empty() or not extents.permits[at].overlaps(stripe) { continue }
+    if laid.is_empty() or not extents.permits[at].overlaps(stripe) { continue }
     permits.push(PermitCells {
       permit: at,
       period: permit.period,
@@ -201,32 +216,38 @@ pub fn Layout.of(case: Case, extents: Extents, stripe: Rows, with_together: Bool
     })
   }
 
-  Layout { stripe, zones, permits }
+  Layout { stripe, subjects: laid, permits }
 }
 
-pub spec fn are_in_words(zones: [ZoneCells], rows: Rows, first_word: Int, end_word: Int) -> Bool {
-  every zone in zones {
+pub spec fn are_in_words(
+  subjects: [SubjectCells],
+  rows: Rows,
+  first_word: Int,
+  end_word: Int,
+) -> Bool {
+  every subject in subjects {
     every row in rows.first..rows.end {
       every column: Int {
-        if zone.cells.has(row, column) { first_word <= column / 64 < end_word }
+        if subject.cells.has(row, column) { first_word <= column / 64 < end_word }
       }
     }
   }
 }
 
-// The smallest band that has all the zones' cells in these rows.
+// The smallest band that has all the subjects' cells in these rows.
 pub fn Layout.band(self, rows: Rows) -> Band? {
   claim if result is some(band) {
-    band.rows == rows and are_in_words(@zones, rows, band.first_word, band.first_word + band.words)
+    band.rows == rows
+      and are_in_words(@subjects, rows, band.first_word, band.first_word + band.words)
   } else {
-    are_in_words(@zones, rows, 0, 0)
+    are_in_words(@subjects, rows, 0, 0)
   }
 
   var first_word = Int.max_value(), end_word = 0
-  for done, zone in @zones {
-    invariant are_in_words(@zones[..done], rows, first_word, end_word)
+  for done, subject in @subjects {
+    invariant are_in_words(@subjects[..done], rows, first_word, end_word)
 
-    spans = zone.cells.in_rows(rows)
+    spans = subject.cells.in_rows(rows)
     for at, span in spans {
       invariant every earlier in spans[..at] {
         first_word <= earlier.start / 64 and earlier.end <= 64 * end_word

@@ -8,6 +8,7 @@ import ./evidence
 import ./examination { examine }
 import ./findings { Finding }
 import ./refusals { Refusal }
+import ./subjects { Subject, each_zone, opens_with_zones }
 import ./tables
 
 type Table = zones | patches | together
@@ -24,14 +25,30 @@ data Options {
 
 Options is cli.Cli { case as "CASE", csv as "--csv" }
 
+// What has to be counted for each output. All the zones together take a little longer, so they're
+// only counted where they're printed. Each zone always is, since an empty one gets a warning.
+fn subjects_for(csv: Table?, case: Case) -> List<Subject> {
+  claim opens_with_zones(result, case)
+  claim if csv is some(:together) { result.has(:together) }
+
+  match csv {
+    none if case.zones.size > 1 => each_zone(case, :patches) + [Subject.together]
+    none | some(:patches) => each_zone(case, :patches)
+    some(:zones) => each_zone(case, :totals)
+    some(:together) => each_zone(case, :totals) + [Subject.together]
+  }
+}
+
 fn report_error(exit_code: u8, message: Str) -> u8 {
   io.report(exit_code, "clearing: {system.unquoted_line(message)}")
 }
 
 // Such a zone's zeros would otherwise pass for ground that wasn't cleared.
 fn warn_of_empty_zones(case: Case, found: [Finding]) {
-  for at, zone in case.zones {
-    if found[at].cells > 0 { continue }
+  for finding in found {
+    :zone(at, _) = finding.subject else continue
+    if finding.cells > 0 { continue }
+    zone = case.zones[at]
     Log.line(
       "clearing: warning: zone {zone.name} has no cell's centre in it, so nothing was counted"
     )
@@ -64,14 +81,8 @@ fn main() -> u8 {
       Log.line("clearing: warning: permit {id} has an area that is wholly off the grids")
     }
 
-    found = match options.csv {
-      none => examine(loaded, :patches, with_together: loaded.case.zones.size > 1)
-      some(:zones) => examine(loaded, :totals)
-      some(:patches) => examine(loaded, :patches)
-      some(:together) => examine(loaded, :totals, with_together: true)
-    }
-
-    warn_of_empty_zones(loaded.case, found.zones)
+    found = examine(loaded, subjects_for(options.csv, loaded.case))
+    warn_of_empty_zones(loaded.case, found)
     (loaded.case, loaded.stray_permits, found)
   } catch e {
     return match e {
@@ -83,12 +94,9 @@ fn main() -> u8 {
   block = List<u8>()
   print(match options.csv {
     none => tables.write_report(case, stray_permits, findings, block, print_in_blocks)
-    some(:zones) => tables.write_zones_csv(case, findings.zones, block, print_in_blocks)
-    some(:patches) => tables.write_patches_csv(case, findings.zones, block, print_in_blocks)
-    some(:together) => {
-      together = findings.together else panic("it was asked for")
-      tables.write_together_csv(case.grid, together, block, print_in_blocks)
-    }
+    some(:zones) => tables.write_zones_csv(case, findings, block, print_in_blocks)
+    some(:patches) => tables.write_patches_csv(case, findings, block, print_in_blocks)
+    some(:together) => tables.write_together_csv(case.grid, findings, block, print_in_blocks)
   }) catch e {
     return report_error(3, "the output is incomplete: {e.unquoted()}")
   }

@@ -28,7 +28,13 @@ pub const column_names: List<Text> = Column.all.map(column => column.name)
 pub const edge_columns = [Column.west, :south, :east, :north]
 
 // Some of a zone's listed patches, and then some of its rows of small ones.
-pub data Page { zone: Size, is_first: Bool, sections: List<Section>, small: List<Small> }
+pub data Page {
+  zone: Size,  // These two are the zone's positions in the case and among the findings.
+  finding: Size,
+  is_first: Bool,
+  sections: List<Section>,
+  small: List<Small>,
+}
 
 pub fn Page.size(self) -> Size { @sections.sum(section => section.patches.size) + @small.size }
 

@@ -95,7 +95,7 @@ fn any_kind() -> Kind {
 
 test "a page is written as the libraries would write it" (name: Text) {
   case = any_case(name)
-  var page = Page { zone: 0, is_first: true, sections: [], small: [] }
+  var page = Page { zone: 0, finding: 0, is_first: true, sections: [], small: [] }
   var number = sim.one_of([0, 8, 99_997, 123_456_789]), rows = List<List<Text>>()
   for _ in 0..Sim.below(4) {
     var section = Section { kind: any_kind(), patches: [] }

@@ -4,7 +4,7 @@
 import ./bands { Band }
 import ./cases { Case }
 import ./history { Loss, WordState }
-import ./layout { ZoneCells }
+import ./layout { SubjectCells }
 import ./permits { Cover, Verdicts }
 
 // How many cells' first losses got each verdict, or are unconfirmed.
@@ -49,12 +49,12 @@ fn judge_again(case: Case, losses: [Loss], covers: [List<Cover>]) -> List<Judged
   judged
 }
 
-// Adds a band to each zone's recount. A lost cell that a permit reaches is only counted if it's
-// among the `losses`, so one that was never dated leaves the recount short.
+// Adds a band to the recount of each subject that has no patches. A lost cell that a permit reaches
+// is only counted if it's among the `losses`, so one that was never dated leaves the recount short.
 pub simd fn add_band(
   case: Case,
   band: Band,
-  zones: [ZoneCells],
+  subjects: [SubjectCells],
   states: [WordState],
   losses: [Loss],
   covers: [List<Cover>],
@@ -62,7 +62,8 @@ pub simd fn add_band(
 ) {
   judged = judge_again(case, losses, covers)
   for at, edit recount in recounts {
-    for piece in band.pieces(zones[at].cells) {
+    if subjects[at].subject.detail() is :patches { continue }
+    for piece in band.pieces(subjects[at].cells) {
       WordState { confirmed_loss, unconfirmed_loss, .. } = states[piece.word]
       recount.unconfirmed += (piece.cells & unconfirmed_loss & ~confirmed_loss).count_ones()
       cells = piece.cells & confirmed_loss

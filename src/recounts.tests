@@ -10,7 +10,12 @@ fn recounted(losses: [Loss], unconfirmed: u64 = 0) -> Recount {
   dates = [0, 10, 20, 30].map(day => time.Date.from_day_number(day))
   case = Case { grid: small_grid(64, 1), intact_from: 1, dates, zones: [], permits: [] }
   band = Band { rows: Rows { first: 0, end: 1 }, first_word: 0, words: 1 }
-  zone = ZoneCells { zone: 0, cells: Region.of([Span { row: 0, start: 0, end: 6 }]) }
+  zone = SubjectCells {
+    position: 0,
+    subject: :zone(0, :totals),
+    cells: Region.of([Span { row: 0, start: 0, end: 6 }]),
+  }
+
   cover = Cover { permit: 0, period: Period { first: 0, last: 10 }, whole: 0b011, partial: 0b100 }
   var recounts = [Recount {}]
   state = WordState {

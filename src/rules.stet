@@ -6,6 +6,7 @@ import ./categories { Category, later_tally, tally_count }
 import ./polygons { Place, is_in_cell }
 import ./sightings { Legend }
 import ./stories { Look, first_loss, is_loss, is_lost, is_lost_by }
+import ./subjects { Subject }
 import ./totals { Totals }
 
 pub spec fn day_of(case: Case, survey: Int) -> Int {
@@ -95,11 +96,11 @@ pub spec fn is_tallied_in(
   is_in_tally(case, row, column, story_in(files, legends, row * case.grid.columns + column), tally)
 }
 
-// Each of the zone's cells in these rows is counted once in its own category, and once in
-// unpermitted_later if it belongs there. Nothing else is. The zone may be all of them together.
+// Each of the subject's cells in these rows is counted once in its own category, and once in
+// unpermitted_later if it belongs there. Nothing else is.
 pub spec fn is_plain_count(
   totals: Totals,
-  zone: Int,
+  subject: Subject,
   first: Int,
   end: Int,
   case: Case,
@@ -111,7 +112,7 @@ pub spec fn is_plain_count(
       every column: Int {
         totals.times(tally, row, column) == Int(
           first <= row < end
-            and case.zone_has(zone, row, column)
+            and subject.has(case, row, column)
             and is_tallied_in(files, legends, case, row, column, tally)
         )
       }

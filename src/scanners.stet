@@ -4,7 +4,7 @@ import ./bands { Band, Files, Piece, Reader, Source, reads_match }
 import ./cases { Case }
 import ./categories { Category, category_count, tally_count }
 import ./history { History, Loss, Needed, WordState, is_witnessed, reset, story_of }
-import ./layout { Layout, PermitCells, ZoneCells, are_covers_of, are_in_words, speak_for }
+import ./layout { Layout, PermitCells, SubjectCells, are_covers_of, are_in_words, speak_for }
 import ./linker { Linkers }
 import ./patches { Kind }
 import ./permits { Cover, Period, Verdicts }
@@ -13,19 +13,14 @@ import ./regions { Region, Rows, Span }
 import ./rules { is_plain_count, is_tallied_in, story_in }
 import ./sightings { Legend, Plane, Sighted, has_cell }
 import ./stories { Look }
+import ./subjects { Detail }
 import ./tallies { is_set }
 import ./totals { Totals }
 
 part proofs/verdicts, proofs/counting
 
-// Whether only the zones' totals are wanted, or their patches too.
-pub type Detail = totals | patches
-
-// How many of the layout's zones get patches. They're its first ones, since all the zones together
-// come last and never do.
-fn zones_with_patches(case: Case, layout: Layout, detail: Detail) -> Size {
-  if detail is :totals { return 0 }
-  layout.zones.size - Int(layout.zones.last()?.zone == case.together())
+fn wants(layout: Layout, detail: Detail) -> Bool {
+  layout.subjects.any(it => it.subject.detail() == detail)
 }
 
 // All of a zone's cells in one word of a band. A word's members are a linked list.
@@ -85,9 +80,10 @@ spec fn is_tallied_at(
   )
 }
 
-spec fn is_in_a_zone(zones: [ZoneCells], band: Band, word: Int, cell: Int) -> Bool {
-  any zone in zones {
-    zone.cells.has(band.row_of(word), band.column_of(word, cell))
+// Every subject's cells are in some zone, so this needn't tell one kind of subject from the other.
+spec fn is_in_a_zone(subjects: [SubjectCells], band: Band, word: Int, cell: Int) -> Bool {
+  any subject in subjects {
+    subject.cells.has(band.row_of(word), band.column_of(word, cell))
   }
 }
 
@@ -101,7 +97,7 @@ spec fn is_in_a_permit(permits: [PermitCells], band: Band, word: Int, cell: Int)
 spec fn wants_enough(wanted: [u64], layout: Layout, band: Band) -> Bool {
   wanted.size == band.rows.size() * band.words and every word in 0..wanted.size {
     every cell in 0..64 {
-      if is_in_a_zone(layout.zones, band, word, cell)
+      if is_in_a_zone(layout.subjects, band, word, cell)
           and is_in_a_permit(layout.permits, band, word, cell) {
         has_bit(wanted[word], cell)
       }
@@ -110,18 +106,19 @@ spec fn wants_enough(wanted: [u64], layout: Layout, band: Band) -> Bool {
 }
 
 // A loss has to be dated if it will be in a patch, or if a permit may have covered it.
-fn Scanner.start(edit self, band: Band, layout: Layout, detail: Detail) {
+fn Scanner.start(edit self, band: Band, layout: Layout) {
   claim @band == band and wants_enough(@wanted, layout, band)
-  claim if detail is :patches {
+  claim if wants(layout, :patches) {
     every word in 0..@wanted.size {
       every cell in 0..64 {
-        has_bit(@wanted[word], cell) == is_in_a_zone(layout.zones, band, word, cell)
+        has_bit(@wanted[word], cell) == is_in_a_zone(layout.subjects, band, word, cell)
       }
     }
   }
 
   @band = band
   reset(edit @wanted, band.size(), 0)
+  detail: Detail = if wants(layout, :patches) { :patches } else { :totals }
   match detail {
     :totals => for at, permit in layout.permits {
       // Just the earlier permits' cells are wanted so far.
@@ -134,14 +131,14 @@ fn Scanner.start(edit self, band: Band, layout: Layout, detail: Detail) {
       band.paint(permit.centres, edit @wanted)
       band.paint(permit.cut, edit @wanted)
     }
-    :patches => for at, zone in layout.zones {
+    :patches => for at, subject in layout.subjects {
       invariant every word in 0..@wanted.size {
         every cell in 0..64 {
-          has_bit(@wanted[word], cell) == is_in_a_zone(layout.zones[..at], band, word, cell)
+          has_bit(@wanted[word], cell) == is_in_a_zone(layout.subjects[..at], band, word, cell)
         }
       }
 
-      band.paint(zone.cells, edit @wanted)
+      band.paint(subject.cells, edit @wanted)
     }
   }
 }
@@ -162,7 +159,7 @@ fn Scanner.add_members(edit self, share: Size, zone: Region) {
 }
 
 // Finds the permits of the lost cells, and their zones if they're to be in patches.
-fn Scanner.locate_losses(edit self, case: Case, layout: Layout, detail: Detail) {
+fn Scanner.locate_losses(edit self, case: Case, layout: Layout) {
   proved require layout.has_permits_of(case) and layout.stripe.has_all(@band.rows)
   proved require @history.any_loss.size == @band.size()
   claim are_covers_of(@covers, case, @band, @history.any_loss)
@@ -170,8 +167,8 @@ fn Scanner.locate_losses(edit self, case: Case, layout: Layout, detail: Detail) 
   layout.find_covers(proof_only(case), @band, @history.any_loss, edit @covers)
   reset(edit @first_member, @band.size(), no_member)
   @members.clear()
-  for share, zone in layout.zones[..zones_with_patches(case, layout, detail)] {
-    @add_members(share, zone.cells)
+  for share, it in layout.subjects {
+    if it.subject.detail() is :patches { @add_members(share, it.cells) }
   }
 }
 
@@ -284,7 +281,7 @@ fn Scanner.judge(self, case: Case, loss: Loss, edit linkers: [Linkers]) -> Verdi
 spec fn Scanner.marks(self, plane: [u64], category: Category, case: Case, layout: Layout) -> Bool {
   plane.size == @history.any_loss.size and every word in 0..plane.size {
     every cell in 0..64 {
-      if is_in_a_zone(layout.zones, @band, word, cell) {
+      if is_in_a_zone(layout.subjects, @band, word, cell) {
         has_bit(plane[word], cell)
           == (category_at(case, @band, @history.seen, word, cell) == category)
       }
@@ -296,7 +293,7 @@ spec fn Scanner.marks(self, plane: [u64], category: Category, case: Case, layout
 spec fn Scanner.marks_repeats(self, case: Case, layout: Layout) -> Bool {
   @unpermitted_repeats.size == @history.any_loss.size and every word in 0..@history.any_loss.size {
     every cell in 0..64 {
-      if is_in_a_zone(layout.zones, @band, word, cell)
+      if is_in_a_zone(layout.subjects, @band, word, cell)
           and category_at(case, @band, @history.seen, word, cell) is :permitted | :uncertain {
         has_bit(@unpermitted_repeats[word], cell) == rules.has_unpermitted_repeat(
           case,
@@ -382,7 +379,7 @@ spec fn Scanner.has_row(
     word = @band.word_of(row, 64 * @band.first_word) + at
     every cell in 0..64 {
       every tally in 0..tally_count {
-        if is_in_a_zone(layout.zones, @band, word, cell) {
+        if is_in_a_zone(layout.subjects, @band, word, cell) {
           has_cell(bits[tally], @band.first_word + at, cell)
             == is_tallied_at(case, @band, @history.seen, word, cell, tally)
         }
@@ -440,7 +437,7 @@ simd fn Scanner.categorise(
 
     words = categories.categorise(state, verdicts, @unpermitted_repeats[first + at])
     prove every cell in 0..64 {
-      if is_in_a_zone(layout.zones, @band, first + at, cell) {
+      if is_in_a_zone(layout.subjects, @band, first + at, cell) {
         @are_tallies_of(words, case, first + at, cell)
       }
     } by {
@@ -451,12 +448,12 @@ simd fn Scanner.categorise(
   }
 }
 
-// The totals have gained the zone's cells in the band's rows above `end`.
+// The totals have gained the region's cells in the band's rows above `end`.
 spec fn Scanner.has_added(
   self,
   before: Totals,
   totals: Totals,
-  zone: Region,
+  region: Region,
   end: Int,
   case: Case,
 ) -> Bool {
@@ -466,7 +463,7 @@ spec fn Scanner.has_added(
         totals.times(tally, row, column)
           == before.times(tally, row, column) + Int(
             @band.rows.first <= row < end
-              and zone.has(row, column)
+              and region.has(row, column)
               and is_tallied_at(
                 case,
                 @band,
@@ -482,26 +479,26 @@ spec fn Scanner.has_added(
 }
 
 fn Scanner.tally(self, case: ProofOnly<Case>, layout: Layout, edit totals: [Totals]) {
-  proved require @is_judged(case, layout) and totals.size == layout.zones.size
+  proved require @is_judged(case, layout) and totals.size == layout.subjects.size
   proved require are_in_words(
-    layout.zones,
+    layout.subjects,
     @band.rows,
     @band.first_word,
     @band.first_word + @band.words,
   )
-  claim every at, zone in layout.zones {
-    @has_added((old totals)[at], totals[at], zone.cells, @band.rows.end, case)
+  claim every at, subject in layout.subjects {
+    @has_added((old totals)[at], totals[at], subject.cells, @band.rows.end, case)
   }
 
   var bits = List.filled(tally_count, List.filled(@band.first_word + @band.words, u64(0)))
   for row in @band.rows.first..@band.rows.end {
     @categorise(case, proof_only(layout), row, edit bits)
-    for next, zone in layout.zones {
-      invariant every at, it in layout.zones {
+    for next, subject in layout.subjects {
+      invariant every at, it in layout.subjects {
         @has_added((old totals)[at], totals[at], it.cells, row + Int(at < next), case)
       }
 
-      spans = zone.cells.in_rows(Rows { first: row, end: row + 1 })
+      spans = subject.cells.in_rows(Rows { first: row, end: row + 1 })
       spec before = totals[next]
       totals[next].add_spans(spans, bits)
       proof row_is_added(
@@ -560,19 +557,17 @@ pub spec fn are_plain_counts(
   files: Files,
 ) -> Bool {
   opaque
-  totals.size == layout.zones.size and every at, it in layout.zones {
-    it.zone <= case.zones.size
-      and is_plain_count(totals[at], it.zone, layout.stripe.first, end, case, legends, files)
+  totals.size == layout.subjects.size and every at, it in layout.subjects {
+    is_plain_count(totals[at], it.subject, layout.stripe.first, end, case, legends, files)
   }
 }
 
-// Adds a band to each zone's totals, and to its second count or its linkers.
+// Adds a band to each subject's totals, and to its second count or its linkers.
 pub fn Scanner.scan<E>(
   edit self,
   case: Case,
   layout: Layout,
   legends: [Legend],
-  detail: Detail,
   band: Band,
   read: fn(Source, Size, edit [u8]) fails E,
   edit totals: [Totals],
@@ -580,14 +575,14 @@ pub fn Scanner.scan<E>(
   edit linkers: [Linkers],
 ) {
   proved require layout.has_permits_of(case) and layout.stripe.has_all(band.rows)
-  proved require layout.has_zones_of(case)
+  proved require layout.has_subjects_of(case)
   proved require are_in_words(
-    layout.zones,
+    layout.subjects,
     band.rows,
     band.first_word,
     band.first_word + band.words,
   )
-  proved require totals.size == layout.zones.size and @reader.columns == case.grid.columns
+  proved require totals.size == layout.subjects.size and @reader.columns == case.grid.columns
   claim @reader.columns == case.grid.columns
   claim every files: Files {
     if succeeds
@@ -597,21 +592,20 @@ pub fn Scanner.scan<E>(
     }
   }
 
-  @start(band, layout, detail)
+  @start(band, layout)
   @follow(legends, case.confirm_sightings, read)
-  @locate_losses(case, layout, detail)
+  @locate_losses(case, layout)
   @judge_losses(case, proof_only(layout), edit linkers)
   @tally(proof_only(case), layout, edit totals)
-  first_recounted = zones_with_patches(case, layout, detail)
-  if first_recounted < layout.zones.size {
+  if wants(layout, :totals) {
     recounts.add_band(
       case,
       band,
-      layout.zones[first_recounted..],
+      layout.subjects,
       @history.states,
       @history.losses,
       @covers,
-      edit second_counts[first_recounted..],
+      edit second_counts,
     )
   }
 

@@ -2,13 +2,14 @@
 // on each other, so several can be scanned at once, and each has only one band in memory.
 import ./bands { Files, Source, reads_match }
 import ./cases { Case }
-import ./layout { Extents, Layout, ZoneCells }
+import ./layout { Extents, Layout, SubjectCells }
 import ./linker { Linkers }
 import ./recounts { Recount }
 import ./regions { Rows }
 import ./rules { is_plain_count }
-import ./scanners { Detail, Scanner, are_plain_counts, empty_rows_add_nothing }
+import ./scanners { Scanner, are_plain_counts, empty_rows_add_nothing }
 import ./sightings { Legend }
+import ./subjects { Subject, opens_with_zones }
 import ./totals { Totals }
 
 spec fn times_in(stripes: [Rows], row: Int) -> Int {
@@ -36,9 +37,9 @@ pub fn divide(rows: Rows, band_rows: Size, cores: Size) -> List<Rows> {
   stripes
 }
 
-// What one stripe holds of one zone, or of all of them together.
+// What one stripe holds of one subject.
 pub data Share {
-  zone: Size,
+  position: Size,  // The subject's place in the run's list.
   cells: Size,
   totals: Totals,
   recount: Recount,  // Only kept if there are to be no patches.
@@ -50,48 +51,52 @@ pub fn scan<E>(
   case: Case,
   extents: Extents,
   legends: [Legend],
-  detail: Detail,
-  with_together: Bool,
+  subjects: [Subject],
   stripe: Rows,
   band_rows: Size,
   read: fn(Source, Size, edit [u8]) fails E,
 ) -> List<Share> {
   require band_rows > 0, legends.size == case.dates.size
-  proved require extents.are_of(case)
+  proved require extents.are_of(case) and opens_with_zones(subjects, case)
 
   // Whatever the files hold, and with either detail, each share's totals are the plain count.
   claim every files: Files {
     if succeeds and reads_match(files) {
       every share in result {
-        share.zone < case.zones.size + Int(with_together)
+        share.position < subjects.size
           and is_plain_count(
-            share.totals, share.zone, stripe.first, stripe.end, case, legends, files,
+            share.totals,
+            subjects[share.position],
+            stripe.first,
+            stripe.end,
+            case,
+            legends,
+            files,
           )
       }
     }
   }
 
-  // A zone that has a cell in the stripe has a share, and only one. So do all the zones together,
-  // if they're asked for.
+  // A subject that has a cell in the stripe has a share, and only one.
   claim if succeeds {
     every later in 0..result.size {
-      every earlier in 0..later { result[earlier].zone < result[later].zone }
+      every earlier in 0..later { result[earlier].position < result[later].position }
     }
   }
 
   claim if succeeds {
-    every zone in 0..case.zones.size + Int(with_together) {
-      (any share in result { share.zone == zone }) or every row in stripe.first..stripe.end {
-        every column in 0..case.grid.columns { not case.zone_has(zone, row, column) }
+    every at in 0..subjects.size {
+      (any share in result { share.position == at }) or every row in stripe.first..stripe.end {
+        every column in 0..case.grid.columns { not subjects[at].has(case, row, column) }
       }
     }
   }
 
-  layout = Layout.of(case, extents, stripe, with_together)
-  if layout.zones.is_empty() { return [] }
-  var totals = List.filled(layout.zones.size, Totals.new())
-  var recounts = List.filled(layout.zones.size, Recount {})
-  var linkers = List.filled_by(layout.zones.size, _ => Linkers.new(stripe.first))
+  layout = Layout.of(case, extents, subjects, stripe)
+  if layout.subjects.is_empty() { return [] }
+  var totals = List.filled(layout.subjects.size, Totals.new())
+  var recounts = List.filled(layout.subjects.size, Recount {})
+  var linkers = List.filled_by(layout.subjects.size, _ => Linkers.new(stripe.first))
   var scanner = Scanner.new(case.grid.columns, min(band_rows, stripe.size()))
   var first = stripe.first
 
@@ -105,17 +110,7 @@ pub fn scan<E>(
 
     rows = Rows { first, end: min(first + band_rows, stripe.end) }
     if layout.band(rows) is some(band) {
-      scanner.scan(
-        case,
-        layout,
-        legends,
-        detail,
-        band,
-        read,
-        edit totals,
-        edit recounts,
-        edit linkers,
-      )
+      scanner.scan(case, layout, legends, band, read, edit totals, edit recounts, edit linkers)
     } else {
       prove every files: Files {
         if reads_match(files) {
@@ -131,9 +126,9 @@ pub fn scan<E>(
 
   var shares = List<Share>()
   for at, found in take linkers {
-    ZoneCells { zone, cells } = layout.zones[at]
+    SubjectCells { position, cells, .. } = layout.subjects[at]
     shares.push(Share {
-      zone,
+      position,
       cells: cells.size(),
       totals: totals[at],
       recount: recounts[at],

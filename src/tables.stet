@@ -7,7 +7,7 @@ import ./cases { Case }
 import ./categories { tally_kinds }
 import ./csv_pages { put_csv }
 import ./figures { edge_names, hectares, metres }
-import ./findings { Finding, Findings }
+import ./findings { Finding }
 import ./grid { Grid }
 import ./pages { Page }
 import ./patches { Cursor, Excerpt }
@@ -41,16 +41,24 @@ fn category_rows(grid: Grid, finding: Finding) -> List<List<Text>> {
 const page_rows = 1000
 
 // Where the next page starts.
-data Pager { zone: Size = 0, is_first: Bool = true, cursor: Cursor = Cursor.new() }
+data Pager { finding: Size = 0, is_first: Bool = true, cursor: Cursor = Cursor.new() }
 
-// A zone with no patches has one empty page.
+// Only zones have pages, and a zone with no patches has one empty page.
 fn Pager.next(edit self, case: Case, findings: [Finding]) -> Page? {
-  groups = (try findings.get(@zone)).groups
-  Excerpt { sections, small } = @cursor.advance(groups, case.list_from_cells, page_rows)
-  page = Page { zone: @zone, is_first: @is_first, sections, small }
-  @is_first = false
-  if @cursor.is_at_end(groups) { self = Pager { zone: @zone + 1 } }
-  page
+  while findings.get(@finding) is some(finding) {
+    :zone(zone, _) = finding.subject else {
+      @finding += 1
+      continue
+    }
+
+    Excerpt { sections, small } = @cursor.advance(finding.groups, case.list_from_cells, page_rows)
+    page = Page { zone, finding: @finding, is_first: @is_first, sections, small }
+    @is_first = false
+    if @cursor.is_at_end(finding.groups) { self = Pager { finding: @finding + 1 } }
+    return page
+  }
+
+  none
 }
 
 // Pages are laid out on all cores, while earlier ones are being written.
@@ -94,7 +102,8 @@ pub fn write_zones_csv<S: Owned, E: Copy>(
   write: concurrent fn(edit S, [u8]) fails E,
 ) -> S {
   var writer = csv.Writer.for_people(',', [:words], line_ending: :lf)
-  for zone, finding in findings {
+  for finding in findings {
+    :zone(zone, _) = finding.subject else continue
     for row in category_rows(case.grid, finding) {
       writer.write_cell(case.zones[zone].name)
       for cell in row { writer.write_cell(cell) }
@@ -109,13 +118,17 @@ pub fn write_zones_csv<S: Owned, E: Copy>(
 // This table has no names in it, so it never needs a byte-order mark.
 pub fn write_together_csv<S: Owned, E: Copy>(
   grid: Grid,
-  together: Finding,
+  findings: [Finding],
   take out: S,
   write: concurrent fn(edit S, [u8]) fails E,
 ) -> S {
   var writer = csv.Writer.for_people(',', line_ending: :lf)
   writer.write_row(category_columns)
-  for row in category_rows(grid, together) { writer.write_row(row) }
+  for finding in findings {
+    if finding.subject is not :together { continue }
+    for row in category_rows(grid, finding) { writer.write_row(row) }
+  }
+
   write(edit out, writer.take_text())
   out
 }
@@ -177,7 +190,7 @@ fn stray_permits_line(ids: [Text]) -> Text {
 pub fn write_report<S: Owned, E: Copy>(
   case: Case,
   stray_permits: [Text],
-  findings: Findings,
+  findings: [Finding],
   take out: S,
   write: concurrent fn(edit S, [u8]) fails E,
 ) -> S {
@@ -188,14 +201,15 @@ pub fn write_report<S: Owned, E: Copy>(
   write(edit out, stray_permits_line(stray_permits))
   write(edit out, "Sightings in a row that confirm a change: {case.confirm_sightings}\n")
   write(edit out, "Fewest cells in a listed patch: {case.list_from_cells}\n")
-  if findings.together is some(together) {
-    write(edit out, category_table(grid, "All {case.zones.size} zones together", together))
+  for finding in findings {
+    if finding.subject is not :together { continue }
+    write(edit out, category_table(grid, "All {case.zones.size} zones together", finding))
   }
 
   out = write_pages(
     case,
-    findings.zones,
-    (edit text, page) => put_report_page(edit text, case, findings.zones[page.zone], page),
+    findings,
+    (edit text, page) => put_report_page(edit text, case, findings[page.finding], page),
     out,
     write,
   )

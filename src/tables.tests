@@ -38,6 +38,7 @@ fn sample(zone_name: Str) -> (Case, List<Finding>) {
     },
     [
       Finding {
+        subject: :zone(0, :patches),
         cells: 2,
         tallies,
         groups: [Group { kind, specks: Specks.new(0), others: [patch] }],
@@ -83,7 +84,7 @@ test "a zone's name can't run as a formula" {
 
 test "a zone's name can't forge a line of the report" {
   (case, found) = sample("A\nunpermitted 9")
-  out = write_report(case, [], Findings { zones: found }, List<u8>(), collect)
+  out = write_report(case, [], found, List<u8>(), collect)
   expect out.contains("\nZone: A\u{fffd}unpermitted 9\n")
 }
 
@@ -101,12 +102,12 @@ test "a zone's patches are numbered through all its pages, and each page has a h
     .filter(size => size > 0)
     .map(size => Group { ..group, others: List.filled(size, group.others[0]) })
   twice = Case { ..case, zones: case.zones + case.zones }
-  findings = [Finding { ..found[0], groups }, found[0]]
+  findings = [Finding { ..found[0], groups }, Finding { ..found[0], subject: :zone(1, :patches) }]
   numbers = List.filled_by(count, at => "{at + 1}") + ["1"]
 
   lines = write_patches_csv(twice, findings, List<u8>(), collect).utf8_lossy()
   expect lines.lines()[1..].map(line => "{line.split(',').get(1) else ""}") == numbers
-  report = write_report(twice, [], Findings { zones: findings }, List<u8>(), collect).utf8_lossy()
+  report = write_report(twice, [], findings, List<u8>(), collect).utf8_lossy()
   expect report.count("\nZone: ") == 2 and report.count("\npatch ") == count.ceil_div(1000) + 1
   expect report.count("\n\nNo clearing was seen.\n") == Int(count == 0)
 }
@@ -125,7 +126,7 @@ test "the rows of small patches come after the listed ones, and count toward a p
   lines = write_patches_csv(listing, findings, List<u8>(), collect).utf8_lossy()
   expect csv.rows(lines, ',')[1..].map(row => "{row[1]} {row[3]}")
     == List.filled_by(count, at => "{at + 2} first") + ["small first", "small repeat"]
-  report = write_report(listing, [], Findings { zones: findings }, List<u8>(), collect).utf8_lossy()
+  report = write_report(listing, [], findings, List<u8>(), collect).utf8_lossy()
   expect report.count("\nZone: ") == 1 and report.count("\npatch ") == (count + 2).ceil_div(1000)
   expect report.count("\nsmall ") == 2 and not report.contains("clearing was seen")
 }

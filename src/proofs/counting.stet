@@ -22,6 +22,12 @@ proof fn cell_is_categorised(
     has_bit(categories.categorise(state, verdicts, repeats)[category], cell)
       == (category == Int(own))
   }
+
+  rules.one_category_fits(case, row, column, story)
+  prove every category: Category {
+    has_bit(categories.categorise(state, verdicts, repeats)[Int(category)], cell)
+      == (category == own)
+  }
 }
 
 // The tallies' words have the cell just where the rules put it.
@@ -50,7 +56,7 @@ proof fn cell_is_tallied(
   spec state = scanner.history.states[word]
   spec repeats = scanner.unpermitted_repeats[word]
 
-  require is_in_a_zone(area.zones, scanner.band, word, cell)
+  require is_in_a_zone(area.subjects, scanner.band, word, cell)
   require verdicts.permitted == scanner.permitted[word],
     verdicts.uncertain == scanner.uncertain[word]
   require verdicts.unpermitted == state.confirmed_loss & ~(verdicts.uncertain | verdicts.permitted)
@@ -59,23 +65,28 @@ proof fn cell_is_tallied(
 
   (band, seen) = (scanner.band, scanner.history.seen)
   unfold category_at(case, band, seen, word, cell)
-  cell_is_categorised(
-    case,
-    band.row_of(word),
-    band.column_of(word, cell),
-    story_of(seen, word, cell),
-    state,
-    verdicts,
-    repeats,
-    cell,
-  )
+  prove every category in 0..category_count {
+    has_bit(categories.categorise(state, verdicts, repeats)[category], cell)
+      == (category == Int(category_at(case, band, seen, word, cell)))
+  } by {
+    cell_is_categorised(
+      case,
+      band.row_of(word),
+      band.column_of(word, cell),
+      story_of(seen, word, cell),
+      state,
+      verdicts,
+      repeats,
+      cell,
+    )
+  }
 }
 
 proof fn row_is_added(
   scanner: Scanner,
   case: Case,
   area: Layout,
-  zone: Int,
+  at: Int,
   next: Size,
   spans: [Span],
   bits: [Plane],
@@ -85,11 +96,11 @@ proof fn row_is_added(
 ) {
   spec band = scanner.band
 
-  require 0 <= zone < area.zones.size, band.rows.first <= next < band.rows.end
+  require 0 <= at < area.subjects.size, band.rows.first <= next < band.rows.end
 
-  spec cells = area.zones[zone].cells
+  spec cells = area.subjects[at].cells
 
-  require are_in_words(area.zones, band.rows, band.first_word, band.first_word + band.words)
+  require are_in_words(area.subjects, band.rows, band.first_word, band.first_word + band.words)
   require scanner.has_row(bits, next, band.words, case, area),
     scanner.has_added(start, before, cells, next, case)
   require every span in spans { span.row == next }
@@ -162,7 +173,7 @@ proof fn cell_has_its_story(
     == story_in(files, legends, row * case.grid.columns + column)
 }
 
-proof fn band_is_added_to_zone(
+proof fn band_is_added_to_subject(
   scanner: Scanner,
   case: Case,
   area: Layout,
@@ -174,20 +185,20 @@ proof fn band_is_added_to_zone(
 ) {
   spec band = scanner.band
 
-  require 0 <= at < area.zones.size, area.has_zones_of(case), area.stripe.has_all(band.rows)
+  require 0 <= at < area.subjects.size, area.has_subjects_of(case), area.stripe.has_all(band.rows)
 
-  spec zone = area.zones[at].zone
+  spec subject = area.subjects[at].subject
 
-  require are_in_words(area.zones, band.rows, band.first_word, band.first_word + band.words)
+  require are_in_words(area.subjects, band.rows, band.first_word, band.first_word + band.words)
   require were_read(scanner.history.seen, band, case.grid.columns, files, legends)
-  require is_plain_count(before, zone, area.stripe.first, band.rows.first, case, legends, files)
-  require scanner.has_added(before, totals, area.zones[at].cells, band.rows.end, case)
+  require is_plain_count(before, subject, area.stripe.first, band.rows.first, case, legends, files)
+  require scanner.has_added(before, totals, area.subjects[at].cells, band.rows.end, case)
 
-  claim is_plain_count(totals, zone, area.stripe.first, band.rows.end, case, legends, files)
+  claim is_plain_count(totals, subject, area.stripe.first, band.rows.end, case, legends, files)
 
   prove every row in band.rows.first..band.rows.end {
     every column: Int {
-      if area.zones[at].cells.has(row, column) {
+      if area.subjects[at].cells.has(row, column) {
         every tally in 0..tally_count {
           is_tallied_at(
             case,
@@ -216,21 +227,21 @@ proof fn band_is_added(
 ) {
   spec band = scanner.band
 
-  require area.has_zones_of(case), area.stripe.has_all(band.rows)
-  require are_in_words(area.zones, band.rows, band.first_word, band.first_word + band.words)
+  require area.has_subjects_of(case), area.stripe.has_all(band.rows)
+  require are_in_words(area.subjects, band.rows, band.first_word, band.first_word + band.words)
   require were_read(scanner.history.seen, band, case.grid.columns, files, legends)
-  require before.size == area.zones.size, totals.size == area.zones.size
+  require before.size == area.subjects.size, totals.size == area.subjects.size
   require are_plain_counts(before, area, band.rows.first, case, legends, files)
-  require every at, zone in area.zones {
-    scanner.has_added(before[at], totals[at], zone.cells, band.rows.end, case)
+  require every at, subject in area.subjects {
+    scanner.has_added(before[at], totals[at], subject.cells, band.rows.end, case)
   }
 
   claim are_plain_counts(totals, area, band.rows.end, case, legends, files)
 
-  prove every at, it in area.zones {
-    is_plain_count(totals[at], it.zone, area.stripe.first, band.rows.end, case, legends, files)
+  prove every at, it in area.subjects {
+    is_plain_count(totals[at], it.subject, area.stripe.first, band.rows.end, case, legends, files)
   } by {
-    band_is_added_to_zone(scanner, case, area, legends, files, at, before[at], totals[at])
+    band_is_added_to_subject(scanner, case, area, legends, files, at, before[at], totals[at])
   }
 }
 
@@ -242,8 +253,8 @@ pub proof fn empty_rows_add_nothing(
   rows: Rows,
   totals: [Totals],
 ) {
-  require area.has_zones_of(case), area.stripe.has_all(rows)
-  require are_in_words(area.zones, rows, 0, 0),
+  require area.has_subjects_of(case), area.stripe.has_all(rows)
+  require are_in_words(area.subjects, rows, 0, 0),
     are_plain_counts(totals, area, rows.first, case, legends, files)
   claim are_plain_counts(totals, area, rows.end, case, legends, files)
 

@@ -94,7 +94,7 @@ proof fn cell_is_wanted(case: Case, area: Layout, band: Band, past: History, wor
   require area.has_permits_of(case),
     area.stripe.has_all(band.rows),
     wants_enough(past.wanted, area, band)
-  require is_in_a_zone(area.zones, band, word, cell),
+  require is_in_a_zone(area.subjects, band, word, cell),
     category_at(case, band, past.seen, word, cell) is :permitted | :uncertain
   claim has_bit(past.wanted[word], cell)
 
@@ -146,7 +146,7 @@ proof fn cell_is_marked(
     area.stripe.has_all(band.rows),
     wants_enough(past.wanted, area, band),
     past.needed == case.confirm_sightings
-  require is_in_a_zone(area.zones, band, word, cell)
+  require is_in_a_zone(area.subjects, band, word, cell)
   claim is_marked_by(past.losses, category, false, case, band, word, cell)
     == (category_at(case, band, past.seen, word, cell) == category)
 
@@ -183,7 +183,7 @@ proof fn all_are_marked(
   require marks_so_far(plane, category, false, case, band, past.losses)
   claim every word in 0..plane.size {
     every cell in 0..64 {
-      if is_in_a_zone(area.zones, band, word, cell) {
+      if is_in_a_zone(area.subjects, band, word, cell) {
         has_bit(plane[word], cell) == (category_at(case, band, past.seen, word, cell) == category)
       }
     }
@@ -208,7 +208,7 @@ proof fn repeat_is_marked(
   require area.has_permits_of(case),
     area.stripe.has_all(band.rows),
     wants_enough(past.wanted, area, band)
-  require is_in_a_zone(area.zones, band, word, cell),
+  require is_in_a_zone(area.subjects, band, word, cell),
     category_at(case, band, past.seen, word, cell) is :permitted | :uncertain
 
   claim is_marked_by(past.losses, :unpermitted, true, case, band, word, cell)
@@ -236,7 +236,7 @@ proof fn all_repeats_are_marked(plane: [u64], case: Case, area: Layout, band: Ba
   require marks_so_far(plane, :unpermitted, true, case, band, past.losses)
   claim every word in 0..plane.size {
     every cell in 0..64 {
-      if is_in_a_zone(area.zones, band, word, cell)
+      if is_in_a_zone(area.subjects, band, word, cell)
           and category_at(case, band, past.seen, word, cell) is :permitted | :uncertain {
         has_bit(plane[word], cell) == rules.has_unpermitted_repeat(
           case,
